@@ -1,0 +1,27 @@
+# Notes
+
+## Open questions
+1. **When does an area's first window open?** The brief only speaks of "the area's previous segment". An area's first setup is given the time from the show's crew call, which the producer sets.
+2. **Do finished jobs still count against a window?** The brief says "its jobs' total minutes", so they do. A setup can be both finished and too long for its window, and is then shown as both.
+3. **Can two stagehands share a setup's minutes by working at once?** By the brief's total, no. A setup's jobs are done one after another, whoever does them.
+4. **Should a tick be refused while the area is on camera?** It isn't. A tick reports work that's already done, and a live show drifts from its timings. The rule about cameras is kept by the plan.
+
+## Rules that always hold
+Who may see and do what:
+- A visitor, or a newcomer who hasn't been given a role, sees nothing of the shows, the studio or the crew, and changes none of them.
+- Everyone in the crew sees every show, with its windows and everyone's jobs.
+- Only a producer makes a show, or changes its times, its segments or their order.
+- Only a floor manager adds a job, or changes what it is, how long it takes or whose it is.
+- Only a job's own stagehand ticks it off, or takes the tick back.
+- Only producers and floor managers change the studio's areas, let people in, or see email addresses.
+
+Windows:
+- No job is ever planned for a time when its area is on camera.
+- A setup fits exactly when its jobs' total minutes fit between the area's previous segment and its own.
+- Nobody is planned to do two jobs at once.
+
+Reshuffles:
+- A reshuffle never loses or repeats a segment, and changes no job.
+- A reshuffle is only published if it does what its preview showed.
+- Finished work is never erased. A ticked job can't be edited, given to someone else or deleted, and nor can its segment or its show be deleted.
+- Every job belongs to a segment that exists, and every segment's area exists.

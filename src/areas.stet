@@ -1,0 +1,28 @@
+// The studio's areas, which every show shares.
+import calls
+import unicode
+import server/backend { Tx, User }
+import ../share/studio { Area, AreaName, hue_count }
+import ./state { SavedArea, State }
+
+export query list(user: User, db: State) -> List<Area> { db.all_areas(state.viewer(user)) }
+
+export mutation add(edit db: State, edit tx: Tx, name: AreaName) -> Text {
+  others = db.all_areas(state.permit(tx, :arrange_studio))
+  check_is_new(name, others)
+  id = tx.new_id()
+  db.put_area(id, SavedArea { name, hue: least_used_hue(others) })
+  id
+}
+
+// Two areas with one name would each get windows while the other is on camera.
+fn check_is_new(name: Str, others: [Area]) {
+  if others.first_where(it => unicode.name_key(it.name) == unicode.name_key(name)) is some(twin) {
+    fail calls.invalid("There's already an area called {twin.name}.", field: "name")
+  }
+}
+
+fn least_used_hue(areas: [Area]) -> Int {
+  hues = List.filled_by(hue_count, i => i + 1)
+  hues.min_by(hue => areas.count(area => area.hue == hue)) else panic("there are several hues")
+}

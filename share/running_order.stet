@@ -1,0 +1,69 @@
+// When each segment is on camera, and when its area is free to be set up.
+import ./spans { MinuteOfDay, Minutes, Span }
+
+pub type Title = Text
+  where not it.is_blank() and it.char_count() <= 80, "Enter a title of up to 80 characters."
+
+// A segment with no area, such as a break or a tape, leaves the whole studio free. One that's on
+// standby has been dropped from the show, but keeps its jobs in case it comes back.
+pub data Segment {
+  key id: Text,
+  title: Title,
+  minutes: Minutes,
+  area_id: Text?,
+  is_standby: Bool = false,
+}
+
+pub fn Segment.shares_area_with(self, other: Segment) -> Bool {
+  claim result == (@area_id is some(mine) and other.area_id is some(theirs) and mine == theirs)
+
+  @area_id is not none and @area_id == other.area_id
+}
+
+// The segments that go out, one straight after another.
+pub data RunningOrder { crew_call: MinuteOfDay, on_air: MinuteOfDay, segments: List<Segment> }
+  where crew_call <= on_air
+
+pub fn RunningOrder.start(self, index: Size) -> Int {
+  require index <= @segments.size
+
+  @on_air + @segments[..index].sum(segment => segment.minutes)
+}
+
+pub fn RunningOrder.off_air(self) -> Int { @start(@segments.size) }
+
+pub fn RunningOrder.airtime(self, index: Size) -> Span {
+  require index < @segments.size
+  claim result.until - result.from == @segments[index].minutes
+  claim if index == 0 { result.from == @on_air }
+
+  Span { from: @start(index), until: @start(index + 1) }
+}
+
+// The last segment before this one that comes from the same area.
+pub fn RunningOrder.previous_use(self, index: Size) -> Size? {
+  require index < @segments.size
+
+  @segments[..index].find_last_where(other => other.shares_area_with(@segments[index]))
+}
+
+// When a segment's area can be set up for it.
+pub fn RunningOrder.window(self, index: Size) -> Span {
+  require index < @segments.size
+
+  // The cameras are elsewhere for all of it.
+  claim every i in 0..@segments.size {
+    if @segments[i].shares_area_with(@segments[index]) {
+      @start(i + 1) <= result.from or result.until <= @start(i)
+    }
+  }
+
+  // It's as long as it can be, since it reaches back to the area's last use or to the crew call.
+  claim @crew_call <= result.from <= result.until and result.until == @start(index)
+  claim result.from == @crew_call or any i in 0..index {
+    @segments[i].shares_area_with(@segments[index]) and result.from == @start(i + 1)
+  }
+
+  from = if @previous_use(index) is some(previous) { @start(previous + 1) } else { @crew_call }
+  Span { from, until: @start(index) }
+}

@@ -1,0 +1,126 @@
+// Fits the jobs into their windows. The server and the page's preview both go by this.
+import ./diary { Booking, Diary }
+import ./running_order { RunningOrder, Segment }
+import ./spans { Span }
+import ./stage_jobs { Job }
+
+pub type Timing =
+  | planned(Span)
+  | squeezed_out  // With the jobs before it, it runs past the end of the window.
+  | clash         // The window has room for it, but its stagehand is needed for another setup.
+
+pub data TimedJob { job: Job, timing: Timing }
+
+// `previous` is the segment whose end opens the window, or none if the crew call does.
+pub data Setup {
+  segment: Segment,
+  airtime: Span,
+  window: Span,
+  previous: Segment?,
+  jobs: List<TimedJob>,
+}
+
+pub fn Setup.minutes(self) -> Int { @jobs.sum(timed => timed.job.details.minutes) }
+
+pub fn Setup.minutes_short(self) -> Int { max(0, @minutes() - @window.minutes()) }
+
+pub fn Setup.fits(self) -> Bool {
+  claim result == (@jobs.sum(timed => timed.job.details.minutes) <= @window.until - @window.from)
+
+  @minutes_short() == 0
+}
+
+// Gives a setup for each segment, in order. Earlier segments get first call on the stagehands.
+pub fn setups(order: RunningOrder, jobs: [Job]) -> List<Setup> {
+  claim result.size == order.segments.size
+
+  // No job is planned for a time when its area is on camera.
+  claim every i in 0..result.size {
+    result[i].window == order.window(i) and are_within(result[i].jobs, result[i].window)
+  }
+
+  // Nobody is planned to do two jobs at once.
+  claim every one in result {
+    every other in result {
+      every a in one.jobs {
+        every b in other.jobs { not is_double_booking(a, b) }
+      }
+    }
+  }
+
+  var booked = Diary(), found = List<Setup>()
+  for index, segment in order.segments {
+    invariant every setup in found { are_booked(setup.jobs, booked) }
+
+    window = order.window(index)
+    found.push(Setup {
+      segment,
+      airtime: order.airtime(index),
+      window,
+      previous: order.previous_use(index).map(at => order.segments[at]),
+      jobs: time_jobs(jobs.filter(job => job.segment_id == segment.id), window, edit booked),
+    })
+  }
+
+  found
+}
+
+// One setup's jobs are done one after another, each as early as its stagehand can.
+fn time_jobs(jobs: [Job], window: Span, edit booked: Diary) -> List<TimedJob> {
+  claim result.size == jobs.size and every i in 0..jobs.size { result[i].job == jobs[i] }
+  claim every i in 0..jobs.size {
+    (result[i].timing is :squeezed_out)
+      == (jobs[..i + 1].sum(job => job.details.minutes) > window.until - window.from)
+  }
+
+  claim are_within(result, window) and are_booked(result, booked)
+  claim every booking in old booked.bookings { booked.bookings.has(booking) }
+
+  spare = max(0, window.minutes() - jobs.sum(job => job.details.minutes))
+  var timed = List<TimedJob>(), earliest = window.from, needed = 0
+  for job in jobs {
+    invariant are_within(timed, window) and are_booked(timed, booked) and earliest >= window.from
+
+    needed += job.details.minutes
+    if needed > window.minutes() {
+      timed.push(TimedJob { job, timing: :squeezed_out })
+      continue
+    }
+
+    // A job may only wait for the spare minutes, so that it leaves room for those after it.
+    allowed = Span { from: earliest, until: window.from + needed + spare }
+    if booked.book(job, allowed) is some(slot) {
+      timed.push(TimedJob { job, timing: :planned(slot) })
+      earliest = slot.until
+    } else {
+      timed.push(TimedJob { job, timing: :clash })
+      earliest += job.details.minutes
+    }
+  }
+
+  timed
+}
+
+spec fn are_within(jobs: [TimedJob], window: Span) -> Bool {
+  every timed in jobs {
+    if timed.timing is :planned(slot) {
+      window.from <= slot.from
+        and slot.until <= window.until
+        and slot.until - slot.from == timed.job.details.minutes
+    }
+  }
+}
+
+spec fn are_booked(jobs: [TimedJob], booked: Diary) -> Bool {
+  every timed in jobs {
+    if timed.timing is :planned(slot) { booked.bookings.has(Booking { job: timed.job, slot }) }
+  }
+}
+
+spec fn is_double_booking(a: TimedJob, b: TimedJob) -> Bool {
+  a.job.id != b.job.id
+    and a.job.details.stagehand_id == b.job.details.stagehand_id
+    and a.timing is :planned(first)
+    and b.timing is :planned(second)
+    and max(first.from, second.from) < min(first.until, second.until)
+}

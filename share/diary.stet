@@ -23,6 +23,7 @@ pub fn Diary.book(edit self, job: Job, allowed: Span) -> Span? {
       and slot.until - slot.from == job.details.minutes
       and @bookings.has(Booking { job, slot })
   }
+
   claim every booking in old @bookings { @bookings.has(booking) }
 
   var from = allowed.from

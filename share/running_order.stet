@@ -14,6 +14,9 @@ pub data Segment {
   is_standby: Bool = false,
 }
 
+// The parts of a segment that the producer types in.
+pub data SegmentDetails { title: Title, minutes: Minutes, area_id: Text? }
+
 pub fn Segment.shares_area_with(self, other: Segment) -> Bool {
   claim result == (@area_id is some(mine) and other.area_id is some(theirs) and mine == theirs)
 

@@ -54,3 +54,13 @@ pub fn duty_to_give(role: Role) -> Duty {
 pub fn State.all_areas(self, _crew: Crew) -> List<studio.Area> {
   @areas.all().to_list().map(((id, area)) => studio.Area { id, name: area.name, hue: area.hue })
 }
+
+pub fn State.area(self, _crew: Crew, id: Str) -> SavedArea {
+  @areas.get(id) else fail calls.invalid("That area has been removed from the studio.")
+}
+
+// ## Shows
+
+pub fn State.show(self, _crew: Crew, id: Str) -> SavedShow {
+  @shows.get(id) else fail calls.not_found("That show has been deleted, or never existed.")
+}

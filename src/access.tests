@@ -29,7 +29,8 @@ test "only those in charge can tell what someone's email address is" with scenar
 
 // Each role lists what it may use, so that a route that's added later has to refuse it.
 const for_accounts = "/_calls/account/* /_calls/reset/* /_calls/session /_calls/sign_out"
-const for_crew = "{for_accounts} /_calls/areas/list"
+const for_crew = "{for_accounts} /_calls/areas/list /_calls/shows/board"
+const for_managers = "{for_crew} /_calls/areas/* /_calls/people/*"
 
 fn set_up_crew(name: Str) -> Customer {
   (producer, newcomer, signed_out) = (signed_in("producer"), joined(name), joined("old-{name}"))
@@ -45,6 +46,7 @@ fn set_up_crew(name: Str) -> Customer {
       (leaver, "/_calls/* except {for_accounts}"),
       (newcomer, "/_calls/* except {for_accounts}"),
       (stagehand, "/_calls/* except {for_crew}"),
+      (manager, "/_calls/* except {for_managers}"),
     ],
   }
 }

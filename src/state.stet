@@ -2,11 +2,14 @@
 part access
 
 import calls
+import time
 import server/backend { User }
 import server/members
 import server/saved_state { Tx }
 import server/store
+import ../share/episode { Show, ShowDetails }
 import ../share/roles { Role }
+import ../share/running_order { Segment }
 import ../share/studio { AreaName }
 
 pub type UserName = Text
@@ -14,11 +17,27 @@ pub type UserName = Text
 
 pub data SavedArea { name: AreaName, hue: Int }
 
+pub data SavedShow { details: ShowDetails, segments: List<Segment> = [] }
+
+pub fn SavedShow.shown(self) -> Show { Show { details: @details, segments: @segments } }
+
+pub data ShowIndexes { date: store.Index<time.Date>, area: store.Index<Text> }
+
+pub ShowIndexes is store.Indexes<Text, SavedShow> {
+  fn add_keys(edit self, _id: Text, show: SavedShow) {
+    @date.add(show.details.date)
+    for area_id in Set.of(show.segments.filter_map(segment => segment.area_id)) {
+      @area.add(area_id)
+    }
+  }
+}
+
 // The private tables can only be read through access.stet, which asks who is looking.
 pub type State {
-  // By user id. Show these to others, and not email addresses.
+  // By user id. SavedShow these to others, and not email addresses.
   pub names: store.Table<Text, UserName> = store.Table(),
   areas: store.Table<Text, SavedArea> = store.Table(),
+  shows: store.Table<Text, SavedShow, store.InMemory, ShowIndexes> = store.Table(),
 }
 
 pub State is store.Tables
@@ -41,7 +60,7 @@ pub State is saved_state.Stored {
 
   // This runs after every change. If a rule is broken, nothing is saved.
   fn rules(before: State, after: State, edit tx: Tx) {
-    State { names, areas } = after
+    State { names, areas, shows } = after
     role = roles.with_rank(tx.role)
     is_in_charge = role is :producer | :floor_manager
 
@@ -53,7 +72,33 @@ pub State is saved_state.Stored {
       areas.all_changes(before.areas, (_, _, _) => is_in_charge),
     )
     proved require kept_areas
+
+    kept_shows = tx.keeps_rule(
+      "only a producer changes a show or its running order",
+      shows.all_changes(before.shows, (_, _, _) => role is :producer),
+    )
+    proved require kept_shows
+  }
+
+  // These also run on every row when a new release starts.
+  fn invariants(before: State, after: State, edit checks: saved_state.Checks) {
+    State { areas, shows, .. } = after
+
+    areas_exist = shows.all_new_values(
+      before.shows,
+      show => show.segments,
+      segments => segments.all(segment => segment.area_id.map(id => areas.has(id)) else true),
+    )
+    checks.guard_rule("a segment's area exists", areas_exist)
+
+    used_areas_stay = areas.all_changes(before.areas, (id, _, _) => {
+      areas.has(id) or shows.count_by(it => it.area, id) == 0
+    })
+
+    checks.guard_rule("an area that a segment uses isn't removed", used_areas_stay)
   }
 }
 
 pub fn State.put_area(edit self, id: Str, take area: SavedArea) { @areas.put(id, area) }
+pub fn State.add_show(edit self, id: Str, take show: SavedShow) { @shows.insert(id, show) }
+pub fn State.put_show(edit self, id: Str, take show: SavedShow) { @shows.put(id, show) }

@@ -1,0 +1,45 @@
+// Making shows, and reading one.
+import calls { Edit }
+import time
+import server/backend { Tx, User }
+import ../share/episode { Show, ShowDetails }
+import ../share/studio { Area }
+import ./state { SavedShow, State }
+
+// All that the page needs to work out a show's windows and job lists.
+pub data Board { id: Text, show: Show, areas: List<Area> }
+
+export query board(user: User, db: State, id: Text) -> Board {
+  crew = state.viewer(user)
+  Board { id, show: db.show(crew, id).shown(), areas: db.all_areas(crew) }
+}
+
+export mutation create(edit db: State, edit tx: Tx, details: ShowDetails) -> Text {
+  _ = state.permit(tx, :order_show)
+  check_not_past(details.date, tx.now)
+  id = tx.new_id()
+  db.add_show(id, SavedShow { details })
+  id
+}
+
+export mutation update(
+  edit db: State,
+  edit tx: Tx,
+  id: Text,
+  change: Edit<ShowDetails>,
+) -> ShowDetails {
+  show = db.show(state.permit(tx, :order_show), id)
+  details = change.over(show.details)
+  if details.date != show.details.date { check_not_past(details.date, tx.now) }
+  db.put_show(id, SavedShow { ..show, details })
+  details
+}
+
+// The server doesn't know the studio's time zone, so it goes by the last place where a day ends.
+fn earliest_today(now: Moment) -> time.Date { time.date(now - 12h) }
+
+fn check_not_past(date: time.Date, now: Moment) {
+  if date < earliest_today(now) {
+    fail calls.invalid("That day has already passed.", field: "date")
+  }
+}

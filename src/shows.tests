@@ -1,0 +1,63 @@
+import server/scenarios { anonymous, kill, start, wait }
+import ../share/running_order { SegmentDetails }
+import ./account { joined }
+import ./main { play }
+import ./people { invited }
+import ./sample { morning_of, sample_show }
+import ./segments
+
+with scenarios
+
+test "a show keeps its segments in order, through a restart" {
+  play(() => {
+    show = sample_show()
+    kill()
+    start([])
+    expect show.titles() == ["Pancakes", "Yoga", "Papers", "Curry", "Band"]
+  })
+}
+
+test "only the producer makes or changes a show" {
+  play(() => {
+    (show, (other, _)) = (sample_show(), invited("Kim", each(:floor_manager, :stagehand)))
+    (tuesday, friday) = (morning_of("2027-03-02"), morning_of("2027-03-05"))
+    quiz = SegmentDetails { title: "Quiz", minutes: 3, area_id: none }
+    expect other.send(Server.shows.create(friday)) fails e and e.kind is :forbidden
+    expect other.send(Server.shows.update(show.id, Edit.of(tuesday, friday))) fails e
+      and e.kind is :forbidden
+    expect other.send(Server.segments.add(show.id, quiz)) fails e
+      and e.message == "Only the producer can change a show or its running order."
+  })
+}
+
+test "a visitor or a newcomer can't read a show" {
+  play(() => {
+    reading = Server.shows.board(sample_show().id)
+    expect anonymous().send(reading) fails e and e.kind is :signed_out
+    expect joined("new").send(reading) fails e and e.kind is :forbidden
+  })
+}
+
+test "a show can't be put on a day that has passed, but an old one can be corrected" {
+  play(() => {
+    show = sample_show()
+    (tuesday, past) = (morning_of("2027-03-02"), morning_of("2027-02-27"))
+    expect show.producer.send(Server.shows.create(past)) fails e
+      and e.message == "That day has already passed."
+    expect show.producer.send(Server.shows.update(show.id, Edit.of(tuesday, past))) fails e
+      and e.message == "That day has already passed."
+
+    wait(72h)
+    renamed = ShowDetails { ..tuesday, title: "Pancake day" }
+    expect show.producer.send(Server.shows.update(show.id, Edit.of(tuesday, renamed))) == renamed
+  })
+}
+
+test "a segment can't come from an area that isn't in the studio" {
+  play(() => {
+    show = sample_show()
+    quiz = SegmentDetails { title: "Quiz", minutes: 3, area_id: "roof" }
+    expect show.producer.send(Server.segments.add(show.id, quiz)) fails e
+      and e.message == "That area has been removed from the studio."
+  })
+}

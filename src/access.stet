@@ -4,15 +4,16 @@ part of state
 
 // A caller who has been given a role. Only this module can make one, and reading any private table
 // takes one, so a query can't skip the test.
-pub check Crew { pub readonly id: Text, pub readonly role: Role }
+pub check Crew {}
 
 const not_let_in = "You're signed in. Ask the producer or the floor manager to add you to the crew."
 
-pub fn viewer(user: User) -> Crew {
-  role = roles.with_rank(user.role)
-  if role is :newcomer { fail calls.forbidden(not_let_in) }
-  Crew { id: user.id, role }
+fn admit(rank: Int) -> Crew {
+  if roles.with_rank(rank) is :newcomer { fail calls.forbidden(not_let_in) }
+  Crew {}
 }
+
+pub fn viewer(user: User) -> Crew { admit(user.role) }
 
 pub type Duty = order_show | plan_jobs | arrange_studio | let_in | appoint
 
@@ -38,11 +39,10 @@ pub fn duties_of(user: User) -> List<Duty> {
   Duty.all.filter(duty => may(roles.with_rank(user.role), duty))
 }
 
-// Returns whoever is making this change, if the duty is theirs.
+// Refuses a change unless the duty belongs to whoever is making it.
 pub fn permit(tx: Tx, duty: Duty) -> Crew {
-  role = roles.with_rank(tx.role)
-  if not may(role, duty) { fail calls.forbidden(refusal(duty)) }
-  Crew { id: tx.user_id, role }
+  if not may(roles.with_rank(tx.role), duty) { fail calls.forbidden(refusal(duty)) }
+  admit(tx.role)
 }
 
 pub fn duty_to_give(role: Role) -> Duty {
@@ -63,4 +63,45 @@ pub fn State.area(self, _crew: Crew, id: Str) -> SavedArea {
 
 pub fn State.show(self, _crew: Crew, id: Str) -> SavedShow {
   @shows.get(id) else fail calls.not_found("That show has been deleted, or never existed.")
+}
+
+// ## Jobs
+
+pub fn can_take_jobs(member: members.Member) -> Bool {
+  roles.with_rank(member.role) is :stagehand and not member.disabled
+}
+
+pub fn State.jobs_of(self, _crew: Crew, show_id: Str) -> List<Job> {
+  var rows = @jobs.all().under(show_id).to_list()
+  rows.sort_by(row => row.1.sort_key[..])
+  rows.map(((key, job)) => Job {
+    id: key.1,
+    segment_id: job.segment_id,
+    details: job.details,
+    tick: job.tick,
+  })
+}
+
+pub fn State.job(self, _crew: Crew, show_id: Str, id: Str) -> SavedJob {
+  @jobs.get((show_id, id)) else fail calls.not_found("That job has been deleted.")
+}
+
+pub fn State.job_to_replan(self, tx: Tx, show_id: Str, id: Str) -> SavedJob {
+  job = @job(permit(tx, :plan_jobs), show_id, id)
+  if job.tick is not none {
+    fail calls.invalid(
+      "That job has been ticked off, so it stays as it is unless its stagehand unticks it."
+    )
+  }
+
+  job
+}
+
+pub fn State.own_job(self, tx: Tx, show_id: Str, id: Str) -> SavedJob {
+  job = @job(admit(tx.role), show_id, id)
+  if job.details.stagehand_id != tx.user_id {
+    fail calls.forbidden("That's someone else's job, so only they can tick it.")
+  }
+
+  job
 }

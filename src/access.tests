@@ -1,9 +1,14 @@
+import calls { Edit, Seen }
 import server/access_test { Customer }
-import server/scenarios { anonymous }
+import server/scenarios { TestClient, anonymous }
 import server/two_worlds
 import ./account { joined, signed_in }
 import ./main { play }
 import ./people { invited }
+import ./sample { Sample, morning_of, sample_show }
+import ./shows
+import ./areas
+import ./jobs
 
 // The crew all work on the same shows, so every route is `:shared`, and this tests the roles. It
 // finds each export by itself.
@@ -24,21 +29,51 @@ test "only those in charge can tell what someone's email address is" with scenar
       () => producer.post_call(Server.people.invite("Ann", "ann@example.com", :stagehand)),
       () => producer.post_call(Server.people.invite("Ann", "amy@example.com", :stagehand)),
     )
+    try_dated_calls([bo, anonymous()], "none")
   })
+}
+
+test "a newcomer can't tell anything about a show's segments or jobs" with scenarios {
+  set_time_limit(5m)
+  two_worlds.run(play, worlds => {
+    (show, newcomer) = (sample_show(), joined("new"))
+    _ = worlds.secretly(owner: show.producer, outsiders: [newcomer, anonymous()], () => {
+      show.add_segment("Surprise guest", 5, "Sofa")
+      show.add_job("Surprise guest", "Hide them", 3, show.job("Clear the hob").details.stagehand_id)
+      show.sam.post_call(show.ticking("Clear the hob", true))
+    })
+
+    try_dated_calls([newcomer, anonymous()], show.id)
+  })
+}
+
+// two_worlds can't make up a time of day, so it needs these calls to be made for it.
+fn try_dated_calls(outsiders: [TestClient], show_id: Str) {
+  (tuesday, friday) = (morning_of("2027-03-02"), morning_of("2027-03-05"))
+  for outsider in outsiders {
+    _ = outsider.post_call(Server.shows.create(friday))
+    _ = outsider.post_call(Server.shows.update(show_id, Edit.of(tuesday, friday)))
+  }
 }
 
 // Each role lists what it may use, so that a route that's added later has to refuse it.
 const for_accounts = "/_calls/account/* /_calls/reset/* /_calls/session /_calls/sign_out"
-const for_crew = "{for_accounts} /_calls/areas/list /_calls/shows/board"
-const for_managers = "{for_crew} /_calls/areas/* /_calls/people/*"
+const for_crew = "{for_accounts} /_calls/areas/list /_calls/shows/board /_calls/jobs/set_done"
+const for_managers = "{for_crew} /_calls/areas/* /_calls/jobs/* /_calls/people/*"
 
 fn set_up_crew(name: Str) -> Customer {
   (producer, newcomer, signed_out) = (signed_in("producer"), joined(name), joined("old-{name}"))
   expect signed_out.post("/_calls/sign_out", "").status() == 204
   (manager, _) = invited("manager-{name}", :floor_manager)
-  (stagehand, _) = invited("hand-{name}")
+  (stagehand, stagehand_id) = invited("hand-{name}")
   (leaver, leaver_id) = invited("left-{name}", :producer)
   producer.send(Server.people.set_disabled(leaver_id, true))
+  id = producer.send(Server.shows.create(morning_of("2027-03-02")))
+  use_each_route(
+    Sample { id, producer, manager, sam: stagehand, jo: stagehand },
+    name,
+    stagehand_id,
+  )
   Customer {
     people: [copy producer, copy manager, copy stagehand],
     refused: [
@@ -49,4 +84,17 @@ fn set_up_crew(name: Str) -> Customer {
       (manager, "/_calls/* except {for_managers}"),
     ],
   }
+}
+
+// The test copies these requests, which it can't make up by itself.
+fn use_each_route(show: Sample, name: Str, stagehand_id: Str) {
+  postponed = Edit.of(morning_of("2027-03-02"), morning_of("2027-03-03"))
+  _ = show.producer.send(Server.shows.update(show.id, postponed))
+  _ = show.producer.send(Server.areas.add(name))
+  for title in ["Pancakes", "Curry"] { show.add_segment(title, 5, name) }
+  for title in ["Mop", "Wipe", "Dust"] { show.add_job("Curry", title, 2, stagehand_id) }
+  _ = show.manager.send(show.retiming("Wipe", 3))
+  show.sam.send(show.ticking("Mop", true))
+  spare = show.job("Dust")
+  show.manager.send(Server.jobs.delete(show.id, spare.id, Seen.of(spare.details)))
 }

@@ -1,15 +1,25 @@
 // The show that most scenes start from.
+import calls { Edit, ExportCall, Seen }
 import time
 import server/scenarios { TestClient }
 import ../share/episode { ShowDetails }
-import ../share/running_order { SegmentDetails, Title }
+import ../share/running_order { Segment, SegmentDetails, Title }
 import ../share/spans { Minutes }
+import ../share/stage_jobs { Job, JobDetails }
 import ./account { signed_in }
 import ./areas
+import ./jobs
+import ./people { invited }
 import ./segments
 import ./shows { Board }
 
-pub data Sample { producer: TestClient, id: Text }
+pub data Sample {
+  id: Text,
+  producer: TestClient,
+  manager: TestClient,
+  sam: TestClient,
+  jo: TestClient,
+}
 
 // A scene starts on Monday, March 1, 2027.
 pub fn morning_of(date: Str) -> ShowDetails {
@@ -26,12 +36,17 @@ pub fn sample_show() -> Sample {
   producer = signed_in("producer")
   for name in ["Sofa", "Kitchen", "Stage"] { _ = producer.send(Server.areas.add(name)) }
   id = producer.send(Server.shows.create(morning_of("2027-03-02")))
-  sample = Sample { producer, id }
+  (manager, _) = invited("Fran", :floor_manager)
+  ((sam, sam_id), (jo, jo_id)) = (invited("Sam"), invited("Jo"))
+  sample = Sample { id, producer, manager, sam, jo }
   sample.add_segment("Pancakes", 8, "Kitchen")
   sample.add_segment("Yoga", 4, "Stage")
   sample.add_segment("Papers", 6, "Sofa")
   sample.add_segment("Curry", 7, "Kitchen")
   sample.add_segment("Band", 5, "Stage")
+  sample.add_job("Band", "Tune the drums", 5, sam_id)
+  sample.add_job("Curry", "Clear the hob", 4, sam_id)
+  sample.add_job("Curry", "Lay out spices", 5, jo_id)
   sample
 }
 
@@ -46,4 +61,27 @@ pub fn Sample.area_id(self, name: Str) -> Text? {
 pub fn Sample.add_segment(self, title: Title, minutes: Minutes, area: Str) {
   details = SegmentDetails { title, minutes, area_id: @area_id(area) }
   _ = @producer.send(Server.segments.add(@id, details))
+}
+
+pub fn Sample.segment(self, title: Str) -> Segment {
+  copy (@board().show.segments.first_where(it => it.title == title) else panic("no such segment"))
+}
+
+pub fn Sample.job(self, title: Str) -> Job {
+  copy (@board().jobs.first_where(it => it.details.title == title) else panic("no such job"))
+}
+
+pub fn Sample.add_job(self, segment: Str, title: Title, minutes: Minutes, stagehand_id: Str) {
+  details = JobDetails { title, minutes, stagehand_id }
+  _ = @manager.send(Server.jobs.add(@id, @segment(segment).id, details))
+}
+
+pub fn Sample.ticking(self, title: Str, is_done: Bool) -> ExportCall<()> {
+  job = @job(title)
+  Server.jobs.set_done(job.id, @id, Seen.of(job.details), is_done)
+}
+
+pub fn Sample.retiming(self, title: Str, minutes: Minutes) -> ExportCall<JobDetails> {
+  job = @job(title)
+  Server.jobs.update(@id, job.id, Edit.of(job.details, JobDetails { ..job.details, minutes }))
 }

@@ -3,15 +3,21 @@ import calls { Edit }
 import time
 import server/backend { Tx, User }
 import ../share/episode { Show, ShowDetails }
+import ../share/stage_jobs { Job }
 import ../share/studio { Area }
 import ./state { SavedShow, State }
 
 // All that the page needs to work out a show's windows and job lists.
-pub data Board { id: Text, show: Show, areas: List<Area> }
+pub data Board { id: Text, show: Show, jobs: List<Job>, areas: List<Area> }
 
 export query board(user: User, db: State, id: Text) -> Board {
   crew = state.viewer(user)
-  Board { id, show: db.show(crew, id).shown(), areas: db.all_areas(crew) }
+  Board {
+    id,
+    show: db.show(crew, id).shown(),
+    jobs: db.jobs_of(crew, id),
+    areas: db.all_areas(crew),
+  }
 }
 
 export mutation create(edit db: State, edit tx: Tx, details: ShowDetails) -> Text {

@@ -2,7 +2,6 @@ import server/scenarios { anonymous, kill, start, wait }
 import ../share/running_order { SegmentDetails }
 import ./account { joined }
 import ./main { play }
-import ./people { invited }
 import ./sample { morning_of, sample_show }
 import ./segments
 
@@ -19,7 +18,8 @@ test "a show keeps its segments in order, through a restart" {
 
 test "only the producer makes or changes a show" {
   play(() => {
-    (show, (other, _)) = (sample_show(), invited("Kim", each(:floor_manager, :stagehand)))
+    show = sample_show()
+    other = each(copy show.manager, copy show.sam)
     (tuesday, friday) = (morning_of("2027-03-02"), morning_of("2027-03-05"))
     quiz = SegmentDetails { title: "Quiz", minutes: 3, area_id: none }
     expect other.send(Server.shows.create(friday)) fails e and e.kind is :forbidden

@@ -1,5 +1,6 @@
 // What the server saves, and the rules that every change has to follow.
 part access
+part job_rules
 
 import calls
 import time
@@ -10,6 +11,7 @@ import server/store
 import ../share/episode { Show, ShowDetails }
 import ../share/roles { Role }
 import ../share/running_order { Segment }
+import ../share/stage_jobs { Job, JobDetails, Tick }
 import ../share/studio { AreaName }
 
 pub type UserName = Text
@@ -20,6 +22,12 @@ pub data SavedArea { name: AreaName, hue: Int }
 pub data SavedShow { details: ShowDetails, segments: List<Segment> = [] }
 
 pub fn SavedShow.shown(self) -> Show { Show { details: @details, segments: @segments } }
+
+pub fn SavedShow.has_segment(self, id: Str) -> Bool { @segments.any(segment => segment.id == id) }
+
+// A job has no time of its own, so a reshuffle has no reason to touch it. A setup's jobs are done
+// in the order of their `sort_key`s.
+pub data SavedJob { segment_id: Text, details: JobDetails, sort_key: Text, tick: Tick? = none }
 
 pub data ShowIndexes { date: store.Index<time.Date>, area: store.Index<Text> }
 
@@ -38,6 +46,7 @@ pub type State {
   pub names: store.Table<Text, UserName> = store.Table(),
   areas: store.Table<Text, SavedArea> = store.Table(),
   shows: store.Table<Text, SavedShow, store.InMemory, ShowIndexes> = store.Table(),
+  jobs: store.Table<(Text, Text), SavedJob> = store.Table(),  // by show id and job id
 }
 
 pub State is store.Tables
@@ -60,7 +69,7 @@ pub State is saved_state.Stored {
 
   // This runs after every change. If a rule is broken, nothing is saved.
   fn rules(before: State, after: State, edit tx: Tx) {
-    State { names, areas, shows } = after
+    State { names, areas, shows, jobs } = after
     role = roles.with_rank(tx.role)
     is_in_charge = role is :producer | :floor_manager
 
@@ -78,11 +87,36 @@ pub State is saved_state.Stored {
       shows.all_changes(before.shows, (_, _, _) => role is :producer),
     )
     proved require kept_shows
+
+    kept_plans = tx.keeps_rule(
+      "only a floor manager plans jobs",
+      jobs.all_changes(before.jobs, (key, was, now) => {
+        role is :floor_manager
+          or has_same_plan(was, now)
+          or after.went_with_segment(key.0, was, now)
+      }),
+    )
+    proved require kept_plans
+
+    kept_ticks = tx.keeps_rule(
+      "only its own stagehand ticks a job, or takes the tick back",
+      jobs.all_changes(before.jobs, (_, was, now) => {
+        was?.tick == now?.tick
+          or (role is not :newcomer and was?.details.stagehand_id == tx.user_id)
+      }),
+    )
+    proved require kept_ticks
+
+    kept_work = tx.keeps_rule(
+      "a finished job isn't edited or deleted",
+      jobs.all_changes(before.jobs, (_, was, now) => keeps_finished_work(was, now)),
+    )
+    proved require kept_work
   }
 
   // These also run on every row when a new release starts.
   fn invariants(before: State, after: State, edit checks: saved_state.Checks) {
-    State { areas, shows, .. } = after
+    State { areas, shows, jobs, .. } = after
 
     areas_exist = shows.all_new_values(
       before.shows,
@@ -96,9 +130,35 @@ pub State is saved_state.Stored {
     })
 
     checks.guard_rule("an area that a segment uses isn't removed", used_areas_stay)
+
+    segments_exist = jobs.all_changes(before.jobs, (key, _, now) => {
+      job = now else return true
+      after.has_segment(key.0, job.segment_id)
+    })
+
+    checks.guard_rule("a job's segment exists", segments_exist)
+
+    no_orphans = shows.all_changes(before.shows, (id, _, now) => {
+      jobs.all()
+        .under(id)
+        .values()
+        .all(job => now is some(show) and show.has_segment(job.segment_id))
+    })
+
+    checks.guard_rule("a segment that has jobs isn't removed", no_orphans)
   }
 }
 
 pub fn State.put_area(edit self, id: Str, take area: SavedArea) { @areas.put(id, area) }
 pub fn State.add_show(edit self, id: Str, take show: SavedShow) { @shows.insert(id, show) }
 pub fn State.put_show(edit self, id: Str, take show: SavedShow) { @shows.put(id, show) }
+
+pub fn State.add_job(edit self, show_id: Str, id: Str, take job: SavedJob) {
+  @jobs.insert((show_id, id), job)
+}
+
+pub fn State.put_job(edit self, show_id: Str, id: Str, take job: SavedJob) {
+  @jobs.put((show_id, id), job)
+}
+
+pub fn State.remove_job(edit self, show_id: Str, id: Str) { @jobs.remove((show_id, id)) }

@@ -10,10 +10,22 @@ fn show_of(segments: List<Segment>) -> SavedShow {
 fn curry() -> Segment { segment("curry", 7, "kitchen") }
 fn tape() -> Segment { segment("tape", 3, none) }
 
+fn sams_job(is_done: Bool = false) -> SavedJob {
+  SavedJob {
+    segment_id: "curry",
+    details: JobDetails { title: "Clear the hob", minutes: 4, stagehand_id: "sam" },
+    sort_key: "a",
+    tick: if is_done { Tick { at: Moment.epoch() } } else { none },
+  }
+}
+
+// Sam has two jobs for the curry, and has done one.
 fn sample_state() -> State {
   var db = State {}
   db.areas.insert("kitchen", SavedArea { name: "Kitchen", hue: 1 })
   db.shows.insert("tuesday", show_of([curry(), tape()]))
+  db.add_job("tuesday", "open", sams_job())
+  db.add_job("tuesday", "done", sams_job(is_done: true))
   db
 }
 
@@ -50,4 +62,35 @@ test "a segment's area exists" {
   from_roof = show_of([segment("weather", 2, "roof")])
   expect roles_allowed(db => db.shows.put("friday", from_roof)).is_empty()
   expect roles_allowed(db => db.areas.remove("kitchen")).is_empty()
+}
+
+test "only a floor manager plans jobs" {
+  var longer = sams_job()
+  longer.details.minutes = 9
+  expect roles_allowed(db => db.put_job("tuesday", "new", longer)) == [:floor_manager]
+  expect roles_allowed(db => db.put_job("tuesday", "open", longer)) == [:floor_manager]
+  expect roles_allowed(db => db.remove_job("tuesday", "open")) == [:floor_manager]
+  expect not is_allowed("sam", :stagehand, db => db.put_job("tuesday", "open", longer))
+}
+
+test "only its own stagehand ticks a job, or takes the tick back" {
+  (id, job) = each(("open", sams_job(is_done: true)), ("done", sams_job()))
+  expect is_allowed("sam", :stagehand, db => db.put_job("tuesday", id, job))
+  expect not is_allowed("sam", :newcomer, db => db.put_job("tuesday", id, job))
+  expect roles_allowed(db => db.put_job("tuesday", id, job)).is_empty()
+  expect roles_allowed(db => db.put_job("tuesday", "new", sams_job(is_done: true))).is_empty()
+}
+
+test "a finished job isn't edited or deleted, even by a floor manager whose job it was" {
+  var given_away = sams_job(is_done: true)
+  given_away.details.stagehand_id = "jo"
+  expect not is_allowed("sam", :floor_manager, db => db.put_job("tuesday", "done", given_away))
+  expect not is_allowed("sam", :floor_manager, db => db.remove_job("tuesday", "done"))
+}
+
+test "a job's segment exists" {
+  astray = SavedJob { ..sams_job(), segment_id: "quiz" }
+  expect roles_allowed(db => db.put_job("tuesday", "new", astray)).is_empty()
+  expect roles_allowed(db => db.shows.put("tuesday", show_of([tape()]))).is_empty()
+  expect roles_allowed(db => db.shows.remove("tuesday")).is_empty()
 }

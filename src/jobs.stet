@@ -1,0 +1,79 @@
+// The floor manager plans jobs, and stagehands tick theirs off.
+import calls { Edit, Seen }
+import server/backend { Tx }
+import ../share/stage_jobs { JobDetails, Tick }
+import ./state { SavedJob, State }
+
+// Far more than a crew could do in a morning. It bounds the work of planning a show.
+const max_jobs = 500
+
+// A new job goes at the end of its setup.
+export mutation add(
+  edit db: State,
+  edit tx: Tx,
+  show_id: Text,
+  segment_id: Text,
+  details: JobDetails,
+) -> Text {
+  crew = state.permit(tx, :plan_jobs)
+  if not db.show(crew, show_id).has_segment(segment_id) {
+    fail calls.invalid("The producer has deleted that segment.")
+  }
+
+  check_stagehand(tx, details.stagehand_id)
+  if db.jobs_of(crew, show_id).size >= max_jobs {
+    fail calls.invalid("A show can have at most {max_jobs} jobs.")
+  }
+
+  id = tx.new_id()
+  db.add_job(show_id, id, SavedJob { segment_id, details, sort_key: id })
+  id
+}
+
+export mutation update(
+  edit db: State,
+  edit tx: Tx,
+  show_id: Text,
+  id: Text,
+  change: Edit<JobDetails>,
+) -> JobDetails {
+  job = db.job_to_replan(tx, show_id, id)
+  details = change.over(job.details)
+  check_stagehand(tx, details.stagehand_id)
+  db.put_job(show_id, id, SavedJob { ..job, details })
+  details
+}
+
+export mutation delete(
+  edit db: State,
+  edit tx: Tx,
+  show_id: Text,
+  id: Text,
+  seen: Seen<JobDetails>,
+) {
+  seen.check_unchanged(db.job_to_replan(tx, show_id, id).details)
+  db.remove_job(show_id, id)
+}
+
+// `seen` stops a stagehand from ticking a job that has become a different one since they read it.
+export mutation set_done(
+  edit db: State,
+  edit tx: Tx,
+  id: Text,
+  show_id: Text,
+  seen: Seen<JobDetails>,
+  is_done: Bool,
+) {
+  var job = db.own_job(tx, show_id, id)
+  seen.check_unchanged(
+    job.details,
+    message: "The floor manager has changed that job. Read it again.",
+  )
+  job.tick = if is_done { Tick { at: tx.now } } else { none }
+  db.put_job(show_id, id, job)
+}
+
+fn check_stagehand(tx: Tx, id: Str) {
+  if tx.members.get(id) is some(member) and state.can_take_jobs(member) { return }
+  fail calls.invalid("Choose one of the crew's stagehands.", field: "stagehand_id")
+}

@@ -1,0 +1,104 @@
+import tasks
+import server/scenarios { kill, start }
+import ./main { play }
+import ./people
+import ./sample { sample_show }
+
+with scenarios
+
+test "only the floor manager plans jobs" {
+  play(() => {
+    show = sample_show()
+    (other, job) = (each(copy show.producer, copy show.sam), show.job("Clear the hob"))
+    longer = Edit.of(job.details, JobDetails { ..job.details, minutes: 9 })
+    expect other.send(Server.jobs.add(show.id, job.segment_id, job.details)) fails e
+      and e.message == "Only the floor manager can plan jobs."
+    expect other.send(Server.jobs.update(show.id, job.id, longer)) fails e and e.kind is :forbidden
+    expect other.send(Server.jobs.delete(show.id, job.id, Seen.of(job.details))) fails e
+      and e.kind is :forbidden
+  })
+}
+
+test "only its own stagehand ticks a job, or takes the tick back" {
+  play(() => {
+    show = sample_show()
+    other = each(copy show.producer, copy show.manager, copy show.jo)
+    for is_done in [true, false] {
+      expect other.send(show.ticking("Clear the hob", is_done)) fails e
+        and e.message == "That's someone else's job, so only they can tick it."
+      show.sam.send(show.ticking("Clear the hob", is_done))
+      expect show.job("Clear the hob").is_done() == is_done
+    }
+  })
+}
+
+test "a finished job can't be edited or deleted, and outlasts a restart" {
+  play(() => {
+    show = sample_show()
+    show.sam.send(show.ticking("Clear the hob", true))
+    job = show.job("Clear the hob")
+    expect show.manager.send(show.retiming("Clear the hob", 1)) fails e
+      and e.message.contains("has been ticked off")
+    expect show.manager.send(Server.jobs.delete(show.id, job.id, Seen.of(job.details))) fails e
+      and e.message.contains("has been ticked off")
+    kill()
+    start([])
+    expect show.job("Clear the hob") == job
+  })
+}
+
+test "a job that has changed since it was read isn't ticked" {
+  play(() => {
+    show = sample_show()
+    stale = show.ticking("Clear the hob", true)
+    _ = show.manager.send(show.retiming("Clear the hob", 2))
+    expect show.sam.send(stale) fails e and e.message.contains("has changed that job")
+  })
+}
+
+test "a job needs a segment, and a stagehand who is still in the crew" {
+  play(() => {
+    show = sample_show()
+    job = show.job("Clear the hob")
+    expect show.manager.send(Server.jobs.add(show.id, "gone", job.details)) fails e
+      and e.message == "The producer has deleted that segment."
+
+    sam_id = job.details.stagehand_id
+    show.producer.send(
+      each(Server.people.set_disabled(sam_id, true), Server.people.set_role(sam_id, :newcomer))
+    )
+    expect show.manager.send(Server.jobs.add(show.id, job.segment_id, job.details)) fails e
+      and e.message == "Choose one of the crew's stagehands."
+    expect show.sam.send(show.ticking("Clear the hob", true)) fails _
+  })
+}
+
+test "of a tick and a delete that race, exactly one happens" {
+  play(() => {
+    show = sample_show()
+    job = show.job("Clear the hob")
+    racing = [
+      (copy show.sam, show.ticking("Clear the hob", true)),
+      (copy show.manager, Server.jobs.delete(show.id, job.id, Seen.of(job.details))),
+    ]
+    simulate(only: [], () => {
+      won = tasks.map_index(2, i => racing[i].0.post_call(racing[i].1).status() == 200)
+      expect won[0] != won[1]
+      expect show.board().jobs.first_where(it => it.id == job.id)?.is_done()
+        == if won[0] { some(true) } else { none }
+    })
+  })
+}
+
+test "a job is added once, even if the server crashes or its disk fails" {
+  set_time_limit(2m)
+  play(() => {
+    show = sample_show()
+    job = show.job("Clear the hob")
+    adding = Server.jobs.add(show.id, job.segment_id, JobDetails { ..job.details, title: "Mop" })
+    same_call = show.manager.with_header("idempotency-key", "mop")
+    _ = simulate(() => same_call.post_call(adding))
+    _ = same_call.send(adding)
+    expect show.board().jobs.count(it => it.details.title == "Mop") == 1
+  })
+}

@@ -34,6 +34,14 @@ pub fn Setup.fits(self) -> Bool {
 pub fn setups(order: RunningOrder, jobs: [Job]) -> List<Setup> {
   claim result.size == order.segments.size
 
+  // A setup's minutes are the total of all the jobs for its segment.
+  claim every i in 0..result.size {
+    result[i].segment == order.segments[i]
+      and result[i].minutes() == jobs
+        .filter(job => job.segment_id == order.segments[i].id)
+        .sum(job => job.details.minutes)
+  }
+
   // No job is planned for a time when its area is on camera.
   claim every i in 0..result.size {
     result[i].window == order.window(i) and are_within(result[i].jobs, result[i].window)
@@ -73,6 +81,7 @@ fn time_jobs(jobs: [Job], window: Span, edit booked: Diary) -> List<TimedJob> {
       == (jobs[..i + 1].sum(job => job.details.minutes) > window.until - window.from)
   }
 
+  claim result.sum(timed => timed.job.details.minutes) == jobs.sum(job => job.details.minutes)
   claim are_within(result, window) and are_booked(result, booked)
   claim every booking in old booked.bookings { booked.bookings.has(booking) }
 

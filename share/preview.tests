@@ -1,0 +1,61 @@
+import ./plan { job }
+import ./reshuffle { Change, apply, change_to, sample_episode }
+import ./running_order { SegmentDetails }
+
+// The curry's setup takes 9 of its 10 minutes, and the band's takes 5 of its 13.
+fn preview_of(earlier: [Change], changes: [Change]) -> Preview {
+  jobs = [
+    job("Clear", "Curry", 4, "sam"), job("Lay", "Curry", 5, "jo"), job("Drums", "Band", 5, "jo"),
+  ]
+  before = apply(sample_episode(), earlier)
+  Preview(before, apply(before, changes), jobs)
+}
+
+fn summary(preview: Preview) -> List<Text> {
+  preview.effects.map(it => {
+    lost = it.squeezed_out.map(affected => affected.id).join(" ")
+    "{it.segment.title} {it.outcome.name}: {it.needs} in {it.has}, was {it.had else -1} [{lost}]"
+  })
+}
+
+test "a move that leaves every setup enough time has no effects" {
+  expect summary(preview_of([], [change_to("Band", :move_before("Curry"))])) == []
+}
+
+test "moving a segment can squeeze another that hasn't moved" {
+  expect summary(preview_of([], [change_to("Papers", each(:move_before(none), :drop))]))
+    == ["Curry squeezed: 9 in 4, was 10 [Lay]"]
+}
+
+test "so can shortening a segment, or giving it another area" {
+  shorter = SegmentDetails { title: "Papers", minutes: 4, area_id: "sofa" }
+  expect summary(preview_of([], [change_to("Papers", :revise(shorter))]))
+    == ["Curry squeezed: 9 in 8, was 10 [Lay]"]
+  in_kitchen = SegmentDetails { title: "Papers", minutes: 6, area_id: "kitchen" }
+  expect summary(preview_of([], [change_to("Papers", :revise(in_kitchen))]))
+    == ["Curry squeezed: 9 in 0, was 10 [Clear Lay]"]
+}
+
+test "a setup that was already short can stay so, get worse or be rescued" {
+  earlier = [change_to("Papers", :drop)]
+  expect summary(preview_of(earlier, [change_to("Band", :drop)]))
+    == ["Curry still_short: 9 in 4, was 4 [Lay]"]
+  expect summary(preview_of(earlier, [change_to("Yoga", :drop)]))
+    == ["Curry squeezed: 9 in 0, was 4 [Clear Lay]"]
+  expect summary(preview_of(earlier, [change_to("Papers", :put_back)]))
+    == ["Curry rescued: 9 in 10, was 4 []"]
+}
+
+test "a segment that comes back from standby may not fit, yet rescue another" {
+  earlier = [change_to("Papers", :drop), change_to("Curry", :drop)]
+  expect summary(preview_of(earlier, [change_to("Curry", :put_back)]))
+    == ["Curry squeezed: 9 in 4, was -1 [Lay]", "Band rescued: 5 in 7, was 0 []"]
+}
+
+test "a change can need a stagehand in two places, though both setups fit" {
+  short_curry =
+    change_to("Curry", :revise(SegmentDetails { title: "Curry", minutes: 2, area_id: "kitchen" }))
+  preview = preview_of([], [short_curry])
+  expect preview.effects.is_empty() and preview.new_clashes.map(it => it.id) == ["Drums"]
+  expect preview_of([short_curry], []).new_clashes.is_empty()
+}

@@ -2,6 +2,7 @@ import calls { Edit, Seen }
 import server/access_test { Customer }
 import server/scenarios { TestClient, anonymous }
 import server/two_worlds
+import ../share/preview { Preview }
 import ./account { joined, signed_in }
 import ./main { play }
 import ./people { invited }
@@ -9,6 +10,7 @@ import ./sample { Sample, morning_of, sample_show }
 import ./shows
 import ./areas
 import ./jobs
+import ./segments
 
 // The crew all work on the same shows, so every route is `:shared`, and this tests the roles. It
 // finds each export by itself.
@@ -22,14 +24,15 @@ test "each route refuses the roles that it isn't for" with scenarios {
 test "only those in charge can tell what someone's email address is" with scenarios {
   set_time_limit(5m)
   two_worlds.run(play, worlds => {
-    (producer, (bo, _)) = (signed_in("producer"), invited("bo"))
+    show = sample_show()
+    producer = copy show.producer
     _ = worlds.secretly_either(
       owner: producer,
-      outsiders: [bo, anonymous()],
+      outsiders: [show.sam, anonymous()],
       () => producer.post_call(Server.people.invite("Ann", "ann@example.com", :stagehand)),
       () => producer.post_call(Server.people.invite("Ann", "amy@example.com", :stagehand)),
     )
-    try_dated_calls([bo, anonymous()], "none")
+    try_dated_calls([show.sam, anonymous()], show.board())
   })
 }
 
@@ -37,22 +40,26 @@ test "a newcomer can't tell anything about a show's segments or jobs" with scena
   set_time_limit(5m)
   two_worlds.run(play, worlds => {
     (show, newcomer) = (sample_show(), joined("new"))
+    known = show.board()
     _ = worlds.secretly(owner: show.producer, outsiders: [newcomer, anonymous()], () => {
       show.add_segment("Surprise guest", 5, "Sofa")
       show.add_job("Surprise guest", "Hide them", 3, show.job("Clear the hob").details.stagehand_id)
       show.sam.post_call(show.ticking("Clear the hob", true))
     })
 
-    try_dated_calls([newcomer, anonymous()], show.id)
+    try_dated_calls([newcomer, anonymous()], known)
   })
 }
 
 // two_worlds can't make up a time of day, so it needs these calls to be made for it.
-fn try_dated_calls(outsiders: [TestClient], show_id: Str) {
+fn try_dated_calls(outsiders: [TestClient], board: shows.Board) {
   (tuesday, friday) = (morning_of("2027-03-02"), morning_of("2027-03-05"))
   for outsider in outsiders {
     _ = outsider.post_call(Server.shows.create(friday))
-    _ = outsider.post_call(Server.shows.update(show_id, Edit.of(tuesday, friday)))
+    _ = outsider.post_call(Server.shows.update(board.id, Edit.of(tuesday, friday)))
+    _ = outsider.post_call(Server.shows.delete(Seen.of(board)))
+    unchanged = Preview(board.show, board.show, board.jobs)
+    _ = outsider.post_call(Server.segments.publish(board.id, [], Seen.of(unchanged)))
   }
 }
 
@@ -97,4 +104,6 @@ fn use_each_route(show: Sample, name: Str, stagehand_id: Str) {
   show.sam.send(show.ticking("Mop", true))
   spare = show.job("Dust")
   show.manager.send(Server.jobs.delete(show.id, spare.id, Seen.of(spare.details)))
+  show.producer.send(show.publishing("Pancakes", :drop))
+  show.producer.send(show.deleting("Pancakes"))
 }

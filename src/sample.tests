@@ -3,6 +3,8 @@ import calls { Edit, ExportCall, Seen }
 import time
 import server/scenarios { TestClient }
 import ../share/episode { ShowDetails }
+import ../share/preview { Preview }
+import ../share/reshuffle { Change, Step }
 import ../share/running_order { Segment, SegmentDetails, Title }
 import ../share/spans { Minutes }
 import ../share/stage_jobs { Job, JobDetails }
@@ -84,4 +86,18 @@ pub fn Sample.ticking(self, title: Str, is_done: Bool) -> ExportCall<()> {
 pub fn Sample.retiming(self, title: Str, minutes: Minutes) -> ExportCall<JobDetails> {
   job = @job(title)
   Server.jobs.update(@id, job.id, Edit.of(job.details, JobDetails { ..job.details, minutes }))
+}
+
+// The call that publishes one change, with its preview as the producer would see that now.
+pub fn Sample.publishing(self, title: Str, step: Step) -> ExportCall<()> {
+  board = @board()
+  changes: List<Change> = [Change { segment_id: @segment(title).id, step }]
+  seen = Preview(board.show, reshuffle.apply(board.show, changes), board.jobs)
+  Server.segments.publish(@id, changes, Seen.of(seen))
+}
+
+pub fn Sample.deleting(self, title: Str) -> ExportCall<()> {
+  segment = @segment(title)
+  job_count = @board().jobs.count(job => job.segment_id == segment.id)
+  Server.segments.delete(@id, Seen.of(segments.Deletion { segment, job_count }))
 }

@@ -1,8 +1,10 @@
 // The producer's changes to a running order.
-import calls
+import calls { Seen }
 import server/backend { Tx }
+import ../share/preview { Preview }
+import ../share/reshuffle { Change }
 import ../share/running_order { Segment, SegmentDetails }
-import ./state { Crew, State }
+import ./state { Crew, SavedShow, State }
 
 // Far more than a morning has room for. It bounds the work of planning a show.
 const max_segments = 200
@@ -21,6 +23,42 @@ export mutation add(edit db: State, edit tx: Tx, show_id: Text, details: Segment
   show.segments.push(Segment { id, title, minutes, area_id })
   db.put_show(show_id, show)
   id
+}
+
+// A reshuffle may squeeze setups out, since that's the producer's call, but only those that they
+// were shown. `seen` comes from the browser, so it's compared and never saved.
+export mutation publish(
+  edit db: State,
+  edit tx: Tx,
+  show_id: Text,
+  changes: List<Change>,
+  seen: Seen<Preview>,
+) {
+  crew = state.permit(tx, :order_show)
+  saved = db.show(crew, show_id)
+  after = reshuffle.apply(saved.shown(), changes)
+  for segment in after.segments { check_area(db, crew, segment.area_id) }
+  seen.check_unchanged(
+    Preview(saved.shown(), after, db.jobs_of(crew, show_id)),
+    message: "The show or its jobs have changed since that preview. Check it again, then publish.",
+  )
+  db.put_show(show_id, SavedShow { ..saved, segments: after.segments })
+}
+
+pub data Deletion { segment: Segment, job_count: Int }
+
+// A segment has to be dropped first, so that deleting one never changes a window unseen.
+export mutation delete(edit db: State, edit tx: Tx, show_id: Text, seen: Seen<Deletion>) {
+  crew = state.permit(tx, :order_show)
+  show = db.show(crew, show_id)
+  segment = show.segments.first_where(it => it.id == seen.value.segment.id) else return
+  if not segment.is_standby {
+    fail calls.invalid("Drop that segment to standby before deleting it.")
+  }
+
+  job_count = db.jobs_of(crew, show_id).count(job => job.segment_id == segment.id)
+  seen.check_unchanged(Deletion { segment, job_count })
+  db.remove_segment(show_id, segment.id)
 }
 
 fn check_area(db: State, crew: Crew, area_id: Text?) {

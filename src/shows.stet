@@ -1,17 +1,20 @@
 // Making shows, and reading one.
-import calls { Edit }
+import calls { Edit, Seen }
 import time
 import server/backend { Tx, User }
 import ../share/episode { Show, ShowDetails }
 import ../share/stage_jobs { Job }
 import ../share/studio { Area }
-import ./state { SavedShow, State }
+import ./state { Crew, SavedShow, State }
 
 // All that the page needs to work out a show's windows and job lists.
 pub data Board { id: Text, show: Show, jobs: List<Job>, areas: List<Area> }
 
 export query board(user: User, db: State, id: Text) -> Board {
-  crew = state.viewer(user)
+  board_of(db, state.viewer(user), id)
+}
+
+fn board_of(db: State, crew: Crew, id: Str) -> Board {
   Board {
     id,
     show: db.show(crew, id).shown(),
@@ -39,6 +42,12 @@ export mutation update(
   if details.date != show.details.date { check_not_past(details.date, tx.now) }
   db.put_show(id, SavedShow { ..show, details })
   details
+}
+
+export mutation delete(edit db: State, edit tx: Tx, seen: Seen<Board>) {
+  current = board_of(db, state.permit(tx, :order_show), seen.value.id)
+  seen.check_unchanged(current)
+  db.remove_show(current.id)
 }
 
 // The server doesn't know the studio's time zone, so it goes by the last place where a day ends.

@@ -1,5 +1,6 @@
 // What the server saves, and the rules that every change has to follow.
 part access
+part edits
 part job_rules
 
 import calls
@@ -148,17 +149,3 @@ pub State is saved_state.Stored {
     checks.guard_rule("a segment that has jobs isn't removed", no_orphans)
   }
 }
-
-pub fn State.put_area(edit self, id: Str, take area: SavedArea) { @areas.put(id, area) }
-pub fn State.add_show(edit self, id: Str, take show: SavedShow) { @shows.insert(id, show) }
-pub fn State.put_show(edit self, id: Str, take show: SavedShow) { @shows.put(id, show) }
-
-pub fn State.add_job(edit self, show_id: Str, id: Str, take job: SavedJob) {
-  @jobs.insert((show_id, id), job)
-}
-
-pub fn State.put_job(edit self, show_id: Str, id: Str, take job: SavedJob) {
-  @jobs.put((show_id, id), job)
-}
-
-pub fn State.remove_job(edit self, show_id: Str, id: Str) { @jobs.remove((show_id, id)) }

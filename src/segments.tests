@@ -1,0 +1,103 @@
+import tasks
+import server/scenarios
+import ./main { play }
+import ./people { invited }
+import ./sample { sample_show }
+import ./shows
+
+with scenarios
+
+test "only the producer reshuffles or deletes" {
+  play(() => {
+    show = sample_show()
+    other = each(copy show.manager, copy show.sam)
+    show.producer.send(show.publishing("Band", :drop))
+    for call in [
+      show.publishing("Yoga", :move_before(none)),
+      show.deleting("Band"),
+      Server.shows.delete(Seen.of(show.board())),
+    ] {
+      expect other.send(call) fails e and e.kind is :forbidden
+    }
+  })
+}
+
+test "no reshuffle changes a job, even one that it makes impossible" {
+  play(() => {
+    show = sample_show()
+    show.sam.send(show.ticking("Clear the hob", true))
+    before = show.board()
+    on_sofa = SegmentDetails { title: "Curry", minutes: 2, area_id: show.area_id("Sofa") }
+    step = each(reshuffle.Step.drop, :revise(on_sofa), :move_before(show.segment("Yoga").id))
+    show.producer.send(show.publishing("Curry", step))
+    expect show.board().show != before.show and show.board().jobs == before.jobs
+  })
+}
+
+test "a preview is out of date once it would squeeze something that it didn't show" {
+  play(() => {
+    show = sample_show()
+    shorter = SegmentDetails { title: "Papers", minutes: 5, area_id: show.area_id("Sofa") }
+    looked_harmless = show.publishing("Papers", :revise(shorter))
+    _ = show.manager.send(show.retiming("Clear the hob", 5))
+    expect show.producer.send(looked_harmless) fails e and e.message.contains("since that preview")
+    expect show.segment("Papers").minutes == 6
+  })
+}
+
+test "of two producers who publish at once, one is refused, and a tick among them is kept" {
+  play(() => {
+    (show, (second, _)) = (sample_show(), invited("Pat", :producer))
+    racing = [
+      (copy show.producer, show.publishing("Pancakes", :move_before(none))),
+      (second, show.publishing("Papers", :move_before(none))),
+      (copy show.jo, show.ticking("Lay out spices", true)),
+    ]
+    simulate(only: [], () => {
+      won = tasks.map_index(3, i => racing[i].0.post_call(racing[i].1).status() == 200)
+      expect won[0] != won[1] and show.job("Lay out spices").is_done()
+      expect show.titles().join(" ")
+        == if won[0] {
+          "Yoga Papers Curry Band Pancakes"
+        } else {
+          "Pancakes Yoga Curry Band Papers"
+        }
+    })
+  })
+}
+
+test "a reshuffle can't put a segment in an area that isn't in the studio" {
+  play(() => {
+    show = sample_show()
+    on_roof = SegmentDetails { title: "Yoga", minutes: 4, area_id: "roof" }
+    expect show.producer.send(show.publishing("Yoga", :revise(on_roof))) fails e
+      and e.kind is :invalid
+  })
+}
+
+test "a segment is only deleted from standby, and takes just its own jobs with it" {
+  play(() => {
+    show = sample_show()
+    expect show.producer.send(show.deleting("Curry")) fails e and e.message.contains("standby")
+    show.producer.send(show.publishing("Curry", :drop))
+    show.producer.send(show.deleting("Curry"))
+    expect show.titles() == ["Pancakes", "Yoga", "Papers", "Band"]
+    expect show.board().jobs.map(job => job.details.title) == ["Tune the drums"]
+  })
+}
+
+test "a segment or a show that has finished work isn't deleted" {
+  play(() => {
+    show = sample_show()
+    show.jo.send(show.ticking("Lay out spices", true))
+    show.producer.send(show.publishing("Curry", :drop))
+    for call in [show.deleting("Curry"), Server.shows.delete(Seen.of(show.board()))] {
+      expect show.producer.send(call) fails e and e.message.contains("has finished work")
+    }
+
+    expect show.board().jobs.size == 3
+    show.jo.send(show.ticking("Lay out spices", false))
+    show.producer.send(Server.shows.delete(Seen.of(show.board())))
+    expect show.board() fails e and e.kind is :not_found
+  })
+}

@@ -33,7 +33,9 @@ pub fn RunningOrder.start(self, index: Size) -> Int {
   @on_air + @segments[..index].sum(segment => segment.minutes)
 }
 
-pub fn RunningOrder.off_air(self) -> Int { @start(@segments.size) }
+pub fn RunningOrder.broadcast(self) -> Span {
+  Span { from: @on_air, until: @start(@segments.size) }
+}
 
 pub fn RunningOrder.airtime(self, index: Size) -> Span {
   require index < @segments.size

@@ -23,7 +23,7 @@ test "a window runs from the area's last use, or else from the crew call" {
 
   expect windows(order)
     == ["06:30–07:00", "06:30–07:05", "07:05–07:13", "06:30–07:19", "07:13–07:22", "07:19–07:29"]
-  expect spans.clock(order.off_air()) == "07:31"
+  expect order.broadcast().label() == "07:00–07:31"
 }
 
 test "segments that follow each other in one area have no time between them" {
@@ -36,4 +36,6 @@ test "one break doesn't close another's window" {
   expect windows(order) == ["06:30–07:00", "06:30–07:03"]
 }
 
-test "a show with no segments ends as it starts" { expect at_seven([]).off_air() == 420 }
+test "a show with no segments ends as it starts" {
+  expect at_seven([]).broadcast().label() == "07:00–07:00"
+}

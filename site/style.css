@@ -16,3 +16,14 @@
 .sign-in-again::backdrop { background: var(--background) }
 fieldset[name=code] { display: contents }
 .readable { max-width: 36rem }
+
+/* An area has one color on every screen. None of them is red. */
+.area-0 { --area: light-dark(#667085, #98a2b3) }
+.area-1 { --area: light-dark(#3b5bcc, #8da4f5) }
+.area-2 { --area: light-dark(#0c7a63, #52c9ab) }
+.area-3 { --area: light-dark(#8144c2, #c39bf0) }
+.area-4 { --area: light-dark(#8a6a00, #dcbc4a) }
+.area-5 { --area: light-dark(#0b7499, #5fc0e3) }
+.area-6 { --area: light-dark(#557a12, #a3cc5a) }
+
+.field-pair { display: grid; grid-template-columns: 1fr 1fr; gap: 1rem }

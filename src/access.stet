@@ -65,6 +65,12 @@ pub fn State.show(self, _crew: Crew, id: Str) -> SavedShow {
   @shows.get(id) else fail calls.not_found("That show has been deleted, or never existed.")
 }
 
+pub fn State.all_shows(self, _crew: Crew) -> List<(Text, SavedShow)> { @shows.all().to_list() }
+
+pub fn State.show_ids_from(self, _crew: Crew, first_day: time.Date, limit: Size) -> List<Text> {
+  @shows.all_by(it => it.date).from(first_day).limit(limit).keys()
+}
+
 // ## Jobs
 
 pub fn can_take_jobs(member: members.Member) -> Bool {

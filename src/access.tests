@@ -65,7 +65,8 @@ fn try_dated_calls(outsiders: [TestClient], board: shows.Board) {
 
 // Each role lists what it may use, so that a route that's added later has to refuse it.
 const for_accounts = "/_calls/account/* /_calls/reset/* /_calls/session /_calls/sign_out"
-const for_crew = "{for_accounts} /_calls/areas/list /_calls/shows/board /_calls/jobs/set_done"
+const for_reading_shows = "/_calls/shows/board /_calls/shows/list /_calls/shows/upcoming"
+const for_crew = "{for_accounts} /_calls/areas/list {for_reading_shows} /_calls/jobs/set_done"
 const for_managers = "{for_crew} /_calls/areas/* /_calls/jobs/* /_calls/people/*"
 
 fn set_up_crew(name: Str) -> Customer {

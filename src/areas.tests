@@ -6,7 +6,7 @@ import ./people { invited }
 
 test "the producer adds areas, but not the same one twice" with scenarios, test_tabs {
   play(() => {
-    tab = signed_in("producer").open_tab("/")
+    tab = signed_in("producer").open_tab("/studio")
     expect tab.is_visible("The studio has no areas yet.")
     for name in ["Sofa", "Kitchen", " kitchen"] {
       tab.type("New area", name)
@@ -14,7 +14,7 @@ test "the producer adds areas, but not the same one twice" with scenarios, test_
     }
 
     expect tab.texts(css("li .badge")) == ["Sofa", "Kitchen"]
-    expect tab.texts(css("li .hue-2")) == ["Kitchen"]
+    expect tab.texts(css("li .area-2")) == ["Kitchen"]
     expect tab.is_visible("There's already an area called Kitchen.")
   })
 }
@@ -22,7 +22,7 @@ test "the producer adds areas, but not the same one twice" with scenarios, test_
 test "a stagehand only sees the areas, and a newcomer doesn't" with scenarios, test_tabs {
   play(() => {
     (sam, _) = invited("Sam")
-    expect not sam.open_tab("/").is_visible("Add area")
+    expect not sam.open_tab("/studio").is_visible("Add area")
     expect sam.send(Server.areas.add("Roof")) fails e and e.kind is :forbidden
     expect joined("new").send(Server.areas.list()) fails e and e.kind is :forbidden
   })

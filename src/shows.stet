@@ -1,7 +1,8 @@
-// Making shows, and reading one.
+// Making shows, listing them and reading one.
 import calls { Edit, Seen }
+import fields
 import time
-import server/backend { Tx, User }
+import server/backend { Now, Tx, User }
 import ../share/episode { Show, ShowDetails }
 import ../share/stage_jobs { Job }
 import ../share/studio { Area }
@@ -21,6 +22,28 @@ fn board_of(db: State, crew: Crew, id: Str) -> Board {
     jobs: db.jobs_of(crew, id),
     areas: db.all_areas(crew),
   }
+}
+
+export query upcoming(user: User, db: State, now: Now) -> List<Board> {
+  crew = state.viewer(user)
+  db.show_ids_from(crew, earliest_today(now), 7).map(id => board_of(db, crew, id))
+}
+
+pub data ListedShow { id: Text, date: time.Date, title: Text, segments: Int, minutes: Int }
+
+pub ListedShow is fields.Fields
+
+export query list(user: User, db: State) -> List<ListedShow> {
+  db.all_shows(state.viewer(user)).map(((id, saved)) => {
+    order = saved.shown().running_order()
+    ListedShow {
+      id,
+      date: saved.details.date,
+      title: saved.details.title,
+      segments: order.segments.size,
+      minutes: order.broadcast().minutes(),
+    }
+  })
 }
 
 export mutation create(edit db: State, edit tx: Tx, details: ShowDetails) -> Text {

@@ -5,6 +5,8 @@ import ./layout { Doorway }
 import ./account_screen
 import ./people_screen
 import ./reset_screens
+import ./show_screen
+import ./shows_screen
 import ./sign_in { SignInForm }
 import ./studio_screen
 

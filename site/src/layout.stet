@@ -43,6 +43,9 @@ pub view Shell(children: view()) in Layout {
       <a class="brand" href="/"><Icon name={icons.sunrise} class="sunrise"/>"Resets"</a>
       <nav>
         <a href="/" aria-current={if @section == "shows" { "page" }}>
+          <Icon name={icons.tv}/>"Shows"
+        </a>
+        <a href="/studio" aria-current={if @section == "studio" { "page" }}>
           <Icon name={icons.sofa}/>"Studio"
         </a>
         if @me.duties.has(:let_in) {
@@ -70,3 +73,11 @@ pub view Shell(children: view()) in Layout {
 // An input and its label. If what's typed is refused, Stet puts the reason after the label, inside
 // the div.
 pub view Field(label: Str, ...input) {<div><label>{label} <input .../></label></div>}
+
+// The buttons at the foot of a form that's in a dialog.
+pub view FormButtons(accept: Str, on.cancel) {
+  <footer>
+    <button type="button" on.click={on.cancel()}>"Cancel"</button>
+    <button class="primary">{accept}</button>
+  </footer>
+}

@@ -1,9 +1,10 @@
 // The studio's areas.
 import ../../src/account
 import ../../src/areas
+import ./area_tag { AreaTag }
 import ./layout { Shell }
 
-view StudioScreen() at "/" in Shell {
+view StudioScreen() at "/studio" in Shell {
   live studio = await Server.areas.list()
   live me = await Server.account.me()
   live may_arrange = @me.duties.has(:arrange_studio)
@@ -19,7 +20,7 @@ view StudioScreen() at "/" in Shell {
     if @studio.is_empty() { <p class="empty">"The studio has no areas yet."</p> }
     <ul class="list">
       for area in @studio {
-        <li><span class="badge hue-{area.hue}">{area.name}</span></li>
+        <li><AreaTag area={area}/></li>
       }
     </ul>
     if @may_arrange { <NewAreaForm/> }

@@ -1,0 +1,66 @@
+// The producer's dialogs for a show's title, day and times.
+import editing { Draft }
+import router
+import time
+import widgets/dialog { Dialog }
+import ../../share/episode { ShowDetails }
+import ../../src/shows { Board }
+import ./layout { Field, FormButtons }
+import ./wall_clock
+
+pub view NewShowDialog(on.close) {
+  var draft = Draft.of(usual_details(wall_clock.today))
+
+  <Dialog aria-label="New show" on.close={on.close()}>
+    <h2>"New show"</h2>
+    <form
+      edits={edit @draft}
+      key={1}
+      on.submit={
+        id = await Server.shows.create(form)
+        router.push("/shows/{id}")
+      }
+    >
+      <ShowFields details={edit @draft}/>
+      <FormButtons accept="Create show" on.cancel={on.close()}/>
+    </form>
+  </Dialog>
+}
+
+fn usual_details(today: time.Date) -> ShowDetails {
+  ShowDetails {
+    title: "Morning show",
+    date: today.plus_days(1) else today,
+    crew_call: time.TimeOfDay { hour: 6, minute: 0, second: 0, ms: 0 },
+    on_air: time.TimeOfDay { hour: 7, minute: 0, second: 0, ms: 0 },
+  }
+}
+
+pub view EditShowDialog(board: Board, on.close) {
+  var draft = Draft.of(board.show.details)
+
+  <Dialog aria-label="Edit show" on.close={on.close()}>
+    <h2>"Edit show"</h2>
+    <form
+      edits={edit @draft}
+      key={board.id}
+      on.submit={
+        await Server.shows.update(board.id, form)
+        on.close()
+      }
+    >
+      <ShowFields details={edit @draft}/>
+      <FormButtons accept="Save" on.cancel={on.close()}/>
+    </form>
+  </Dialog>
+}
+
+view ShowFields(edit details: Draft<ShowDetails>) {
+  <Field label="Title" value={edit @details.title} required/>
+  <Field label="Day" type="date" value={edit @details.date} required/>
+  <div class="field-pair">
+    <Field label="Crew call" type="time" value={edit @details.crew_call} required/>
+    <Field label="On air" type="time" value={edit @details.on_air} required/>
+  </div>
+  <small class="muted">"Each area's first setup can start at the crew call."</small>
+}

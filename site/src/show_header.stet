@@ -1,0 +1,61 @@
+// A show's title and times, with the producer's menu for changing them.
+import calls
+import icons { Icon }
+import locale
+import router
+import widgets/dialog
+import widgets/menus { Menu, MenuItem }
+import ../../share/spans { clock }
+import ../../src/shows { Board }
+import ./show_forms { EditShowDialog }
+import ./wall_clock
+
+pub view ShowHeader(board: Board, may_edit: Bool) {
+  live details = board.show.details
+  live order = board.show.running_order()
+
+  <header>
+    <hgroup>
+      <div class="row">
+        <h1>{@details.title}</h1>
+        <span class="badge" class.warning={@details.date < wall_clock.today}>
+          {locale.relative_date(@details.date, wall_clock.today)}
+        </span>
+      </div>
+      <p>
+        "{locale.date(@details.date, :full)} · Crew call {clock(@order.crew_call)} · On air {@order.broadcast().label()}"
+      </p>
+    </hgroup>
+    if may_edit { <ShowMenu board={board}/> }
+  </header>
+}
+
+view ShowMenu(board: Board) {
+  var is_editing = false
+
+  // The server refuses if the show is no longer as it was when the question was asked.
+  action delete(asked_about: Board) {
+    skip if running
+
+    jobs = asked_about.jobs.size.with_noun("job", "jobs")
+    detail = "Its running order and {jobs} will be gone for good."
+    if await dialog.confirm(
+      "Delete this show?",
+      detail: detail,
+      accept: "Delete",
+      is_destructive: true,
+    ) {
+      await Server.shows.delete(calls.Seen.of(asked_about))
+      router.push("/")
+    }
+  }
+
+  <Menu class="ghost" aria-label="Show settings">
+    view label() { <Icon name={icons.settings_2}/>"Show settings" }
+    <MenuItem on.click={@is_editing = true}>"Edit title and times"</MenuItem>
+    <MenuItem class="danger" on.click={delete(board)}>"Delete show"</MenuItem>
+  </Menu>
+  if @is_editing {
+    <EditShowDialog board={board} on.close={@is_editing = false}/>
+  }
+}

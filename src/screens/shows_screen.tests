@@ -1,0 +1,64 @@
+import test_tabs { css }
+import server/scenarios { wait }
+import ../account { signed_in }
+import ../main { play }
+import ../sample { morning_of, sample_show }
+import ../shows
+
+with scenarios, test_tabs
+
+test "the producer makes a show, is told of mistakes, edits it and deletes it" {
+  play(() => {
+    tab = signed_in("producer").open_tab("/")
+    expect tab.has_text(css(".empty"), "No shows are coming up.")
+    tab.click("New show")
+    tab.type("Crew call", "07:30")
+    tab.click("Create show")
+    expect tab.is_visible("The crew call can't be after the show starts.")
+    tab.type("Crew call", "05:45")
+    tab.type("Day", "2027-02-01")
+    tab.click("Create show")
+    expect tab.is_visible("That day has already passed.")
+    tab.type("Day", "2027-03-03")
+    tab.click("Create show")
+    expect tab.is_visible("Wednesday, March 3, 2027 · Crew call 05:45 · On air 07:00–07:00")
+
+    tab.click("Show settings")
+    tab.click("Edit title and times")
+    tab.type("Title", "Sunrise")
+    tab.click("Save")
+    expect tab.texts(css("h1")) == ["Sunrise"]
+
+    tab.click("Show settings")
+    tab.click("Delete show")
+    tab.click("Delete")
+    expect tab.has_text(css(".empty"), "No shows are coming up.")
+  })
+}
+
+test "the cards go by date, and say whether the setups fit" {
+  play(() => {
+    show = sample_show()
+    _ = show.producer.send(Server.shows.create(morning_of("2027-03-01")))
+    tab = show.sam.open_tab("/")
+    expect tab.texts(css(".show-card .badge")) == ["today", "tomorrow"]
+    expect tab.texts(css(".show-card .status")) == ["No jobs yet", "Every setup fits"]
+    expect not tab.is_visible("New show")
+
+    show.producer.send(show.publishing("Papers", :drop))
+    wait(3s)
+    expect tab.texts(css(".show-card .status")) == ["No jobs yet", "1 setup doesn't fit"]
+    expect tab.is_visible("Tuesday, March 2, 2027 · 07:00–07:24") and tab.is_visible("4 segments")
+  })
+}
+
+test "a show that has gone out is only in the table" {
+  play(() => {
+    show = sample_show()
+    show.producer.send(show.publishing("Papers", :drop))
+    wait(40h)
+    tab = show.sam.open_tab("/")
+    expect tab.count(css(".show-card")) == 0
+    expect tab.texts(css("tbody td")) == ["Daybreak", "Mar 2, 2027", "4", "24"]
+  })
+}

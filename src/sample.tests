@@ -1,5 +1,6 @@
 // The show that most scenes start from.
 import calls { Edit, ExportCall, Seen }
+import test_tabs { BrowserTab }
 import time
 import server/scenarios { TestClient }
 import ../share/episode { ShowDetails }
@@ -53,6 +54,10 @@ pub fn sample_show() -> Sample {
 }
 
 pub fn Sample.board(self) -> Board { @producer.send(Server.shows.board(@id)) }
+
+pub fn Sample.open(self, person: TestClient, query: Str = "") -> BrowserTab {
+  person.open_tab("/shows/{@id}{query}")
+}
 
 pub fn Sample.titles(self) -> List<Text> { @board().show.segments.map(it => Text(it.title)) }
 

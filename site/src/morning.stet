@@ -1,0 +1,15 @@
+// A show with its plan worked out, which is what each of its tabs draws.
+import ../../share/plan { Setup }
+import ../../share/running_order { RunningOrder, Segment }
+import ../../share/studio { Area }
+import ../../src/shows { Board }
+import ./area_tag { area_of }
+
+pub data Morning { board: Board, order: RunningOrder, setups: List<Setup> }
+
+pub fn Morning.new(board: Board) -> Morning {
+  order = board.show.running_order()
+  Morning { board, order, setups: plan.setups(order, board.jobs) }
+}
+
+pub fn Morning.area(self, segment: Segment) -> Area { area_of(segment, @board.areas) }

@@ -1,0 +1,10 @@
+.new-segment { display: grid; max-width: none; gap: .75rem; padding: 1rem; border: 1px dashed var(--border); border-radius: var(--radius) }
+.new-segment .field-pair { grid-template-columns: 5rem 1fr; gap: .75rem }
+
+@media (width >= 40rem) {
+  .new-segment { grid-template-columns: 1fr 15rem auto; align-items: end }
+}
+
+@media print {
+  .new-segment { display: none }
+}

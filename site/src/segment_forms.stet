@@ -1,0 +1,56 @@
+// The producer's forms for a segment's title, length and area.
+import editing { Draft }
+import ../../share/running_order { SegmentDetails }
+import ../../share/studio { Area }
+import ../../src/segments
+import ../../src/shows { Board }
+import ./layout { Field }
+
+pub view NewSegmentForm(board: Board) {
+  var draft = Draft<SegmentDetails>.blank()
+
+  <form
+    class="new-segment"
+    aria-label="New segment"
+    edits={edit @draft}
+    key={board.id}
+    on.submit={
+      _ = await Server.segments.add(board.id, form)
+      form.reset()
+      Window.focus("new-segment")
+    }
+  >
+    <Field
+      id="new-segment"
+      label="New segment"
+      value={edit @draft.title}
+      required
+      autocomplete="off"
+    />
+    <LengthAndArea details={edit @draft} areas={board.areas}/>
+    <button>"Add segment"</button>
+  </form>
+  if board.areas.is_empty() {
+    <p class="alert">
+      <span>
+        "The studio has no areas yet. "
+        <a href="/studio">"Add the kitchen, the sofa and the rest."</a>
+      </span>
+    </p>
+  }
+}
+
+view LengthAndArea(edit details: Draft<SegmentDetails>, areas: [Area]) {
+  <div class="field-pair">
+    <Field label="Minutes" inputmode="numeric" value={edit @details.minutes} required/>
+    <div>
+      <label>
+        "Area"
+        <select value={edit @details.area_id}>
+          <option value="">"Off set"</option>
+          for area in areas { <option value={area.id}>{area.name}</option> }
+        </select>
+      </label>
+    </div>
+  </div>
+}

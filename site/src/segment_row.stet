@@ -1,0 +1,27 @@
+// One line of the running order.
+import ../../share/plan { Setup }
+import ../../share/spans { clock }
+import ../../share/studio { Area }
+import ./area_tag { AreaTag }
+import ./fit { FitBadge, FitMeter }
+
+pub view SegmentRow(setup: Setup, area: Area) {
+  <div class="segment">
+    <time class="number">{clock(setup.airtime.from)}</time>
+    <div class="what">
+      <strong>{setup.segment.title}</strong>
+      <div class="row">
+        <AreaTag area={area}/><small class="muted">"{setup.segment.minutes} min"</small>
+      </div>
+    </div>
+    <div class="reset">
+      if not setup.jobs.is_empty() {
+        <div class="row">
+          <small class="muted">"Setup {setup.minutes()} of {setup.window.minutes()} min"</small>
+          <span class="end"><FitBadge setup={setup}/></span>
+        </div>
+        <FitMeter setup={setup}/>
+      }
+    </div>
+  </div>
+}

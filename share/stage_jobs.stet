@@ -2,6 +2,8 @@
 import ./running_order { Title }
 import ./spans { Minutes }
 
+pub data Stagehand { key id: Text, name: Text }
+
 pub data JobDetails { title: Title, minutes: Minutes, stagehand_id: Text }
 
 pub data Tick { at: Moment }

@@ -27,3 +27,20 @@ fieldset[name=code] { display: contents }
 .area-6 { --area: light-dark(#557a12, #a3cc5a) }
 
 .field-pair { display: grid; grid-template-columns: 1fr 1fr; gap: 1rem }
+
+/* The panel beside the running order, and the notices in it. */
+.panel { max-height: calc(100dvh - 6rem) }
+.panel.preview { border-color: var(--primary); box-shadow: 0 0 0 3px var(--selected) }
+.notices { display: grid; gap: .5rem; margin: 0; padding: 0; overflow-y: auto; list-style: none }
+.notices:not(:has(li)) { display: none }
+.notice { display: grid; gap: .2rem; margin: 0; padding: .65rem .8rem; border-radius: var(--radius); overflow-wrap: anywhere }
+.notice strong, .notice svg { color: var(--notice) }
+.notice[data-tone=danger] { --notice: var(--destructive); background: var(--destructive-soft) }
+.notice[data-tone=warning] { --notice: var(--warning); background: var(--warning-soft) }
+.notice[data-tone=success] { --notice: var(--success); background: var(--success-soft) }
+.lost-job { display: flex; gap: .35rem; font-size: .92em }
+.lost-job svg { flex: none; margin-top: .15em }
+
+@media (width < 62rem) {
+  .panel { max-height: 42dvh }
+}

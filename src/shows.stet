@@ -4,24 +4,34 @@ import fields
 import time
 import server/backend { Now, Tx, User }
 import ../share/episode { Show, ShowDetails }
-import ../share/stage_jobs { Job }
+import ../share/stage_jobs { Job, Stagehand }
 import ../share/studio { Area }
 import ./state { Crew, SavedShow, State }
 
-// All that the page needs to work out a show's windows and job lists.
-pub data Board { id: Text, show: Show, jobs: List<Job>, areas: List<Area> }
+// All that the page needs to work out a show's windows and job lists. `stagehands` has those who
+// have jobs in it.
+pub data Board {
+  id: Text,
+  show: Show,
+  jobs: List<Job>,
+  areas: List<Area>,
+  stagehands: List<Stagehand>,
+}
 
 export query board(user: User, db: State, id: Text) -> Board {
   board_of(db, state.viewer(user), id)
 }
 
 fn board_of(db: State, crew: Crew, id: Str) -> Board {
-  Board {
-    id,
-    show: db.show(crew, id).shown(),
-    jobs: db.jobs_of(crew, id),
-    areas: db.all_areas(crew),
+  jobs = db.jobs_of(crew, id)
+  var stagehands = List<Stagehand>()
+  for user_id in Set.of(jobs.map(job => job.details.stagehand_id)) {
+    // Withdrawing an invitation removes its name.
+    stagehands.push(Stagehand { id: user_id, name: db.names.get(user_id) else "A former invitee" })
   }
+
+  stagehands.sort_by(it => it.name[..])
+  Board { id, show: db.show(crew, id).shown(), jobs, areas: db.all_areas(crew), stagehands }
 }
 
 export query upcoming(user: User, db: State, now: Now) -> List<Board> {

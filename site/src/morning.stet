@@ -13,3 +13,8 @@ pub fn Morning.new(board: Board) -> Morning {
 }
 
 pub fn Morning.area(self, segment: Segment) -> Area { area_of(segment, @board.areas) }
+
+pub fn Morning.name_of(self, stagehand_id: Str) -> Text {
+  @board.stagehands.first_where(it => it.id == stagehand_id)?.name
+    else panic("a board names everyone who has a job")
+}

@@ -1,10 +1,11 @@
 // The producer's forms for a segment's title, length and area.
 import editing { Draft }
-import ../../share/running_order { SegmentDetails }
+import widgets/dialog { Dialog }
+import ../../share/running_order { Segment, SegmentDetails }
 import ../../share/studio { Area }
 import ../../src/segments
 import ../../src/shows { Board }
-import ./layout { Field }
+import ./layout { Field, FormButtons }
 
 pub view NewSegmentForm(board: Board) {
   var draft = Draft<SegmentDetails>.blank()
@@ -38,6 +39,31 @@ pub view NewSegmentForm(board: Board) {
       </span>
     </p>
   }
+}
+
+// A new length or area moves other segments' windows, so it's previewed as a move is.
+pub view EditSegmentDialog(segment: Segment, areas: [Area], on.revise: SegmentDetails, on.close) {
+  var draft = Draft.of(SegmentDetails {
+    title: segment.title,
+    minutes: segment.minutes,
+    area_id: segment.area_id,
+  })
+
+  <Dialog aria-label="Edit segment" on.close={on.close()}>
+    <h2>"Edit segment"</h2>
+    <form
+      edits={edit @draft}
+      key={segment.id}
+      on.submit={
+        on.revise(form)
+        on.close()
+      }
+    >
+      <Field label="Title" value={edit @draft.title} required/>
+      <LengthAndArea details={edit @draft} areas={areas}/>
+      <FormButtons accept="Preview" on.cancel={on.close()}/>
+    </form>
+  </Dialog>
 }
 
 view LengthAndArea(edit details: Draft<SegmentDetails>, areas: [Area]) {

@@ -5,13 +5,14 @@ import ../../share/studio { Area }
 import ./area_tag { AreaTag }
 import ./fit { FitBadge, FitMeter }
 
-pub view SegmentRow(setup: Setup, area: Area) {
+pub view SegmentRow(setup: Setup, area: Area, is_changed: Bool = false, children: view()) {
   <div class="segment">
     <time class="number">{clock(setup.airtime.from)}</time>
     <div class="what">
       <strong>{setup.segment.title}</strong>
       <div class="row">
         <AreaTag area={area}/><small class="muted">"{setup.segment.minutes} min"</small>
+        if is_changed { <span class="badge primary">"Changed"</span> }
       </div>
     </div>
     <div class="reset">
@@ -23,5 +24,6 @@ pub view SegmentRow(setup: Setup, area: Area) {
         <FitMeter setup={setup}/>
       }
     </div>
+    <div>children()</div>
   </div>
 }

@@ -1,5 +1,5 @@
-import test_tabs { css }
-import server/scenarios
+import test_tabs { BrowserTab, css }
+import server/scenarios { wait }
 import ../main { play }
 import ../sample { sample_show }
 
@@ -30,9 +30,118 @@ test "the producer adds a segment once, even if the reply is lost" {
     tab.type("Area", area)
     tab.set_network(:lost_reply(1))
     tab.click("Add segment")
-    scenarios.wait(45s)
+    wait(45s)
     expect show.titles()[4..] == ["Band", "Quiz"] and tab.value("New segment") == ""
     expect tab.texts(css(".segment .area-tag")).last() == area
     expect tab.has_text(css("hgroup"), "On air 07:00–07:33")
+  })
+}
+
+pub fn drop(tab: BrowserTab, title: Str) {
+  tab.click("Change {title}")
+  tab.click("Drop to standby")
+}
+
+pub fn notices(tab: BrowserTab) -> List<Text> { tab.texts(css(".notice > *")) }
+
+fn move_up(tab: BrowserTab, title: Str) {
+  tab.press_in("Move {title}", "space")
+  tab.press("up")
+  tab.press("space")
+}
+
+fn set_length(tab: BrowserTab, title: Str, minutes: Str) {
+  tab.click("Change {title}")
+  tab.click("Edit segment")
+  tab.type(css("dialog [inputmode]"), minutes)
+  tab.click("Preview")
+}
+
+fn titles(tab: BrowserTab) -> Text { tab.texts(css(".segment strong")).join(" ") }
+
+test "a move is previewed for the producer alone, and reaches the crew when it's published" {
+  play(() => {
+    show = sample_show()
+    show.sam.send(show.ticking("Clear the hob", true))
+    (tab, floor) = (show.open(show.producer), show.open(show.manager, "?tab=order"))
+    move_up(tab, "Curry")
+    expect tab.is_visible("1 setup gets squeezed out")
+      and tab.is_visible("1 finished job stays ticked.")
+    expect notices(tab)
+      == ["Curry", "Needs 9 min, and would have 4 instead of 10.", "Lay out spices · Jo, 5 min"]
+    wait(3s)
+    expect titles(floor) == "Pancakes Yoga Papers Curry Band" and not floor.is_visible("Move Curry")
+
+    tab.click("Publish")
+    wait(3s)
+    expect titles(floor) == "Pancakes Yoga Curry Papers Band" and not tab.is_visible("Publish")
+    expect floor.texts(css(".segment .fit")) == ["5 min short", "8 min spare"]
+    expect show.job("Clear the hob").is_done()
+  })
+}
+
+test "a new length is previewed too, and can be undone or discarded" {
+  play(() => {
+    show = sample_show()
+    tab = show.open(show.producer)
+    set_length(tab, "Papers", "5")
+    expect tab.is_visible("No setup gets squeezed out") and tab.is_visible("Just fits")
+    set_length(tab, "Yoga", "3")
+    expect tab.is_visible("Needs 9 min, and would have 8 instead of 10.")
+    tab.click("Undo")
+    expect tab.is_visible("Just fits")
+    tab.click("Discard")
+    expect tab.is_visible("1 min spare") and show.segment("Papers").minutes == 6
+  })
+}
+
+test "Publish stops once if a job has changed the preview under the producer's eyes" {
+  play(() => {
+    show = sample_show()
+    tab = show.open(show.producer)
+    set_length(tab, "Papers", "5")
+    _ = show.manager.send(show.retiming("Clear the hob", 5))
+    wait(3s)
+    tab.click("Publish")
+    expect tab.is_visible("1 setup gets squeezed out") and show.segment("Papers").minutes == 6
+    expect tab.has_text(css("body"), "has changed since")
+    tab.click("Publish")
+    expect show.segment("Papers").minutes == 5
+  })
+}
+
+test "a reshuffle whose reply is lost is published once" {
+  play(() => {
+    show = sample_show()
+    tab = show.open(show.producer)
+    move_up(tab, "Band")
+    tab.set_network(:lost_reply(1), only: "/_calls/segments/publish")
+    tab.click("Publish")
+    wait(45s)
+    expect show.titles().join(" ") == "Pancakes Yoga Papers Band Curry"
+      and not tab.is_visible("Publish")
+  })
+}
+
+test "a dropped segment waits on standby, to be put back or deleted" {
+  play(() => {
+    show = sample_show()
+    show.sam.send(show.ticking("Tune the drums", true))
+    tab = show.open(show.producer)
+    for title in ["Yoga", "Papers", "Band"] { drop(tab, title) }
+    tab.click("Publish")
+    expect tab.texts(css(".standby small")) == ["4 min", "6 min", "5 min · 1 of 1 job done"]
+    expect not tab.is_visible("Delete Band")
+
+    tab.click("Put back Papers")
+    expect notices(tab)[..2]
+      == ["Curry still doesn't fit", "Needs 9 min, and would have 6 instead of 0."]
+    tab.click("Put back Yoga")
+    expect notices(tab) == ["Curry fits again", "Needs 9 min, and would have 10 instead of 0."]
+
+    tab.click("Discard")
+    tab.click("Delete Yoga")
+    tab.click("Delete")
+    expect show.titles() == ["Pancakes", "Papers", "Curry", "Band"]
   })
 }

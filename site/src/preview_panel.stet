@@ -1,0 +1,87 @@
+// What a reshuffle would do, and the button that publishes it.
+import calls
+import icons { Icon }
+import ../../share/preview { AffectedJob, Effect }
+import ./morning { Morning }
+import ./trial { trial_of }
+
+pub view PreviewPanel(trial: trial_of) {
+  live squeezed = trial.effects.with_outcome(:squeezed)
+  live others = trial.effects.effects.filter(it => it.outcome is not :squeezed)
+  live done = trial.outcome.board.jobs.count(job => job.is_done())
+
+  <section class="card stack panel preview" aria-label="Reshuffle preview">
+    <hgroup>
+      <small class="muted">"Preview · only you can see this"</small>
+      <h2 role="status" class={if @squeezed.is_empty() { "success" } else { "danger" }}>
+        if @squeezed.is_empty() {
+          "No setup gets squeezed out"
+        } else {
+          "{@squeezed.size.with_noun("setup gets", "setups get")} squeezed out"
+        }
+      </h2>
+    </hgroup>
+    <ul class="notices">
+      for effect in @squeezed + @others key effect.segment.id {
+        <EffectNotice effect={effect} morning={trial.outcome}/>
+      }
+      for job in trial.effects.new_clashes {
+        <li class="notice" data-tone="warning">
+          <strong>
+            "{trial.outcome.name_of(job.details.stagehand_id)} would be needed elsewhere"
+          </strong>
+          <p>"There'd be no free gap for “{job.details.title}”."</p>
+        </li>
+      }
+    </ul>
+    if @done > 0 {
+      <small class="muted">
+        "{@done.with_noun("finished job stays", "finished jobs stay")} ticked."
+      </small>
+    }
+    <div class="row">
+      // The key keeps the producer's own changes from being taken for someone else's.
+      <PublishButton trial={trial} key={trial.changes.size}/>
+      <button class="ghost end" on.click={trial.undo()}><Icon name={icons.undo_2}/>"Undo"</button>
+      <button class="ghost" on.click={trial.discard()}>"Discard"</button>
+    </div>
+  </section>
+}
+
+view PublishButton(trial: trial_of) {
+  live decision = calls.deciding_on(trial.effects)
+
+  <button class="primary" on.click={trial.publish(@decision.seen)}>"Publish"</button>
+}
+
+view EffectNotice(effect: Effect, morning: Morning) {
+  live title = effect.segment.title
+
+  <li class="notice" data-tone={if effect.outcome is :rescued { "success" } else { "danger" }}>
+    <strong>
+      match effect.outcome {
+        :squeezed => "{@title}"
+        :still_short => "{@title} still doesn't fit"
+        :rescued => "{@title} fits again"
+      }
+    </strong>
+    <p>
+      "Needs {effect.needs} min, and would have {effect.has}"
+      if effect.had is some(had) and had != effect.has { " instead of {had}" }
+      "."
+    </p>
+    for job in effect.squeezed_out { <LostJob job={job} morning={morning}/> }
+  </li>
+}
+
+view LostJob(job: AffectedJob, morning: Morning) {
+  live is_done = morning.board.jobs.any(it => it.id == job.id and it.is_done())
+
+  <p class="lost-job">
+    <Icon name={if @is_done { icons.check } else { icons.x }}/>
+    <span>
+      "{job.details.title} · {morning.name_of(job.details.stagehand_id)}, {job.details.minutes} min"
+      if @is_done { " (already done)" }
+    </span>
+  </p>
+}

@@ -1,0 +1,37 @@
+// A reshuffle that the producer is trying out. Nobody else sees it until it's published.
+import calls { Seen }
+import router
+import widgets/toasts
+import ../../share/preview { Preview }
+import ../../share/reshuffle { Change, Step }
+import ../../src/segments
+import ../../src/shows { Board }
+import ./morning { Morning }
+
+pub helper trial_of(board: Board) {
+  pub var changes: List<Change> = []
+  live show = reshuffle.apply(board.show, @changes)
+
+  pub live is_open = not @changes.is_empty()
+  pub live outcome = Morning(Board { ..board, show: @show })
+  pub live effects = Preview(board.show, @show, board.jobs)
+  pub live is_publishing = publish.running
+
+  pub fn change(segment_id: Str, step: Step) { @changes.push(Change { segment_id, step }) }
+  pub fn undo() { _ = @changes.pop() }
+  pub fn discard() { @changes.clear() }
+
+  pub action publish(seen: Seen<Preview>) {
+    skip if running
+
+    await Server.segments.publish(board.id, @changes, seen)
+    @changes.clear()
+    toasts.show("The new running order is with the crew.", kind: :success)
+  }
+
+  task warn_before_leaving {
+    run while @is_open
+
+    await router.ask_before_leaving("Leave without publishing your reshuffle?")
+  }
+}

@@ -22,7 +22,10 @@ pub data Setup {
 
 pub fn Setup.minutes(self) -> Int { @jobs.sum(timed => timed.job.details.minutes) }
 
-pub fn Setup.minutes_short(self) -> Int { max(0, @minutes() - @window.minutes()) }
+// This is negative if the setup doesn't fit.
+pub fn Setup.minutes_spare(self) -> Int { @window.minutes() - @minutes() }
+
+pub fn Setup.minutes_short(self) -> Int { max(0, -@minutes_spare()) }
 
 pub fn Setup.fits(self) -> Bool {
   claim result == (@jobs.sum(timed => timed.job.details.minutes) <= @window.until - @window.from)

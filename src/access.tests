@@ -66,7 +66,7 @@ fn try_dated_calls(outsiders: [TestClient], board: shows.Board) {
 // Each role lists what it may use, so that a route that's added later has to refuse it.
 const for_accounts = "/_calls/account/* /_calls/reset/* /_calls/session /_calls/sign_out"
 const for_reading_shows = "/_calls/shows/board /_calls/shows/list /_calls/shows/upcoming"
-const for_crew = "{for_accounts} /_calls/areas/list {for_reading_shows} /_calls/jobs/set_done"
+const for_crew = "{for_accounts} /_calls/areas/list {for_reading_shows} /_calls/jobs/set_done /_calls/people/stagehands"
 const for_managers = "{for_crew} /_calls/areas/* /_calls/jobs/* /_calls/people/*"
 
 fn set_up_crew(name: Str) -> Customer {
@@ -104,6 +104,7 @@ fn use_each_route(show: Sample, name: Str, stagehand_id: Str) {
   _ = show.manager.send(show.retiming("Wipe", 3))
   show.sam.send(show.ticking("Mop", true))
   spare = show.job("Dust")
+  show.manager.send(Server.jobs.put_ahead(show.id, spare.id, show.job("Wipe").id))
   show.manager.send(Server.jobs.delete(show.id, spare.id, Seen.of(spare.details)))
   show.producer.send(show.publishing("Pancakes", :drop))
   show.producer.send(show.deleting("Pancakes"))

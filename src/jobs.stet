@@ -55,6 +55,19 @@ export mutation delete(
   db.remove_job(show_id, id)
 }
 
+// Swaps two jobs of one setup, unless the first is already ahead.
+export mutation put_ahead(edit db: State, edit tx: Tx, show_id: Text, id: Text, other_id: Text) {
+  crew = state.permit(tx, :plan_jobs)
+  (job, other) = (db.job(crew, show_id, id), db.job(crew, show_id, other_id))
+  if job.segment_id != other.segment_id {
+    fail calls.invalid("Those jobs are for different segments.")
+  }
+
+  if job.sort_key <= other.sort_key { return }
+  db.put_job(show_id, id, SavedJob { ..job, sort_key: other.sort_key })
+  db.put_job(show_id, other_id, SavedJob { ..other, sort_key: job.sort_key })
+}
+
 // `seen` stops a stagehand from ticking a job that has become a different one since they read it.
 export mutation set_done(
   edit db: State,

@@ -14,6 +14,8 @@ test "only the floor manager plans jobs" {
     expect other.send(Server.jobs.add(show.id, job.segment_id, job.details)) fails e
       and e.message == "Only the floor manager can plan jobs."
     expect other.send(Server.jobs.update(show.id, job.id, longer)) fails e and e.kind is :forbidden
+    expect other.send(Server.jobs.put_ahead(show.id, show.job("Lay out spices").id, job.id)) fails e
+      and e.kind is :forbidden
     expect other.send(Server.jobs.delete(show.id, job.id, Seen.of(job.details))) fails e
       and e.kind is :forbidden
   })

@@ -4,10 +4,11 @@
 //
 // Nothing here sets a password or an address, since whoever can do that can sign in as anyone, and
 // read what's private to them. People choose their own passwords, by a link that's mailed to them.
-import server/backend { After, Staff, Tx }
+import server/backend { After, Staff, Tx, User }
 import server/members
 import server/password_reset
 import ../share/roles { Role }
+import ../share/stage_jobs { Stagehand }
 import ./account { UserName }
 import ./account_mail
 import ./state { database, State }
@@ -47,6 +48,16 @@ export query list(staff: Staff) -> List<Person> {
         and staff.role >= Role.producer.rank()
         and member.id != staff.id),
   })
+}
+
+// Those who can be given a job now.
+export query stagehands(user: User) -> List<Stagehand> {
+  _ = state.viewer(user)
+  database.members()
+    .list().items
+    .filter(state.can_take_jobs)
+    .map(member => Stagehand { id: member.id, name: account.name_of(database.state(), member.id) })
+    .sorted_by(stagehand => stagehand.name[..])
 }
 
 // Adds a member, and mails them a link. Until they've used it, inviting them again sends a new one.

@@ -3,7 +3,7 @@ import icons { Icon }
 import ../../share/plan { Setup }
 
 pub view FitBadge(setup: Setup) {
-  live spare = setup.window.minutes() - setup.minutes()
+  live spare = setup.minutes_spare()
 
   if not setup.fits() {
     <span class="badge danger fit">

@@ -1,0 +1,92 @@
+// Each segment's window, and the jobs that have to fit in it.
+import icons { Icon }
+import ../../share/plan { Setup }
+import ../../share/spans { clock }
+import ../../share/stage_jobs { Stagehand }
+import ./area_tag { AreaTag }
+import ./fit { FitBadge, FitMeter }
+import ./job_forms { NewJobDialog }
+import ./morning { Morning }
+import ./setup_job { JobMenu, SetupJob }
+
+pub view SetupsTab(morning: Morning, available: [Stagehand], may_plan: Bool) {
+  live shown = morning.setups.filter(setup => may_plan or not setup.jobs.is_empty())
+
+  if morning.setups.is_empty() {
+    <p class="empty">"Jobs can be added once the producer has put in some segments."</p>
+  } else if @shown.is_empty() {
+    <p class="empty">"The floor manager hasn't added any jobs yet."</p>
+  }
+  <div class="setups">
+    for setup in @shown key setup.segment.id {
+      <SetupCard setup={setup} morning={morning} available={available} may_plan={may_plan}/>
+    }
+  </div>
+}
+
+view SetupCard(setup: Setup, morning: Morning, available: [Stagehand], may_plan: Bool) {
+  live title = setup.segment.title
+  var is_adding = false
+
+  <section
+    class="card setup"
+    class.is-bare={setup.jobs.is_empty()}
+    class.is-short={not setup.fits()}
+    aria-label={@title}
+  >
+    <div class="about">
+      <div class="row">
+        <h3><span class="muted number">"{clock(setup.airtime.from)} "</span>{@title}</h3>
+        <AreaTag area={morning.area(setup.segment)}/>
+      </div>
+      if not setup.jobs.is_empty() { <WindowSummary setup={setup}/> }
+    </div>
+    <div class="work">
+      if setup.jobs.is_empty() {
+        <small class="muted">"No jobs · {setup.window.minutes()} min free"</small>
+      }
+      for i, timed in setup.jobs key timed.job.id {
+        <SetupJob timed={timed} morning={morning} available={available}>
+          if may_plan {
+            <JobMenu
+              show_id={morning.board.id}
+              setup={setup}
+              job={timed.job}
+              above={setup.jobs[..i].last()?.job.id}
+              available={available}
+            />
+          }
+        </SetupJob>
+      }
+      if may_plan {
+        <button
+          class="ghost small add"
+          aria-label="Add a job for {@title}"
+          on.click={@is_adding = true}
+        >
+          <Icon name={icons.plus}/>"Add a job"
+        </button>
+      }
+    </div>
+  </section>
+  if @is_adding {
+    <NewJobDialog
+      show_id={morning.board.id}
+      setup={setup}
+      available={available}
+      on.close={@is_adding = false}
+    />
+  }
+}
+
+view WindowSummary(setup: Setup) {
+  <small class="muted window">
+    "Free {setup.window.label()}, "
+    if setup.previous is some(previous) { "after {previous.title}" } else { "from the crew call" }
+  </small>
+  <div class="row">
+    <small class="total">"{setup.minutes()} min of jobs in {setup.window.minutes()}"</small>
+    <span class="end"><FitBadge setup={setup}/></span>
+  </div>
+  <FitMeter setup={setup}/>
+}

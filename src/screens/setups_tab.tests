@@ -1,0 +1,82 @@
+import test_tabs { BrowserTab, css }
+import server/scenarios { wait }
+import ../main { play }
+import ../people
+import ../sample { sample_show }
+
+with scenarios, test_tabs
+
+fn statuses(tab: BrowserTab) -> List<Text> { tab.texts(css(".job-status")) }
+
+fn choose(tab: BrowserTab, job: Str, item: Str) {
+  tab.click("Change {job}")
+  tab.click(item)
+}
+
+test "each setup has its window and its jobs' times, and only the floor manager gets the buttons" {
+  play(() => {
+    show = sample_show()
+    tab = show.open(each(copy show.producer, copy show.sam), "?tab=setups")
+    expect tab.texts(css(".window"))
+      == ["Free 07:08–07:18, after Pancakes", "Free 07:12–07:25, after Yoga"]
+    expect tab.texts(css(".total")) == ["9 min of jobs in 10", "5 min of jobs in 13"]
+    expect tab.texts(css(".setup-job small")) == ["Sam · 4 min", "Jo · 5 min", "Sam · 5 min"]
+    expect statuses(tab) == ["07:08–07:12", "07:12–07:17", "07:12–07:17"]
+    expect tab.count(css(".setup button")) == 0
+  })
+}
+
+test "the floor manager is warned of a job that won't fit, and can put it ahead of another" {
+  play(() => {
+    show = sample_show()
+    tab = show.open(show.manager)
+    tab.click("Add a job for Curry")
+    tab.type("Job", "Warm the plates")
+    tab.type("Minutes", "3")
+    tab.type("Stagehand", "Jo")
+    expect tab.is_visible("The setup would be 2 min short.")
+    tab.click("Add job")
+    expect tab.texts(css(".fit")) == ["2 min short", "8 min spare"]
+    expect statuses(tab)[..3] == ["07:08–07:12", "07:12–07:17", "Squeezed out"]
+
+    choose(tab, "Warm the plates", "Do it earlier")
+    expect tab.texts(css(".setup-job .what span"))[..3]
+      == ["Clear the hob", "Warm the plates", "Lay out spices"]
+    expect statuses(tab)[..3] == ["07:08–07:12", "07:12–07:15", "Squeezed out"]
+  })
+}
+
+test "the floor manager reassigns a leaver's job, and deletes another" {
+  play(() => {
+    show = sample_show()
+    show.producer.send(
+      Server.people.set_disabled(show.job("Lay out spices").details.stagehand_id, true)
+    )
+    tab = show.open(show.manager)
+    expect tab.is_visible("Jo is no longer a stagehand · 5 min")
+    choose(tab, "Lay out spices", "Edit or reassign")
+    expect tab.is_visible("That leaves 1 min of the window.")
+    tab.type("Stagehand", "Sam")
+    tab.click("Save")
+    expect statuses(tab) == ["07:08–07:12", "07:12–07:17", "07:17–07:22"]
+
+    choose(tab, "Clear the hob", "Delete job")
+    tab.click("Delete")
+    expect statuses(tab) == ["07:08–07:13", "07:13–07:18"]
+  })
+}
+
+test "a job that's ticked while it's being edited stays as it was done" {
+  play(() => {
+    show = sample_show()
+    tab = show.open(show.manager)
+    choose(tab, "Clear the hob", "Edit or reassign")
+    tab.type("Minutes", "2")
+    show.sam.send(show.ticking("Clear the hob", true))
+    wait(3s)
+    tab.click("Save")
+    expect tab.has_text(css("dialog"), "That job has been ticked off")
+    tab.click("Cancel")
+    expect statuses(tab)[0] == "Done" and not tab.is_visible("Change Clear the hob")
+  })
+}

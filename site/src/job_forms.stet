@@ -60,6 +60,11 @@ view JobFields(edit details: Draft<JobDetails>, available: [Stagehand], room: In
         "Stagehand"
         <select value={edit @details.stagehand_id} required>
           <option value="">"Choose…"</option>
+          if @details.stagehand_id.value() is some(id)
+              and id != ""
+              and not available.any(it => it.id == id) {
+            <option value={id}>"No longer a stagehand"</option>
+          }
           for stagehand in available { <option value={stagehand.id}>{stagehand.name}</option> }
         </select>
       </label>

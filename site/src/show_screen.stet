@@ -4,6 +4,7 @@ import ../../share/roles { Role }
 import ../../src/account
 import ../../src/people
 import ../../src/shows
+import ./job_lists { CrewTab, MyJobsTab }
 import ./layout { Shell }
 import ./morning { Morning }
 import ./order_tab { OrderTab }
@@ -12,11 +13,14 @@ import ./show_header { ShowHeader }
 import ./trial { trial_of }
 
 table ShowTab | label: Str {
+  mine        | "My jobs"
   order       | "Running order"
   setups      | "Setups"
+  crew        | "Crew"
 }
 
 table first_tab(role: Role) -> ShowTab {
+  :stagehand     => :mine
   :floor_manager => :setups
   _              => :order
 }
@@ -27,7 +31,14 @@ view ShowScreen(id: Text, edit tab: ShowTab? = none) at "/shows/{id}" in Shell {
   live available = await Server.people.stagehands()
   live morning = Morning(@board)
   live trial = trial_of(@board)
-  live selected = @tab else first_tab(@me.role)
+  live has_own_list = @me.role is :stagehand or @board.stagehands.any(it => it.id == @me.id)
+  live offered = ShowTab.all.filter(it => it is not :mine or @has_own_list)
+  live selected = if @tab is some(chosen) and @offered.has(chosen) {
+    chosen
+  } else {
+    first_tab(@me.role)
+  }
+
   live may_reorder = @me.duties.has(:order_show)
 
   <title>{@board.show.details.title}</title>
@@ -36,7 +47,7 @@ view ShowScreen(id: Text, edit tab: ShowTab? = none) at "/shows/{id}" in Shell {
     <tabs.Tabs
       id="show"
       aria-label="Views of the show"
-      items={ShowTab.all}
+      items={@offered}
       selected={@selected}
       on.select={@tab = value}
     >
@@ -44,6 +55,8 @@ view ShowScreen(id: Text, edit tab: ShowTab? = none) at "/shows/{id}" in Shell {
     </tabs.Tabs>
     <tabs.Panel id="show" class="stack">
       match @selected {
+        :mine => <MyJobsTab morning={@morning} my_id={@me.id}/>
+        :crew => <CrewTab morning={@morning}/>
         :order => <OrderTab trial={@trial} may_reorder={@may_reorder}/>
         :setups => <SetupsTab
           morning={@morning}

@@ -1,0 +1,60 @@
+import test_tabs { css }
+import server/scenarios { wait }
+import ../main { play }
+import ../people { invited }
+import ../sample { sample_show }
+
+with scenarios, test_tabs
+
+test "a stagehand opens on their own jobs, in order, and the floor sees each tick" {
+  play(() => {
+    show = sample_show()
+    (tab, floor) = (show.open(show.sam), show.open(show.manager, "?tab=crew"))
+    expect tab.texts(css(".my-job strong")) == ["Clear the hob", "Tune the drums"]
+    expect tab.texts(css(".job-status")) == ["07:08–07:12", "07:12–07:17"]
+    expect tab.texts(css(".purpose")) == ["Kitchen for Curry at 07:18", "Stage for Band at 07:25"]
+
+    tab.click("Clear the hob")
+    wait(3s)
+    expect tab.texts(css(".is-next strong")) == ["Tune the drums"]
+    expect floor.texts(css(".crew hgroup > *"))
+      == ["Jo", "0 of 1 done · 5 min of work left", "Sam", "1 of 2 done · 5 min of work left"]
+    expect floor.texts(css(".job-status")) == ["07:12–07:17", "Done", "07:12–07:17"]
+
+    tab.click("Clear the hob")
+    expect tab.is_visible("0 of 2 done · 9 min of work left")
+  })
+}
+
+test "a reshuffle reorders a stagehand's list, and their tick moves with its job" {
+  play(() => {
+    show = sample_show()
+    (sam, jo) = (show.open(show.sam), show.open(show.jo))
+    sam.click("Clear the hob")
+    show.producer.send(show.publishing("Yoga", :move_before(none)))
+    wait(3s)
+    expect sam.texts(css(".my-job strong")) == ["Tune the drums", "Clear the hob"]
+    expect sam.texts(css(".job-status")) == ["06:30–06:35", "Done"]
+      and sam.is_checked("Clear the hob")
+    expect jo.texts(css(".job-status")) == ["Squeezed out"]
+  })
+}
+
+test "a tick shows at once, and goes back if it can't be saved" {
+  play(() => {
+    show = sample_show()
+    tab = show.open(show.sam)
+    tab.set_network(:offline)
+    tab.click("Clear the hob")
+    expect tab.is_checked("Clear the hob")
+    wait(1m)
+    expect not tab.is_checked("Clear the hob") and tab.has_text(css("body"), "can't be reached")
+  })
+}
+
+test "a stagehand with no jobs is told so" {
+  play(() => {
+    tab = sample_show().open(invited("Lee").0)
+    expect tab.has_text(css(".empty"), "You have no jobs in this show.")
+  })
+}

@@ -34,6 +34,7 @@ fieldset[name=code] { display: contents }
 .notices { display: grid; gap: .5rem; margin: 0; padding: 0; overflow-y: auto; list-style: none }
 .notices:not(:has(li)) { display: none }
 .notice { display: grid; gap: .2rem; margin: 0; padding: .65rem .8rem; border-radius: var(--radius); overflow-wrap: anywhere }
+.notice p { margin: 0 }
 .notice strong, .notice svg { color: var(--notice) }
 .notice[data-tone=danger] { --notice: var(--destructive); background: var(--destructive-soft) }
 .notice[data-tone=warning] { --notice: var(--warning); background: var(--warning-soft) }

@@ -1,9 +1,10 @@
 .crew { display: grid; grid-template-columns: repeat(auto-fill, minmax(min(20rem, 100%), 1fr)); align-items: start; gap: 1rem }
 .crew section { display: grid; gap: .5rem; break-inside: avoid }
+.crew section > * { margin: 0 }
 
-.job-text { display: grid; flex: 1; grid-template-columns: minmax(0, 1fr) auto; align-items: baseline; gap: .25rem .75rem; overflow-wrap: anywhere }
+.job-text { display: grid; flex: 1; grid-template-columns: minmax(0, 1fr) auto; align-items: center; gap: .25rem .75rem; overflow-wrap: anywhere }
 .job-text strong { font-weight: 550 }
-.length { text-align: end }
+.purpose { grid-column: 1 / -1 }
 
 /* The whole row is the checkbox's label, so it can be hit in the dark, with gloves on. */
 .mine { display: grid; gap: .5rem; margin: 0; padding: 0; list-style: none }

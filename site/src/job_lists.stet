@@ -88,9 +88,8 @@ view JobText(item: ListedJob, morning: Morning) {
     <JobStatus timed={item.timed}/>
     <small class="muted purpose">
       <AreaTag area={morning.area(item.segment)}/>
-      " for {item.segment.title} at {clock(item.window.until)}"
+      " {item.segment.title}, by {clock(item.window.until)}"
     </small>
-    <small class="muted length">"{@details.minutes} min"</small>
   </span>
 }
 

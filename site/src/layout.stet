@@ -40,7 +40,7 @@ pub view Shell(children: view()) in Layout {
 
   <div class="shell">
     <header>
-      <a class="brand" href="/"><Icon name={icons.sunrise} class="sunrise"/>"Resets"</a>
+      <a class="brand" href="/"><Icon name={icons.sunrise}/>"Resets"</a>
       <nav>
         <a href="/" aria-current={if @section == "shows" { "page" }}>
           <Icon name={icons.tv}/>"Shows"
@@ -58,7 +58,7 @@ pub view Shell(children: view()) in Layout {
         <a class="button ghost" href="/account" aria-label="Your account">
           <Avatar name={@me.name}/>
           <span class="wide-only">
-            {@me.name} <small class="muted">" · {@me.role.label()}"</small>
+            {@me.name} <small class="muted">{@me.role.label()}</small>
           </span>
         </a>
         <button class="ghost" on.click={Server.sign_out("/")}>"Sign out"</button>

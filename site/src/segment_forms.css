@@ -2,7 +2,8 @@
 .new-segment .field-pair { grid-template-columns: 5rem 1fr; gap: .75rem }
 
 @media (width >= 40rem) {
-  .new-segment { grid-template-columns: 1fr 15rem auto; align-items: end }
+  .new-segment { grid-template-columns: 1fr 15rem auto; align-items: start }
+  .new-segment button { margin-top: 1.6rem }
 }
 
 @media print {

@@ -1,6 +1,7 @@
-.setups { display: grid; gap: .5rem }
-.setup { display: grid; grid-template-columns: minmax(0, 2fr) minmax(0, 3fr); align-items: start; gap: .75rem 2.5rem; break-inside: avoid }
+.setups { display: grid; gap: .75rem }
+.setup { display: grid; grid-template-columns: minmax(0, 2fr) minmax(0, 3fr); align-items: start; gap: .75rem 2.5rem; padding-block: 1rem; break-inside: avoid }
 .setup.is-short { border-color: var(--destructive) }
+.setup > * { margin: 0 }
 .about { display: grid; gap: .4rem; overflow-wrap: anywhere }
 .work { display: grid }
 .add { justify-self: end }

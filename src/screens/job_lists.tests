@@ -12,7 +12,7 @@ test "a stagehand opens on their own jobs, in order, and the floor sees each tic
     (tab, floor) = (show.open(show.sam), show.open(show.manager, "?tab=crew"))
     expect tab.texts(css(".my-job strong")) == ["Clear the hob", "Tune the drums"]
     expect tab.texts(css(".job-status")) == ["07:08–07:12", "07:12–07:17"]
-    expect tab.texts(css(".purpose")) == ["Kitchen for Curry at 07:18", "Stage for Band at 07:25"]
+    expect tab.texts(css(".purpose")) == ["Kitchen Curry, by 07:18", "Stage Band, by 07:25"]
 
     tab.click("Clear the hob")
     wait(3s)

@@ -7,11 +7,13 @@ import ./preview_panel { PreviewPanel }
 import ./segment_forms { EditSegmentDialog, NewSegmentForm }
 import ./segment_row { SegmentRow }
 import ./standby_list { StandbyList }
+import ./timeline { Timeline }
 import ./trial { trial_of }
 
 pub view OrderTab(trial: trial_of, may_reorder: Bool) {
   live morning = trial.outcome
 
+  if not @morning.setups.is_empty() { <Timeline morning={@morning}/> }
   <div class="order" inert={trial.is_publishing}>
     <div class="stack">
       if @morning.setups.is_empty() {

@@ -13,6 +13,8 @@ pub type Outcome =
 // This has no tick, so that the crew's ticks don't keep putting a preview out of date.
 pub data AffectedJob { key id: Text, details: JobDetails }
 
+fn AffectedJob.new(job: Job) -> AffectedJob { AffectedJob { id: job.id, details: job.details } }
+
 // `had` is none for a segment that was on standby.
 pub data Effect {
   segment: Segment,
@@ -28,6 +30,7 @@ pub data Preview {
   after: Show,
   effects: List<Effect>,
   new_clashes: List<AffectedJob>,
+  to_check_again: List<AffectedJob>,
 }
 
 pub fn Preview.new(before: Show, after: Show, jobs: [Job]) -> Preview {
@@ -49,6 +52,9 @@ pub fn Preview.new(before: Show, after: Show, jobs: [Job]) -> Preview {
     new_clashes: now
       .flat_map(setup => jobs_timed(setup, :clash))
       .filter(it => not old_clashes.has(it)),
+    to_check_again: jobs
+      .filter(job => after.may_have_undone(job) and not before.may_have_undone(job))
+      .map(job => AffectedJob(job)),
   }
 }
 
@@ -80,7 +86,5 @@ fn effect(was: read Setup?, now: Setup) -> Effect? {
 }
 
 fn jobs_timed(setup: Setup, timing: Timing) -> List<AffectedJob> {
-  setup.jobs
-    .filter(it => it.timing == timing)
-    .map(it => AffectedJob { id: it.job.id, details: it.job.details })
+  setup.jobs.filter(it => it.timing == timing).map(it => AffectedJob(it.job))
 }

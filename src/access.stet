@@ -14,6 +14,7 @@ fn admit(rank: Int) -> Crew {
 }
 
 pub fn viewer(user: User) -> Crew { admit(user.role) }
+pub fn author(tx: Tx) -> Crew { admit(tx.role) }
 
 pub type Duty = order_show | plan_jobs | arrange_studio | let_in | appoint
 
@@ -42,7 +43,7 @@ pub fn duties_of(user: User) -> List<Duty> {
 // Refuses a change unless the duty belongs to whoever is making it.
 pub fn permit(tx: Tx, duty: Duty) -> Crew {
   if not may(roles.with_rank(tx.role), duty) { fail calls.forbidden(refusal(duty)) }
-  admit(tx.role)
+  author(tx)
 }
 
 pub fn duty_to_give(role: Role) -> Duty {
@@ -104,7 +105,7 @@ pub fn State.job_to_replan(self, tx: Tx, show_id: Str, id: Str) -> SavedJob {
 }
 
 pub fn State.own_job(self, tx: Tx, show_id: Str, id: Str) -> SavedJob {
-  job = @job(admit(tx.role), show_id, id)
+  job = @job(author(tx), show_id, id)
   if job.details.stagehand_id != tx.user_id {
     fail calls.forbidden("That's someone else's job, so only they can tick it.")
   }

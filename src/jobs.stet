@@ -69,6 +69,7 @@ export mutation put_ahead(edit db: State, edit tx: Tx, show_id: Text, id: Text, 
 }
 
 // `seen` stops a stagehand from ticking a job that has become a different one since they read it.
+// Ticking a finished job again says that it's still good after a reshuffle.
 export mutation set_done(
   edit db: State,
   edit tx: Tx,
@@ -82,7 +83,8 @@ export mutation set_done(
     job.details,
     message: "The floor manager has changed that job. Read it again.",
   )
-  job.tick = if is_done { Tick { at: tx.now } } else { none }
+  placing = db.show(state.author(tx), show_id).shown().placing_of(job.segment_id)
+  job.tick = if is_done { Tick { at: tx.now, placing } } else { none }
   db.put_job(show_id, id, job)
 }
 

@@ -13,6 +13,7 @@
 .my-job input { flex: none; width: 1.6rem; height: 1.6rem }
 .my-job.is-next { border-color: var(--primary); background: var(--selected) }
 .my-job.is-done strong { color: var(--muted-foreground); text-decoration: line-through }
+.recheck { grid-template-columns: 1fr auto; align-items: center; gap: .75rem; margin-top: .25rem }
 
 @media print {
   .print { display: none }

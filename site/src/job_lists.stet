@@ -69,15 +69,31 @@ view MyJob(item: ListedJob, morning: Morning, is_next: Bool) {
   // The tick shows at once, and goes back if it can't be saved.
   live is_done = Server.jobs.set_done.pending_for(@job.id)?.is_done else @job.is_done()
 
+  action set_done(is_ticked: Bool) {
+    Server.jobs.set_done(@job.id, morning.board.id, Seen.of(@job.details), is_ticked)
+  }
+
   <label class="my-job" class.is-next={is_next} class.is-done={@is_done}>
     <input
       type="checkbox"
       aria-label={@job.details.title}
       checked={@is_done}
-      on.change={Server.jobs.set_done(@job.id, morning.board.id, Seen.of(@job.details), checked)}
+      on.change={set_done(checked)}
     />
     <JobText item={item} morning={morning}/>
   </label>
+  if morning.board.show.may_have_undone(@job) {
+    <div class="notice recheck" data-tone="warning">
+      <p>"A reshuffle has changed how the area is used since you did this."</p>
+      <button
+        class="small"
+        aria-label="{@job.details.title} is still good"
+        on.click={set_done(true)}
+      >
+        "Still good"
+      </button>
+    </div>
+  }
 }
 
 view JobText(item: ListedJob, morning: Morning) {
@@ -85,7 +101,7 @@ view JobText(item: ListedJob, morning: Morning) {
 
   <span class="job-text">
     <strong>{@details.title}</strong>
-    <JobStatus timed={item.timed}/>
+    <JobStatus timed={item.timed} morning={morning}/>
     <small class="muted purpose">
       <AreaTag area={morning.area(item.segment)}/>
       " {item.segment.title}, by {clock(item.window.until)}"

@@ -3,14 +3,16 @@ import icons { Icon }
 import extra/sortable { Sortable }
 import widgets/menus { Menu, MenuItem }
 import ../../share/running_order { Segment }
+import ../../share/stage_jobs { Stagehand }
 import ./preview_panel { PreviewPanel }
 import ./segment_forms { EditSegmentDialog, NewSegmentForm }
 import ./segment_row { SegmentRow }
 import ./standby_list { StandbyList }
+import ./status_panel { StatusPanel }
 import ./timeline { Timeline }
 import ./trial { trial_of }
 
-pub view OrderTab(trial: trial_of, may_reorder: Bool) {
+pub view OrderTab(trial: trial_of, available: [Stagehand], may_reorder: Bool) {
   live morning = trial.outcome
 
   if not @morning.setups.is_empty() { <Timeline morning={@morning}/> }
@@ -31,7 +33,11 @@ pub view OrderTab(trial: trial_of, may_reorder: Bool) {
       <StandbyList trial={trial} may_reorder={may_reorder}/>
     </div>
     <aside class.is-previewing={trial.is_open}>
-      if trial.is_open { <PreviewPanel trial={trial}/> }
+      if trial.is_open {
+        <PreviewPanel trial={trial}/>
+      } else {
+        <StatusPanel morning={@morning} available={available} may_reorder={may_reorder}/>
+      }
     </aside>
   </div>
 }

@@ -33,6 +33,12 @@ pub view PreviewPanel(trial: trial_of) {
           <p>"There'd be no free gap for “{job.details.title}”."</p>
         </li>
       }
+      for job in trial.effects.to_check_again {
+        <li class="notice" data-tone="warning">
+          <strong>"“{job.details.title}” would need checking"</strong>
+          <p>"It's already done, but this changes how its area is used."</p>
+        </li>
+      }
     </ul>
     if @done > 0 {
       <small class="muted">

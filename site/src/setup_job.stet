@@ -24,13 +24,17 @@ pub view SetupJob(timed: TimedJob, morning: Morning, available: [Stagehand], chi
         "{@name}{if @is_unstaffed { " is no longer a stagehand" } else { "" }} · {@details.minutes} min"
       </small>
     </div>
-    <JobStatus timed={timed}/>
+    <JobStatus timed={timed} morning={morning}/>
     <div class="menu">children()</div>
   </div>
 }
 
 // When a job is to be done, or else why it has no time.
-pub view JobStatus(timed: TimedJob) {
+pub view JobStatus(timed: TimedJob, morning: Morning) {
+  if morning.board.show.may_have_undone(timed.job) {
+    <span class="job-status badge warning"><Icon name={icons.check}/>"Done, check it"</span>
+    return
+  }
   if timed.job.is_done() {
     <span class="job-status badge success"><Icon name={icons.check}/>"Done"</span>
     return

@@ -57,7 +57,7 @@ view ShowScreen(id: Text, edit tab: ShowTab? = none) at "/shows/{id}" in Shell {
       match @selected {
         :mine => <MyJobsTab morning={@morning} my_id={@me.id}/>
         :crew => <CrewTab morning={@morning}/>
-        :order => <OrderTab trial={@trial} may_reorder={@may_reorder}/>
+        :order => <OrderTab trial={@trial} available={@available} may_reorder={@may_reorder}/>
         :setups => <SetupsTab
           morning={@morning}
           available={@available}

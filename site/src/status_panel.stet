@@ -1,0 +1,74 @@
+// How the published show stands, and what needs someone's attention.
+import icons { Icon }
+import locale
+import ../../share/plan { Setup, TimedJob }
+import ../../share/stage_jobs { Stagehand }
+import ./morning { Morning }
+
+pub view StatusPanel(morning: Morning, available: [Stagehand], may_reorder: Bool) {
+  live setups = morning.setups.filter(setup => not setup.jobs.is_empty())
+  live jobs = @setups.flat_map(setup => setup.jobs)
+  live misfits = @setups.filter(setup => not setup.fits())
+  live troubles = @jobs.filter_map(
+    timed => trouble_with(timed, morning, available).map(text => (timed.job, text))
+  )
+
+  <section class="card stack panel" aria-label="How the show stands">
+    <dl class="stats">
+      <div>
+        <dt>"Setups that fit"</dt><dd>"{@setups.size - @misfits.size} of {@setups.size}"</dd>
+      </div>
+      <div>
+        <dt>"Jobs done"</dt><dd>"{@jobs.count(it => it.job.is_done())} of {@jobs.size}"</dd>
+      </div>
+    </dl>
+    <ul class="notices">
+      for setup in @misfits key setup.segment.id { <Misfit setup={setup}/> }
+      for (job, text) in @troubles key job.id {
+        <li class="notice" data-tone="warning">
+          <strong>{job.details.title}</strong><p>{text}</p>
+        </li>
+      }
+    </ul>
+    if @misfits.is_empty() and @troubles.is_empty() {
+      <p class="row success"><Icon name={icons.circle_check}/>"Nothing needs attention"</p>
+    }
+    if may_reorder {
+      <small class="muted">
+        "Drag a segment to try a new order. You'll see what it does to the setups before you publish it."
+      </small>
+    }
+  </section>
+}
+
+view Misfit(setup: Setup) {
+  live lost = setup.jobs
+    .filter(it => it.timing is :squeezed_out and not it.job.is_done())
+    .map(it => "“{it.job.details.title}”")
+
+  <li class="notice" data-tone="danger">
+    <strong>"{setup.segment.title} is {setup.minutes_short()} min short"</strong>
+    <p>
+      if @lost.is_empty() {
+        "The jobs that run over are already done."
+      } else {
+        "There's no time for {locale.list(@lost)}."
+      }
+    </p>
+  </li>
+}
+
+fn trouble_with(timed: TimedJob, morning: Morning, available: [Stagehand]) -> Text? {
+  stagehand_id = timed.job.details.stagehand_id
+  name = morning.name_of(stagehand_id)
+  if morning.board.show.may_have_undone(timed.job) {
+    return "{name} did this before a reshuffle changed how its area is used, and should check it."
+  }
+
+  if timed.job.is_done() { return none }
+  if not available.any(it => it.id == stagehand_id) {
+    return "{name} is no longer a stagehand, so it needs someone else."
+  }
+
+  if timed.timing is :clash { "{name} is needed for another setup then." } else { none }
+}

@@ -1,0 +1,75 @@
+import test_tabs { css }
+import server/scenarios { wait }
+import ../../share/running_order { SegmentDetails }
+import ../main { play }
+import ../people
+import ../sample { sample_show }
+import ./order_tab { notices }
+
+with scenarios, test_tabs
+
+test "the totals leave out segments that have no jobs, or are on standby" {
+  play(() => {
+    show = sample_show()
+    show.sam.send(show.ticking("Clear the hob", true))
+    tab = show.open(show.manager, "?tab=order")
+    expect tab.texts(css(".stats dd")) == ["2 of 2", "1 of 3"]
+      and tab.is_visible("Nothing needs attention")
+
+    for title in ["Band", "Papers"] { show.producer.send(show.publishing(title, :drop)) }
+    wait(3s)
+    expect tab.texts(css(".stats dd")) == ["0 of 1", "1 of 2"]
+      and not tab.is_visible("Nothing needs attention")
+    expect notices(tab) == ["Curry is 5 min short", "There's no time for “Lay out spices”."]
+  })
+}
+
+test "a clash and a leaver's job both need attention" {
+  play(() => {
+    show = sample_show()
+    _ = show.manager.send(show.retiming("Clear the hob", 5))
+    _ = show.manager.send(show.retiming("Tune the drums", 13))
+    show.producer.send(
+      Server.people.set_disabled(show.job("Lay out spices").details.stagehand_id, true)
+    )
+    expect notices(show.open(show.manager, "?tab=order")) == [
+      "Lay out spices",
+      "Jo is no longer a stagehand, so it needs someone else.",
+      "Tune the drums",
+      "Sam is needed for another setup then.",
+    ]
+    expect show.open(show.sam).texts(css(".job-status")) == ["07:08–07:13", "Clashes"]
+  })
+}
+
+test "finished work stays ticked if another segment gets its area first, but has to be checked" {
+  play(() => {
+    show = sample_show()
+    show.sam.send(show.ticking("Tune the drums", true))
+    tab = show.open(show.producer)
+    tab.click("Change Papers")
+    tab.click("Edit segment")
+    tab.type(css("dialog select"), "Stage")
+    tab.click("Preview")
+    expect tab.texts(css(".notice strong")) == ["“Tune the drums” would need checking"]
+    tab.click("Publish")
+    expect tab.has_text(css(".notice"), "Sam did this before a reshuffle")
+
+    sam = show.open(show.sam)
+    expect sam.is_checked("Tune the drums") and sam.is_visible("Done, check it")
+    sam.click("Tune the drums is still good")
+    expect sam.texts(css(".job-status")) == ["07:08–07:12", "Done"]
+  })
+}
+
+test "so does finished work whose segment goes to another area, but not one that has only moved" {
+  play(() => {
+    show = sample_show()
+    show.sam.send(show.ticking("Tune the drums", true))
+    show.producer.send(show.publishing("Yoga", :drop))
+    expect show.open(show.sam).is_visible("Done")
+    outside = SegmentDetails { title: "Band", minutes: 5, area_id: none }
+    show.producer.send(show.publishing("Band", :revise(outside)))
+    expect show.open(show.sam).is_visible("Done, check it")
+  })
+}

@@ -7,6 +7,7 @@ import ../../share/spans { clock }
 import ../../src/jobs
 import ./area_tag { AreaTag }
 import ./morning { Morning }
+import ./on_air { AreaCue }
 import ./setup_job { JobStatus }
 
 pub view CrewTab(morning: Morning) {
@@ -80,7 +81,9 @@ view MyJob(item: ListedJob, morning: Morning, is_next: Bool) {
       checked={@is_done}
       on.change={set_done(checked)}
     />
-    <JobText item={item} morning={morning}/>
+    <JobText item={item} morning={morning}>
+      if not @is_done { <AreaCue item={item} morning={morning}/> }
+    </JobText>
   </label>
   if morning.board.show.may_have_undone(@job) {
     <div class="notice recheck" data-tone="warning">
@@ -96,7 +99,7 @@ view MyJob(item: ListedJob, morning: Morning, is_next: Bool) {
   }
 }
 
-view JobText(item: ListedJob, morning: Morning) {
+view JobText(item: ListedJob, morning: Morning, children: view()) {
   live details = item.timed.job.details
 
   <span class="job-text">
@@ -106,6 +109,7 @@ view JobText(item: ListedJob, morning: Morning) {
       <AreaTag area={morning.area(item.segment)}/>
       " {item.segment.title}, by {clock(item.window.until)}"
     </small>
+    children()
   </span>
 }
 

@@ -3,11 +3,12 @@ import calls
 import icons { Icon }
 import ../../share/preview { AffectedJob, Effect }
 import ./morning { Morning }
+import ./on_air { LateNotices, RewriteNotice }
 import ./trial { trial_of }
 
 pub view PreviewPanel(trial: trial_of) {
-  live squeezed = trial.effects.with_outcome(:squeezed)
-  live others = trial.effects.effects.filter(it => it.outcome is not :squeezed)
+  live squeezed = trial.preview.with_outcome(:squeezed)
+  live others = trial.preview.effects.filter(it => it.outcome is not :squeezed)
   live done = trial.outcome.board.jobs.count(job => job.is_done())
 
   <section class="card stack panel preview" aria-label="Reshuffle preview">
@@ -25,7 +26,7 @@ pub view PreviewPanel(trial: trial_of) {
       for effect in @squeezed + @others key effect.segment.id {
         <EffectNotice effect={effect} morning={trial.outcome}/>
       }
-      for job in trial.effects.new_clashes {
+      for job in trial.preview.new_clashes {
         <li class="notice" data-tone="warning">
           <strong>
             "{trial.outcome.name_of(job.details.stagehand_id)} would be needed elsewhere"
@@ -33,12 +34,14 @@ pub view PreviewPanel(trial: trial_of) {
           <p>"There'd be no free gap for “{job.details.title}”."</p>
         </li>
       }
-      for job in trial.effects.to_check_again {
+      for job in trial.preview.to_check_again {
         <li class="notice" data-tone="warning">
           <strong>"“{job.details.title}” would need checking"</strong>
           <p>"It's already done, but this changes how its area is used."</p>
         </li>
       }
+      <RewriteNotice published={trial.published} trial={trial.outcome}/>
+      <LateNotices morning={trial.outcome}/>
     </ul>
     if @done > 0 {
       <small class="muted">
@@ -55,7 +58,7 @@ pub view PreviewPanel(trial: trial_of) {
 }
 
 view PublishButton(trial: trial_of) {
-  live decision = calls.deciding_on(trial.effects)
+  live decision = calls.deciding_on(trial.preview)
 
   <button class="primary" on.click={trial.publish(@decision.seen)}>"Publish"</button>
 }

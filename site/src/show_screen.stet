@@ -7,6 +7,7 @@ import ../../src/shows
 import ./job_lists { CrewTab, MyJobsTab }
 import ./layout { Shell }
 import ./morning { Morning }
+import ./on_air { OnAirSign }
 import ./order_tab { OrderTab }
 import ./setups_tab { SetupsTab }
 import ./show_header { ShowHeader }
@@ -30,7 +31,7 @@ view ShowScreen(id: Text, edit tab: ShowTab? = none) at "/shows/{id}" in Shell {
   live me = await Server.account.me()
   live available = await Server.people.stagehands()
   live morning = Morning(@board)
-  live trial = trial_of(@board)
+  live trial = trial_of(@morning)
   live has_own_list = @me.role is :stagehand or @board.stagehands.any(it => it.id == @me.id)
   live offered = ShowTab.all.filter(it => it is not :mine or @has_own_list)
   live selected = if @tab is some(chosen) and @offered.has(chosen) {
@@ -44,6 +45,7 @@ view ShowScreen(id: Text, edit tab: ShowTab? = none) at "/shows/{id}" in Shell {
   <title>{@board.show.details.title}</title>
   <ShowHeader board={@board} may_edit={@may_reorder}/>
   <div class="stack">
+    <OnAirSign morning={@morning}/>
     <tabs.Tabs
       id="show"
       aria-label="Views of the show"

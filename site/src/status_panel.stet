@@ -4,6 +4,7 @@ import locale
 import ../../share/plan { Setup, TimedJob }
 import ../../share/stage_jobs { Stagehand }
 import ./morning { Morning }
+import ./on_air { LateNotices, late_setups }
 
 pub view StatusPanel(morning: Morning, available: [Stagehand], may_reorder: Bool) {
   live setups = morning.setups.filter(setup => not setup.jobs.is_empty())
@@ -29,8 +30,9 @@ pub view StatusPanel(morning: Morning, available: [Stagehand], may_reorder: Bool
           <strong>{job.details.title}</strong><p>{text}</p>
         </li>
       }
+      <LateNotices morning={morning}/>
     </ul>
-    if @misfits.is_empty() and @troubles.is_empty() {
+    if @misfits.is_empty() and @troubles.is_empty() and late_setups(morning).is_empty() {
       <p class="row success"><Icon name={icons.circle_check}/>"Nothing needs attention"</p>
     }
     if may_reorder {

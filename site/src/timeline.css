@@ -9,6 +9,7 @@
 
 .lane { position: relative; height: 2.25rem; border-radius: 4px; background: #ffffff08 }
 .lane > div { position: absolute; inset-block: 0 }
+.lane > .now { z-index: 2; inset-block: -.35rem 0; width: 2px; background: #ff4d4d }
 
 .on-camera { display: grid; align-content: center; overflow: hidden; border-radius: 4px; outline: 1px solid #151933; background: var(--area); color: #10132a; font-size: .72rem; font-weight: 600; line-height: 1.15 }
 .on-camera span { max-height: 2.3em; padding-inline: .35rem; overflow: hidden; text-overflow: ellipsis }

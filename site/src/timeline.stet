@@ -4,6 +4,7 @@ import ../../share/plan { Setup }
 import ../../share/spans { Span, clock }
 import ./area_tag { off_set }
 import ./morning { Morning }
+import ./on_air { is_under_way, minute_now }
 import ./time_scale { TimeScale }
 
 pub view Timeline(morning: Morning) {
@@ -24,6 +25,9 @@ pub view Timeline(morning: Morning) {
         for (area, setups) in @lanes key area.id {
           <span class="lane-name area-{area.hue}">{area.name}</span>
           <div class="lane area-{area.hue}">
+            if is_under_way(morning) {
+              <div class="now" style.left="{@scale.left(minute_now(morning)).round_to(2)}%"></div>
+            }
             for setup in setups key setup.segment.id {
               <SetupBars setup={setup} scale={@scale} morning={morning}/>
             }

@@ -8,13 +8,15 @@ import ../../src/segments
 import ../../src/shows { Board }
 import ./morning { Morning }
 
-pub helper trial_of(board: Board) {
+pub helper trial_of(morning: Morning) {
+  live board = morning.board
   pub var changes: List<Change> = []
-  live show = reshuffle.apply(board.show, @changes)
+  live show = reshuffle.apply(@board.show, @changes)
 
   pub live is_open = not @changes.is_empty()
-  pub live outcome = Morning(Board { ..board, show: @show })
-  pub live effects = Preview(board.show, @show, board.jobs)
+  pub live published = morning
+  pub live outcome = Morning(Board { ..@board, show: @show })
+  pub live preview = Preview(@board.show, @show, @board.jobs)
   pub live is_publishing = publish.running
 
   pub fn change(segment_id: Str, step: Step) { @changes.push(Change { segment_id, step }) }
@@ -24,7 +26,7 @@ pub helper trial_of(board: Board) {
   pub action publish(seen: Seen<Preview>) {
     skip if running
 
-    await Server.segments.publish(board.id, @changes, seen)
+    await Server.segments.publish(@board.id, @changes, seen)
     @changes.clear()
     toasts.show("The new running order is with the crew.", kind: :success)
   }

@@ -56,6 +56,7 @@ fn try_dated_calls(outsiders: [TestClient], board: shows.Board) {
   (tuesday, friday) = (morning_of("2027-03-02"), morning_of("2027-03-05"))
   for outsider in outsiders {
     _ = outsider.post_call(Server.shows.create(friday))
+    _ = outsider.post_call(Server.shows.copy_to(board.id, friday))
     _ = outsider.post_call(Server.shows.update(board.id, Edit.of(tuesday, friday)))
     _ = outsider.post_call(Server.shows.delete(Seen.of(board)))
     unchanged = Preview(board.show, board.show, board.jobs)
@@ -65,7 +66,10 @@ fn try_dated_calls(outsiders: [TestClient], board: shows.Board) {
 
 // Each role lists what it may use, so that a route that's added later has to refuse it.
 const for_accounts = "/_calls/account/* /_calls/reset/* /_calls/session /_calls/sign_out"
-const for_reading_shows = "/_calls/shows/board /_calls/shows/list /_calls/shows/upcoming"
+
+const for_reading_shows =
+  "/_calls/shows/board /_calls/shows/list /_calls/shows/upcoming /_calls/jobs/count_repeatable"
+
 const for_crew = "{for_accounts} /_calls/areas/list {for_reading_shows} /_calls/jobs/set_done /_calls/people/stagehands"
 const for_managers = "{for_crew} /_calls/areas/* /_calls/jobs/* /_calls/people/*"
 
@@ -108,4 +112,6 @@ fn use_each_route(show: Sample, name: Str, stagehand_id: Str) {
   show.manager.send(Server.jobs.delete(show.id, spare.id, Seen.of(spare.details)))
   show.producer.send(show.publishing("Pancakes", :drop))
   show.producer.send(show.deleting("Pancakes"))
+  copy_id = show.producer.send(Server.shows.copy_to(show.id, morning_of("2027-03-04")))
+  show.manager.send(Server.jobs.repeat(copy_id))
 }

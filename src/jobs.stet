@@ -1,8 +1,8 @@
 // The floor manager plans jobs, and stagehands tick theirs off.
 import calls { Edit, Seen }
-import server/backend { Tx }
-import ../share/stage_jobs { JobDetails, Tick }
-import ./state { SavedJob, State }
+import server/backend { Tx, User }
+import ../share/stage_jobs { Job, JobDetails, Tick }
+import ./state { Crew, SavedJob, State }
 
 // Far more than a crew could do in a morning. It bounds the work of planning a show.
 const max_jobs = 500
@@ -21,13 +21,37 @@ export mutation add(
   }
 
   check_stagehand(tx, details.stagehand_id)
-  if db.jobs_of(crew, show_id).size >= max_jobs {
-    fail calls.invalid("A show can have at most {max_jobs} jobs.")
-  }
+  check_job_count(db.jobs_of(crew, show_id).size + 1)
+  append(edit db, edit tx, show_id, segment_id, details)
+}
 
+fn append(edit db: State, edit tx: Tx, show_id: Str, segment_id: Str, details: JobDetails) -> Text {
   id = tx.new_id()
   db.add_job(show_id, id, SavedJob { segment_id, details, sort_key: id })
   id
+}
+
+// The jobs of the show that this one is a copy of, for the segments that have none here yet.
+fn repeatable(db: State, crew: Crew, show_id: Str) -> List<Job> {
+  show = db.show(crew, show_id)
+  original_id = show.copy_of else return []
+  planned = Set.of(db.jobs_of(crew, show_id).map(job => job.segment_id))
+  db.jobs_of(crew, original_id)
+    .filter(job => show.has_segment(job.segment_id) and not planned.has(job.segment_id))
+}
+
+export query count_repeatable(user: User, db: State, show_id: Text) -> Int {
+  repeatable(db, state.viewer(user), show_id).size
+}
+
+// A job whose stagehand has left is repeated too, so that it's flagged and not forgotten.
+export mutation repeat(edit db: State, edit tx: Tx, show_id: Text) {
+  crew = state.permit(tx, :plan_jobs)
+  earlier = repeatable(db, crew, show_id)
+  check_job_count(db.jobs_of(crew, show_id).size + earlier.size)
+  for job in earlier {
+    _ = append(edit db, edit tx, show_id, job.segment_id, job.details)
+  }
 }
 
 export mutation update(
@@ -91,4 +115,10 @@ export mutation set_done(
 fn check_stagehand(tx: Tx, id: Str) {
   if tx.members.get(id) is some(member) and state.can_take_jobs(member) { return }
   fail calls.invalid("Choose one of the crew's stagehands.", field: "stagehand_id")
+}
+
+fn check_job_count(count: Int) {
+  if count > max_jobs {
+    fail calls.invalid("A show can have at most {max_jobs} jobs.")
+  }
 }

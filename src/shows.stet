@@ -64,6 +64,20 @@ export mutation create(edit db: State, edit tx: Tx, details: ShowDetails) -> Tex
   id
 }
 
+// This copies the running order. The jobs are the floor manager's, who can `jobs.repeat` them.
+export mutation copy_to(
+  edit db: State,
+  edit tx: Tx,
+  original_id: Text,
+  details: ShowDetails,
+) -> Text {
+  original = db.show(state.permit(tx, :order_show), original_id)
+  check_not_past(details.date, tx.now)
+  id = tx.new_id()
+  db.add_show(id, SavedShow { details, segments: original.segments, copy_of: original_id })
+  id
+}
+
 export mutation update(
   edit db: State,
   edit tx: Tx,

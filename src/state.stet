@@ -20,7 +20,8 @@ pub type UserName = Text
 
 pub data SavedArea { name: AreaName, hue: Int }
 
-pub data SavedShow { details: ShowDetails, segments: List<Segment> = [] }
+// A copy's segments keep their ids, which is how the original's jobs can find them later.
+pub data SavedShow { details: ShowDetails, segments: List<Segment> = [], copy_of: Text? = none }
 
 pub fn SavedShow.shown(self) -> Show { Show { details: @details, segments: @segments } }
 

@@ -3,6 +3,7 @@ import icons { Icon }
 import ../../share/plan { Setup }
 import ../../share/spans { clock }
 import ../../share/stage_jobs { Stagehand }
+import ../../src/jobs
 import ./area_tag { AreaTag }
 import ./fit { FitBadge, FitMeter }
 import ./job_forms { NewJobDialog }
@@ -17,11 +18,25 @@ pub view SetupsTab(morning: Morning, available: [Stagehand], may_plan: Bool) {
   } else if @shown.is_empty() {
     <p class="empty">"The floor manager hasn't added any jobs yet."</p>
   }
+  if may_plan { <RepeatOffer show_id={morning.board.id}/> }
   <div class="setups">
     for setup in @shown key setup.segment.id {
       <SetupCard setup={setup} morning={morning} available={available} may_plan={may_plan}/>
     }
   </div>
+}
+
+view RepeatOffer(show_id: Str) {
+  live repeatable = Server.jobs.count_repeatable(show_id)
+
+  if @repeatable is some(count) and count > 0 {
+    <div class="card row">
+      <p>"This show is a copy, and the original has jobs for some of its segments."</p>
+      <button class="primary end" on.click={await Server.jobs.repeat(show_id)}>
+        "Repeat {count.with_noun("job", "jobs")}"
+      </button>
+    </div>
+  }
 }
 
 view SetupCard(setup: Setup, morning: Morning, available: [Stagehand], may_plan: Bool) {

@@ -27,10 +27,37 @@ pub view NewShowDialog(on.close) {
   </Dialog>
 }
 
+pub view CopyShowDialog(board: Board, on.close) {
+  var draft = Draft.of(ShowDetails {
+    ..board.show.details,
+    date: day_after(max(board.show.details.date, wall_clock.today)),
+  })
+
+  <Dialog aria-label="Copy show" on.close={on.close()}>
+    <hgroup>
+      <h2>"Copy to another day"</h2>
+      <p>"The copy gets this running order, and the floor manager can repeat its jobs."</p>
+    </hgroup>
+    <form
+      edits={edit @draft}
+      key={board.id}
+      on.submit={
+        id = await Server.shows.copy_to(board.id, form)
+        router.push("/shows/{id}")
+      }
+    >
+      <ShowFields details={edit @draft}/>
+      <FormButtons accept="Make the copy" on.cancel={on.close()}/>
+    </form>
+  </Dialog>
+}
+
+fn day_after(day: time.Date) -> time.Date { day.plus_days(1) else day }
+
 fn usual_details(today: time.Date) -> ShowDetails {
   ShowDetails {
     title: "Morning show",
-    date: today.plus_days(1) else today,
+    date: day_after(today),
     crew_call: time.TimeOfDay { hour: 6, minute: 0, second: 0, ms: 0 },
     on_air: time.TimeOfDay { hour: 7, minute: 0, second: 0, ms: 0 },
   }

@@ -7,7 +7,7 @@ import widgets/dialog
 import widgets/menus { Menu, MenuItem }
 import ../../share/spans { clock }
 import ../../src/shows { Board }
-import ./show_forms { EditShowDialog }
+import ./show_forms { CopyShowDialog, EditShowDialog }
 import ./wall_clock
 
 pub view ShowHeader(board: Board, may_edit: Bool) {
@@ -32,6 +32,7 @@ pub view ShowHeader(board: Board, may_edit: Bool) {
 
 view ShowMenu(board: Board) {
   var is_editing = false
+  var is_copying = false
 
   // The server refuses if the show is no longer as it was when the question was asked.
   action delete(asked_about: Board) {
@@ -53,8 +54,12 @@ view ShowMenu(board: Board) {
   <Menu class="ghost" aria-label="Show settings">
     view label() { <Icon name={icons.settings_2}/>"Show settings" }
     <MenuItem on.click={@is_editing = true}>"Edit title and times"</MenuItem>
+    <MenuItem on.click={@is_copying = true}>"Copy to another day"</MenuItem>
     <MenuItem class="danger" on.click={delete(board)}>"Delete show"</MenuItem>
   </Menu>
+  if @is_copying {
+    <CopyShowDialog board={board} on.close={@is_copying = false}/>
+  }
   if @is_editing {
     <EditShowDialog board={board} on.close={@is_editing = false}/>
   }

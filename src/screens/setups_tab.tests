@@ -1,8 +1,9 @@
 import test_tabs { BrowserTab, css }
 import server/scenarios { wait }
+import ../jobs
 import ../main { play }
 import ../people
-import ../sample { sample_show }
+import ../sample { Sample, sample_show }
 
 with scenarios, test_tabs
 
@@ -78,5 +79,26 @@ test "a job that's ticked while it's being edited stays as it was done" {
     expect tab.has_text(css("dialog"), "That job has been ticked off")
     tab.click("Cancel")
     expect statuses(tab)[0] == "Done" and not tab.is_visible("Change Clear the hob")
+  })
+}
+
+test "a copied show's jobs are repeated once, unticked, for the segments that have none" {
+  play(() => {
+    tuesday = sample_show()
+    tuesday.sam.send(tuesday.ticking("Clear the hob", true))
+    gallery = tuesday.open(tuesday.producer)
+    gallery.click("Show settings")
+    gallery.click("Copy to another day")
+    gallery.click("Make the copy")
+    expect gallery.is_visible("Wednesday, March 3, 2027 · Crew call 06:30 · On air 07:00–07:30")
+
+    wednesday = Sample { ..tuesday, id: gallery.address().strip_prefix("/shows/") else never }
+    wednesday.add_job("Band", "Set the piano", 2, tuesday.job("Clear the hob").details.stagehand_id)
+    floor = wednesday.open(wednesday.manager)
+    floor.click("Repeat 2 jobs")
+    wednesday.manager.send(Server.jobs.repeat(wednesday.id))
+    wait(3s)
+    expect statuses(floor) == ["07:08–07:12", "07:12–07:17", "07:12–07:14"]
+    expect tuesday.job("Clear the hob").is_done() and tuesday.board().jobs.size == 3
   })
 }

@@ -72,6 +72,10 @@ pub fn State.show_ids_from(self, _crew: Crew, first_day: time.Date, limit: Size)
   @shows.all_by(it => it.date).from(first_day).limit(limit).keys()
 }
 
+pub fn State.count_shows_in(self, _crew: Crew, area_id: Str) -> Int {
+  @shows.count_by(it => it.area, area_id)
+}
+
 // ## Jobs
 
 pub fn can_take_jobs(member: members.Member) -> Bool {

@@ -1,5 +1,5 @@
 // The studio's areas, which every show shares.
-import calls
+import calls { Edit, Seen }
 import unicode
 import server/backend { Tx, User }
 import ../share/studio { Area, AreaName, hue_count }
@@ -13,6 +13,30 @@ export mutation add(edit db: State, edit tx: Tx, name: AreaName) -> Text {
   id = tx.new_id()
   db.put_area(id, SavedArea { name, hue: least_used_hue(others) })
   id
+}
+
+export mutation rename(edit db: State, edit tx: Tx, id: Text, change: Edit<AreaName>) -> AreaName {
+  crew = state.permit(tx, :arrange_studio)
+  area = db.area(crew, id)
+  name = change.over(area.name)
+  check_is_new(name, db.all_areas(crew).filter(other => other.id != id))
+  db.put_area(id, SavedArea { ..area, name })
+  name
+}
+
+export mutation remove(edit db: State, edit tx: Tx, seen: Seen<Area>) {
+  crew = state.permit(tx, :arrange_studio)
+  id = seen.value.id
+  SavedArea { name, hue } = db.area(crew, id)
+  seen.check_unchanged(Area { id, name, hue })
+  uses = db.count_shows_in(crew, id)
+  if uses > 0 {
+    fail calls.invalid(
+      "{name} is used in {uses.with_noun("show", "shows")}, so it can't be removed."
+    )
+  }
+
+  db.remove_area(id)
 }
 
 // Two areas with one name would each get windows while the other is on camera.

@@ -3,6 +3,7 @@ import server/scenarios
 import ./account { joined, signed_in }
 import ./main { play }
 import ./people { invited }
+import ./sample { sample_show }
 
 test "the producer adds areas, but not the same one twice" with scenarios, test_tabs {
   play(() => {
@@ -25,5 +26,23 @@ test "a stagehand only sees the areas, and a newcomer doesn't" with scenarios, t
     expect not sam.open_tab("/studio").is_visible("Add area")
     expect sam.send(Server.areas.add("Roof")) fails e and e.kind is :forbidden
     expect joined("new").send(Server.areas.list()) fails e and e.kind is :forbidden
+  })
+}
+
+test "an area can be renamed, and removed only if no show uses it" with scenarios, test_tabs {
+  play(() => {
+    show = sample_show()
+    _ = show.manager.send(Server.areas.add("Roof"))
+    tab = show.manager.open_tab("/studio")
+    tab.click("Rename Sofa")
+    tab.type("Name", "Stage")
+    tab.click("Save")
+    expect tab.has_text(css("li form"), "There's already an area called Stage.")
+    tab.type("Name", "Couch")
+    tab.click("Save")
+    tab.click("Remove Roof")
+    tab.click("Remove Kitchen")
+    expect tab.has_text(css("body"), "Kitchen is used in 1 show, so it can't be removed.")
+    expect tab.texts(css("li .badge")) == ["Couch", "Kitchen", "Stage"]
   })
 }

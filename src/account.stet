@@ -17,6 +17,13 @@ export query me(user: User, db: State) -> Me {
   Me { id: user.id, name: name_of(db, user.id), role, duties: state.duties_of(user) }
 }
 
+export query roles_to_give(user: User) -> List<Role> {
+  duties = state.duties_of(user)
+  Role.all.filter(role => role is not :newcomer and duties.has(state.duty_to_give(role)))
+}
+
+export mutation rename(user: User, edit db: State, name: UserName) { db.names.put(user.id, name) }
+
 // The page calls this twice: the first call mails a code, and the second brings it. Without that, a
 // stranger could take someone's address, and be given their records by staff who go by it. The
 // function that's passed last runs in the transaction that adds the user. It can refuse them or

@@ -1,6 +1,6 @@
-import test_tabs { open_tab }
-import server/scenarios { TestClient, anonymous, checkpoint }
-import ./account { mailed_code, signed_in }
+import test_tabs { css, open_tab }
+import server/scenarios { TestClient, anonymous, checkpoint, wait }
+import ./account { join_by_form, mailed_code, signed_in }
 import ./main { play }
 import ./people
 import ./reset
@@ -24,6 +24,7 @@ test "a producer invites a floor manager, demotes them, and disables them"
   play(() => {
     (office, since) = (signed_in("producer").open_tab("/account"), checkpoint())
     office.click("People")
+    office.click("Invite someone")
     office.type("Their name", "ann")
     office.type("Their email", "ann@example.com")
     office.type("Their role", "Floor manager")
@@ -32,9 +33,11 @@ test "a producer invites a floor manager, demotes them, and disables them"
 
     ann = signed_in("ann")
     expect ann.send(Server.people.list()).size == 2
-    office.click("Make ann@example.com Stagehand")
+    office.click("Change ann@example.com")
+    office.click("Stagehand")
     expect ann.send(Server.people.list()) fails e and e.kind is :forbidden
-    office.click("Disable ann@example.com")
+    office.click("Change ann@example.com")
+    office.click("Disable account")
     expect ann.send(Server.people.list()) fails e and e.kind is :signed_out
   })
 }
@@ -56,5 +59,21 @@ test "a producer can disable another, even the first, but not themselves" with s
     ann.send(Server.people.set_disabled(id_of(ann, "producer"), true))
     expect first.send(Server.people.list()) fails e and e.kind is :signed_out
     expect ann.send(Server.people.set_disabled(ann_id, true)) fails e and e.kind is :forbidden
+  })
+}
+
+test "a newcomer waits until the floor manager lets them in" with scenarios, test_tabs {
+  play(() => {
+    (tab, (manager, _)) = (open_tab("/"), invited("Fran", :floor_manager))
+    join_by_form(tab, "lee")
+    expect tab.has_text(css("main"), "Ask the producer or the floor manager to add you")
+    manager.open_tab("/people").click("Let lee@example.com in")
+    wait(15s)
+    expect tab.has_text(css("main"), "No shows are coming up.")
+
+    tab.click("Your account")
+    tab.type("Your name", "Lee Chan")
+    tab.click("Change name")
+    expect manager.send(Server.people.stagehands()).map(it => it.name) == ["Lee Chan"]
   })
 }

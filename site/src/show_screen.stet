@@ -4,9 +4,10 @@ import ../../share/roles { Role }
 import ../../src/account
 import ../../src/people
 import ../../src/shows
-import ./job_lists { CrewTab, MyJobsTab }
+import ./job_lists { CrewTab }
 import ./layout { Shell }
 import ./morning { Morning }
+import ./my_jobs_tab { MyJobsTab }
 import ./on_air { OnAirSign }
 import ./order_tab { OrderTab }
 import ./setups_tab { SetupsTab }

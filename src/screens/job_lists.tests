@@ -40,6 +40,18 @@ test "a reshuffle reorders a stagehand's list, and their tick moves with its job
   })
 }
 
+test "a dropped segment's jobs leave the list, but their ticks stay in sight" {
+  play(() => {
+    show = sample_show()
+    show.sam.send(show.ticking("Tune the drums", true))
+    show.producer.send(show.publishing("Band", :drop))
+    tab = show.open(show.sam)
+    expect tab.is_visible("0 of 1 done · 4 min of work left")
+    expect tab.texts(css(".on-standby small")) == ["Band has been dropped for now."]
+    expect tab.is_checked("Tune the drums")
+  })
+}
+
 test "a tick shows at once, and goes back if it can't be saved" {
   play(() => {
     show = sample_show()

@@ -1,0 +1,91 @@
+// A stagehand's own list, to tick off.
+import calls { Seen }
+import ../../share/job_list { ListedJob }
+import ../../share/stage_jobs { Job }
+import ../../src/jobs
+import ./job_lists { JobText, progress }
+import ./morning { Morning }
+import ./on_air { AreaCue }
+
+pub view MyJobsTab(morning: Morning, my_id: Str) {
+  live mine = morning.board.jobs.filter(job => job.details.stagehand_id == my_id)
+  live listed = job_list.for_stagehand(morning.setups, my_id)
+  live next = @listed.find_where(it => not it.timed.job.is_done() and it.timed.timing is :planned(_))
+
+  if @mine.is_empty() {
+    <p class="empty">"You have no jobs in this show. They'll appear here as they're given out."</p>
+    return
+  }
+  <div class="stack readable">
+    if not @listed.is_empty() {
+      <label>
+        {progress(@listed)}
+        <progress max={@listed.size} value={@listed.count(it => it.timed.job.is_done())}></progress>
+      </label>
+    }
+    <ol class="mine">
+      for i, item in @listed key item.timed.job.id {
+        <li><MyJob item={item} morning={morning} is_next={@next == i}/></li>
+      }
+    </ol>
+    <StandbyJobs mine={@mine} morning={morning}/>
+  </div>
+}
+
+view MyJob(item: ListedJob, morning: Morning, is_next: Bool) {
+  live job = item.timed.job
+
+  <TickRow job={@job} show_id={morning.board.id} is_next={is_next}>
+    <JobText item={item} morning={morning}>
+      if not @job.is_done() { <AreaCue item={item} morning={morning}/> }
+    </JobText>
+  </TickRow>
+  if morning.board.show.may_have_undone(@job) {
+    <div class="notice recheck" data-tone="warning">
+      <p>"A reshuffle has changed how the area is used since you did this."</p>
+      <button
+        class="small"
+        aria-label="{@job.details.title} is still good"
+        on.click={await Server.jobs.set_done(@job.id, morning.board.id, Seen.of(@job.details), true)}
+      >
+        "Still good"
+      </button>
+    </div>
+  }
+}
+
+view StandbyJobs(mine: [Job], morning: Morning) {
+  live dropped = morning.board.show.segments.filter(segment => segment.is_standby and mine.any(job => job.segment_id == segment.id))
+
+  if @dropped.is_empty() { return }
+  <h2>"On standby"</h2>
+  <ul class="mine on-standby">
+    for segment in @dropped {
+      for job in mine if job.segment_id == segment.id {
+        <li>
+          <TickRow job={job} show_id={morning.board.id}>
+            <span class="stack" style.gap="0">
+              <strong>{job.details.title}</strong>
+              <small class="muted">"{segment.title} has been dropped for now."</small>
+            </span>
+          </TickRow>
+        </li>
+      }
+    }
+  </ul>
+}
+
+view TickRow(job: Job, show_id: Str, is_next: Bool = false, children: view()) {
+  // The tick shows at once, and goes back if it can't be saved.
+  live is_done = Server.jobs.set_done.pending_for(job.id)?.is_done else job.is_done()
+
+  <label class="my-job" class.is-next={is_next} class.is-done={@is_done}>
+    <input
+      type="checkbox"
+      aria-label={job.details.title}
+      checked={@is_done}
+      on.change={Server.jobs.set_done(job.id, show_id, Seen.of(job.details), checked)}
+    />
+    children()
+  </label>
+}

@@ -3,7 +3,7 @@
 /* Red is kept for what doesn't fit, so the brand is the blue of the hour before sunrise. */
 @palette { color: #3d4db7 }
 
-.doorway { display: grid; align-content: center; min-height: 90dvh }
+.doorway { display: grid; align-content: center; gap: 1.5rem; max-width: 26rem; min-height: 85dvh; margin-inline: auto; padding: 1rem }
 .doorway > hgroup { display: grid; justify-items: center; gap: .5rem; text-align: center }
 .doorway > hgroup svg { width: 3rem; height: 3rem }
 .sunrise { color: light-dark(#d9730d, #f5a94e) }
@@ -31,6 +31,7 @@ fieldset[name=code] { display: contents }
 /* The panel beside the running order, and the notices in it. */
 .panel { max-height: calc(100dvh - 6rem) }
 .panel.preview { border-color: var(--primary); box-shadow: 0 0 0 3px var(--selected) }
+.panel .stats > div { padding-top: 0; border: 0 }
 .notices { display: grid; gap: .5rem; margin: 0; padding: 0; overflow-y: auto; list-style: none }
 .notices:not(:has(li)) { display: none }
 .notice { display: grid; gap: .2rem; margin: 0; padding: .65rem .8rem; border-radius: var(--radius); overflow-wrap: anywhere }
@@ -43,5 +44,6 @@ fieldset[name=code] { display: contents }
 .lost-job svg { flex: none; margin-top: .15em }
 
 @media (width < 62rem) {
-  .panel { max-height: 42dvh }
+  .panel { --gap: .5rem }
+  .panel.preview { max-height: 42dvh; padding: .75rem }
 }

@@ -1,7 +1,7 @@
 // The page. Each screen is a view with an address, in one of the files that's imported here.
 import calls { CallError }
 import site
-import ./layout { Doorway }
+import ./layout { Doorway, Layout }
 import ./account_screen
 import ./people_screen
 import ./reset_screens
@@ -14,24 +14,16 @@ const config = site.Config {}
 
 // This takes a screen's place if there's no such address, or if a query that the screen awaits is
 // refused.
-view ErrorPage(error: CallError) at else in Doorway {
-  // A newcomer's screen opens by itself once they've been let in.
-  task live {
-    run while error.kind is :forbidden
-
-    await Server.follow_changes()
-  }
-
+view ErrorPage(error: CallError) at else in Layout {
   // If a session has just ended, the layout is already offering a sign-in.
   if error.kind is :signed_out and not Server.session_ended {
-    <SignInForm/>
+    <main><Doorway><SignInForm/></Doorway></main>
   } else {
-    <div class="card stack sign-in">
-      <p role="status">{error.message}</p>
-      <div class="row">
+    <Doorway>
+      <div class="card stack sign-in">
+        <p role="status">{error.message}</p>
         <a href="/">"Go to the shows"</a>
-        <button class="end" on.click={Server.sign_out("/")}>"Sign out"</button>
       </div>
-    </div>
+    </Doorway>
   }
 }

@@ -2,7 +2,15 @@
 import icons { Icon }
 import ../../share/plan { Setup }
 
-pub view FitBadge(setup: Setup) {
+pub view Fit(setup: Setup) {
+  <div class="row">
+    <small class="muted total">"Needs {setup.minutes()} min, has {setup.window.minutes()}"</small>
+    <span class="end"><FitBadge setup={setup}/></span>
+  </div>
+  <FitMeter setup={setup}/>
+}
+
+view FitBadge(setup: Setup) {
   live spare = setup.minutes_spare()
 
   if not setup.fits() {
@@ -17,7 +25,7 @@ pub view FitBadge(setup: Setup) {
 }
 
 // A bar for the window, with a piece for each job. What doesn't fit runs on past a mark.
-pub view FitMeter(setup: Setup) {
+view FitMeter(setup: Setup) {
   live scale = F64(max(1, max(setup.minutes(), setup.window.minutes())))
 
   <div class="meter" aria-hidden="true">

@@ -9,7 +9,7 @@ import ../../src/account
 import ./sign_in { SignInAgain }
 
 // Goes around every screen.
-view Layout(children: view()) {
+pub view Layout(children: view()) {
   <title>"Resets Between Segments"</title>
   if Server.session_ended { <SignInAgain/> }
 
@@ -21,15 +21,18 @@ view Layout(children: view()) {
 }
 
 // Goes around the screens that a visitor can see.
-pub view Doorway(children: view()) in Layout {
-  <main class="flow narrow doorway">
+pub view Lobby(children: view()) in Layout { <main><Doorway>children()</Doorway></main> }
+
+// The app's name, above a card in the middle of the window.
+pub view Doorway(children: view()) {
+  <div class="doorway">
     <hgroup>
       <Icon name={icons.sunrise} class="sunrise"/>
       <h1>"Resets Between Segments"</h1>
       <p>"The morning show's stage jobs, timed from its running order."</p>
     </hgroup>
     children()
-  </main>
+  </div>
 }
 
 // Goes around the screens that need an account.

@@ -3,7 +3,8 @@ import ../../share/plan { Setup }
 import ../../share/running_order { RunningOrder, Segment }
 import ../../share/studio { Area }
 import ../../src/shows { Board }
-import ./area_tag { area_of }
+
+pub const off_set = Area { id: "", name: "Off set", hue: 0 }
 
 pub data Morning { board: Board, order: RunningOrder, setups: List<Setup> }
 
@@ -12,7 +13,9 @@ pub fn Morning.new(board: Board) -> Morning {
   Morning { board, order, setups: plan.setups(order, board.jobs) }
 }
 
-pub fn Morning.area(self, segment: Segment) -> Area { area_of(segment, @board.areas) }
+pub fn Morning.area(self, segment: Segment) -> Area {
+  @board.areas.first_where(area => segment.area_id == area.id) else off_set
+}
 
 pub fn Morning.name_of(self, stagehand_id: Str) -> Text {
   @board.stagehands.first_where(it => it.id == stagehand_id)?.name

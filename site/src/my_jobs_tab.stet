@@ -10,7 +10,8 @@ import ./on_air { AreaCue }
 pub view MyJobsTab(morning: Morning, my_id: Str) {
   live mine = morning.board.jobs.filter(job => job.details.stagehand_id == my_id)
   live listed = job_list.for_stagehand(morning.setups, my_id)
-  live next = @listed.find_where(it => not it.timed.job.is_done() and it.timed.timing is :planned(_))
+  live next =
+    @listed.find_where(it => not it.timed.job.is_done() and it.timed.timing is :planned(_))
 
   if @mine.is_empty() {
     <p class="empty">"You have no jobs in this show. They'll appear here as they're given out."</p>
@@ -46,7 +47,9 @@ view MyJob(item: ListedJob, morning: Morning, is_next: Bool) {
       <button
         class="small"
         aria-label="{@job.details.title} is still good"
-        on.click={await Server.jobs.set_done(@job.id, morning.board.id, Seen.of(@job.details), true)}
+        on.click={
+          await Server.jobs.set_done(@job.id, morning.board.id, Seen.of(@job.details), true)
+        }
       >
         "Still good"
       </button>
@@ -55,7 +58,9 @@ view MyJob(item: ListedJob, morning: Morning, is_next: Bool) {
 }
 
 view StandbyJobs(mine: [Job], morning: Morning) {
-  live dropped = morning.board.show.segments.filter(segment => segment.is_standby and mine.any(job => job.segment_id == segment.id))
+  live dropped = morning.board.show.segments.filter(
+    segment => segment.is_standby and mine.any(job => job.segment_id == segment.id)
+  )
 
   if @dropped.is_empty() { return }
   <h2>"On standby"</h2>

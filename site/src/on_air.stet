@@ -37,6 +37,8 @@ pub view AreaCue(item: ListedJob, morning: Morning) {
   if not is_under_way(morning) { return }
   if on_camera(morning) is some(setup) and setup.segment.shares_area_with(item.segment) {
     <span class="cue status danger">"On camera: keep out"</span>
+  } else if item.window.minutes() == 0 {
+    <span class="cue status warning">"It has no window"</span>
   } else if @now < item.window.from {
     <span class="cue status">"Window opens in {item.window.from - @now} min"</span>
   } else if @now < item.window.until {

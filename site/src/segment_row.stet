@@ -3,7 +3,7 @@ import ../../share/plan { Setup }
 import ../../share/spans { clock }
 import ../../share/studio { Area }
 import ./area_tag { AreaTag }
-import ./fit { FitBadge, FitMeter }
+import ./fit { Fit }
 
 pub view SegmentRow(setup: Setup, area: Area, is_changed: Bool = false, children: view()) {
   <div class="segment">
@@ -16,13 +16,7 @@ pub view SegmentRow(setup: Setup, area: Area, is_changed: Bool = false, children
       </div>
     </div>
     <div class="reset">
-      if not setup.jobs.is_empty() {
-        <div class="row">
-          <small class="muted">"Setup {setup.minutes()} of {setup.window.minutes()} min"</small>
-          <span class="end"><FitBadge setup={setup}/></span>
-        </div>
-        <FitMeter setup={setup}/>
-      }
+      if not setup.jobs.is_empty() { <Fit setup={setup}/> }
     </div>
     <div>children()</div>
   </div>

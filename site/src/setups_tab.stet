@@ -5,7 +5,7 @@ import ../../share/spans { clock }
 import ../../share/stage_jobs { Stagehand }
 import ../../src/jobs
 import ./area_tag { AreaTag }
-import ./fit { FitBadge, FitMeter }
+import ./fit { Fit }
 import ./job_forms { NewJobDialog }
 import ./morning { Morning }
 import ./setup_job { JobMenu, SetupJob }
@@ -99,9 +99,5 @@ view WindowSummary(setup: Setup) {
     "Free {setup.window.label()}, "
     if setup.previous is some(previous) { "after {previous.title}" } else { "from the crew call" }
   </small>
-  <div class="row">
-    <small class="total">"{setup.minutes()} min of jobs in {setup.window.minutes()}"</small>
-    <span class="end"><FitBadge setup={setup}/></span>
-  </div>
-  <FitMeter setup={setup}/>
+  <Fit setup={setup}/>
 }

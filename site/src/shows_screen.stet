@@ -2,12 +2,13 @@
 import icons { Icon }
 import locale
 import extra/data_table { DataTable }
-import ../../share/plan
+import ../../share/plan { Setup }
 import ../../src/account
-import ../../src/shows { Board, ListedShow }
-import ./area_tag { area_of }
+import ../../src/shows { ListedShow }
 import ./layout { Shell }
+import ./morning { Morning }
 import ./show_forms { NewShowDialog }
+import ./timeline { Timeline }
 import ./wall_clock
 
 view ShowsScreen() at "/" in Shell {
@@ -30,49 +31,58 @@ view ShowsScreen() at "/" in Shell {
     <p class="empty">"No shows are coming up. The producer starts one, and orders its segments."</p>
   } else {
     <div class="show-cards">
-      for board in @upcoming key board.id { <ShowCard board={board}/> }
+      for i, board in @upcoming key board.id {
+        <ShowCard morning={Morning(board)} is_next={i == 0}/>
+      }
     </div>
   }
   if @listed.size > @upcoming.size { <AllShows listed={@listed}/> }
   if @is_adding { <NewShowDialog on.close={@is_adding = false}/> }
 }
 
-view ShowCard(board: Board) {
-  live details = board.show.details
-  live order = board.show.running_order()
-  live misfits = plan.setups(@order, board.jobs).count(setup => not setup.fits())
+view ShowCard(morning: Morning, is_next: Bool) {
+  live details = morning.board.show.details
 
-  <a class="card stack show-card" href="/shows/{board.id}">
+  <section class="card stack show-card" class.is-next={is_next}>
     <hgroup>
       <div class="row">
-        <h2>{@details.title}</h2>
-        <span class="badge end" class.primary={@details.date == wall_clock.today}>
+        <h2><a href="/shows/{morning.board.id}">{@details.title}</a></h2>
+        <span class="badge" class.primary={@details.date == wall_clock.today}>
           {locale.relative_date(@details.date, wall_clock.today)}
         </span>
+        <Icon name={icons.arrow_right} class="end muted"/>
       </div>
-      <p>"{locale.date(@details.date, :full)} · {@order.broadcast().label()}"</p>
+      <p>"{locale.date(@details.date, :full)} · {morning.order.broadcast().label()}"</p>
     </hgroup>
-    <div class="strip" aria-hidden="true">
-      for segment in @order.segments {
-        <span
-          class="area-{area_of(segment, board.areas).hue}"
-          style.flex-grow="{segment.minutes}"
-        ></span>
-      }
-    </div>
+    if is_next and not morning.setups.is_empty() {
+      <div class="wide-only"><Timeline morning={morning} can_scroll={false}/></div>
+    }
+    <div class.narrow-only={is_next}><AreaStrip morning={morning}/></div>
     <div class="row">
-      if board.jobs.is_empty() {
-        <span class="status">"No jobs yet"</span>
-      } else if @misfits == 0 {
-        <span class="status success">"Every setup fits"</span>
-      } else {
-        <span class="status danger">
-          "{@misfits.with_noun("setup doesn't", "setups don't")} fit"
-        </span>
-      }
-      <small class="muted end">{@order.segments.size.with_noun("segment", "segments")}</small>
+      <FitStatus setups={morning.setups}/>
+      <small class="muted end">{morning.setups.size.with_noun("segment", "segments")}</small>
     </div>
-  </a>
+  </section>
+}
+
+view AreaStrip(morning: Morning) {
+  <div class="strip" aria-hidden="true">
+    for segment in morning.order.segments {
+      <span class="area-{morning.area(segment).hue}" style.flex-grow="{segment.minutes}"></span>
+    }
+  </div>
+}
+
+view FitStatus(setups: [Setup]) {
+  live misfits = setups.count(setup => not setup.fits())
+
+  if setups.all(setup => setup.jobs.is_empty()) {
+    <span class="status">"No jobs yet"</span>
+  } else if @misfits == 0 {
+    <span class="status success">"Every setup fits"</span>
+  } else {
+    <span class="status danger">"{@misfits.with_noun("setup doesn't", "setups don't")} fit"</span>
+  }
 }
 
 view AllShows(listed: List<ListedShow>) {

@@ -2,20 +2,20 @@
 // all the same facts, so a screen reader is only told what this is.
 import ../../share/plan { Setup }
 import ../../share/spans { Span, clock }
-import ./area_tag { off_set }
-import ./morning { Morning }
+import ./morning { Morning, off_set }
 import ./on_air { is_under_way, minute_now }
 import ./time_scale { TimeScale }
 
-pub view Timeline(morning: Morning) {
+pub view Timeline(morning: Morning, can_scroll: Bool = true) {
   live scale = TimeScale(morning.order)
+  live least_width = if can_scroll { max(900, @scale.broadcast.minutes() * 8) } else { 0 }
   live lanes = (morning.board.areas + [off_set])
     .map(area => (area, morning.setups.filter(setup => morning.area(setup.segment) == area)))
     .filter(((_, setups)) => not setups.is_empty())
 
   <figure class="timeline dark">
     <div class="scroller" tabindex="0" role="img" aria-label="Timeline of each area">
-      <div class="lanes" style.min-width="{max(640, @scale.broadcast.minutes() * 8)}px">
+      <div class="lanes" style.min-width="{@least_width}px">
         <span class="lane-name"></span>
         <div class="marks">
           for minute in @scale.marks() {

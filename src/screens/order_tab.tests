@@ -11,7 +11,7 @@ test "each segment has its start, its area and how its setup fits" {
     tab = show.open(show.producer)
     expect tab.texts(css(".segment time")) == ["07:00", "07:08", "07:12", "07:18", "07:25"]
     expect tab.texts(css(".segment .area-tag")) == ["Kitchen", "Stage", "Sofa", "Kitchen", "Stage"]
-    expect tab.texts(css(".segment .reset small")) == ["Setup 9 of 10 min", "Setup 5 of 13 min"]
+    expect tab.texts(css(".segment .reset small")) == ["Needs 9 min, has 10", "Needs 5 min, has 13"]
     expect tab.texts(css(".segment .fit")) == ["1 min spare", "8 min spare"]
   })
 }

@@ -20,7 +20,7 @@ test "each setup has its window and its jobs' times, and only the floor manager 
     tab = show.open(each(copy show.producer, copy show.sam), "?tab=setups")
     expect tab.texts(css(".window"))
       == ["Free 07:08–07:18, after Pancakes", "Free 07:12–07:25, after Yoga"]
-    expect tab.texts(css(".total")) == ["9 min of jobs in 10", "5 min of jobs in 13"]
+    expect tab.texts(css(".total")) == ["Needs 9 min, has 10", "Needs 5 min, has 13"]
     expect tab.texts(css(".setup-job small")) == ["Sam · 4 min", "Jo · 5 min", "Sam · 5 min"]
     expect statuses(tab) == ["07:08–07:12", "07:12–07:17", "07:12–07:17"]
     expect tab.count(css(".setup button")) == 0

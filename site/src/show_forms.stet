@@ -1,9 +1,11 @@
 // The producer's dialogs for a show's title, day and times.
 import editing { Draft }
+import locale
 import router
 import time
 import widgets/dialog { Dialog }
-import ../../share/episode { ShowDetails }
+import ../../share/episode { Show, ShowDetails }
+import ../../share/preview { Preview }
 import ../../src/shows { Board }
 import ./layout { Field, FormButtons }
 import ./wall_clock
@@ -77,9 +79,21 @@ pub view EditShowDialog(board: Board, on.close) {
       }
     >
       <ShowFields details={edit @draft}/>
+      if @draft.value() is some(details) { <SqueezeWarning board={board} details={details}/> }
       <FormButtons accept="Save" on.cancel={on.close()}/>
     </form>
   </Dialog>
+}
+
+// A later crew call shortens each area's first window.
+view SqueezeWarning(board: Board, details: ShowDetails) {
+  live squeezed = Preview(board.show, Show { ..board.show, details }, board.jobs).with_outcome(:squeezed)
+
+  if not @squeezed.is_empty() {
+    <p class="alert danger" role="status">
+      "These times leave too little setup time for {locale.list(@squeezed.map(it => Text(it.segment.title)))}."
+    </p>
+  }
 }
 
 view ShowFields(edit details: Draft<ShowDetails>) {

@@ -62,3 +62,17 @@ test "a show that has gone out is only in the table" {
     expect tab.texts(css("tbody td")) == ["Daybreak", "Mar 2, 2027", "4", "24"]
   })
 }
+
+test "the producer is warned of a crew call that would squeeze a first setup" {
+  play(() => {
+    show = sample_show()
+    show.add_job("Yoga", "Lay mats", 20, show.job("Clear the hob").details.stagehand_id)
+    tab = show.open(show.producer)
+    tab.click("Show settings")
+    tab.click("Edit title and times")
+    tab.type("Crew call", "06:48")
+    expect tab.count(css("dialog .alert")) == 0
+    tab.type("Crew call", "06:49")
+    expect tab.is_visible("These times leave too little setup time for Yoga.")
+  })
+}

@@ -1,5 +1,6 @@
 import calls { Edit, Seen }
 import server/access_test { Customer }
+import server/request_search
 import server/scenarios { TestClient, anonymous }
 import server/two_worlds
 import ../share/preview { Preview }
@@ -19,6 +20,11 @@ test "each route refuses the roles that it isn't for" with scenarios {
   access_test.run(play, set_up_crew, [:shared("/*")])
 }
 
+test "no generated request breaks a rule or gets a 500" (seed: request_search.Seed) with scenarios {
+  set_time_limit(10m)
+  request_search.run(play, seed, set_up_crew)
+}
+
 // This plays a scene twice, changing only a secret, and fails if any route then sends an outsider
 // something different.
 test "only those in charge can tell what someone's email address is" with scenarios {
@@ -32,7 +38,7 @@ test "only those in charge can tell what someone's email address is" with scenar
       () => producer.post_call(Server.people.invite("Ann", "ann@example.com", :stagehand)),
       () => producer.post_call(Server.people.invite("Ann", "amy@example.com", :stagehand)),
     )
-    try_dated_calls([show.sam, anonymous()], show.board())
+    try_awkward_calls([show.sam, anonymous()], show.board())
   })
 }
 
@@ -47,14 +53,17 @@ test "a newcomer can't tell anything about a show's segments or jobs" with scena
       show.sam.post_call(show.ticking("Clear the hob", true))
     })
 
-    try_dated_calls([newcomer, anonymous()], known)
+    try_awkward_calls([newcomer, anonymous()], known)
   })
 }
 
-// two_worlds can't make up a time of day, so it needs these calls to be made for it.
-fn try_dated_calls(outsiders: [TestClient], board: shows.Board) {
+// two_worlds can't make up the arguments for these calls, so they're made for it.
+fn try_awkward_calls(outsiders: [TestClient], board: shows.Board) {
   (tuesday, friday) = (morning_of("2027-03-02"), morning_of("2027-03-05"))
+  area = board.areas[0]
   for outsider in outsiders {
+    _ = outsider.post_call(Server.areas.rename(area.id, Edit.of(area.name, "Roof")))
+    _ = outsider.post_call(Server.areas.remove(Seen.of(area)))
     _ = outsider.post_call(Server.shows.create(friday))
     _ = outsider.post_call(Server.shows.copy_to(board.id, friday))
     _ = outsider.post_call(Server.shows.update(board.id, Edit.of(tuesday, friday)))

@@ -87,7 +87,8 @@ pub view EditShowDialog(board: Board, on.close) {
 
 // A later crew call shortens each area's first window.
 view SqueezeWarning(board: Board, details: ShowDetails) {
-  live squeezed = Preview(board.show, Show { ..board.show, details }, board.jobs).with_outcome(:squeezed)
+  live squeezed =
+    Preview(board.show, Show { ..board.show, details }, board.jobs).with_outcome(:squeezed)
 
   if not @squeezed.is_empty() {
     <p class="alert danger" role="status">

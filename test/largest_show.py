@@ -1,0 +1,135 @@
+#!/usr/bin/env python3
+"""Fills shows to their limits on the built server, and publishes a reshuffle of each."""
+
+import http.cookiejar
+import json
+import os
+import re
+import subprocess
+import tempfile
+import time
+import urllib.error
+import urllib.request
+
+URL = os.environ["URL"]
+PASSWORD = "a-long-test-password"
+MAX_SEGMENTS, MAX_JOBS = 200, 500
+LONGEST_TITLE = "🥞" * 80
+
+
+class Client:
+    def __init__(self):
+        cookies = urllib.request.HTTPCookieProcessor(http.cookiejar.CookieJar())
+        self.opener = urllib.request.build_opener(cookies, urllib.request.ProxyHandler({}))
+
+    def call(self, export, **arguments):
+        body = json.dumps(arguments, ensure_ascii=False).encode()
+        headers = {"content-type": "application/json", "origin": URL}
+        request = urllib.request.Request(f"{URL}/_calls/{export}", body, headers)
+        try:
+            return json.load(self.opener.open(request, timeout=30))
+        except urllib.error.HTTPError as error:
+            raise RuntimeError(f"{export}: {error.code} {error.read().decode()}") from None
+
+    def expect_refusal(self, message, export, **arguments):
+        try:
+            self.call(export, **arguments)
+        except RuntimeError as error:
+            assert message in str(error), error
+        else:
+            raise AssertionError(f"{export} wasn't refused")
+
+
+def wait_for(find):
+    for _ in range(300):
+        if found := find():
+            return found
+        time.sleep(0.1)
+    raise TimeoutError
+
+
+def is_serving():
+    try:
+        return Client().opener.open(f"{URL}/healthz", timeout=5)
+    except OSError:
+        return False
+
+
+def sign_in(role):
+    client = Client()
+    client.call("account/sign_in", email=f"{role}@example.com", password=PASSWORD)
+    return client
+
+
+def invite(producer, role, log_path):
+    def mailed_codes():
+        with open(log_path) as log:
+            return re.findall(r"/reset#([\w.-]+)", log.read())
+
+    earlier = len(mailed_codes())
+    producer.call("people/invite", name=role, email=f"{role}@example.com", role=role)
+    code = wait_for(lambda: mailed_codes()[earlier:])[0]
+    Client().call("reset/set_password", code=code, password=PASSWORD)
+    return sign_in(role)
+
+
+def fill_show(producer, manager, stagehand_id, area_id):
+    details = {"title": "Marathon", "date": "2999-01-01", "crew_call": "07:00", "on_air": "07:00"}
+    show_id = producer.call("shows/create", details=details)
+    segment = {"title": LONGEST_TITLE, "minutes": 240, "area_id": area_id}
+    adding = {"show_id": show_id, "details": segment}
+    ids = [producer.call("segments/add", **adding) for _ in range(MAX_SEGMENTS)]
+    producer.expect_refusal("at most 200 segments", "segments/add", **adding)
+
+    job = {"title": LONGEST_TITLE, "minutes": 1, "stagehand_id": stagehand_id}
+    adding = {"show_id": show_id, "details": job}
+    for number in range(MAX_JOBS):
+        manager.call("jobs/add", segment_id=ids[2 + number % (MAX_SEGMENTS - 2)], **adding)
+    manager.expect_refusal("at most 500 jobs", "jobs/add", segment_id=ids[0], **adding)
+    return producer.call("shows/board", id=show_id)
+
+
+def still_short(board, segment):
+    jobs = [job for job in board["jobs"] if job["segment_id"] == segment["id"]]
+    lost = [{"id": job["id"], "details": job["details"]} for job in jobs]
+    figures = {"needs": len(jobs), "had": 0, "has": 0}
+    return {"segment": segment, "outcome": "still_short", "squeezed_out": lost, **figures}
+
+
+def drop_first_segment(producer, board, effects):
+    before = board["show"]
+    first, *rest = before["segments"]
+    after = {**before, "segments": [{**first, "is_standby": True}, *rest]}
+    seen = dict(before=before, after=after, effects=effects, new_clashes=[], to_check_again=[])
+    changes = [{"segment_id": first["id"], "step": "drop"}]
+    producer.call("segments/publish", show_id=board["id"], changes=changes, seen=seen)
+    assert producer.call("shows/board", id=board["id"]) == {**board, "show": after}
+
+
+def check(log_path):
+    wait_for(is_serving)
+    producer = sign_in("producer")
+    manager = invite(producer, "floor_manager", log_path)
+    stagehand_id = invite(producer, "stagehand", log_path).call("account/me")["id"]
+
+    # Off set, every window overlaps every other, which is the most work to plan.
+    drop_first_segment(producer, fill_show(producer, manager, stagehand_id, None), [])
+
+    # In one area nothing fits, which makes the largest preview.
+    board = fill_show(producer, manager, stagehand_id, producer.call("areas/add", name="Kitchen"))
+    effects = [still_short(board, segment) for segment in board["show"]["segments"][2:]]
+    drop_first_segment(producer, board, effects)
+
+
+with tempfile.TemporaryDirectory() as folder, open(f"{folder}/log", "w") as server_log:
+    settings = dict(
+        DATA=f"{folder}/data", SMTP="log", ADMIN_EMAIL="producer@example.com", ADMIN_PASSWORD=PASSWORD
+    )
+    server = subprocess.Popen(
+        os.environ["PROGRAM"], env={**os.environ, **settings}, stdout=server_log, stderr=server_log
+    )
+    try:
+        check(server_log.name)
+    finally:
+        server.terminate()
+        server.wait()

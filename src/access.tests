@@ -4,10 +4,11 @@ import server/request_search
 import server/scenarios { TestClient, anonymous }
 import server/two_worlds
 import ../share/preview { Preview }
+import ../share/studio { AreaName }
 import ./account { joined, signed_in }
 import ./main { play }
 import ./people { invited }
-import ./sample { Sample, morning_of, sample_show }
+import ./sample { Sample, deleting_show, morning_of, sample_show }
 import ./shows
 import ./areas
 import ./jobs
@@ -67,7 +68,7 @@ fn try_awkward_calls(outsiders: [TestClient], board: shows.Board) {
     _ = outsider.post_call(Server.shows.create(friday))
     _ = outsider.post_call(Server.shows.copy_to(board.id, friday))
     _ = outsider.post_call(Server.shows.update(board.id, Edit.of(tuesday, friday)))
-    _ = outsider.post_call(Server.shows.delete(Seen.of(board)))
+    _ = outsider.post_call(deleting_show(board))
     unchanged = Preview(board.show, board.show, board.jobs)
     _ = outsider.post_call(Server.segments.publish(board.id, [], Seen.of(unchanged)))
   }
@@ -123,4 +124,10 @@ fn use_each_route(show: Sample, name: Str, stagehand_id: Str) {
   show.producer.send(show.deleting("Pancakes"))
   copy_id = show.producer.send(Server.shows.copy_to(show.id, morning_of("2027-03-04")))
   show.manager.send(Server.jobs.repeat(copy_id))
+  show.producer.send(deleting_show(Sample { ..show, id: copy_id }.board()))
+
+  (garden, roof) = (AreaName("{name} garden"), AreaName("{name} roof"))
+  area_id = show.manager.send(Server.areas.add(garden))
+  _ = show.manager.send(Server.areas.rename(area_id, Edit.of(garden, roof)))
+  show.manager.send(Server.areas.remove(Seen.of(show.board().areas.last() else never)))
 }

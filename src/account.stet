@@ -1,5 +1,5 @@
 // Joining, signing in, and a user's own account.
-import calls
+import calls { Edit }
 import server/backend { Password, Session, User }
 import ../share/joining { anyone_may_join }
 import ../share/roles { Role }
@@ -8,9 +8,12 @@ import ./state { database, State }
 
 pub type UserName = state.UserName
 
-pub fn name_of(db: State, user_id: Str) -> Text { db.names.get(user_id) else "" }
+// Withdrawing an invitation removes its name, though a job may have been given to it.
+pub fn name_of(db: State, user_id: Str) -> UserName {
+  db.names.get(user_id) else "A former invitee"
+}
 
-pub data Me { id: Text, name: Text, role: Role, duties: List<state.Duty> }
+pub data Me { id: Text, name: UserName, role: Role, duties: List<state.Duty> }
 
 export query me(user: User, db: State) -> Me {
   role = roles.with_rank(user.role)
@@ -22,7 +25,11 @@ export query roles_to_give(user: User) -> List<Role> {
   Role.all.filter(role => role is not :newcomer and duties.has(state.duty_to_give(role)))
 }
 
-export mutation rename(user: User, edit db: State, name: UserName) { db.names.put(user.id, name) }
+export mutation rename(user: User, edit db: State, change: Edit<UserName>) -> UserName {
+  name = change.over(name_of(db, user.id))
+  db.names.put(user.id, name)
+  name
+}
 
 // The page calls this twice: the first call mails a code, and the second brings it. Without that, a
 // stranger could take someone's address, and be given their records by staff who go by it. The

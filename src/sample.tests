@@ -106,3 +106,10 @@ pub fn Sample.deleting(self, title: Str) -> ExportCall<()> {
   job_count = @board().jobs.count(job => job.segment_id == segment.id)
   Server.segments.delete(@id, Seen.of(segments.Deletion { segment, job_count }))
 }
+
+pub fn deleting_show(board: Board) -> ExportCall<()> {
+  Server.shows.delete(board.id, Seen.of(shows.Deletion {
+    show: board.show,
+    job_count: board.jobs.size,
+  }))
+}

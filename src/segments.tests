@@ -2,8 +2,7 @@ import tasks
 import server/scenarios
 import ./main { play }
 import ./people { invited }
-import ./sample { sample_show }
-import ./shows
+import ./sample { deleting_show, sample_show }
 
 with scenarios
 
@@ -15,7 +14,7 @@ test "only the producer reshuffles or deletes" {
     for call in [
       show.publishing("Yoga", :move_before(none)),
       show.deleting("Band"),
-      Server.shows.delete(Seen.of(show.board())),
+      deleting_show(show.board()),
     ] {
       expect other.send(call) fails e and e.kind is :forbidden
     }
@@ -91,13 +90,13 @@ test "a segment or a show that has finished work isn't deleted" {
     show = sample_show()
     show.jo.send(show.ticking("Lay out spices", true))
     show.producer.send(show.publishing("Curry", :drop))
-    for call in [show.deleting("Curry"), Server.shows.delete(Seen.of(show.board()))] {
+    for call in [show.deleting("Curry"), deleting_show(show.board())] {
       expect show.producer.send(call) fails e and e.message.contains("has finished work")
     }
 
     expect show.board().jobs.size == 3
     show.jo.send(show.ticking("Lay out spices", false))
-    show.producer.send(Server.shows.delete(Seen.of(show.board())))
+    show.producer.send(deleting_show(show.board()))
     expect show.board() fails e and e.kind is :not_found
   })
 }

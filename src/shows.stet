@@ -6,6 +6,7 @@ import server/backend { Now, Tx, User }
 import ../share/episode { Show, ShowDetails }
 import ../share/stage_jobs { Job, Stagehand }
 import ../share/studio { Area }
+import ./account
 import ./state { Crew, SavedShow, State }
 
 // All that the page needs to work out a show's windows and job lists. `stagehands` has those who
@@ -26,8 +27,7 @@ fn board_of(db: State, crew: Crew, id: Str) -> Board {
   jobs = db.jobs_of(crew, id)
   var stagehands = List<Stagehand>()
   for user_id in Set.of(jobs.map(job => job.details.stagehand_id)) {
-    // Withdrawing an invitation removes its name.
-    stagehands.push(Stagehand { id: user_id, name: db.names.get(user_id) else "A former invitee" })
+    stagehands.push(Stagehand { id: user_id, name: account.name_of(db, user_id) })
   }
 
   stagehands.sort_by(it => it.name[..])
@@ -91,10 +91,13 @@ export mutation update(
   details
 }
 
-export mutation delete(edit db: State, edit tx: Tx, seen: Seen<Board>) {
-  current = board_of(db, state.permit(tx, :order_show), seen.value.id)
-  seen.check_unchanged(current)
-  db.remove_show(current.id)
+pub data Deletion { show: Show, job_count: Int }
+
+export mutation delete(edit db: State, edit tx: Tx, id: Text, seen: Seen<Deletion>) {
+  crew = state.permit(tx, :order_show)
+  show = db.show(crew, id).shown()
+  seen.check_unchanged(Deletion { show, job_count: db.jobs_of(crew, id).size })
+  db.remove_show(id)
 }
 
 // The server doesn't know the studio's time zone, so it goes by the last place where a day ends.

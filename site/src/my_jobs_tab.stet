@@ -1,5 +1,5 @@
 // A stagehand's own list, to tick off.
-import calls { Seen }
+import calls
 import ../../share/job_list { ListedJob }
 import ../../share/stage_jobs { Job }
 import ../../src/jobs
@@ -35,6 +35,7 @@ pub view MyJobsTab(morning: Morning, my_id: Str) {
 
 view MyJob(item: ListedJob, morning: Morning, is_next: Bool) {
   live job = item.timed.job
+  live decision = calls.deciding_on(@job.details)
 
   <TickRow job={@job} show_id={morning.board.id} is_next={is_next}>
     <JobText item={item} morning={morning}>
@@ -47,9 +48,7 @@ view MyJob(item: ListedJob, morning: Morning, is_next: Bool) {
       <button
         class="small"
         aria-label="{@job.details.title} is still good"
-        on.click={
-          await Server.jobs.set_done(@job.id, morning.board.id, Seen.of(@job.details), true)
-        }
+        on.click={await Server.jobs.set_done(@job.id, morning.board.id, @decision.seen, true)}
       >
         "Still good"
       </button>
@@ -81,6 +80,8 @@ view StandbyJobs(mine: [Job], morning: Morning) {
 }
 
 view TickRow(job: Job, show_id: Str, is_next: Bool = false, children: view()) {
+  live decision = calls.deciding_on(job.details)
+
   // The tick shows at once, and goes back if it can't be saved.
   live is_done = Server.jobs.set_done.pending_for(job.id)?.is_done else job.is_done()
 
@@ -89,7 +90,7 @@ view TickRow(job: Job, show_id: Str, is_next: Bool = false, children: view()) {
       type="checkbox"
       aria-label={job.details.title}
       checked={@is_done}
-      on.change={Server.jobs.set_done(job.id, show_id, Seen.of(job.details), checked)}
+      on.change={Server.jobs.set_done(job.id, show_id, @decision.seen, checked)}
     />
     children()
   </label>

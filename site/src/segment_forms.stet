@@ -1,5 +1,7 @@
 // The producer's forms for a segment's title, length and area.
+import calls { Edit }
 import editing { Draft }
+import form_state
 import widgets/dialog { Dialog }
 import ../../share/running_order { Segment, SegmentDetails }
 import ../../share/studio { Area }
@@ -49,16 +51,14 @@ pub view EditSegmentDialog(segment: Segment, areas: [Area], on.revise: SegmentDe
     area_id: segment.area_id,
   })
 
+  fn revise(change: Edit<SegmentDetails>) {
+    on.revise(form_state.typed(change))
+    on.close()
+  }
+
   <Dialog aria-label="Edit segment" on.close={on.close()}>
     <h2>"Edit segment"</h2>
-    <form
-      edits={edit @draft}
-      key={segment.id}
-      on.submit={
-        on.revise(form)
-        on.close()
-      }
-    >
+    <form edits={edit @draft} key={segment.id} on.submit={revise(form)}>
       <Field label="Title" value={edit @draft.title} required/>
       <LengthAndArea details={edit @draft} areas={areas}/>
       <FormButtons accept="Preview" on.cancel={on.close()}/>

@@ -11,7 +11,8 @@ import ./layout { Field, FormButtons }
 import ./wall_clock
 
 pub view NewShowDialog(on.close) {
-  var draft = Draft.of(usual_details(wall_clock.today))
+  var draft =
+    Draft<ShowDetails>.blank().preset((edit new) => new.set(usual_details(wall_clock.today)))
 
   <Dialog aria-label="New show" on.close={on.close()}>
     <h2>"New show"</h2>
@@ -30,10 +31,12 @@ pub view NewShowDialog(on.close) {
 }
 
 pub view CopyShowDialog(board: Board, on.close) {
-  var draft = Draft.of(ShowDetails {
+  live suggested = ShowDetails {
     ..board.show.details,
     date: day_after(max(board.show.details.date, wall_clock.today)),
-  })
+  }
+
+  var draft = Draft<ShowDetails>.blank().preset((edit new) => new.set(@suggested))
 
   <Dialog aria-label="Copy show" on.close={on.close()}>
     <hgroup>

@@ -6,7 +6,7 @@ import router
 import widgets/dialog
 import widgets/menus { Menu, MenuItem }
 import ../../share/spans { clock }
-import ../../src/shows { Board }
+import ../../src/shows { Board, Deletion }
 import ./show_forms { CopyShowDialog, EditShowDialog }
 import ./wall_clock
 
@@ -31,14 +31,14 @@ pub view ShowHeader(board: Board, may_edit: Bool) {
 }
 
 view ShowMenu(board: Board) {
+  live decision = calls.deciding_on(Deletion { show: board.show, job_count: board.jobs.size })
   var is_editing = false
   var is_copying = false
 
-  // The server refuses if the show is no longer as it was when the question was asked.
-  action delete(asked_about: Board) {
+  action delete() {
     skip if running
 
-    jobs = asked_about.jobs.size.with_noun("job", "jobs")
+    jobs = board.jobs.size.with_noun("job", "jobs")
     detail = "Its running order and {jobs} will be gone for good."
     if await dialog.confirm(
       "Delete this show?",
@@ -46,7 +46,7 @@ view ShowMenu(board: Board) {
       accept: "Delete",
       is_destructive: true,
     ) {
-      await Server.shows.delete(calls.Seen.of(asked_about))
+      await Server.shows.delete(board.id, @decision.seen)
       router.push("/")
     }
   }
@@ -55,7 +55,7 @@ view ShowMenu(board: Board) {
     view label() { <Icon name={icons.settings_2}/>"Show settings" }
     <MenuItem on.click={@is_editing = true}>"Edit title and times"</MenuItem>
     <MenuItem on.click={@is_copying = true}>"Copy to another day"</MenuItem>
-    <MenuItem class="danger" on.click={delete(board)}>"Delete show"</MenuItem>
+    <MenuItem class="danger" on.click={delete()}>"Delete show"</MenuItem>
   </Menu>
   if @is_copying {
     <CopyShowDialog board={board} on.close={@is_copying = false}/>

@@ -52,6 +52,19 @@ test "a dropped segment's jobs leave the list, but their ticks stay in sight" {
   })
 }
 
+test "a tick is stopped once if the job has just changed on the screen" {
+  play(() => {
+    show = sample_show()
+    tab = show.open(show.sam)
+    _ = show.manager.send(show.retiming("Clear the hob", 2))
+    wait(3s)
+    tab.click("Clear the hob")
+    expect tab.has_text(css("body"), "has changed since") and not tab.is_checked("Clear the hob")
+    tab.click("Clear the hob")
+    expect show.job("Clear the hob").is_done()
+  })
+}
+
 test "a tick shows at once, and goes back if it can't be saved" {
   play(() => {
     show = sample_show()

@@ -100,3 +100,15 @@ test "a segment or a show that has finished work isn't deleted" {
     expect show.board() fails e and e.kind is :not_found
   })
 }
+
+test "nothing is deleted if it has gained a job since the producer was asked" {
+  play(() => {
+    show = sample_show()
+    show.producer.send(show.publishing("Yoga", :drop))
+    stale = [show.deleting("Yoga"), deleting_show(show.board())]
+    show.add_job("Yoga", "Lay mats", 2, show.job("Clear the hob").details.stagehand_id)
+    for call in stale {
+      expect show.producer.send(call) fails e and e.code == "changed_elsewhere"
+    }
+  })
+}

@@ -44,10 +44,11 @@ test "a reshuffle during the show is checked against the clock" {
   play(() => {
     show = sample_show()
     wait(until_on_air + 14m)
+    show.sam.send(show.ticking("Clear the hob", true))
     tab = show.open(show.producer)
     expect tab.attribute(css(".area-2 .now"), "style") == "left: 52%;"
     expect notices(tab)
-      == ["Curry may not be ready", "It's on in 4 min, and 9 min of its jobs aren't ticked."]
+      == ["Curry may not be ready", "It's on in 4 min, and 5 min of its jobs aren't ticked."]
     drop(tab, "Curry")
     expect notices(tab)
       == ["Band may not be ready", "It's on in 4 min, and 5 min of its jobs aren't ticked."]

@@ -145,3 +145,33 @@ test "a dropped segment waits on standby, to be put back or deleted" {
     expect show.titles() == ["Pancakes", "Papers", "Curry", "Band"]
   })
 }
+
+test "a preview marks a squeezed job that's already done, and where its window ends" {
+  play(() => {
+    show = sample_show()
+    _ = show.manager.send(show.retiming("Clear the hob", 5))
+    show.sam.send(show.ticking("Clear the hob", true))
+    tab = show.open(show.producer)
+    drop(tab, "Papers")
+    expect tab.texts(css(".lost-job"))
+      == ["Clear the hob · Sam, 5 min (already done)", "Lay out spices · Jo, 5 min"]
+    expect tab.attribute(css(".meter i"), "style") == "left: 40%;"
+    expect tab.attribute(css(".meter .done"), "style") == "width: 50%;"
+  })
+}
+
+test "a preview names a new clash, while the crew's lists stay as they're published" {
+  play(() => {
+    show = sample_show()
+    _ = show.manager.send(show.retiming("Tune the drums", 4))
+    show.add_job("Band", "Run cables", 3, show.job("Lay out spices").details.stagehand_id)
+    tab = show.open(show.producer)
+    set_length(tab, "Curry", "1")
+    expect notices(tab)
+      == ["Jo would be needed elsewhere", "There'd be no free gap for “Run cables”."]
+    tab.click("Crew")
+    expect tab.texts(css(".job-status"))[..2] == ["07:12–07:17", "07:17–07:20"]
+    tab.click("Running order")
+    expect tab.is_visible("Publish")
+  })
+}

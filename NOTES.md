@@ -25,3 +25,17 @@ Reshuffles:
 - A reshuffle is only published if it does what its preview showed.
 - Finished work is never erased. A ticked job can't be edited, given to someone else or deleted, and nor can its segment or its show be deleted.
 - Every job belongs to a segment that exists, and every segment's area exists.
+
+## Other rules that a user would notice
+- Lengths are whole minutes, from 1 to 240. A show has at most 200 segments and 500 jobs.
+- A segment that's off set, such as a break, takes time but blocks no area. Its own jobs can be done from the crew call on.
+- A new segment goes at the end, and is saved at once. An unpublished reshuffle lasts only while its show is open, and the page asks before leaving.
+- The producer may publish a reshuffle that squeezes setups out, and the floor manager may add a job that doesn't fit. Both are flagged, not refused.
+- When a setup doesn't fit, the jobs that are squeezed out are its last ones. The floor manager chooses their order.
+- Earlier segments get first call on a stagehand. A job with no gap left "clashes", though its setup still fits. No search is made for another arrangement.
+- A finished job is marked "check it" if its segment has changed area, or another segment has been put into the area before it. It stays ticked, and its stagehand clears the mark.
+- A segment can only be deleted from standby. Its unfinished jobs go with it, as a deleted show's do.
+- A job can only be given to a current stagehand. If they leave, or have left when a show's jobs are repeated, their unfinished jobs are flagged for someone else. A stagehand who is promoted can still tick theirs.
+- No two areas have the same name, and one can't be removed while any show uses it.
+- A show can't be put on a day that has ended everywhere. One that has gone out can still be corrected and ticked.
+- Times are the studio's, on a 24-hour clock. The on-air sign and the warnings about lateness go by each device's clock and time zone, and never refuse anything.

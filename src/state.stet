@@ -44,7 +44,7 @@ pub ShowIndexes is store.Indexes<Text, SavedShow> {
 
 // The private tables can only be read through access.stet, which asks who is looking.
 pub type State {
-  // By user id. SavedShow these to others, and not email addresses.
+  // By user id. Show these to others, and not email addresses.
   pub names: store.Table<Text, UserName> = store.Table(),
   areas: store.Table<Text, SavedArea> = store.Table(),
   shows: store.Table<Text, SavedShow, store.InMemory, ShowIndexes> = store.Table(),
@@ -66,7 +66,7 @@ pub const store_options: saved_state.Options = saved_state.Options {
 
 pub State is saved_state.Stored {
   keeps_members = true
-  keeps_jobs = true
+  keeps_jobs = true  // That's the queue that sends mail, and not the stagehands' jobs.
   staff_role = Role.floor_manager.rank()  // The lowest rank for an export that takes `Staff`.
 
   // This runs after every change. If a rule is broken, nothing is saved.

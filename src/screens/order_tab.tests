@@ -175,3 +175,13 @@ test "a preview names a new clash, while the crew's lists stay as they're publis
     expect tab.is_visible("Publish")
   })
 }
+
+test "the producer is asked before leaving a reshuffle unpublished" {
+  play(() => {
+    show = sample_show()
+    tab = show.open(show.producer)
+    drop(tab, "Papers")
+    tab.click("Studio")
+    expect tab.browser_messages() == ["Leave without publishing your reshuffle?"]
+  })
+}

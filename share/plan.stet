@@ -45,9 +45,14 @@ pub fn setups(order: RunningOrder, jobs: [Job]) -> List<Setup> {
         .sum(job => job.details.minutes)
   }
 
+  // The jobs that are squeezed out are just those that run past the window.
+  claim every setup in result { are_squeezed_rightly(setup.jobs, setup.window) }
+
   // No job is planned for a time when its area is on camera.
   claim every i in 0..result.size {
-    result[i].window == order.window(i) and are_within(result[i].jobs, result[i].window)
+    result[i].airtime == order.airtime(i)
+      and result[i].window == order.window(i)
+      and are_within(result[i].jobs, result[i].window)
   }
 
   // Nobody is planned to do two jobs at once.
@@ -79,11 +84,7 @@ pub fn setups(order: RunningOrder, jobs: [Job]) -> List<Setup> {
 // One setup's jobs are done one after another, each as early as its stagehand can.
 fn time_jobs(jobs: [Job], window: Span, edit booked: Diary) -> List<TimedJob> {
   claim result.size == jobs.size and every i in 0..jobs.size { result[i].job == jobs[i] }
-  claim every i in 0..jobs.size {
-    (result[i].timing is :squeezed_out)
-      == (jobs[..i + 1].sum(job => job.details.minutes) > window.until - window.from)
-  }
-
+  claim are_squeezed_rightly(result, window)
   claim result.sum(timed => timed.job.details.minutes) == jobs.sum(job => job.details.minutes)
   claim are_within(result, window) and are_booked(result, booked)
   claim every booking in old booked.bookings { booked.bookings.has(booking) }
@@ -111,6 +112,13 @@ fn time_jobs(jobs: [Job], window: Span, edit booked: Diary) -> List<TimedJob> {
   }
 
   timed
+}
+
+spec fn are_squeezed_rightly(jobs: [TimedJob], window: Span) -> Bool {
+  every i in 0..jobs.size {
+    (jobs[i].timing is :squeezed_out)
+      == (jobs[..i + 1].sum(timed => timed.job.details.minutes) > window.until - window.from)
+  }
 }
 
 spec fn are_within(jobs: [TimedJob], window: Span) -> Bool {

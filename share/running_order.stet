@@ -41,6 +41,7 @@ pub fn RunningOrder.airtime(self, index: Size) -> Span {
   require index < @segments.size
   claim result.until - result.from == @segments[index].minutes
   claim if index == 0 { result.from == @on_air }
+  claim result.from == @start(index) and result.until == @start(index + 1)
 
   Span { from: @start(index), until: @start(index + 1) }
 }

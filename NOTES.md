@@ -32,7 +32,8 @@ Reshuffles:
 - A new segment goes at the end, and is saved at once. An unpublished reshuffle lasts only while its show is open, and the page asks before leaving.
 - The producer may publish a reshuffle that squeezes setups out, and the floor manager may add a job that doesn't fit. Both are flagged, not refused.
 - When a setup doesn't fit, the jobs that are squeezed out are its last ones. The floor manager chooses their order.
-- Earlier segments get first call on a stagehand. A job with no gap left "clashes", though its setup still fits. No search is made for another arrangement.
+- A job gets its stagehand's first free gap that comes after the jobs ahead of it in its setup, and leaves room for those behind it. A job that clashes keeps its room, so that someone else can take it. One that's squeezed out doesn't.
+- Earlier segments get first call on a stagehand. A job with no gap left "clashes", which doesn't change whether its setup fits. No search is made for another arrangement.
 - A finished job is marked "check it" if its segment has changed area, or another segment has been put into the area before it. It stays ticked, and its stagehand clears the mark.
 - A segment can only be deleted from standby. Its unfinished jobs go with it, as a deleted show's do.
 - A job can only be given to a current stagehand. If they leave, or have left when a show's jobs are repeated, their unfinished jobs are flagged for someone else. A stagehand who is promoted can still tick theirs.

@@ -89,9 +89,10 @@ fn time_jobs(jobs: [Job], window: Span, edit booked: Diary) -> List<TimedJob> {
   claim are_within(result, window) and are_booked(result, booked)
   claim every booking in old booked.bookings { booked.bookings.has(booking) }
 
-  spare = max(0, window.minutes() - jobs.sum(job => job.details.minutes))
+  spare = window.minutes() - minutes_that_fit(jobs, window)
   var timed = List<TimedJob>(), earliest = window.from, needed = 0
-  for job in jobs {
+  for at, job in jobs {
+    invariant needed == total_of(jobs[..at])
     invariant are_within(timed, window) and are_booked(timed, booked) and earliest >= window.from
 
     needed += job.details.minutes
@@ -99,6 +100,8 @@ fn time_jobs(jobs: [Job], window: Span, edit booked: Diary) -> List<TimedJob> {
       timed.push(TimedJob { job, timing: :squeezed_out })
       continue
     }
+
+    prove needed == total_of(jobs[..at + 1]) and needed + spare <= window.minutes()
 
     // A job may only wait for the spare minutes, so that it leaves room for those after it.
     allowed = Span { from: earliest, until: window.from + needed + spare }
@@ -113,6 +116,23 @@ fn time_jobs(jobs: [Job], window: Span, edit booked: Diary) -> List<TimedJob> {
 
   timed
 }
+
+// The total of the jobs that aren't squeezed out.
+fn minutes_that_fit(jobs: [Job], window: Span) -> Int {
+  claim every i in 1..=jobs.size {
+    (total_of(jobs[..i]) <= result) == (total_of(jobs[..i]) <= window.minutes())
+  }
+
+  var total = 0
+  for job in jobs {
+    if total + job.details.minutes > window.minutes() { break }
+    total += job.details.minutes
+  }
+
+  total
+}
+
+spec fn total_of(jobs: [Job]) -> Int { jobs.sum(job => job.details.minutes) }
 
 spec fn are_squeezed_rightly(jobs: [TimedJob], window: Span) -> Bool {
   every i in 0..jobs.size {

@@ -1,3 +1,5 @@
+import ./drawn_shows { DrawnShow }
+import ./plain_plan { plain_plan }
 import ./running_order { Title, at_seven, segment }
 import ./spans { Minutes }
 import ./stage_jobs { JobDetails, Tick }
@@ -53,6 +55,20 @@ test "a clash is put down to the busy stagehand's job, and not the one after it"
   ]
   planned = setups(sample_order(), jobs)
   expect planned[4].fits() and timings(planned[4]) == ["clash", "07:18–07:22"]
+}
+
+test "a job leaves no room for one that's squeezed out, so it can wait for its stagehand" {
+  jobs = [
+    job("Lay", "Curry", 8, "sam"), job("Drums", "Band", 6, "sam"), job("Amps", "Band", 9, "jo"),
+  ]
+  expect timings(setups(sample_order(), jobs)[4]) == ["07:16–07:22", "squeezed out"]
+}
+
+test "every job gets the time that a plain plan gives it, or the same reason for having none" (
+  drawn: DrawnShow,
+) {
+  (show, jobs) = (drawn.show(), drawn.all_jobs())
+  expect setups(show.running_order(), jobs) == plain_plan(show, jobs)
 }
 
 type Short = Int where 1 <= it <= 9

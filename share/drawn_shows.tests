@@ -1,0 +1,44 @@
+// Generated shows. They have few areas and stagehands, and short times, so that jobs often compete.
+import time
+import ./episode { Show, ShowDetails }
+import ./plan { job }
+import ./reshuffle { sample_episode }
+import ./running_order { Segment, Title }
+import ./stage_jobs { Job }
+
+pub type Short = Int where 1 <= it <= 6
+pub type Pick = Int where 0 <= it <= 2
+pub type Place = Int where 0 <= it <= 11
+
+pub data DrawnSegment { minutes: Short, area: Pick?, luck: Place }
+pub data DrawnJob { segment: Place, minutes: Short, stagehand: Pick }
+
+// The crew are called `lead` minutes before 06:59. The jobs are in no particular order.
+pub data DrawnShow { lead: Place, segments: List<DrawnSegment>, jobs: List<DrawnJob> }
+
+pub fn DrawnShow.show(self) -> Show {
+  crew_call = time.TimeOfDay.of(6, u8(59 - @lead), 0) else never
+  var segments = List<Segment>()
+  for i, drawn in @segments {
+    segments.push(Segment {
+      id: "{i}",
+      title: "Segment",
+      minutes: drawn.minutes,
+      area_id: drawn.area.map(area => "area {area}"),
+      is_standby: drawn.luck == 7,
+    })
+  }
+
+  Show { details: ShowDetails { ..sample_episode().details, crew_call }, segments }
+}
+
+pub fn DrawnShow.all_jobs(self) -> List<Job> {
+  var jobs = List<Job>()
+  if @segments.is_empty() { return jobs }
+  for i, drawn in @jobs {
+    segment_id: Text = "{drawn.segment % @segments.size}"
+    jobs.push(job(Title("job {i}"), segment_id, drawn.minutes, "hand {drawn.stagehand}"))
+  }
+
+  jobs
+}

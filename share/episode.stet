@@ -15,6 +15,13 @@ pub data ShowDetails {
 pub data Show { details: ShowDetails, segments: List<Segment> = [] }
 
 pub fn Show.running_order(self) -> RunningOrder {
+  claim result.crew_call == Int(@details.crew_call.hour) * 60 + @details.crew_call.minute
+  claim result.on_air == Int(@details.on_air.hour) * 60 + @details.on_air.minute
+  claim result.segments == @segments.filter(segment => not segment.is_standby)
+
+  // A segment that has been dropped never takes airtime, and no other is ever left out.
+  claim every segment in @segments { result.segments.has(segment) != segment.is_standby }
+
   RunningOrder {
     crew_call: minute_of(@details.crew_call),
     on_air: minute_of(@details.on_air),

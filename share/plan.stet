@@ -37,6 +37,12 @@ pub fn Setup.fits(self) -> Bool {
 pub fn setups(order: RunningOrder, jobs: [Job]) -> List<Setup> {
   claim result.size == order.segments.size
 
+  // A setup has just its segment's jobs, unchanged and in the order that they were given in.
+  claim every i in 0..result.size {
+    result[i].jobs.map(timed => timed.job)
+      == jobs.filter(job => job.segment_id == order.segments[i].id)
+  }
+
   // A setup's minutes are the total of all the jobs for its segment.
   claim every i in 0..result.size {
     result[i].segment == order.segments[i]
@@ -48,11 +54,18 @@ pub fn setups(order: RunningOrder, jobs: [Job]) -> List<Setup> {
   // The jobs that are squeezed out are just those that run past the window.
   claim every setup in result { are_squeezed_rightly(setup.jobs, setup.window) }
 
-  // No job is planned for a time when its area is on camera.
+  // Every job that has a time is inside its setup's window.
   claim every i in 0..result.size {
     result[i].airtime == order.airtime(i)
       and result[i].window == order.window(i)
       and are_within(result[i].jobs, result[i].window)
+  }
+
+  // No job is planned for a time when its area is on camera.
+  claim every one in result {
+    every other in result {
+      every timed in one.jobs { not is_in_shot(timed, one.segment, other) }
+    }
   }
 
   // Nobody is planned to do two jobs at once.
@@ -83,7 +96,7 @@ pub fn setups(order: RunningOrder, jobs: [Job]) -> List<Setup> {
 
 // One setup's jobs are done one after another, each as early as its stagehand can.
 fn time_jobs(jobs: [Job], window: Span, edit booked: Diary) -> List<TimedJob> {
-  claim result.size == jobs.size and every i in 0..jobs.size { result[i].job == jobs[i] }
+  claim result.map(timed => timed.job) == jobs
   claim are_squeezed_rightly(result, window)
   claim result.sum(timed => timed.job.details.minutes) == jobs.sum(job => job.details.minutes)
   claim are_within(result, window) and are_booked(result, booked)
@@ -155,6 +168,13 @@ spec fn are_booked(jobs: [TimedJob], booked: Diary) -> Bool {
   every timed in jobs {
     if timed.timing is :planned(slot) { booked.bookings.has(Booking { job: timed.job, slot }) }
   }
+}
+
+spec fn is_in_shot(timed: TimedJob, segment: Segment, on_air: Setup) -> Bool {
+  segment.area_id is not none
+    and segment.area_id == on_air.segment.area_id
+    and timed.timing is :planned(slot)
+    and max(slot.from, on_air.airtime.from) < min(slot.until, on_air.airtime.until)
 }
 
 spec fn is_double_booking(a: TimedJob, b: TimedJob) -> Bool {

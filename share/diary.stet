@@ -25,9 +25,21 @@ pub fn Diary.book(edit self, job: Job, allowed: Span) -> Span? {
   }
 
   claim every booking in old @bookings { @bookings.has(booking) }
+  claim if result is some(slot) {
+    @bookings == old @bookings + [Booking { job, slot }]
+  } else {
+    @bookings == old @bookings
+  }
+
+  // No earlier start would have done.
+  claim every start in allowed.from..=allowed.until - job.details.minutes {
+    (result is some(slot) and slot.from <= start) or is_taken(old @bookings, job, start)
+  }
 
   var from = allowed.from
   while from + job.details.minutes <= allowed.until {
+    invariant every start in allowed.from..from { is_taken(@bookings, job, start) }
+
     slot = Span { from, until: from + job.details.minutes }
     if @bookings.first_where(it => it.blocks(job, slot)) is some(other) {
       from = other.slot.until
@@ -38,4 +50,13 @@ pub fn Diary.book(edit self, job: Job, allowed: Span) -> Span? {
   }
 
   none
+}
+
+// Whether the job's stagehand would have another job at some point, if it began at `start`.
+pub spec fn is_taken(bookings: [Booking], job: Job, start: Int) -> Bool {
+  any other in bookings {
+    other.job.details.stagehand_id == job.details.stagehand_id
+      and other.slot.from < start + job.details.minutes
+      and start < other.slot.until
+  }
 }

@@ -1,5 +1,7 @@
 // Fits the jobs into their windows. The server and the page's preview both go by this.
-import ./diary { Booking, Diary }
+part first_gap
+
+import ./diary { Booking, Diary, is_taken }
 import ./running_order { RunningOrder, Segment }
 import ./spans { Span }
 import ./stage_jobs { Job }
@@ -35,6 +37,7 @@ pub fn Setup.fits(self) -> Bool {
 
 // Gives a setup for each segment, in order. Earlier segments get first call on the stagehands.
 pub fn setups(order: RunningOrder, jobs: [Job]) -> List<Setup> {
+  claim terminates
   claim result.size == order.segments.size
 
   // A setup has just its segment's jobs, unchanged and in the order that they were given in.
@@ -53,6 +56,24 @@ pub fn setups(order: RunningOrder, jobs: [Job]) -> List<Setup> {
 
   // The jobs that are squeezed out are just those that run past the window.
   claim every setup in result { are_squeezed_rightly(setup.jobs, setup.window) }
+
+  // Any other job gets the first gap that earlier setups leave it, and clashes only if there's
+  // none.
+  claim every i in 0..result.size {
+    have_first_gaps(result[i].jobs, result[i].window, bookings_of(result[..i]))
+  }
+
+  // Nobody is told that they're needed elsewhere unless they're planned to be, during that window.
+  claim every i in 0..result.size {
+    every timed in result[i].jobs {
+      if timed.timing is :clash {
+        is_needed_in(result[i].window, timed.job, bookings_of(result[..i]))
+      }
+    }
+  }
+
+  // A setup's jobs are done one after another, in the floor manager's order.
+  claim every setup in result { are_in_turn(setup.jobs) }
 
   // Every job that has a time is inside its setup's window.
   claim every i in 0..result.size {
@@ -80,6 +101,7 @@ pub fn setups(order: RunningOrder, jobs: [Job]) -> List<Setup> {
   var booked = Diary(), found = List<Setup>()
   for index, segment in order.segments {
     invariant every setup in found { are_booked(setup.jobs, booked) }
+    invariant booked.bookings == bookings_of(found)
 
     window = order.window(index)
     found.push(Setup {
@@ -96,17 +118,36 @@ pub fn setups(order: RunningOrder, jobs: [Job]) -> List<Setup> {
 
 // One setup's jobs are done one after another, each as early as its stagehand can.
 fn time_jobs(jobs: [Job], window: Span, edit booked: Diary) -> List<TimedJob> {
+  proved require window.from <= window.until
   claim result.map(timed => timed.job) == jobs
   claim are_squeezed_rightly(result, window)
   claim result.sum(timed => timed.job.details.minutes) == jobs.sum(job => job.details.minutes)
   claim are_within(result, window) and are_booked(result, booked)
   claim every booking in old booked.bookings { booked.bookings.has(booking) }
+  claim booked.bookings == old booked.bookings + bookings_in(result)
+  claim have_first_gaps(result, window, old booked.bookings) and are_in_turn(result)
+  claim every it in result {
+    if it.timing is :clash { is_needed_in(window, it.job, old booked.bookings) }
+  }
 
   spare = window.minutes() - minutes_that_fit(jobs, window)
   var timed = List<TimedJob>(), earliest = window.from, needed = 0
   for at, job in jobs {
     invariant needed == total_of(jobs[..at])
     invariant are_within(timed, window) and are_booked(timed, booked) and earliest >= window.from
+    invariant booked.bookings == old booked.bookings + bookings_in(timed)
+    invariant minutes_kept(timed) == min(needed, window.minutes() - spare)
+    invariant if needed <= window.minutes() { earliest == end_of(timed, window) }
+    invariant earliest <= window.from + minutes_kept(timed) + spare
+    invariant every it in timed {
+      if it.timing is :planned(slot) { slot.until <= earliest }
+    }
+
+    invariant every booking in bookings_in(timed) { booking.slot.until <= earliest }
+    invariant are_in_turn(timed)
+    invariant every i in 0..timed.size {
+      has_first_gap(timed[i], timed[..i], window, spare, old booked.bookings)
+    }
 
     needed += job.details.minutes
     if needed > window.minutes() {
@@ -132,6 +173,7 @@ fn time_jobs(jobs: [Job], window: Span, edit booked: Diary) -> List<TimedJob> {
 
 // The total of the jobs that aren't squeezed out.
 fn minutes_that_fit(jobs: [Job], window: Span) -> Int {
+  claim any i in 0..=jobs.size { result == total_of(jobs[..i]) }
   claim every i in 1..=jobs.size {
     (total_of(jobs[..i]) <= result) == (total_of(jobs[..i]) <= window.minutes())
   }
@@ -151,6 +193,16 @@ spec fn are_squeezed_rightly(jobs: [TimedJob], window: Span) -> Bool {
   every i in 0..jobs.size {
     (jobs[i].timing is :squeezed_out)
       == (jobs[..i + 1].sum(timed => timed.job.details.minutes) > window.until - window.from)
+  }
+}
+
+spec fn are_in_turn(jobs: [TimedJob]) -> Bool {
+  every j in 0..jobs.size {
+    every i in 0..j {
+      if jobs[i].timing is :planned(first) and jobs[j].timing is :planned(second) {
+        first.until <= second.from
+      }
+    }
   }
 }
 

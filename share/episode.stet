@@ -30,6 +30,13 @@ pub fn Show.running_order(self) -> RunningOrder {
 }
 
 pub fn Show.placing_of(self, segment_id: Str) -> Placing {
+  claim every at in 0..@segments.size {
+    if @is_at(at, segment_id) {
+      result.area_id == @segments[at].area_id
+        and every id: Text { result.earlier_uses.has(id) == @uses_area_first(id, at) }
+    }
+  }
+
   at = @segments.find_where(it => it.id == segment_id) else panic("a job's segment exists")
   earlier = @segments[..at].filter(it => not it.is_standby and it.shares_area_with(@segments[at]))
   Placing { area_id: @segments[at].area_id, earlier_uses: earlier.map(it => it.id) }
@@ -38,7 +45,52 @@ pub fn Show.placing_of(self, segment_id: Str) -> Placing {
 // A reshuffle never removes a tick. But if it has sent the segment to another area, or put another
 // segment into the area first, what was set up may not be there when it's needed.
 pub fn Show.may_have_undone(self, job: Job) -> Bool {
+  claim if job.tick is none { not result }
+
+  // It's flagged for those two reasons, and no other.
+  claim every at in 0..@segments.size {
+    if @is_at(at, job.segment_id) and job.tick is some(tick) {
+      result
+        == (@segments[at].area_id != tick.placing.area_id or any id: Text {
+          @uses_area_first(id, at) and not tick.placing.earlier_uses.has(id)
+        })
+    }
+  }
+
   then = job.tick?.placing else return false
   now = @placing_of(job.segment_id)
   now.area_id != then.area_id or now.earlier_uses.any(id => not then.earlier_uses.has(id))
+}
+
+// The two claims above, without the tick's record in between. A job that was ticked in `then` is
+// flagged in `now` just if its segment has changed area, or another has got into the area first.
+pub proof fn flags_what_has_changed(then: Show, now: Show, job: Job, was_at: Size, at: Size) {
+  require then.is_at(was_at, job.segment_id) and now.is_at(at, job.segment_id)
+  require job.tick?.placing == then.placing_of(job.segment_id)
+
+  claim if now.may_have_undone(job) returns is_flagged {
+    is_flagged
+      == (now.segments[at].area_id != then.segments[was_at].area_id or any id: Text {
+        now.uses_area_first(id, at) and not then.uses_area_first(id, was_at)
+      })
+  }
+
+  // A stagehand who has checked their work isn't asked again until something changes.
+  claim if then.may_have_undone(job) returns is_flagged { not is_flagged }
+}
+
+spec fn Show.is_at(self, at: Int, segment_id: Str) -> Bool {
+  0 <= at < @segments.size
+    and @segments[at].id == segment_id
+    and every i in 0..at { @segments[i].id != segment_id }
+}
+
+// Whether the segment `id` goes out before the one at `at`, from the same area.
+spec fn Show.uses_area_first(self, id: Str, at: Int) -> Bool {
+  0 <= at < @segments.size and any i in 0..at {
+    @segments[i].id == id
+      and not @segments[i].is_standby
+      and @segments[i].area_id is not none
+      and @segments[i].area_id == @segments[at].area_id
+  }
 }

@@ -2,8 +2,8 @@
 import time
 import ./episode { Show, ShowDetails }
 import ./plan { job }
-import ./reshuffle { sample_episode }
-import ./running_order { Segment, Title }
+import ./reshuffle { Change, sample_episode }
+import ./running_order { Segment, SegmentDetails, Title }
 import ./stage_jobs { Job }
 
 pub type Short = Int where 1 <= it <= 6
@@ -22,7 +22,7 @@ pub fn DrawnShow.show(self) -> Show {
   for i, drawn in @segments {
     segments.push(Segment {
       id: "{i}",
-      title: "Segment",
+      title: Title("Segment {i}"),
       minutes: drawn.minutes,
       area_id: drawn.area.map(area => "area {area}"),
       is_standby: drawn.luck == 7,
@@ -41,4 +41,24 @@ pub fn DrawnShow.all_jobs(self) -> List<Job> {
   }
 
   jobs
+}
+
+pub type DrawnStep = move_before(Place?) | revise(Short, Pick?) | drop | put_back
+
+// A place past the last segment's stands for one that has been deleted.
+pub fn DrawnShow.changes(self, steps: [(Place, DrawnStep)]) -> List<Change> {
+  places = @segments.size + 1
+  steps.map(((place, step)) => Change {
+    segment_id: "{place % places}",
+    step: match step {
+      :move_before(next) => :move_before(next.map(it => "{it % places}"))
+      :revise(minutes, area) => :revise(SegmentDetails {
+        title: "Revised",
+        minutes,
+        area_id: area.map(it => "area {it}"),
+      })
+      :drop => :drop
+      :put_back => :put_back
+    },
+  })
 }

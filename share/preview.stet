@@ -1,5 +1,7 @@
 // What a reshuffle would do to the setups. The producer decides by this, so the server works it out
 // again, and publishes nothing if it gets a different answer.
+part preview_proof
+
 import ./episode { Show }
 import ./plan { Setup, Timing }
 import ./running_order { Segment }
@@ -34,24 +36,47 @@ pub data Preview {
 }
 
 pub fn Preview.new(before: Show, after: Show, jobs: [Job]) -> Preview {
+  spec old_plan = plan.setups(before.running_order(), jobs)
+  spec new_plan = plan.setups(after.running_order(), jobs)
+  claim result.before == before and result.after == after
+
   // Every setup that wouldn't fit is in the preview.
-  claim every setup in plan.setups(after.running_order(), jobs) {
+  claim every setup in new_plan {
     setup.fits()
       or any it in result.effects { it.segment == setup.segment and it.outcome != :rescued }
   }
 
+  // Each effect is true of a setup, so none that fits is called squeezed, or short.
+  claim every it in result.effects {
+    any setup in new_plan { it.is_true_of(earlier(old_plan, setup), setup) }
+  }
+
+  // Nothing is left out, unless it fits and did before.
+  claim every setup in new_plan {
+    (setup.fits() and earlier(old_plan, setup)?.fits() != false)
+      or any it in result.effects { it.is_true_of(earlier(old_plan, setup), setup) }
+  }
+
+  // It warns of just the clashes, and the doubts about finished work, that are new.
+  claim every it: AffectedJob {
+    result.new_clashes.has(it) == (has_clash(new_plan, it) and not has_clash(old_plan, it))
+  }
+
+  claim result.to_check_again
+    == jobs
+      .filter(job => after.may_have_undone(job) and not before.may_have_undone(job))
+      .map(job => AffectedJob { id: job.id, details: job.details })
+
   was = plan.setups(before.running_order(), jobs)
   now = plan.setups(after.running_order(), jobs)
-  old_clashes = was.flat_map(setup => jobs_timed(setup, :clash))
+  old_clashes = clashes(was)
   Preview {
     before,
     after,
     effects: now.filter_map(
       setup => effect(was.first_where(it => it.segment.id == setup.segment.id), setup)
     ),
-    new_clashes: now
-      .flat_map(setup => jobs_timed(setup, :clash))
-      .filter(it => not old_clashes.has(it)),
+    new_clashes: clashes(now).filter(it => not old_clashes.has(it)),
     to_check_again: jobs
       .filter(job => after.may_have_undone(job) and not before.may_have_undone(job))
       .map(job => AffectedJob(job)),
@@ -63,6 +88,12 @@ pub fn Preview.with_outcome(self, outcome: Outcome) -> List<Effect> {
 }
 
 fn effect(was: read Setup?, now: Setup) -> Effect? {
+  claim if result is some(it) {
+    it.is_true_of(was, now)
+  } else {
+    now.fits() and was?.fits() != false
+  }
+
   // The producer hears of every setup that stops fitting, and is never told that of one that fits.
   claim if was?.fits() != false { (result?.outcome == :squeezed) == not now.fits() }
   claim (result?.outcome is some(:squeezed | :still_short)) == not now.fits()
@@ -83,6 +114,12 @@ fn effect(was: read Setup?, now: Setup) -> Effect? {
     has: now.window.minutes(),
     squeezed_out: jobs_timed(now, :squeezed_out),
   }
+}
+
+fn clashes(setups: [Setup]) -> List<AffectedJob> {
+  claim every it: AffectedJob { result.has(it) == has_clash(setups, it) }
+
+  setups.flat_map(setup => jobs_timed(setup, :clash))
 }
 
 fn jobs_timed(setup: Setup, timing: Timing) -> List<AffectedJob> {

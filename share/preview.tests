@@ -1,3 +1,5 @@
+import ./drawn_shows { DrawnShow, DrawnStep, Place }
+import ./plain_plan { plain_plan }
 import ./plan { job }
 import ./reshuffle { Change, apply, change_to, sample_episode }
 import ./running_order { SegmentDetails }
@@ -58,4 +60,38 @@ test "a change can need a stagehand in two places, though both setups fit" {
   preview = preview_of([], [short_curry])
   expect preview.effects.is_empty() and preview.new_clashes.map(it => it.id) == ["Drums"]
   expect preview_of([short_curry], []).new_clashes.is_empty()
+}
+
+test "a preview shows how two plain plans differ, in the show's order and with nothing twice" (
+  drawn: DrawnShow,
+  steps: List<(Place, DrawnStep)>,
+) {
+  (before, jobs) = (drawn.show(), drawn.all_jobs())
+  after = apply(before, drawn.changes(steps))
+  (old_plan, new_plan) = (plain_plan(before, jobs), plain_plan(after, jobs))
+  var lines = List<Text>(), clashing = List<Text>()
+  for setup in new_plan {
+    was = old_plan.first_where(it => it.segment.id == setup.segment.id)
+    needs = setup.jobs.sum(it => it.job.details.minutes)
+    (had, has) = (was?.window.minutes(), setup.window.minutes())
+    did_fit = needs <= (had else needs)
+    for timed in setup.jobs {
+      if timed.timing is :clash and was?.jobs.has(timed) != true { clashing.push(timed.job.id) }
+    }
+
+    if needs <= has and did_fit { continue }
+    outcome = if needs <= has {
+      "rescued"
+    } else if did_fit or has < (had else has) {
+      "squeezed"
+    } else {
+      "still_short"
+    }
+
+    lost = setup.jobs.filter(it => it.timing is :squeezed_out).map(it => it.job.id).join(" ")
+    lines.push("{setup.segment.title} {outcome}: {needs} in {has}, was {had else -1} [{lost}]")
+  }
+
+  preview = Preview(before, after, jobs)
+  expect summary(preview) == lines and preview.new_clashes.map(it => it.id) == clashing
 }

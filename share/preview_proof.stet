@@ -1,0 +1,92 @@
+// What the preview's claims mean, and what follows from them. None of this is built.
+part of preview
+
+spec fn earlier(old_plan: [Setup], setup: Setup) -> Setup? {
+  old_plan.first_where(it => it.segment.id == setup.segment.id)
+}
+
+// `was` is none if the segment was on standby.
+spec fn Effect.is_true_of(self, was: Setup?, now: Setup) -> Bool {
+  was_short = if was is some(setup) { shortfall(setup) } else { 0 }
+  @segment == now.segment
+    and @needs == now.jobs.sum(it => it.job.details.minutes)
+    and @has == now.window.until - now.window.from
+    and (if was is some(setup) {
+      @had is some(had) and had == setup.window.until - setup.window.from
+    } else {
+      @had is none
+    })
+    and @squeezed_out == now.jobs
+      .filter(it => it.timing is :squeezed_out)
+      .map(it => AffectedJob { id: it.job.id, details: it.job.details })
+    and match @outcome {
+      :squeezed => shortfall(now) > 0 and shortfall(now) > was_short
+      :still_short => 0 < shortfall(now) <= was_short
+      :rescued => shortfall(now) <= 0 < was_short
+    }
+}
+
+spec fn shortfall(setup: Setup) -> Int {
+  setup.jobs.sum(it => it.job.details.minutes) - (setup.window.until - setup.window.from)
+}
+
+spec fn AffectedJob.is_for(self, job: Job) -> Bool { @id == job.id and @details == job.details }
+
+spec fn has_clash(setups: [Setup], affected: AffectedJob) -> Bool {
+  any setup in setups {
+    any it in setup.jobs { it.timing is :clash and affected.is_for(it.job) }
+  }
+}
+
+// The producer is never told that no setup gets squeezed out when a job would lose its place. The
+// job is at `at` in a setup that goes from place `from` in the show to place `to`.
+pub proof fn warns_of_each_lost_job(
+  before: Show,
+  after: Show,
+  jobs: [Job],
+  from: Size,
+  to: Size,
+  at: Size,
+) {
+  spec old_plan = plan.setups(before.running_order(), jobs)
+  spec new_plan = plan.setups(after.running_order(), jobs)
+
+  require from < old_plan.size and to < new_plan.size
+
+  spec was = old_plan[from]
+  spec now = new_plan[to]
+
+  require earlier(old_plan, now) == was and at < now.jobs.size and at < was.jobs.size
+  require now.jobs[at].timing is :squeezed_out and was.jobs[at].timing is not :squeezed_out
+
+  claim if Preview(before, after, jobs) returns preview {
+    any effect in preview.effects {
+      effect.outcome is :squeezed
+        and any lost in effect.squeezed_out { lost.is_for(now.jobs[at].job) }
+    }
+  }
+
+  spec id = now.segment.id
+  prove was.segment.id == id
+  prove was.jobs.map(it => it.job)
+    == jobs.filter(job => job.segment_id == before.running_order().segments[from].id)
+  prove now.jobs.map(it => it.job)
+    == jobs.filter(job => job.segment_id == after.running_order().segments[to].id)
+  prove before.running_order().segments[from].id == after.running_order().segments[to].id
+  prove was.jobs.map(it => it.job) == now.jobs.map(it => it.job)
+  prove was.jobs[..at + 1].sum(it => it.job.details.minutes)
+    == now.jobs[..at + 1].sum(it => it.job.details.minutes)
+  prove was.jobs.sum(it => it.job.details.minutes) == now.jobs.sum(it => it.job.details.minutes)
+  prove now.window.minutes() < was.window.minutes()
+  prove shortfall(now) > 0 and shortfall(now) > shortfall(was)
+  prove if Preview(before, after, jobs) returns preview {
+    any it in preview.effects { it.is_true_of(was, now) }
+  }
+
+  prove every effect: Effect {
+    if effect.is_true_of(was, now) {
+      effect.outcome is :squeezed
+        and any lost in effect.squeezed_out { lost.is_for(now.jobs[at].job) }
+    }
+  }
+}

@@ -16,6 +16,11 @@ pub fn apply(show: Show, changes: [Change]) -> Show {
   claim is_permutation(ids(result.segments), ids(show.segments))
   claim result.details == show.details
 
+  // A segment that the producer didn't touch stays as it was.
+  claim every segment in show.segments {
+    result.segments.has(segment) or any change in changes { change.segment_id == segment.id }
+  }
+
   var segments = show.segments
   for change in changes { apply_one(edit segments, change) }
   Show { ..show, segments }
@@ -24,6 +29,7 @@ pub fn apply(show: Show, changes: [Change]) -> Show {
 // A change to a segment that has since been deleted does nothing.
 fn apply_one(edit segments: List<Segment>, change: Change) {
   claim is_permutation(ids(segments), ids(old segments))
+  claim every it in old segments { it.id == change.segment_id or segments.has(it) }
 
   at = segments.find_where(segment => segment.id == change.segment_id) else return
   match change.step {

@@ -1,4 +1,5 @@
 import time
+import ./drawn_shows { DrawnShow, DrawnStep, Place }
 import ./episode { ShowDetails }
 import ./plan { sample_order }
 
@@ -38,4 +39,32 @@ test "a change that names a deleted segment, or moves one before itself, does no
     change_to("Yoga", :move_before("Yoga")),
   )
   expect order_after([odd]) == order_after([])
+}
+
+test "each change does what it says to its own segment, and leaves the others in their order" (
+  drawn: DrawnShow,
+  steps: List<(Place, DrawnStep)>,
+) {
+  var show = drawn.show()
+  for change in drawn.changes(steps) {
+    after = apply(show, [change])
+    id = change.segment_id
+    expect after.segments.filter(it => it.id != id) == show.segments.filter(it => it.id != id)
+    var place = show.segments.find_where(it => it.id == id) else continue
+    var wanted = copy show.segments[place]
+    others = show.segments.filter(it => it.id != id)
+    match change.step {
+      :move_before(none) => place = others.size
+      :move_before(some(next)) => place = others.find_where(it => it.id == next) else place
+      :revise(to) =>
+        (wanted.title, wanted.minutes, wanted.area_id) = (to.title, to.minutes, to.area_id)
+      :drop => wanted.is_standby = true
+      :put_back => wanted.is_standby = false
+    }
+
+    expect after.segments[place] == wanted
+    show = after
+  }
+
+  expect apply(drawn.show(), drawn.changes(steps)) == show
 }

@@ -52,11 +52,8 @@ pub fn DrawnShow.changes(self, steps: [(Place, DrawnStep)]) -> List<Change> {
     segment_id: "{place % places}",
     step: match step {
       :move_before(next) => :move_before(next.map(it => "{it % places}"))
-      :revise(minutes, area) => :revise(SegmentDetails {
-        title: "Revised",
-        minutes,
-        area_id: area.map(it => "area {it}"),
-      })
+      :revise(minutes, area) =>
+        :revise(SegmentDetails { title: "Revised", minutes, area_id: area.map(it => "area {it}") })
       :drop => :drop
       :put_back => :put_back
     },

@@ -23,11 +23,23 @@ pub fn State.remove_show(edit self, id: Str) {
 }
 
 pub fn State.remove_segment(edit self, show_id: Str, segment_id: Str) {
-  for key in @jobs.keys_in(:under(show_id)) {
+  claim if succeeds and (old self).has_every_jobs_segment() { @has_every_jobs_segment() }
+
+  keys = @jobs.keys_in(:under(show_id))
+  for done, key in keys {
+    invariant every i in 0..done { @jobs.row(keys[i])?.segment_id != segment_id }
+
     if @jobs.get(key)?.segment_id == segment_id { @remove_unfinished_job(key) }
   }
 
+  prove every id: Text { @jobs.row((show_id, id))?.segment_id != segment_id }
+  prove if (old self).has_every_jobs_segment() { @has_every_jobs_segment() }
+  spec was = @shows.row(show_id)
   _ = @shows.update(show_id, show => show.segments.retain(segment => segment.id != segment_id))
+  prove if was is some(before) {
+    @shows.row(show_id) is some(now)
+      and every it in before.segments { it.id == segment_id or now.segments.has(it) }
+  }
 }
 
 fn State.remove_unfinished_job(edit self, key: (Text, Text)) {

@@ -2,6 +2,7 @@
 part access
 part edits
 part job_rules
+part references
 
 import calls
 import time
@@ -35,8 +36,15 @@ pub data ShowIndexes { date: store.Index<time.Date>, area: store.Index<Text> }
 
 pub ShowIndexes is store.Indexes<Text, SavedShow> {
   fn add_keys(edit self, _id: Text, show: SavedShow) {
+    claim every it in show.segments {
+      if it.area_id is some(id) { @area.has(id) }
+    }
+
     @date.add(show.details.date)
-    for area_id in Set.of(show.segments.filter_map(segment => segment.area_id)) {
+    used = Set.of(show.segments.filter_map(segment => segment.area_id))
+    for area_id in used {
+      invariant every id in used { _rest.has(id) or @area.has(id) }
+
       @area.add(area_id)
     }
   }
@@ -114,6 +122,12 @@ pub State is saved_state.Stored {
       jobs.all_changes(before.jobs, (_, was, now) => keeps_finished_work(was, now)),
     )
     proved require kept_work
+
+    // `invariants` guards these too. Here it's proved that no route needs that guard.
+    if not tx.skips_proof {
+      proved require if before.has_every_jobs_segment() { after.has_every_jobs_segment() }
+      proved require if before.has_every_segments_area() { after.has_every_segments_area() }
+    }
   }
 
   // These also run on every row when a new release starts.

@@ -83,8 +83,31 @@ pub fn can_take_jobs(member: members.Member) -> Bool {
 }
 
 pub fn State.jobs_of(self, _crew: Crew, show_id: Str) -> List<Job> {
+  // Every plan starts from this list, so it has each of the show's jobs, as saved and in order.
+  claim result.size == @jobs.count_under(show_id)
+  claim every job in result {
+    @jobs.row((show_id, job.id)) is some(row)
+      and row.segment_id == job.segment_id
+      and row.details == job.details
+      and row.tick == job.tick
+  }
+
+  claim every id: Text {
+    if @jobs.row((show_id, id)) is not none {
+      any job in result { job.id == id }
+    }
+  }
+
+  claim every i in 1..result.size {
+    @jobs.row((show_id, result[i - 1].id)) is some(ahead)
+      and @jobs.row((show_id, result[i].id)) is some(behind)
+      and ahead.sort_key <= behind.sort_key
+  }
+
   var rows = @jobs.all().under(show_id).to_list()
   rows.sort_by(row => row.1.sort_key[..])
+  prove every row in rows { @jobs.row((show_id, row.0.1)) == row.1 }
+  prove every i in 1..rows.size { rows[i - 1].1.sort_key <= rows[i].1.sort_key }
   rows.map(((key, job)) => Job {
     id: key.1,
     segment_id: job.segment_id,

@@ -102,6 +102,15 @@ export mutation set_done(
   seen: Seen<JobDetails>,
   is_done: Bool,
 ) {
+  // A tick is for the job that was read, and records how the area was to be used at the time.
+  claim if succeeds {
+    db.saved_job(show_id, id) is some(job)
+      and job.details == seen.value
+      and db.saved_show(show_id) is some(show)
+      and job.tick?.placing
+        == if is_done { some(show.shown().placing_of(job.segment_id)) } else { none }
+  }
+
   var job = db.own_job(tx, show_id, id)
   seen.check_unchanged(
     job.details,

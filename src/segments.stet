@@ -34,6 +34,16 @@ export mutation publish(
   changes: List<Change>,
   seen: Seen<Preview>,
 ) {
+  // What the producer saw is the preview of what has happened, with the jobs as they are now.
+  claim if succeeds {
+    (old db).saved_show(show_id) is some(was)
+      and db.saved_show(show_id) is some(now)
+      and now.shown() == reshuffle.apply(was.shown(), changes)
+      and seen.value == Preview(was.shown(), now.shown(), (old db).saved_jobs(show_id))
+  }
+
+  claim db.has_same_jobs(old db)
+
   crew = state.permit(tx, :order_show)
   saved = db.show(crew, show_id)
   after = reshuffle.apply(saved.shown(), changes)

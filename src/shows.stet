@@ -20,6 +20,13 @@ pub data Board {
 }
 
 export query board(user: User, db: State, id: Text) -> Board {
+  claim if succeeds {
+    db.saved_show(id) is some(saved)
+      and result.show.details == saved.details
+      and result.show.segments == saved.segments
+      and result.jobs == db.saved_jobs(id)
+  }
+
   board_of(db, state.viewer(user), id)
 }
 

@@ -7,7 +7,7 @@ import ../share/preview { Preview }
 import ../share/studio { AreaName }
 import ./account { joined, signed_in }
 import ./main { play }
-import ./people { invited }
+import ./people { id_of, invited }
 import ./sample { Sample, deleting_show, morning_of, sample_show }
 import ./shows
 import ./areas
@@ -130,4 +130,12 @@ fn use_each_route(show: Sample, name: Str, stagehand_id: Str) {
   area_id = show.manager.send(Server.areas.add(garden))
   _ = show.manager.send(Server.areas.rename(area_id, Edit.of(garden, roof)))
   show.manager.send(Server.areas.remove(Seen.of(show.board().areas.last() else never)))
+
+  // One invitation is withdrawn after it has been given a job, and the other is left open.
+  for guest in ["gone-{name}", "due-{name}"] {
+    show.manager.send(Server.people.invite("Guest", "{guest}@example.com", :stagehand))
+    show.add_job("Curry", "Sweep", 1, id_of(show.manager, guest))
+  }
+
+  show.manager.send(Server.people.withdraw(id_of(show.manager, "gone-{name}")))
 }

@@ -1,9 +1,12 @@
+import tasks
 import test_tabs { css, open_tab }
 import server/scenarios { TestClient, anonymous, checkpoint, wait }
 import ./account { join_by_form, mailed_code, signed_in }
+import ./jobs
 import ./main { play }
 import ./people
 import ./reset
+import ./sample { Sample, sample_show }
 
 // Returns someone whom the producer has invited, and their account's id.
 pub fn invited(name: Str, role: Role = :stagehand) -> (TestClient, Text) {
@@ -13,7 +16,7 @@ pub fn invited(name: Str, role: Role = :stagehand) -> (TestClient, Text) {
   (signed_in(name), id_of(producer, name))
 }
 
-fn id_of(staff: TestClient, name: Str) -> Text {
+pub fn id_of(staff: TestClient, name: Str) -> Text {
   everyone = staff.send(Server.people.list())
   copy (everyone.first_where(it => it.email == "{name.lower_ascii()}@example.com")
     else panic("not listed")).id
@@ -75,5 +78,108 @@ test "a newcomer waits until the floor manager lets them in" with scenarios, tes
     tab.type("Your name", "Lee Chan")
     tab.click("Change name")
     expect manager.send(Server.people.stagehands()).map(it => it.name) == ["Lee Chan"]
+  })
+}
+
+// Invites Ann, who doesn't accept yet, and gives her a job. Returns her id and her link's code.
+fn give_invitee_a_job(show: Sample) -> (Text, Text) {
+  since = checkpoint()
+  show.manager.send(Server.people.invite("Ann", "ann@example.com", :stagehand))
+  id = id_of(show.manager, "ann")
+  show.add_job("Papers", "Fold them", 2, id)
+  (id, mailed_code("ann", since))
+}
+
+test "withdrawing an invitation ends its link, and its jobs wait for someone else"
+    with scenarios, test_tabs {
+  play(() => {
+    show = sample_show()
+    (ann_id, code) = give_invitee_a_job(show)
+    (jobs, tab) = (show.board().jobs, show.manager.open_tab("/people"))
+    tab.click("Change ann@example.com")
+    tab.click("Withdraw invitation")
+    expect not tab.is_visible("ann@example.com")
+    expect anonymous().send(Server.reset.set_password(code, "a-password")) fails e
+      and e.kind is :invalid
+    expect show.board().jobs == jobs
+    expect show.manager.send(Server.people.stagehands()).map(it => it.name) == ["Jo", "Sam"]
+
+    job = show.job("Fold them")
+    expect show.manager.send(Server.jobs.add(show.id, job.segment_id, job.details)) fails e
+      and e.message == "Choose one of the crew's stagehands."
+    tab.visit("/shows/{show.id}?tab=order")
+    expect tab.texts(css(".notice > *"))
+      == ["Fold them", "A former invitee is no longer a stagehand, so it needs someone else."]
+
+    tab.visit("/shows/{show.id}?tab=setups")
+    tab.click("Change Fold them")
+    tab.click("Edit or reassign")
+    tab.type(css("dialog select"), "Jo")
+    tab.click("Save")
+    show.jo.send(show.ticking("Fold them", true))
+    expect show.board().stagehands.all(it => it.id != ann_id)
+  })
+}
+
+test "whoever gets a withdrawn address next doesn't get its jobs" with scenarios {
+  play(() => {
+    show = sample_show()
+    show.manager.send(Server.people.withdraw(give_invitee_a_job(show).0))
+    (ann, _) = invited("Ann")
+    expect ann.send(show.ticking("Fold them", true)) fails e and e.kind is :forbidden
+  })
+}
+
+test "an invitee who accepts, even after a second invitation, has their jobs and can't be withdrawn"
+    with scenarios {
+  play(() => {
+    show = sample_show()
+    (first_id, _) = give_invitee_a_job(show)
+    (ann, ann_id) = invited("Ann")
+    ann.send(show.ticking("Fold them", true))
+    expect ann_id == first_id
+    expect show.producer.send(Server.people.withdraw(ann_id)) fails e and e.code == "in_use"
+    expect show.board().stagehands.map(it => it.name) == ["Ann", "Jo", "Sam"]
+  })
+}
+
+test "a floor manager can't withdraw or take over the invitation of an equal or a producer"
+    with scenarios {
+  play(() => {
+    (producer, (manager, _)) = (signed_in("producer"), invited("Fran", :floor_manager))
+    role = each(Role.floor_manager, :producer)
+    producer.send(Server.people.invite("Pat", "pat@example.com", role))
+    everyone = producer.send(Server.people.list())
+    for call in [
+      Server.people.withdraw(id_of(producer, "pat")),
+      Server.people.invite("Mine", "pat@example.com", :stagehand),
+    ] {
+      expect manager.send(call) fails e and e.kind is :forbidden
+    }
+
+    expect producer.send(Server.people.list()) == everyone
+  })
+}
+
+test "of a withdrawal and an acceptance that race, exactly one happens" with scenarios {
+  play(() => {
+    show = sample_show()
+    (ann_id, code) = give_invitee_a_job(show)
+    racing = [
+      (copy show.manager, Server.people.withdraw(ann_id)),
+      (anonymous(), Server.reset.set_password(code, "a-password")),
+    ]
+    late = each(0, 1)
+    delay = each(0ms, 1ms, 1s)
+    simulate(only: [], () => {
+      won = tasks.map_index(2, i => {
+        if i == late { wait(delay) }
+        racing[i].0.post_call(racing[i].1).status() == 200
+      })
+
+      expect won[0] != won[1]
+      expect show.board().stagehands[0].name == if won[0] { "A former invitee" } else { "Ann" }
+      expect show.manager.send(Server.people.stagehands()).any(it => it.id == ann_id) == won[1]
+    })
   })
 }

@@ -31,25 +31,28 @@ test "no generated request breaks a rule or gets a 500" (seed: request_search.Se
 test "only those in charge can tell what someone's email address is" with scenarios {
   set_time_limit(5m)
   two_worlds.run(play, worlds => {
-    show = sample_show()
+    (show, newcomer) = (sample_show(), joined("new"))
     producer = copy show.producer
     _ = worlds.secretly_either(
       owner: producer,
-      outsiders: [show.sam, anonymous()],
+      outsiders: [show.sam, newcomer, anonymous()],
       () => producer.post_call(Server.people.invite("Ann", "ann@example.com", :stagehand)),
       () => producer.post_call(Server.people.invite("Ann", "amy@example.com", :stagehand)),
     )
-    try_awkward_calls([show.sam, anonymous()], show.board())
+    try_awkward_calls([show.sam, newcomer, anonymous()], show.board())
   })
 }
 
-test "a newcomer can't tell anything about a show's segments or jobs" with scenarios {
+test "a newcomer can't tell anything about the shows, the studio or the crew" with scenarios {
   set_time_limit(5m)
   two_worlds.run(play, worlds => {
     (show, newcomer) = (sample_show(), joined("new"))
     known = show.board()
     _ = worlds.secretly(owner: show.producer, outsiders: [newcomer, anonymous()], () => {
-      show.add_segment("Surprise guest", 5, "Sofa")
+      _ = show.producer.send(Server.areas.add("Garden"))
+      _ = show.producer.send(Server.shows.copy_to(show.id, morning_of("2027-03-05")))
+      show.producer.send(Server.people.invite("Ann", "ann@example.com", :stagehand))
+      show.add_segment("Surprise guest", 5, "Garden")
       show.add_job("Surprise guest", "Hide them", 3, show.job("Clear the hob").details.stagehand_id)
       show.sam.post_call(show.ticking("Clear the hob", true))
     })

@@ -50,7 +50,14 @@ test "a floor manager can't appoint or change their equals, or a producer" with 
     ((ann, _), _) = (invited("ann", :floor_manager), invited("bo", :floor_manager))
     inviting = Server.people.invite("cy", "cy@example.com", :floor_manager)
     expect ann.send(inviting) fails e and e.kind is :forbidden
-    for person in ann.send(Server.people.list()) {
+    (_, sam_id) = invited("Sam")
+    for role in [Role.floor_manager, :producer] {
+      expect ann.send(Server.people.set_role(sam_id, role)) fails e and e.kind is :forbidden
+    }
+
+    for person in ann.send(Server.people.list()).filter(it => it.id != sam_id) {
+      expect ann.send(Server.people.set_role(person.id, :stagehand)) fails e
+        and e.kind is :forbidden
       expect ann.send(Server.people.set_disabled(person.id, true)) fails e and e.kind is :forbidden
     }
   })

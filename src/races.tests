@@ -1,0 +1,226 @@
+// Four people work on one show at once. Each looks at the board and then acts on what they saw,
+// which the others may have changed by then.
+import calls { Edit, Seen }
+import concurrency_check { Call, Timing }
+import tasks
+import server/scenarios { TestClient }
+import ../share/preview { Preview }
+import ../share/reshuffle { Change }
+import ../share/running_order { Segment }
+import ../share/stage_jobs { Job, JobDetails, Tick }
+import ./jobs
+import ./main { play }
+import ./people { invited }
+import ./sample { deleting_show, sample_show }
+import ./segments
+import ./shows { Board }
+
+// An action is about the curry's segment, or about its first job.
+type HandAction = tick | untick
+type ManagerAction = lengthen | give_away | delete_job | add_job | swap_jobs
+type ProducerAction = drop | put_back | move_up | move_to_end | delete_segment | delete_show
+type Action = hand(HandAction) | manager(ManagerAction) | producer(ProducerAction)
+
+type Request = look | act(Action, seen: Board)
+type Answer = saw(Board?) | saved(new_id: Text) | refused
+
+type Few<T> = List<T> where 2 <= it.size <= 4
+
+test "whatever four people do at once, it's as if they'd taken turns" (
+  ticks: Few<HandAction>,
+  plans: Few<ManagerAction>,
+  orders: Few<ProducerAction>,
+  rival_orders: Few<ProducerAction>,
+) with scenarios {
+  set_time_limit(5m)
+  play(() => {
+    (show, (rival, _)) = (sample_show(), invited("Pat", :producer))
+    first = show.board()
+    callers: List<(TestClient, List<Action>)> = [
+      (copy show.sam, ticks.map(it => Action.hand(it))),
+      (copy show.manager, plans.map(it => Action.manager(it))),
+      (copy show.producer, orders.map(it => Action.producer(it))),
+      (rival, rival_orders.map(it => Action.producer(it))),
+    ]
+    var records = tasks.map_index(4, i => work(callers[i].0, first, callers[i].1))
+    records.push([make(show.producer, first, :look)])
+    history = concurrency_check.merge(records)
+    expect history.all(call => call.result is not none)
+    start: Board? = comparable(first)
+    expect concurrency_check.find_violation(
+      start,
+      history,
+      (edit board, call) => fits(edit board, first, call),
+    ) is none
+  })
+}
+
+fn work(client: TestClient, first: Board, actions: [Action]) -> List<Call<Request, Answer>> {
+  var made = List<Call<Request, Answer>>()
+  for action in actions {
+    looked = make(client, first, :look)
+    made.push(looked)
+    if looked.result is some(:saw(some(seen))) {
+      made.push(make(client, first, :act(action, seen)))
+    }
+  }
+
+  made
+}
+
+fn make(client: TestClient, first: Board, request: Request) -> Call<Request, Answer> {
+  pace = Timing { gaps: [0s, 0s, 1ms, 4ms, 15ms, 60ms] }
+  concurrency_check.call(request, pace, it => {
+    answer(client, first, it) catch e {
+      expect e.status is some(status) and status < 500
+      if it is :look { Answer.saw(none) } else { :refused }
+    }
+  })
+}
+
+// What an action is aimed at, as its sender saw it. If it had already gone, they go by `first`.
+data Target { curry: Segment, job: Job, other_job: Job }
+
+fn Target.new(first: Board, seen: Board) -> Target {
+  (curry, job, other_job) = (first.show.segments[3], first.jobs[1], first.jobs[2])
+  Target {
+    curry: seen.show.segments.first_where(it => it.id == curry.id) else curry,
+    job: seen.jobs.first_where(it => it.id == job.id) else job,
+    other_job,
+  }
+}
+
+fn Target.edited(self, action: ManagerAction) -> JobDetails {
+  if action is :give_away {
+    JobDetails { ..@job.details, stagehand_id: @other_job.details.stagehand_id }
+  } else {
+    JobDetails { ..@job.details, minutes: @job.details.minutes + 1 }
+  }
+}
+
+fn Target.changes(self, first: Board, action: ProducerAction) -> List<Change> {
+  step: reshuffle.Step = match action {
+    :drop => :drop
+    :put_back => :put_back
+    :move_up => :move_before(first.show.segments[1].id)
+    else => :move_before(none)
+  }
+
+  [Change { segment_id: @curry.id, step }]
+}
+
+fn preview_of(board: Board, changes: [Change]) -> Preview {
+  Preview(board.show, reshuffle.apply(board.show, changes), board.jobs)
+}
+
+fn deletion(board: Board, segment: Segment) -> segments.Deletion {
+  segments.Deletion { segment, job_count: board.jobs.count(it => it.segment_id == segment.id) }
+}
+
+fn answer(client: TestClient, first: Board, request: Request) -> Answer {
+  :act(action, seen) =
+    request else return :saw(comparable(client.send(Server.shows.board(first.id))))
+  (id, target) = (first.id, Target(first, seen))
+  Target { curry, job, other_job } = target
+  match action {
+    :hand(it) => client.send(Server.jobs.set_done(job.id, id, Seen.of(job.details), it is :tick))
+    :manager(:add_job) =>
+      return :saved(client.send(Server.jobs.add(id, curry.id, other_job.details)))
+    :manager(:delete_job) => client.send(Server.jobs.delete(id, job.id, Seen.of(job.details)))
+    :manager(:swap_jobs) => client.send(Server.jobs.put_ahead(id, other_job.id, job.id))
+    :manager(it) =>
+      _ = client.send(Server.jobs.update(id, job.id, Edit.of(job.details, target.edited(it))))
+    :producer(:delete_segment) =>
+      client.send(Server.segments.delete(id, Seen.of(deletion(seen, curry))))
+    :producer(:delete_show) => client.send(deleting_show(seen))
+    :producer(it) => {
+      changes = target.changes(first, it)
+      client.send(Server.segments.publish(id, changes, Seen.of(preview_of(seen, changes))))
+    }
+  }
+
+  :saved("")
+}
+
+// The model doesn't follow the clock, or the list of names.
+fn comparable(take board: Board) -> Board {
+  for edit job in board.jobs {
+    if edit job.tick is some(tick) { tick.at = Moment.epoch() }
+  }
+
+  Board { ..board, stagehands: [] }
+}
+
+// ## The model
+// It's one board, which takes one call at a time.
+
+fn fits(edit model: Board?, first: Board, call: Call<Request, Answer>) -> Bool {
+  :act(action, seen) = call.request else return call.result == :saw(model)
+  var board = model else return call.result == :refused
+  new_id = if call.result is some(:saved(id)) { id } else { "" }
+  is_accepted = match action {
+    :hand(it) => take_tick(edit board, first, seen, it)
+    :manager(it) => take_plan(edit board, Target(first, seen), it, new_id)
+    :producer(it) => take_order(edit board, first, seen, it)
+  }
+
+  if is_accepted {
+    model = if action == :producer(:delete_show) { none } else { board }
+  }
+
+  is_accepted == (call.result != :refused)
+}
+
+fn take_tick(edit board: Board, first: Board, seen: Board, action: HandAction) -> Bool {
+  read_job = Target(first, seen).job
+  at = board.jobs.find_where(it => it.id == read_job.id) else return false
+  tick = Tick { at: Moment.epoch(), placing: board.show.placing_of(read_job.segment_id) }
+  board.jobs[at].tick = if action is :tick { tick } else { none }
+  is_theirs = read_job.details.stagehand_id == first.jobs[1].details.stagehand_id
+  is_theirs and board.jobs[at].details == read_job.details
+}
+
+fn take_plan(edit board: Board, target: Target, action: ManagerAction, new_id: Str) -> Bool {
+  if action is :add_job {
+    board.jobs.push(Job { ..target.other_job, id: new_id })
+    return board.show.segments.any(it => it.id == target.curry.id)
+  }
+
+  at = board.jobs.find_where(it => it.id == target.job.id) else return false
+  if action is :swap_jobs {
+    other_at = board.jobs.find_where(it => it.id == target.other_job.id) else return false
+    if at < other_at { board.jobs.swap(at, other_at) }
+    return true
+  }
+
+  if board.jobs[at].is_done() or board.jobs[at].details != target.job.details { return false }
+  if action is :delete_job {
+    _ = board.jobs.remove(at)
+  } else {
+    board.jobs[at].details = target.edited(action)
+  }
+
+  true
+}
+
+fn take_order(edit board: Board, first: Board, seen: Board, action: ProducerAction) -> Bool {
+  target = Target(first, seen)
+  has_finished_work = board.jobs.any(it => it.is_done())
+  match action {
+    :delete_show =>
+      board.show == seen.show and board.jobs.size == seen.jobs.size and not has_finished_work
+    :delete_segment => {
+      at = board.show.segments.find_where(it => it.id == target.curry.id) else return true
+      is_as_seen = deletion(board, board.show.segments[at]) == deletion(seen, target.curry)
+      _ = board.show.segments.remove(at)
+      board.jobs.retain(it => it.segment_id != target.curry.id)
+      is_as_seen and target.curry.is_standby and not has_finished_work
+    }
+    else => {
+      changes = target.changes(first, action)
+      is_as_seen = preview_of(board, changes) == preview_of(seen, changes)
+      board.show = reshuffle.apply(board.show, changes)
+      is_as_seen
+    }
+  }
+}

@@ -1,8 +1,7 @@
-import tasks
 import server/scenarios { kill, start }
 import ./main { play }
 import ./people
-import ./sample { sample_show }
+import ./sample { race, sample_show }
 
 with scenarios
 
@@ -83,12 +82,10 @@ test "of a tick and a delete that race, exactly one happens" {
       (copy show.sam, show.ticking("Clear the hob", true)),
       (copy show.manager, Server.jobs.delete(show.id, job.id, Seen.of(job.details))),
     ]
-    simulate(only: [], () => {
-      won = tasks.map_index(2, i => racing[i].0.post_call(racing[i].1).status() == 200)
-      expect won[0] != won[1]
-      expect show.board().jobs.first_where(it => it.id == job.id)?.is_done()
-        == if won[0] { some(true) } else { none }
-    })
+    won = race(racing)
+    expect won[0] != won[1]
+    expect show.board().jobs.first_where(it => it.id == job.id)?.is_done()
+      == if won[0] { some(true) } else { none }
   })
 }
 

@@ -1,4 +1,3 @@
-import tasks
 import test_tabs { css, open_tab }
 import server/scenarios { TestClient, anonymous, checkpoint, wait }
 import ./account { join_by_form, mailed_code, signed_in }
@@ -6,7 +5,7 @@ import ./jobs
 import ./main { play }
 import ./people
 import ./reset
-import ./sample { Sample, sample_show }
+import ./sample { Sample, race, sample_show }
 
 // Returns someone whom the producer has invited, and their account's id.
 pub fn invited(name: Str, role: Role = :stagehand) -> (TestClient, Text) {
@@ -176,17 +175,9 @@ test "of a withdrawal and an acceptance that race, exactly one happens" with sce
       (copy show.manager, Server.people.withdraw(ann_id)),
       (anonymous(), Server.reset.set_password(code, "a-password")),
     ]
-    late = each(0, 1)
-    delay = each(0ms, 1ms, 1s)
-    simulate(only: [], () => {
-      won = tasks.map_index(2, i => {
-        if i == late { wait(delay) }
-        racing[i].0.post_call(racing[i].1).status() == 200
-      })
-
-      expect won[0] != won[1]
-      expect show.board().stagehands[0].name == if won[0] { "A former invitee" } else { "Ann" }
-      expect show.manager.send(Server.people.stagehands()).any(it => it.id == ann_id) == won[1]
-    })
+    won = race(racing)
+    expect won[0] != won[1]
+    expect show.board().stagehands[0].name == if won[0] { "A former invitee" } else { "Ann" }
+    expect show.manager.send(Server.people.stagehands()).any(it => it.id == ann_id) == won[1]
   })
 }

@@ -1,8 +1,7 @@
-import tasks
 import server/scenarios
 import ./main { play }
 import ./people { invited }
-import ./sample { deleting_show, sample_show }
+import ./sample { deleting_show, race, sample_show }
 
 with scenarios
 
@@ -52,16 +51,10 @@ test "of two producers who publish at once, one is refused, and a tick among the
       (second, show.publishing("Papers", :move_before(none))),
       (copy show.jo, show.ticking("Lay out spices", true)),
     ]
-    simulate(only: [], () => {
-      won = tasks.map_index(3, i => racing[i].0.post_call(racing[i].1).status() == 200)
-      expect won[0] != won[1] and show.job("Lay out spices").is_done()
-      expect show.titles().join(" ")
-        == if won[0] {
-          "Yoga Papers Curry Band Pancakes"
-        } else {
-          "Pancakes Yoga Curry Band Papers"
-        }
-    })
+    won = race(racing)
+    expect won[0] != won[1] and show.job("Lay out spices").is_done()
+    expect show.titles().join(" ")
+      == if won[0] { "Yoga Papers Curry Band Pancakes" } else { "Pancakes Yoga Curry Band Papers" }
   })
 }
 

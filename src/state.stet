@@ -141,6 +141,14 @@ pub State is saved_state.Stored {
     )
     checks.guard_rule("a segment's area exists", areas_exist)
 
+    // A job names its segment by id, so with two of them it would be planned and listed twice.
+    ids_differ = shows.all_new_values(
+      before.shows,
+      show => show.segments,
+      segments => Set.of(segments.map(segment => segment.id)).size == segments.size,
+    )
+    checks.guard_rule("no segment is in a show twice", ids_differ)
+
     used_areas_stay = areas.all_changes(before.areas, (id, _, _) => {
       areas.has(id) or shows.count_by(it => it.area, id) == 0
     })

@@ -64,6 +64,11 @@ test "a segment's area exists" {
   expect roles_allowed(db => db.areas.remove("kitchen")).is_empty()
 }
 
+test "no segment is in a show twice, even on standby" {
+  twice = show_of([curry(), tape(), Segment { ..curry(), is_standby: true }])
+  expect roles_allowed(db => db.shows.put("tuesday", twice)).is_empty()
+}
+
 test "only a floor manager plans jobs" {
   var longer = sams_job()
   longer.details.minutes = 9
@@ -86,6 +91,21 @@ test "a finished job isn't edited or deleted, even by a floor manager whose job 
   given_away.details.stagehand_id = "jo"
   expect not is_allowed("sam", :floor_manager, db => db.put_job("tuesday", "done", given_away))
   expect not is_allowed("sam", :floor_manager, db => db.remove_job("tuesday", "done"))
+}
+
+test "a finished job isn't deleted along with its segment" {
+  expect roles_allowed(db => {
+    db.shows.put("tuesday", show_of([tape()]))
+    for id in ["open", "done"] { db.remove_job("tuesday", id) }
+  }).is_empty()
+}
+
+test "a job isn't moved to another segment, or within its setup, by its stagehand" {
+  moved =
+    each(SavedJob { ..sams_job(), segment_id: "tape" }, SavedJob { ..sams_job(), sort_key: "b" })
+  expect not is_allowed("sam", :stagehand, db => db.put_job("tuesday", "open", moved))
+  finished = SavedJob { ..sams_job(is_done: true), segment_id: "tape" }
+  expect roles_allowed(db => db.put_job("tuesday", "done", finished)).is_empty()
 }
 
 test "a job's segment exists" {

@@ -46,3 +46,13 @@ test "an area can be renamed, and removed only if no show uses it" with scenario
     expect tab.texts(css("li .badge")) == ["Couch", "Kitchen", "Stage"]
   })
 }
+
+test "an area can take another spelling of its name, and then isn't removed unseen" with scenarios {
+  play(() => {
+    producer = signed_in("producer")
+    id = producer.send(Server.areas.add("roof"))
+    stale = Server.areas.remove(Seen.of(producer.send(Server.areas.list())[0]))
+    expect producer.send(Server.areas.rename(id, Edit.of("roof", "Roof"))) == "Roof"
+    expect producer.send(stale) fails e and e.code == "changed_elsewhere"
+  })
+}

@@ -1,7 +1,8 @@
 import server/scenarios { kill, start }
 import ./main { play }
 import ./people
-import ./sample { race, sample_show }
+import ./sample { Sample, morning_of, race, sample_show }
+import ./shows
 
 with scenarios
 
@@ -99,5 +100,56 @@ test "a job is added once, even if the server crashes or its disk fails" {
     _ = simulate(() => same_call.post_call(adding))
     _ = same_call.send(adding)
     expect show.board().jobs.count(it => it.details.title == "Mop") == 1
+  })
+}
+
+test "a job that has changed since it was read isn't edited or deleted" {
+  play(() => {
+    show = sample_show()
+    (job, stale) = (show.job("Clear the hob"), show.retiming("Clear the hob", 9))
+    _ = show.manager.send(show.retiming("Clear the hob", 2))
+    expect show.manager.send(stale) fails e and e.code == "changed_elsewhere"
+    expect show.manager.send(Server.jobs.delete(show.id, job.id, Seen.of(job.details))) fails e
+      and e.code == "changed_elsewhere"
+    expect show.job("Clear the hob").details.minutes == 2
+  })
+}
+
+test "a stagehand who is promoted can tick their own job, but can't be handed another" {
+  play(() => {
+    show = sample_show()
+    (sam_id, jos) = (show.job("Clear the hob").details.stagehand_id, show.job("Lay out spices"))
+    show.producer.send(Server.people.set_role(sam_id, each(:floor_manager, :producer)))
+    show.sam.send(show.ticking("Clear the hob", true))
+    to_sam = Edit.of(jos.details, JobDetails { ..jos.details, stagehand_id: sam_id })
+    expect show.manager.send(Server.jobs.update(show.id, jos.id, to_sam)) fails e
+      and e.message == "Choose one of the crew's stagehands."
+  })
+}
+
+test "a job only changes places within its own setup" {
+  play(() => {
+    show = sample_show()
+    (spices, drums) = (show.job("Lay out spices"), show.job("Tune the drums"))
+    expect show.manager.send(Server.jobs.put_ahead(show.id, spices.id, drums.id)) fails e
+      and e.message == "Those jobs are for different segments."
+  })
+}
+
+test "repeated jobs keep their order and a leaver's name, but not a tick or a deleted segment" {
+  play(() => {
+    show = sample_show()
+    (hob, spices) = (show.job("Clear the hob"), show.job("Lay out spices"))
+    show.manager.send(Server.jobs.put_ahead(show.id, spices.id, hob.id))
+    show.sam.send(show.ticking("Clear the hob", true))
+    show.producer.send(Server.people.set_disabled(spices.details.stagehand_id, true))
+
+    id = show.producer.send(Server.shows.copy_to(show.id, morning_of("2027-03-05")))
+    friday = Sample { ..copy show, id }
+    show.producer.send(friday.publishing("Band", :drop))
+    show.producer.send(friday.deleting("Band"))
+    for _ in 0..2 { show.manager.send(Server.jobs.repeat(id)) }
+    expect friday.board().jobs.map(job => job.details) == [spices.details, hob.details]
+    expect not friday.job("Clear the hob").is_done() and show.job("Clear the hob").is_done()
   })
 }

@@ -61,3 +61,16 @@ test "a segment can't come from an area that isn't in the studio" {
       and e.message == "That area has been removed from the studio."
   })
 }
+
+test "a show can be made for a day, or copied to it, until it has ended everywhere" {
+  play(() => {
+    (show, sunday) = (sample_show(), morning_of("2027-02-28"))
+    making = each(Server.shows.create(sunday), Server.shows.copy_to(show.id, sunday))
+
+    // The last Sunday on earth ends at noon on Monday, UTC.
+    wait(2h + 58m)
+    expect show.producer.send(making) succeeds
+    wait(3m)
+    expect show.producer.send(making) fails e and e.message == "That day has already passed."
+  })
+}

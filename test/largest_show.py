@@ -89,6 +89,13 @@ def fill_show(producer, manager, stagehand_id, area_id):
     return producer.call("shows/board", id=show_id)
 
 
+def repeat_too_many(producer, manager, board):
+    copy_id = producer.call("shows/copy_to", original_id=board["id"], details=board["show"]["details"])
+    empty_id = board["show"]["segments"][0]["id"]
+    manager.call("jobs/add", show_id=copy_id, segment_id=empty_id, details=board["jobs"][0]["details"])
+    manager.expect_refusal("at most 500 jobs", "jobs/repeat", show_id=copy_id)
+
+
 def still_short(board, segment):
     jobs = [job for job in board["jobs"] if job["segment_id"] == segment["id"]]
     lost = [{"id": job["id"], "details": job["details"]} for job in jobs]
@@ -119,6 +126,7 @@ def check(log_path):
     board = fill_show(producer, manager, stagehand_id, producer.call("areas/add", name="Kitchen"))
     effects = [still_short(board, segment) for segment in board["show"]["segments"][2:]]
     drop_first_segment(producer, board, effects)
+    repeat_too_many(producer, manager, board)
 
 
 with tempfile.TemporaryDirectory() as folder, open(f"{folder}/log", "w") as server_log:

@@ -38,6 +38,7 @@ pub fn Diary.book(edit self, job: Job, allowed: Span) -> Span? {
 
   var from = allowed.from
   while from + job.details.minutes <= allowed.until {
+    // A booking that's in the way blocks each start until it ends, so no gap is skipped.
     invariant every start in allowed.from..from { is_taken(@bookings, job, start) }
 
     slot = Span { from, until: from + job.details.minutes }

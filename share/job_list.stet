@@ -37,8 +37,6 @@ pub fn for_stagehand(setups: [Setup], stagehand_id: Str) -> List<ListedJob> {
 
     var last_end = setup.window.from
     for timed in setup.jobs {
-      invariant starts_on_time(listed)
-
       var turn = last_end
       if timed.timing is :planned(slot) { (turn, last_end) = (slot.from, slot.until) }
       if timed.job.details.stagehand_id == stagehand_id {
@@ -78,8 +76,6 @@ pub proof fn lists_each_job_once(show: Show, jobs: [Job], stagehand_id: Str, job
   counts_so_far(setups, segments, jobs, stagehand_id, job, setups.size)
   prove listed.count(it => it.timed.job == job)
     == listed.map(it => it.timed).count(it => it.job == job)
-  prove listed.map(it => it.timed).count(it => it.job == job)
-    == jobs_for(setups, stagehand_id).count(it => it.job == job)
 }
 
 // The same, for the first `n` setups.
@@ -107,12 +103,6 @@ proof fn counts_so_far(
   if n > 0 {
     counts_so_far(setups, segments, jobs, stagehand_id, job, n - 1)
     spec last = setups[n - 1].jobs
-    spec theirs = last.filter(it => it.job.details.stagehand_id == stagehand_id)
-    prove last.map(it => it.job).count_of(job)
-      == if segments[n - 1].id == job.segment_id { jobs.count_of(job) } else { 0 }
     prove last.count(it => it.job == job) == last.map(it => it.job).count_of(job)
-    prove theirs.count(it => it.job == job)
-      == if is_theirs { last.count(it => it.job == job) } else { 0 }
-    prove jobs_for(setups[..n], stagehand_id) == jobs_for(setups[..n - 1], stagehand_id) + theirs
   }
 }

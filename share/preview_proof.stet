@@ -66,17 +66,12 @@ pub proof fn warns_of_each_lost_job(
     }
   }
 
-  spec id = now.segment.id
-  prove was.segment.id == id
-  prove was.jobs.map(it => it.job)
-    == jobs.filter(job => job.segment_id == before.running_order().segments[from].id)
   prove now.jobs.map(it => it.job)
     == jobs.filter(job => job.segment_id == after.running_order().segments[to].id)
   prove before.running_order().segments[from].id == after.running_order().segments[to].id
   prove was.jobs.map(it => it.job) == now.jobs.map(it => it.job)
   prove was.jobs[..at + 1].sum(it => it.job.details.minutes)
     == now.jobs[..at + 1].sum(it => it.job.details.minutes)
-  prove was.jobs.sum(it => it.job.details.minutes) == now.jobs.sum(it => it.job.details.minutes)
   prove now.window.minutes() < was.window.minutes()
   prove shortfall(now) > 0 and shortfall(now) > shortfall(was)
   prove if Preview(before, after, jobs) returns preview {

@@ -84,6 +84,10 @@ pub fn Preview.new(before: Show, after: Show, jobs: [Job]) -> Preview {
 }
 
 pub fn Preview.with_outcome(self, outcome: Outcome) -> List<Effect> {
+  claim every it: Effect {
+    result.has(it) == (@effects.has(it) and it.outcome == outcome)
+  }
+
   @effects.filter(it => it.outcome == outcome)
 }
 

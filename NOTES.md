@@ -5,6 +5,7 @@
 2. **Do finished jobs still count against a window?** The brief says "its jobs' total minutes", so they do. A setup can be both finished and too long for its window, and is then shown as both.
 3. **Can two stagehands share a setup's minutes by working at once?** By the brief's total, no. A setup's jobs are done one after another, whoever does them.
 4. **Should a tick be refused while the area is on camera?** It isn't. A tick reports work that's already done, and a live show drifts from its timings. The rule about cameras is kept by the plan.
+5. **In a setup that doesn't fit, may the jobs that do fit wait for their stagehands?** They may, for whatever minutes they leave spare. The squeezed-out jobs have no time either way, so no room is kept for them.
 
 ## Rules that always hold
 Who may see and do what:
@@ -19,12 +20,13 @@ Windows:
 - No job is ever planned for a time when its area is on camera.
 - A setup fits exactly when its jobs' total minutes fit between the area's previous segment and its own.
 - Nobody is planned to do two jobs at once.
+- A stagehand's list has each of their jobs once, and nobody else's.
 
 Reshuffles:
 - A reshuffle never loses or repeats a segment, and changes no job.
 - A reshuffle is only published if it does what its preview showed.
 - Finished work is never erased. A ticked job can't be edited, given to someone else or deleted, and nor can its segment or its show be deleted.
-- Every job belongs to a segment that exists, and every segment's area exists.
+- Every job belongs to a segment that exists, no segment is in a show twice, and every segment's area exists.
 
 ## Other rules that a user would notice
 - Lengths are whole minutes, from 1 to 240. A show has at most 200 segments and 500 jobs.
@@ -37,6 +39,7 @@ Reshuffles:
 - A finished job is marked "check it" if its segment has changed area, or another segment has been put into the area before it. It stays ticked, and its stagehand clears the mark.
 - A segment can only be deleted from standby. Its unfinished jobs go with it, as a deleted show's do.
 - A job can only be given to a current stagehand. If they leave, or have left when a show's jobs are repeated, their unfinished jobs are flagged for someone else. A stagehand who is promoted can still tick theirs.
+- A stagehand who has been invited can be given jobs before they accept. If the invitation is withdrawn, those jobs stay, as "A former invitee", and are flagged for someone else. Inviting that address afresh doesn't give them back.
 - No two areas have the same name, and one can't be removed while any show uses it.
 - A show can't be put on a day that has ended everywhere. One that has gone out can still be corrected and ticked.
 - Times are the studio's, on a 24-hour clock. The on-air sign and the warnings about lateness go by each device's clock and time zone, and never refuse anything.

@@ -19,31 +19,46 @@ Open http://127.0.0.1:8081 and sign in with those, as the producer. Add the area
     stet prove --thorough
     stet test --thorough --scripts
 
+A proof says nothing of a call that panics, and takes the store's own code on trust. No route may skip one.
+
 **Proved of every change that the server can make** (src/state.stet):
 - Only a producer changes a show or its running order, and only a producer or a floor manager changes the areas.
 - Only a floor manager adds, edits or deletes a job, except that an unfinished job goes if its segment is deleted.
 - Only the person whose job it is ticks it or takes the tick back. A ticked job is never deleted, and keeps its title, minutes, stagehand and segment. So no reshuffle erases finished work.
+- If every job's segment and every segment's area existed before, they still do. They do on a new server, and rows that another release saved are checked at the start.
 
-Those say what can't happen. That each person can do their own part is tested.
+**Proved of single calls** (src/):
+- Publishing changes no job. If it's accepted, the saved show is the result of the producer's changes, and the preview that they sent is the right one for it, with the jobs as they are then.
+- A show's board has the saved show and each of its jobs, in the floor manager's order.
+- A tick is only accepted for the job as its stagehand read it, and records how its area was to be used at the time.
+- The five queries that read the shows or the studio answer a newcomer in the same way, whatever is saved. src/privacy.stet lists them by hand, so a new one isn't covered until it's added there.
+
+Those would all hold of a server that refused everything. That each person can do their own part is tested.
 
 **Proved of the planning code,** which the server and the page share (share/):
+- The running order has the show's times, and just the segments that aren't on standby, in order.
 - A window runs from the end of the area's previous segment, or from the crew call, to the start of its own.
-- A setup fits exactly when its jobs' total minutes fit its window, and a job is squeezed out exactly when it and those before it don't.
+- A setup has just its segment's jobs, in order. It fits exactly when their total minutes fit its window, and a job is squeezed out exactly when it and those before it don't.
+- Any other job gets its stagehand's first free gap, as NOTES.md defines that, and clashes only if there's none. So nobody is told of a clash unless an earlier setup has them during that window. Another arrangement of the earlier setups might still avoid it.
 - No job is planned for a time when its area is on camera, and nobody is planned to do two jobs at once.
-- A reshuffle never loses or repeats a segment, and its preview has every setup that wouldn't fit.
+- A stagehand's list has each of their jobs once, apart from those on standby, and nobody else's. Those that have a time are in the order of their times. "Once" rests on no segment being in a show twice, which is checked and not proved.
+- A reshuffle never loses or repeats a segment, and doesn't alter one that the producer didn't touch.
+- A preview has every setup that wouldn't fit, and never calls one squeezed that would. Its minutes are right, and it names just the jobs that would be squeezed out and the clashes that are new. If a job would lose its place, its setup is called squeezed.
+- A finished job is marked "check it" exactly when its segment has changed area since the tick, or another segment has got into that area ahead of it.
 
-**Checked on every change, but not proved:** a job's segment exists, and so does a segment's area.
+**Checked on every change, but not proved:** no segment is in a show twice, and only those in charge set someone else's name.
 
 **Only tested:**
-- Reading a show's times, and leaving out its standby segments, before it's planned.
-- That a job gets the first free time, that a clash is reported only when there's none, and which jobs are in each person's list.
-- That a segment lands where it's moved to, a preview's figures, and that publishing is refused if the preview is out of date, and changes no job.
-- Which finished jobs need checking after a reshuffle.
-- That outsiders see nothing. The shows, jobs and areas belong to the whole crew, so instead of giving each row an owner, their tables are private to one module, and reading them takes a `Crew` that only src/access.stet can make.
-- All that the page shows, and races, lost replies and restarts.
+- That a segment lands where it's moved to, and takes its new details.
+- Where a job with no time comes in a list, which segment a window is said to follow, and that a preview is in the show's order with nothing twice. Plans and previews are also compared with a slow plan that goes minute by minute, on generated shows.
+- The list of shows, copying a show and repeating its jobs, the limits, and that no two areas have the same name.
+- Who may let people in, and invitations, including withdrawing one that has jobs.
+- That a visitor sees nothing, that a newcomer learns nothing of the crew or by trying to write, and that only those in charge see email addresses. The shows, jobs and areas belong to the whole crew, so instead of giving each row an owner, their tables are private to one module, and reading them takes a `Crew` that only src/access.stet can make.
+- Races. Four people act on one show at once, in generated ways, and some order of their calls has to explain every reply.
+- All that the page shows, including what it passes to the planning code, and lost replies and restarts.
 
 ## Finding your way
-- share/ has the planning code. Start at running_order.stet, and go on to plan.stet and preview.stet.
+- share/ has the planning code. Start at running_order.stet, and go on to plan.stet and preview.stet. first_gap.stet and preview_proof.stet spell out what their claims mean.
 - src/ is the server. state.stet has the data and its rules, and access.stet says who may do what. src/screens/ has the tests of the page.
 - site/ is the page, which starts in site/src/app.stet.
 

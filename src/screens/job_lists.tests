@@ -1,8 +1,9 @@
 import test_tabs { css }
 import server/scenarios { wait }
+import ../../share/running_order { SegmentDetails }
 import ../main { play }
 import ../people { invited }
-import ../sample { sample_show }
+import ../sample { Sample, sample_show }
 
 with scenarios, test_tabs
 
@@ -62,6 +63,39 @@ test "a tick is stopped once if the job has just changed on the screen" {
     expect tab.has_text(css("body"), "has changed since") and not tab.is_checked("Clear the hob")
     tab.click("Clear the hob")
     expect show.job("Clear the hob").is_done()
+  })
+}
+
+fn send_band_to(show: Sample, area: Str) {
+  elsewhere = SegmentDetails { title: "Band", minutes: 5, area_id: show.area_id(area) }
+  show.producer.send(show.publishing("Band", :revise(elsewhere)))
+}
+
+test "a tick or a Still good that a reshuffle overtakes is kept, and the job has to be checked" {
+  play(() => {
+    show = sample_show()
+    tab = show.open(show.sam)
+    for (press, area) in [("Tune the drums", "Sofa"), ("Tune the drums is still good", "Kitchen")] {
+      tab.set_network(:offline)
+      tab.click(press)
+      send_band_to(show, area)
+      tab.set_network(:ok)
+      wait(20s)
+      expect tab.is_checked("Tune the drums") and tab.is_visible("Done, check it")
+    }
+  })
+}
+
+test "a tick is stopped once if its segment has changed area while the work was being done" {
+  play(() => {
+    show = sample_show()
+    tab = show.open(show.sam)
+    send_band_to(show, "Sofa")
+    wait(3s)
+    tab.click("Tune the drums")
+    expect tab.has_text(css("body"), "has changed since") and not tab.is_checked("Tune the drums")
+    tab.click("Tune the drums")
+    expect tab.is_visible("Done")
   })
 }
 

@@ -2,7 +2,7 @@
 import time
 import ./running_order { RunningOrder, Segment, Title }
 import ./spans { minute_of }
-import ./stage_jobs { Job, Placing }
+import ./stage_jobs { Briefing, Job, Placing }
 
 pub data ShowDetails {
   title: Title,
@@ -40,6 +40,12 @@ pub fn Show.placing_of(self, segment_id: Str) -> Placing {
   at = @segments.find_where(it => it.id == segment_id) else panic("a job's segment exists")
   earlier = @segments[..at].filter(it => not it.is_standby and it.shares_area_with(@segments[at]))
   Placing { area_id: @segments[at].area_id, earlier_uses: earlier.map(it => it.id) }
+}
+
+pub fn Show.briefing_for(self, job: Job) -> Briefing {
+  claim result.details == job.details and result.placing == @placing_of(job.segment_id)
+
+  Briefing { details: job.details, placing: @placing_of(job.segment_id) }
 }
 
 // A reshuffle never removes a tick. But if it has sent the segment to another area, or put another

@@ -1,6 +1,9 @@
 // When each segment is on camera, and when its area is free to be set up.
 import ./spans { MinuteOfDay, Minutes, Span }
 
+// Far more than a morning has room for. It bounds the work of planning a show.
+pub const max_segments = 200
+
 pub type Title = Text
   where not it.is_blank() and it.char_count() <= 80, "Enter a title of up to 80 characters."
 

@@ -1,7 +1,7 @@
 // The floor manager plans jobs, and stagehands tick theirs off.
 import calls { Edit, Seen }
 import server/backend { Tx, User }
-import ../share/stage_jobs { Job, JobDetails, Tick }
+import ../share/stage_jobs { Briefing, Job, JobDetails, Tick }
 import ./state { Crew, SavedJob, State }
 
 // Far more than a crew could do in a morning. It bounds the work of planning a show.
@@ -99,21 +99,19 @@ export mutation set_done(
   edit tx: Tx,
   id: Text,
   show_id: Text,
-  seen: Seen<JobDetails>,
+  seen: Seen<Briefing>,
   is_done: Bool,
 ) {
-  // A tick is for the job that was read, and records how the area was to be used at the time.
+  // A tick vouches for what its stagehand was shown, and for no reshuffle that has come since.
   claim if succeeds {
     db.saved_job(show_id, id) is some(job)
-      and job.details == seen.value
-      and db.saved_show(show_id) is some(show)
-      and job.tick?.placing
-        == if is_done { some(show.shown().placing_of(job.segment_id)) } else { none }
+      and job.details == seen.value.details
+      and job.tick?.placing == if is_done { some(seen.value.placing) } else { none }
   }
 
   var job = db.own_job(tx, show_id, id)
   seen.check_unchanged(
-    job.details,
+    Briefing { ..seen.value, details: job.details },
     message: "The floor manager has changed that job. Read it again.",
   )
   placing = db.show(state.author(tx), show_id).shown().placing_of(job.segment_id)

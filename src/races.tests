@@ -7,7 +7,7 @@ import server/scenarios { TestClient }
 import ../share/preview { Preview }
 import ../share/reshuffle { Change }
 import ../share/running_order { Segment }
-import ../share/stage_jobs { Job, JobDetails, Tick }
+import ../share/stage_jobs { Briefing, Job, JobDetails, Tick }
 import ./jobs
 import ./main { play }
 import ./people { invited }
@@ -113,6 +113,12 @@ fn preview_of(board: Board, changes: [Change]) -> Preview {
   Preview(board.show, reshuffle.apply(board.show, changes), board.jobs)
 }
 
+fn briefing(first: Board, seen: Board) -> Briefing {
+  job = Target(first, seen).job
+  show = if seen.jobs.has(job) { seen.show } else { first.show }
+  show.briefing_for(job)
+}
+
 fn deletion(board: Board, segment: Segment) -> segments.Deletion {
   segments.Deletion { segment, job_count: board.jobs.count(it => it.segment_id == segment.id) }
 }
@@ -123,7 +129,8 @@ fn answer(client: TestClient, first: Board, request: Request) -> Answer {
   (id, target) = (first.id, Target(first, seen))
   Target { curry, job, other_job } = target
   match action {
-    :hand(it) => client.send(Server.jobs.set_done(job.id, id, Seen.of(job.details), it is :tick))
+    :hand(it) =>
+      client.send(Server.jobs.set_done(job.id, id, Seen.of(briefing(first, seen)), it is :tick))
     :manager(:add_job) =>
       return :saved(client.send(Server.jobs.add(id, curry.id, other_job.details)))
     :manager(:delete_job) => client.send(Server.jobs.delete(id, job.id, Seen.of(job.details)))
@@ -174,7 +181,7 @@ fn fits(edit model: Board?, first: Board, call: Call<Request, Answer>) -> Bool {
 fn take_tick(edit board: Board, first: Board, seen: Board, action: HandAction) -> Bool {
   read_job = Target(first, seen).job
   at = board.jobs.find_where(it => it.id == read_job.id) else return false
-  tick = Tick { at: Moment.epoch(), placing: board.show.placing_of(read_job.segment_id) }
+  tick = Tick { at: Moment.epoch(), placing: briefing(first, seen).placing }
   board.jobs[at].tick = if action is :tick { tick } else { none }
   is_theirs = read_job.details.stagehand_id == first.jobs[1].details.stagehand_id
   is_theirs and board.jobs[at].details == read_job.details

@@ -86,7 +86,7 @@ pub fn Sample.add_job(self, segment: Str, title: Title, minutes: Minutes, stageh
 
 pub fn Sample.ticking(self, title: Str, is_done: Bool) -> ExportCall<()> {
   job = @job(title)
-  Server.jobs.set_done(job.id, @id, Seen.of(job.details), is_done)
+  Server.jobs.set_done(job.id, @id, Seen.of(@board().show.briefing_for(job)), is_done)
 }
 
 pub fn Sample.retiming(self, title: Str, minutes: Minutes) -> ExportCall<JobDetails> {

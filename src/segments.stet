@@ -3,11 +3,8 @@ import calls { Seen }
 import server/backend { Tx }
 import ../share/preview { Preview }
 import ../share/reshuffle { Change }
-import ../share/running_order { Segment, SegmentDetails }
+import ../share/running_order { Segment, SegmentDetails, max_segments }
 import ./state { Crew, SavedShow, State }
-
-// Far more than a morning has room for. It bounds the work of planning a show.
-const max_segments = 200
 
 // A new segment goes at the end, where it can't shorten any window.
 export mutation add(edit db: State, edit tx: Tx, show_id: Text, details: SegmentDetails) -> Text {

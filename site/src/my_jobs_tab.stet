@@ -3,6 +3,7 @@ import calls
 import ../../share/job_list { ListedJob }
 import ../../share/stage_jobs { Job }
 import ../../src/jobs
+import ../../src/shows { Board }
 import ./job_lists { JobText, progress }
 import ./morning { Morning }
 import ./on_air { AreaCue }
@@ -35,9 +36,9 @@ pub view MyJobsTab(morning: Morning, my_id: Str) {
 
 view MyJob(item: ListedJob, morning: Morning, is_next: Bool) {
   live job = item.timed.job
-  live decision = calls.deciding_on(@job.details)
+  live decision = calls.deciding_on(morning.board.show.briefing_for(@job))
 
-  <TickRow job={@job} show_id={morning.board.id} is_next={is_next}>
+  <TickRow job={@job} board={morning.board} is_next={is_next}>
     <JobText item={item} morning={morning}>
       if not @job.is_done() { <AreaCue item={item} morning={morning}/> }
     </JobText>
@@ -67,7 +68,7 @@ view StandbyJobs(mine: [Job], morning: Morning) {
     for segment in @dropped {
       for job in mine if job.segment_id == segment.id {
         <li>
-          <TickRow job={job} show_id={morning.board.id}>
+          <TickRow job={job} board={morning.board}>
             <span class="stack" style.gap="0">
               <strong>{job.details.title}</strong>
               <small class="muted">"{segment.title} has been dropped for now."</small>
@@ -79,8 +80,8 @@ view StandbyJobs(mine: [Job], morning: Morning) {
   </ul>
 }
 
-view TickRow(job: Job, show_id: Str, is_next: Bool = false, children: view()) {
-  live decision = calls.deciding_on(job.details)
+view TickRow(job: Job, board: Board, is_next: Bool = false, children: view()) {
+  live decision = calls.deciding_on(board.show.briefing_for(job))
 
   // The tick shows at once, and goes back if it can't be saved.
   live is_done = Server.jobs.set_done.pending_for(job.id)?.is_done else job.is_done()
@@ -90,7 +91,7 @@ view TickRow(job: Job, show_id: Str, is_next: Bool = false, children: view()) {
       type="checkbox"
       aria-label={job.details.title}
       checked={@is_done}
-      on.change={Server.jobs.set_done(job.id, show_id, @decision.seen, checked)}
+      on.change={Server.jobs.set_done(job.id, board.id, @decision.seen, checked)}
     />
     children()
   </label>

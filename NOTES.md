@@ -37,6 +37,7 @@ Reshuffles:
 - A job gets its stagehand's first free gap that comes after the jobs ahead of it in its setup, and leaves room for those behind it. A job that clashes keeps its room, so that someone else can take it. One that's squeezed out doesn't.
 - Earlier segments get first call on a stagehand. A job with no gap left "clashes", which doesn't change whether its setup fits. No search is made for another arrangement.
 - A finished job is marked "check it" if its segment has changed area, or another segment has been put into the area before it. It stays ticked, and its stagehand clears the mark.
+- A tick goes by the running order that its stagehand was shown, so one that a reshuffle overtakes is kept and marked. If a job, its area or the segments that use that first change on their screen, their next press on it is stopped once.
 - A segment can only be deleted from standby. Its unfinished jobs go with it, as a deleted show's do.
 - A job can only be given to a current stagehand. If they leave, or have left when a show's jobs are repeated, their unfinished jobs are flagged for someone else. A stagehand who is promoted can still tick theirs.
 - A stagehand who has been invited can be given jobs before they accept. If the invitation is withdrawn, those jobs stay, as "A former invitee", and are flagged for someone else. Inviting that address afresh doesn't give them back.

@@ -30,7 +30,7 @@ A proof says nothing of a call that panics, and takes the store's own code on tr
 **Proved of single calls** (src/):
 - Publishing changes no job. If it's accepted, the saved show is the result of the producer's changes, and the preview that they sent is the right one for it, with the jobs as they are then.
 - A show's board has the saved show and each of its jobs, in the floor manager's order.
-- A tick is only accepted for the job as its stagehand read it, and records how its area was to be used at the time.
+- A tick is only accepted for the job as its stagehand read it, and records how they were shown that its area would be used, whatever has been published since.
 - The five queries that read the shows or the studio answer a newcomer in the same way, whatever is saved. src/privacy.stet lists them by hand, so a new one isn't covered until it's added there.
 
 Those would all hold of a server that refused everything. That each person can do their own part is tested.

@@ -93,6 +93,7 @@ export mutation put_ahead(edit db: State, edit tx: Tx, show_id: Text, id: Text, 
 }
 
 // `seen` stops a stagehand from ticking a job that has become a different one since they read it.
+// A reshuffle since then doesn't refuse the tick, but leaves it marked to be checked.
 // Ticking a finished job again says that it's still good after a reshuffle.
 export mutation set_done(
   edit db: State,
@@ -114,8 +115,7 @@ export mutation set_done(
     Briefing { ..seen.value, details: job.details },
     message: "The floor manager has changed that job. Read it again.",
   )
-  placing = db.show(state.author(tx), show_id).shown().placing_of(job.segment_id)
-  job.tick = if is_done { Tick { at: tx.now, placing } } else { none }
+  job.tick = if is_done { Tick { at: tx.now, placing: seen.value.placing } } else { none }
   db.put_job(show_id, id, job)
 }
 

@@ -96,6 +96,20 @@ def repeat_too_many(producer, manager, board):
     manager.expect_refusal("at most 500 jobs", "jobs/repeat", show_id=copy_id)
 
 
+def tick_last_setup(stagehand, board):
+    *earlier, last = board["show"]["segments"]
+    job = next(job for job in board["jobs"] if job["segment_id"] == last["id"])
+    ids = [segment["id"] for segment in earlier]
+
+    def ticking(area_id=last["area_id"], earlier_uses=ids):
+        seen = {"details": job["details"], "placing": dict(area_id=area_id, earlier_uses=earlier_uses)}
+        return dict(id=job["id"], show_id=board["id"], seen=seen, is_done=True)
+
+    stagehand.call("jobs/set_done", **ticking())
+    for padded in [ticking(area_id="x" * 65), ticking(earlier_uses=["x" * 65]), ticking(earlier_uses=ids * 2)]:
+        stagehand.expect_refusal(": 400 ", "jobs/set_done", **padded)
+
+
 def still_short(board, segment):
     jobs = [job for job in board["jobs"] if job["segment_id"] == segment["id"]]
     lost = [{"id": job["id"], "details": job["details"]} for job in jobs]
@@ -117,7 +131,8 @@ def check(log_path):
     wait_for(is_serving)
     producer = sign_in("producer")
     manager = invite(producer, "floor_manager", log_path)
-    stagehand_id = invite(producer, "stagehand", log_path).call("account/me")["id"]
+    stagehand = invite(producer, "stagehand", log_path)
+    stagehand_id = stagehand.call("account/me")["id"]
 
     # Off set, every window overlaps every other, which is the most work to plan.
     drop_first_segment(producer, fill_show(producer, manager, stagehand_id, None), [])
@@ -127,6 +142,7 @@ def check(log_path):
     effects = [still_short(board, segment) for segment in board["show"]["segments"][2:]]
     drop_first_segment(producer, board, effects)
     repeat_too_many(producer, manager, board)
+    tick_last_setup(stagehand, board)
 
 
 with tempfile.TemporaryDirectory() as folder, open(f"{folder}/log", "w") as server_log:

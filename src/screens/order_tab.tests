@@ -1,6 +1,8 @@
 import test_tabs { BrowserTab, css }
 import server/scenarios { wait }
+import ../../share/running_order { SegmentDetails }
 import ../main { play }
+import ../people { invited }
 import ../sample { sample_show }
 
 with scenarios, test_tabs
@@ -107,6 +109,20 @@ test "Publish stops once if a job has changed the preview under the producer's e
     expect tab.has_text(css("body"), "has changed since")
     tab.click("Publish")
     expect show.segment("Papers").minutes == 5
+  })
+}
+
+test "a new length doesn't undo the title and the area that another producer has just published" {
+  play(() => {
+    (show, (pat, _)) = (sample_show(), invited("Pat", :producer))
+    tab = show.open(show.producer)
+    set_length(tab, "Papers", "7")
+    on_tape = SegmentDetails { title: "Reviews", minutes: 6, area_id: none }
+    pat.send(show.publishing("Papers", :revise(on_tape)))
+    wait(3s)
+    for _ in 0..2 { tab.click("Publish") }
+    saved = copy show.board().show.segments[2]
+    expect (saved.title, saved.minutes, saved.area_id) == ("Reviews", 7, none)
   })
 }
 

@@ -2,7 +2,7 @@
 import time
 import ./episode { Show, ShowDetails }
 import ./plan { job }
-import ./reshuffle { Change, sample_episode }
+import ./reshuffle { Change, Revision, sample_episode }
 import ./running_order { Segment, SegmentDetails, Title }
 import ./stage_jobs { Job }
 
@@ -43,7 +43,15 @@ pub fn DrawnShow.all_jobs(self) -> List<Job> {
   jobs
 }
 
-pub type DrawnStep = move_before(Place?) | revise(Short, Pick?) | drop | put_back
+pub data DrawnDetails { title: Pick, minutes: Short, area: Pick? }
+
+fn DrawnDetails.details(self) -> SegmentDetails {
+  area_id = @area.map(it => Text("area {it}"))
+  SegmentDetails { title: Title("Title {@title}"), minutes: @minutes, area_id }
+}
+
+// A revision may start from details that someone else has changed since.
+pub type DrawnStep = move_before(Place?) | revise(DrawnDetails, DrawnDetails) | drop | put_back
 
 // A place past the last segment's stands for one that has been deleted.
 pub fn DrawnShow.changes(self, steps: [(Place, DrawnStep)]) -> List<Change> {
@@ -52,8 +60,7 @@ pub fn DrawnShow.changes(self, steps: [(Place, DrawnStep)]) -> List<Change> {
     segment_id: "{place % places}",
     step: match step {
       :move_before(next) => :move_before(next.map(it => "{it % places}"))
-      :revise(minutes, area) =>
-        :revise(SegmentDetails { title: "Revised", minutes, area_id: area.map(it => "area {it}") })
+      :revise(from, to) => :revise(Revision { from: from.details(), to: to.details() })
       :drop => :drop
       :put_back => :put_back
     },

@@ -1,5 +1,5 @@
 import ./plan { job }
-import ./reshuffle { Change, apply, change_to, sample_episode }
+import ./reshuffle { Change, apply, change_to, revising, sample_episode }
 import ./running_order { SegmentDetails }
 import ./stage_jobs { Tick }
 
@@ -10,8 +10,8 @@ fn is_flagged(earlier: [Change], later: [Change]) -> Bool {
   apply(then, later).may_have_undone(Job { ..job("Lay", "Curry", 5, "jo"), tick })
 }
 
-fn send_to(title: Str, area_id: Text?) -> Change {
-  change_to(title, :revise(SegmentDetails { title: "Moved", minutes: 5, area_id }))
+fn send_to(title: Text, area_id: Text?) -> Change {
+  revising(title, SegmentDetails { title: "Moved", minutes: 5, area_id })
 }
 
 test "finished work is flagged if a segment gets into its area first, by a move or from standby" {

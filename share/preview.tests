@@ -1,7 +1,7 @@
 import ./drawn_shows { DrawnShow, DrawnStep, Place }
 import ./plain_plan { plain_plan }
 import ./plan { job }
-import ./reshuffle { Change, apply, change_to, sample_episode }
+import ./reshuffle { Change, apply, change_to, revising, sample_episode }
 import ./running_order { SegmentDetails }
 
 // The curry's setup takes 9 of its 10 minutes, and the band's takes 5 of its 13.
@@ -31,10 +31,10 @@ test "moving a segment can squeeze another that hasn't moved" {
 
 test "so can shortening a segment, or giving it another area" {
   shorter = SegmentDetails { title: "Papers", minutes: 4, area_id: "sofa" }
-  expect summary(preview_of([], [change_to("Papers", :revise(shorter))]))
+  expect summary(preview_of([], [revising("Papers", shorter)]))
     == ["Curry squeezed: 9 in 8, was 10 [Lay]"]
   in_kitchen = SegmentDetails { title: "Papers", minutes: 6, area_id: "kitchen" }
-  expect summary(preview_of([], [change_to("Papers", :revise(in_kitchen))]))
+  expect summary(preview_of([], [revising("Papers", in_kitchen)]))
     == ["Curry squeezed: 9 in 0, was 10 [Clear Lay]"]
 }
 
@@ -55,8 +55,7 @@ test "a segment that comes back from standby may not fit, yet rescue another" {
 }
 
 test "a change can need a stagehand in two places, though both setups fit" {
-  short_curry =
-    change_to("Curry", :revise(SegmentDetails { title: "Curry", minutes: 2, area_id: "kitchen" }))
+  short_curry = revising("Curry", SegmentDetails { title: "Curry", minutes: 2, area_id: "kitchen" })
   preview = preview_of([], [short_curry])
   expect preview.effects.is_empty() and preview.new_clashes.map(it => it.id) == ["Drums"]
   expect preview_of([short_curry], []).new_clashes.is_empty()

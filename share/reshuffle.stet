@@ -3,9 +3,12 @@
 import ./episode { Show }
 import ./running_order { Segment, SegmentDetails }
 
+// A segment's details as the producer found them, and as they left them.
+pub data Revision { from: SegmentDetails, to: SegmentDetails }
+
 pub type Step =
   | move_before(Text?)  // With none, the segment goes to the end.
-  | revise(SegmentDetails)
+  | revise(Revision)
   | drop
   | put_back
 
@@ -21,6 +24,11 @@ pub fn apply(show: Show, changes: [Change]) -> Show {
     result.segments.has(segment) or any change in changes { change.segment_id == segment.id }
   }
 
+  // Nor does a title, a length or an area that they didn't alter go back to what they once saw.
+  claim every was in show.segments {
+    any now in result.segments { keeps_the_rest(was, now, changes) }
+  }
+
   var segments = show.segments
   for change in changes { apply_one(edit segments, change) }
   Show { ..show, segments }
@@ -30,6 +38,9 @@ pub fn apply(show: Show, changes: [Change]) -> Show {
 fn apply_one(edit segments: List<Segment>, change: Change) {
   claim is_permutation(ids(segments), ids(old segments))
   claim every it in old segments { it.id == change.segment_id or segments.has(it) }
+  claim every was in old segments {
+    any now in segments { keeps_the_rest(was, now, [change]) }
+  }
 
   at = segments.find_where(segment => segment.id == change.segment_id) else return
   match change.step {
@@ -43,15 +54,29 @@ fn apply_one(edit segments: List<Segment>, change: Change) {
 
       segments.insert(place, moved)
     }
-    :revise(SegmentDetails { title, minutes, area_id }) => segments[at] = Segment {
-      ..segments[at],
-      title,
-      minutes,
-      area_id,
-    }
+    :revise(revision) => revise(edit segments[at], revision)
     :drop => segments[at].is_standby = true
     :put_back => segments[at].is_standby = false
   }
+}
+
+fn revise(edit segment: Segment, revision: Revision) {
+  to = revision.to
+  (segment.title, segment.minutes, segment.area_id) = (to.title, to.minutes, to.area_id)
+}
+
+// Whether `now` is the segment `was`, and differs only in details that the producer altered.
+spec fn keeps_the_rest(was: Segment, now: Segment, changes: [Change]) -> Bool {
+  was.id == now.id
+    and (was.title == now.title or any it in changes {
+      it.segment_id == was.id and it.step is :revise(r) and r.from.title != r.to.title
+    })
+    and (was.minutes == now.minutes or any it in changes {
+      it.segment_id == was.id and it.step is :revise(r) and r.from.minutes != r.to.minutes
+    })
+    and (was.area_id == now.area_id or any it in changes {
+      it.segment_id == was.id and it.step is :revise(r) and r.from.area_id != r.to.area_id
+    })
 }
 
 spec fn ids(segments: [Segment]) -> [Text] { segments.map(segment => segment.id) }

@@ -16,6 +16,12 @@ pub fn sample_episode() -> Show {
 
 pub fn change_to(segment_id: Text, step: Step) -> Change { Change { segment_id, step } }
 
+// Gives one of the sample's segments these details.
+pub fn revising(segment_id: Text, to: SegmentDetails) -> Change {
+  segment = sample_order().segments.first_where(it => it.id == segment_id) else never
+  change_to(segment_id, :revise(Revision { from: segment.details(), to }))
+}
+
 fn order_after(changes: [Change]) -> Text {
   apply(sample_episode(), changes).running_order().segments.map(it => it.title).join(" ")
 }
@@ -56,8 +62,11 @@ test "each change does what it says to its own segment, and leaves the others in
     match change.step {
       :move_before(none) => place = others.size
       :move_before(some(next)) => place = others.find_where(it => it.id == next) else place
-      :revise(to) =>
-        (wanted.title, wanted.minutes, wanted.area_id) = (to.title, to.minutes, to.area_id)
+      :revise(Revision { from, to }) => {
+        if to.title != from.title { wanted.title = to.title }
+        if to.minutes != from.minutes { wanted.minutes = to.minutes }
+        if to.area_id != from.area_id { wanted.area_id = to.area_id }
+      }
       :drop => wanted.is_standby = true
       :put_back => wanted.is_standby = false
     }

@@ -20,6 +20,10 @@ pub data Segment {
 // The parts of a segment that the producer types in.
 pub data SegmentDetails { title: Title, minutes: Minutes, area_id: Text? }
 
+pub fn Segment.details(self) -> SegmentDetails {
+  SegmentDetails { title: @title, minutes: @minutes, area_id: @area_id }
+}
+
 pub fn Segment.shares_area_with(self, other: Segment) -> Bool {
   claim result == (@area_id is some(mine) and other.area_id is some(theirs) and mine == theirs)
 

@@ -6,7 +6,7 @@ import time
 import server/scenarios { TestClient, wait }
 import ../share/episode { ShowDetails }
 import ../share/preview { Preview }
-import ../share/reshuffle { Change, Step }
+import ../share/reshuffle { Change, Revision, Step }
 import ../share/running_order { Segment, SegmentDetails, Title }
 import ../share/spans { Minutes }
 import ../share/stage_jobs { Job, JobDetails }
@@ -100,6 +100,10 @@ pub fn Sample.publishing(self, title: Str, step: Step) -> ExportCall<()> {
   changes: List<Change> = [Change { segment_id: @segment(title).id, step }]
   seen = Preview(board.show, reshuffle.apply(board.show, changes), board.jobs)
   Server.segments.publish(@id, changes, Seen.of(seen))
+}
+
+pub fn Sample.revising(self, title: Str, to: SegmentDetails) -> ExportCall<()> {
+  @publishing(title, :revise(Revision { from: @segment(title).details(), to }))
 }
 
 pub fn Sample.deleting(self, title: Str) -> ExportCall<()> {

@@ -26,8 +26,13 @@ test "no reshuffle changes a job, even one that it makes impossible" {
     show.sam.send(show.ticking("Clear the hob", true))
     before = show.board()
     on_sofa = SegmentDetails { title: "Curry", minutes: 2, area_id: show.area_id("Sofa") }
-    step = each(reshuffle.Step.drop, :revise(on_sofa), :move_before(show.segment("Yoga").id))
-    show.producer.send(show.publishing("Curry", step))
+    show.producer.send(
+      each(
+        show.publishing("Curry", :drop),
+        show.revising("Curry", on_sofa),
+        show.publishing("Curry", :move_before(show.segment("Yoga").id)),
+      )
+    )
     expect show.board().show != before.show and show.board().jobs == before.jobs
   })
 }
@@ -36,7 +41,7 @@ test "a preview is out of date once it would squeeze something that it didn't sh
   play(() => {
     show = sample_show()
     shorter = SegmentDetails { title: "Papers", minutes: 5, area_id: show.area_id("Sofa") }
-    looked_harmless = show.publishing("Papers", :revise(shorter))
+    looked_harmless = show.revising("Papers", shorter)
     _ = show.manager.send(show.retiming("Clear the hob", 5))
     expect show.producer.send(looked_harmless) fails e and e.message.contains("since that preview")
     expect show.segment("Papers").minutes == 6
@@ -62,8 +67,7 @@ test "a reshuffle can't put a segment in an area that isn't in the studio" {
   play(() => {
     show = sample_show()
     on_roof = SegmentDetails { title: "Yoga", minutes: 4, area_id: "roof" }
-    expect show.producer.send(show.publishing("Yoga", :revise(on_roof))) fails e
-      and e.kind is :invalid
+    expect show.producer.send(show.revising("Yoga", on_roof)) fails e and e.kind is :invalid
   })
 }
 

@@ -3,6 +3,7 @@ import calls { Edit }
 import editing { Draft }
 import form_state
 import widgets/dialog { Dialog }
+import ../../share/reshuffle { Revision }
 import ../../share/running_order { Segment, SegmentDetails }
 import ../../share/studio { Area }
 import ../../src/segments
@@ -44,15 +45,11 @@ pub view NewSegmentForm(board: Board) {
 }
 
 // A new length or area moves other segments' windows, so it's previewed as a move is.
-pub view EditSegmentDialog(segment: Segment, areas: [Area], on.revise: SegmentDetails, on.close) {
-  var draft = Draft.of(SegmentDetails {
-    title: segment.title,
-    minutes: segment.minutes,
-    area_id: segment.area_id,
-  })
+pub view EditSegmentDialog(segment: Segment, areas: [Area], on.revise: Revision, on.close) {
+  var draft = Draft.of(segment.details())
 
   fn revise(change: Edit<SegmentDetails>) {
-    on.revise(form_state.typed(change))
+    on.revise(Revision { from: segment.details(), to: form_state.typed(change) })
     on.close()
   }
 

@@ -68,7 +68,7 @@ test "a tick is stopped once if the job has just changed on the screen" {
 
 fn send_band_to(show: Sample, area: Str) {
   elsewhere = SegmentDetails { title: "Band", minutes: 5, area_id: show.area_id(area) }
-  show.producer.send(show.publishing("Band", :revise(elsewhere)))
+  show.producer.send(show.revising("Band", elsewhere))
 }
 
 test "a tick or a Still good that a reshuffle overtakes is kept, and the job has to be checked" {

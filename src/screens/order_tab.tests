@@ -118,7 +118,7 @@ test "a new length doesn't undo the title and the area that another producer has
     tab = show.open(show.producer)
     set_length(tab, "Papers", "7")
     on_tape = SegmentDetails { title: "Reviews", minutes: 6, area_id: none }
-    pat.send(show.publishing("Papers", :revise(on_tape)))
+    pat.send(show.revising("Papers", on_tape))
     wait(3s)
     for _ in 0..2 { tab.click("Publish") }
     saved = copy show.board().show.segments[2]

@@ -69,7 +69,7 @@ test "so does finished work whose segment goes to another area, but not one that
     show.producer.send(show.publishing("Yoga", :drop))
     expect show.open(show.sam).is_visible("Done")
     outside = SegmentDetails { title: "Band", minutes: 5, area_id: none }
-    show.producer.send(show.publishing("Band", :revise(outside)))
+    show.producer.send(show.revising("Band", outside))
     expect show.open(show.sam).is_visible("Done, check it")
   })
 }

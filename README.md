@@ -42,7 +42,7 @@ Those would all hold of a server that refused everything. That each person can d
 - Any other job gets its stagehand's first free gap, as NOTES.md defines that, and clashes only if there's none. So nobody is told of a clash unless an earlier setup has them during that window. Another arrangement of the earlier setups might still avoid it.
 - No job is planned for a time when its area is on camera, and nobody is planned to do two jobs at once.
 - A stagehand's list has each of their jobs once, apart from those on standby, and nobody else's. Those that have a time are in the order of their times. "Once" rests on no segment being in a show twice, which is checked and not proved.
-- A reshuffle never loses or repeats a segment, and doesn't alter one that the producer didn't touch.
+- A reshuffle never loses or repeats a segment, and doesn't alter one that the producer didn't touch. In one that they edited, the title, length or area that they left alone stays as it's saved.
 - A preview has every setup that wouldn't fit, and never calls one squeezed that would. Its minutes are right, and it names just the jobs that would be squeezed out and the clashes that are new. If a job would lose its place, its setup is called squeezed.
 - A finished job is marked "check it" exactly when its segment has changed area since the tick, or another segment has got into that area ahead of it.
 

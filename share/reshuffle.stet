@@ -60,9 +60,12 @@ fn apply_one(edit segments: List<Segment>, change: Change) {
   }
 }
 
+// Someone else may have changed the other details since.
 fn revise(edit segment: Segment, revision: Revision) {
-  to = revision.to
-  (segment.title, segment.minutes, segment.area_id) = (to.title, to.minutes, to.area_id)
+  Revision { from, to } = revision
+  if to.title != from.title { segment.title = to.title }
+  if to.minutes != from.minutes { segment.minutes = to.minutes }
+  if to.area_id != from.area_id { segment.area_id = to.area_id }
 }
 
 // Whether `now` is the segment `was`, and differs only in details that the producer altered.

@@ -47,6 +47,20 @@ test "the floor manager is warned of a job that won't fit, and can put it ahead 
   })
 }
 
+test "two presses of Do it earlier both count, though the first hadn't been saved yet" {
+  play(() => {
+    show = sample_show()
+    show.add_job("Curry", "Warm the plates", 1, show.job("Clear the hob").details.stagehand_id)
+    tab = show.open(show.manager)
+    tab.set_network(:offline)
+    for job in ["Lay out spices", "Warm the plates"] { choose(tab, job, "Do it earlier") }
+    tab.set_network(:ok)
+    wait(20s)
+    expect tab.texts(css(".setup-job .what span"))[..3]
+      == ["Warm the plates", "Lay out spices", "Clear the hob"]
+  })
+}
+
 test "the floor manager reassigns a leaver's job, and deletes another" {
   play(() => {
     show = sample_show()

@@ -136,6 +136,23 @@ test "a job only changes places within its own setup" {
   })
 }
 
+test "a job goes just ahead of any other in its setup, and the rest keep their order" {
+  play(() => {
+    show = sample_show()
+    drums = show.job("Tune the drums")
+    for title in ["Mop", "Dust"] { show.add_job("Curry", title, 1, drums.details.stagehand_id) }
+    show.sam.send(show.ticking("Clear the hob", true))
+    var wanted = show.board().jobs.filter(job => job != drums)
+    for from in 0..wanted.size {
+      for to in 0..wanted.size {
+        show.manager.send(Server.jobs.put_ahead(show.id, wanted[from].id, wanted[to].id))
+        if to < from { wanted.insert(to, wanted.remove(from)) }
+        expect show.board().jobs == [drums] + wanted
+      }
+    }
+  })
+}
+
 test "repeated jobs keep their order and a leaver's name, but not a tick or a deleted segment" {
   play(() => {
     show = sample_show()

@@ -79,7 +79,8 @@ export mutation delete(
   db.remove_job(show_id, id)
 }
 
-// Swaps two jobs of one setup, unless the first is already ahead.
+// Moves a job to just ahead of another in its setup, unless it's already ahead. The two may not be
+// neighbors any more, so it passes the jobs in between one at a time.
 export mutation put_ahead(edit db: State, edit tx: Tx, show_id: Text, id: Text, other_id: Text) {
   crew = state.permit(tx, :plan_jobs)
   (job, other) = (db.job(crew, show_id, id), db.job(crew, show_id, other_id))
@@ -87,9 +88,14 @@ export mutation put_ahead(edit db: State, edit tx: Tx, show_id: Text, id: Text, 
     fail calls.invalid("Those jobs are for different segments.")
   }
 
-  if job.sort_key <= other.sort_key { return }
-  db.put_job(show_id, id, SavedJob { ..job, sort_key: other.sort_key })
-  db.put_job(show_id, other_id, SavedJob { ..other, sort_key: job.sort_key })
+  for it in reverse db.jobs_of(crew, show_id) {
+    if it.segment_id != job.segment_id { continue }
+    (moving, passed) = (db.job(crew, show_id, id), db.job(crew, show_id, it.id))
+    if other.sort_key <= passed.sort_key < moving.sort_key {
+      db.put_job(show_id, id, SavedJob { ..moving, sort_key: passed.sort_key })
+      db.put_job(show_id, it.id, SavedJob { ..passed, sort_key: moving.sort_key })
+    }
+  }
 }
 
 // `seen` stops a stagehand from ticking a job that has become a different one since they read it.

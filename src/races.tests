@@ -17,7 +17,7 @@ import ./shows { Board }
 
 // An action is about the curry's segment, or about its first job.
 type HandAction = tick | untick
-type ManagerAction = lengthen | give_away | delete_job | add_job | swap_jobs
+type ManagerAction = lengthen | give_away | delete_job | add_job | put_ahead
 type ProducerAction = drop | put_back | move_up | move_to_end | delete_segment | delete_show
 type Action = hand(HandAction) | manager(ManagerAction) | producer(ProducerAction)
 
@@ -134,7 +134,7 @@ fn answer(client: TestClient, first: Board, request: Request) -> Answer {
     :manager(:add_job) =>
       return :saved(client.send(Server.jobs.add(id, curry.id, other_job.details)))
     :manager(:delete_job) => client.send(Server.jobs.delete(id, job.id, Seen.of(job.details)))
-    :manager(:swap_jobs) => client.send(Server.jobs.put_ahead(id, other_job.id, job.id))
+    :manager(:put_ahead) => client.send(Server.jobs.put_ahead(id, other_job.id, job.id))
     :manager(it) =>
       _ = client.send(Server.jobs.update(id, job.id, Edit.of(job.details, target.edited(it))))
     :producer(:delete_segment) =>
@@ -194,9 +194,9 @@ fn take_plan(edit board: Board, target: Target, action: ManagerAction, new_id: S
   }
 
   at = board.jobs.find_where(it => it.id == target.job.id) else return false
-  if action is :swap_jobs {
+  if action is :put_ahead {
     other_at = board.jobs.find_where(it => it.id == target.other_job.id) else return false
-    if at < other_at { board.jobs.swap(at, other_at) }
+    if at < other_at { board.jobs.insert(at, board.jobs.remove(other_at)) }
     return true
   }
 

@@ -192,6 +192,34 @@ test "a preview names a new clash, while the crew's lists stay as they're publis
   })
 }
 
+test "a preview doesn't say that there'd be no gap for a job that's already done" {
+  play(() => {
+    show = sample_show()
+    _ = show.manager.send(show.retiming("Tune the drums", 4))
+    show.add_job("Band", "Run cables", 3, show.job("Lay out spices").details.stagehand_id)
+    show.jo.send(show.ticking("Run cables", true))
+    tab = show.open(show.producer)
+    set_length(tab, "Curry", "1")
+    expect notices(tab).is_empty()
+    tab.click("Publish")
+    expect tab.is_visible("Nothing needs attention")
+  })
+}
+
+test "putting a segment back warns of finished work whose area was used while it was away" {
+  play(() => {
+    show = sample_show()
+    show.sam.send(show.ticking("Tune the drums", true))
+    show.producer.send(show.publishing("Band", :drop))
+    on_stage = SegmentDetails { title: "Papers", minutes: 6, area_id: show.area_id("Stage") }
+    show.producer.send(show.revising("Papers", on_stage))
+    tab = show.open(show.producer)
+    expect tab.is_visible("Nothing needs attention")
+    tab.click("Put back Band")
+    expect tab.texts(css(".notice strong")) == ["“Tune the drums” would need checking"]
+  })
+}
+
 test "the producer is asked before leaving a reshuffle unpublished" {
   play(() => {
     show = sample_show()

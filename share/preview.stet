@@ -57,15 +57,15 @@ pub fn Preview.new(before: Show, after: Show, jobs: [Job]) -> Preview {
       or any it in result.effects { it.is_true_of(earlier(old_plan, setup), setup) }
   }
 
-  // It warns of just the clashes, and the doubts about finished work, that are new.
+  // It warns of just the clashes, and the doubts about finished work, that are new to the crew.
   claim every it: AffectedJob {
     result.new_clashes.has(it) == (has_clash(new_plan, it) and not has_clash(old_plan, it))
   }
 
-  claim result.to_check_again
-    == jobs
-      .filter(job => after.may_have_undone(job) and not before.may_have_undone(job))
-      .map(job => AffectedJob { id: job.id, details: job.details })
+  claim every it: AffectedJob {
+    result.to_check_again.has(it)
+      == (has_doubt(after, new_plan, it) and not has_doubt(before, old_plan, it))
+  }
 
   was = plan.setups(before.running_order(), jobs)
   now = plan.setups(after.running_order(), jobs)

@@ -32,9 +32,19 @@ spec fn shortfall(setup: Setup) -> Int {
 
 spec fn AffectedJob.is_for(self, job: Job) -> Bool { @id == job.id and @details == job.details }
 
+// A job that's done needs no gap.
 spec fn has_clash(setups: [Setup], affected: AffectedJob) -> Bool {
   any setup in setups {
-    any it in setup.jobs { it.timing is :clash and affected.is_for(it.job) }
+    any it in setup.jobs {
+      it.timing is :clash and it.job.tick is none and affected.is_for(it.job)
+    }
+  }
+}
+
+// Nobody is asked to check work for a segment that's on standby, since it has no setup.
+spec fn has_doubt(show: Show, setups: [Setup], affected: AffectedJob) -> Bool {
+  any setup in setups {
+    any it in setup.jobs { show.may_have_undone(it.job) and affected.is_for(it.job) }
   }
 }
 

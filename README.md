@@ -43,7 +43,7 @@ Those would all hold of a server that refused everything. That each person can d
 - No job is planned for a time when its area is on camera, and nobody is planned to do two jobs at once.
 - A stagehand's list has each of their jobs once, apart from those on standby, and nobody else's. Those that have a time are in the order of their times. "Once" rests on no segment being in a show twice, which is checked and not proved.
 - A reshuffle never loses or repeats a segment, and doesn't alter one that the producer didn't touch. In one that they edited, the title, length or area that they left alone stays as it's saved.
-- A preview has every setup that wouldn't fit, and never calls one squeezed that would. Its minutes are right, and it names just the jobs that would be squeezed out and the clashes that are new. If a job would lose its place, its setup is called squeezed.
+- A preview has every setup that wouldn't fit, and never calls one squeezed that would. Its minutes are right, and it names just the jobs that would be squeezed out, the unfinished jobs that would newly clash, and the finished ones that would newly need checking, leaving out those on standby. If a job would lose its place, its setup is called squeezed.
 - A finished job is marked "check it" exactly when its segment has changed area since the tick, or another segment has got into that area ahead of it.
 
 **Checked on every change, but not proved:** no segment is in a show twice, and only those in charge set someone else's name.

@@ -3,7 +3,7 @@
 part preview_proof
 
 import ./episode { Show }
-import ./plan { Setup, Timing }
+import ./plan { Setup, TimedJob }
 import ./running_order { Segment }
 import ./stage_jobs { Job, JobDetails }
 
@@ -69,7 +69,7 @@ pub fn Preview.new(before: Show, after: Show, jobs: [Job]) -> Preview {
 
   was = plan.setups(before.running_order(), jobs)
   now = plan.setups(after.running_order(), jobs)
-  old_clashes = clashes(was)
+  (old_clashes, old_doubts) = (clashes(was), doubts(before, was))
   Preview {
     before,
     after,
@@ -77,9 +77,7 @@ pub fn Preview.new(before: Show, after: Show, jobs: [Job]) -> Preview {
       setup => effect(was.first_where(it => it.segment.id == setup.segment.id), setup)
     ),
     new_clashes: clashes(now).filter(it => not old_clashes.has(it)),
-    to_check_again: jobs
-      .filter(job => after.may_have_undone(job) and not before.may_have_undone(job))
-      .map(job => AffectedJob(job)),
+    to_check_again: doubts(after, now).filter(it => not old_doubts.has(it)),
   }
 }
 
@@ -116,16 +114,22 @@ fn effect(was: read Setup?, now: Setup) -> Effect? {
     needs: now.minutes(),
     had: was?.window.minutes(),
     has: now.window.minutes(),
-    squeezed_out: jobs_timed(now, :squeezed_out),
+    squeezed_out: jobs_where(now, it => it.timing is :squeezed_out),
   }
 }
 
 fn clashes(setups: [Setup]) -> List<AffectedJob> {
   claim every it: AffectedJob { result.has(it) == has_clash(setups, it) }
 
-  setups.flat_map(setup => jobs_timed(setup, :clash))
+  setups.flat_map(setup => jobs_where(setup, it => it.timing is :clash and not it.job.is_done()))
 }
 
-fn jobs_timed(setup: Setup, timing: Timing) -> List<AffectedJob> {
-  setup.jobs.filter(it => it.timing == timing).map(it => AffectedJob(it.job))
+fn doubts(show: Show, setups: [Setup]) -> List<AffectedJob> {
+  claim every it: AffectedJob { result.has(it) == has_doubt(show, setups, it) }
+
+  setups.flat_map(setup => jobs_where(setup, it => show.may_have_undone(it.job)))
+}
+
+fn jobs_where(setup: Setup, is_wanted: fn(TimedJob) -> Bool) -> List<AffectedJob> {
+  setup.jobs.filter(is_wanted).map(it => AffectedJob(it.job))
 }

@@ -1,8 +1,8 @@
-import test_tabs { css }
+import test_tabs { BrowserTab, css }
 import server/scenarios { wait }
 import ../account { signed_in }
 import ../main { play }
-import ../sample { morning_of, sample_show }
+import ../sample { Sample, morning_of, sample_show }
 import ../shows
 
 with scenarios, test_tabs
@@ -74,5 +74,24 @@ test "the producer is warned of a crew call that would squeeze a first setup" {
     expect tab.count(css("dialog .alert")) == 0
     tab.type("Crew call", "06:49")
     expect tab.is_visible("These times leave too little setup time for Yoga.")
+  })
+}
+
+// Sam has 15 minutes of work for each of the first two segments. Returns the producer's tab.
+fn edit_busy_show(show: Sample) -> BrowserTab {
+  sam_id = show.job("Clear the hob").details.stagehand_id
+  show.add_job("Pancakes", "Heat the griddle", 15, sam_id)
+  show.add_job("Yoga", "Lay mats", 15, sam_id)
+  tab = show.open(show.producer)
+  tab.click("Show settings")
+  tab.click("Edit title and times")
+  tab
+}
+
+test "and of one that would need a stagehand in two places, though every setup fits" {
+  play(() => {
+    tab = edit_busy_show(sample_show())
+    tab.type("Crew call", "06:45")
+    expect tab.texts(css("dialog .alert")) == ["These times leave no free gap for “Lay mats”."]
   })
 }

@@ -1,5 +1,7 @@
 import test_tabs { BrowserTab, css }
+import time
 import server/scenarios { wait }
+import ../../share/plain_plan { plain_plan }
 import ../account { signed_in }
 import ../main { play }
 import ../sample { Sample, morning_of, sample_show }
@@ -93,5 +95,25 @@ test "and of one that would need a stagehand in two places, though every setup f
     tab = edit_busy_show(sample_show())
     tab.type("Crew call", "06:45")
     expect tab.texts(css("dialog .alert")) == ["These times leave no free gap for “Lay mats”."]
+  })
+}
+
+test "whatever the crew call, the dialog names each job that would lose its time, or its setup" {
+  play(() => {
+    show = sample_show()
+    tab = edit_busy_show(show)
+    var board = show.board()
+    for minute in 30..60 {
+      tab.type("Crew call", "06:{minute}")
+      board.show.details.crew_call = time.TimeOfDay.of(6, minute, 0) else never
+      warnings = tab.texts(css("dialog .alert")).join(" ")
+      for setup in plain_plan(board.show, board.jobs) {
+        is_squeezed = setup.jobs.any(it => it.timing is :squeezed_out)
+        expect warnings.contains(setup.segment.title) == is_squeezed
+        for it in setup.jobs {
+          expect warnings.contains(it.job.details.title) == (it.timing is :clash)
+        }
+      }
+    }
   })
 }

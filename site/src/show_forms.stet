@@ -82,21 +82,25 @@ pub view EditShowDialog(board: Board, on.close) {
       }
     >
       <ShowFields details={edit @draft}/>
-      if @draft.value() is some(details) { <SqueezeWarning board={board} details={details}/> }
+      if @draft.value() is some(details) { <TimesWarnings board={board} details={details}/> }
       <FormButtons accept="Save" on.cancel={on.close()}/>
     </form>
   </Dialog>
 }
 
 // A later crew call shortens each area's first window.
-view SqueezeWarning(board: Board, details: ShowDetails) {
-  live squeezed =
-    Preview(board.show, Show { ..board.show, details }, board.jobs).with_outcome(:squeezed)
+view TimesWarnings(board: Board, details: ShowDetails) {
+  live preview = Preview(board.show, Show { ..board.show, details }, board.jobs)
+  live squeezed = @preview.with_outcome(:squeezed)
+  live clashing = @preview.new_clashes.map(it => "“{it.details.title}”")
 
   if not @squeezed.is_empty() {
     <p class="alert danger" role="status">
       "These times leave too little setup time for {locale.list(@squeezed.map(it => Text(it.segment.title)))}."
     </p>
+  }
+  if not @clashing.is_empty() {
+    <p class="alert warning" role="status">"These times leave no free gap for {locale.list(@clashing)}."</p>
   }
 }
 

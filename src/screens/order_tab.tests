@@ -82,6 +82,24 @@ test "a move is previewed for the producer alone, and reaches the crew when it's
   })
 }
 
+fn add_segment(tab: BrowserTab, title: Str) {
+  tab.type("New segment", title)
+  tab.type("Minutes", "3")
+  tab.click("Add segment")
+}
+
+test "a new segment goes at the end, even if another has been moved there and not yet published" {
+  play(() => {
+    show = sample_show()
+    tab = show.open(show.producer)
+    for key in ["space", "down", "space"] { tab.press_in("Move Curry", key) }
+    add_segment(tab, "Goodbye")
+    expect titles(tab) == "Pancakes Yoga Papers Band Curry Goodbye"
+    tab.click("Publish")
+    expect show.titles().join(" ") == "Pancakes Yoga Papers Band Curry Goodbye"
+  })
+}
+
 test "a new length is previewed too, and can be undone or discarded" {
   play(() => {
     show = sample_show()

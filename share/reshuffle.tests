@@ -77,3 +77,13 @@ test "each change does what it says to its own segment, and leaves the others in
 
   expect apply(drawn.show(), drawn.changes(steps)) == show
 }
+
+test "it makes no difference whether a segment is added before or after a reshuffle is published" (
+  drawn: DrawnShow,
+  steps: List<(Place, DrawnStep)>,
+) {
+  (show, changes) = (drawn.show(), drawn.changes(steps))
+  added = Segment { id: "new", title: "Goodbye", minutes: 3, area_id: none }
+  grown = Show { ..show, segments: show.segments + [added] }
+  expect apply(grown, changes).segments == apply(show, changes).segments + [added]
+}

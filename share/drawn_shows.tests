@@ -51,7 +51,7 @@ fn DrawnDetails.details(self) -> SegmentDetails {
 }
 
 // A revision may start from details that someone else has changed since.
-pub type DrawnStep = move_before(Place?) | revise(DrawnDetails, DrawnDetails) | drop | put_back
+pub type DrawnStep = move_before(Place) | move_after(Place) | revise(DrawnDetails, DrawnDetails) | drop | put_back
 
 // A place past the last segment's stands for one that has been deleted.
 pub fn DrawnShow.changes(self, steps: [(Place, DrawnStep)]) -> List<Change> {
@@ -59,7 +59,8 @@ pub fn DrawnShow.changes(self, steps: [(Place, DrawnStep)]) -> List<Change> {
   steps.map(((place, step)) => Change {
     segment_id: "{place % places}",
     step: match step {
-      :move_before(next) => :move_before(next.map(it => "{it % places}"))
+      :move_before(next) => :move_before("{next % places}")
+      :move_after(previous) => :move_after("{previous % places}")
       :revise(from, to) => :revise(Revision { from: from.details(), to: to.details() })
       :drop => :drop
       :put_back => :put_back

@@ -15,7 +15,7 @@ fn send_to(title: Text, area_id: Text?) -> Change {
 }
 
 test "finished work is flagged if a segment gets into its area first, by a move or from standby" {
-  away = each(change_to("Pancakes", :move_before(none)), change_to("Pancakes", :drop))
+  away = each(change_to("Pancakes", :move_after("Band")), change_to("Pancakes", :drop))
   back = [change_to("Pancakes", :put_back), change_to("Pancakes", :move_before("Yoga"))]
   expect is_flagged([away], back) and not is_flagged([], [away])
 }

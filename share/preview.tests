@@ -25,7 +25,7 @@ test "a move that leaves every setup enough time has no effects" {
 }
 
 test "moving a segment can squeeze another that hasn't moved" {
-  expect summary(preview_of([], [change_to("Papers", each(:move_before(none), :drop))]))
+  expect summary(preview_of([], [change_to("Papers", each(:move_after("Band"), :drop))]))
     == ["Curry squeezed: 9 in 4, was 10 [Lay]"]
 }
 

@@ -1,16 +1,12 @@
 // The changes that a producer tries out on a running order before publishing them. They name
-// segments by id, so they still make sense if someone else has changed the order meanwhile.
+// segments by id, so they still make sense if the order has changed or grown meanwhile.
 import ./episode { Show }
 import ./running_order { Segment, SegmentDetails }
 
 // A segment's details as the producer found them, and as they left them.
 pub data Revision { from: SegmentDetails, to: SegmentDetails }
 
-pub type Step =
-  | move_before(Text?)  // With none, the segment goes to the end.
-  | revise(Revision)
-  | drop
-  | put_back
+pub type Step = move_before(Text) | move_after(Text) | revise(Revision) | drop | put_back
 
 pub data Change { segment_id: Text, step: Step }
 
@@ -46,12 +42,11 @@ fn apply_one(edit segments: List<Segment>, change: Change) {
   match change.step {
     :move_before(next_id) => {
       moved = segments.remove(at)
-      place = if next_id is some(id) {
-        segments.find_where(it => it.id == id) else at
-      } else {
-        segments.size
-      }
-
+      segments.insert(segments.find_where(it => it.id == next_id) else at, moved)
+    }
+    :move_after(previous_id) => {
+      moved = segments.remove(at)
+      place = segments.find_where(it => it.id == previous_id).map(i => i + 1) else at
       segments.insert(place, moved)
     }
     :revise(revision) => revise(edit segments[at], revision)

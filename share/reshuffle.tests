@@ -30,7 +30,7 @@ test "a segment moves up, down or to the end" {
   expect order_after([change_to("Curry", :move_before("Yoga"))])
     == "Pancakes Curry Yoga Papers Band"
   expect order_after([change_to("Yoga", :move_before("Band"))]) == "Pancakes Papers Curry Yoga Band"
-  expect order_after([change_to("Yoga", :move_before(none))]) == "Pancakes Papers Curry Band Yoga"
+  expect order_after([change_to("Yoga", :move_after("Band"))]) == "Pancakes Papers Curry Band Yoga"
 }
 
 test "a dropped segment comes back to its old place" {
@@ -38,11 +38,13 @@ test "a dropped segment comes back to its old place" {
   expect order_after([change_to("Yoga", :drop), change_to("Yoga", :put_back)]) == order_after([])
 }
 
-test "a change that names a deleted segment, or moves one before itself, does nothing" {
+test "a change that names a deleted segment, or moves one next to itself, does nothing" {
   odd = each(
     change_to("Quiz", :drop),
     change_to("Yoga", :move_before("Quiz")),
     change_to("Yoga", :move_before("Yoga")),
+    change_to("Yoga", :move_after("Quiz")),
+    change_to("Yoga", :move_after("Yoga")),
   )
   expect order_after([odd]) == order_after([])
 }
@@ -60,8 +62,10 @@ test "each change does what it says to its own segment, and leaves the others in
     var wanted = copy show.segments[place]
     others = show.segments.filter(it => it.id != id)
     match change.step {
-      :move_before(none) => place = others.size
-      :move_before(some(next)) => place = others.find_where(it => it.id == next) else place
+      :move_before(next) => place = others.find_where(it => it.id == next) else place
+      :move_after(previous) => if others.find_where(it => it.id == previous) is some(i) {
+        place = i + 1
+      }
       :revise(Revision { from, to }) => {
         if to.title != from.title { wanted.title = to.title }
         if to.minutes != from.minutes { wanted.minutes = to.minutes }

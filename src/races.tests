@@ -103,7 +103,7 @@ fn Target.changes(self, first: Board, action: ProducerAction) -> List<Change> {
     :drop => :drop
     :put_back => :put_back
     :move_up => :move_before(first.show.segments[1].id)
-    else => :move_before(none)
+    else => :move_after(first.show.segments[4].id)
   }
 
   [Change { segment_id: @curry.id, step }]

@@ -11,7 +11,7 @@ test "only the producer reshuffles or deletes" {
     other = each(copy show.manager, copy show.sam)
     show.producer.send(show.publishing("Band", :drop))
     for call in [
-      show.publishing("Yoga", :move_before(none)),
+      show.publishing("Yoga", :move_after(show.segment("Band").id)),
       show.deleting("Band"),
       deleting_show(show.board()),
     ] {
@@ -52,8 +52,8 @@ test "of two producers who publish at once, one is refused, and a tick among the
   play(() => {
     (show, (second, _)) = (sample_show(), invited("Pat", :producer))
     racing = [
-      (copy show.producer, show.publishing("Pancakes", :move_before(none))),
-      (second, show.publishing("Papers", :move_before(none))),
+      (copy show.producer, show.publishing("Pancakes", :move_after(show.segment("Band").id))),
+      (second, show.publishing("Papers", :move_after(show.segment("Band").id))),
       (copy show.jo, show.ticking("Lay out spices", true)),
     ]
     won = race(racing)

@@ -49,7 +49,7 @@ view MovableSegments(trial: trial_of) {
     name={setup => setup.segment.title}
     label="Segments"
     class="movable"
-    on.move={trial.change(value.id, :move_before(value.before))}
+    on.move={trial.move(value.id, value.before)}
   >
     view row(setup) {
       <SegmentRow

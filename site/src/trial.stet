@@ -20,6 +20,13 @@ pub helper trial_of(morning: Morning) {
   pub live is_publishing = publish.running
 
   pub fn change(segment_id: Str, step: Step) { @changes.push(Change { segment_id, step }) }
+
+  // With no `next_id` it goes after the segment that's last now, so that a new one still follows it.
+  pub fn move(segment_id: Str, next_id: Text?) {
+    last = @show.segments.last() else panic("a segment is being moved")
+    change(segment_id, if next_id is some(id) { :move_before(id) } else { :move_after(last.id) })
+  }
+
   pub fn undo() { _ = @changes.pop() }
   pub fn discard() { @changes.clear() }
 

@@ -32,7 +32,7 @@ test "a reshuffle reorders a stagehand's list, and their tick moves with its job
     show = sample_show()
     (sam, jo) = (show.open(show.sam), show.open(show.jo))
     sam.click("Clear the hob")
-    show.producer.send(show.publishing("Yoga", :move_before(none)))
+    show.producer.send(show.publishing("Yoga", :move_after(show.segment("Band").id)))
     wait(3s)
     expect sam.texts(css(".my-job strong")) == ["Tune the drums", "Clear the hob"]
     expect sam.texts(css(".job-status")) == ["06:30–06:35", "Done"]

@@ -1,6 +1,7 @@
 import test_tabs { BrowserTab, css }
 import time
 import server/scenarios { wait }
+import ../../share/episode { ShowDetails }
 import ../../share/plain_plan { plain_plan }
 import ../account { signed_in }
 import ../main { play }
@@ -51,6 +52,21 @@ test "the cards go by date, and say whether the setups fit" {
     wait(3s)
     expect tab.texts(css(".show-card .status")) == ["No jobs yet", "1 setup doesn't fit"]
     expect tab.is_visible("Tuesday, March 2, 2027 · 07:00–07:24") and tab.is_visible("4 segments")
+  })
+}
+
+test "a day's cards go by when they're on air, and yesterday's shows don't crowd them out" {
+  play(() => {
+    show = sample_show()
+    dawn = time.TimeOfDay.of(5, 30, 0) else never
+    early = ShowDetails { ..morning_of("2027-03-02"), title: "Dawn", crew_call: dawn, on_air: dawn }
+    _ = show.producer.send(Server.shows.create(early))
+    for _ in 0..each(0, 7) {
+      _ = show.producer.send(Server.shows.create(morning_of("2027-03-01")))
+    }
+
+    wait(20h)
+    expect show.sam.open_tab("/").texts(css(".show-card h2")) == ["Dawn", "Daybreak"]
   })
 }
 

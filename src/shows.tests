@@ -1,6 +1,7 @@
+import time
 import server/scenarios { anonymous, kill, start, wait }
 import ../share/running_order { SegmentDetails }
-import ./account { joined }
+import ./account { joined, signed_in }
 import ./main { play }
 import ./sample { morning_of, sample_show }
 import ./segments
@@ -72,5 +73,32 @@ test "a show can be made for a day, or copied to it, until it has ended everywhe
     expect show.producer.send(making) succeeds
     wait(3m)
     expect show.producer.send(making) fails e and e.message == "That day has already passed."
+  })
+}
+
+test "whatever day it is at the studio, its next seven shows are sent first, and in order" {
+  play(() => {
+    (producer, per_day) = (signed_in("producer"), each(1, 3, 8))
+    var made = List<(time.Date, time.TimeOfDay, Text)>()
+    for day in [3, 1, 5, 2, 4] {
+      for n in 0..per_day {
+        on_air = time.TimeOfDay.of(7 + (n * 5 + 2) % 8, 0, 0) else never
+        details = ShowDetails { ..morning_of("2027-03-0{day}"), on_air }
+        made.push((details.date, on_air, producer.send(Server.shows.create(details))))
+      }
+    }
+
+    made.sort()
+    for _ in 0..48 {
+      sent = producer.send(Server.shows.upcoming())
+      for offset in -12..=14 {
+        today = time.date(Clock.now() + 1h * offset)
+        wanted = made.filter(it => it.0 >= today).map(it => it.2)
+        shown = sent.filter(it => it.show.details.date >= today).map(it => it.id)
+        expect shown[..min(7, shown.size)] == wanted[..min(7, wanted.size)]
+      }
+
+      wait(1h)
+    }
   })
 }

@@ -4,6 +4,9 @@ import ./running_order { RunningOrder, Segment, Title }
 import ./spans { minute_of }
 import ./stage_jobs { Briefing, Job, Placing }
 
+// How many of the next shows get a card on the first screen.
+pub const upcoming_count = 7
+
 pub data ShowDetails {
   title: Title,
   date: time.Date,

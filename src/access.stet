@@ -69,7 +69,7 @@ pub fn State.show(self, _crew: Crew, id: Str) -> SavedShow {
 pub fn State.all_shows(self, _crew: Crew) -> List<(Text, SavedShow)> { @shows.all().to_list() }
 
 pub fn State.show_ids_from(self, _crew: Crew, first_day: time.Date, limit: Size) -> List<Text> {
-  @shows.all_by(it => it.date).from(first_day).limit(limit).keys()
+  @shows.all_by(it => it.start).from((first_day, 0)).limit(limit).keys()
 }
 
 pub fn State.count_shows_in(self, _crew: Crew, area_id: Str) -> Int {

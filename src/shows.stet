@@ -3,7 +3,7 @@ import calls { Edit, Seen }
 import fields
 import time
 import server/backend { Now, Tx, User }
-import ../share/episode { Show, ShowDetails }
+import ../share/episode { Show, ShowDetails, upcoming_count }
 import ../share/stage_jobs { Job, Stagehand }
 import ../share/studio { Area }
 import ./account
@@ -41,9 +41,16 @@ fn board_of(db: State, crew: Crew, id: Str) -> Board {
   Board { id, show: db.show(crew, id).shown(), jobs, areas: db.all_areas(crew), stagehands }
 }
 
+// The next shows for each day that it could be at the studio. The page knows which day it is.
 export query upcoming(user: User, db: State, now: Now) -> List<Board> {
   crew = state.viewer(user)
-  db.show_ids_from(crew, earliest_today(now), 7).map(id => board_of(db, crew, id))
+  days = [earliest_today(now), time.date(now), time.date(now + 14h)]
+  var boards = List<Board>()
+  for id in Set.of(days.flat_map(day => db.show_ids_from(crew, day, upcoming_count))) {
+    boards.push(board_of(db, crew, id))
+  }
+
+  boards
 }
 
 pub data ListedShow { id: Text, date: time.Date, title: Text, segments: Int, minutes: Int }

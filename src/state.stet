@@ -13,6 +13,7 @@ import server/store
 import ../share/episode { Show, ShowDetails }
 import ../share/roles { Role }
 import ../share/running_order { Segment }
+import ../share/spans { minute_of }
 import ../share/stage_jobs { Job, JobDetails, Tick }
 import ../share/studio { AreaName }
 
@@ -32,7 +33,8 @@ pub fn SavedShow.has_segment(self, id: Str) -> Bool { @segments.any(segment => s
 // in the order of their `sort_key`s.
 pub data SavedJob { segment_id: Text, details: JobDetails, sort_key: Text, tick: Tick? = none }
 
-pub data ShowIndexes { date: store.Index<time.Date>, area: store.Index<Text> }
+// `start` is a show's day, and the minute at which it goes on air.
+pub data ShowIndexes { start: store.Index<(time.Date, Int)>, area: store.Index<Text> }
 
 pub ShowIndexes is store.Indexes<Text, SavedShow> {
   fn add_keys(edit self, _id: Text, show: SavedShow) {
@@ -40,7 +42,7 @@ pub ShowIndexes is store.Indexes<Text, SavedShow> {
       if it.area_id is some(id) { @area.has(id) }
     }
 
-    @date.add(show.details.date)
+    @start.add((show.details.date, minute_of(show.details.on_air)))
     used = Set.of(show.segments.filter_map(segment => segment.area_id))
     for area_id in used {
       invariant every id in used { _rest.has(id) or @area.has(id) }

@@ -2,6 +2,7 @@
 import icons { Icon }
 import locale
 import extra/data_table { DataTable }
+import ../../share/episode { upcoming_count }
 import ../../share/plan { Setup }
 import ../../src/account
 import ../../src/shows { ListedShow }
@@ -15,7 +16,8 @@ view ShowsScreen() at "/" in Shell {
   live me = await Server.account.me()
   live nearest = await Server.shows.upcoming()
   live listed = await Server.shows.list()
-  live upcoming = @nearest.filter(board => board.show.details.date >= wall_clock.today)
+  live ahead = @nearest.filter(board => board.show.details.date >= wall_clock.today)
+  live upcoming = @ahead[..min(upcoming_count, @ahead.size)]
   var is_adding = false
 
   <title>"Shows"</title>

@@ -56,3 +56,12 @@ test "an area can take another spelling of its name, and then isn't removed unse
     expect producer.send(stale) fails e and e.code == "changed_elsewhere"
   })
 }
+
+test "an extra space doesn't make a second area, and none can be called Off set" with scenarios {
+  play(() => {
+    producer = signed_in("producer")
+    _ = producer.send(Server.areas.add("News desk"))
+    expect producer.send(Server.areas.add(each("News  desk", "Off set"))) fails e
+      and e.message.starts_with("There's already an area called")
+  })
+}

@@ -65,3 +65,24 @@ test "an extra space doesn't make a second area, and none can be called Off set"
       and e.message.starts_with("There's already an area called")
   })
 }
+
+test "no space or unseen character gets a twin past adding or renaming" with scenarios {
+  play(() => {
+    producer = signed_in("producer")
+    _ = producer.send(Server.areas.add("News desk"))
+    id = producer.send(Server.areas.add("New desks"))
+    spaces = [" ", "\t", "\n", "\u{a0}", "\u{2003}", "\u{3000}"]
+    unseen = ["\u{ad}", "\u{200b}", "\u{200e}", "\u{2060}", "\u{feff}"]
+    var twins = spaces.map(it => Text("News{it}desk")) + unseen.map(it => Text("Ne{it}ws desk"))
+    for it in spaces[..] + unseen {
+      twins.extend(["{it}NEWS desk", "News {it}desk", "News {it} desk", "news desk{it}"])
+    }
+
+    refusal = "There's already an area called News desk."
+    for twin in twins.map(it => AreaName(it)) {
+      expect producer.send(Server.areas.add(twin)) fails e and e.message == refusal
+      expect producer.send(Server.areas.rename(id, Edit.of("New desks", twin))) fails e
+        and e.message == refusal
+    }
+  })
+}

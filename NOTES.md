@@ -41,6 +41,6 @@ Reshuffles:
 - A segment can only be deleted from standby. Its unfinished jobs go with it, as a deleted show's do.
 - A job can only be given to a current stagehand. If they leave, or have left when a show's jobs are repeated, their unfinished jobs are flagged for someone else. A stagehand who is promoted can still tick theirs.
 - A stagehand who has been invited can be given jobs before they accept. If the invitation is withdrawn, those jobs stay, as "A former invitee", and are flagged for someone else. Inviting that address afresh doesn't give them back.
-- No two areas have the same name, and one can't be removed while any show uses it.
+- No two areas have the same name, whatever their case, extra spaces or unseen characters, and none is called "Off set". One can't be removed while any show uses it.
 - A show can't be put on a day that has ended everywhere. One that has gone out can still be corrected and ticked.
 - Times are the studio's, on a 24-hour clock. The on-air sign and the warnings about lateness go by each device's clock and time zone, and never refuse anything.

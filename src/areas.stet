@@ -2,7 +2,7 @@
 import calls { Edit, Seen }
 import unicode
 import server/backend { Tx, User }
-import ../share/studio { Area, AreaName, hue_count }
+import ../share/studio { Area, AreaName, hue_count, off_set }
 import ./state { SavedArea, State }
 
 export query list(user: User, db: State) -> List<Area> { db.all_areas(state.viewer(user)) }
@@ -41,9 +41,19 @@ export mutation remove(edit db: State, edit tx: Tx, seen: Seen<Area>) {
 
 // Two areas with one name would each get windows while the other is on camera.
 fn check_is_new(name: Str, others: [Area]) {
-  if others.first_where(it => unicode.name_key(it.name) == unicode.name_key(name)) is some(twin) {
+  if (others + [off_set]).first_where(it => as_read(it.name) == as_read(name)) is some(twin) {
     fail calls.invalid("There's already an area called {twin.name}.", field: "name")
   }
+}
+
+// A page draws a run of spaces as one, and some characters not at all.
+fn as_read(name: Str) -> Text {
+  var visible = ""
+  for c in unicode.nfkc(name).chars {
+    if not unicode.is_default_ignorable(c) { visible.push_char(c) }
+  }
+
+  unicode.name_key(visible.words().list().join(" "))
 }
 
 fn least_used_hue(areas: [Area]) -> Int {

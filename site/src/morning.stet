@@ -1,10 +1,8 @@
 // A show with its plan worked out, which is what each of its tabs draws.
 import ../../share/plan { Setup }
 import ../../share/running_order { RunningOrder, Segment }
-import ../../share/studio { Area }
+import ../../share/studio { Area, off_set }
 import ../../src/shows { Board }
-
-pub const off_set = Area { id: "", name: "Off set", hue: 0 }
 
 pub data Morning { board: Board, order: RunningOrder, setups: List<Setup> }
 

@@ -5,7 +5,7 @@ import form_state
 import widgets/dialog { Dialog }
 import ../../share/reshuffle { Revision }
 import ../../share/running_order { Segment, SegmentDetails }
-import ../../share/studio { Area }
+import ../../share/studio { Area, off_set }
 import ../../src/segments
 import ../../src/shows { Board }
 import ./layout { Field, FormButtons }
@@ -70,7 +70,7 @@ view LengthAndArea(edit details: Draft<SegmentDetails>, areas: [Area]) {
       <label>
         "Area"
         <select value={edit @details.area_id}>
-          <option value="">"Off set"</option>
+          <option value="">{off_set.name}</option>
           for area in areas { <option value={area.id}>{area.name}</option> }
         </select>
       </label>

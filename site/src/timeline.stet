@@ -2,7 +2,8 @@
 // all the same facts, so a screen reader is only told what this is.
 import ../../share/plan { Setup }
 import ../../share/spans { Span, clock }
-import ./morning { Morning, off_set }
+import ../../share/studio { off_set }
+import ./morning { Morning }
 import ./on_air { is_under_way, minute_now }
 import ./time_scale { TimeScale }
 

@@ -6,6 +6,11 @@
 3. **Can two stagehands share a setup's minutes by working at once?** By the brief's total, no. A setup's jobs are done one after another, whoever does them.
 4. **Should a tick be refused while the area is on camera?** It isn't. A tick reports work that's already done, and a live show drifts from its timings. The rule about cameras is kept by the plan.
 5. **In a setup that doesn't fit, may the jobs that do fit wait for their stagehands?** They may, for whatever minutes they leave spare. The squeezed-out jobs have no time either way, so no room is kept for them.
+6. **Can two shows use the studio at once?** The brief has one show, and each is planned as if it had the studio and the crew to itself. If one's crew call comes before another has ended, a stagehand can be told that the kitchen is clear while it's on camera in the other, and can be given two jobs at once. Such shows could be refused, or each could shorten the other's windows. Until that's decided, don't let shows overlap.
+7. **Should an earlier setup's job wait, to avoid a clash?** It doesn't. With windows of 07:12–07:18 for a 4-minute job and 07:04–07:25 for the same person's 10-minute one, the second clashes, though it would fit if the first began at 07:14. A search would find that, but would leave earlier setups with less time to spare.
+8. **Should a finished job still take up its stagehand's time?** It does, so that a tick never moves anyone's times. So someone who finished early can still have a job that clashes with the finished one. Freeing the time would re-plan the show at each tick.
+9. **Who checks finished work once its stagehand has left?** Nobody can take the tick back, clear its "check it" or reassign it, and a job that's added to redo it counts against the window as well. The floor manager could be allowed to reopen it, but could then erase finished work.
+10. **Do ticks still stand when a show is moved to another day?** They do, unmarked, though other shows may use the areas in between. They could be marked "check it". Copying the show gives unticked jobs.
 
 ## Rules that always hold
 Who may see and do what:
@@ -16,7 +21,7 @@ Who may see and do what:
 - Only a job's own stagehand ticks it off, or takes the tick back.
 - Only producers and floor managers change the studio's areas, let people in, or see email addresses.
 
-Windows:
+Windows, within one show (see question 6):
 - No job is ever planned for a time when its area is on camera.
 - A setup fits exactly when its jobs' total minutes fit between the area's previous segment and its own.
 - Nobody is planned to do two jobs at once.
@@ -25,6 +30,7 @@ Windows:
 Reshuffles:
 - A reshuffle never loses or repeats a segment, and changes no job.
 - A reshuffle is only published if it does what its preview showed.
+- Editing a segment changes only the details that the producer altered.
 - Finished work is never erased. A ticked job can't be edited, given to someone else or deleted, and nor can its segment or its show be deleted.
 - Every job belongs to a segment that exists, no segment is in a show twice, and every segment's area exists.
 
@@ -33,6 +39,7 @@ Reshuffles:
 - A segment that's off set, such as a break, takes time but blocks no area. Its own jobs can be done from the crew call on.
 - A new segment goes at the end, and is saved at once. An unpublished reshuffle lasts only while its show is open, and the page asks before leaving.
 - The producer may publish a reshuffle that squeezes setups out, and the floor manager may add a job that doesn't fit. Both are flagged, not refused.
+- A show's times are saved at once. The dialog warns of the setups that they'd squeeze and the jobs that would clash, but unlike a reshuffle, they aren't refused if the jobs have changed since.
 - When a setup doesn't fit, the jobs that are squeezed out are its last ones. The floor manager chooses their order.
 - A job gets its stagehand's first free gap that comes after the jobs ahead of it in its setup, and leaves room for those behind it. A job that clashes keeps its room, so that someone else can take it. One that's squeezed out doesn't.
 - Earlier segments get first call on a stagehand. A job with no gap left "clashes", which doesn't change whether its setup fits. No search is made for another arrangement.
@@ -42,5 +49,6 @@ Reshuffles:
 - A job can only be given to a current stagehand. If they leave, or have left when a show's jobs are repeated, their unfinished jobs are flagged for someone else. A stagehand who is promoted can still tick theirs.
 - A stagehand who has been invited can be given jobs before they accept. If the invitation is withdrawn, those jobs stay, as "A former invitee", and are flagged for someone else. Inviting that address afresh doesn't give them back.
 - No two areas have the same name, whatever their case, extra spaces or unseen characters, and none is called "Off set". One can't be removed while any show uses it.
+- The first screen has cards for the next seven shows, from today's on, in the order that they go on air.
 - A show can't be put on a day that has ended everywhere. One that has gone out can still be corrected and ticked.
 - Times are the studio's, on a 24-hour clock. The on-air sign and the warnings about lateness go by each device's clock and time zone, and never refuse anything.

@@ -30,12 +30,12 @@ A proof says nothing of a call that panics, and takes the store's own code on tr
 **Proved of single calls** (src/):
 - Publishing changes no job. If it's accepted, the saved show is the result of the producer's changes, and the preview that they sent is the right one for it, with the jobs as they are then.
 - A show's board has the saved show and each of its jobs, in the floor manager's order.
-- A tick is only accepted for the job as its stagehand read it, and records how they were shown that its area would be used, whatever has been published since.
+- A tick is only accepted for the job as its stagehand read it. It records the use of the area that their page says it showed, whatever has been published since.
 - The five queries that read the shows or the studio answer a newcomer in the same way, whatever is saved. src/privacy.stet lists them by hand, so a new one isn't covered until it's added there.
 
 Those would all hold of a server that refused everything. That each person can do their own part is tested.
 
-**Proved of the planning code,** which the server and the page share (share/):
+**Proved of the planning code,** which the server and the page share (share/). It plans one show at a time, so none of this holds between shows that overlap:
 - The running order has the show's times, and just the segments that aren't on standby, in order.
 - A window runs from the end of the area's previous segment, or from the crew call, to the start of its own.
 - A setup has just its segment's jobs, in order. It fits exactly when their total minutes fit its window, and a job is squeezed out exactly when it and those before it don't.
@@ -43,13 +43,13 @@ Those would all hold of a server that refused everything. That each person can d
 - No job is planned for a time when its area is on camera, and nobody is planned to do two jobs at once.
 - A stagehand's list has each of their jobs once, apart from those on standby, and nobody else's. Those that have a time are in the order of their times. "Once" rests on no segment being in a show twice, which is checked and not proved.
 - A reshuffle never loses or repeats a segment, and doesn't alter one that the producer didn't touch. In one that they edited, the title, length or area that they left alone stays as it's saved.
-- A preview has every setup that wouldn't fit, and never calls one squeezed that would. Its minutes are right, and it names just the jobs that would be squeezed out, the unfinished jobs that would newly clash, and the finished ones that would newly need checking, leaving out those on standby. If a job would lose its place, its setup is called squeezed.
+- A preview has every setup that wouldn't fit, and never calls one squeezed that would. Its minutes are right, and it names just the jobs that would be squeezed out, the unfinished jobs that would newly clash, and the finished ones that would newly need checking, leaving out those on standby. If a job would newly be squeezed out, its setup is called squeezed.
 - A finished job is marked "check it" exactly when its segment has changed area since the tick, or another segment has got into that area ahead of it.
 
 **Checked on every change, but not proved:** no segment is in a show twice, and only those in charge set someone else's name.
 
 **Only tested:**
-- That a segment lands where it's moved to, and takes its new details.
+- That a segment or a job lands where it's moved to, that a segment takes its new details, and that a new one goes at the end.
 - Where a job with no time comes in a list, which segment a window is said to follow, and that a preview is in the show's order with nothing twice. Plans and previews are also compared with a slow plan that goes minute by minute, on generated shows.
 - The list of shows, copying a show and repeating its jobs, the limits, and that no two areas have the same name.
 - Who may let people in, and invitations, including withdrawing one that has jobs.

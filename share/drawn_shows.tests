@@ -51,7 +51,12 @@ fn DrawnDetails.details(self) -> SegmentDetails {
 }
 
 // A revision may start from details that someone else has changed since.
-pub type DrawnStep = move_before(Place) | move_after(Place) | revise(DrawnDetails, DrawnDetails) | drop | put_back
+pub type DrawnStep =
+  | move_before(Place)
+  | move_after(Place)
+  | revise(DrawnDetails, DrawnDetails)
+  | drop
+  | put_back
 
 // A place past the last segment's stands for one that has been deleted.
 pub fn DrawnShow.changes(self, steps: [(Place, DrawnStep)]) -> List<Change> {

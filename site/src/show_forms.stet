@@ -100,7 +100,9 @@ view TimesWarnings(board: Board, details: ShowDetails) {
     </p>
   }
   if not @clashing.is_empty() {
-    <p class="alert warning" role="status">"These times leave no free gap for {locale.list(@clashing)}."</p>
+    <p class="alert warning" role="status">
+      "These times leave no free gap for {locale.list(@clashing)}."
+    </p>
   }
 }
 

@@ -21,7 +21,7 @@ pub helper trial_of(morning: Morning) {
 
   pub fn change(segment_id: Str, step: Step) { @changes.push(Change { segment_id, step }) }
 
-  // With no `next_id` it goes after the segment that's last now, so that a new one still follows it.
+  // With no `next_id` it goes after the segment that's last now, and so ahead of any new one.
   pub fn move(segment_id: Str, next_id: Text?) {
     last = @show.segments.last() else panic("a segment is being moved")
     change(segment_id, if next_id is some(id) { :move_before(id) } else { :move_after(last.id) })

@@ -1,14 +1,7 @@
 # Notes
 
 ## Open questions
-1. **When does an area's first window open?** The brief only speaks of "the area's previous segment". An area's first setup is given the time from the show's crew call, which the producer sets.
-2. **Do finished jobs still count against a window?** The brief says "its jobs' total minutes", so they do. A setup can be both finished and too long for its window, and is then shown as both.
-3. **Can two stagehands share a setup's minutes by working at once?** By the brief's total, no. A setup's jobs are done one after another, whoever does them.
-4. **Should a tick be refused while the area is on camera?** It isn't. A tick reports work that's already done, and a live show drifts from its timings. The rule about cameras is kept by the plan.
-5. **In a setup that doesn't fit, may the jobs that do fit wait for their stagehands?** They may, for whatever minutes they leave spare. The squeezed-out jobs have no time either way, so no room is kept for them.
 6. **Can two shows use the studio at once?** The brief has one show, and each is planned as if it had the studio and the crew to itself. If one's crew call comes before another has ended, a stagehand can be told that the kitchen is clear while it's on camera in the other, and can be given two jobs at once. Such shows could be refused, or each could shorten the other's windows. Until that's decided, don't let shows overlap.
-7. **Should an earlier setup's job wait, to avoid a clash?** It doesn't. With windows of 07:12–07:18 for a 4-minute job and 07:04–07:25 for the same person's 10-minute one, the second clashes, though it would fit if the first began at 07:14. A search would find that, but would leave earlier setups with less time to spare.
-8. **Should a finished job still take up its stagehand's time?** It does, so that a tick never moves anyone's times. So someone who finished early can still have a job that clashes with the finished one. Freeing the time would re-plan the show at each tick.
 9. **Who checks finished work once its stagehand has left?** Nobody can take the tick back, clear its "check it" or reassign it, and a job that's added to redo it counts against the window as well. The floor manager could be allowed to reopen it, but could then erase finished work.
 10. **Do ticks still stand when a show is moved to another day?** They do, unmarked, though other shows may use the areas in between. They could be marked "check it". Copying the show gives unticked jobs.
 
@@ -36,13 +29,17 @@ Reshuffles:
 
 ## Other rules that a user would notice
 - Lengths are whole minutes, from 1 to 240. A show has at most 200 segments and 500 jobs.
+- An area's first window opens at the show's crew call, which the producer sets.
+- A setup's jobs are done one after another, whoever does them, so two stagehands can't share its minutes by working at once.
+- A finished job still counts against its window, so a setup can be both finished and too long, and is shown as both. It also still takes up its stagehand's time, so a tick never moves anyone's times, and another job can clash with it.
+- A tick isn't refused while the area is on camera. It reports work that's already done, and a live show drifts from its timings.
 - A segment that's off set, such as a break, takes time but blocks no area. Its own jobs can be done from the crew call on.
 - A new segment goes at the end, and is saved at once. An unpublished reshuffle lasts only while its show is open, and the page asks before leaving.
 - The producer may publish a reshuffle that squeezes setups out, and the floor manager may add a job that doesn't fit. Both are flagged, not refused.
 - A show's times are saved at once. The dialog warns of the setups that they'd squeeze and the jobs that would clash, but unlike a reshuffle, they aren't refused if the jobs have changed since.
-- When a setup doesn't fit, the jobs that are squeezed out are its last ones. The floor manager chooses their order.
+- When a setup doesn't fit, the jobs that are squeezed out are its last ones. The floor manager chooses their order. Those that do fit may wait for their stagehands, for whatever minutes they leave spare.
 - A job gets its stagehand's first free gap that comes after the jobs ahead of it in its setup, and leaves room for those behind it. A job that clashes keeps its room, so that someone else can take it. One that's squeezed out doesn't.
-- Earlier segments get first call on a stagehand. A job with no gap left "clashes", which doesn't change whether its setup fits. No search is made for another arrangement.
+- Earlier segments get first call on a stagehand. A job with no gap left "clashes", which doesn't change whether its setup fits. An earlier setup's job never waits to avoid a clash.
 - A finished job is marked "check it" if its segment has changed area, or another segment has been put into the area before it. It stays ticked, and its stagehand clears the mark.
 - A tick goes by the running order that its stagehand was shown, so one that a reshuffle overtakes is kept and marked. If a job, its area or the segments that use that first change on their screen, their next press on it is stopped once.
 - A segment can only be deleted from standby. Its unfinished jobs go with it, as a deleted show's do.

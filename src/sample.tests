@@ -3,7 +3,7 @@ import calls { Edit, ExportCall, Seen }
 import tasks
 import test_tabs { BrowserTab }
 import time
-import server/scenarios { TestClient, wait }
+import server/scenarios { TestClient, move_clock, wait }
 import ../share/episode { ShowDetails }
 import ../share/preview { Preview }
 import ../share/reshuffle { Change, Revision, Step }
@@ -35,14 +35,36 @@ pub fn morning_of(date: Str) -> ShowDetails {
   }
 }
 
-// Tuesday's show. The kitchen is free from 07:08 to 07:18, and the stage from 07:12 to 07:25.
-pub fn sample_show() -> Sample {
+pub fn timed(title: Title, date: Str, crew_call: Str, on_air: Str) -> ShowDetails {
+  ShowDetails {
+    title,
+    date: time.Date.parse(date) else never,
+    crew_call: time.TimeOfDay.parse(crew_call) else never,
+    on_air: time.TimeOfDay.parse(on_air) else never,
+  }
+}
+
+// The studio and its crew, with a show that has no segments yet.
+pub fn empty_show(details: ShowDetails) -> Sample {
   producer = signed_in("producer")
   for name in ["Sofa", "Kitchen", "Stage"] { _ = producer.send(Server.areas.add(name)) }
-  id = producer.send(Server.shows.create(morning_of("2027-03-02")))
-  (manager, _) = invited("Fran", :floor_manager)
-  ((sam, sam_id), (jo, jo_id)) = (invited("Sam"), invited("Jo"))
-  sample = Sample { id, producer, manager, sam, jo }
+  id = producer.send(Server.shows.create(details))
+  ((manager, _), (sam, _), (jo, _)) = (invited("Fran", :floor_manager), invited("Sam"), invited("Jo"))
+  Sample { id, producer, manager, sam, jo }
+}
+
+// It holds the studio from 06:00 to 08:00 on 1 March, which the clock is put back to be ahead of.
+pub fn early_show() -> Sample {
+  move_clock(-24h)
+  sample = empty_show(timed("Early", "2027-03-01", "06:00", "07:00"))
+  sample.add_segment("Pancakes", 60, "Kitchen")
+  sample
+}
+
+// Tuesday's show. The kitchen is free from 07:08 to 07:18, and the stage from 07:12 to 07:25.
+pub fn sample_show() -> Sample {
+  sample = empty_show(morning_of("2027-03-02"))
+  (sam_id, jo_id) = (sample.id_of("Sam"), sample.id_of("Jo"))
   sample.add_segment("Pancakes", 8, "Kitchen")
   sample.add_segment("Yoga", 4, "Stage")
   sample.add_segment("Papers", 6, "Sofa")
@@ -55,6 +77,17 @@ pub fn sample_show() -> Sample {
 }
 
 pub fn Sample.board(self) -> Board { @producer.send(Server.shows.board(@id)) }
+
+pub fn Sample.id_of(self, name: Str) -> Text { people.id_of(@producer, name) }
+
+// The same crew, at another show.
+pub fn Sample.another(self, details: ShowDetails) -> Sample {
+  Sample { ..copy self, id: @producer.send(Server.shows.create(details)) }
+}
+
+pub fn Sample.reschedule(self, details: ShowDetails) {
+  _ = @producer.send(Server.shows.update(@id, Edit.of(@board().show.details, details)))
+}
 
 pub fn Sample.open(self, person: TestClient, query: Str = "") -> BrowserTab {
   person.open_tab("/shows/{@id}{query}")

@@ -52,7 +52,7 @@ fn move_up(tab: BrowserTab, title: Str) {
   tab.press("space")
 }
 
-fn set_length(tab: BrowserTab, title: Str, minutes: Str) {
+pub fn set_length(tab: BrowserTab, title: Str, minutes: Str) {
   tab.click("Change {title}")
   tab.click("Edit segment")
   tab.type(css("dialog [inputmode]"), minutes)

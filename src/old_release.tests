@@ -1,0 +1,28 @@
+// Scenes that start on a store which the release at 1d03d4a saved. It let shows overlap, and its
+// ticks have no day. It has the usual crew, and three shows with a segment each, in the kitchen:
+//
+//     Early    1 March, crew call 06:00, on air 07:00   Pancakes, 60 min   Jo's "Batter"
+//     Late     1 March, crew call 07:30, on air 08:00   Curry, 10 min      Sam's "Big pans"
+//     Midweek  3 March, crew call 06:00, on air 07:00   Waffles, 10 min    Sam's "Irons", ticked
+import ./account { signed_in }
+import ./main { play_on }
+import ./sample { Sample }
+import ./shows
+
+const state_0: [u8] = embed "old_release/state.0"
+const state_1: [u8] = embed "old_release/state.1"
+const state_end: [u8] = embed "old_release/state.end"
+
+pub fn play(scene: fn()) {
+  play_on(
+    [("data/state.0", state_0), ("data/state.1", state_1), ("data/state.end", state_end)],
+    scene,
+  )
+}
+
+pub fn show(title: Str) -> Sample {
+  producer = signed_in("producer")
+  listed = producer.send(Server.shows.list())
+  id = copy (listed.first_where(it => it.title == title) else panic("no such show")).id
+  Sample { id, producer, manager: signed_in("fran"), sam: signed_in("sam"), jo: signed_in("jo") }
+}

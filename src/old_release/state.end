@@ -1,0 +1,2 @@
+
+818540059 20923 38 2 4506

@@ -32,6 +32,14 @@ pub fn Show.running_order(self) -> RunningOrder {
   }
 }
 
+// Whether the show has the studio in this minute, which is counted from the start of 1970.
+pub spec fn Show.holds(self, minute: Int) -> Bool {
+  ShowDetails { date, crew_call, on_air, .. } = @details
+  airtime = @segments.sum(it => if it.is_standby { 0 } else { it.minutes })
+  (date.day_number() * 24 + crew_call.hour) * 60 + crew_call.minute <= minute
+    and minute < (date.day_number() * 24 + on_air.hour) * 60 + on_air.minute + airtime
+}
+
 pub fn Show.placing_of(self, segment_id: Str) -> Placing {
   claim every at in 0..@segments.size {
     if @is_at(at, segment_id) {

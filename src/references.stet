@@ -21,6 +21,23 @@ spec fn State.has_every_segments_area(self) -> Bool {
   }
 }
 
+// Shows that an earlier release saved may overlap, so this compares two states.
+spec fn State.shares_no_more_than(self, before: State) -> Bool {
+  every a: Text {
+    every b: Text {
+      every minute: Int {
+        if a != b and @holds(a, minute) and @holds(b, minute) {
+          before.holds(a, minute) and before.holds(b, minute)
+        }
+      }
+    }
+  }
+}
+
+spec fn State.holds(self, show_id: Str, minute: Int) -> Bool {
+  @shows.row(show_id) is some(show) and show.shown().holds(minute)
+}
+
 pub proof fn new_state_is_whole() {
   claim State {}.has_every_jobs_segment() and State {}.has_every_segments_area()
 }

@@ -130,6 +130,11 @@ pub State is saved_state.Stored {
       proved require if before.has_every_jobs_segment() { after.has_every_jobs_segment() }
       proved require if before.has_every_segments_area() { after.has_every_segments_area() }
     }
+
+    // No change makes two shows share a minute of the studio that they didn't share before.
+    if not tx.skips_proof {
+      proved require after.shares_no_more_than(before)
+    }
   }
 
   // These also run on every row when a new release starts.

@@ -29,6 +29,13 @@ fn sample_state() -> State {
   db
 }
 
+// These shows, whether or not they overlap. Their ids are their titles.
+pub fn state_with(shows: [Show]) -> State {
+  var db = State {}
+  for Show { details, segments } in shows { db.shows.put(details.title, SavedShow { details, segments }) }
+  db
+}
+
 // Returns whether the rules let this person make the edit to `sample_state`.
 fn is_allowed(user_id: Str, role: Role, make_edit: fn(edit State)) -> Bool {
   before = sample_state()

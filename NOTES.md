@@ -1,7 +1,6 @@
 # Notes
 
 ## Open questions
-6. **Can two shows use the studio at once?** The brief has one show, and each is planned as if it had the studio and the crew to itself. If one's crew call comes before another has ended, a stagehand can be told that the kitchen is clear while it's on camera in the other, and can be given two jobs at once. Such shows could be refused, or each could shorten the other's windows. Until that's decided, don't let shows overlap.
 9. **Who checks finished work once its stagehand has left?** Nobody can take the tick back, clear its "check it" or reassign it, and a job that's added to redo it counts against the window as well. The floor manager could be allowed to reopen it, but could then erase finished work.
 10. **Do ticks still stand when a show is moved to another day?** They do, unmarked, though other shows may use the areas in between. They could be marked "check it". Copying the show gives unticked jobs.
 
@@ -14,7 +13,11 @@ Who may see and do what:
 - Only a job's own stagehand ticks it off, or takes the tick back.
 - Only producers and floor managers change the studio's areas, let people in, or see email addresses.
 
-Windows, within one show (see question 6):
+The studio:
+- No change makes two shows share a minute of the studio that they didn't share before.
+- A show holds the studio from its crew call until its last segment ends, or until its on-air time if it has none. Standby takes no time, and minutes past midnight belong to the later days. One show's crew call may be the minute at which another ends.
+
+Windows, within one show:
 - No job is ever planned for a time when its area is on camera.
 - A setup fits exactly when its jobs' total minutes fit between the area's previous segment and its own.
 - Nobody is planned to do two jobs at once.
@@ -47,5 +50,8 @@ Reshuffles:
 - A stagehand who has been invited can be given jobs before they accept. If the invitation is withdrawn, those jobs stay, as "A former invitee", and are flagged for someone else. Inviting that address afresh doesn't give them back.
 - No two areas have the same name, whatever their case, extra spaces or unseen characters, and none is called "Off set". One can't be removed while any show uses it.
 - The first screen has cards for the next seven shows, from today's on, in the order that they go on air.
+- Making or copying a show, changing its day or times, adding a segment and publishing a reshuffle are each refused if they'd share a new minute. The refusal names the show in the way whose crew call is earliest, with its day and the times that it holds. What was typed or tried out stays on the screen.
+- A show with no segments, whose crew call is its on-air time, holds no minute, so it's never in the way.
+- Shows that an earlier release saved overlapping still open, and can be changed in any way that adds no shared minute. While they share any, each one's page names the other, and its cues say "Shows overlap: ask before going in" wherever they'd say "Clear".
 - A show can't be put on a day that has ended everywhere. One that has gone out can still be corrected and ticked.
 - Times are the studio's, on a 24-hour clock. The on-air sign and the warnings about lateness go by each device's clock and time zone, and never refuse anything.

@@ -23,6 +23,7 @@ A proof says nothing of a call that panics, and takes the store's own code on tr
 
 **Proved of every change that the server can make** (src/state.stet):
 - Only a producer changes a show or its running order, and only a producer or a floor manager changes the areas.
+- No two shows come to share a minute of the studio that they didn't share before.
 - Only a floor manager adds, edits or deletes a job, except that an unfinished job goes if its segment is deleted.
 - Only the person whose job it is ticks it or takes the tick back. A ticked job is never deleted, and keeps its title, minutes, stagehand and segment. So no reshuffle erases finished work.
 - If every job's segment and every segment's area existed before, they still do. They do on a new server, and rows that another release saved are checked at the start.
@@ -35,7 +36,7 @@ A proof says nothing of a call that panics, and takes the store's own code on tr
 
 Those would all hold of a server that refused everything. That each person can do their own part is tested.
 
-**Proved of the planning code,** which the server and the page share (share/). It plans one show at a time, so none of this holds between shows that overlap:
+**Proved of the planning code,** which the server and the page share (share/). It plans one show at a time, so none of this holds between shows that an earlier release saved overlapping:
 - The running order has the show's times, and just the segments that aren't on standby, in order.
 - A window runs from the end of the area's previous segment, or from the crew call, to the start of its own.
 - A setup has just its segment's jobs, in order. It fits exactly when their total minutes fit its window, and a job is squeezed out exactly when it and those before it don't.
@@ -51,6 +52,7 @@ Those would all hold of a server that refused everything. That each person can d
 **Only tested:**
 - That a segment or a job lands where it's moved to, that a segment takes its new details, and that a new one goes at the end.
 - Where a job with no time comes in a list, which segment a window is said to follow, and that a preview is in the show's order with nothing twice. Plans and previews are also compared with a slow plan that goes minute by minute, on generated shows.
+- That a change which shares no new minute is accepted, and which show a refusal names. Both are compared with a count of every minute, on generated shows. That a board names every show that overlaps it, and no other, is tested in the same way.
 - The list of shows, copying a show and repeating its jobs, the limits, and that no two areas have the same name.
 - Who may let people in, and invitations, including withdrawing one that has jobs.
 - That a visitor sees nothing, that a newcomer learns nothing of the crew or by trying to write, and that only those in charge see email addresses. The shows, jobs and areas belong to the whole crew, so instead of giving each row an owner, their tables are private to one module, and reading them takes a `Crew` that only src/access.stet can make.
@@ -59,7 +61,7 @@ Those would all hold of a server that refused everything. That each person can d
 
 ## Finding your way
 - share/ has the planning code. Start at running_order.stet, and go on to plan.stet and preview.stet. first_gap.stet and preview_proof.stet spell out what their claims mean.
-- src/ is the server. state.stet has the data and its rules, and access.stet says who may do what. src/screens/ has the tests of the page.
+- src/ is the server. state.stet has the data and its rules, and access.stet says who may do what. overlaps.stet keeps shows apart. src/screens/ has the tests of the page, and src/old_release/ a small store that an earlier release saved, for them to start on.
 - site/ is the page, which starts in site/src/app.stet.
 
 To look at a realistic show without typing one in, this saves a picture in tmp/screenshots:

@@ -1,7 +1,7 @@
 // One morning's show.
 import time
 import ./running_order { RunningOrder, Segment, Title }
-import ./spans { minute_of }
+import ./spans { Span, minute_of, minutes_per_day }
 import ./stage_jobs { Briefing, Job, Placing }
 
 // How many of the next shows get a card on the first screen.
@@ -32,7 +32,15 @@ pub fn Show.running_order(self) -> RunningOrder {
   }
 }
 
-// Whether the show has the studio in this minute, which is counted from the start of 1970.
+// When the show has the studio. To compare days, these minutes are counted from the start of 1970.
+pub fn Show.hold(self) -> Span {
+  claim every minute: Int { (result.from <= minute < result.until) == @holds(minute) }
+
+  order = @running_order()
+  midnight = @details.date.day_number() * minutes_per_day
+  Span { from: midnight + order.crew_call, until: midnight + order.broadcast().until }
+}
+
 pub spec fn Show.holds(self, minute: Int) -> Bool {
   ShowDetails { date, crew_call, on_air, .. } = @details
   airtime = @segments.sum(it => if it.is_standby { 0 } else { it.minutes })

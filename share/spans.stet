@@ -1,6 +1,8 @@
 // Times are counted in whole minutes, from the midnight that begins a show's day.
 import time
 
+pub const minutes_per_day = 24 * 60
+
 pub type Minutes = Int where 1 <= it <= 240, "Enter whole minutes, from 1 to 240."
 pub type MinuteOfDay = Int where 0 <= it < 24 * 60
 
@@ -12,6 +14,11 @@ pub fn Span.minutes(self) -> Int { @until - @from }
 pub fn Span.contains(self, other: Span) -> Bool { @from <= other.from and other.until <= @until }
 
 pub fn Span.overlaps(self, other: Span) -> Bool { @from < other.until and other.from < @until }
+
+// If they have no minute in common, this ends no later than it starts.
+pub fn Span.shared_with(self, other: Span) -> Span {
+  Span { from: max(@from, other.from), until: min(@until, other.until) }
+}
 
 pub fn Span.label(self) -> Text { "{clock(@from)}–{clock(@until)}" }
 

@@ -93,10 +93,14 @@ fn set_up_crew(name: Str) -> Customer {
   (stagehand, stagehand_id) = invited("hand-{name}")
   (leaver, leaver_id) = invited("left-{name}", :producer)
   producer.send(Server.people.set_disabled(leaver_id, true))
-  id = producer.send(Server.shows.create(morning_of("2027-03-02")))
+
+  // Every crew is set up in the same studio, so each takes a month of its own.
+  month: Text = "2027-0{3 + producer.send(Server.shows.list()).size}"
+  id = producer.send(Server.shows.create(morning_of("{month}-02")))
   use_each_route(
     Sample { id, producer, manager, sam: stagehand, jo: stagehand },
     name,
+    month,
     stagehand_id,
   )
   Customer {
@@ -112,8 +116,8 @@ fn set_up_crew(name: Str) -> Customer {
 }
 
 // The test copies these requests, which it can't make up by itself.
-fn use_each_route(show: Sample, name: Str, stagehand_id: Str) {
-  postponed = Edit.of(morning_of("2027-03-02"), morning_of("2027-03-03"))
+fn use_each_route(show: Sample, name: Str, month: Str, stagehand_id: Str) {
+  postponed = Edit.of(morning_of("{month}-02"), morning_of("{month}-03"))
   _ = show.producer.send(Server.shows.update(show.id, postponed))
   _ = show.producer.send(Server.areas.add(name))
   for title in ["Pancakes", "Curry"] { show.add_segment(title, 5, name) }
@@ -125,7 +129,7 @@ fn use_each_route(show: Sample, name: Str, stagehand_id: Str) {
   show.manager.send(Server.jobs.delete(show.id, spare.id, Seen.of(spare.details)))
   show.producer.send(show.publishing("Pancakes", :drop))
   show.producer.send(show.deleting("Pancakes"))
-  copy_id = show.producer.send(Server.shows.copy_to(show.id, morning_of("2027-03-04")))
+  copy_id = show.producer.send(Server.shows.copy_to(show.id, morning_of("{month}-04")))
   show.manager.send(Server.jobs.repeat(copy_id))
   show.producer.send(deleting_show(Sample { ..show, id: copy_id }.board()))
 

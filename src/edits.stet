@@ -4,8 +4,15 @@ part of state
 pub fn State.put_area(edit self, id: Str, take area: SavedArea) { @areas.put(id, area) }
 pub fn State.remove_area(edit self, id: Str) { @areas.remove(id) }
 
-pub fn State.add_show(edit self, id: Str, take show: SavedShow) { @shows.insert(id, show) }
-pub fn State.put_show(edit self, id: Str, take show: SavedShow) { @shows.put(id, show) }
+pub fn State.add_show(edit self, id: Str, take show: SavedShow) {
+  @check_studio_is_free(id, show)
+  @shows.insert(id, show)
+}
+
+pub fn State.put_show(edit self, id: Str, take show: SavedShow) {
+  @check_studio_is_free(id, show)
+  @shows.put(id, show)
+}
 
 pub fn State.add_job(edit self, show_id: Str, id: Str, take job: SavedJob) {
   @jobs.insert((show_id, id), job)

@@ -4,6 +4,7 @@
 //     Early    1 March, crew call 06:00, on air 07:00   Pancakes, 60 min   Jo's "Batter"
 //     Late     1 March, crew call 07:30, on air 08:00   Curry, 10 min      Sam's "Big pans"
 //     Midweek  3 March, crew call 06:00, on air 07:00   Waffles, 10 min    Sam's "Irons", ticked
+import server/scenarios { wait }
 import ./account { signed_in }
 import ./main { play_on }
 import ./sample { Sample }
@@ -16,7 +17,11 @@ const state_end: [u8] = embed "old_release/state.end"
 pub fn play(scene: fn()) {
   play_on(
     [("data/state.0", state_0), ("data/state.1", state_1), ("data/state.end", state_end)],
-    scene,
+    () => {
+      // Every scene draws the same idempotency keys, so those in the store have to expire first.
+      wait(1h)
+      scene()
+    },
   )
 }
 

@@ -10,7 +10,6 @@ import ../share/roles { Role }
 import ../share/running_order { Segment, SegmentDetails, Title }
 import ./segments
 import ./shows
-import ./state { State, state_with }
 
 // Times are on a grid of four hours, give or take a minute, so that shows often just meet.
 type Pick = Int where 0 <= it <= 2
@@ -111,13 +110,16 @@ test "a change is refused just if it shares a new minute, and the earliest show 
 
   var db = state_with(saved)
   var tx = saved_state.fake_tx("pat", Moment.epoch(), Role.producer.rank())
+  sharing = Set.of(minutes_of(show))
+  rivals = saved[1..].filter(other => minutes_of(other).any(it => sharing.has(it)))
+  expect db.overlaps_of(author(tx), "Subject").map(it => it.title).sorted()
+    == rivals.map(it => Text(it.details.title))
+
   if in_the_way.map(it => minutes_of(it)[0]).min() is some(first) {
     earliest = in_the_way.filter(it => minutes_of(it)[0] == first)
     expect perform(edit db, edit tx, show, action) fails e
       and earliest.any(it => "{e}".contains("“{it.details.title}”"))
   } else {
-    perform(edit db, edit tx, show, action)
-    saved_state.run_rules(state_with(saved), db, edit tx)
-    expect tx.broken_rule is none
+    expect perform(edit db, edit tx, show, action) succeeds
   }
 }

@@ -49,7 +49,8 @@ pub fn empty_show(details: ShowDetails) -> Sample {
   producer = signed_in("producer")
   for name in ["Sofa", "Kitchen", "Stage"] { _ = producer.send(Server.areas.add(name)) }
   id = producer.send(Server.shows.create(details))
-  ((manager, _), (sam, _), (jo, _)) = (invited("Fran", :floor_manager), invited("Sam"), invited("Jo"))
+  ((manager, _), (sam, _), (jo, _)) =
+    (invited("Fran", :floor_manager), invited("Sam"), invited("Jo"))
   Sample { id, producer, manager, sam, jo }
 }
 

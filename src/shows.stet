@@ -7,16 +7,17 @@ import ../share/episode { Show, ShowDetails, upcoming_count }
 import ../share/stage_jobs { Job, Stagehand }
 import ../share/studio { Area }
 import ./account
-import ./state { Crew, SavedShow, State }
+import ./state { Crew, Overlap, SavedShow, State }
 
 // All that the page needs to work out a show's windows and job lists. `stagehands` has those who
-// have jobs in it.
+// have jobs in it, and `overlaps` the shows that an earlier release let share its minutes.
 pub data Board {
   id: Text,
   show: Show,
   jobs: List<Job>,
   areas: List<Area>,
   stagehands: List<Stagehand>,
+  overlaps: List<Overlap>,
 }
 
 export query board(user: User, db: State, id: Text) -> Board {
@@ -38,7 +39,14 @@ fn board_of(db: State, crew: Crew, id: Str) -> Board {
   }
 
   stagehands.sort_by(it => it.name[..])
-  Board { id, show: db.show(crew, id).shown(), jobs, areas: db.all_areas(crew), stagehands }
+  Board {
+    id,
+    show: db.show(crew, id).shown(),
+    jobs,
+    areas: db.all_areas(crew),
+    stagehands,
+    overlaps: db.overlaps_of(crew, id),
+  }
 }
 
 // The next shows for each day that it could be at the studio. The page knows which day it is.

@@ -83,7 +83,8 @@ test "whatever day it is at the studio, its next seven shows are sent first, and
     for day in [3, 1, 5, 2, 4] {
       for n in 0..per_day {
         on_air = time.TimeOfDay.of(7 + (n * 5 + 2) % 8, 0, 0) else never
-        details = ShowDetails { ..morning_of("2027-03-0{day}"), on_air }
+        crew_call = on_air.plus(-30m)
+        details = ShowDetails { ..morning_of("2027-03-0{day}"), crew_call, on_air }
         made.push((details.date, on_air, producer.send(Server.shows.create(details))))
       }
     }

@@ -2,10 +2,12 @@
 part access
 part edits
 part job_rules
+part overlaps
 part references
 
 import calls
 import time
+import zone
 import server/backend { User }
 import server/members
 import server/saved_state { Tx }
@@ -13,7 +15,7 @@ import server/store
 import ../share/episode { Show, ShowDetails }
 import ../share/roles { Role }
 import ../share/running_order { Segment }
-import ../share/spans { minute_of }
+import ../share/spans { Span, minute_of, minutes_per_day }
 import ../share/stage_jobs { Job, JobDetails, Tick }
 import ../share/studio { AreaName }
 
@@ -33,8 +35,13 @@ pub fn SavedShow.has_segment(self, id: Str) -> Bool { @segments.any(segment => s
 // in the order of their `sort_key`s.
 pub data SavedJob { segment_id: Text, details: JobDetails, sort_key: Text, tick: Tick? = none }
 
-// `start` is a show's day, and the minute at which it goes on air.
-pub data ShowIndexes { start: store.Index<(time.Date, Int)>, area: store.Index<Text> }
+// `start` is a show's day, and the minute at which it goes on air. `day` has the number of
+// each day on which it holds the studio.
+pub data ShowIndexes {
+  start: store.Index<(time.Date, Int)>,
+  day: store.Index<Int>,
+  area: store.Index<Text>,
+}
 
 pub ShowIndexes is store.Indexes<Text, SavedShow> {
   fn add_keys(edit self, _id: Text, show: SavedShow) {
@@ -42,7 +49,18 @@ pub ShowIndexes is store.Indexes<Text, SavedShow> {
       if it.area_id is some(id) { @area.has(id) }
     }
 
+    claim every minute: Int {
+      if show.shown().holds(minute) { @day.has(minute.floor_div(minutes_per_day)) }
+    }
+
     @start.add((show.details.date, minute_of(show.details.on_air)))
+    days = days_in(show.shown().hold())
+    for done, day in days {
+      invariant every i in 0..done { @day.has(days[i]) }
+
+      @day.add(day)
+    }
+
     used = Set.of(show.segments.filter_map(segment => segment.area_id))
     for area_id in used {
       invariant every id in used { _rest.has(id) or @area.has(id) }

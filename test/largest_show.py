@@ -73,8 +73,8 @@ def invite(producer, role, log_path):
     return sign_in(role)
 
 
-def fill_show(producer, manager, stagehand_id, area_id):
-    details = {"title": "Marathon", "date": "2999-01-01", "crew_call": "07:00", "on_air": "07:00"}
+def fill_show(producer, manager, stagehand_id, area_id, date):
+    details = {"title": "Marathon", "date": date, "crew_call": "07:00", "on_air": "07:00"}
     show_id = producer.call("shows/create", details=details)
     segment = {"title": LONGEST_TITLE, "minutes": 240, "area_id": area_id}
     adding = {"show_id": show_id, "details": segment}
@@ -90,7 +90,14 @@ def fill_show(producer, manager, stagehand_id, area_id):
 
 
 def repeat_too_many(producer, manager, board):
-    copy_id = producer.call("shows/copy_to", original_id=board["id"], details=board["show"]["details"])
+    def copying(date, at):
+        details = {**board["show"]["details"], "date": date, "crew_call": at, "on_air": at}
+        return dict(original_id=board["id"], details=details)
+
+    # The original holds the studio for 199 segments of four hours.
+    held = "1 March 2999, 07:00–11:00, ending 33 days later"
+    producer.expect_refusal(held, "shows/copy_to", **copying("2999-04-03", "10:59"))
+    copy_id = producer.call("shows/copy_to", **copying("2999-04-03", "11:00"))
     empty_id = board["show"]["segments"][0]["id"]
     manager.call("jobs/add", show_id=copy_id, segment_id=empty_id, details=board["jobs"][0]["details"])
     manager.expect_refusal("at most 500 jobs", "jobs/repeat", show_id=copy_id)
@@ -135,10 +142,11 @@ def check(log_path):
     stagehand_id = stagehand.call("account/me")["id"]
 
     # Off set, every window overlaps every other, which is the most work to plan.
-    drop_first_segment(producer, fill_show(producer, manager, stagehand_id, None), [])
+    drop_first_segment(producer, fill_show(producer, manager, stagehand_id, None, "2999-01-01"), [])
 
     # In one area nothing fits, which makes the largest preview.
-    board = fill_show(producer, manager, stagehand_id, producer.call("areas/add", name="Kitchen"))
+    kitchen_id = producer.call("areas/add", name="Kitchen")
+    board = fill_show(producer, manager, stagehand_id, kitchen_id, "2999-03-01")
     effects = [still_short(board, segment) for segment in board["show"]["segments"][2:]]
     drop_first_segment(producer, board, effects)
     repeat_too_many(producer, manager, board)

@@ -41,6 +41,8 @@ pub view AreaCue(item: ListedJob, morning: Morning) {
     <span class="cue status warning">"It has no window"</span>
   } else if @now < item.window.from {
     <span class="cue status">"Window opens in {item.window.from - @now} min"</span>
+  } else if @now < item.window.until and not morning.board.overlaps.is_empty() {
+    <span class="cue status warning">"Shows overlap: ask before going in"</span>
   } else if @now < item.window.until {
     <span class="cue status success">"Clear for {item.window.until - @now} more min"</span>
   } else {

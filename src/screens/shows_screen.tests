@@ -5,7 +5,7 @@ import ../../share/episode { ShowDetails }
 import ../../share/plain_plan { plain_plan }
 import ../account { signed_in }
 import ../main { play }
-import ../sample { Sample, morning_of, sample_show }
+import ../sample { Sample, morning_of, sample_show, timed }
 import ../shows
 
 with scenarios, test_tabs
@@ -61,8 +61,8 @@ test "a day's cards go by when they're on air, and yesterday's shows don't crowd
     dawn = time.TimeOfDay.of(5, 30, 0) else never
     early = ShowDetails { ..morning_of("2027-03-02"), title: "Dawn", crew_call: dawn, on_air: dawn }
     _ = show.producer.send(Server.shows.create(early))
-    for _ in 0..each(0, 7) {
-      _ = show.producer.send(Server.shows.create(morning_of("2027-03-01")))
+    for n in 0..each(0, 7) {
+      _ = show.another(timed("Daybreak", "2027-03-01", "0{n}:30", "0{n + 1}:00"))
     }
 
     wait(20h)

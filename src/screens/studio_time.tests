@@ -122,7 +122,7 @@ test "of two producers who take the same time at once, exactly one gets it" {
 test "shows that were saved overlapping say so, give no Clear, and can be moved apart" {
   old_release.play(() => {
     (early, late) = (old_release.show("Early"), old_release.show("Late"))
-    move_clock(-150m)  // to 06:30
+    move_clock(-210m)  // to 06:30
     jo = early.open(early.jo)
     expect jo.texts(css(".cue")) == ["Shows overlap: ask before going in"]
     jo.close()

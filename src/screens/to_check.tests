@@ -1,0 +1,138 @@
+// Finished work that has to be checked, and what each screen says of it.
+import test_tabs { BrowserTab, css }
+import server/scenarios { kill, start, wait }
+import ../../share/running_order { SegmentDetails }
+import ../main { play }
+import ../old_release
+import ../sample { Sample, early_show, timed }
+import ./order_tab { notices }
+import ./studio_time { open_settings }
+
+with scenarios, test_tabs
+
+fn early_with_pans() -> Sample {
+  show = early_show()
+  show.add_job("Pancakes", "Big pans", 10, show.id_of("Sam"))
+  show
+}
+
+fn move_to(show: Sample, date: Str) {
+  show.reschedule(timed(show.board().show.details.title, date, "06:00", "07:00"))
+  wait(3s)
+}
+
+fn statuses(tab: BrowserTab) -> List<Text> { tab.texts(css(".job-status")) }
+
+test "a tick is only good for the day that it was made for, whatever the title and the times" {
+  play(() => {
+    show = early_with_pans()
+    (sam, gallery) = (show.open(show.sam), show.open(show.producer))
+    sam.click("Big pans")
+    open_settings(gallery)
+    gallery.type("Title", "Sunrise")
+    gallery.type("Crew call", "05:30")
+    expect gallery.count(css("dialog .alert")) == 0
+    gallery.click("Save")
+    wait(3s)
+    expect statuses(sam) == ["Done"]
+
+    open_settings(gallery)
+    gallery.type("Day", "2027-03-08")
+    expect gallery.texts(css("dialog .alert"))
+      == ["“Big pans” would need checking, having been done for another day."]
+    gallery.click("Save")
+    wait(3s)
+    expect statuses(sam) == ["Done, check it"] and sam.is_checked("Big pans")
+    expect sam.texts(css(".recheck p")) == ["You did this for another day (March 1, 2027)."]
+    expect notices(gallery)
+      == ["Big pans", "Sam did this for another day (March 1, 2027), and should check it."]
+
+    sam.click("Big pans is still good")
+    expect statuses(sam) == ["Done"]
+    move_to(show, "2027-03-09")
+    expect statuses(sam) == ["Done, check it"]
+
+    // It's marked already, so no other day would mark it afresh.
+    open_settings(gallery)
+    gallery.type("Day", "2027-03-10")
+    expect gallery.count(css("dialog .alert")) == 0
+    move_to(show, "2027-03-08")
+    expect statuses(sam) == ["Done"]
+  })
+}
+
+test "a tick that a new day overtakes is kept, and the job has to be checked" {
+  play(() => {
+    show = early_with_pans()
+    tab = show.open(show.sam)
+    tab.set_network(:offline)
+    tab.click("Big pans")
+    move_to(show, "2027-03-08")
+    tab.set_network(:ok)
+    wait(20s)
+    expect tab.is_checked("Big pans") and statuses(tab) == ["Done, check it"]
+  })
+}
+
+test "a tick is stopped once if the show has changed day while the work was being done" {
+  play(() => {
+    show = early_with_pans()
+    tab = show.open(show.sam)
+    move_to(show, "2027-03-08")
+    tab.click("Big pans")
+    expect tab.has_text(css("body"), "has changed since") and not tab.is_checked("Big pans")
+    tab.click("Big pans")
+    expect statuses(tab) == ["Done"]
+  })
+}
+
+test "a tick that the old release saved is for the day that its show was on then" {
+  old_release.play(() => {
+    show = old_release.show("Midweek")
+    expect statuses(show.open(show.sam)) == ["Done"]
+    for date in ["2027-03-08", "2027-03-09", "2027-03-03", "2027-03-08"] {
+      move_to(show, date)
+      kill()
+      start([])
+      expect statuses(show.open(show.sam))
+        == [if date == "2027-03-03" { "Done" } else { "Done, check it" }]
+    }
+
+    tab = show.open(show.sam)
+    tab.click("Irons is still good")
+    expect statuses(tab) == ["Done"]
+  })
+}
+
+test "work that was on standby when the day changed is named as it comes back, for that reason" {
+  play(() => {
+    show = early_with_pans()
+    show.sam.send(show.ticking("Big pans", true))
+    show.producer.send(show.publishing("Pancakes", :drop))
+    move_to(show, "2027-03-08")
+    tab = show.open(show.producer)
+    tab.click("Put back Pancakes")
+    expect notices(tab)
+      == ["“Big pans” would need checking", "It's already done, but for another day."]
+  })
+}
+
+test "a job that has a new day and a new area is given both reasons" {
+  play(() => {
+    show = early_with_pans()
+    show.sam.send(show.ticking("Big pans", true))
+    outside = SegmentDetails { title: "Pancakes", minutes: 60, area_id: none }
+    show.producer.send(show.revising("Pancakes", outside))
+    move_to(show, "2027-03-08")
+    tab = show.open(show.sam)
+    expect tab.texts(css(".recheck p")) == [
+      "You did this for another day (March 1, 2027).",
+      "A reshuffle has changed how the area is used since you did this.",
+    ]
+    expect notices(show.open(show.producer))[1]
+      == "Sam did this for another day (March 1, 2027) and before a reshuffle changed how its area is used, and should check it."
+    move_to(show, "2027-03-01")
+    expect tab.texts(css(".recheck p"))
+      == ["A reshuffle has changed how the area is used since you did this."]
+  })
+}

@@ -88,16 +88,19 @@ pub fn Show.may_have_undone(self, job: Job) -> Bool {
 }
 
 // The two claims above, without the tick's record in between. A job that was ticked in `then` is
-// flagged in `now` just if its segment has changed area, or another has got into the area first.
+// flagged in `now` just if that's on another day, its segment has changed area, or another has got
+// into the area first.
 pub proof fn flags_what_has_changed(then: Show, now: Show, job: Job, was_at: Size, at: Size) {
   require then.is_at(was_at, job.segment_id) and now.is_at(at, job.segment_id)
   require job.tick?.placing == then.placing_of(job.segment_id)
 
   claim if now.may_have_undone(job) returns is_flagged {
     is_flagged
-      == (now.segments[at].area_id != then.segments[was_at].area_id or any id: Text {
-        now.uses_area_first(id, at) and not then.uses_area_first(id, was_at)
-      })
+      == (now.details.date != then.details.date
+        or now.segments[at].area_id != then.segments[was_at].area_id
+        or any id: Text {
+          now.uses_area_first(id, at) and not then.uses_area_first(id, was_at)
+        })
   }
 
   // A stagehand who has checked their work isn't asked again until something changes.

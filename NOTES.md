@@ -2,7 +2,6 @@
 
 ## Open questions
 9. **Who checks finished work once its stagehand has left?** Nobody can take the tick back, clear its "check it" or reassign it, and a job that's added to redo it counts against the window as well. The floor manager could be allowed to reopen it, but could then erase finished work.
-10. **Do ticks still stand when a show is moved to another day?** They do, unmarked, though other shows may use the areas in between. They could be marked "check it". Copying the show gives unticked jobs.
 
 ## Rules that always hold
 Who may see and do what:
@@ -28,6 +27,7 @@ Reshuffles:
 - A reshuffle is only published if it does what its preview showed.
 - Editing a segment changes only the details that the producer altered.
 - Finished work is never erased. A ticked job can't be edited, given to someone else or deleted, and nor can its segment or its show be deleted.
+- A finished job never reads as plain "Done" for a day that its stagehand didn't vouch for.
 - Every job belongs to a segment that exists, no segment is in a show twice, and every segment's area exists.
 
 ## Other rules that a user would notice
@@ -39,12 +39,14 @@ Reshuffles:
 - A segment that's off set, such as a break, takes time but blocks no area. Its own jobs can be done from the crew call on.
 - A new segment goes at the end, and is saved at once. An unpublished reshuffle lasts only while its show is open, and the page asks before leaving.
 - The producer may publish a reshuffle that squeezes setups out, and the floor manager may add a job that doesn't fit. Both are flagged, not refused.
-- A show's times are saved at once. The dialog warns of the setups that they'd squeeze and the jobs that would clash, but unlike a reshuffle, they aren't refused if the jobs have changed since.
+- A show's day and times are saved at once. The dialog warns of the setups that they'd squeeze, the jobs that would clash and the finished ones that would newly need checking, but unlike a reshuffle, they aren't refused if the jobs have changed since.
 - When a setup doesn't fit, the jobs that are squeezed out are its last ones. The floor manager chooses their order. Those that do fit may wait for their stagehands, for whatever minutes they leave spare.
 - A job gets its stagehand's first free gap that comes after the jobs ahead of it in its setup, and leaves room for those behind it. A job that clashes keeps its room, so that someone else can take it. One that's squeezed out doesn't.
 - Earlier segments get first call on a stagehand. A job with no gap left "clashes", which doesn't change whether its setup fits. An earlier setup's job never waits to avoid a clash.
-- A finished job is marked "check it" if its segment has changed area, or another segment has been put into the area before it. It stays ticked, and its stagehand clears the mark.
-- A tick goes by the running order that its stagehand was shown, so one that a reshuffle overtakes is kept and marked. If a job, its area or the segments that use that first change on their screen, their next press on it is stopped once.
+- A finished job is marked "check it", with the reasons, if its segment has changed area, if another segment has been put into the area before it, or while its show's day isn't the one that it was ticked for. It stays ticked, and its stagehand clears the mark with "Still good". A new title or new times mark nothing.
+- A tick that an earlier release saved counts for the day that its show was on at the upgrade.
+- Nobody is asked to check a job that's on standby, though its stagehand's list says if it was done for another day. The preview that puts it back names it.
+- A tick goes by the day and the running order that its stagehand was shown, so one that a change overtakes is kept and marked. If a job, its day, its area or the segments that use that first change on their screen, their next press on it is stopped once.
 - A segment can only be deleted from standby. Its unfinished jobs go with it, as a deleted show's do.
 - A job can only be given to a current stagehand. If they leave, or have left when a show's jobs are repeated, their unfinished jobs are flagged for someone else. A stagehand who is promoted can still tick theirs.
 - A stagehand who has been invited can be given jobs before they accept. If the invitation is withdrawn, those jobs stay, as "A former invitee", and are flagged for someone else. Inviting that address afresh doesn't give them back.

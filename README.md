@@ -26,12 +26,13 @@ A proof says nothing of a call that panics, and takes the store's own code on tr
 - No two shows come to share a minute of the studio that they didn't share before.
 - Only a floor manager adds, edits or deletes a job, except that an unfinished job goes if its segment is deleted.
 - Only the person whose job it is ticks it or takes the tick back. A ticked job is never deleted, and keeps its title, minutes, stagehand and segment. So no reshuffle erases finished work.
+- A tick that an earlier release saved, with no day, counts for the same day wherever its show is moved.
 - If every job's segment and every segment's area existed before, they still do. They do on a new server, and rows that another release saved are checked at the start.
 
 **Proved of single calls** (src/):
 - Publishing changes no job. If it's accepted, the saved show is the result of the producer's changes, and the preview that they sent is the right one for it, with the jobs as they are then.
-- A show's board has the saved show and each of its jobs, in the floor manager's order.
-- A tick is only accepted for the job as its stagehand read it. It records the use of the area that their page says it showed, whatever has been published since.
+- A show's board has the saved show and each of its jobs, in the floor manager's order, with the day that each tick counts for.
+- A tick is only accepted for the job as its stagehand read it. It records the day and the use of the area that their page says it showed, whatever has changed since.
 - The five queries that read the shows or the studio answer a newcomer in the same way, whatever is saved. src/privacy.stet lists them by hand, so a new one isn't covered until it's added there.
 
 Those would all hold of a server that refused everything. That each person can do their own part is tested.
@@ -45,7 +46,7 @@ Those would all hold of a server that refused everything. That each person can d
 - A stagehand's list has each of their jobs once, apart from those on standby, and nobody else's. Those that have a time are in the order of their times. "Once" rests on no segment being in a show twice, which is checked and not proved.
 - A reshuffle never loses or repeats a segment, and doesn't alter one that the producer didn't touch. In one that they edited, the title, length or area that they left alone stays as it's saved.
 - A preview has every setup that wouldn't fit, and never calls one squeezed that would. Its minutes are right, and it names just the jobs that would be squeezed out, the unfinished jobs that would newly clash, and the finished ones that would newly need checking, leaving out those on standby. If a job would newly be squeezed out, its setup is called squeezed.
-- A finished job is marked "check it" exactly when its segment has changed area since the tick, or another segment has got into that area ahead of it.
+- A finished job is marked "check it" exactly when its show isn't on the day that it was ticked for, its segment has changed area since the tick, or another segment has got into that area ahead of it.
 
 **Checked on every change, but not proved:** no segment is in a show twice, and only those in charge set someone else's name.
 

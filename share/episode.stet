@@ -63,13 +63,26 @@ pub fn Show.placing_of(self, segment_id: Str) -> Placing {
 
 pub fn Show.briefing_for(self, job: Job) -> Briefing {
   claim result.details == job.details and result.placing == @placing_of(job.segment_id)
+  claim result.day == @details.date
 
-  Briefing { details: job.details, placing: @placing_of(job.segment_id) }
+  Briefing { details: job.details, day: @details.date, placing: @placing_of(job.segment_id) }
 }
 
-// A reshuffle never removes a tick. But if it has sent the segment to another area, or put another
-// segment into the area first, what was set up may not be there when it's needed.
+// Nothing that a producer does removes a tick, but what was set up may not be there when it's
+// needed.
 pub fn Show.may_have_undone(self, job: Job) -> Bool {
+  @day_moved_from(job) is not none or @has_reshuffled(job)
+}
+
+// The day that a job was done for, if the show isn't on that day now.
+pub fn Show.day_moved_from(self, job: Job) -> time.Date? {
+  tick = try job.tick
+  if tick.day != @details.date { tick.day } else { none }
+}
+
+// Whether the job's segment has gone to another area since its tick, or another has got there
+// first.
+pub fn Show.has_reshuffled(self, job: Job) -> Bool {
   claim if job.tick is none { not result }
 
   // It's flagged for those two reasons, and no other.
@@ -87,12 +100,13 @@ pub fn Show.may_have_undone(self, job: Job) -> Bool {
   now.area_id != then.area_id or now.earlier_uses.any(id => not then.earlier_uses.has(id))
 }
 
-// The two claims above, without the tick's record in between. A job that was ticked in `then` is
+// The same, without the tick's record in between. A job that was ticked in `then` is
 // flagged in `now` just if that's on another day, its segment has changed area, or another has got
 // into the area first.
 pub proof fn flags_what_has_changed(then: Show, now: Show, job: Job, was_at: Size, at: Size) {
   require then.is_at(was_at, job.segment_id) and now.is_at(at, job.segment_id)
-  require job.tick?.placing == then.placing_of(job.segment_id)
+  require job.tick?.placing == then.briefing_for(job).placing
+  require job.tick?.day == then.briefing_for(job).day
 
   claim if now.may_have_undone(job) returns is_flagged {
     is_flagged

@@ -6,7 +6,7 @@ import ./stage_jobs { Tick }
 // Whether a job for the curry, ticked after the `earlier` changes, is flagged after the `later`.
 fn is_flagged(earlier: [Change], later: [Change]) -> Bool {
   then = apply(sample_episode(), earlier)
-  tick = Tick { at: Moment.epoch(), placing: then.placing_of("Curry") }
+  tick = Tick { at: Moment.epoch(), day: then.details.date, placing: then.placing_of("Curry") }
   apply(then, later).may_have_undone(Job { ..job("Lay", "Curry", 5, "jo"), tick })
 }
 

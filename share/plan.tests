@@ -1,3 +1,4 @@
+import time
 import ./drawn_shows { DrawnShow }
 import ./plain_plan { plain_plan }
 import ./running_order { Title, at_seven, segment }
@@ -40,7 +41,8 @@ test "one more minute squeezes out the last job, even though its stagehand is fr
 }
 
 test "a finished job still counts toward the total" {
-  finished = Job { ..job("Clear", "Curry", 5, "sam"), tick: Tick { at: Moment.epoch() } }
+  tick = Tick { at: Moment.epoch(), day: time.date(Moment.epoch()) }
+  finished = Job { ..job("Clear", "Curry", 5, "sam"), tick }
   expect setups(sample_order(), [finished, job("Lay", "Curry", 6, "jo")])[3].minutes_short() == 1
 }
 

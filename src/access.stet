@@ -89,7 +89,14 @@ pub fn State.jobs_of(self, _crew: Crew, show_id: Str) -> List<Job> {
     @jobs.row((show_id, job.id)) is some(row)
       and row.segment_id == job.segment_id
       and row.details == job.details
-      and row.tick == job.tick
+      and row.tick?.at == job.tick?.at
+      and row.tick?.placing == job.tick?.placing
+      and job.tick?.day
+        == (if row.tick is some(tick) {
+          if tick.day is none { @shows.row(show_id)?.day_of_undated_ticks() } else { tick.day }
+        } else {
+          none
+        })
   }
 
   claim every id: Text {
@@ -112,8 +119,15 @@ pub fn State.jobs_of(self, _crew: Crew, show_id: Str) -> List<Job> {
     id: key.1,
     segment_id: job.segment_id,
     details: job.details,
-    tick: job.tick,
+    tick: job.tick.map(it => @shown_tick(show_id, it)),
   })
+}
+
+fn State.shown_tick(self, show_id: Str, tick: SavedTick) -> Tick {
+  day = tick.day
+    else @shows.read(show_id, show => show.day_of_undated_ticks())
+    else panic("a job's show exists")
+  Tick { at: tick.at, day, placing: tick.placing }
 }
 
 pub fn State.job(self, _crew: Crew, show_id: Str, id: Str) -> SavedJob {

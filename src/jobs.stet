@@ -1,8 +1,8 @@
 // The floor manager plans jobs, and stagehands tick theirs off.
 import calls { Edit, Seen }
 import server/backend { Tx, User }
-import ../share/stage_jobs { Briefing, Job, JobDetails, Tick }
-import ./state { Crew, SavedJob, State }
+import ../share/stage_jobs { Briefing, Job, JobDetails }
+import ./state { Crew, SavedJob, SavedTick, State }
 
 // Far more than a crew could do in a morning. It bounds the work of planning a show.
 const max_jobs = 500
@@ -99,8 +99,8 @@ export mutation put_ahead(edit db: State, edit tx: Tx, show_id: Text, id: Text, 
 }
 
 // `seen` stops a stagehand from ticking a job that has become a different one since they read it.
-// A reshuffle since then doesn't refuse the tick, but leaves it marked to be checked.
-// Ticking a finished job again says that it's still good after a reshuffle.
+// A reshuffle or a new day since then doesn't refuse the tick, but leaves it marked to be checked.
+// Ticking a finished job again says that it's still good.
 export mutation set_done(
   edit db: State,
   edit tx: Tx,
@@ -109,11 +109,12 @@ export mutation set_done(
   seen: Seen<Briefing>,
   is_done: Bool,
 ) {
-  // A tick vouches for what its stagehand was shown, and for no reshuffle that has come since.
+  // A tick vouches for what its stagehand was shown, and for no change that has come since.
   claim if succeeds {
     db.saved_job(show_id, id) is some(job)
       and job.details == seen.value.details
       and job.tick?.placing == if is_done { some(seen.value.placing) } else { none }
+      and job.tick?.day == if is_done { some(seen.value.day) } else { none }
   }
 
   var job = db.own_job(tx, show_id, id)
@@ -121,7 +122,8 @@ export mutation set_done(
     Briefing { ..seen.value, details: job.details },
     message: "The floor manager has changed that job. Read it again.",
   )
-  job.tick = if is_done { Tick { at: tx.now, placing: seen.value.placing } } else { none }
+  Briefing { day, placing, .. } = seen.value
+  job.tick = if is_done { SavedTick { at: tx.now, day, placing } } else { none }
   db.put_job(show_id, id, job)
 }
 

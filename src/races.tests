@@ -181,7 +181,12 @@ fn fits(edit model: Board?, first: Board, call: Call<Request, Answer>) -> Bool {
 fn take_tick(edit board: Board, first: Board, seen: Board, action: HandAction) -> Bool {
   read_job = Target(first, seen).job
   at = board.jobs.find_where(it => it.id == read_job.id) else return false
-  tick = Tick { at: Moment.epoch(), placing: briefing(first, seen).placing }
+  tick = Tick {
+    at: Moment.epoch(),
+    day: first.show.details.date,
+    placing: briefing(first, seen).placing,
+  }
+
   board.jobs[at].tick = if action is :tick { tick } else { none }
   is_theirs = read_job.details.stagehand_id == first.jobs[1].details.stagehand_id
   is_theirs and board.jobs[at].details == read_job.details

@@ -109,7 +109,7 @@ export mutation update(
   show = db.show(state.permit(tx, :order_show), id)
   details = change.over(show.details)
   if details.date != show.details.date { check_not_past(details.date, tx.now) }
-  db.put_show(id, SavedShow { ..show, details })
+  db.put_show(id, SavedShow { ..show, details, first_day: show.day_of_undated_ticks() })
   details
 }
 

@@ -16,7 +16,7 @@ import ../share/episode { Show, ShowDetails }
 import ../share/roles { Role }
 import ../share/running_order { Segment }
 import ../share/spans { Span, minute_of, minutes_per_day }
-import ../share/stage_jobs { Job, JobDetails, Tick }
+import ../share/stage_jobs { Job, JobDetails, Placing, Tick }
 import ../share/studio { AreaName }
 
 pub type UserName = Text
@@ -25,15 +25,26 @@ pub type UserName = Text
 pub data SavedArea { name: AreaName, hue: Int }
 
 // A copy's segments keep their ids, which is how the original's jobs can find them later.
-pub data SavedShow { details: ShowDetails, segments: List<Segment> = [], copy_of: Text? = none }
+pub data SavedShow {
+  details: ShowDetails,
+  segments: List<Segment> = [],
+  copy_of: Text? = none,
+  first_day: time.Date? = none,
+}
+
+// Earlier releases saved ticks with no day. Only its stagehand may change a tick, so the show keeps
+// the day that they count for, which is the one that it was on before this release first edited it.
+pub fn SavedShow.day_of_undated_ticks(self) -> time.Date { @first_day else @details.date }
 
 pub fn SavedShow.shown(self) -> Show { Show { details: @details, segments: @segments } }
 
 pub fn SavedShow.has_segment(self, id: Str) -> Bool { @segments.any(segment => segment.id == id) }
 
+pub data SavedTick { at: Moment, day: time.Date? = none, placing: Placing = Placing {} }
+
 // A job has no time of its own, so a reshuffle has no reason to touch it. A setup's jobs are done
 // in the order of their `sort_key`s.
-pub data SavedJob { segment_id: Text, details: JobDetails, sort_key: Text, tick: Tick? = none }
+pub data SavedJob { segment_id: Text, details: JobDetails, sort_key: Text, tick: SavedTick? = none }
 
 // `start` is a show's day, and the minute at which it goes on air. `day` has the number of
 // each day on which it holds the studio.
@@ -136,6 +147,14 @@ pub State is saved_state.Stored {
       }),
     )
     proved require kept_ticks
+
+    kept_days = tx.keeps_rule(
+      "a tick that has no day always counts for the same one",
+      shows.all_changes(before.shows, (_, was, now) => {
+        was is none or now is none or was?.day_of_undated_ticks() == now?.day_of_undated_ticks()
+      }),
+    )
+    proved require kept_days
 
     kept_work = tx.keeps_rule(
       "a finished job isn't edited or deleted",

@@ -15,7 +15,7 @@ fn sams_job(is_done: Bool = false) -> SavedJob {
     segment_id: "curry",
     details: JobDetails { title: "Clear the hob", minutes: 4, stagehand_id: "sam" },
     sort_key: "a",
-    tick: if is_done { Tick { at: Moment.epoch() } } else { none },
+    tick: if is_done { SavedTick { at: Moment.epoch() } } else { none },
   }
 }
 
@@ -94,6 +94,14 @@ test "only its own stagehand ticks a job, or takes the tick back" {
   expect not is_allowed("sam", :newcomer, db => db.put_job("tuesday", id, job))
   expect roles_allowed(db => db.put_job("tuesday", id, job)).is_empty()
   expect roles_allowed(db => db.put_job("tuesday", "new", sams_job(is_done: true))).is_empty()
+}
+
+test "a tick that has no day always counts for the same one" {
+  tuesday = show_of([curry(), tape()])
+  friday = SavedShow { ..tuesday, details: morning_of("2027-03-05") }
+  expect roles_allowed(db => db.shows.put("tuesday", friday)).is_empty()
+  moved = SavedShow { ..friday, first_day: tuesday.details.date }
+  expect roles_allowed(db => db.shows.put("tuesday", moved)) == [:producer]
 }
 
 test "a finished job isn't edited or deleted, even by a floor manager whose job it was" {

@@ -109,7 +109,8 @@ def tick_last_setup(stagehand, board):
     ids = [segment["id"] for segment in earlier]
 
     def ticking(area_id=last["area_id"], earlier_uses=ids):
-        seen = {"details": job["details"], "placing": dict(area_id=area_id, earlier_uses=earlier_uses)}
+        placing = dict(area_id=area_id, earlier_uses=earlier_uses)
+        seen = dict(details=job["details"], day=board["show"]["details"]["date"], placing=placing)
         return dict(id=job["id"], show_id=board["id"], seen=seen, is_done=True)
 
     stagehand.call("jobs/set_done", **ticking())

@@ -1,5 +1,6 @@
 // A stagehand's own list, to tick off.
 import calls
+import locale
 import ../../share/job_list { ListedJob }
 import ../../share/stage_jobs { Job }
 import ../../src/jobs
@@ -45,7 +46,12 @@ view MyJob(item: ListedJob, morning: Morning, is_next: Bool) {
   </TickRow>
   if morning.board.show.may_have_undone(@job) {
     <div class="notice recheck" data-tone="warning">
-      <p>"A reshuffle has changed how the area is used since you did this."</p>
+      <div>
+        if other_day_note(@job, morning.board) is some(note) { <p>{note}</p> }
+        if morning.board.show.has_reshuffled(@job) {
+          <p>"A reshuffle has changed how the area is used since you did this."</p>
+        }
+      </div>
       <button
         class="small"
         aria-label="{@job.details.title} is still good"
@@ -55,6 +61,11 @@ view MyJob(item: ListedJob, morning: Morning, is_next: Bool) {
       </button>
     </div>
   }
+}
+
+fn other_day_note(job: Job, board: Board) -> Text? {
+  day = try board.show.day_moved_from(job)
+  "You did this for another day ({locale.date(day, :long)})."
 }
 
 view StandbyJobs(mine: [Job], morning: Morning) {
@@ -72,6 +83,7 @@ view StandbyJobs(mine: [Job], morning: Morning) {
             <span class="stack" style.gap="0">
               <strong>{job.details.title}</strong>
               <small class="muted">"{segment.title} has been dropped for now."</small>
+              if other_day_note(job, morning.board) is some(note) { <small class="warning">{note}</small> }
             </span>
           </TickRow>
         </li>

@@ -82,17 +82,18 @@ pub view EditShowDialog(board: Board, on.close) {
       }
     >
       <ShowFields details={edit @draft}/>
-      if @draft.value() is some(details) { <TimesWarnings board={board} details={details}/> }
+      if @draft.value() is some(details) { <EditWarnings board={board} details={details}/> }
       <FormButtons accept="Save" on.cancel={on.close()}/>
     </form>
   </Dialog>
 }
 
-// A later crew call shortens each area's first window.
-view TimesWarnings(board: Board, details: ShowDetails) {
+// A later crew call shortens each area's first window, and a new day casts doubt on finished work.
+view EditWarnings(board: Board, details: ShowDetails) {
   live preview = Preview(board.show, Show { ..board.show, details }, board.jobs)
   live squeezed = @preview.with_outcome(:squeezed)
   live clashing = @preview.new_clashes.map(it => "“{it.details.title}”")
+  live in_doubt = @preview.to_check_again.map(it => "“{it.details.title}”")
 
   if not @squeezed.is_empty() {
     <p class="alert danger" role="status">
@@ -102,6 +103,11 @@ view TimesWarnings(board: Board, details: ShowDetails) {
   if not @clashing.is_empty() {
     <p class="alert warning" role="status">
       "These times leave no free gap for {locale.list(@clashing)}."
+    </p>
+  }
+  if not @in_doubt.is_empty() {
+    <p class="alert warning" role="status">
+      "{locale.list(@in_doubt)} would need checking, having been done for another day."
     </p>
   }
 }

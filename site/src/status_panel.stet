@@ -1,8 +1,9 @@
 // How the published show stands, and what needs someone's attention.
 import icons { Icon }
 import locale
+import ../../share/episode { Show }
 import ../../share/plan { Setup, TimedJob }
-import ../../share/stage_jobs { Stagehand }
+import ../../share/stage_jobs { Job, Stagehand }
 import ./morning { Morning }
 import ./on_air { LateNotices, late_setups }
 
@@ -64,7 +65,7 @@ fn trouble_with(timed: TimedJob, morning: Morning, available: [Stagehand]) -> Te
   stagehand_id = timed.job.details.stagehand_id
   name = morning.name_of(stagehand_id)
   if morning.board.show.may_have_undone(timed.job) {
-    return "{name} did this before a reshuffle changed how its area is used, and should check it."
+    return "{name} did this {why_in_doubt(morning.board.show, timed.job)}, and should check it."
   }
 
   if timed.job.is_done() { return none }
@@ -73,4 +74,17 @@ fn trouble_with(timed: TimedJob, morning: Morning, available: [Stagehand]) -> Te
   }
 
   if timed.timing is :clash { "{name} is needed for another setup then." } else { none }
+}
+
+fn why_in_doubt(show: Show, job: Job) -> Text {
+  var reasons = List<Text>()
+  if show.day_moved_from(job) is some(day) {
+    reasons.push("for another day ({locale.date(day, :long)})")
+  }
+
+  if show.has_reshuffled(job) {
+    reasons.push("before a reshuffle changed how its area is used")
+  }
+
+  reasons.join(" and ")
 }

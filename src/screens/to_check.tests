@@ -110,6 +110,8 @@ test "work that was on standby when the day changed is named as it comes back, f
     show.sam.send(show.ticking("Big pans", true))
     show.producer.send(show.publishing("Pancakes", :drop))
     move_to(show, "2027-03-08")
+    expect show.open(show.sam).texts(css(".on-standby small"))
+      == ["Pancakes has been dropped for now.", "You did this for another day (March 1, 2027)."]
     tab = show.open(show.producer)
     tab.click("Put back Pancakes")
     expect notices(tab)

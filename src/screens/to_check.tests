@@ -4,7 +4,7 @@ import server/scenarios { kill, start, wait }
 import ../../share/running_order { SegmentDetails }
 import ../main { play }
 import ../old_release
-import ../sample { Sample, early_show, timed }
+import ../sample { Sample, early_show, empty_show, timed }
 import ./order_tab { notices }
 import ./studio_time { open_settings }
 
@@ -136,5 +136,42 @@ test "a job that has a new day and a new area is given both reasons" {
     move_to(show, "2027-03-01")
     expect tab.texts(css(".recheck p"))
       == ["A reshuffle has changed how the area is used since you did this."]
+  })
+}
+
+// Jo has done her only job, for Curry, and Waffles hasn't been moved ahead of it yet.
+fn cooking_show() -> Sample {
+  show = empty_show(timed("Brunch", "2027-03-02", "06:00", "07:00"))
+  show.add_segment("Chat", 10, "Sofa")
+  show.add_segment("Curry", 10, "Kitchen")
+  show.add_segment("Waffles", 5, "Kitchen")
+  show.add_job("Curry", "Big pans", 10, show.id_of("Jo"))
+  show.jo.send(show.ticking("Big pans", true))
+  show
+}
+
+fn put_waffles_first(show: Sample) {
+  show.producer.send(show.publishing("Waffles", :move_before(show.segment("Chat").id)))
+}
+
+// What heads Jo's own list, which has to be what heads her card on the Crew tab.
+fn jos_heading(show: Sample) -> Text {
+  (own, crew) = (show.open(show.jo), show.open(show.manager, "?tab=crew"))
+  heading = own.texts(css(".readable > label"))
+  expect crew.texts(css("[aria-label=Jo] hgroup p")) == heading
+  for tab in [own, crew] { tab.close() }
+  heading.join("")
+}
+
+test "a list's heading counts the work to check" {
+  play(() => {
+    show = cooking_show()
+    expect jos_heading(show) == "All done"
+    put_waffles_first(show)
+    expect jos_heading(show) == "1 to check"
+    show.add_job("Chat", "Mugs", 4, show.id_of("Jo"))
+    expect jos_heading(show) == "1 of 2 done · 4 min of work left · 1 to check"
+    show.producer.send(show.publishing("Curry", :drop))
+    expect jos_heading(show) == "0 of 1 done · 4 min of work left"
   })
 }

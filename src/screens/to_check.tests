@@ -1,7 +1,9 @@
 // Finished work that has to be checked, and what each screen says of it.
+import calls { Seen }
 import test_tabs { BrowserTab, css }
 import server/scenarios { kill, start, wait }
 import ../../share/running_order { SegmentDetails }
+import ../jobs
 import ../main { play }
 import ../old_release
 import ../sample { Sample, early_show, empty_show, timed }
@@ -173,5 +175,43 @@ test "a list's heading counts the work to check" {
     expect jos_heading(show) == "1 of 2 done · 4 min of work left · 1 to check"
     show.producer.send(show.publishing("Curry", :drop))
     expect jos_heading(show) == "0 of 1 done · 4 min of work left"
+  })
+}
+
+type Progress = to_do | done | to_check
+
+fn bring_to(show: Sample, title: Str, progress: Progress) {
+  job = show.job(title)
+  var seen = show.board().show.briefing_for(job)
+  if progress is :to_check { seen.day = seen.day.plus_days(1) else never }
+  show.jo.send(Server.jobs.set_done(job.id, show.id, Seen.of(seen), progress is not :to_do))
+}
+
+test "whatever state each job is in, the heading agrees with the rows under it" {
+  set_time_limit(2m)
+  play(() => {
+    show = cooking_show()
+    show.add_job("Chat", "Mugs", 10, show.id_of("Jo"))
+    show.add_job("Waffles", "Irons", 10, show.id_of("Jo"))
+    if each(false, true) { show.producer.send(show.publishing("Waffles", :drop)) }
+    tab = show.open(show.jo)
+    for n in 0..27 {
+      for i, title in ["Mugs", "Big pans", "Irons"] {
+        bring_to(show, title, Progress.all[n / 3.pow(i) % 3])
+      }
+
+      wait(3s)
+      rows = statuses(tab)
+      done = rows.count(it => it.starts_with("Done"))
+      to_check = rows.count(it => it == "Done, check it")
+      var parts = List<Text>()
+      if done < rows.size {
+        parts.push("{done} of {rows.size} done · {(rows.size - done) * 10} min of work left")
+      }
+
+      if to_check > 0 { parts.push("{to_check} to check") }
+      expect jos_heading(show)
+        == if rows.all(it => it == "Done") { "All done" } else { parts.join(" · ") }
+    }
   })
 }

@@ -44,6 +44,7 @@ Reshuffles:
 - A job gets its stagehand's first free gap that comes after the jobs ahead of it in its setup, and leaves room for those behind it. A job that clashes keeps its room, so that someone else can take it. One that's squeezed out doesn't.
 - Earlier segments get first call on a stagehand. A job with no gap left "clashes", which doesn't change whether its setup fits. An earlier setup's job never waits to avoid a clash.
 - A finished job is marked "check it", with the reasons, if its segment has changed area, if another segment has been put into the area before it, or while its show's day isn't the one that it was ticked for. It stays ticked, and its stagehand clears the mark with "Still good". A new title or new times mark nothing.
+- A stagehand's list, and their card on the Crew tab, is only headed "All done" if nothing is left to do or to check. Otherwise the heading counts each, leaving out standby.
 - A tick that an earlier release saved counts for the day that its show was on at the upgrade.
 - Nobody is asked to check a job that's on standby, though its stagehand's list says if it was done for another day. The preview that puts it back names it.
 - A tick goes by the day and the running order that its stagehand was shown, so one that a change overtakes is kept and marked. If a job, its day, its area or the segments that use that first change on their screen, their next press on it is stopped once.

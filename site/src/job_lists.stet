@@ -1,6 +1,7 @@
 // Each stagehand's jobs in order.
 import avatar { Avatar }
 import icons { Icon }
+import ../../share/episode { Show }
 import ../../share/job_list { ListedJob }
 import ../../share/spans { clock }
 import ./area_tag { AreaTag }
@@ -21,7 +22,7 @@ pub view CrewTab(morning: Morning) {
       <section class="card" aria-label={stagehand.name}>
         <div class="row">
           <Avatar name={stagehand.name}/>
-          <hgroup><h3>{stagehand.name}</h3><p>{progress(listed)}</p></hgroup>
+          <hgroup><h3>{stagehand.name}</h3><p>{progress(listed, morning.board.show)}</p></hgroup>
         </div>
         <ol class="list">
           for item in listed key item.timed.job.id {
@@ -50,8 +51,15 @@ pub view JobText(item: ListedJob, morning: Morning, children: view()) {
   </span>
 }
 
-pub fn progress(listed: [ListedJob]) -> Text {
+pub fn progress(listed: [ListedJob], show: Show) -> Text {
   to_do = listed.map(it => it.timed.job).filter(job => not job.is_done())
-  if to_do.is_empty() { return "All done" }
-  "{listed.size - to_do.size} of {listed.size} done · {to_do.sum(job => job.details.minutes)} min of work left"
+  to_check = listed.count(it => show.may_have_undone(it.timed.job))
+  var parts = List<Text>()
+  if not to_do.is_empty() {
+    parts.push("{listed.size - to_do.size} of {listed.size} done")
+    parts.push("{to_do.sum(job => job.details.minutes)} min of work left")
+  }
+
+  if to_check > 0 { parts.push("{to_check} to check") }
+  if parts.is_empty() { "All done" } else { parts.join(" · ") }
 }

@@ -22,7 +22,7 @@ pub view MyJobsTab(morning: Morning, my_id: Str) {
   <div class="stack readable">
     if not @listed.is_empty() {
       <label>
-        {progress(@listed)}
+        {progress(@listed, morning.board.show)}
         <progress max={@listed.size} value={@listed.count(it => it.timed.job.is_done())}></progress>
       </label>
     }

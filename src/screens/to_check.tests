@@ -6,6 +6,7 @@ import ../../share/running_order { SegmentDetails }
 import ../jobs
 import ../main { play }
 import ../old_release
+import ../people
 import ../sample { Sample, early_show, empty_show, timed }
 import ./order_tab { notices }
 import ./studio_time { open_settings }
@@ -213,5 +214,31 @@ test "whatever state each job is in, the heading agrees with the rows under it" 
       expect jos_heading(show)
         == if rows.all(it => it == "Done") { "All done" } else { parts.join(" · ") }
     }
+  })
+}
+
+test "work that a leaver would have checked is put to someone else, and stays as they left it" {
+  play(() => {
+    show = cooking_show()
+    put_waffles_first(show)
+    job = show.job("Big pans")
+    show.producer.send(Server.people.set_disabled(show.id_of("Jo"), true))
+    tab = show.open(show.manager, "?tab=order")
+    expect notices(tab) == [
+      "Big pans",
+      "Jo did this before a reshuffle changed how its area is used. Jo is no longer a stagehand, so someone else needs to look at it.",
+    ]
+
+    tab.click("Setups")
+    expect statuses(tab) == ["Done, check it"] and not tab.is_visible("Change Big pans")
+    expect show.manager.send(show.retiming("Big pans", 5)) fails e
+      and e.message.contains("has been ticked off")
+    expect show.manager.send(Server.jobs.delete(show.id, job.id, Seen.of(job.details))) fails e
+      and e.message.contains("has been ticked off")
+    for is_done in [false, true] {
+      expect show.manager.send(show.ticking("Big pans", is_done)) fails e and e.kind is :forbidden
+    }
+
+    expect show.job("Big pans") == job
   })
 }

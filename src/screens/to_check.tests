@@ -242,3 +242,30 @@ test "work that a leaver would have checked is put to someone else, and stays as
     expect show.job("Big pans") == job
   })
 }
+
+test "however someone stops being a stagehand, the panel asks nothing more of them" {
+  play(() => {
+    show = cooking_show()
+    jo_id = show.id_of("Jo")
+    (leaving, returning) = each(
+      (Server.people.set_disabled(jo_id, true), Server.people.set_disabled(jo_id, false)),
+      (Server.people.set_role(jo_id, :newcomer), Server.people.set_role(jo_id, :stagehand)),
+      (Server.people.set_role(jo_id, :floor_manager), Server.people.set_role(jo_id, :stagehand)),
+    )
+    (is_reshuffled, is_moved) = (each(false, true), each(false, true))
+    if is_reshuffled { put_waffles_first(show) }
+    if is_moved { move_to(show, "2027-03-08") }
+
+    tab = show.open(show.producer)
+    for (call, has_left) in [(leaving, true), (returning, false)] {
+      show.producer.send(call)
+      wait(3s)
+      (said, is_marked) = (notices(tab).join(" "), is_reshuffled or is_moved)
+      expect said.contains("reshuffle") == is_reshuffled
+        and said.contains("another day") == is_moved
+      expect said.contains("should check it") == (is_marked and not has_left)
+      expect said.contains("Jo is no longer a stagehand, so someone else needs to look at it.")
+        == (is_marked and has_left)
+    }
+  })
+}

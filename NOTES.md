@@ -1,7 +1,6 @@
 # Notes
 
 ## Open questions
-9. **Who checks finished work once its stagehand has left?** Nobody can take the tick back, clear its "check it" or reassign it, and a job that's added to redo it counts against the window as well. The floor manager could be allowed to reopen it, but could then erase finished work.
 
 ## Rules that always hold
 Who may see and do what:
@@ -50,6 +49,7 @@ Reshuffles:
 - A tick goes by the day and the running order that its stagehand was shown, so one that a change overtakes is kept and marked. If a job, its day, its area or the segments that use that first change on their screen, their next press on it is stopped once.
 - A segment can only be deleted from standby. Its unfinished jobs go with it, as a deleted show's do.
 - A job can only be given to a current stagehand. If they leave, or have left when a show's jobs are repeated, their unfinished jobs are flagged for someone else. A stagehand who is promoted can still tick theirs.
+- If a job is marked "check it" and its stagehand is no longer one, the show's panel says so, and that someone else needs to look at it. The tick and the mark stay, and nobody else can alter them. A job that's added to redo it counts against the window as well.
 - A stagehand who has been invited can be given jobs before they accept. If the invitation is withdrawn, those jobs stay, as "A former invitee", and are flagged for someone else. Inviting that address afresh doesn't give them back.
 - No two areas have the same name, whatever their case, extra spaces or unseen characters, and none is called "Off set". One can't be removed while any show uses it.
 - The first screen has cards for the next seven shows, from today's on, in the order that they go on air.

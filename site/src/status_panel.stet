@@ -64,12 +64,15 @@ view Misfit(setup: Setup) {
 fn trouble_with(timed: TimedJob, morning: Morning, available: [Stagehand]) -> Text? {
   stagehand_id = timed.job.details.stagehand_id
   name = morning.name_of(stagehand_id)
+  has_left = not available.any(it => it.id == stagehand_id)
   if morning.board.show.may_have_undone(timed.job) {
-    return "{name} did this {why_in_doubt(morning.board.show, timed.job)}, and should check it."
+    doubt = "{name} did this {why_in_doubt(morning.board.show, timed.job)}"
+    if not has_left { return "{doubt}, and should check it." }
+    return "{doubt}. {name} is no longer a stagehand, so someone else needs to look at it."
   }
 
   if timed.job.is_done() { return none }
-  if not available.any(it => it.id == stagehand_id) {
+  if has_left {
     return "{name} is no longer a stagehand, so it needs someone else."
   }
 

@@ -45,14 +45,14 @@ Those would all hold of a server that refused everything. That each person can d
 - No job is planned for a time when its area is on camera, and nobody is planned to do two jobs at once.
 - A stagehand's list has each of their jobs once, apart from those on standby, and nobody else's. Those that have a time are in the order of their times. "Once" rests on no segment being in a show twice, which is checked and not proved.
 - A reshuffle never loses or repeats a segment, and doesn't alter one that the producer didn't touch. In one that they edited, the title, length or area that they left alone stays as it's saved.
-- A preview has every setup that wouldn't fit, and never calls one squeezed that would. Its minutes are right, and it names just the jobs that would be squeezed out, the unfinished jobs that would newly clash, and the finished ones that would newly need checking, leaving out those on standby. If a job would newly be squeezed out, its setup is called squeezed.
+- A preview has every setup that wouldn't fit, and never calls one squeezed that would. Its minutes are right, and it names just the jobs that would be squeezed out, the unfinished jobs that would newly clash, and the finished ones that would newly need checking, leaving out those on standby. It names no clash, and no job to check, twice, given that no job or segment is in the show twice. If a job would newly be squeezed out, its setup is called squeezed.
 - A finished job is marked "check it" exactly when its show isn't on the day that it was ticked for, its segment has changed area since the tick, or another segment has got into that area ahead of it.
 
 **Checked on every change, but not proved:** no segment is in a show twice, and only those in charge set someone else's name.
 
 **Only tested:**
 - That a segment or a job lands where it's moved to, that a segment takes its new details, and that a new one goes at the end.
-- Where a job with no time comes in a list, which segment a window is said to follow, and that a preview is in the show's order with nothing twice. Plans and previews are also compared with a slow plan that goes minute by minute, on generated shows.
+- Where a job with no time comes in a list, which segment a window is said to follow, and that a preview is in the show's order with no setup twice. Plans and previews are also compared with a slow plan that goes minute by minute, on generated shows.
 - That a change which shares no new minute is accepted, and which show a refusal names. Both are compared with a count of every minute, on generated shows. That a board names every show that overlaps it, and no other, is tested in the same way.
 - The list of shows, copying a show and repeating its jobs, the limits, and that no two areas have the same name.
 - Who may let people in, and invitations, including withdrawing one that has jobs.

@@ -67,17 +67,25 @@ pub fn Preview.new(before: Show, after: Show, jobs: [Job]) -> Preview {
       == (has_doubt(after, new_plan, it) and not has_doubt(before, old_plan, it))
   }
 
+  // It names no job more often than the plan has it, which `names_no_job_twice` shows is once.
+  claim every id: Text {
+    result.new_clashes.count(it => it.id == id) <= times_in(new_plan, id)
+  }
+
+  claim every id: Text {
+    result.to_check_again.count(it => it.id == id) <= times_in(new_plan, id)
+  }
+
   was = plan.setups(before.running_order(), jobs)
   now = plan.setups(after.running_order(), jobs)
-  (old_clashes, old_doubts) = (clashes(was), doubts(before, was))
   Preview {
     before,
     after,
     effects: now.filter_map(
       setup => effect(was.first_where(it => it.segment.id == setup.segment.id), setup)
     ),
-    new_clashes: clashes(now).filter(it => not old_clashes.has(it)),
-    to_check_again: doubts(after, now).filter(it => not old_doubts.has(it)),
+    new_clashes: without(clashes(now), clashes(was)),
+    to_check_again: without(doubts(after, now), doubts(before, was)),
   }
 }
 
@@ -120,14 +128,25 @@ fn effect(was: read Setup?, now: Setup) -> Effect? {
 
 fn clashes(setups: [Setup]) -> List<AffectedJob> {
   claim every it: AffectedJob { result.has(it) == has_clash(setups, it) }
+  claim every id: Text { result.count(it => it.id == id) <= times_in(setups, id) }
 
   setups.flat_map(setup => jobs_where(setup, it => it.timing is :clash and not it.job.is_done()))
 }
 
 fn doubts(show: Show, setups: [Setup]) -> List<AffectedJob> {
   claim every it: AffectedJob { result.has(it) == has_doubt(show, setups, it) }
+  claim every id: Text { result.count(it => it.id == id) <= times_in(setups, id) }
 
   setups.flat_map(setup => jobs_where(setup, it => show.may_have_undone(it.job)))
+}
+
+fn without(jobs: [AffectedJob], known: [AffectedJob]) -> List<AffectedJob> {
+  claim every it: AffectedJob { result.has(it) == (jobs.has(it) and not known.has(it)) }
+  claim every id: Text {
+    result.count(it => it.id == id) <= jobs.count(it => it.id == id)
+  }
+
+  jobs.filter(it => not known.has(it))
 }
 
 fn jobs_where(setup: Setup, is_wanted: fn(TimedJob) -> Bool) -> List<AffectedJob> {

@@ -48,6 +48,44 @@ spec fn has_doubt(show: Show, setups: [Setup], affected: AffectedJob) -> Bool {
   }
 }
 
+spec fn times_in(setups: [Setup], job_id: Str) -> Int {
+  setups.sum(setup => setup.jobs.count(it => it.job.id == job_id))
+}
+
+// Given each job and each segment once, a preview names a job to check once, and a clash too.
+pub proof fn names_no_job_twice(before: Show, after: Show, jobs: [Job], job: Job) {
+  require jobs.filter(it => it.id == job.id) == [job]
+  require after.segments.count(it => it.id == job.segment_id) <= 1
+
+  claim if Preview(before, after, jobs) returns preview {
+    preview.to_check_again.count(it => it.id == job.id) <= 1
+      and preview.new_clashes.count(it => it.id == job.id) <= 1
+  }
+
+  spec setups = plan.setups(after.running_order(), jobs)
+  spec segments = after.running_order().segments
+  prove segments.count(it => it.id == job.segment_id) <= 1
+  times_so_far(setups, segments, jobs, job, setups.size)
+}
+
+// In the first `n` setups, a job comes up no more often than its segment does.
+proof fn times_so_far(setups: [Setup], segments: [Segment], jobs: [Job], job: Job, n: Size) {
+  require n <= setups.size and setups.size == segments.size
+  require jobs.filter(it => it.id == job.id) == [job]
+  require every i in 0..setups.size {
+    setups[i].jobs.map(it => it.job) == jobs.filter(it => it.segment_id == segments[i].id)
+  }
+
+  claim times_in(setups[..n], job.id) <= segments[..n].count(it => it.id == job.segment_id)
+
+  if n > 0 {
+    times_so_far(setups, segments, jobs, job, n - 1)
+    spec last = setups[n - 1].jobs
+    prove last.count(it => it.job.id == job.id)
+      == last.map(it => it.job).count(it => it.id == job.id)
+  }
+}
+
 // The producer is never told that no setup gets squeezed out when a job would lose its place. The
 // job is at `at` in a setup that goes from place `from` in the show to place `to`.
 pub proof fn warns_of_each_lost_job(

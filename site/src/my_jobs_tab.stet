@@ -83,7 +83,9 @@ view StandbyJobs(mine: [Job], morning: Morning) {
             <span class="stack" style.gap="0">
               <strong>{job.details.title}</strong>
               <small class="muted">"{segment.title} has been dropped for now."</small>
-              if other_day_note(job, morning.board) is some(note) { <small class="warning">{note}</small> }
+              if other_day_note(job, morning.board) is some(note) {
+                <small class="warning">{note}</small>
+              }
             </span>
           </TickRow>
         </li>

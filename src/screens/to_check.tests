@@ -166,6 +166,18 @@ fn jos_heading(show: Sample) -> Text {
   heading.join("")
 }
 
+test "a preview names a finished job to check once" {
+  play(() => {
+    show = cooking_show()
+    tab = show.open(show.producer)
+    for key in ["space", "up", "up", "space"] { tab.press_in("Move Waffles", key) }
+    expect notices(tab) == [
+      "“Big pans” would need checking",
+      "It's already done, but this changes how its area is used.",
+    ]
+  })
+}
+
 test "a list's heading counts the work to check" {
   play(() => {
     show = cooking_show()

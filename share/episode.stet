@@ -68,9 +68,11 @@ pub fn Show.briefing_for(self, job: Job) -> Briefing {
   Briefing { details: job.details, day: @details.date, placing: @placing_of(job.segment_id) }
 }
 
-// Nothing that a producer does removes a tick, but what was set up may not be there when it's
-// needed.
+// A new day or a reshuffle never removes a tick, but what was set up may no longer be there.
 pub fn Show.may_have_undone(self, job: Job) -> Bool {
+  claim if job.tick is none { not result }
+  claim if job.tick is some(tick) and tick.day != @details.date { result }
+
   @day_moved_from(job) is not none or @has_reshuffled(job)
 }
 
@@ -80,8 +82,7 @@ pub fn Show.day_moved_from(self, job: Job) -> time.Date? {
   if tick.day != @details.date { tick.day } else { none }
 }
 
-// Whether the job's segment has gone to another area since its tick, or another has got there
-// first.
+// Whether the job's segment has changed area since its tick, or another has got in ahead of it.
 pub fn Show.has_reshuffled(self, job: Job) -> Bool {
   claim if job.tick is none { not result }
 
@@ -100,7 +101,7 @@ pub fn Show.has_reshuffled(self, job: Job) -> Bool {
   now.area_id != then.area_id or now.earlier_uses.any(id => not then.earlier_uses.has(id))
 }
 
-// The same, without the tick's record in between. A job that was ticked in `then` is
+// The claims above, without the tick's record in between. A job that was ticked in `then` is
 // flagged in `now` just if that's on another day, its segment has changed area, or another has got
 // into the area first.
 pub proof fn flags_what_has_changed(then: Show, now: Show, job: Job, was_at: Size, at: Size) {

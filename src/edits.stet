@@ -4,6 +4,7 @@ part of state
 pub fn State.put_area(edit self, id: Str, take area: SavedArea) { @areas.put(id, area) }
 pub fn State.remove_area(edit self, id: Str) { @areas.remove(id) }
 
+// These two refuse a show that would take any more of another's time in the studio.
 pub fn State.add_show(edit self, id: Str, take show: SavedShow) {
   @check_studio_is_free(id, show)
   @shows.insert(id, show)

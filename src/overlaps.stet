@@ -35,13 +35,11 @@ fn State.check_studio_is_free(self, id: Str, show: SavedShow) {
 
   wanted = show.shown().hold()
   had = @shows.get(id)?.shown().hold() else Span { from: 0, until: 0 }
-  if @shows_during(wanted)
-        .first_where(it => it.id != id and not had.contains(it.hold.shared_with(wanted)))
-      is some(other) {
-    fail calls.invalid(
-      "“{other.details.title}” has the studio on {other.label()}. Shows can't overlap."
-    )
-  }
+  others = @shows_during(wanted).filter(it => it.id != id)
+  other = others.first_where(it => not had.contains(it.hold.shared_with(wanted))) else return
+  fail calls.invalid(
+    "“{other.details.title}” has the studio on {other.label()}. Shows can't overlap."
+  )
 }
 
 data Holder { id: Text, details: ShowDetails, hold: Span }

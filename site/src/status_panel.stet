@@ -33,7 +33,10 @@ pub view StatusPanel(morning: Morning, available: [Stagehand], may_reorder: Bool
       }
       <LateNotices morning={morning}/>
     </ul>
-    if @misfits.is_empty() and @troubles.is_empty() and late_setups(morning).is_empty() {
+    if @misfits.is_empty()
+        and @troubles.is_empty()
+        and late_setups(morning).is_empty()
+        and morning.board.overlaps.is_empty() {
       <p class="row success"><Icon name={icons.circle_check}/>"Nothing needs attention"</p>
     }
     if may_reorder {

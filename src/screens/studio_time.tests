@@ -133,6 +133,7 @@ test "shows that were saved overlapping say so, give no Clear, and can be moved 
       == ["This show overlaps Early, which has the studio on 1 March 2027, 06:00–08:00."]
     expect gallery.texts(css(".overlap"))
       == ["This show overlaps Late, which has the studio on 1 March 2027, 07:30–08:10."]
+    expect not gallery.is_visible("Nothing needs attention")
 
     late.reschedule(timed("Later", "2027-03-01", "07:30", "08:00"))
     late.add_job("Curry", "Spices", 2, late.id_of("Sam"))
@@ -146,5 +147,6 @@ test "shows that were saved overlapping say so, give no Clear, and can be moved 
     late.reschedule(timed("Later", "2027-03-01", "08:00", "08:00"))
     wait(3s)
     expect sam.count(css(".overlap")) == 0 and gallery.count(css(".overlap")) == 0
+    expect gallery.is_visible("Nothing needs attention")
   })
 }

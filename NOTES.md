@@ -1,6 +1,7 @@
 # Notes
 
 ## Open questions
+1. **Should an old overlap's warnings go once the shared minutes have passed?** They don't. They last until the two shows' times no longer overlap, whatever the clock says, since a live show can overrun.
 
 ## Rules that always hold
 Who may see and do what:

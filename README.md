@@ -2,7 +2,7 @@
 
 A morning show's stage job list. It works out from the running order when each area of the studio can be reset, and shows which jobs a reshuffle would make impossible before anyone commits to it.
 
-- **The producer** drags segments into order, changes their lengths and areas, or drops them to standby. Each change is previewed, and reaches the crew only when it's published.
+- **The producer** drags segments into order, changes their lengths and areas, or drops them to standby. Each change is previewed, and reaches the crew only when it's published. One that would put two shows in the studio at once is refused.
 - **The floor manager** adds each segment's setup jobs, with minutes and a stagehand, and sees whether they fit. A show can be copied to another day, and its jobs repeated.
 - **Stagehands** get their own jobs in order, with times, and tick them off. During the show, their list says whether the area is on camera.
 
@@ -58,6 +58,7 @@ Those would all hold of a server that refused everything. That each person can d
 - Who may let people in, and invitations, including withdrawing one that has jobs.
 - That a visitor sees nothing, that a newcomer learns nothing of the crew or by trying to write, and that only those in charge see email addresses. The shows, jobs and areas belong to the whole crew, so instead of giving each row an owner, their tables are private to one module, and reading them takes a `Crew` that only src/access.stet can make.
 - Races. Four people act on one show at once, in generated ways, and some order of their calls has to explain every reply.
+- That data from the last release opens, with its overlaps and its ticks.
 - All that the page shows, including what it passes to the planning code, and lost replies and restarts.
 
 ## Finding your way

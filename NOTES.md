@@ -1,20 +1,27 @@
 # Notes
 
 ## Open questions
-1. **Should an old overlap's warnings go once the shared minutes have passed?** They don't. They last until the two shows' times no longer overlap, whatever the clock says, since a live show can overrun.
+1. **Does a show that nobody calls count as "on air" for other shows?** It doesn't, even once its own sign is lit by the clock. So it never stops another show's press, and a called show that overruns into its time isn't warned of it. The uncalled show's crew are warned.
 
 ## Rules that always hold
 Who may see and do what:
 - A visitor, or a newcomer who hasn't been given a role, sees nothing of the shows, the studio or the crew, and changes none of them.
 - Everyone in the crew sees every show, with its windows and everyone's jobs.
 - Only a producer makes a show, or changes its times, its segments or their order.
+- Only a producer or a floor manager calls a show, or takes a press back.
 - Only a floor manager adds a job, or changes what it is, how long it takes or whose it is.
 - Only a job's own stagehand ticks it off, or takes the tick back.
 - Only producers and floor managers change the studio's areas, let people in, or see email addresses.
 
 The studio:
 - No change makes two shows share a minute of the studio that they didn't share before.
-- A show holds the studio from its crew call until its last segment ends, or until its on-air time if it has none. Standby takes no time, and minutes past midnight belong to the later days. One show's crew call may be the minute at which another ends.
+- A show holds the studio from its crew call until its last segment ends, or until its on-air time if it has none. That goes by planned times, so a press never changes it. Standby takes no time, and minutes past midnight belong to the later days. One show's crew call may be the minute at which another ends.
+- Only one called show is on air at once.
+
+Calling a show:
+- While a called segment is on air, no up-to-date page says that its area is clear, whatever that device's clock says.
+- Only "Back" alters the record. No reshuffle or edit changes the order, areas or real times of what has gone out.
+- A press does what its button said, once, or is refused. It never changes a job or marks a tick.
 
 Windows, within one show:
 - No job is ever planned for a time when its area is on camera.
@@ -56,6 +63,25 @@ Reshuffles:
 - The first screen has cards for the next seven shows, from today's on, in the order that they go on air.
 - Making or copying a show, changing its day or times, adding a segment and publishing a reshuffle are each refused if they'd share a new minute. The refusal names the show in the way whose crew call is earliest, with its day and the times that it holds. What was typed or tried out stays on the screen.
 - A show with no segments, whose crew call is its on-air time, holds no minute, so it's never in the way.
-- Shows that an earlier release saved overlapping still open, and can be changed in any way that adds no shared minute. While they share any, each one's page names the other, and its cues say "Shows overlap: ask before going in" wherever they'd say "Clear".
+- Shows that an earlier release saved overlapping still open, and can be changed in any way that adds no shared minute. While they share any, whatever the clock says, each one's page names the other, and its cues say "Shows overlap: ask before going in" wherever they'd say "Clear".
 - A show can't be put on a day that has ended everywhere. One that has gone out can still be corrected and ticked.
-- Times are the studio's, on a 24-hour clock. The on-air sign and the warnings about lateness go by each device's clock and time zone, and never refuse anything.
+- Times are the studio's, on a 24-hour clock. The present minute goes by each device's clock and time zone, but in a called show it's never earlier than the latest press. So does the on-air sign of a show that nobody calls. Lateness never refuses anything.
+
+## Other rules for calling a show
+- The button says "Go on air", then "Next:" with the segment's title, and finally "End show". "Back" takes back the latest press, and can be repeated until nobody has called the show. A copy takes no presses.
+- "Go on air" is offered from the crew call until the planned end, if the show has a segment to air. The server refuses it for any other minute.
+- A press records its device's minute, or the previous press's if that's later. So a segment can really last 0 minutes.
+- A press or a "Back" is refused if any other has come since its button was drawn, even one that has been taken back. A press is also refused if another segment is now next, or the show's day has changed. A new title, length or area for the next segment doesn't refuse it.
+- Finished segments have their real times, and show their real and planned lengths. The one on air ends after its planned length, or at the present minute if that's later, and the rest follow by planned lengths. Everything on a show's page and its card goes by these times. The table of all shows has planned minutes.
+- The sign says how far over or under the show is, against the end as planned when it went on air.
+- A called show is under way from "Go on air" until "End show", however long that takes. Once it has ended it gives no cues, and its jobs can still be ticked.
+- An area is "On camera: keep out" from its segment's press until the following one. Once the segment on air is due to end, jobs for the next say "On next, any moment", unless their area is on camera, and the panel goes on warning if they aren't ticked.
+- In any show, the panel names the unticked jobs of the segment on air.
+- In any show, a page that knows that it has lost the server, or is waiting for it, says "No connection: ask before going in" in place of "Clear". That comes before "Shows overlap".
+- A segment that has started can't be moved, dropped or given another area, and nothing can go ahead of it. Its title and planned length can change. A trial that breaks this stays on the screen, and says why it can't be published.
+- A segment that's put back from a standby place ahead of the one on air goes straight after that one.
+- A called show can't be deleted, or have its day or times changed. After "End show", nothing can be added or put back.
+- A press puts an open preview out of date. The clock moving on doesn't, though the preview follows it.
+- A press or a "Back" that would put two shows on air is refused, naming the other. That includes a show on an earlier day that nobody ended.
+- While one show is on air, any other that's under way names it, and says "Shows overlap: ask before going in" in place of "Clear".
+- The timeline is drawn wide enough for every title, and scrolls. A segment that would still be too narrow is stretched, and one that has run for over 240 minutes is drawn as that long. While a show is under way, it opens at the present minute.

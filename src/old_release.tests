@@ -15,14 +15,26 @@ const state_1: [u8] = embed "old_release/state.1"
 const state_end: [u8] = embed "old_release/state.end"
 
 pub fn play(scene: fn()) {
-  play_on(
+  play_later(
     [("data/state.0", state_0), ("data/state.1", state_1), ("data/state.end", state_end)],
-    () => {
-      // Every scene draws the same idempotency keys, so those in the store have to expire first.
-      wait(1h)
-      scene()
-    },
+    scene,
   )
+}
+
+const uncalled_0: [u8] = embed "old_release/uncalled/state.0"
+const uncalled_1: [u8] = embed "old_release/uncalled/state.1"
+
+// The release at 8eee3cc, which couldn't call a show, saved this one. It has `sample.daybreak`.
+pub fn play_uncalled(scene: fn()) {
+  play_later([("data/state.0", uncalled_0), ("data/state.1", uncalled_1)], scene)
+}
+
+// Every scene draws the same idempotency keys, so those in the store have to expire first.
+fn play_later(files: [(Str, [u8])], scene: fn()) {
+  play_on(files, () => {
+    wait(1h)
+    scene()
+  })
 }
 
 pub fn show(title: Str) -> Sample {

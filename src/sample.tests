@@ -77,6 +77,31 @@ pub fn sample_show() -> Sample {
   sample
 }
 
+// It's on 1 March, from 07:00 to 07:35, and the clock is put back to just before its crew call.
+pub fn daybreak() -> Sample {
+  set_clock("05:50")
+  sample = empty_show(timed("Daybreak", "2027-03-01", "06:00", "07:00"))
+  _ = sample.producer.send(Server.areas.add("Desk"))
+  sample.add_segment("Puppies", 5, "Sofa")
+  sample.add_segment("Pancakes", 10, "Kitchen")
+  sample.add_segment("Chat", 10, "Sofa")
+  sample.add_segment("Curry", 10, "Kitchen")
+  sample.add_segment("Weather", 5, "Desk")
+  sample.producer.send(sample.publishing("Puppies", :drop))
+  sample.add_job("Curry", "Clear the hob", 6, sample.id_of("Sam"))
+  sample.add_job("Curry", "Big pans", 3, sample.id_of("Sam"))
+  sample.add_job("Chat", "Mugs", 4, sample.id_of("Jo"))
+  sample
+}
+
+fn time_until(hour_and_minute: Str) -> Duration {
+  (time.parse("2027-03-01T{hour_and_minute}:00Z") else never) - Clock.now()
+}
+
+// These two go to a time on 1 March. Only `wait_until` gives an open page time to notice.
+pub fn set_clock(hour_and_minute: Str) { move_clock(time_until(hour_and_minute)) }
+pub fn wait_until(hour_and_minute: Str) { wait(time_until(hour_and_minute) + 6s) }
+
 pub fn Sample.board(self) -> Board { @producer.send(Server.shows.board(@id)) }
 
 pub fn Sample.id_of(self, name: Str) -> Text { people.id_of(@producer, name) }

@@ -2,7 +2,8 @@ import test_tabs { css, open_blank_tab }
 import server/scenarios { wait }
 import ../account { sign_in_by_form }
 import ../main { play }
-import ../sample { sample_show }
+import ../old_release
+import ../sample { sample_show, set_clock }
 import ./order_tab { drop, notices }
 
 with scenarios, test_tabs
@@ -54,5 +55,15 @@ test "a reshuffle during the show is checked against the clock" {
       == ["Band may not be ready", "It's on in 4 min, and 5 min of its jobs aren't ticked."]
     drop(tab, "Pancakes")
     expect tab.is_visible("This changes what has gone out")
+  })
+}
+
+test "a show that the last release saved goes by the clock" {
+  old_release.play_uncalled(() => {
+    show = old_release.show("Daybreak")
+    set_clock("07:12")
+    tab = show.open(show.sam)
+    expect tab.texts(css(".on-air span")) == ["Sofa · Chat, until 07:20"]
+    expect tab.texts(css(".cue")) == ["Clear for 8 more min", "Clear for 8 more min"]
   })
 }

@@ -1,9 +1,10 @@
 // Generated shows. They have few areas and stagehands, and short times, so that jobs often compete.
 import time
-import ./episode { Show, ShowDetails }
+import ./episode { Calling, Show, ShowDetails }
 import ./plan { job }
 import ./reshuffle { Change, Revision, sample_episode }
 import ./running_order { Segment, SegmentDetails, Title }
+import ./spans { ClockMinute }
 import ./stage_jobs { Job }
 
 pub type Short = Int where 1 <= it <= 6
@@ -30,6 +31,20 @@ pub fn DrawnShow.show(self) -> Show {
   }
 
   Show { details: ShowDetails { ..sample_episode().details, crew_call }, segments }
+}
+
+// The first press comes that long after the crew call, and each of the others after the one before.
+// The present minute may be before the latest, as it is on a slow clock.
+pub data DrawnCalling { gaps: List<Place>, since: Place }
+
+pub fn DrawnCalling.applied_to(self, show: Show) -> (Show, ClockMinute) {
+  var minute = 6 * 60 + Int(show.details.crew_call.minute), presses = List<ClockMinute>()
+  for gap in @gaps[..min(@gaps.size, show.segments.count(it => not it.is_standby) + 1)] {
+    minute += gap
+    presses.push(minute)
+  }
+
+  (Show { ..show, calling: Calling { presses } }, minute + @since - 2)
 }
 
 pub fn DrawnShow.all_jobs(self) -> List<Job> {

@@ -1,7 +1,7 @@
 // One morning's show.
 import time
-import ./running_order { RunningOrder, Segment, Title }
-import ./spans { Span, minute_of, minutes_per_day }
+import ./running_order { Presses, RunningOrder, Segment, Title }
+import ./spans { ClockMinute, Span, minute_of, minutes_per_day }
 import ./stage_jobs { Briefing, Job, Placing }
 
 // How many of the next shows get a card on the first screen.
@@ -14,10 +14,18 @@ pub data ShowDetails {
   on_air: time.TimeOfDay,
 } where minute_of(crew_call) <= minute_of(on_air), "The crew call can't be after the show starts."
 
-// `segments` is in order, and includes those that are on standby.
-pub data Show { details: ShowDetails, segments: List<Segment> = [] }
+// How a show has been called. `planned_end` is as it stood at the first press. `turn` counts every
+// press and every Back, so that a late one can't pass for new after a press has been taken back.
+pub data Calling { presses: Presses = [], planned_end: Int = 0, turn: Int = 0 }
 
+// `segments` is in order, and includes those that are on standby.
+pub data Show { details: ShowDetails, segments: List<Segment> = [], calling: Calling = Calling {} }
+
+pub fn Show.is_called(self) -> Bool { not @calling.presses.is_empty() }
+
+// The show as it's planned, which is what books the studio.
 pub fn Show.running_order(self) -> RunningOrder {
+  claim result.presses.is_empty()
   claim result.crew_call == Int(@details.crew_call.hour) * 60 + @details.crew_call.minute
   claim result.on_air == Int(@details.on_air.hour) * 60 + @details.on_air.minute
   claim result.segments == @segments.filter(segment => not segment.is_standby)
@@ -30,6 +38,36 @@ pub fn Show.running_order(self) -> RunningOrder {
     on_air: minute_of(@details.on_air),
     segments: @segments.filter(segment => not segment.is_standby),
   }
+}
+
+// The show as it's really going out, at that minute.
+pub fn Show.order_at(self, minute: ClockMinute) -> RunningOrder {
+  spec presses = @calling.presses
+  spec segments = @running_order().segments
+  claim result.segments == segments and result.presses == presses
+  claim if presses.is_empty() { result == @running_order() }
+  claim result.crew_call == @running_order().crew_call
+
+  // What has started keeps its real time, whatever the clock says.
+  claim every i in 0..min(presses.size, segments.size + 1) { result.start(i) == presses[i] }
+
+  // The segment on air ends after its planned length, or at the present minute if that's later.
+  claim if 1 <= presses.size <= segments.size {
+    result.start(presses.size)
+      == max(presses[presses.size - 1] + segments[presses.size - 1].minutes, minute)
+  }
+
+  // The rest follow by their planned lengths.
+  claim every i in presses.size..segments.size {
+    result.start(i + 1) == result.start(i) + segments[i].minutes
+  }
+
+  var order = RunningOrder { ..@running_order(), presses: @calling.presses }
+  if order.called_segment() is not none {
+    order.overrun = max(0, minute - order.start(order.presses.size))
+  }
+
+  order
 }
 
 // When the show has the studio. To compare days, these minutes are counted from the start of 1970.

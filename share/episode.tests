@@ -29,3 +29,22 @@ test "a later segment, one on standby or another break doesn't undo anything" {
   expect not is_flagged([], [send_to("Papers", "kitchen"), change_to("Papers", :drop)])
   expect not is_flagged([send_to("Curry", none)], [send_to("Papers", none)])
 }
+
+// The sample's segments are planned to last 8, 4, 6, 7 and 5 minutes.
+fn airtimes(presses: Presses, minute: ClockMinute) -> Text {
+  order = Show { ..sample_episode(), calling: Calling { presses } }.order_at(minute)
+  List.filled_by(order.segments.size, i => order.airtime(i).label()).join(" ")
+}
+
+test "finished segments have their real times, and the rest follow the one on air" {
+  expect airtimes([422, 422, 429], each(0, 429, 435))
+    == "07:02–07:02 07:02–07:09 07:09–07:15 07:15–07:22 07:22–07:27"
+  expect airtimes([422, 422, 429], 436)
+    == "07:02–07:02 07:02–07:09 07:09–07:16 07:16–07:23 07:23–07:28"
+}
+
+test "the clock doesn't move a show that has ended, or one that nobody has called" {
+  expect airtimes([420, 421, 422, 423, 424, 425], 999)
+    == "07:00–07:01 07:01–07:02 07:02–07:03 07:03–07:04 07:04–07:05"
+  expect airtimes([], 999) == "07:00–07:08 07:08–07:12 07:12–07:18 07:18–07:25 07:25–07:30"
+}

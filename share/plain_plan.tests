@@ -6,34 +6,43 @@ import ./running_order { Segment }
 import ./spans { Span }
 import ./stage_jobs { Job }
 
-pub fn plain_plan(show: Show, jobs: [Job]) -> List<Setup> {
+pub fn plain_plan(show: Show, jobs: [Job], present: Int) -> List<Setup> {
+  presses = show.calling.presses
   crew_call = Int(show.details.crew_call.hour) * 60 + show.details.crew_call.minute
   var clock = Int(show.details.on_air.hour) * 60 + show.details.on_air.minute
-  var on_camera = Map<Int, Segment>(), busy = Set<(Text, Int)>(), found = List<Setup>()
+  if not presses.is_empty() { clock = presses[0] }
+
+  // The segments that the cameras left at each minute. One that lasted no time still closes a
+  // window.
+  var left = Map<Int, List<Segment>>(), busy = Set<(Text, Int)>(), found = List<Setup>()
   for segment in show.segments {
     if segment.is_standby { continue }
     var opens = clock
-    while opens > crew_call
-        and (segment.area_id is none or on_camera.get(opens - 1)?.area_id != segment.area_id) {
-      opens -= 1
-    }
+    while opens > crew_call and last_in_area(left, opens, segment) is none { opens -= 1 }
+
+    var end = clock + segment.minutes
+    if found.size + 1 < presses.size { end = presses[found.size + 1] }
+    while found.size + 1 == presses.size and end < present { end += 1 }
 
     window = Span { from: opens, until: clock }
     found.push(Setup {
       segment,
-      airtime: Span { from: clock, until: clock + segment.minutes },
+      airtime: Span { from: clock, until: end },
       window,
-      previous: on_camera.get(opens - 1),
+      previous: last_in_area(left, opens, segment),
       jobs: plain_times(jobs.filter(job => job.segment_id == segment.id), window, edit busy),
     })
 
-    for _ in 0..segment.minutes {
-      on_camera[clock] = segment
-      clock += 1
-    }
+    left.get_or_insert(end, []).push(segment)
+    clock = end
   }
 
   found
+}
+
+fn last_in_area(left: Map<Int, List<Segment>>, minute: Int, segment: Segment) -> Segment? {
+  if segment.area_id is none { return none }
+  (try left.get(minute)).last_where(it => it.area_id == segment.area_id)
 }
 
 // `busy` has each minute in which a stagehand has a job.

@@ -1,5 +1,5 @@
 import time
-import ./drawn_shows { DrawnShow }
+import ./drawn_shows { DrawnCalling, DrawnShow }
 import ./plain_plan { plain_plan }
 import ./running_order { Title, at_seven, segment }
 import ./spans { Minutes }
@@ -70,7 +70,12 @@ test "every job gets the time that a plain plan gives it, or the same reason for
   drawn: DrawnShow,
 ) {
   (show, jobs) = (drawn.show(), drawn.all_jobs())
-  expect setups(show.running_order(), jobs) == plain_plan(show, jobs)
+  expect setups(show.running_order(), jobs) == plain_plan(show, jobs, 0)
+}
+
+test "so does every job in a show that's being called" (drawn: DrawnShow, calling: DrawnCalling) {
+  ((show, minute), jobs) = (calling.applied_to(drawn.show()), drawn.all_jobs())
+  expect setups(show.order_at(minute), jobs) == plain_plan(show, jobs, minute)
 }
 
 type Short = Int where 1 <= it <= 9

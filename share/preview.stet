@@ -5,6 +5,7 @@ part preview_proof
 import ./episode { Show }
 import ./plan { Setup, TimedJob }
 import ./running_order { Segment }
+import ./spans { ClockMinute }
 import ./stage_jobs { Job, JobDetails }
 
 pub type Outcome =
@@ -35,9 +36,10 @@ pub data Preview {
   to_check_again: List<AffectedJob>,
 }
 
-pub fn Preview.new(before: Show, after: Show, jobs: [Job]) -> Preview {
-  spec old_plan = plan.setups(before.running_order(), jobs)
-  spec new_plan = plan.setups(after.running_order(), jobs)
+// `minute` only matters while a segment is overrunning.
+pub fn Preview.new(before: Show, after: Show, jobs: [Job], minute: ClockMinute) -> Preview {
+  spec old_plan = plan.setups(before.order_at(minute), jobs)
+  spec new_plan = plan.setups(after.order_at(minute), jobs)
   claim result.before == before and result.after == after
 
   // Every setup that wouldn't fit is in the preview.
@@ -76,8 +78,8 @@ pub fn Preview.new(before: Show, after: Show, jobs: [Job]) -> Preview {
     result.to_check_again.count(it => it.id == id) <= times_in(new_plan, id)
   }
 
-  was = plan.setups(before.running_order(), jobs)
-  now = plan.setups(after.running_order(), jobs)
+  was = plan.setups(before.order_at(minute), jobs)
+  now = plan.setups(after.order_at(minute), jobs)
   Preview {
     before,
     after,

@@ -1,4 +1,4 @@
-import ./drawn_shows { DrawnShow, DrawnStep, Place }
+import ./drawn_shows { DrawnCalling, DrawnShow, DrawnStep, Place }
 import ./plain_plan { plain_plan }
 import ./plan { job }
 import ./reshuffle { Change, apply, change_to, revising, sample_episode }
@@ -10,7 +10,7 @@ fn preview_of(earlier: [Change], changes: [Change]) -> Preview {
     job("Clear", "Curry", 4, "sam"), job("Lay", "Curry", 5, "jo"), job("Drums", "Band", 5, "jo"),
   ]
   before = apply(sample_episode(), earlier)
-  Preview(before, apply(before, changes), jobs)
+  Preview(before, apply(before, changes), jobs, 0)
 }
 
 fn summary(preview: Preview) -> List<Text> {
@@ -63,11 +63,13 @@ test "a change can need a stagehand in two places, though both setups fit" {
 
 test "a preview shows how two plain plans differ, in the show's order and with nothing twice" (
   drawn: DrawnShow,
+  calling: DrawnCalling?,
   steps: List<(Place, DrawnStep)>,
 ) {
-  (before, jobs) = (drawn.show(), drawn.all_jobs())
+  (before, minute) = calling?.applied_to(drawn.show()) else (drawn.show(), 0)
+  jobs = drawn.all_jobs()
   after = apply(before, drawn.changes(steps))
-  (old_plan, new_plan) = (plain_plan(before, jobs), plain_plan(after, jobs))
+  (old_plan, new_plan) = (plain_plan(before, jobs, minute), plain_plan(after, jobs, minute))
   var lines = List<Text>(), clashing = List<Text>()
   for setup in new_plan {
     was = old_plan.first_where(it => it.segment.id == setup.segment.id)
@@ -91,6 +93,6 @@ test "a preview shows how two plain plans differ, in the show's order and with n
     lines.push("{setup.segment.title} {outcome}: {needs} in {has}, was {had else -1} [{lost}]")
   }
 
-  preview = Preview(before, after, jobs)
+  preview = Preview(before, after, jobs, minute)
   expect summary(preview) == lines and preview.new_clashes.map(it => it.id) == clashing
 }

@@ -53,17 +53,23 @@ spec fn times_in(setups: [Setup], job_id: Str) -> Int {
 }
 
 // Given each job and each segment once, a preview names a job to check once, and a clash too.
-pub proof fn names_no_job_twice(before: Show, after: Show, jobs: [Job], job: Job) {
+pub proof fn names_no_job_twice(
+  before: Show,
+  after: Show,
+  jobs: [Job],
+  minute: ClockMinute,
+  job: Job,
+) {
   require jobs.filter(it => it.id == job.id) == [job]
   require after.segments.count(it => it.id == job.segment_id) <= 1
 
-  claim if Preview(before, after, jobs) returns preview {
+  claim if Preview(before, after, jobs, minute) returns preview {
     preview.to_check_again.count(it => it.id == job.id) <= 1
       and preview.new_clashes.count(it => it.id == job.id) <= 1
   }
 
-  spec setups = plan.setups(after.running_order(), jobs)
-  spec segments = after.running_order().segments
+  spec setups = plan.setups(after.order_at(minute), jobs)
+  spec segments = after.order_at(minute).segments
   prove segments.count(it => it.id == job.segment_id) <= 1
   times_so_far(setups, segments, jobs, job, setups.size)
 }
@@ -92,12 +98,13 @@ pub proof fn warns_of_each_lost_job(
   before: Show,
   after: Show,
   jobs: [Job],
+  minute: ClockMinute,
   from: Size,
   to: Size,
   at: Size,
 ) {
-  spec old_plan = plan.setups(before.running_order(), jobs)
-  spec new_plan = plan.setups(after.running_order(), jobs)
+  spec old_plan = plan.setups(before.order_at(minute), jobs)
+  spec new_plan = plan.setups(after.order_at(minute), jobs)
 
   require from < old_plan.size and to < new_plan.size
 
@@ -107,7 +114,7 @@ pub proof fn warns_of_each_lost_job(
   require earlier(old_plan, now) == was and at < now.jobs.size and at < was.jobs.size
   require now.jobs[at].timing is :squeezed_out and was.jobs[at].timing is not :squeezed_out
 
-  claim if Preview(before, after, jobs) returns preview {
+  claim if Preview(before, after, jobs, minute) returns preview {
     any effect in preview.effects {
       effect.outcome is :squeezed
         and any lost in effect.squeezed_out { lost.is_for(now.jobs[at].job) }
@@ -115,14 +122,14 @@ pub proof fn warns_of_each_lost_job(
   }
 
   prove now.jobs.map(it => it.job)
-    == jobs.filter(job => job.segment_id == after.running_order().segments[to].id)
-  prove before.running_order().segments[from].id == after.running_order().segments[to].id
+    == jobs.filter(job => job.segment_id == after.order_at(minute).segments[to].id)
+  prove before.order_at(minute).segments[from].id == after.order_at(minute).segments[to].id
   prove was.jobs.map(it => it.job) == now.jobs.map(it => it.job)
   prove was.jobs[..at + 1].sum(it => it.job.details.minutes)
     == now.jobs[..at + 1].sum(it => it.job.details.minutes)
   prove now.window.minutes() < was.window.minutes()
   prove shortfall(now) > 0 and shortfall(now) > shortfall(was)
-  prove if Preview(before, after, jobs) returns preview {
+  prove if Preview(before, after, jobs, minute) returns preview {
     any it in preview.effects { it.is_true_of(was, now) }
   }
 

@@ -1,5 +1,5 @@
 // When each segment is on camera, and when its area is free to be set up.
-import ./spans { MinuteOfDay, Minutes, Span }
+import ./spans { ClockMinute, MinuteOfDay, Minutes, Span }
 
 // Far more than a morning has room for. It bounds the work of planning a show.
 pub const max_segments = 200
@@ -30,24 +30,40 @@ pub fn Segment.shares_area_with(self, other: Segment) -> Bool {
   @area_id is not none and @area_id == other.area_id
 }
 
-// The segments that go out, one straight after another.
-pub data RunningOrder { crew_call: MinuteOfDay, on_air: MinuteOfDay, segments: List<Segment> }
-  where crew_call <= on_air
+// When each segment really started, in order. One press more than there are segments ends the show.
+pub type Presses = List<ClockMinute> where it.is_sorted()
+
+// The segments that go out, one straight after another. `overrun` is how far past its planned
+// length the one on air has gone.
+pub data RunningOrder {
+  crew_call: MinuteOfDay,
+  on_air: MinuteOfDay,
+  segments: List<Segment>,
+  presses: Presses = [],
+  overrun: Size = 0,
+} where crew_call <= on_air and (presses.is_empty() or crew_call <= presses[0])
 
 pub fn RunningOrder.start(self, index: Size) -> Int {
   require index <= @segments.size
 
-  @on_air + @segments[..index].sum(segment => segment.minutes)
+  if index < @presses.size { return @presses[index] }
+  latest = @presses.last() else return @on_air + @segments[..index].sum(it => it.minutes)
+  latest + @overrun + @segments[@presses.size - 1..index].sum(it => it.minutes)
 }
 
 pub fn RunningOrder.broadcast(self) -> Span {
-  Span { from: @on_air, until: @start(@segments.size) }
+  Span { from: @start(0), until: @start(@segments.size) }
+}
+
+// The segment that has been called, and whose following press hasn't come.
+pub fn RunningOrder.called_segment(self) -> read Segment? {
+  if @presses.is_empty() { none } else { @segments.get(@presses.size - 1) }
 }
 
 pub fn RunningOrder.airtime(self, index: Size) -> Span {
   require index < @segments.size
-  claim result.until - result.from == @segments[index].minutes
-  claim if index == 0 { result.from == @on_air }
+  claim if index >= @presses.size { result.until - result.from == @segments[index].minutes }
+  claim if index == 0 and @presses.is_empty() { result.from == @on_air }
   claim result.from == @start(index) and result.until == @start(index + 1)
 
   Span { from: @start(index), until: @start(index + 1) }

@@ -6,6 +6,9 @@ pub const minutes_per_day = 24 * 60
 pub type Minutes = Int where 1 <= it <= 240, "Enter whole minutes, from 1 to 240."
 pub type MinuteOfDay = Int where 0 <= it < 24 * 60
 
+// What a device's clock says. It can be wrong by any amount that a calendar has room for.
+pub type ClockMinute = Int where -6_000_000_000 <= it <= 6_000_000_000
+
 // A stretch of time, which includes `from` and stops just short of `until`.
 pub data Span { from: Int, until: Int }
 

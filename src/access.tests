@@ -72,8 +72,8 @@ fn try_awkward_calls(outsiders: [TestClient], board: shows.Board) {
     _ = outsider.post_call(Server.shows.copy_to(board.id, friday))
     _ = outsider.post_call(Server.shows.update(board.id, Edit.of(tuesday, friday)))
     _ = outsider.post_call(deleting_show(board))
-    unchanged = Preview(board.show, board.show, board.jobs)
-    _ = outsider.post_call(Server.segments.publish(board.id, [], Seen.of(unchanged)))
+    unchanged = Preview(board.show, board.show, board.jobs, 0)
+    _ = outsider.post_call(Server.segments.publish(board.id, [], 0, Seen.of(unchanged)))
   }
 }
 

@@ -86,8 +86,8 @@ fn perform(edit db: State, edit tx: saved_state.Tx, show: Show, action: Action) 
     :move(_) => _ = shows.update(edit db, edit tx, id, Edit.of(show.details, after.details))
     :add(is_short) => _ = segments.add(edit db, edit tx, id, segment("", is_short, false).details())
     :swap_standby(places) => {
-      seen = Seen.of(Preview(show, after, []))
-      segments.publish(edit db, edit tx, id, changes_for(show, places), seen)
+      seen = Seen.of(Preview(show, after, [], 0))
+      segments.publish(edit db, edit tx, id, changes_for(show, places), 0, seen)
     }
   }
 }

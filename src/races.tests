@@ -110,7 +110,7 @@ fn Target.changes(self, first: Board, action: ProducerAction) -> List<Change> {
 }
 
 fn preview_of(board: Board, changes: [Change]) -> Preview {
-  Preview(board.show, reshuffle.apply(board.show, changes), board.jobs)
+  Preview(board.show, reshuffle.apply(board.show, changes), board.jobs, 0)
 }
 
 fn briefing(first: Board, seen: Board) -> Briefing {
@@ -142,7 +142,7 @@ fn answer(client: TestClient, first: Board, request: Request) -> Answer {
     :producer(:delete_show) => client.send(deleting_show(seen))
     :producer(it) => {
       changes = target.changes(first, it)
-      client.send(Server.segments.publish(id, changes, Seen.of(preview_of(seen, changes))))
+      client.send(Server.segments.publish(id, changes, 0, Seen.of(preview_of(seen, changes))))
     }
   }
 

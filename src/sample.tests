@@ -157,8 +157,9 @@ pub fn Sample.retiming(self, title: Str, minutes: Minutes) -> ExportCall<JobDeta
 pub fn Sample.publishing(self, title: Str, step: Step) -> ExportCall<()> {
   board = @board()
   changes: List<Change> = [Change { segment_id: @segment(title).id, step }]
-  seen = Preview(board.show, reshuffle.apply(board.show, changes), board.jobs)
-  Server.segments.publish(@id, changes, Seen.of(seen))
+  minute = (Clock.now() - board.show.details.date.start_of_day()).ms().floor_div(60_000)
+  seen = Preview(board.show, reshuffle.apply(board.show, changes), board.jobs, minute)
+  Server.segments.publish(@id, changes, minute, Seen.of(seen))
 }
 
 pub fn Sample.revising(self, title: Str, to: SegmentDetails) -> ExportCall<()> {

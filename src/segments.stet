@@ -4,6 +4,7 @@ import server/backend { Tx }
 import ../share/preview { Preview }
 import ../share/reshuffle { Change }
 import ../share/running_order { Segment, SegmentDetails, max_segments }
+import ../share/spans { ClockMinute }
 import ./state { Crew, SavedShow, State }
 
 // A new segment goes at the end, where it can't shorten any window.
@@ -23,12 +24,14 @@ export mutation add(edit db: State, edit tx: Tx, show_id: Text, details: Segment
 }
 
 // A reshuffle may squeeze setups out, since that's the producer's call, but only those that they
-// were shown. `seen` comes from the browser, so it's compared and never saved.
+// were shown. `seen` comes from the browser, so it's compared and never saved. `minute` is the one
+// that it was drawn for, so that the clock doesn't put it out of date.
 export mutation publish(
   edit db: State,
   edit tx: Tx,
   show_id: Text,
   changes: List<Change>,
+  minute: ClockMinute,
   seen: Seen<Preview>,
 ) {
   // What the producer saw is the preview of what has happened, with the jobs as they are now.
@@ -36,7 +39,7 @@ export mutation publish(
     (old db).saved_show(show_id) is some(was)
       and db.saved_show(show_id) is some(now)
       and now.shown() == reshuffle.apply(was.shown(), changes)
-      and seen.value == Preview(was.shown(), now.shown(), (old db).saved_jobs(show_id))
+      and seen.value == Preview(was.shown(), now.shown(), (old db).saved_jobs(show_id), minute)
   }
 
   claim db.has_same_jobs(old db)
@@ -46,7 +49,7 @@ export mutation publish(
   after = reshuffle.apply(saved.shown(), changes)
   for segment in after.segments { check_area(db, crew, segment.area_id) }
   seen.check_unchanged(
-    Preview(saved.shown(), after, db.jobs_of(crew, show_id)),
+    Preview(saved.shown(), after, db.jobs_of(crew, show_id), minute),
     message: "The show or its jobs have changed since that preview. Check it again, then publish.",
   )
   db.put_show(show_id, SavedShow { ..saved, segments: after.segments })

@@ -32,7 +32,7 @@ fn sample_state() -> State {
 // These shows, whether or not they overlap. Their ids are their titles.
 pub fn state_with(shows: [Show]) -> State {
   var db = State {}
-  for Show { details, segments } in shows {
+  for Show { details, segments, .. } in shows {
     db.shows.put(details.title, SavedShow { details, segments })
   }
 

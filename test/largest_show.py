@@ -131,7 +131,7 @@ def drop_first_segment(producer, board, effects):
     after = {**before, "segments": [{**first, "is_standby": True}, *rest]}
     seen = dict(before=before, after=after, effects=effects, new_clashes=[], to_check_again=[])
     changes = [{"segment_id": first["id"], "step": "drop"}]
-    producer.call("segments/publish", show_id=board["id"], changes=changes, seen=seen)
+    producer.call("segments/publish", show_id=board["id"], changes=changes, minute=0, seen=seen)
     assert producer.call("shows/board", id=board["id"]) == {**board, "show": after}
 
 

@@ -90,7 +90,8 @@ pub view EditShowDialog(board: Board, on.close) {
 
 // A later crew call shortens each area's first window, and a new day casts doubt on finished work.
 view EditWarnings(board: Board, details: ShowDetails) {
-  live preview = Preview(board.show, Show { ..board.show, details }, board.jobs)
+  live minute = wall_clock.minute_on(board.show.details.date)
+  live preview = Preview(board.show, Show { ..board.show, details }, board.jobs, @minute)
   live squeezed = @preview.with_outcome(:squeezed)
   live clashing = @preview.new_clashes.map(it => "“{it.details.title}”")
   live in_doubt = @preview.to_check_again.map(it => "“{it.details.title}”")

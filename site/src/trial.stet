@@ -7,16 +7,18 @@ import ../../share/reshuffle { Change, Step }
 import ../../src/segments
 import ../../src/shows { Board }
 import ./morning { Morning }
+import ./wall_clock
 
 pub helper trial_of(morning: Morning) {
   live board = morning.board
+  live minute = wall_clock.minute_on(@board.show.details.date)
   pub var changes: List<Change> = []
   live show = reshuffle.apply(@board.show, @changes)
 
   pub live is_open = not @changes.is_empty()
   pub live published = morning
   pub live outcome = Morning(Board { ..@board, show: @show })
-  pub live preview = Preview(@board.show, @show, @board.jobs)
+  pub live preview = Preview(@board.show, @show, @board.jobs, @minute)
   pub live is_publishing = publish.running
 
   pub fn change(segment_id: Str, step: Step) { @changes.push(Change { segment_id, step }) }
@@ -33,7 +35,7 @@ pub helper trial_of(morning: Morning) {
   pub action publish(seen: Seen<Preview>) {
     skip if running
 
-    await Server.segments.publish(@board.id, @changes, seen)
+    await Server.segments.publish(@board.id, @changes, @minute, seen)
     @changes.clear()
     toasts.show("The new running order is with the crew.", kind: :success)
   }

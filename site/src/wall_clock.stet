@@ -1,6 +1,7 @@
 // The time on this device, which is taken to be the studio's.
 import locale
 import time
+import ../../share/spans { ClockMinute }
 
 var now = Clock.now()
 
@@ -14,7 +15,7 @@ task keep_time {
 pub live today = locale.local_date(@now) else time.date(@now)
 
 // The current minute as a show on that day counts it, which is negative until the day has begun.
-pub fn minute_on(day: time.Date) -> Int {
+pub fn minute_on(day: time.Date) -> ClockMinute {
   on_the_wall = @now + (locale.utc_offset(@now) else 0s)
   (on_the_wall - day.start_of_day()).ms().floor_div(60_000)
 }

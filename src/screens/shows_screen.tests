@@ -123,7 +123,7 @@ test "whatever the crew call, the dialog names each job that would lose its time
       tab.type("Crew call", "06:{minute}")
       board.show.details.crew_call = time.TimeOfDay.of(6, minute, 0) else never
       warnings = tab.texts(css("dialog .alert")).join(" ")
-      for setup in plain_plan(board.show, board.jobs) {
+      for setup in plain_plan(board.show, board.jobs, 0) {
         is_squeezed = setup.jobs.any(it => it.timing is :squeezed_out)
         expect warnings.contains(setup.segment.title) == is_squeezed
         for it in setup.jobs {

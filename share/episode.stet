@@ -23,6 +23,11 @@ pub data Show { details: ShowDetails, segments: List<Segment> = [], calling: Cal
 
 pub fn Show.is_called(self) -> Bool { not @calling.presses.is_empty() }
 
+// From "Go on air" until "End show". A show that nobody calls never is, whatever the clock says.
+pub fn Show.is_on_air(self) -> Bool { 1 <= @calling.presses.size <= @running_order().segments.size }
+
+pub fn Show.has_ended(self) -> Bool { @is_called() and not @is_on_air() }
+
 // The show as it's planned, which is what books the studio.
 pub fn Show.running_order(self) -> RunningOrder {
   claim result.presses.is_empty()

@@ -16,10 +16,11 @@ fn admit(rank: Int) -> Crew {
 pub fn viewer(user: User) -> Crew { admit(user.role) }
 pub fn author(tx: Tx) -> Crew { admit(tx.role) }
 
-pub type Duty = order_show | plan_jobs | arrange_studio | let_in | appoint
+pub type Duty = order_show | call_show | plan_jobs | arrange_studio | let_in | appoint
 
 table may(role: Role, duty: Duty) -> Bool {
   :producer                   | :order_show     => true
+  :producer or :floor_manager | :call_show      => true
   :floor_manager              | :plan_jobs      => true
   :producer or :floor_manager | :arrange_studio => true
   :producer or :floor_manager | :let_in         => true
@@ -29,6 +30,7 @@ table may(role: Role, duty: Duty) -> Bool {
 
 table refusal(duty: Duty) -> Str {
   :order_show     => "Only the producer can change a show or its running order."
+  :call_show      => "Only the producer or the floor manager can call a show."
   :plan_jobs      => "Only the floor manager can plan jobs."
   :arrange_studio => "Only the producer or the floor manager can change the studio's areas."
   :let_in         => "Only the producer or the floor manager can add people to the crew."

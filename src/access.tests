@@ -3,6 +3,7 @@ import server/access_test { Customer }
 import server/request_search
 import server/scenarios { TestClient, anonymous }
 import server/two_worlds
+import ../share/calling { Prompt }
 import ../share/preview { Preview }
 import ../share/studio { AreaName }
 import ./account { joined, signed_in }
@@ -12,6 +13,7 @@ import ./sample { Sample, deleting_show, morning_of, sample_show }
 import ./shows
 import ./areas
 import ./jobs
+import ./presses
 import ./segments
 
 // The crew all work on the same shows, so every route is `:shared`, and this tests the roles. It
@@ -74,6 +76,7 @@ fn try_awkward_calls(outsiders: [TestClient], board: shows.Board) {
     _ = outsider.post_call(deleting_show(board))
     unchanged = Preview(board.show, board.show, board.jobs, 0)
     _ = outsider.post_call(Server.segments.publish(board.id, [], 0, Seen.of(unchanged)))
+    _ = outsider.post_call(Server.presses.press(board.id, Seen.of(Prompt(board.show)), 420))
   }
 }
 
@@ -84,7 +87,7 @@ const for_reading_shows =
   "/_calls/shows/board /_calls/shows/list /_calls/shows/upcoming /_calls/jobs/count_repeatable"
 
 const for_crew = "{for_accounts} /_calls/areas/list {for_reading_shows} /_calls/jobs/set_done /_calls/people/stagehands"
-const for_managers = "{for_crew} /_calls/areas/* /_calls/jobs/* /_calls/people/*"
+const for_managers = "{for_crew} /_calls/areas/* /_calls/jobs/* /_calls/people/* /_calls/presses/*"
 
 fn set_up_crew(name: Str) -> Customer {
   (producer, newcomer, signed_out) = (signed_in("producer"), joined(name), joined("old-{name}"))
@@ -127,6 +130,8 @@ fn use_each_route(show: Sample, name: Str, month: Str, stagehand_id: Str) {
   spare = show.job("Dust")
   show.manager.send(Server.jobs.put_ahead(show.id, spare.id, show.job("Wipe").id))
   show.manager.send(Server.jobs.delete(show.id, spare.id, Seen.of(spare.details)))
+  show.press_at(["07:00"])
+  show.manager.send(show.taking_back())
   show.producer.send(show.publishing("Pancakes", :drop))
   show.producer.send(show.deleting("Pancakes"))
   copy_id = show.producer.send(Server.shows.copy_to(show.id, morning_of("{month}-04")))

@@ -15,6 +15,11 @@ pub fn State.put_show(edit self, id: Str, take show: SavedShow) {
   @shows.put(id, show)
 }
 
+pub fn State.put_calling(edit self, id: Str, take calling: Calling) {
+  show = @shows.get(id) else panic("a show that's being called exists")
+  @shows.put(id, SavedShow { ..show, calling })
+}
+
 pub fn State.add_job(edit self, show_id: Str, id: Str, take job: SavedJob) {
   @jobs.insert((show_id, id), job)
 }

@@ -6,6 +6,7 @@ import ./account_mail
 import ./areas
 import ./jobs
 import ./people
+import ./presses
 import ./reset
 import ./segments
 import ./shows
@@ -24,6 +25,7 @@ pub fn add(edit router: backend.Router) {
   areas.add_routes(edit router)
   jobs.add_routes(edit router)
   people.add_routes(edit router)
+  presses.add_routes(edit router)
   reset.add_routes(edit router)
   segments.add_routes(edit router)
   shows.add_routes(edit router)

@@ -4,16 +4,18 @@ import tasks
 import test_tabs { BrowserTab }
 import time
 import server/scenarios { TestClient, move_clock, wait }
+import ../share/calling { Prompt }
 import ../share/episode { ShowDetails }
 import ../share/preview { Preview }
 import ../share/reshuffle { Change, Revision, Step }
 import ../share/running_order { Segment, SegmentDetails, Title }
-import ../share/spans { Minutes }
+import ../share/spans { Minutes, minute_of }
 import ../share/stage_jobs { Job, JobDetails }
 import ./account { signed_in }
 import ./areas
 import ./jobs
 import ./people { invited }
+import ./presses
 import ./segments
 import ./shows { Board }
 
@@ -171,6 +173,22 @@ pub fn Sample.deleting(self, title: Str) -> ExportCall<()> {
   job_count = @board().jobs.count(job => job.segment_id == segment.id)
   Server.segments.delete(@id, Seen.of(segments.Deletion { segment, job_count }))
 }
+
+// The call that the button makes now, on a device whose clock says that time.
+pub fn Sample.pressing(self, hour_and_minute: Str) -> ExportCall<()> {
+  minute = minute_of(time.TimeOfDay.parse(hour_and_minute) else never)
+  Server.presses.press(@id, Seen.of(Prompt(@board().show)), minute)
+}
+
+pub fn Sample.press_at(self, times: [Str]) {
+  for it in times { @manager.send(@pressing(it)) }
+}
+
+pub fn Sample.taking_back(self) -> ExportCall<()> {
+  Server.presses.take_back(@id, Seen.of(@board().show.calling.turn))
+}
+
+pub fn Sample.presses(self) -> List<Text> { @board().show.calling.presses.map(spans.clock) }
 
 pub fn deleting_show(board: Board) -> ExportCall<()> {
   Server.shows.delete(board.id, Seen.of(shows.Deletion {

@@ -25,6 +25,7 @@ export query board(user: User, db: State, id: Text) -> Board {
     db.saved_show(id) is some(saved)
       and result.show.details == saved.details
       and result.show.segments == saved.segments
+      and result.show.calling == saved.calling
       and result.jobs == db.saved_jobs(id)
   }
 

@@ -4,6 +4,7 @@ part edits
 part job_rules
 part overlaps
 part references
+part show_rules
 
 import calls
 import time
@@ -12,7 +13,7 @@ import server/backend { User }
 import server/members
 import server/saved_state { Tx }
 import server/store
-import ../share/episode { Show, ShowDetails }
+import ../share/episode { Calling, Show, ShowDetails }
 import ../share/roles { Role }
 import ../share/running_order { Segment }
 import ../share/spans { Span, minute_of, minutes_per_day }
@@ -30,13 +31,16 @@ pub data SavedShow {
   segments: List<Segment> = [],
   copy_of: Text? = none,
   first_day: time.Date? = none,
+  calling: Calling = Calling {},
 }
 
 // Earlier releases saved ticks with no day. Only its stagehand may change a tick, so the show keeps
 // the day that they count for, which is the one that it was on before this release first edited it.
 pub fn SavedShow.day_of_undated_ticks(self) -> time.Date { @first_day else @details.date }
 
-pub fn SavedShow.shown(self) -> Show { Show { details: @details, segments: @segments } }
+pub fn SavedShow.shown(self) -> Show {
+  Show { details: @details, segments: @segments, calling: @calling }
+}
 
 pub fn SavedShow.has_segment(self, id: Str) -> Bool { @segments.any(segment => segment.id == id) }
 
@@ -124,8 +128,10 @@ pub State is saved_state.Stored {
     proved require kept_areas
 
     kept_shows = tx.keeps_rule(
-      "only a producer changes a show or its running order",
-      shows.all_changes(before.shows, (_, _, _) => role is :producer),
+      "only a producer changes a show or its running order, though a floor manager may call it",
+      shows.all_changes(before.shows, (_, was, now) => {
+        role is :producer or (is_in_charge and differs_only_in_calling(was, now))
+      }),
     )
     proved require kept_shows
 

@@ -1,6 +1,6 @@
 // These tests break each rule on purpose. The mutations never do, so nothing else would notice if a
 // rule were weakened or removed.
-import ../share/running_order { segment }
+import ../share/running_order { Presses, segment }
 import ./sample { morning_of }
 
 fn show_of(segments: List<Segment>) -> SavedShow {
@@ -66,6 +66,14 @@ test "only a producer changes a show or its running order" {
   reordered = show_of([tape(), curry()])
   expect roles_allowed(db => db.shows.put("tuesday", reordered)) == [:producer]
   expect roles_allowed(db => db.shows.put("friday", reordered)) == [:producer]
+}
+
+fn called(presses: Presses, segments: List<Segment> = [curry(), tape()]) -> SavedShow {
+  SavedShow { ..show_of(segments), calling: Calling { presses } }
+}
+
+test "only those in charge call a show" {
+  expect roles_allowed(db => db.shows.put("tuesday", called([420]))) == [:floor_manager, :producer]
 }
 
 test "a segment's area exists" {

@@ -1,0 +1,133 @@
+import server/scenarios { kill, start }
+import ../share/episode { Calling }
+import ../share/running_order { SegmentDetails }
+import ./main { play }
+import ./sample { Sample, daybreak, race, timed }
+import ./shows
+
+with scenarios
+
+test "a stagehand is refused each press, and Back" {
+  play(() => {
+    show = daybreak()
+    for at in ["07:00", "07:10", "07:20", "07:30", "07:35"] {
+      expect show.sam.send(show.pressing(at)) fails e and e.kind is :forbidden
+      show.producer.send(show.pressing(at))
+      expect show.sam.send(show.taking_back()) fails e and e.kind is :forbidden
+    }
+
+    expect show.producer.send(show.pressing("07:36")) fails e and e.message == "The show has ended."
+  })
+}
+
+test "a show goes on air from its crew call until its planned end, if it has a segment to air" {
+  play(() => {
+    show = daybreak()
+    bare = show.another(timed("Bare", "2027-03-02", "06:00", "07:00"))
+    bare.add_segment("Spare", 5, "Sofa")
+    bare.producer.send(bare.publishing("Spare", :drop))
+    for call in [show.pressing("05:59"), show.pressing("07:35"), bare.pressing("06:30")] {
+      expect show.manager.send(call) fails e and e.message.contains("between its crew call and")
+    }
+
+    at = each("06:00", "07:34")
+    show.press_at([at])
+    expect show.presses() == [at] and show.board().show.calling.planned_end == 7 * 60 + 35
+  })
+}
+
+test "two presses for the same segment count once, and a slow clock gets the last press's minute" {
+  play(() => {
+    show = daybreak()
+    show.press_at(["07:02"])
+    next = show.pressing("07:01")
+    won = race([(copy show.producer, copy next), (copy show.manager, next)])
+    expect won[0] != won[1] and show.presses() == ["07:02", "07:02"]
+    kill()
+    start([])
+    expect show.presses() == ["07:02", "07:02"]
+  })
+}
+
+test "of a press and a Back at once, just one counts" {
+  play(() => {
+    show = daybreak()
+    show.press_at(["07:00", "07:10"])
+    won = race([
+      (copy show.producer, show.pressing("07:20")),
+      (copy show.manager, show.taking_back()),
+    ])
+    expect won[0] != won[1] and show.presses().size == if won[0] { 3 } else { 1 }
+  })
+}
+
+test "a late press or Back is refused, even if the one that overtook it has been undone" {
+  play(() => {
+    show = daybreak()
+    show.press_at(["07:00"])
+    late = each(show.pressing("07:10"), show.taking_back())
+    show.press_at(["07:10"])
+    show.manager.send(show.taking_back())
+    expect show.producer.send(late) fails e and e.message == overtaken
+    expect show.presses() == ["07:00"]
+  })
+}
+
+test "a press is refused if another segment is next, but not if its own has only been edited" {
+  play(() => {
+    show = daybreak()
+    first = show.pressing("07:00")
+    show.producer.send(show.publishing("Puppies", :put_back))
+    expect show.manager.send(first) fails e and e.message == overtaken
+
+    show.press_at(["07:00"])
+    next = show.pressing("07:05")
+    crepes = SegmentDetails { ..show.segment("Pancakes").details(), title: "Crêpes", minutes: 9 }
+    show.producer.send(show.revising("Pancakes", crepes))
+    show.manager.send(next)
+
+    show.press_at(["07:14", "07:24", "07:34"])
+    end = show.pressing("07:39")
+    show.add_segment("Goodbye", 1, "Sofa")
+    expect show.manager.send(end) fails e and e.message == overtaken
+  })
+}
+
+test "Go on air is refused if the show has just gone to another day" {
+  play(() => {
+    show = daybreak()
+    first = show.pressing("07:00")
+    show.reschedule(timed("Daybreak", "2027-03-02", "06:00", "07:00"))
+    expect show.manager.send(first) fails e and e.message == overtaken
+  })
+}
+
+test "Back takes back every press in turn, and the next Go on air takes the planned end afresh" {
+  play(() => {
+    show = daybreak()
+    show.sam.send(show.ticking("Big pans", true))
+    jobs = show.board().jobs
+    times: List<Text> = ["07:00", "07:12", "07:22", "07:31", "07:36"]
+    for at in times { show.press_at([at]) }
+    for left in reverse 0..5 {
+      expect show.board().jobs == jobs
+      show.manager.send(show.taking_back())
+      expect show.presses() == times[..left]
+    }
+
+    expect show.manager.send(show.taking_back()) fails e and e.kind is :invalid
+    show.reschedule(timed("Daybreak", "2027-03-01", "06:00", "08:00"))
+    show.press_at(["08:00"])
+    expect show.board().show.calling.planned_end == 8 * 60 + 35
+  })
+}
+
+test "a copy takes no presses" {
+  play(() => {
+    show = daybreak()
+    show.press_at(["07:00", "07:12"])
+    copying = Server.shows.copy_to(show.id, timed("Daybreak", "2027-03-02", "06:00", "07:00"))
+    id = show.producer.send(copying)
+    expect Sample { ..show, id }.board().show.calling == Calling {}
+  })
+}

@@ -1,6 +1,6 @@
 // The button that calls a show, and what pressing it or Back does to the record.
 import time
-import ./episode { Calling, Show }
+import ./episode { Calling, Show, ShowDetails }
 import ./running_order { Segment }
 import ./spans { ClockMinute }
 
@@ -41,4 +41,29 @@ pub fn after_back(show: Show) -> Calling {
 
   Calling { presses, planned_end, turn } = show.calling
   Calling { presses: presses[..presses.size - 1], planned_end, turn: turn + 1 }
+}
+
+// Why `show` can't be changed into `after`, if that would alter what has gone out.
+pub fn objection(show: Show, after: Show) -> Text? {
+  if not show.is_called() { return none }
+  if after.details != ShowDetails { ..show.details, title: after.details.title } {
+    return "The show has gone on air, so its day and times can't be changed."
+  }
+
+  kept = presses_kept(show, after)
+  if kept == show.calling.presses.size { return none }
+  started = show.running_order().segments.get(kept) else return nothing_after_the_end
+  "“{started.title}” has started, so it can't be moved, dropped or given another area, and nothing can go ahead of it."
+}
+
+pub const nothing_after_the_end = "The show has ended, so nothing can be added or put back."
+
+// How many of the first presses would still be for the same segments, in the same areas.
+pub fn presses_kept(show: Show, after: Show) -> Size {
+  (was, now) = (show.running_order().segments, after.running_order().segments)
+  for i in 0..show.calling.presses.size {
+    if was.get(i)?.id != now.get(i)?.id or was.get(i)?.area_id != now.get(i)?.area_id { return i }
+  }
+
+  show.calling.presses.size
 }

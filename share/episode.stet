@@ -28,6 +28,11 @@ pub fn Show.is_on_air(self) -> Bool { 1 <= @calling.presses.size <= @running_ord
 
 pub fn Show.has_ended(self) -> Bool { @is_called() and not @is_on_air() }
 
+pub fn Show.latest_started(self) -> Segment? {
+  segments = @running_order().segments
+  segments[..min(segments.size, @calling.presses.size)].last()
+}
+
 // The show as it's planned, which is what books the studio.
 pub fn Show.running_order(self) -> RunningOrder {
   claim result.presses.is_empty()

@@ -13,7 +13,7 @@ pub data Change { segment_id: Text, step: Step }
 pub fn apply(show: Show, changes: [Change]) -> Show {
   // No segment is lost or repeated, so no job is left without one.
   claim is_permutation(ids(result.segments), ids(show.segments))
-  claim result.details == show.details
+  claim result.details == show.details and result.calling == show.calling
 
   // A segment that the producer didn't touch stays as it was.
   claim every segment in show.segments {
@@ -26,12 +26,14 @@ pub fn apply(show: Show, changes: [Change]) -> Show {
   }
 
   var segments = show.segments
-  for change in changes { apply_one(edit segments, change) }
+  latest_id = show.latest_started()?.id
+  for change in changes { apply_one(edit segments, change, latest_id) }
   Show { ..show, segments }
 }
 
-// A change to a segment that has since been deleted does nothing.
-fn apply_one(edit segments: List<Segment>, change: Change) {
+// A change to a segment that has since been deleted does nothing. `latest_id` is the segment that
+// started last, if any has.
+fn apply_one(edit segments: List<Segment>, change: Change, latest_id: Text?) {
   claim is_permutation(ids(segments), ids(old segments))
   claim every it in old segments { it.id == change.segment_id or segments.has(it) }
   claim every was in old segments {
@@ -51,7 +53,14 @@ fn apply_one(edit segments: List<Segment>, change: Change) {
     }
     :revise(revision) => revise(edit segments[at], revision)
     :drop => segments[at].is_standby = true
-    :put_back => segments[at].is_standby = false
+    :put_back => {
+      if not segments[at].is_standby { return }
+      segments[at].is_standby = false
+      if segments.find_where(it => it.id == latest_id) is some(latest) and at < latest {
+        moved = segments.remove(at)
+        segments.insert(latest, moved)
+      }
+    }
   }
 }
 

@@ -11,13 +11,19 @@ pub fn State.add_show(edit self, id: Str, take show: SavedShow) {
 }
 
 pub fn State.put_show(edit self, id: Str, take show: SavedShow) {
+  @check_record_stays(id, show)
   @check_studio_is_free(id, show)
   @shows.put(id, show)
 }
 
-pub fn State.put_calling(edit self, id: Str, take calling: Calling) {
+fn State.check_record_stays(self, id: Str, show: SavedShow) {
+  saved = @shows.get(id) else return
+  if calling.objection(saved.shown(), show.shown()) is some(why) { fail calls.invalid(why) }
+}
+
+pub fn State.put_calling(edit self, id: Str, take record: Calling) {
   show = @shows.get(id) else panic("a show that's being called exists")
-  @shows.put(id, SavedShow { ..show, calling })
+  @shows.put(id, SavedShow { ..show, calling: record })
 }
 
 pub fn State.add_job(edit self, show_id: Str, id: Str, take job: SavedJob) {
@@ -31,6 +37,10 @@ pub fn State.put_job(edit self, show_id: Str, id: Str, take job: SavedJob) {
 pub fn State.remove_job(edit self, show_id: Str, id: Str) { @jobs.remove((show_id, id)) }
 
 pub fn State.remove_show(edit self, id: Str) {
+  if @shows.get(id)?.shown().is_called() == true {
+    fail calls.invalid("The show has gone on air, so it can't be deleted.")
+  }
+
   for key in @jobs.keys_in(:under(id)) { @remove_unfinished_job(key) }
   @shows.remove(id)
 }

@@ -2,7 +2,7 @@ import server/scenarios { kill, start }
 import ../share/episode { Calling }
 import ../share/running_order { SegmentDetails }
 import ./main { play }
-import ./sample { Sample, daybreak, race, timed }
+import ./sample { Sample, daybreak, deleting_show, race, timed }
 import ./shows
 
 with scenarios
@@ -129,5 +129,75 @@ test "a copy takes no presses" {
     copying = Server.shows.copy_to(show.id, timed("Daybreak", "2027-03-02", "06:00", "07:00"))
     id = show.producer.send(copying)
     expect Sample { ..show, id }.board().show.calling == Calling {}
+  })
+}
+
+test "what has started stays as it went out, and each refusal says why" {
+  play(() => {
+    show = daybreak()
+    show.press_at(["07:00", "07:10"])
+    before = show.board()
+    (chat, weather) = (show.segment("Chat"), show.segment("Weather"))
+    in_kitchen = SegmentDetails { ..chat.details(), area_id: show.area_id("Kitchen") }
+    for (call, why) in [
+      (show.publishing("Pancakes", :move_after(weather.id)), "“Pancakes” has started"),
+      (show.publishing("Pancakes", :drop), "“Pancakes” has started"),
+      (show.publishing("Chat", :move_after(weather.id)), "“Chat” has started"),
+      (show.publishing("Chat", :drop), "“Chat” has started"),
+      (show.revising("Chat", in_kitchen), "“Chat” has started"),
+      (show.publishing("Weather", :move_before(chat.id)), "nothing can go ahead of it"),
+      (deleting_show(before), "has gone on air, so it can't be deleted"),
+    ] {
+      expect show.producer.send(call) fails e and e.message.contains(why)
+    }
+
+    for details in [
+      timed("Daybreak", "2027-03-02", "06:00", "07:00"),
+      timed("Daybreak", "2027-03-01", "06:01", "07:00"),
+      timed("Daybreak", "2027-03-01", "06:00", "07:01"),
+      timed("Daybreak", "2027-03-01", "08:00", "08:00"),
+    ] {
+      expect show.reschedule(details) fails e and e.message.contains("its day and times can't")
+    }
+
+    expect show.board() == before
+    show.reschedule(timed("Sunrise", "2027-03-01", "06:00", "07:00"))
+    show.producer.send(show.deleting("Puppies"))
+    expect show.board().show.calling == before.show.calling
+  })
+}
+
+test "after End show nothing is added or put back, but jobs are still ticked" {
+  play(() => {
+    show = daybreak()
+    show.press_at(["07:00", "07:12", "07:22", "07:31", "07:36"])
+    expect show.add_segment("Goodbye", 1, "Sofa") fails e
+      and e.message == calling.nothing_after_the_end
+    expect show.producer.send(show.publishing("Puppies", :put_back)) fails e
+      and e.message == calling.nothing_after_the_end
+    show.sam.send(show.ticking("Big pans", true))
+  })
+}
+
+test "of a press and a reshuffle that drops its segment, just one counts" {
+  play(() => {
+    show = daybreak()
+    show.press_at(["07:00"])
+    won = race([
+      (copy show.manager, show.pressing("07:13")),
+      (copy show.producer, show.publishing("Chat", :drop)),
+    ])
+    expect won[0] != won[1] and show.presses().size == if won[0] { 2 } else { 1 }
+    expect show.segment("Chat").is_standby == won[1]
+  })
+}
+
+test "a press puts even a harmless preview out of date" {
+  play(() => {
+    show = daybreak()
+    show.press_at(["07:00"])
+    dropping = show.publishing("Weather", :drop)
+    show.press_at(["07:10"])
+    expect show.producer.send(dropping) fails e and e.message.contains("since that preview")
   })
 }

@@ -1,6 +1,7 @@
 // The producer's changes to a running order.
 import calls { Seen }
 import server/backend { Tx }
+import ../share/calling
 import ../share/preview { Preview }
 import ../share/reshuffle { Change }
 import ../share/running_order { Segment, SegmentDetails, max_segments }
@@ -48,6 +49,7 @@ export mutation publish(
   saved = db.show(crew, show_id)
   after = reshuffle.apply(saved.shown(), changes)
   for segment in after.segments { check_area(db, crew, segment.area_id) }
+  if calling.objection(saved.shown(), after) is some(why) { fail calls.invalid(why) }
   seen.check_unchanged(
     Preview(saved.shown(), after, db.jobs_of(crew, show_id), minute),
     message: "The show or its jobs have changed since that preview. Check it again, then publish.",

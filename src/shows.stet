@@ -3,7 +3,7 @@ import calls { Edit, Seen }
 import fields
 import time
 import server/backend { Now, Tx, User }
-import ../share/episode { Show, ShowDetails, upcoming_count }
+import ../share/episode { Calling, Show, ShowDetails, upcoming_count }
 import ../share/stage_jobs { Job, Stagehand }
 import ../share/studio { Area }
 import ./account
@@ -87,7 +87,8 @@ export mutation create(edit db: State, edit tx: Tx, details: ShowDetails) -> Tex
   id
 }
 
-// This copies the running order. The jobs are the floor manager's, who can `jobs.repeat` them.
+// This copies the running order, and no presses. The jobs are the floor manager's, who can
+// `jobs.repeat` them.
 export mutation copy_to(
   edit db: State,
   edit tx: Tx,
@@ -97,7 +98,13 @@ export mutation copy_to(
   original = db.show(state.permit(tx, :order_show), original_id)
   check_not_past(details.date, tx.now)
   id = tx.new_id()
-  db.add_show(id, SavedShow { details, segments: original.segments, copy_of: original_id })
+  db.add_show(id, SavedShow {
+    details,
+    segments: original.segments,
+    copy_of: original_id,
+    calling: Calling {},
+  })
+
   id
 }
 

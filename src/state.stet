@@ -13,6 +13,7 @@ import server/backend { User }
 import server/members
 import server/saved_state { Tx }
 import server/store
+import ../share/calling
 import ../share/episode { Calling, Show, ShowDetails }
 import ../share/roles { Role }
 import ../share/running_order { Segment }
@@ -134,6 +135,12 @@ pub State is saved_state.Stored {
       }),
     )
     proved require kept_shows
+
+    kept_record = tx.keeps_rule(
+      "what has gone out only changes by one press, or by taking the latest back",
+      shows.all_changes(before.shows, (_, was, now) => keeps_the_record(was, now)),
+    )
+    proved require kept_record
 
     kept_plans = tx.keeps_rule(
       "only a floor manager plans jobs",

@@ -1,7 +1,7 @@
 // These tests break each rule on purpose. The mutations never do, so nothing else would notice if a
 // rule were weakened or removed.
 import ../share/running_order { Presses, segment }
-import ./sample { morning_of }
+import ./sample { morning_of, timed }
 
 fn show_of(segments: List<Segment>) -> SavedShow {
   SavedShow { details: morning_of("2027-03-02"), segments }
@@ -39,6 +39,17 @@ pub fn state_with(shows: [Show]) -> State {
   db
 }
 
+// Returns whether the rules let a producer change Friday's show from `was` to `now`.
+fn may_become(was: SavedShow?, now: SavedShow?) -> Bool {
+  var before = sample_state()
+  before.areas.insert("sofa", SavedArea { name: "Sofa", hue: 2 })
+  var after = copy before, tx = saved_state.fake_tx("pat", Moment.epoch(), Role.producer.rank())
+  if was is some(show) { before.shows.put("friday", show) }
+  if now is some(show) { after.shows.put("friday", show) }
+  saved_state.run_rules(before, after, edit tx)
+  tx.broken_rule is none
+}
+
 // Returns whether the rules let this person make the edit to `sample_state`.
 fn is_allowed(user_id: Str, role: Role, make_edit: fn(edit State)) -> Bool {
   before = sample_state()
@@ -74,6 +85,38 @@ fn called(presses: Presses, segments: List<Segment> = [curry(), tape()]) -> Save
 
 test "only those in charge call a show" {
   expect roles_allowed(db => db.shows.put("tuesday", called([420]))) == [:floor_manager, :producer]
+}
+
+test "the record only gains a press or loses its latest, and nothing else changes as it does" {
+  on_tape = called([420, 427])
+  expect may_become(on_tape, called([420])) and may_become(on_tape, called([420, 427, 427]))
+  var sooner = called([420])
+  sooner.calling.planned_end = 400
+  rewritten: SavedShow? = each(
+    none,
+    called([]),
+    called([421]),
+    called([420, 428]),
+    called([420, 428, 430]),
+    called([420], [curry()]),
+    sooner,
+  )
+  expect not may_become(on_tape, rewritten) and not may_become(none, called([420]))
+}
+
+test "what has gone out keeps its order, its areas and its day" {
+  on_curry = called([420])
+  expect may_become(on_curry, called([420], [Segment { ..curry(), title: "Dal", minutes: 1 }]))
+  rewritten = each(
+    called([420], [tape(), curry()]),
+    called([420], [Segment { ..curry(), is_standby: true }, tape()]),
+    called([420], [Segment { ..curry(), area_id: "sofa" }, tape()]),
+    SavedShow { ..on_curry, details: morning_of("2027-03-05"), first_day: on_curry.details.date },
+    SavedShow { ..on_curry, details: timed("Daybreak", "2027-03-02", "06:31", "07:00") },
+    SavedShow { ..on_curry, details: timed("Daybreak", "2027-03-02", "06:30", "07:01") },
+  )
+  expect not may_become(on_curry, rewritten)
+  expect not may_become(called([420, 427], [curry()]), called([420, 427]))
 }
 
 test "a segment's area exists" {

@@ -21,9 +21,14 @@ fn State.check_record_stays(self, id: Str, show: SavedShow) {
   if calling.objection(saved.shown(), show.shown()) is some(why) { fail calls.invalid(why) }
 }
 
-pub fn State.put_calling(edit self, id: Str, take record: Calling) {
-  show = @shows.get(id) else panic("a show that's being called exists")
-  @shows.put(id, SavedShow { ..show, calling: record })
+// The studio is booked by planned times, so all that can be in the way is another show on air.
+pub fn State.put_calling(edit self, crew: Crew, id: Str, take record: Calling) {
+  show = SavedShow { ..@show(crew, id), calling: record }
+  if show.shown().is_on_air() and @other_on_air(crew, id) is some(other) {
+    fail calls.invalid("“{other.title}” is on air. Only one show can be on air at once.")
+  }
+
+  @shows.put(id, show)
 }
 
 pub fn State.add_job(edit self, show_id: Str, id: Str, take job: SavedJob) {

@@ -21,6 +21,20 @@ pub fn State.overlaps_of(self, crew: Crew, id: Str) -> List<Overlap> {
     .map(it => Overlap { id: it.id, title: it.details.title, held: it.label() })
 }
 
+pub data OnAir { id: Text, title: Text }
+
+// The show that's being called, unless that's this one.
+pub fn State.other_on_air(self, _crew: Crew, id: Str) -> OnAir? {
+  claim every other_id: Text {
+    if other_id != id and @is_on_air(other_id) { result is not none }
+  }
+
+  ids = @shows.all_with_key(it => it.on_air, on_air_key).keys()
+  other_id = try ids.first_where(it => it != id)
+  title = @shows.read(other_id, it => it.details.title) else panic("an index only has rows that exist")
+  OnAir { id: other_id, title }
+}
+
 // Refuses to save `show` under `id` if it would share a minute that it doesn't share already.
 fn State.check_studio_is_free(self, id: Str, show: SavedShow) {
   claim if succeeds {

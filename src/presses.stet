@@ -30,7 +30,8 @@ export mutation press(
 
   claim db.has_same_jobs(old db)
 
-  show = db.show(state.permit(tx, :call_show), show_id).shown()
+  crew = state.permit(tx, :call_show)
+  show = db.show(crew, show_id).shown()
   seen.check_unchanged(Prompt(show), message: overtaken)
   if not calling.offers_press(show, minute) {
     fail calls.invalid(
@@ -42,7 +43,7 @@ export mutation press(
     )
   }
 
-  db.put_calling(show_id, calling.after_press(show, minute))
+  db.put_calling(crew, show_id, calling.after_press(show, minute))
 }
 
 // `seen` is the turn that the page was showing.
@@ -57,8 +58,9 @@ export mutation take_back(edit db: State, edit tx: Tx, show_id: Text, seen: Seen
 
   claim db.has_same_jobs(old db)
 
-  show = db.show(state.permit(tx, :call_show), show_id).shown()
+  crew = state.permit(tx, :call_show)
+  show = db.show(crew, show_id).shown()
   seen.check_unchanged(show.calling.turn, message: overtaken)
   if not show.is_called() { fail calls.invalid("There's no press to take back.") }
-  db.put_calling(show_id, calling.after_back(show))
+  db.put_calling(crew, show_id, calling.after_back(show))
 }

@@ -2,7 +2,7 @@ import server/scenarios { kill, start }
 import ../share/episode { Calling }
 import ../share/running_order { SegmentDetails }
 import ./main { play }
-import ./sample { Sample, daybreak, deleting_show, race, timed }
+import ./sample { Sample, daybreak, deleting_show, late_show, race, timed }
 import ./shows
 
 with scenarios
@@ -199,5 +199,47 @@ test "a press puts even a harmless preview out of date" {
     dropping = show.publishing("Weather", :drop)
     show.press_at(["07:10"])
     expect show.producer.send(dropping) fails e and e.message.contains("since that preview")
+  })
+}
+
+test "overrunning refuses nothing, but a press or a Back that would put two shows on air is refused" {
+  play(() => {
+    show = daybreak()
+    late = late_show(show)
+    show.press_at(["07:10", "07:20", "07:30", "07:40"])
+    expect show.board().overlaps.is_empty() and show.board().other_on_air is none
+    expect late.board().overlaps.is_empty() and late.board().other_on_air?.title == "Daybreak"
+    expect late.press_at(["07:41"]) fails e and e.message.contains("“Daybreak” is on air.")
+    expect show.add_segment("Goodbye", 1, "Sofa") fails e
+      and e.message.contains("“Late” has the studio")
+
+    show.press_at(["07:45"])
+    expect late.board().other_on_air is none
+    late.press_at(["07:50"])
+    expect show.manager.send(show.taking_back()) fails e and e.message.contains("“Late” is on air.")
+    late.press_at(["08:00"])
+    show.manager.send(show.taking_back())
+  })
+}
+
+test "a show that runs under still holds its planned time" {
+  play(() => {
+    show = daybreak()
+    show.press_at(["06:00", "06:01", "06:02", "06:03", "06:04"])
+    expect show.another(timed("Late", "2027-03-01", "07:34", "08:00")) fails e
+      and e.message.contains("“Daybreak” has the studio on 1 March 2027, 06:00–07:35.")
+  })
+}
+
+test "of two shows that go on air at once, just one does" {
+  play(() => {
+    show = daybreak()
+    late = late_show(show)
+    show.press_at(["07:00", "07:10", "07:20", "07:30", "07:35"])
+    won = race([
+      (copy show.manager, show.taking_back()),
+      (copy show.producer, late.pressing("07:36")),
+    ])
+    expect won[0] != won[1] and [show, late].map(it => it.board().show.is_on_air()) == won
   })
 }

@@ -38,8 +38,21 @@ spec fn State.holds(self, show_id: Str, minute: Int) -> Bool {
   @shows.row(show_id) is some(show) and show.shown().holds(minute)
 }
 
+spec fn State.has_one_on_air_at_most(self) -> Bool {
+  every a: Text {
+    every b: Text {
+      if @is_on_air(a) and @is_on_air(b) { a == b }
+    }
+  }
+}
+
+pub spec fn State.is_on_air(self, show_id: Str) -> Bool {
+  @shows.row(show_id) is some(show) and show.shown().is_on_air()
+}
+
 pub proof fn new_state_is_whole() {
   claim State {}.has_every_jobs_segment() and State {}.has_every_segments_area()
+  claim State {}.has_one_on_air_at_most()
 }
 
 // Claims in other modules read the private tables by these.

@@ -96,6 +96,14 @@ pub fn daybreak() -> Sample {
   sample
 }
 
+// Its crew are called for the minute at which Daybreak is planned to end.
+pub fn late_show(after: Sample) -> Sample {
+  late = after.another(timed("Late", "2027-03-01", "07:35", "08:00"))
+  late.add_segment("Waffles", 10, "Kitchen")
+  late.add_job("Waffles", "Irons", 5, late.id_of("Sam"))
+  late
+}
+
 fn time_until(hour_and_minute: Str) -> Duration {
   (time.parse("2027-03-01T{hour_and_minute}:00Z") else never) - Clock.now()
 }

@@ -7,7 +7,7 @@ import ../share/episode { Calling, Show, ShowDetails, upcoming_count }
 import ../share/stage_jobs { Job, Stagehand }
 import ../share/studio { Area }
 import ./account
-import ./state { Crew, Overlap, SavedShow, State }
+import ./state { Crew, OnAir, Overlap, SavedShow, State }
 
 // All that the page needs to work out a show's windows and job lists. `stagehands` has those who
 // have jobs in it, and `overlaps` the shows that an earlier release let share its minutes.
@@ -18,6 +18,7 @@ pub data Board {
   areas: List<Area>,
   stagehands: List<Stagehand>,
   overlaps: List<Overlap>,
+  other_on_air: OnAir?,
 }
 
 export query board(user: User, db: State, id: Text) -> Board {
@@ -27,6 +28,11 @@ export query board(user: User, db: State, id: Text) -> Board {
       and result.show.segments == saved.segments
       and result.show.calling == saved.calling
       and result.jobs == db.saved_jobs(id)
+  }
+
+  // Its page is told whenever another show is on air.
+  claim every other_id: Text {
+    if succeeds and other_id != id and db.is_on_air(other_id) { result.other_on_air is not none }
   }
 
   board_of(db, state.viewer(user), id)
@@ -47,6 +53,7 @@ fn board_of(db: State, crew: Crew, id: Str) -> Board {
     areas: db.all_areas(crew),
     stagehands,
     overlaps: db.overlaps_of(crew, id),
+    other_on_air: db.other_on_air(crew, id),
   }
 }
 

@@ -52,12 +52,15 @@ pub data SavedTick { at: Moment, day: time.Date? = none, placing: Placing = Plac
 pub data SavedJob { segment_id: Text, details: JobDetails, sort_key: Text, tick: SavedTick? = none }
 
 // `start` is a show's day, and the minute at which it goes on air. `day` has the number of
-// each day on which it holds the studio.
+// each day on which it holds the studio. `on_air` has just the show that's being called, if any.
 pub data ShowIndexes {
   start: store.Index<(time.Date, Int)>,
   day: store.Index<Int>,
   area: store.Index<Text>,
+  on_air: store.Index<Int>,
 }
+
+const on_air_key = 1
 
 pub ShowIndexes is store.Indexes<Text, SavedShow> {
   fn add_keys(edit self, _id: Text, show: SavedShow) {
@@ -69,6 +72,9 @@ pub ShowIndexes is store.Indexes<Text, SavedShow> {
       if show.shown().holds(minute) { @day.has(minute.floor_div(minutes_per_day)) }
     }
 
+    claim if show.shown().is_on_air() { @on_air.has(on_air_key) }
+
+    if show.shown().is_on_air() { @on_air.add_unique(on_air_key) }
     @start.add((show.details.date, minute_of(show.details.on_air)))
     days = days_in(show.shown().hold())
     for done, day in days {
@@ -184,6 +190,11 @@ pub State is saved_state.Stored {
     // No change makes two shows share a minute of the studio that they didn't share before.
     if not tx.skips_proof {
       proved require after.shares_no_more_than(before)
+    }
+
+    // The index guards this too. Here it's proved that no route needs that guard.
+    if not tx.skips_proof {
+      proved require if before.has_one_on_air_at_most() { after.has_one_on_air_at_most() }
     }
   }
 

@@ -1,18 +1,29 @@
 // A show with its plan worked out, which is what each of its tabs draws.
+import ../../share/episode { Show }
 import ../../share/plan { Setup }
 import ../../share/running_order { RunningOrder, Segment }
+import ../../share/spans { Span }
 import ../../share/studio { Area, off_set }
 import ../../src/shows { Board }
+import ./wall_clock
 
 pub data Morning { board: Board, order: RunningOrder, setups: List<Setup> }
 
-pub fn Morning.new(board: Board) -> Morning {
-  order = board.show.running_order()
+pub fn Morning.new(board: Board, order: RunningOrder) -> Morning {
   Morning { board, order, setups: plan.setups(order, board.jobs) }
 }
 
+// Keep this in a live value of its own, so that the clock only replans a show that's overrunning.
+pub fn order_now(show: Show) -> RunningOrder { show.order_at(wall_clock.minute_on(show.details.date)) }
+
 pub fn Morning.area(self, segment: Segment) -> Area {
   @board.areas.first_where(area => segment.area_id == area.id) else off_set
+}
+
+// This is none until the segment has finished, and in a show that nobody calls.
+pub fn Morning.real_airtime(self, segment: Segment) -> Span? {
+  finished = @setups[..max(0, @order.presses.size - 1)]
+  finished.first_where(it => it.segment.id == segment.id)?.airtime
 }
 
 pub fn Morning.name_of(self, stagehand_id: Str) -> Text {

@@ -1,33 +1,55 @@
-// What the clock adds while a show is going out. A live show drifts from its timings, so these
-// only advise, and the server refuses nothing by them.
+// What the presses and the clock add while a show is going out. These only advise, and the server
+// refuses nothing by them.
+import ../../share/cues
 import ../../share/job_list { ListedJob }
 import ../../share/plan { Setup }
-import ../../share/spans { clock }
+import ../../share/spans { ClockMinute, clock }
 import ./morning { Morning }
 import ./wall_clock
 
-pub fn minute_now(morning: Morning) -> Int { wall_clock.minute_on(morning.board.show.details.date) }
+fn device_minute(morning: Morning) -> ClockMinute {
+  wall_clock.minute_on(morning.board.show.details.date)
+}
 
-// From the crew call until the show ends.
+pub fn minute_now(morning: Morning) -> Int { cues.present(morning.order, device_minute(morning)) }
+
 pub fn is_under_way(morning: Morning) -> Bool {
-  morning.order.crew_call <= minute_now(morning) < morning.order.broadcast().until
+  cues.is_under_way(morning.order, device_minute(morning))
 }
 
 fn on_camera(morning: Morning) -> Setup? {
-  now = minute_now(morning)
-  morning.setups.first_where(setup => setup.airtime.from <= now < setup.airtime.until)
+  cues.on_camera(morning.order, morning.setups, device_minute(morning))
 }
 
 pub view OnAirSign(morning: Morning) {
-  setup = on_camera(morning) else return
+  if on_camera(morning) is some(setup) {
+    <p class="on-air">
+      <b>"On air"</b>
+      <span>
+        <strong>{morning.area(setup.segment).name}</strong>
+        " · {setup.segment.title}, until {clock(setup.airtime.until)}"
+      </span>
+      if morning.board.show.is_called() { <Drift morning={morning}/> }
+    </p>
+  } else if morning.board.show.has_ended() {
+    <p class="on-air has-ended">
+      <b>"Off air"</b>
+      <span>"Ended at {clock(morning.order.broadcast().until)}"</span>
+      <Drift morning={morning}/>
+    </p>
+  }
+}
 
-  <p class="on-air">
-    <b>"On air"</b>
-    <span>
-      <strong>{morning.area(setup.segment).name}</strong>
-      " · {setup.segment.title}, until {clock(setup.airtime.until)}"
-    </span>
-  </p>
+view Drift(morning: Morning) {
+  live over = morning.order.broadcast().until - morning.board.show.calling.planned_end
+
+  if @over == 0 {
+    <strong class="drift badge success">"On time"</strong>
+  } else if @over > 0 {
+    <strong class="drift badge danger">"{@over} min over"</strong>
+  } else {
+    <strong class="drift badge warning">"{-@over} min under"</strong>
+  }
 }
 
 // Tells a stagehand whether they can get on with a job.

@@ -25,7 +25,7 @@ pub view OrderTab(trial: trial_of, available: [Stagehand], may_reorder: Bool) {
       } else {
         <ul class="list" aria-label="Segments">
           for setup in @morning.setups key setup.segment.id {
-            <li><SegmentRow setup={setup} area={@morning.area(setup.segment)}/></li>
+            <li><SegmentRow setup={setup} area={@morning.area(setup.segment)} published={trial.published}/></li>
           }
         </ul>
       }
@@ -55,6 +55,7 @@ view MovableSegments(trial: trial_of) {
       <SegmentRow
         setup={setup}
         area={trial.outcome.area(setup.segment)}
+        published={trial.published}
         is_changed={trial.changes.any(it => it.segment_id == setup.segment.id)}
       >
         <SegmentMenu segment={setup.segment} trial={trial}/>

@@ -5,14 +5,14 @@ import locale
 import router
 import widgets/dialog
 import widgets/menus { Menu, MenuItem }
+import ../../share/running_order { RunningOrder }
 import ../../share/spans { clock }
 import ../../src/shows { Board, Deletion }
 import ./show_forms { CopyShowDialog, EditShowDialog }
 import ./wall_clock
 
-pub view ShowHeader(board: Board, may_edit: Bool) {
+pub view ShowHeader(board: Board, order: RunningOrder, may_edit: Bool) {
   live details = board.show.details
-  live order = board.show.running_order()
 
   <header>
     <hgroup>
@@ -23,7 +23,7 @@ pub view ShowHeader(board: Board, may_edit: Bool) {
         </span>
       </div>
       <p>
-        "{locale.date(@details.date, :full)} · Crew call {clock(@order.crew_call)} · On air {@order.broadcast().label()}"
+        "{locale.date(@details.date, :full)} · Crew call {clock(order.crew_call)} · On air {order.broadcast().label()}"
       </p>
     </hgroup>
     if may_edit { <ShowMenu board={board}/> }

@@ -4,9 +4,10 @@ import ../../share/roles { Role }
 import ../../src/account
 import ../../src/people
 import ../../src/shows
+import ./call_buttons { CallButtons }
 import ./job_lists { CrewTab }
 import ./layout { Shell }
-import ./morning { Morning }
+import ./morning { Morning, order_now }
 import ./my_jobs_tab { MyJobsTab }
 import ./on_air { OnAirSign }
 import ./order_tab { OrderTab }
@@ -31,7 +32,8 @@ view ShowScreen(id: Text, edit tab: ShowTab? = none) at "/shows/{id}" in Shell {
   live board = await Server.shows.board(id)
   live me = await Server.account.me()
   live available = await Server.people.stagehands()
-  live morning = Morning(@board)
+  live order = order_now(@board.show)
+  live morning = Morning(@board, @order)
   live trial = trial_of(@morning)
   live has_own_list = @me.role is :stagehand or @board.stagehands.any(it => it.id == @me.id)
   live offered = ShowTab.all.filter(it => it is not :mine or @has_own_list)
@@ -44,9 +46,10 @@ view ShowScreen(id: Text, edit tab: ShowTab? = none) at "/shows/{id}" in Shell {
   live may_reorder = @me.duties.has(:order_show)
 
   <title>{@board.show.details.title}</title>
-  <ShowHeader board={@board} may_edit={@may_reorder}/>
+  <ShowHeader board={@board} order={@order} may_edit={@may_reorder}/>
   <div class="stack">
     <OnAirSign morning={@morning}/>
+    if @me.duties.has(:call_show) { <CallButtons show_id={id} show={@board.show}/> }
     <tabs.Tabs
       id="show"
       aria-label="Views of the show"

@@ -5,9 +5,9 @@ import extra/data_table { DataTable }
 import ../../share/episode { upcoming_count }
 import ../../share/plan { Setup }
 import ../../src/account
-import ../../src/shows { ListedShow }
+import ../../src/shows { Board, ListedShow }
 import ./layout { Shell }
-import ./morning { Morning }
+import ./morning { Morning, order_now }
 import ./show_forms { NewShowDialog }
 import ./timeline { Timeline }
 import ./wall_clock
@@ -34,7 +34,7 @@ view ShowsScreen() at "/" in Shell {
   } else {
     <div class="show-cards">
       for i, board in @upcoming key board.id {
-        <ShowCard morning={Morning(board)} is_next={i == 0}/>
+        <ShowCard board={board} is_next={i == 0}/>
       }
     </div>
   }
@@ -42,35 +42,37 @@ view ShowsScreen() at "/" in Shell {
   if @is_adding { <NewShowDialog on.close={@is_adding = false}/> }
 }
 
-view ShowCard(morning: Morning, is_next: Bool) {
-  live details = morning.board.show.details
+view ShowCard(board: Board, is_next: Bool) {
+  live details = board.show.details
+  live order = order_now(board.show)
+  live morning = Morning(board, @order)
 
   <section class="card stack show-card" class.is-next={is_next}>
     <hgroup>
       <div class="row">
-        <h2><a href="/shows/{morning.board.id}">{@details.title}</a></h2>
+        <h2><a href="/shows/{board.id}">{@details.title}</a></h2>
         <span class="badge" class.primary={@details.date == wall_clock.today}>
           {locale.relative_date(@details.date, wall_clock.today)}
         </span>
         <Icon name={icons.arrow_right} class="end muted"/>
       </div>
-      <p>"{locale.date(@details.date, :full)} · {morning.order.broadcast().label()}"</p>
+      <p>"{locale.date(@details.date, :full)} · {@order.broadcast().label()}"</p>
     </hgroup>
-    if is_next and not morning.setups.is_empty() {
-      <div class="wide-only"><Timeline morning={morning} can_scroll={false}/></div>
+    if is_next and not @morning.setups.is_empty() {
+      <div class="wide-only"><Timeline morning={@morning} can_scroll={false}/></div>
     }
-    <div class.narrow-only={is_next}><AreaStrip morning={morning}/></div>
+    <div class.narrow-only={is_next}><AreaStrip morning={@morning}/></div>
     <div class="row">
-      <FitStatus setups={morning.setups}/>
-      <small class="muted end">{morning.setups.size.with_noun("segment", "segments")}</small>
+      <FitStatus setups={@morning.setups}/>
+      <small class="muted end">{@morning.setups.size.with_noun("segment", "segments")}</small>
     </div>
   </section>
 }
 
 view AreaStrip(morning: Morning) {
   <div class="strip" aria-hidden="true">
-    for segment in morning.order.segments {
-      <span class="area-{morning.area(segment).hue}" style.flex-grow="{segment.minutes}"></span>
+    for setup in morning.setups key setup.segment.id {
+      <span class="area-{morning.area(setup.segment).hue}" style.flex-grow="{setup.airtime.minutes()}"></span>
     }
   </div>
 }

@@ -14,10 +14,11 @@ pub helper trial_of(morning: Morning) {
   live minute = wall_clock.minute_on(@board.show.details.date)
   pub var changes: List<Change> = []
   live show = reshuffle.apply(@board.show, @changes)
+  live order = @show.order_at(@minute)
 
   pub live is_open = not @changes.is_empty()
   pub live published = morning
-  pub live outcome = Morning(Board { ..@board, show: @show })
+  pub live outcome = Morning(Board { ..@board, show: @show }, @order)
   pub live preview = Preview(@board.show, @show, @board.jobs, @minute)
   pub live is_publishing = publish.running
 

@@ -8,9 +8,12 @@ var now = Clock.now()
 task keep_time {
   loop {
     await sleep(5s)
-    @now = Clock.now()
+    catch_up()
   }
 }
+
+// A press can't go by a reading that's some seconds old.
+pub fn catch_up() { @now = Clock.now() }
 
 pub live today = locale.local_date(@now) else time.date(@now)
 

@@ -1,4 +1,6 @@
-// Where a show has got to. `clock` is the minute on a device, which may be wrong.
+// Where a show has got to, and what that means for a stagehand. `clock` is the minute on a device,
+// which may be wrong.
+import ./job_list { ListedJob }
 import ./plan { Setup }
 import ./running_order { RunningOrder }
 import ./spans { ClockMinute }
@@ -19,4 +21,45 @@ pub fn on_camera(order: RunningOrder, setups: [Setup], clock: ClockMinute) -> re
 
   if not order.presses.is_empty() { return setups.get(order.presses.size - 1) }
   setups.first_where(setup => setup.airtime.from <= clock < setup.airtime.until)
+}
+
+// Whether the segment on air has had its planned length, and this one follows it.
+pub fn is_on_any_moment(order: RunningOrder, segment_id: Str, clock: ClockMinute) -> Bool {
+  on_air = order.called_segment() else return false
+  order.segments.get(order.presses.size)?.id == segment_id
+    and order.start(order.presses.size - 1) + on_air.minutes <= clock
+}
+
+// Why a page can't vouch for an area that its own show leaves free.
+pub type Doubt = no_connection | shows_overlap
+
+pub type Cue = keep_out | on_next | no_window | opens_in(Int) | ask(Doubt) | clear_for(Int) | closed
+
+pub fn cue(
+  order: RunningOrder,
+  setups: [Setup],
+  item: ListedJob,
+  clock: ClockMinute,
+  doubt: Doubt?,
+) -> Cue? {
+  // From a segment's press until the following one, its area is on camera, whatever the clock says.
+  claim if 1 <= order.presses.size <= order.segments.size {
+    (result == some(:keep_out))
+      == order.segments[order.presses.size - 1].shares_area_with(item.segment)
+  }
+
+  // Nobody is sent in by a page that's in doubt, or for longer than their window lasts.
+  claim if result is some(:clear_for(minutes)) {
+    doubt is none and 0 < minutes <= item.window.until - max(clock, item.window.from)
+  }
+
+  if not is_under_way(order, clock) { return none }
+  now = present(order, clock)
+  live_segment = order.called_segment() else on_camera(order, setups, clock)?.segment
+  if live_segment?.shares_area_with(item.segment) == true { return :keep_out }
+  if is_on_any_moment(order, item.segment.id, clock) { return :on_next }
+  if item.window.minutes() == 0 { return :no_window }
+  if now < item.window.from { return :opens_in(item.window.from - now) }
+  if now >= item.window.until { return :closed }
+  if doubt is some(why) { :ask(why) } else { :clear_for(item.window.until - now) }
 }

@@ -31,7 +31,8 @@ pub fn State.other_on_air(self, _crew: Crew, id: Str) -> OnAir? {
 
   ids = @shows.all_with_key(it => it.on_air, on_air_key).keys()
   other_id = try ids.first_where(it => it != id)
-  title = @shows.read(other_id, it => it.details.title) else panic("an index only has rows that exist")
+  title =
+    @shows.read(other_id, it => it.details.title) else panic("an index only has rows that exist")
   OnAir { id: other_id, title }
 }
 

@@ -6,8 +6,6 @@ import ../../share/episode { Show }
 import ../../src/presses
 import ./wall_clock
 
-// These send what they show, and not `calls.deciding_on` it. That would stop the first press after
-// each of someone else's, and two people may well take turns.
 pub view CallButtons(show_id: Str, show: Show) {
   live offers_press = calling.offers_press(show, wall_clock.minute_on(show.details.date))
   live prompt = Prompt(show)
@@ -33,6 +31,7 @@ pub view CallButtons(show_id: Str, show: Show) {
           if @is_unread { return }
           wall_clock.catch_up()
           minute = wall_clock.minute_on(show.details.date)
+          // allow(unchecked-edit): two people may take turns, so a press that's been read stops nothing.
           await Server.presses.press(show_id, Seen.of(@prompt), minute)
         }
       >
@@ -43,7 +42,10 @@ pub view CallButtons(show_id: Str, show: Show) {
       <button
         aria-disabled={@is_unread}
         on.click={
-          if not @is_unread { await Server.presses.take_back(show_id, Seen.of(@prompt.turn)) }
+          if not @is_unread {
+            // allow(unchecked-edit): as above.
+            await Server.presses.take_back(show_id, Seen.of(@prompt.turn))
+          }
         }
       >
         <Icon name={icons.undo_2}/>"Back"

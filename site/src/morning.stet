@@ -14,7 +14,9 @@ pub fn Morning.new(board: Board, order: RunningOrder) -> Morning {
 }
 
 // Keep this in a live value of its own, so that the clock only replans a show that's overrunning.
-pub fn order_now(show: Show) -> RunningOrder { show.order_at(wall_clock.minute_on(show.details.date)) }
+pub fn order_now(show: Show) -> RunningOrder {
+  show.order_at(wall_clock.minute_on(show.details.date))
+}
 
 pub fn Morning.area(self, segment: Segment) -> Area {
   @board.areas.first_where(area => segment.area_id == area.id) else off_set

@@ -1,9 +1,14 @@
 // What the presses and the clock add while a show is going out. These only advise, and the server
 // refuses nothing by them.
-import ../../share/cues
+import locale
+import notices
+import tab
+import ../../share/cues { Doubt }
 import ../../share/job_list { ListedJob }
 import ../../share/plan { Setup }
 import ../../share/spans { ClockMinute, clock }
+import ../../src/shows { Board }
+import ../../src/state { OnAir }
 import ./morning { Morning }
 import ./wall_clock
 
@@ -52,30 +57,60 @@ view Drift(morning: Morning) {
   }
 }
 
+// A show that isn't under way has nobody in the studio to warn.
+pub fn other_on_air(morning: Morning) -> OnAir? {
+  if is_under_way(morning) { morning.board.other_on_air } else { none }
+}
+
+pub view OtherShowNotice(morning: Morning) {
+  other = other_on_air(morning) else return
+
+  <p class="alert danger other-on-air" role="status">
+    <span><a href="/shows/{other.id}">{other.title}</a>" is on air in the studio."</span>
+  </p>
+}
+
+// A save that's waiting for the server holds up every query, so no press would get through.
+live is_cut_off = not tab.online
+  or notices.all.any(it => it.kind is :out_of_date | :saved_but_out_of_date | :waiting)
+
+fn doubt(board: Board) -> Doubt? {
+  if @is_cut_off { return :no_connection }
+  if board.overlaps.is_empty() and board.other_on_air is none { none } else { :shows_overlap }
+}
+
 // Tells a stagehand whether they can get on with a job.
 pub view AreaCue(item: ListedJob, morning: Morning) {
-  live now = minute_now(morning)
+  live cue =
+    cues.cue(morning.order, morning.setups, item, device_minute(morning), doubt(morning.board))
 
-  if not is_under_way(morning) { return }
-  if on_camera(morning) is some(setup) and setup.segment.shares_area_with(item.segment) {
-    <span class="cue status danger">"On camera: keep out"</span>
-  } else if item.window.minutes() == 0 {
-    <span class="cue status warning">"It has no window"</span>
-  } else if @now < item.window.from {
-    <span class="cue status">"Window opens in {item.window.from - @now} min"</span>
-  } else if @now < item.window.until and not morning.board.overlaps.is_empty() {
-    <span class="cue status warning">"Shows overlap: ask before going in"</span>
-  } else if @now < item.window.until {
-    <span class="cue status success">"Clear for {item.window.until - @now} more min"</span>
-  } else {
-    <span class="cue status warning">"Its window has closed"</span>
+  given = @cue else return
+
+  match given {
+    :keep_out => <span class="cue status danger">"On camera: keep out"</span>
+    :on_next => <span class="cue status warning">"On next, any moment"</span>
+    :no_window => <span class="cue status warning">"It has no window"</span>
+    :opens_in(minutes) => <span class="cue status">"Window opens in {minutes} min"</span>
+    :ask(:no_connection) => <span class="cue status warning">
+      "No connection: ask before going in"
+    </span>
+    :ask(:shows_overlap) => <span class="cue status warning">
+      "Shows overlap: ask before going in"
+    </span>
+    :clear_for(minutes) => <span class="cue status success">"Clear for {minutes} more min"</span>
+    :closed => <span class="cue status warning">"Its window has closed"</span>
   }
 }
 
 // A setup can fit its window and still be out of reach, if too much of the window has gone by.
 pub fn late_setups(morning: Morning) -> List<Setup> {
   now = minute_now(morning)
-  morning.setups.filter(setup => setup.fits() and 0 < setup.window.until - now < work_left(setup))
+  morning.setups.filter(setup => {
+    time_left = setup.window.until - now
+    is_to_come = time_left > 0
+      or cues.is_on_any_moment(morning.order, setup.segment.id, device_minute(morning))
+    setup.fits() and is_to_come and time_left < work_left(setup)
+  })
 }
 
 fn work_left(setup: Setup) -> Int {
@@ -85,9 +120,28 @@ fn work_left(setup: Setup) -> Int {
 pub view LateNotices(morning: Morning) {
   for setup in late_setups(morning) key setup.segment.id {
     time_left = setup.window.until - minute_now(morning)
+    when: Text = if time_left > 0 { "in {time_left} min" } else { "any moment" }
     <li class="notice" data-tone="warning">
       <strong>"{setup.segment.title} may not be ready"</strong>
-      <p>"It's on in {time_left} min, and {work_left(setup)} min of its jobs aren't ticked."</p>
+      <p>"It's on {when}, and {work_left(setup)} min of its jobs aren't ticked."</p>
+    </li>
+  }
+}
+
+pub fn unticked_on_air(morning: Morning) -> List<Text> {
+  setup = on_camera(morning) else return []
+  setup.jobs.filter(it => not it.job.is_done()).map(it => "“{it.job.details.title}”")
+}
+
+pub view UntickedNotice(morning: Morning) {
+  live unticked = unticked_on_air(morning)
+
+  if not @unticked.is_empty() and on_camera(morning) is some(setup) {
+    <li class="notice" data-tone="danger">
+      <strong>"{setup.segment.title} is on air"</strong>
+      <p>
+        "{locale.list(@unticked)} {if @unticked.size == 1 { "isn't" } else { "aren't" }} ticked."
+      </p>
     </li>
   }
 }

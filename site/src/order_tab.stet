@@ -25,7 +25,13 @@ pub view OrderTab(trial: trial_of, available: [Stagehand], may_reorder: Bool) {
       } else {
         <ul class="list" aria-label="Segments">
           for setup in @morning.setups key setup.segment.id {
-            <li><SegmentRow setup={setup} area={@morning.area(setup.segment)} published={trial.published}/></li>
+            <li>
+              <SegmentRow
+                setup={setup}
+                area={@morning.area(setup.segment)}
+                published={trial.published}
+              />
+            </li>
           }
         </ul>
       }

@@ -9,7 +9,7 @@ import ./job_lists { CrewTab }
 import ./layout { Shell }
 import ./morning { Morning, order_now }
 import ./my_jobs_tab { MyJobsTab }
-import ./on_air { OnAirSign }
+import ./on_air { OnAirSign, OtherShowNotice }
 import ./order_tab { OrderTab }
 import ./setups_tab { SetupsTab }
 import ./show_header { ShowHeader }
@@ -48,6 +48,7 @@ view ShowScreen(id: Text, edit tab: ShowTab? = none) at "/shows/{id}" in Shell {
   <title>{@board.show.details.title}</title>
   <ShowHeader board={@board} order={@order} may_edit={@may_reorder}/>
   <div class="stack">
+    <OtherShowNotice morning={@morning}/>
     <OnAirSign morning={@morning}/>
     if @me.duties.has(:call_show) { <CallButtons show_id={id} show={@board.show}/> }
     <tabs.Tabs

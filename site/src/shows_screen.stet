@@ -72,7 +72,10 @@ view ShowCard(board: Board, is_next: Bool) {
 view AreaStrip(morning: Morning) {
   <div class="strip" aria-hidden="true">
     for setup in morning.setups key setup.segment.id {
-      <span class="area-{morning.area(setup.segment).hue}" style.flex-grow="{setup.airtime.minutes()}"></span>
+      <span
+        class="area-{morning.area(setup.segment).hue}"
+        style.flex-grow="{setup.airtime.minutes()}"
+      ></span>
     }
   </div>
 }

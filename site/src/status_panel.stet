@@ -5,7 +5,7 @@ import ../../share/episode { Show }
 import ../../share/plan { Setup, TimedJob }
 import ../../share/stage_jobs { Job, Stagehand }
 import ./morning { Morning }
-import ./on_air { LateNotices, late_setups }
+import ./on_air { LateNotices, UntickedNotice, late_setups, other_on_air, unticked_on_air }
 
 pub view StatusPanel(morning: Morning, available: [Stagehand], may_reorder: Bool) {
   live setups = morning.setups.filter(setup => not setup.jobs.is_empty())
@@ -25,6 +25,7 @@ pub view StatusPanel(morning: Morning, available: [Stagehand], may_reorder: Bool
       </div>
     </dl>
     <ul class="notices">
+      <UntickedNotice morning={morning}/>
       for setup in @misfits key setup.segment.id { <Misfit setup={setup}/> }
       for (job, text) in @troubles key job.id {
         <li class="notice" data-tone="warning">
@@ -36,6 +37,8 @@ pub view StatusPanel(morning: Morning, available: [Stagehand], may_reorder: Bool
     if @misfits.is_empty()
         and @troubles.is_empty()
         and late_setups(morning).is_empty()
+        and unticked_on_air(morning).is_empty()
+        and other_on_air(morning) is none
         and morning.board.overlaps.is_empty() {
       <p class="row success"><Icon name={icons.circle_check}/>"Nothing needs attention"</p>
     }

@@ -1,9 +1,10 @@
-import test_tabs { css, open_blank_tab }
-import server/scenarios { wait }
+import test_tabs { BrowserTab, becomes_true, css, open_blank_tab }
+import server/scenarios { kill, start, wait }
 import ../account { sign_in_by_form }
 import ../main { play }
 import ../old_release
-import ../sample { sample_show, set_clock }
+import ../sample { daybreak, late_show, sample_show, set_clock, wait_until }
+import ./call_buttons { buttons, sign }
 import ./order_tab { drop, notices }
 
 with scenarios, test_tabs
@@ -65,5 +66,123 @@ test "a show that the last release saved goes by the clock" {
     tab = show.open(show.sam)
     expect tab.texts(css(".on-air span")) == ["Sofa · Chat, until 07:20"]
     expect tab.texts(css(".cue")) == ["Clear for 8 more min", "Clear for 8 more min"]
+
+    wait_until("07:21")
+    floor = show.open(show.manager, "?tab=order")
+    expect buttons(floor) == ["Go on air"] and not floor.is_visible("Nothing needs attention")
+    expect notices(floor) == ["Curry is on air", "“Clear the hob” and “Big pans” aren't ticked."]
+    for title in ["Clear the hob", "Big pans"] { tab.click(title) }
+    wait(3s)
+    expect floor.is_visible("Nothing needs attention")
+  })
+}
+
+fn cues(tab: BrowserTab) -> List<Text> { tab.texts(css(".cue")) }
+fn both(cue: Text) -> List<Text> { [cue, cue] }
+
+test "an area is on camera until the next press, however long its segment overruns" {
+  play(() => {
+    show = daybreak()
+    show.press_at(["07:02"])
+    set_clock("07:11")
+    (sam, jo, floor) =
+      (show.open(show.sam), show.open(show.jo), show.open(show.manager, "?tab=order"))
+    expect cues(jo) == ["Clear for 1 more min"]
+    for at in ["07:12", "07:15"] {
+      wait_until(at)
+      expect cues(sam) == both("On camera: keep out") and cues(jo) == ["On next, any moment"]
+      expect notices(floor)
+        == ["Chat may not be ready", "It's on any moment, and 4 min of its jobs aren't ticked."]
+    }
+
+    floor.click("Next: Chat")
+    wait(3s)
+    expect sam.texts(css(".job-status")) == ["07:15–07:21", "07:21–07:24"]
+    expect cues(sam) == both("Clear for 10 more min") and cues(jo) == ["On camera: keep out"]
+    expect notices(floor) == ["Chat is on air", "“Mugs” isn't ticked."]
+  })
+}
+
+test "a device's clock doesn't clear the area that's on camera, or hide its cue" {
+  play(() => {
+    show = daybreak()
+    show.press_at(["07:02"])
+    set_clock(each("07:45", "05:55", "23:59"))
+    expect cues(show.open(show.sam)) == both("On camera: keep out")
+  })
+}
+
+test "jobs for the next segment are told to keep out if it's in the area that's on camera" {
+  play(() => {
+    show = daybreak()
+    show.producer.send(show.publishing("Chat", :drop))
+    show.press_at(["07:00"])
+    set_clock("07:12")
+    expect cues(show.open(show.sam)) == both("On camera: keep out")
+  })
+}
+
+test "a page that has lost the server doesn't say Clear until it's back" {
+  play(() => {
+    show = daybreak()
+    if each(true, false) { show.press_at(["07:00", "07:10"]) }
+    set_clock("07:15")
+    (sam, jo) = (show.open(show.sam), show.open(show.jo))
+    expect cues(sam) == both("Clear for 5 more min")
+    is_servers_fault = each(true, false)
+    if is_servers_fault { kill() } else { sam.set_network(:offline) }
+    expect becomes_true(10s, () => cues(sam) == both("No connection: ask before going in"))
+    for _ in 0..24 {
+      wait(5s)
+      expect cues(sam) == both("No connection: ask before going in")
+    }
+
+    expect cues(jo) == ["On camera: keep out"]
+    if is_servers_fault { start([]) } else { sam.set_network(:ok) }
+    expect becomes_true(30s, () => cues(sam) == both("Clear for 3 more min"))
+  })
+}
+
+test "nor does one whose tick is getting no answer" {
+  play(() => {
+    show = daybreak()
+    show.press_at(["07:00", "07:10"])
+    set_clock("07:15")
+    sam = show.open(show.sam)
+    sam.set_network(:lost_request(99))
+    sam.click("Clear the hob")
+    expect becomes_true(10s, () => cues(sam) == both("No connection: ask before going in"))
+  })
+}
+
+test "while a show overruns, the next one names it and gives no Clear" {
+  play(() => {
+    show = daybreak()
+    late = late_show(show)
+    show.press_at(["07:10", "07:20"])
+    set_clock("07:25")
+    expect cues(show.open(show.sam)) == both("Clear for 5 more min")
+    (sam, floor) = (late.open(late.sam), late.open(late.manager, "?tab=order"))
+    expect sam.count(css(".other-on-air")) == 0 and floor.is_visible("Nothing needs attention")
+
+    show.press_at(["07:30"])
+    wait_until("07:36")
+    expect sam.texts(css(".other-on-air")) == ["Daybreak is on air in the studio."]
+    expect cues(sam) == ["Shows overlap: ask before going in"]
+    expect not floor.is_visible("Nothing needs attention")
+    floor.click("Go on air")
+    expect floor.has_text(css("body"), "“Daybreak” is on air.") and sign(floor) == ""
+
+    show.press_at(["07:40"])
+    wait_until("07:45")
+    gallery = show.open(show.producer)
+    gallery.click("End show")
+    wait(3s)
+    expect cues(sam) == ["Clear for 15 more min"] and sam.count(css(".other-on-air")) == 0
+    floor.click("Go on air")
+    wait(3s)
+    expect gallery.count(css(".other-on-air")) == 0
+    gallery.click("Back")
+    expect gallery.has_text(css("body"), "“Late” is on air.")
   })
 }

@@ -22,6 +22,10 @@ pub fn Morning.area(self, segment: Segment) -> Area {
   @board.areas.first_where(area => segment.area_id == area.id) else off_set
 }
 
+pub fn Morning.has_started(self, segment: Segment) -> Bool {
+  @order.segments.find_where(it => it.id == segment.id) is some(at) and at < @order.presses.size
+}
+
 // This is none until the segment has finished, and in a show that nobody calls.
 pub fn Morning.real_airtime(self, segment: Segment) -> Span? {
   finished = @setups[..max(0, @order.presses.size - 1)]

@@ -146,8 +146,9 @@ pub view UntickedNotice(morning: Morning) {
   }
 }
 
+// In a called show the presses say what has gone out, and a trial that changes it is refused.
 pub view RewriteNotice(published: Morning, trial: Morning) {
-  if gone_out(published) != gone_out(trial) {
+  if not published.board.show.is_called() and gone_out(published) != gone_out(trial) {
     <li class="notice" data-tone="warning">
       <strong>"This changes what has gone out"</strong>
       <p>"By the clock, that part of the show has already started."</p>

@@ -2,6 +2,7 @@
 import icons { Icon }
 import extra/sortable { Sortable }
 import widgets/menus { Menu, MenuItem }
+import ../../share/calling { nothing_after_the_end }
 import ../../share/running_order { Segment }
 import ../../share/stage_jobs { Stagehand }
 import ./preview_panel { PreviewPanel }
@@ -15,7 +16,10 @@ import ./trial { trial_of }
 pub view OrderTab(trial: trial_of, available: [Stagehand], may_reorder: Bool) {
   live morning = trial.outcome
 
-  if not @morning.setups.is_empty() { <Timeline morning={@morning}/> }
+  // The timeline says which area is on camera, so it doesn't follow a trial that can't be true.
+  live charted = if trial.objection is none { @morning } else { trial.published }
+
+  if not @charted.setups.is_empty() { <Timeline morning={@charted}/> }
   <div class="order" inert={trial.is_publishing}>
     <div class="stack">
       if @morning.setups.is_empty() {
@@ -35,7 +39,11 @@ pub view OrderTab(trial: trial_of, available: [Stagehand], may_reorder: Bool) {
           }
         </ul>
       }
-      if may_reorder { <NewSegmentForm board={@morning.board}/> }
+      if may_reorder and trial.published.board.show.has_ended() {
+        <p class="muted">{nothing_after_the_end}</p>
+      } else if may_reorder {
+        <NewSegmentForm board={@morning.board}/>
+      }
       <StandbyList trial={trial} may_reorder={may_reorder}/>
     </div>
     <aside class.is-previewing={trial.is_open}>
@@ -76,7 +84,9 @@ view SegmentMenu(segment: Segment, trial: trial_of) {
   <Menu class="ghost icon" aria-label="Change {segment.title}">
     view label() { <Icon name={icons.ellipsis}/> }
     <MenuItem on.click={@is_editing = true}>"Edit segment"</MenuItem>
-    <MenuItem on.click={trial.change(segment.id, :drop)}>"Drop to standby"</MenuItem>
+    if not trial.published.has_started(segment) {
+      <MenuItem on.click={trial.change(segment.id, :drop)}>"Drop to standby"</MenuItem>
+    }
   </Menu>
   if @is_editing {
     <EditSegmentDialog

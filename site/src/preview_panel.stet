@@ -9,14 +9,16 @@ import ./trial { trial_of }
 
 pub view PreviewPanel(trial: trial_of) {
   live squeezed = trial.preview.with_outcome(:squeezed)
-  live others = trial.preview.effects.filter(it => it.outcome is not :squeezed)
+  live is_fine = @squeezed.is_empty() and trial.objection is none
   live done = trial.outcome.board.jobs.count(job => job.is_done())
 
   <section class="card stack panel preview" aria-label="Reshuffle preview">
     <hgroup>
       <small class="muted">"Preview · only you can see this"</small>
-      <h2 role="status" class={if @squeezed.is_empty() { "success" } else { "danger" }}>
-        if @squeezed.is_empty() {
+      <h2 role="status" class={if @is_fine { "success" } else { "danger" }}>
+        if trial.objection is not none {
+          "This can't be published"
+        } else if @squeezed.is_empty() {
           "No setup gets squeezed out"
         } else {
           "{@squeezed.size.with_noun("setup gets", "setups get")} squeezed out"
@@ -24,22 +26,11 @@ pub view PreviewPanel(trial: trial_of) {
       </h2>
     </hgroup>
     <ul class="notices">
-      for effect in @squeezed + @others key effect.segment.id {
-        <EffectNotice effect={effect} morning={trial.outcome}/>
+      if trial.objection is some(why) {
+        <li class="notice" data-tone="danger"><p>{why}</p></li>
+      } else {
+        <Consequences trial={trial}/>
       }
-      for job in trial.preview.new_clashes {
-        <li class="notice" data-tone="warning">
-          <strong>
-            "{trial.outcome.name_of(job.details.stagehand_id)} would be needed elsewhere"
-          </strong>
-          <p>"There'd be no free gap for “{job.details.title}”."</p>
-        </li>
-      }
-      for job in trial.preview.to_check_again {
-        <DoubtNotice affected={job} board={trial.outcome.board}/>
-      }
-      <RewriteNotice published={trial.published} trial={trial.outcome}/>
-      <LateNotices morning={trial.outcome}/>
     </ul>
     if @done > 0 {
       <small class="muted">
@@ -47,12 +38,36 @@ pub view PreviewPanel(trial: trial_of) {
       </small>
     }
     <div class="row">
-      // The key keeps the producer's own changes from being taken for someone else's.
-      <PublishButton trial={trial} key={trial.changes.size}/>
+      // The key keeps the producer's own changes from being taken for someone else's, and a press
+      // from stopping Publish twice.
+      <PublishButton
+        trial={trial}
+        key="{trial.changes.size} {trial.published.board.show.calling.turn}"
+      />
       <button class="ghost end" on.click={trial.undo()}><Icon name={icons.undo_2}/>"Undo"</button>
       <button class="ghost" on.click={trial.discard()}>"Discard"</button>
     </div>
   </section>
+}
+
+view Consequences(trial: trial_of) {
+  live squeezed = trial.preview.with_outcome(:squeezed)
+  live others = trial.preview.effects.filter(it => it.outcome is not :squeezed)
+
+  for effect in @squeezed + @others key effect.segment.id {
+    <EffectNotice effect={effect} morning={trial.outcome}/>
+  }
+  for job in trial.preview.new_clashes {
+    <li class="notice" data-tone="warning">
+      <strong>"{trial.outcome.name_of(job.details.stagehand_id)} would be needed elsewhere"</strong>
+      <p>"There'd be no free gap for “{job.details.title}”."</p>
+    </li>
+  }
+  for job in trial.preview.to_check_again {
+    <DoubtNotice affected={job} board={trial.outcome.board}/>
+  }
+  <RewriteNotice published={trial.published} trial={trial.outcome}/>
+  <LateNotices morning={trial.outcome}/>
 }
 
 view PublishButton(trial: trial_of) {

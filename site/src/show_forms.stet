@@ -82,7 +82,11 @@ pub view EditShowDialog(board: Board, on.close) {
       }
     >
       <ShowFields details={edit @draft}/>
-      if @draft.value() is some(details) { <EditWarnings board={board} details={details}/> }
+      if board.show.is_called() {
+        <p class="muted">"The show has gone on air, so only its title can be changed."</p>
+      } else if @draft.value() is some(details) {
+        <EditWarnings board={board} details={details}/>
+      }
       <FormButtons accept="Save" on.cancel={on.close()}/>
     </form>
   </Dialog>

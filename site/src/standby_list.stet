@@ -52,13 +52,15 @@ view StandbyRow(segment: Segment, trial: trial_of, may_reorder: Bool) {
     </div>
     <AreaTag area={trial.outcome.area(segment)}/>
     if may_reorder {
-      <button
-        class="small"
-        aria-label="Put back {segment.title}"
-        on.click={trial.change(segment.id, :put_back)}
-      >
-        "Put back"
-      </button>
+      if not trial.published.board.show.has_ended() {
+        <button
+          class="small"
+          aria-label="Put back {segment.title}"
+          on.click={trial.change(segment.id, :put_back)}
+        >
+          "Put back"
+        </button>
+      }
       if @done == 0 and not trial.is_open {
         <button class="small ghost" aria-label="Delete {segment.title}" on.click={delete()}>
           "Delete"

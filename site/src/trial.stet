@@ -2,6 +2,8 @@
 import calls { Seen }
 import router
 import widgets/toasts
+import ../../share/calling
+import ../../share/episode { Show }
 import ../../share/preview { Preview }
 import ../../share/reshuffle { Change, Step }
 import ../../src/segments
@@ -13,16 +15,22 @@ pub helper trial_of(morning: Morning) {
   live board = morning.board
   live minute = wall_clock.minute_on(@board.show.details.date)
   pub var changes: List<Change> = []
-  live show = reshuffle.apply(@board.show, @changes)
+  var previewed_turn = 0
+  live tried = reshuffle.apply(@board.show, @changes)
+  live show = with_presses_that_fit(@board.show, @tried)
   live order = @show.order_at(@minute)
 
   pub live is_open = not @changes.is_empty()
+  pub live objection = calling.objection(@board.show, @tried)
   pub live published = morning
   pub live outcome = Morning(Board { ..@board, show: @show }, @order)
   pub live preview = Preview(@board.show, @show, @board.jobs, @minute)
   pub live is_publishing = publish.running
 
-  pub fn change(segment_id: Str, step: Step) { @changes.push(Change { segment_id, step }) }
+  pub fn change(segment_id: Str, step: Step) {
+    @changes.push(Change { segment_id, step })
+    @previewed_turn = @board.show.calling.turn
+  }
 
   // With no `next_id` it goes after the segment that's last now, and so ahead of any new one.
   pub fn move(segment_id: Str, next_id: Text?) {
@@ -36,6 +44,14 @@ pub helper trial_of(morning: Morning) {
   pub action publish(seen: Seen<Preview>) {
     skip if running
 
+    // `seen` would take the producer's own press for a change that they've read.
+    if @previewed_turn != @board.show.calling.turn {
+      @previewed_turn = @board.show.calling.turn
+      fail calls.invalid(
+        "What's on air has changed since that preview. Check it again, then publish."
+      )
+    }
+
     await Server.segments.publish(@board.id, @changes, @minute, seen)
     @changes.clear()
     toasts.show("The new running order is with the crew.", kind: :success)
@@ -46,4 +62,11 @@ pub helper trial_of(morning: Morning) {
 
     await router.ask_before_leaving("Leave without publishing your reshuffle?")
   }
+}
+
+// A trial that would change what has gone out stays on the screen, but mustn't be given the real
+// times of other segments.
+fn with_presses_that_fit(published: Show, take tried: Show) -> Show {
+  tried.calling.presses = published.calling.presses[..calling.presses_kept(published, tried)]
+  tried
 }

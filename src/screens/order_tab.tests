@@ -46,7 +46,7 @@ pub fn drop(tab: BrowserTab, title: Str) {
 
 pub fn notices(tab: BrowserTab) -> List<Text> { tab.texts(css(".notice > *")) }
 
-fn move_up(tab: BrowserTab, title: Str) {
+pub fn move_up(tab: BrowserTab, title: Str) {
   tab.press_in("Move {title}", "space")
   tab.press("up")
   tab.press("space")
@@ -59,7 +59,7 @@ pub fn set_length(tab: BrowserTab, title: Str, minutes: Str) {
   tab.click("Preview")
 }
 
-fn titles(tab: BrowserTab) -> Text { tab.texts(css(".segment strong")).join(" ") }
+pub fn titles(tab: BrowserTab) -> Text { tab.texts(css(".segment strong")).join(" ") }
 
 test "a move is previewed for the producer alone, and reaches the crew when it's published" {
   play(() => {

@@ -7,6 +7,9 @@
 .show-card a { color: inherit; text-decoration: none }
 .show-card a::after { content: ""; position: absolute; inset: 0; z-index: 1 }
 
+/* The timeline is above that link, so that it can be scrolled. */
+.chart { position: relative; z-index: 2; min-width: 0; cursor: pointer }
+
 .strip { display: flex; gap: 1px; height: .75rem; overflow: hidden; border-radius: 4px; background: var(--muted) }
 .strip span { background: var(--area) }
 .strip .area-0 { opacity: .3 }

@@ -1,6 +1,7 @@
 // The first screen has the next few shows, and then a table of them all.
 import icons { Icon }
 import locale
+import router
 import extra/data_table { DataTable }
 import ../../share/episode { upcoming_count }
 import ../../share/plan { Setup }
@@ -59,7 +60,9 @@ view ShowCard(board: Board, is_next: Bool) {
       <p>"{locale.date(@details.date, :full)} · {@order.broadcast().label()}"</p>
     </hgroup>
     if is_next and not @morning.setups.is_empty() {
-      <div class="wide-only"><Timeline morning={@morning} can_scroll={false}/></div>
+      <div class="wide-only chart" role="presentation" on.click={router.push("/shows/{board.id}")}>
+        <Timeline morning={@morning}/>
+      </div>
     }
     <div class.narrow-only={is_next}><AreaStrip morning={@morning}/></div>
     <div class="row">

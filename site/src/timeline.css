@@ -1,7 +1,7 @@
 /* It's dark in either mode, like a monitor in the gallery. */
 .timeline { display: grid; gap: .75rem; margin: 0; padding: 1rem; border-radius: calc(var(--radius) * 1.5); background: #151933; color: var(--foreground); font-size: .8rem }
 .scroller { overflow-x: auto; isolation: isolate }
-.lanes { display: grid; grid-template-columns: max-content 1fr; row-gap: .35rem }
+.lanes { display: grid; grid-template-columns: max-content 1fr; min-width: min-content; row-gap: .35rem }
 .lane-name { position: sticky; left: 0; z-index: 3; align-content: center; padding-right: 1rem; background: #151933; color: var(--area); font-weight: 600 }
 
 .marks { position: relative; height: 1.25rem; overflow: hidden; color: var(--muted-foreground); font-variant-numeric: tabular-nums }
@@ -11,8 +11,10 @@
 .lane > div { position: absolute; inset-block: 0 }
 .lane > .now { z-index: 2; inset-block: -.35rem 0; width: 2px; background: #ff4d4d }
 
-.on-camera { display: grid; align-content: center; overflow: hidden; border-radius: 4px; outline: 1px solid #151933; background: var(--area); color: #10132a; font-size: .72rem; font-weight: 600; line-height: 1.15 }
-.on-camera span { display: -webkit-box; -webkit-box-orient: vertical; -webkit-line-clamp: 2; padding-inline: .35rem; overflow: hidden; text-overflow: ellipsis }
+.on-camera { display: grid; align-content: center; justify-items: start; overflow: clip; border-radius: 4px; outline: 1px solid #151933; background: var(--area); color: #10132a; font-size: .72rem; font-weight: 600; line-height: 1.15 }
+
+/* A long segment's title follows the scrolling, just clear of the areas' names. */
+.on-camera span { position: sticky; left: 5.5rem; padding-inline: .35rem }
 
 .free { --stripe: color-mix(in srgb, var(--area) 22%, transparent); background: repeating-linear-gradient(-45deg, var(--stripe) 0 2px, transparent 2px 7px) }
 .free.is-short { --stripe: #ff5c5c99; box-shadow: inset 0 0 0 1px #ff5c5c }

@@ -1,24 +1,37 @@
 // A lane for each area, which shows when it's on camera and when it's being reset. The lists have
 // all the same facts, so a screen reader is only told what this is.
+import page
 import ../../share/plan { Setup }
-import ../../share/spans { Span, clock }
+import ../../share/spans { clock }
 import ../../share/studio { off_set }
 import ./morning { Morning }
 import ./on_air { is_under_way, minute_now }
-import ./time_scale { TimeScale }
+import ./time_scale { Place, TimeScale }
 
-pub view Timeline(morning: Morning, can_scroll: Bool = true) {
-  live scale = TimeScale(morning.order)
-  live least_width = if can_scroll { max(900, @scale.broadcast.minutes() * 8) } else { 0 }
+// A screen has just one of these.
+pub view Timeline(morning: Morning) {
+  live scale = TimeScale(morning.order, morning.setups)
   live lanes = (morning.board.areas + [off_set])
     .map(area => (area, morning.setups.filter(setup => morning.area(setup.segment) == area)))
     .filter(((_, setups)) => not setups.is_empty())
 
+  task open_at_present_minute {
+    run while is_under_way(morning)
+
+    await next_draw()
+    frame = page.rect("#timeline") else return
+    lanes_box = page.rect("#timeline > *") else return
+    line = page.rect("#timeline .now") else return
+    names = page.rect("#timeline .lane-name") else return
+    middle = (names.width + frame.width) / 2.0
+    Window.scroll("timeline", (line.x - lanes_box.x - middle).to_int() else never, 0)
+  }
+
   <figure class="timeline dark">
-    <div class="scroller" tabindex="0" role="img" aria-label="Timeline of each area">
-      <div class="lanes" style.min-width="{@least_width}px">
+    <div id="timeline" class="scroller" tabindex="0" role="img" aria-label="Timeline of each area">
+      <div class="lanes">
         <span class="lane-name"></span>
-        <div class="marks">
+        <div class="marks" style.min-width="{(@scale.width / 16.0).round_to(2)}rem">
           for minute in @scale.marks() {
             <span style.left="{@scale.left(minute)}%">{clock(minute)}</span>
           }
@@ -27,7 +40,7 @@ pub view Timeline(morning: Morning, can_scroll: Bool = true) {
           <span class="lane-name area-{area.hue}">{area.name}</span>
           <div class="lane area-{area.hue}">
             if is_under_way(morning) {
-              <div class="now" style.left="{@scale.left(minute_now(morning)).round_to(2)}%"></div>
+              <div class="now" style.left="{@scale.left(minute_now(morning)).round_to(4)}%"></div>
             }
             for setup in setups key setup.segment.id {
               <SetupBars setup={setup} scale={@scale} morning={morning}/>
@@ -48,8 +61,7 @@ pub view Timeline(morning: Morning, can_scroll: Bool = true) {
 view SetupBars(setup: Setup, scale: TimeScale, morning: Morning) {
   if not setup.jobs.is_empty() {
     <Bar
-      span={setup.window}
-      scale={scale}
+      place={scale.place(setup.window)}
       class="free"
       class.is-short={not setup.fits()}
       data-tip="{setup.segment.title}: {setup.minutes()} min of jobs in {setup.window.minutes()}"
@@ -61,16 +73,14 @@ view SetupBars(setup: Setup, scale: TimeScale, morning: Morning) {
     :planned(slot) = timed.timing else continue
     details = timed.job.details
     <Bar
-      span={slot}
-      scale={scale}
+      place={scale.place(slot)}
       class="job"
       class.is-done={timed.job.is_done()}
       data-tip="{details.title} · {morning.name_of(details.stagehand_id)} · {slot.label()}"
     />
   }
   <Bar
-    span={setup.airtime}
-    scale={scale}
+    place={scale.place_of(setup.segment.id)}
     class="on-camera"
     data-tip="{setup.segment.title} · {setup.airtime.label()}"
   >
@@ -78,12 +88,8 @@ view SetupBars(setup: Setup, scale: TimeScale, morning: Morning) {
   </Bar>
 }
 
-view Bar(span: Span, scale: TimeScale, children: view(), ...div) {
-  <div
-    style.left="{scale.left(span.from).round_to(2)}%"
-    style.width="{scale.width(span).round_to(2)}%"
-    ...
-  >
+view Bar(place: Place, children: view(), ...div) {
+  <div style.left="{place.left.round_to(4)}%" style.width="{place.width.round_to(4)}%" ...>
     children()
   </div>
 }

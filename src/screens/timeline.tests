@@ -1,7 +1,7 @@
 import test_tabs { BrowserTab, css }
-import server/scenarios
+import server/scenarios { wait }
 import ../main { play }
-import ../sample { sample_show }
+import ../sample { Sample, empty_show, sample_show, set_clock, timed }
 
 with scenarios, test_tabs
 
@@ -27,5 +27,59 @@ test "each bar is in its area's lane at its time, and follows a preview" {
     tab.click("Drop to standby")
     expect place_of(tab, "Curry: 9 min of jobs in 4") == "left: 40%; width: 15%;"
     expect tab.texts(css(".lane.area-2 .is-short")) == ["−5 min"]
+  })
+}
+
+// It's on 1 March, from 07:00 to 09:00.
+pub fn two_hour_show() -> Sample {
+  set_clock("05:50")
+  show = empty_show(timed("Daybreak", "2027-03-01", "06:00", "07:00"))
+  show.add_segment("Good morning", 3, "Sofa")
+  show.add_segment("Weather", 2, "Stage")
+  show.add_segment("What's WOW in Wolverhampton: women who mow", 1, "Sofa")
+  show.add_segment("Pancakes", 54, "Kitchen")
+  show.add_segment("Papers", 35, "Sofa")
+  show.add_segment("Band", 25, "Stage")
+  show
+}
+
+// A laptop or a phone on the running order, or a laptop on the first screen.
+fn open_timeline(show: Sample) -> BrowserTab {
+  (address, width) = each(("/shows/{show.id}", 1280), ("/shows/{show.id}", 390), ("/", 1280))
+  tab = show.producer.open_tab("/studio")
+  tab.resize(width, 800)
+  tab.visit(address)
+  wait(1s)
+  tab
+}
+
+test "every title fits its bar, even if its segment lasted no time" {
+  set_time_limit(2m)
+  play(() => {
+    show = two_hour_show()
+    if each(false, true) { show.press_at(["07:00", "07:00", "07:00", "07:00"]) }
+    tab = open_timeline(show)
+    bars = tab.bounding_boxes(css(".lane .on-camera"))
+    titles = tab.bounding_boxes(css(".lane .on-camera span"))
+    expect bars.size == 6 and titles.size == 6
+    for i, bar in bars {
+      expect titles[i].width <= bar.width + 0.5 and titles[i].height <= bar.height
+    }
+
+    expect not tab.overflows_horizontally(css(".lane .on-camera span"))
+    expect not tab.overflows_horizontally(css("html"))
+  })
+}
+
+test "on air, it opens at the present minute" {
+  set_time_limit(2m)
+  play(() => {
+    show = two_hour_show()
+    if each(false, true) { show.press_at(["07:00", "07:03", "07:05", "07:06", "08:00"]) }
+    set_clock("08:40")
+    tab = open_timeline(show)
+    (frame, line) = (tab.bounding_box(css(".scroller")), tab.bounding_box(css(".area-1 .now")))
+    name = tab.bounding_box(css(".lane-name.area-1"))
+    expect name.x == frame.x and name.x + name.width < line.x < frame.x + frame.width
   })
 }

@@ -1,14 +1,13 @@
 // What the presses and the clock add while a show is going out. These only advise, and the server
 // refuses nothing by them.
 import locale
-import notices
-import tab
 import ../../share/cues { Doubt }
 import ../../share/job_list { ListedJob }
 import ../../share/plan { Setup }
 import ../../share/spans { ClockMinute, clock }
 import ../../src/shows { Board }
 import ../../src/state { OnAir }
+import ./connection
 import ./morning { Morning }
 import ./wall_clock
 
@@ -70,12 +69,8 @@ pub view OtherShowNotice(morning: Morning) {
   </p>
 }
 
-// A save that's waiting for the server holds up every query, so no press would get through.
-live is_cut_off = not tab.online
-  or notices.all.any(it => it.kind is :out_of_date | :saved_but_out_of_date | :waiting)
-
 fn doubt(board: Board) -> Doubt? {
-  if @is_cut_off { return :no_connection }
+  if connection.is_lost { return :no_connection }
   if board.overlaps.is_empty() and board.other_on_air is none { none } else { :shows_overlap }
 }
 

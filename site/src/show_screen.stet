@@ -5,6 +5,7 @@ import ../../src/account
 import ../../src/people
 import ../../src/shows
 import ./call_buttons { CallButtons }
+import ./connection { Reconnecting }
 import ./job_lists { CrewTab }
 import ./layout { Shell }
 import ./morning { Morning, order_now }
@@ -46,6 +47,7 @@ view ShowScreen(id: Text, edit tab: ShowTab? = none) at "/shows/{id}" in Shell {
   live may_reorder = @me.duties.has(:order_show)
 
   <title>{@board.show.details.title}</title>
+  <Reconnecting board={@board}/>
   <ShowHeader board={@board} order={@order} may_edit={@may_reorder}/>
   <div class="stack">
     <OtherShowNotice morning={@morning}/>

@@ -143,7 +143,34 @@ test "a page that has lost the server doesn't say Clear until it's back" {
   })
 }
 
-test "nor does one whose tick is getting no answer" {
+test "dismissing the notice of an outage doesn't bring Clear back" {
+  play(() => {
+    show = daybreak()
+    show.press_at(["07:00", "07:10"])
+    set_clock("07:15")
+    sam = show.open(show.sam)
+    kill()
+    expect becomes_true(10s, () => sam.is_visible("Dismiss"))
+    sam.click("Dismiss")
+    for _ in 0..60 {
+      expect cues(sam) == both("No connection: ask before going in")
+      wait(1s)
+    }
+
+    start([])
+    show.press_at(["07:16"])
+    always(
+      () => not sam.has_text(css(".cue"), "Clear"),
+      () => {
+        expect becomes_true(30s, () => cues(sam) == both("On camera: keep out"))
+      },
+    )
+    show.manager.send(show.taking_back())
+    expect becomes_true(10s, () => cues(sam) == both("Clear for 4 more min"))
+  })
+}
+
+test "a page whose tick is getting no answer doesn't say Clear" {
   play(() => {
     show = daybreak()
     show.press_at(["07:00", "07:10"])

@@ -104,13 +104,16 @@ pub fn late_show(after: Sample) -> Sample {
   late
 }
 
-fn time_until(hour_and_minute: Str) -> Duration {
-  (time.parse("2027-03-01T{hour_and_minute}:00Z") else never) - Clock.now()
+// Goes to a time on 1 March.
+pub fn set_clock(hour_and_minute: Str) {
+  move_clock((time.parse("2027-03-01T{hour_and_minute}:00Z") else never) - Clock.now())
 }
 
-// These two go to a time on 1 March. Only `wait_until` gives an open page time to notice.
-pub fn set_clock(hour_and_minute: Str) { move_clock(time_until(hour_and_minute)) }
-pub fn wait_until(hour_and_minute: Str) { wait(time_until(hour_and_minute) + 6s) }
+// The same, and then gives the open pages time to notice.
+pub fn wait_until(hour_and_minute: Str) {
+  set_clock(hour_and_minute)
+  wait(6s)
+}
 
 pub fn Sample.board(self) -> Board { @producer.send(Server.shows.board(@id)) }
 

@@ -4,6 +4,8 @@ import calls { Edit, Seen }
 import concurrency_check { Call, Timing }
 import tasks
 import server/scenarios { TestClient }
+import ../share/calling { Prompt }
+import ../share/episode { Show }
 import ../share/preview { Preview }
 import ../share/reshuffle { Change }
 import ../share/running_order { Segment }
@@ -11,6 +13,7 @@ import ../share/stage_jobs { Briefing, Job, JobDetails, Tick }
 import ./jobs
 import ./main { play }
 import ./people { invited }
+import ./presses
 import ./sample { deleting_show, sample_show }
 import ./segments
 import ./shows { Board }
@@ -18,7 +21,17 @@ import ./shows { Board }
 // An action is about the curry's segment, or about its first job.
 type HandAction = tick | untick
 type ManagerAction = lengthen | give_away | delete_job | add_job | put_ahead
-type ProducerAction = drop | put_back | move_up | move_to_end | delete_segment | delete_show
+
+type ProducerAction =
+  | drop
+  | put_back
+  | move_up
+  | move_to_end
+  | delete_segment
+  | delete_show
+  | press
+  | back
+
 type Action = hand(HandAction) | manager(ManagerAction) | producer(ProducerAction)
 
 type Request = look | act(Action, seen: Board)
@@ -31,10 +44,12 @@ test "whatever four people do at once, it's as if they'd taken turns" (
   plans: Few<ManagerAction>,
   orders: Few<ProducerAction>,
   rival_orders: Few<ProducerAction>,
+  is_on_air: Bool,
 ) with scenarios {
   set_time_limit(5m)
   play(() => {
     (show, (rival, _)) = (sample_show(), invited("Pat", :producer))
+    if is_on_air { show.press_at(["07:00"]) }
     first = show.board()
     callers: List<(TestClient, List<Action>)> = [
       (copy show.sam, ticks.map(it => Action.hand(it))),
@@ -140,6 +155,8 @@ fn answer(client: TestClient, first: Board, request: Request) -> Answer {
     :producer(:delete_segment) =>
       client.send(Server.segments.delete(id, Seen.of(deletion(seen, curry))))
     :producer(:delete_show) => client.send(deleting_show(seen))
+    :producer(:press) => client.send(Server.presses.press(id, Seen.of(Prompt(seen.show)), 420))
+    :producer(:back) => client.send(Server.presses.take_back(id, Seen.of(seen.show.calling.turn)))
     :producer(it) => {
       changes = target.changes(first, it)
       client.send(Server.segments.publish(id, changes, 0, Seen.of(preview_of(seen, changes))))
@@ -218,9 +235,30 @@ fn take_plan(edit board: Board, target: Target, action: ManagerAction, new_id: S
 fn take_order(edit board: Board, first: Board, seen: Board, action: ProducerAction) -> Bool {
   target = Target(first, seen)
   has_finished_work = board.jobs.any(it => it.is_done())
+  pressed = board.show.calling.presses.size
+  is_in_turn = board.show.calling.turn == seen.show.calling.turn
   match action {
-    :delete_show =>
-      board.show == seen.show and board.jobs.size == seen.jobs.size and not has_finished_work
+    :press => {
+      (ids, seen_ids) = (aired_ids(board.show), aired_ids(seen.show))
+      if pressed == 0 {
+        board.show.calling.planned_end =
+          420 + board.show.segments.filter(it => not it.is_standby).sum(it => it.minutes)
+      }
+
+      board.show.calling.presses = List.filled(pressed + 1, 420)
+      board.show.calling.turn += 1
+      is_in_turn and pressed <= ids.size and ids.get(pressed) == seen_ids.get(pressed)
+    }
+    :back => {
+      if pressed == 0 { return false }
+      board.show.calling.presses = List.filled(pressed - 1, 420)
+      board.show.calling.turn += 1
+      is_in_turn
+    }
+    :delete_show => board.show == seen.show
+      and board.jobs.size == seen.jobs.size
+      and not has_finished_work
+      and pressed == 0
     :delete_segment => {
       at = board.show.segments.find_where(it => it.id == target.curry.id) else return true
       is_as_seen = deletion(board, board.show.segments[at]) == deletion(seen, target.curry)
@@ -231,8 +269,14 @@ fn take_order(edit board: Board, first: Board, seen: Board, action: ProducerActi
     else => {
       changes = target.changes(first, action)
       is_as_seen = preview_of(board, changes) == preview_of(seen, changes)
+      was = aired_ids(board.show)
       board.show = reshuffle.apply(board.show, changes)
-      is_as_seen
+      now = aired_ids(board.show)
+      is_as_seen and was[..min(pressed, was.size)] == now[..min(pressed, now.size)]
     }
   }
+}
+
+fn aired_ids(show: Show) -> List<Text> {
+  show.segments.filter(it => not it.is_standby).map(it => it.id)
 }

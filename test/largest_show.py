@@ -1,5 +1,5 @@
 #!/usr/bin/env python3
-"""Fills shows to their limits on the built server, and publishes a reshuffle of each."""
+"""Fills shows to their limits on the built server, publishes a reshuffle of each, and calls one."""
 
 import http.cookiejar
 import json
@@ -101,6 +101,8 @@ def repeat_too_many(producer, manager, board):
     empty_id = board["show"]["segments"][0]["id"]
     manager.call("jobs/add", show_id=copy_id, segment_id=empty_id, details=board["jobs"][0]["details"])
     manager.expect_refusal("at most 500 jobs", "jobs/repeat", show_id=copy_id)
+    copy = producer.call("shows/board", id=copy_id)["show"]
+    producer.call("shows/delete", id=copy_id, seen=dict(show=copy, job_count=1))
 
 
 def tick_last_setup(stagehand, board):
@@ -135,6 +137,31 @@ def drop_first_segment(producer, board, effects):
     assert producer.call("shows/board", id=board["id"]) == {**board, "show": after}
 
 
+def call_whole_show(producer, manager, show_id):
+    def press(turn, next_id):
+        seen = dict(turn=turn, day=board["show"]["details"]["date"], next_id=next_id)
+        manager.call("presses/press", show_id=show_id, seen=seen, minute=420 + turn)
+
+    board = producer.call("shows/board", id=show_id)
+    spare, *aired = board["show"]["segments"]
+    for turn, segment in enumerate(aired):
+        press(turn, segment["id"])
+
+    # The last segment is on air and far over its length, so the spare goes back after it.
+    board = producer.call("shows/board", id=show_id)
+    after = {**board["show"], "segments": [*aired, {**spare, "is_standby": False}]}
+    effects = [still_short(board, segment) for segment in aired[1:]]
+    seen = dict(before=board["show"], after=after, effects=effects, new_clashes=[], to_check_again=[])
+    changes = [{"segment_id": spare["id"], "step": "put_back"}]
+    producer.call("segments/publish", show_id=show_id, changes=changes, minute=6_000_000_000, seen=seen)
+
+    press(MAX_SEGMENTS - 1, spare["id"])
+    press(MAX_SEGMENTS, None)
+    manager.call("presses/take_back", show_id=show_id, seen=MAX_SEGMENTS + 1)
+    presses = producer.call("shows/board", id=show_id)["show"]["calling"]["presses"]
+    assert presses == list(range(420, 420 + MAX_SEGMENTS))
+
+
 def check(log_path):
     wait_for(is_serving)
     producer = sign_in("producer")
@@ -152,6 +179,7 @@ def check(log_path):
     drop_first_segment(producer, board, effects)
     repeat_too_many(producer, manager, board)
     tick_last_setup(stagehand, board)
+    call_whole_show(producer, manager, board["id"])
 
 
 with tempfile.TemporaryDirectory() as folder, open(f"{folder}/log", "w") as server_log:

@@ -60,6 +60,13 @@ pub const nothing_after_the_end = "The show has ended, so nothing can be added o
 
 // How many of the first presses would still be for the same segments, in the same areas.
 pub fn presses_kept(show: Show, after: Show) -> Size {
+  spec then = show.segments.filter(it => not it.is_standby)
+  spec later = after.segments.filter(it => not it.is_standby)
+  claim result <= show.calling.presses.size
+  claim every i in 0..result {
+    then.get(i)?.id == later.get(i)?.id and then.get(i)?.area_id == later.get(i)?.area_id
+  }
+
   (was, now) = (show.running_order().segments, after.running_order().segments)
   for i in 0..show.calling.presses.size {
     if was.get(i)?.id != now.get(i)?.id or was.get(i)?.area_id != now.get(i)?.area_id { return i }

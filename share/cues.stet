@@ -1,5 +1,6 @@
 // Where a show has got to, and what that means for a stagehand. `clock` is the minute on a device,
 // which may be wrong.
+import ./episode { Show }
 import ./job_list { ListedJob }
 import ./plan { Setup }
 import ./running_order { RunningOrder }
@@ -62,4 +63,25 @@ pub fn cue(
   if now < item.window.from { return :opens_in(item.window.from - now) }
   if now >= item.window.until { return :closed }
   if doubt is some(why) { :ask(why) } else { :clear_for(item.window.until - now) }
+}
+
+// From a saved show to a cue, nobody is sent into the area of the segment that was last called. The
+// times and the cue may go by different clocks, and either may be wrong.
+pub proof fn keeps_everyone_out_of_shot(
+  show: Show,
+  minute: ClockMinute,
+  setups: [Setup],
+  item: ListedJob,
+  clock: ClockMinute,
+  doubt: Doubt?,
+) {
+  spec aired = show.segments.filter(it => not it.is_standby)
+  spec pressed = show.calling.presses.size
+
+  require 1 <= pressed <= aired.size
+  require item.segment.area_id is not none and item.segment.area_id == aired[pressed - 1].area_id
+
+  claim if cue(show.order_at(minute), setups, item, clock, doubt) returns given {
+    given == some(:keep_out)
+  }
 }

@@ -24,7 +24,11 @@ pub data Show { details: ShowDetails, segments: List<Segment> = [], calling: Cal
 pub fn Show.is_called(self) -> Bool { not @calling.presses.is_empty() }
 
 // From "Go on air" until "End show". A show that nobody calls never is, whatever the clock says.
-pub fn Show.is_on_air(self) -> Bool { 1 <= @calling.presses.size <= @running_order().segments.size }
+pub fn Show.is_on_air(self) -> Bool {
+  claim result == (0 < @calling.presses.size <= @segments.count(it => not it.is_standby))
+
+  1 <= @calling.presses.size <= @running_order().segments.size
+}
 
 pub fn Show.has_ended(self) -> Bool { @is_called() and not @is_on_air() }
 

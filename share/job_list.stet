@@ -1,8 +1,8 @@
 // One stagehand's jobs, in the order to do them.
 import ./episode { Show }
 import ./plan { Setup, TimedJob }
-import ./running_order { Segment }
-import ./spans { ClockMinute, Span }
+import ./running_order { RunningOrder, Segment }
+import ./spans { Span }
 import ./stage_jobs { Job }
 
 // A job with no time of its own has its `turn` when the job before it in its setup ends.
@@ -61,22 +61,24 @@ spec fn starts_on_time(listed: [ListedJob]) -> Bool {
 }
 
 // From a saved show to a stagehand's list, no job is lost, repeated or given to the wrong person.
+// `order` may have any times, so this covers `Show.order_at`.
 pub proof fn lists_each_job_once(
   show: Show,
-  minute: ClockMinute,
+  order: RunningOrder,
   jobs: [Job],
   stagehand_id: Str,
   job: Job,
 ) {
+  require order.segments == show.running_order().segments
   require show.segments.count(it => it.id == job.segment_id) <= 1
 
-  spec setups = plan.setups(show.order_at(minute), jobs)
+  spec setups = plan.setups(order, jobs)
   spec is_theirs = job.details.stagehand_id == stagehand_id
   spec goes_out = any it in show.segments { it.id == job.segment_id and not it.is_standby }
   claim for_stagehand(setups, stagehand_id).count(it => it.timed.job == job)
     == if is_theirs and goes_out { jobs.count_of(job) } else { 0 }
 
-  spec segments = show.order_at(minute).segments
+  spec segments = order.segments
   spec listed = for_stagehand(setups, stagehand_id)
   prove segments.count(it => it.id == job.segment_id) == if goes_out { 1 } else { 0 }
   counts_so_far(setups, segments, jobs, stagehand_id, job, setups.size)

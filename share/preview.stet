@@ -4,7 +4,7 @@ part preview_proof
 
 import ./episode { Show }
 import ./plan { Setup, TimedJob }
-import ./running_order { Segment }
+import ./running_order { RunningOrder, Segment }
 import ./spans { ClockMinute }
 import ./stage_jobs { Job, JobDetails }
 

@@ -99,12 +99,17 @@ pub proof fn warns_of_each_lost_job(
   after: Show,
   jobs: [Job],
   minute: ClockMinute,
+  old_order: RunningOrder,
+  new_order: RunningOrder,
   from: Size,
   to: Size,
   at: Size,
 ) {
-  spec old_plan = plan.setups(before.order_at(minute), jobs)
-  spec new_plan = plan.setups(after.order_at(minute), jobs)
+  require before.order_at(minute) returns _ and before.order_at(minute) == old_order
+  require after.order_at(minute) returns _ and after.order_at(minute) == new_order
+
+  spec old_plan = plan.setups(old_order, jobs)
+  spec new_plan = plan.setups(new_order, jobs)
 
   require from < old_plan.size and to < new_plan.size
 
@@ -122,8 +127,8 @@ pub proof fn warns_of_each_lost_job(
   }
 
   prove now.jobs.map(it => it.job)
-    == jobs.filter(job => job.segment_id == after.order_at(minute).segments[to].id)
-  prove before.order_at(minute).segments[from].id == after.order_at(minute).segments[to].id
+    == jobs.filter(job => job.segment_id == new_order.segments[to].id)
+  prove old_order.segments[from].id == new_order.segments[to].id
   prove was.jobs.map(it => it.job) == now.jobs.map(it => it.job)
   prove was.jobs[..at + 1].sum(it => it.job.details.minutes)
     == now.jobs[..at + 1].sum(it => it.job.details.minutes)

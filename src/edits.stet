@@ -4,7 +4,8 @@ part of state
 pub fn State.put_area(edit self, id: Str, take area: SavedArea) { @areas.put(id, area) }
 pub fn State.remove_area(edit self, id: Str) { @areas.remove(id) }
 
-// These two refuse a show that would take any more of another's time in the studio.
+// These two refuse a show that would take any more of another's time in the studio. An edit is also
+// refused if it would change what has gone out.
 pub fn State.add_show(edit self, id: Str, take show: SavedShow) {
   @check_studio_is_free(id, show)
   @shows.insert(id, show)
@@ -17,6 +18,10 @@ pub fn State.put_show(edit self, id: Str, take show: SavedShow) {
 }
 
 fn State.check_record_stays(self, id: Str, show: SavedShow) {
+  claim if succeeds and @shows.row(id) is some(was) and was.calling == show.calling {
+    keeps_the_record(was, show) and was.shown().is_on_air() == show.shown().is_on_air()
+  }
+
   saved = @shows.get(id) else return
   if calling.objection(saved.shown(), show.shown()) is some(why) { fail calls.invalid(why) }
 }
@@ -63,7 +68,9 @@ pub fn State.remove_segment(edit self, show_id: Str, segment_id: Str) {
   prove every id: Text { @jobs.row((show_id, id))?.segment_id != segment_id }
   prove if (old self).has_every_jobs_segment() { @has_every_jobs_segment() }
   spec was = @shows.row(show_id)
-  _ = @shows.update(show_id, show => show.segments.retain(segment => segment.id != segment_id))
+  var show = @shows.get(show_id) else return
+  show.segments.retain(segment => segment.id != segment_id)
+  @put_show(show_id, show)
   prove if was is some(before) {
     @shows.row(show_id) is some(now)
       and every it in before.segments { it.id == segment_id or now.segments.has(it) }

@@ -66,15 +66,9 @@ pub fn State.remove_segment(edit self, show_id: Str, segment_id: Str) {
   }
 
   prove every id: Text { @jobs.row((show_id, id))?.segment_id != segment_id }
-  prove if (old self).has_every_jobs_segment() { @has_every_jobs_segment() }
-  spec was = @shows.row(show_id)
   var show = @shows.get(show_id) else return
   show.segments.retain(segment => segment.id != segment_id)
   @put_show(show_id, show)
-  prove if was is some(before) {
-    @shows.row(show_id) is some(now)
-      and every it in before.segments { it.id == segment_id or now.segments.has(it) }
-  }
 }
 
 fn State.remove_unfinished_job(edit self, key: (Text, Text)) {

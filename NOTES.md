@@ -65,11 +65,12 @@ Reshuffles:
 - A show with no segments, whose crew call is its on-air time, holds no minute, so it's never in the way.
 - Shows that an earlier release saved overlapping still open, and can be changed in any way that adds no shared minute. While they share any, whatever the clock says, each one's page names the other, and its cues say "Shows overlap: ask before going in" wherever they'd say "Clear".
 - A show can't be put on a day that has ended everywhere. One that has gone out can still be corrected and ticked.
-- Times are the studio's, on a 24-hour clock. The present minute goes by each device's clock and time zone, but in a called show it's never earlier than the latest press. So does the on-air sign of a show that nobody calls. Lateness never refuses anything.
+- Times are the studio's, on a 24-hour clock. The present minute goes by each device's clock and time zone, but in a called show it's never earlier than the latest press. Lateness never refuses anything.
 
 ## Other rules for calling a show
 - The button says "Go on air", then "Next:" with the segment's title, and finally "End show". "Back" takes back the latest press, and can be repeated until nobody has called the show. A copy takes no presses.
 - "Go on air" is offered from the crew call until the planned end, if the show has a segment to air. The server refuses it for any other minute.
+- For half a second after the button changes, it and "Back" take no click, since that was probably meant for what it said before.
 - A press records its device's minute, or the previous press's if that's later. So a segment can really last 0 minutes.
 - A press or a "Back" is refused if any other has come since its button was drawn, even one that has been taken back. A press is also refused if another segment is now next, or the show's day has changed. A new title, length or area for the next segment doesn't refuse it.
 - Finished segments have their real times, and show their real and planned lengths. The one on air ends after its planned length, or at the present minute if that's later, and the rest follow by planned lengths. Everything on a show's page and its card goes by these times. The table of all shows has planned minutes.
@@ -77,11 +78,11 @@ Reshuffles:
 - A called show is under way from "Go on air" until "End show", however long that takes. Once it has ended it gives no cues, and its jobs can still be ticked.
 - An area is "On camera: keep out" from its segment's press until the following one. Once the segment on air is due to end, jobs for the next say "On next, any moment", unless their area is on camera, and the panel goes on warning if they aren't ticked.
 - In any show, the panel names the unticked jobs of the segment on air.
-- In any show, a page that knows that it has lost the server, or is waiting for it, says "No connection: ask before going in" in place of "Clear". That comes before "Shows overlap".
+- In any show, a page that knows that it has lost the server, or is waiting for it, says "No connection: ask before going in" in place of "Clear". That comes before "Shows overlap", and lasts until the page is up to date again, even if the outage's notice is dismissed.
 - A segment that has started can't be moved, dropped or given another area, and nothing can go ahead of it. Its title and planned length can change. A trial that breaks this stays on the screen, and says why it can't be published.
 - A segment that's put back from a standby place ahead of the one on air goes straight after that one.
 - A called show can't be deleted, or have its day or times changed. After "End show", nothing can be added or put back.
-- A press puts an open preview out of date. The clock moving on doesn't, though the preview follows it.
+- A press or a "Back" puts an open preview out of date, even the producer's own, so their next Publish is stopped once. The clock moving on doesn't, though the preview follows it.
 - A press or a "Back" that would put two shows on air is refused, naming the other. That includes a show on an earlier day that nobody ended.
 - While one show is on air, any other that's under way names it, and says "Shows overlap: ask before going in" in place of "Clear".
 - The timeline is drawn wide enough for every title, and scrolls. A segment that would still be too narrow is stretched, and one that has run for over 240 minutes is drawn as that long. While a show is under way, it opens at the present minute.

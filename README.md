@@ -4,6 +4,7 @@ A morning show's stage job list. It works out from the running order when each a
 
 - **The producer** drags segments into order, changes their lengths and areas, or drops them to standby. Each change is previewed, and reaches the crew only when it's published. One that would put two shows in the studio at once is refused.
 - **The floor manager** adds each segment's setup jobs, with minutes and a stagehand, and sees whether they fit. A show can be copied to another day, and its jobs repeated.
+- **Either of them calls the show** with one large button, from "Go on air" to "End show". Every window, job time and cue then follows what really goes out. A show that nobody calls goes by the clock.
 - **Stagehands** get their own jobs in order, with times, and tick them off. During the show, their list says whether the area is on camera.
 
 [NOTES.md](NOTES.md) has the rules, and the questions that the brief left open.
@@ -22,23 +23,28 @@ Open http://127.0.0.1:8081 and sign in with those, as the producer. Add the area
 A proof says nothing of a call that panics, and takes the store's own code on trust. No route may skip one.
 
 **Proved of every change that the server can make** (src/state.stet):
-- Only a producer changes a show or its running order, and only a producer or a floor manager changes the areas.
-- No two shows come to share a minute of the studio that they didn't share before.
+- Only a producer changes a show or its running order, and only a producer or a floor manager calls a show or changes the areas.
+- No two shows come to share a minute of the studio that they didn't share before, by their planned times.
+- No change puts a second called show on air.
+- A show's record only gains one press or loses its latest, and nothing else in the show changes with it. Any other change keeps the order, areas and real times of what has gone out, and a called show's day and times. A called show isn't deleted, one that has ended gains no segment to air, and a new one has no presses.
 - Only a floor manager adds, edits or deletes a job, except that an unfinished job goes if its segment is deleted.
 - Only the person whose job it is ticks it or takes the tick back. A ticked job is never deleted, and keeps its title, minutes, stagehand and segment. So no reshuffle erases finished work.
 - A tick that an earlier release saved, with no day, counts for the same day wherever its show is moved.
 - If every job's segment and every segment's area existed before, they still do. They do on a new server, and rows that another release saved are checked at the start.
 
 **Proved of single calls** (src/):
-- Publishing changes no job. If it's accepted, the saved show is the result of the producer's changes, and the preview that they sent is the right one for it, with the jobs as they are then.
-- A show's board has the saved show and each of its jobs, in the floor manager's order, with the day that each tick counts for.
+- Publishing changes no job. If it's accepted, the saved show is the result of the producer's changes, and the preview that they sent is the right one for it, with the jobs as they are then and at the minute that it was drawn for.
+- An accepted press adds its device's minute, or the previous press's if that's later. It's for the segment that its button named, and no other press or Back has come since. An accepted Back takes just the latest press away, on that last condition too. Neither changes a job.
+- A show's board has the saved show, its presses and each of its jobs, in the floor manager's order, with the day that each tick counts for. If another show is on air, it says that one is.
 - A tick is only accepted for the job as its stagehand read it. It records the day and the use of the area that their page says it showed, whatever has changed since.
 - The five queries that read the shows or the studio answer a newcomer in the same way, whatever is saved. src/privacy.stet lists them by hand, so a new one isn't covered until it's added there.
 
 Those would all hold of a server that refused everything. That each person can do their own part is tested.
 
-**Proved of the planning code,** which the server and the page share (share/). It plans one show at a time, so none of this holds between shows that an earlier release saved overlapping:
+**Proved of the planning code,** which the server and the page share (share/). It plans one show at a time, so none of this holds between shows that overrun into each other, or that an earlier release saved overlapping:
 - The running order has the show's times, and just the segments that aren't on standby, in order.
+- In a called show, each segment that has started has its press's minute. The one on air ends after its planned length, or at the present minute if that's later, and the rest follow by planned lengths. All that follows holds for those times too.
+- From a segment's press until the following one, the cue for every job in its area is to keep out, whatever the clock says. No cue is "Clear" if the page reports a lost connection or another show in the studio. Noticing those is only tested.
 - A window runs from the end of the area's previous segment, or from the crew call, to the start of its own.
 - A setup has just its segment's jobs, in order. It fits exactly when their total minutes fit its window, and a job is squeezed out exactly when it and those before it don't.
 - Any other job gets its stagehand's first free gap, as NOTES.md defines that, and clashes only if there's none. So nobody is told of a clash unless an earlier setup has them during that window. Another arrangement of the earlier setups might still avoid it.
@@ -54,16 +60,17 @@ Those would all hold of a server that refused everything. That each person can d
 - That a segment or a job lands where it's moved to, that a segment takes its new details, and that a new one goes at the end.
 - Where a job with no time comes in a list, which segment a window is said to follow, and that a preview is in the show's order with no setup twice. Plans and previews are also compared with a slow plan that goes minute by minute, on generated shows.
 - That a change which shares no new minute is accepted, and which show a refusal names. Both are compared with a count of every minute, on generated shows. That a board names every show that overlaps it, and no other, is tested in the same way.
+- When "Go on air" is accepted, the minutes over or under, that a reshuffle which leaves the record alone isn't refused for it, where a segment is put back on air, and which show is named as on air. The other cues of a called show are compared with the slow plan.
 - The list of shows, copying a show and repeating its jobs, the limits, and that no two areas have the same name.
 - Who may let people in, and invitations, including withdrawing one that has jobs.
 - That a visitor sees nothing, that a newcomer learns nothing of the crew or by trying to write, and that only those in charge see email addresses. The shows, jobs and areas belong to the whole crew, so instead of giving each row an owner, their tables are private to one module, and reading them takes a `Crew` that only src/access.stet can make.
-- Races. Four people act on one show at once, in generated ways, and some order of their calls has to explain every reply.
-- That data from the last release opens, with its overlaps and its ticks.
+- Races. Four people act on one show at once, and two of them call it, in generated ways, and some order of their calls has to explain every reply.
+- That data from the last two releases opens, with its overlaps and its ticks, as shows that nobody has called.
 - All that the page shows, including what it passes to the planning code, and lost replies and restarts.
 
 ## Finding your way
-- share/ has the planning code. Start at running_order.stet, and go on to plan.stet and preview.stet. first_gap.stet and preview_proof.stet spell out what their claims mean.
-- src/ is the server. state.stet has the data and its rules, and access.stet says who may do what. overlaps.stet keeps shows apart. src/screens/ has the tests of the page, and src/old_release/ a small store that an earlier release saved, for them to start on.
+- share/ has the planning code. Start at running_order.stet, and go on to plan.stet and preview.stet. calling.stet has the presses, and cues.stet what a stagehand is told. first_gap.stet and preview_proof.stet spell out what their claims mean.
+- src/ is the server. state.stet has the data and its rules, and access.stet says who may do what. overlaps.stet keeps shows apart, and presses.stet calls them. src/screens/ has the tests of the page, and src/old_release/ two small stores that earlier releases saved, for them to start on.
 - site/ is the page, which starts in site/src/app.stet.
 
 To look at a realistic show without typing one in, this saves a picture in tmp/screenshots:
@@ -75,7 +82,7 @@ The page uses Stet's look, icons, sortable list, data table, tabs, menus, dialog
 - The combobox, since a studio has few enough areas and stagehands for a plain select.
 - extra/zoomable, since the timeline should scroll sideways with its area names in view, and not scale.
 - extra/undo, since a reshuffle is a list of changes to an order that others can change too, and not a series of copies.
-- Panes and shortcuts, since there's nothing to resize, and publishing should take a deliberate press.
+- Panes and shortcuts, since there's nothing to resize, and publishing or calling a show should take a deliberate press.
 
 ## Putting it online
 Stet's pages are experimental, and `stet doc KNOWN.pages` lists their known bugs.

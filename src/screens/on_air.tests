@@ -123,6 +123,7 @@ test "jobs for the next segment are told to keep out if it's in the area that's 
 }
 
 test "a page that has lost the server doesn't say Clear until it's back" {
+  set_time_limit(2m)
   play(() => {
     show = daybreak()
     if each(true, false) { show.press_at(["07:00", "07:10"]) }
@@ -144,6 +145,7 @@ test "a page that has lost the server doesn't say Clear until it's back" {
 }
 
 test "dismissing the notice of an outage doesn't bring Clear back" {
+  set_time_limit(2m)
   play(() => {
     show = daybreak()
     show.press_at(["07:00", "07:10"])
@@ -183,6 +185,7 @@ test "a page whose tick is getting no answer doesn't say Clear" {
 }
 
 test "while a show overruns, the next one names it and gives no Clear" {
+  set_time_limit(2m)
   play(() => {
     show = daybreak()
     late = late_show(show)

@@ -126,6 +126,7 @@ test "shows that were saved overlapping say so, give no Clear, and can be moved 
     jo = early.open(early.jo)
     expect jo.texts(css(".cue")) == ["Shows overlap: ask before going in"]
     jo.close()
+    early.jo.send(early.ticking("Batter", true))  // or the panel would name it once Pancakes is on
     wait(70m)
     (sam, gallery) = (late.open(late.sam), early.open(early.producer))
     expect sam.texts(css(".cue")) == ["Shows overlap: ask before going in"]

@@ -1,7 +1,7 @@
 # Notes
 
 ## Open questions
-1. **Does a show that nobody calls count as "on air" for other shows?** It doesn't, even once its own sign is lit by the clock. So it never stops another show's press, and a called show that overruns into its time isn't warned of it. The uncalled show's crew are warned.
+1. **Should a handover take finished jobs too?** The ticket says "all" of a stagehand's jobs, but a ticked job can't be given to someone else, which is a rule that always holds. So finished jobs stay with whoever did them, even those marked "check it", and the dialog says how many. Their card stays too.
 
 ## Rules that always hold
 Who may see and do what:
@@ -22,6 +22,10 @@ Calling a show:
 - While a called segment is on air, no up-to-date page says that its area is clear, whatever that device's clock says.
 - Only "Back" alters the record. No reshuffle or edit changes the order, areas or real times of what has gone out.
 - A press does what its button said, once, or is refused. It never changes a job or marks a tick.
+
+Handovers:
+- A handover moves exactly the jobs that its dialog showed, or none.
+- Only a floor manager hands jobs over, and no job is lost or repeated.
 
 Windows, within one show:
 - No job is ever planned for a time when its area is on camera.
@@ -67,6 +71,13 @@ Reshuffles:
 - A show can't be put on a day that has ended everywhere. One that has gone out can still be corrected and ticked.
 - Times are the studio's, on a 24-hour clock. The present minute goes by each device's clock and time zone, but in a called show it's never earlier than the latest press. Lateness never refuses anything.
 
+## Other rules for handing jobs over
+- "Hand over", on each card of the Crew tab, gives one person's unfinished jobs in that show to another, including those on standby. They keep their titles, minutes and order. The button isn't printed.
+- The jobs can be anyone's, even if they've left or been promoted, or their invitation was withdrawn, and the show can be on air. The taker can be anyone else who could be given a new job.
+- If all of someone's jobs are on standby, floor managers get a card for them while any is unfinished, so that those can be handed over too. It isn't printed.
+- The dialog lists the jobs, and says how many jobs and minutes will move. It names each unfinished job that would clash and doesn't now, whoever's it is, by the show's present times. A clash refuses nothing.
+- If one of the jobs to be moved has been added, edited, deleted, reassigned, ticked or unticked since the dialog showed them, nothing moves, and it stays open with the new figures. That stops one confirmation even if the dialog has caught up by itself. A reshuffle, a press, a new order within a setup or a change to someone else's jobs stops none.
+
 ## Other rules for calling a show
 - The button says "Go on air", then "Next:" with the segment's title, and finally "End show". "Back" takes back the latest press, and can be repeated until nobody has called the show. A copy takes no presses.
 - "Go on air" is offered from the crew call until the planned end, if the show has a segment to air. The server refuses it for any other minute.
@@ -75,9 +86,10 @@ Reshuffles:
 - A press or a "Back" is refused if any other has come since its button was drawn, even one that has been taken back. A press is also refused if another segment is now next, or the show's day has changed. A new title, length or area for the next segment doesn't refuse it.
 - Finished segments have their real times, and show their real and planned lengths. The one on air ends after its planned length, or at the present minute if that's later, and the rest follow by planned lengths. Everything on a show's page and its card goes by these times. The table of all shows has planned minutes.
 - The sign says how far over or under the show is, against the end as planned when it went on air.
+- In a show that nobody has called, the lit sign adds "by the clock". Such a show doesn't count as on air for other shows, so it never stops their presses, and a called show that overruns into its time isn't warned of it.
 - A called show is under way from "Go on air" until "End show", however long that takes. Once it has ended it gives no cues, and its jobs can still be ticked.
 - An area is "On camera: keep out" from its segment's press until the following one. Once the segment on air is due to end, jobs for the next say "On next, any moment", unless their area is on camera, and the panel goes on warning if they aren't ticked.
-- In any show, the panel names the unticked jobs of the segment on air.
+- In any show, the panel names the unticked jobs of the segment on air. That notice and "may not be ready" are also at the top of Setups, where they aren't printed.
 - In any show, a page that knows that it has lost the server, or is waiting for it, says "No connection: ask before going in" in place of "Clear". That comes before "Shows overlap", and lasts until the page is up to date again, even if the outage's notice is dismissed.
 - A segment that has started can't be moved, dropped or given another area, and nothing can go ahead of it. Its title and planned length can change. A trial that breaks this stays on the screen, and says why it can't be published.
 - A segment that's put back from a standby place ahead of the one on air goes straight after that one.

@@ -96,6 +96,28 @@ pub fn daybreak() -> Sample {
   sample
 }
 
+// Another Daybreak, from 07:00 to 07:30, with a third stagehand and a job on standby. The kitchen
+// is free from 07:10 to 07:20, and the desk from 07:05 to 07:25.
+pub fn three_hander() -> Sample {
+  set_clock("05:50")
+  sample = empty_show(timed("Daybreak", "2027-03-01", "06:00", "07:00"))
+  (sam_id, (_, priya_id)) = (sample.id_of("Sam"), invited("Priya"))
+  _ = sample.producer.send(Server.areas.add("Desk"))
+  sample.add_segment("Headlines", 5, "Desk")
+  sample.add_segment("Pancakes", 5, "Kitchen")
+  sample.add_segment("Chat", 10, "Sofa")
+  sample.add_segment("Curry", 5, "Kitchen")
+  sample.add_segment("Weather", 5, "Desk")
+  sample.add_segment("Puppies", 5, "Sofa")
+  sample.producer.send(sample.publishing("Puppies", :drop))
+  sample.add_job("Curry", "Clear the hob", 6, sam_id)
+  sample.add_job("Curry", "Big pans", 3, sam_id)
+  sample.add_job("Puppies", "Pen", 4, sam_id)
+  sample.add_job("Weather", "Weather map", 8, sample.id_of("Jo"))
+  sample.add_job("Chat", "Mugs", 4, priya_id)
+  sample
+}
+
 // Its crew are called for the minute at which Daybreak is planned to end.
 pub fn late_show(after: Sample) -> Sample {
   late = after.another(timed("Late", "2027-03-01", "07:35", "08:00"))

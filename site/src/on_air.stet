@@ -33,7 +33,11 @@ pub view OnAirSign(morning: Morning) {
         <strong>{morning.area(setup.segment).name}</strong>
         " · {setup.segment.title}, until {clock(setup.airtime.until)}"
       </span>
-      if morning.board.show.is_called() { <Drift morning={morning}/> }
+      if morning.board.show.is_called() {
+        <Drift morning={morning}/>
+      } else {
+        <strong class="drift badge">"by the clock"</strong>
+      }
     </p>
   } else if morning.board.show.has_ended() {
     <p class="on-air has-ended">

@@ -84,7 +84,8 @@ test "an early press squeezes a setup, and Back undoes that without touching a t
       wait(1s)
     }
 
-    expect buttons(tab) == ["Go on air"] and sign(tab) == "On air | Sofa · Chat, until 07:20"
+    expect buttons(tab) == ["Go on air"]
+    expect sign(tab) == "On air | Sofa · Chat, until 07:20 | by the clock"
     expect sam.texts(css(".job-status")) == ["Done", "07:16–07:19"]
     open_settings(tab)
     tab.type("On air", "07:05")

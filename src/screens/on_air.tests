@@ -3,7 +3,7 @@ import server/scenarios { kill, start, wait }
 import ../account { sign_in_by_form }
 import ../main { play }
 import ../old_release
-import ../sample { daybreak, late_show, sample_show, set_clock, wait_until }
+import ../sample { daybreak, late_show, sample_show, set_clock, three_hander, wait_until }
 import ./call_buttons { buttons, sign }
 import ./order_tab { drop, notices }
 
@@ -74,6 +74,18 @@ test "a show that the last release saved goes by the clock" {
     for title in ["Clear the hob", "Big pans"] { tab.click(title) }
     wait(3s)
     expect floor.is_visible("Nothing needs attention")
+  })
+}
+
+test "the sign says that it goes by the clock until someone calls the show" {
+  play(() => {
+    show = three_hander()
+    set_clock("07:12")
+    tab = show.open(each(copy show.manager, copy show.sam))
+    expect sign(tab) == "On air | Sofa · Chat, until 07:20 | by the clock"
+    show.press_at(["07:00", "07:05", "07:12"])
+    wait(3s)
+    expect sign(tab) == "On air | Sofa · Chat, until 07:22 | 2 min over"
   })
 }
 

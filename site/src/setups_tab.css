@@ -17,5 +17,5 @@
 }
 
 @media print {
-  .setup.is-bare, .add { display: none }
+  .setup.is-bare, .add, .setup-notices { display: none }
 }

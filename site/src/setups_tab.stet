@@ -8,11 +8,16 @@ import ./area_tag { AreaTag }
 import ./fit { Fit }
 import ./job_forms { NewJobDialog }
 import ./morning { Morning }
+import ./on_air { LateNotices, UntickedNotice }
 import ./setup_job { JobMenu, SetupJob }
 
 pub view SetupsTab(morning: Morning, available: [Stagehand], may_plan: Bool) {
   live shown = morning.setups.filter(setup => may_plan or not setup.jobs.is_empty())
 
+  <ul class="notices setup-notices">
+    <UntickedNotice morning={morning}/>
+    <LateNotices morning={morning}/>
+  </ul>
   if morning.setups.is_empty() {
     <p class="empty">"Jobs can be added once the producer has put in some segments."</p>
   } else if @shown.is_empty() {

@@ -3,7 +3,8 @@ import server/scenarios { wait }
 import ../jobs
 import ../main { play }
 import ../people
-import ../sample { Sample, sample_show }
+import ../sample { Sample, sample_show, set_clock, three_hander }
+import ./order_tab { notices }
 
 with scenarios, test_tabs
 
@@ -114,5 +115,38 @@ test "a copied show's jobs are repeated once, unticked, for the segments that ha
     wait(3s)
     expect statuses(floor) == ["07:08–07:12", "07:12–07:17", "07:12–07:14"]
     expect tuesday.job("Clear the hob").is_done() and tuesday.board().jobs.size == 3
+  })
+}
+
+test "what's on air unticked, or may not be ready, is at the top until it's ticked" {
+  play(() => {
+    show = three_hander()
+    expect notices(show.open(show.manager)).is_empty()
+    show.press_at(["07:00", "07:05", "07:12"])
+    set_clock("07:16")
+    tab = show.open(show.manager)
+    on_air: List<Text> = ["Chat is on air", "“Mugs” isn't ticked."]
+    expect notices(tab)
+      == on_air
+        + ["Curry may not be ready", "It's on in 6 min, and 9 min of its jobs aren't ticked."]
+    show.sam.send(show.ticking("Big pans", true))
+    wait(3s)
+    expect notices(tab) == on_air
+  })
+}
+
+test "those notices are on a phone's first screen too, but aren't printed" {
+  set_time_limit(2m)
+  play(() => {
+    show = three_hander()
+    show.press_at(["07:00", "07:05", "07:12"])
+    set_clock("07:16")
+    tab = show.open(show.manager)
+    tab.resize(390, 800)
+    boxes = tab.bounding_boxes(css(".notice"))
+    bottom = min(tab.bounding_boxes(css(".setup"))[0].y, tab.bounding_box(css("nav")).y)
+    expect boxes.size == 2 and boxes.all(it => it.y + it.height <= bottom)
+    tab.set_printing(true)
+    expect not tab.is_visible("Chat is on air")
   })
 }

@@ -74,6 +74,8 @@ fn try_awkward_calls(outsiders: [TestClient], board: shows.Board) {
     _ = outsider.post_call(Server.shows.copy_to(board.id, friday))
     _ = outsider.post_call(Server.shows.update(board.id, Edit.of(tuesday, friday)))
     _ = outsider.post_call(deleting_show(board))
+    hand_id = board.jobs[0].details.stagehand_id
+    _ = outsider.post_call(Server.jobs.hand_over(board.id, "gone", hand_id, Seen.of(board.jobs)))
     unchanged = Preview(board.show, board.show, board.jobs, 0)
     _ = outsider.post_call(Server.segments.publish(board.id, [], 0, Seen.of(unchanged)))
     _ = outsider.post_call(Server.presses.press(board.id, Seen.of(Prompt(board.show)), 420))
@@ -150,4 +152,5 @@ fn use_each_route(show: Sample, name: Str, month: Str, stagehand_id: Str) {
   }
 
   show.manager.send(Server.people.withdraw(id_of(show.manager, "gone-{name}")))
+  show.manager.send(show.handing_over(id_of(show.manager, "due-{name}"), stagehand_id))
 }

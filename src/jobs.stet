@@ -1,6 +1,7 @@
 // The floor manager plans jobs, and stagehands tick theirs off.
 import calls { Edit, Seen }
 import server/backend { Tx, User }
+import ../share/handover
 import ../share/stage_jobs { Briefing, Job, JobDetails }
 import ./state { Crew, SavedJob, SavedTick, State }
 
@@ -95,6 +96,32 @@ export mutation put_ahead(edit db: State, edit tx: Tx, show_id: Text, id: Text, 
       db.put_job(show_id, id, SavedJob { ..moving, sort_key: passed.sort_key })
       db.put_job(show_id, it.id, SavedJob { ..passed, sort_key: moving.sort_key })
     }
+  }
+}
+
+// Gives the taker all of the giver's unfinished jobs in this show. `seen` is those that the dialog
+// showed. The giver needn't be a stagehand any more, or even have an account.
+export mutation hand_over(
+  edit db: State,
+  edit tx: Tx,
+  show_id: Text,
+  giver_id: Text,
+  taker_id: Text,
+  seen: Seen<List<Job>>,
+) {
+  crew = state.permit(tx, :plan_jobs)
+  _ = db.show(crew, show_id)
+  if taker_id == giver_id { fail calls.invalid("Choose someone else to take the jobs.") }
+  check_stagehand(tx, taker_id)
+  moving = handover.jobs_to_move(db.jobs_of(crew, show_id), giver_id)
+  seen.check_unchanged(
+    moving,
+    message: "Those jobs have changed, so none was handed over. Check them, then confirm again.",
+  )
+  for it in moving {
+    var job = db.job(crew, show_id, it.id)
+    job.details.stagehand_id = taker_id
+    db.put_job(show_id, it.id, job)
   }
 }
 

@@ -6,6 +6,7 @@ import time
 import server/scenarios { TestClient, move_clock, wait }
 import ../share/calling { Prompt }
 import ../share/episode { ShowDetails }
+import ../share/handover
 import ../share/preview { Preview }
 import ../share/reshuffle { Change, Revision, Step }
 import ../share/running_order { Segment, SegmentDetails, Title }
@@ -186,6 +187,17 @@ pub fn Sample.ticking(self, title: Str, is_done: Bool) -> ExportCall<()> {
 pub fn Sample.retiming(self, title: Str, minutes: Minutes) -> ExportCall<JobDetails> {
   job = @job(title)
   Server.jobs.update(@id, job.id, Edit.of(job.details, JobDetails { ..job.details, minutes }))
+}
+
+// The call that the dialog makes, with the jobs as it would show them now.
+pub fn Sample.handing_over(self, giver_id: Str, taker_id: Str) -> ExportCall<()> {
+  seen = handover.jobs_to_move(@board().jobs, giver_id)
+  Server.jobs.hand_over(@id, giver_id, taker_id, Seen.of(seen))
+}
+
+pub fn Sample.jobs_of(self, name: Str) -> List<Text> {
+  id = @id_of(name)
+  @board().jobs.filter(it => it.details.stagehand_id == id).map(it => Text(it.details.title))
 }
 
 // The call that publishes one change, with its preview as the producer would see that now.

@@ -1,5 +1,8 @@
 // What it does to give one person's jobs in a show to another.
-import ./stage_jobs { Job }
+import ./plan
+import ./preview { AffectedJob }
+import ./running_order { RunningOrder }
+import ./stage_jobs { Job, JobDetails }
 
 // Finished work stays with whoever did it.
 fn moves(job: Job, giver_id: Str) -> Bool {
@@ -10,4 +13,19 @@ fn moves(job: Job, giver_id: Str) -> Bool {
 // doesn't put it out of date.
 pub fn jobs_to_move(jobs: [Job], giver_id: Str) -> List<Job> {
   jobs.filter(job => moves(job, giver_id)).sorted_by(job => job.id[..])
+}
+
+// The jobs as a handover would leave them.
+pub fn apply(jobs: [Job], giver_id: Str, taker_id: Str) -> List<Job> {
+  jobs.map(job => if moves(job, giver_id) {
+    Job { ..job, details: JobDetails { ..job.details, stagehand_id: taker_id } }
+  } else {
+    copy job
+  })
+}
+
+// This goes by ids, since a job that clashes already isn't news for being someone else's.
+pub fn new_clashes(order: RunningOrder, before: [Job], after: [Job]) -> List<AffectedJob> {
+  known = preview.clashes(plan.setups(order, before))
+  preview.clashes(plan.setups(order, after)).filter(job => not known.any(it => it.id == job.id))
 }

@@ -128,7 +128,7 @@ fn effect(was: read Setup?, now: Setup) -> Effect? {
   }
 }
 
-fn clashes(setups: [Setup]) -> List<AffectedJob> {
+pub fn clashes(setups: [Setup]) -> List<AffectedJob> {
   claim every it: AffectedJob { result.has(it) == has_clash(setups, it) }
   claim every id: Text { result.count(it => it.id == id) <= times_in(setups, id) }
 

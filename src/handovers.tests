@@ -1,6 +1,7 @@
 // Handing one person's jobs to another, on the server.
 import calls { Edit, Seen }
 import server/scenarios { kill, start }
+import ../share/handover
 import ../share/stage_jobs { Job, JobDetails }
 import ./jobs
 import ./main { play }
@@ -53,6 +54,7 @@ test "finished jobs stay with whoever did them, even if they're marked to be che
     (before, jo_id) = (show.board().jobs, show.id_of("Jo"))
     show.manager.send(show.handing_over(show.id_of("Sam"), jo_id))
     expect show.board().jobs == given(before, ["Big pans"], jo_id)
+    expect show.board().jobs == handover.apply(before, show.id_of("Sam"), jo_id)
 
     expect show.sam.send(show.ticking("Big pans", true)) fails e and e.kind is :forbidden
     show.jo.send(show.ticking("Big pans", true))

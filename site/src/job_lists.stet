@@ -4,15 +4,22 @@ import icons { Icon }
 import ../../share/episode { Show }
 import ../../share/job_list { ListedJob }
 import ../../share/spans { clock }
+import ../../share/stage_jobs { Stagehand }
 import ./area_tag { AreaTag }
+import ./handover_dialog { HandoverDialog }
 import ./morning { Morning }
 import ./setup_job { JobStatus }
 
-pub view CrewTab(morning: Morning) {
+pub view CrewTab(morning: Morning, available: [Stagehand], may_plan: Bool) {
+  var giver: Stagehand? = none
   live lists = morning.board.stagehands
     .map(stagehand => (stagehand, job_list.for_stagehand(morning.setups, stagehand.id)))
     .filter(((_, listed)) => not listed.is_empty())
 
+  // The dialog stays open even if someone else's change takes its card away.
+  if may_plan and @giver is some(giver) {
+    <HandoverDialog morning={morning} giver={giver} available={available} on.close={@giver = none}/>
+  }
   if @lists.is_empty() {
     <p class="empty">"Nobody has any jobs in this show yet."</p>
     return
@@ -29,6 +36,15 @@ pub view CrewTab(morning: Morning) {
             <li><JobText item={item} morning={morning}/></li>
           }
         </ol>
+        if may_plan {
+          <button
+            class="ghost small hand-over"
+            aria-label="Hand over {stagehand.name}'s jobs"
+            on.click={@giver = stagehand}
+          >
+            <Icon name={icons.arrow_right_left}/>"Hand over"
+          </button>
+        }
       </section>
     }
   </div>

@@ -45,6 +45,7 @@ view ShowScreen(id: Text, edit tab: ShowTab? = none) at "/shows/{id}" in Shell {
   }
 
   live may_reorder = @me.duties.has(:order_show)
+  live may_plan = @me.duties.has(:plan_jobs)
 
   <title>{@board.show.details.title}</title>
   <Reconnecting board={@board}/>
@@ -65,13 +66,9 @@ view ShowScreen(id: Text, edit tab: ShowTab? = none) at "/shows/{id}" in Shell {
     <tabs.Panel id="show" class="stack">
       match @selected {
         :mine => <MyJobsTab morning={@morning} my_id={@me.id}/>
-        :crew => <CrewTab morning={@morning}/>
+        :crew => <CrewTab morning={@morning} available={@available} may_plan={@may_plan}/>
         :order => <OrderTab trial={@trial} available={@available} may_reorder={@may_reorder}/>
-        :setups => <SetupsTab
-          morning={@morning}
-          available={@available}
-          may_plan={@me.duties.has(:plan_jobs)}
-        />
+        :setups => <SetupsTab morning={@morning} available={@available} may_plan={@may_plan}/>
       }
     </tabs.Panel>
   </div>

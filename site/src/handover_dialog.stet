@@ -1,0 +1,82 @@
+// The floor manager's dialog for giving one person's jobs to another.
+import calls
+import locale
+import widgets/dialog { Dialog }
+import widgets/toasts
+import ../../share/handover
+import ../../share/stage_jobs { Job, Stagehand }
+import ../../src/jobs
+import ./morning { Morning }
+
+pub view HandoverDialog(morning: Morning, giver: Stagehand, available: [Stagehand], on.close) {
+  var taker_id = ""
+  live takers = available.filter(it => it.id != giver.id)
+  live moving = handover.jobs_to_move(morning.board.jobs, giver.id)
+  live decision = calls.deciding_on(@moving)
+
+  <Dialog aria-label="Hand over jobs" on.close={on.close()}>
+    <h2>"Hand over {giver.name}'s jobs"</h2>
+    <form
+      on.submit={
+        await Server.jobs.hand_over(morning.board.id, giver.id, @taker_id, @decision.seen)
+        toasts.show("{giver.name}'s jobs have been handed over.", kind: :success)
+        on.close()
+      }
+    >
+      <MovingJobs morning={morning} giver={giver} moving={@moving}/>
+      <label>
+        "Who takes them"
+        <select value={edit @taker_id} required autofocus>
+          <option value="">"Choose…"</option>
+          for stagehand in @takers { <option value={stagehand.id}>{stagehand.name}</option> }
+        </select>
+      </label>
+      if @takers.is_empty() {
+        <p>"There's no other stagehand. " <a href="/people">"Add one under People."</a></p>
+      }
+      if @takers.any(it => it.id == @taker_id) {
+        <ClashWarning morning={morning} giver_id={giver.id} taker_id={@taker_id}/>
+      }
+      <footer>
+        <button type="button" on.click={on.close()}>"Cancel"</button>
+        <button class="primary" disabled={@moving.is_empty()}>"Hand over"</button>
+      </footer>
+    </form>
+  </Dialog>
+}
+
+view MovingJobs(morning: Morning, giver: Stagehand, moving: [Job]) {
+  live minutes = moving.sum(job => job.details.minutes)
+  live theirs = morning.board.jobs.filter(job => job.details.stagehand_id == giver.id)
+  live finished = @theirs.count(job => job.is_done())
+
+  <p class="figures" role="status">
+    <strong>"{moving.size.with_noun("job", "jobs")} and {@minutes} min will move."</strong>
+    if @finished > 0 {
+      " {@finished.with_noun("finished job stays", "finished jobs stay")} with {giver.name}."
+    }
+  </p>
+  <ul class="list moving" aria-label="Jobs that will move">
+    for segment in morning.board.show.segments {
+      for job in @theirs if job.segment_id == segment.id and moving.has(job) {
+        <li>
+          <div>
+            {job.details.title}
+            <small>{segment.title} if segment.is_standby { ", on standby" }</small>
+          </div>
+          <span class="number">"{job.details.minutes} min"</span>
+        </li>
+      }
+    }
+  </ul>
+}
+
+view ClashWarning(morning: Morning, giver_id: Str, taker_id: Str) {
+  live after = handover.apply(morning.board.jobs, giver_id, taker_id)
+  live clashing = handover.new_clashes(morning.order, morning.board.jobs, @after)
+    .map(it => "“{it.details.title}”")
+
+  if not @clashing.is_empty() {
+    <p class="alert warning clashes" role="status">"{locale.list(@clashing)} would clash."</p>
+  }
+}

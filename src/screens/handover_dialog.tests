@@ -1,0 +1,160 @@
+// Handing someone's jobs over from the Crew tab.
+import test_tabs { BrowserTab, css }
+import server/scenarios { kill, start, wait }
+import ../account { signed_in }
+import ../main { play }
+import ../people
+import ../sample { Sample, set_clock, three_hander, wait_until }
+import ./call_buttons { sign }
+import ./order_tab { notices }
+
+with scenarios, test_tabs
+
+fn open_dialog(show: Sample, giver: Str, taker: Str) -> BrowserTab {
+  tab = show.open(show.manager, "?tab=crew")
+  tab.click("Hand over {giver}'s jobs")
+  choose(tab, taker)
+  tab
+}
+
+fn choose(tab: BrowserTab, taker: Str) { tab.type("Who takes them", taker) }
+fn confirm(tab: BrowserTab) { tab.click(css("dialog .primary")) }
+fn is_open(tab: BrowserTab) -> Bool { tab.count(css("dialog[open]")) == 1 }
+fn figures(tab: BrowserTab) -> Text { tab.texts(css(".figures")).join("") }
+fn warnings(tab: BrowserTab) -> List<Text> { tab.texts(css(".clashes")) }
+fn cards(tab: BrowserTab) -> List<Text> { tab.texts(css(".crew h3")) }
+
+// Each job's title and then its time, on a card or in a stagehand's own list.
+fn rows(tab: BrowserTab, inside: Str) -> Text {
+  tab.texts(css("{inside} .job-text > strong, {inside} .job-status")).join(" ")
+}
+
+test "Sam's jobs go to Priya, and every open page follows" {
+  play(() => {
+    show = three_hander()
+    (sam, priya) = (show.open(show.sam), show.open(signed_in("Priya")))
+    tab = open_dialog(show, "Sam", "Priya")
+    expect figures(tab) == "3 jobs and 13 min will move." and warnings(tab).is_empty()
+    expect tab.texts(css("dialog option")) == ["Choose…", "Jo", "Priya"]
+    expect tab.texts(css(".moving small")) == ["Curry", "Curry", "Puppies, on standby"]
+    expect tab.texts(css(".moving .number")) == ["6 min", "3 min", "4 min"]
+    confirm(tab)
+    wait(3s)
+    for is_restarted in [false, true] {
+      if is_restarted {
+        kill()
+        start([])
+        for it in [tab, sam, priya] { it.reload() }
+      }
+
+      listed = "Mugs 06:00–06:04 Clear the hob 07:10–07:16 Big pans 07:16–07:19"
+      expect rows(priya, ".mine") == listed and priya.texts(css(".on-standby strong")) == ["Pen"]
+      expect not is_open(tab) and cards(tab) == ["Jo", "Priya"]
+      expect rows(tab, "[aria-label=Priya]") == listed
+      expect sam.has_text(css(".empty"), "You have no jobs in this show.")
+    }
+  })
+}
+
+test "a new clash is named for the taker who is chosen, and refuses nothing" {
+  play(() => {
+    show = three_hander()
+    before = show.board()
+    tab = open_dialog(show, "Sam", "Jo")
+    expect warnings(tab) == ["“Weather map” would clash."]
+    choose(tab, "Priya")
+    expect warnings(tab).is_empty()
+    tab.click("Cancel")
+    expect not is_open(tab) and show.board() == before
+
+    tab.click("Hand over Sam's jobs")
+    confirm(tab)
+    expect is_open(tab) and show.board() == before
+    choose(tab, "Jo")
+    confirm(tab)
+    expect rows(tab, "[aria-label=Jo]")
+      == "Weather map Clashes Clear the hob 07:10–07:16 Big pans 07:16–07:19"
+    tab.click("Running order")
+    expect tab.texts(css(".stats dd"))[0] == "3 of 3"
+  })
+}
+
+test "a leaver's jobs go to an invitee, and on from there when the invitation is withdrawn" {
+  play(() => {
+    show = three_hander()
+    show.producer.send(Server.people.set_disabled(show.id_of("Sam"), true))
+    show.manager.send(Server.people.invite("Lee", "lee@example.com", :stagehand))
+    panel = show.open(show.producer)
+    needs: Text = "Sam is no longer a stagehand, so it needs someone else."
+    expect notices(panel) == ["Clear the hob", needs, "Big pans", needs]
+    confirm(open_dialog(show, "Sam", "Lee"))
+    wait(3s)
+    expect notices(panel).is_empty() and show.jobs_of("Lee").size == 3
+
+    show.manager.send(Server.people.withdraw(show.id_of("Lee")))
+    confirm(open_dialog(show, "A former invitee", "Priya"))
+    expect show.jobs_of("Priya") == ["Clear the hob", "Big pans", "Pen", "Mugs"]
+  })
+}
+
+test "only a floor manager is offered Hand over, and it isn't printed" {
+  set_time_limit(2m)
+  play(() => {
+    show = three_hander()
+    for other in [show.producer, show.sam] {
+      theirs = show.open(other, "?tab=crew")
+      expect cards(theirs).size == 3 and not theirs.screen().contains("Hand over")
+    }
+
+    tab = show.open(show.manager, "?tab=crew")
+    expect tab.texts(css(".crew button")) == ["Hand over", "Hand over", "Hand over"]
+    tab.set_printing(true)
+    expect tab.is_visible("Big pans") and not tab.is_visible("Hand over Sam's jobs")
+  })
+}
+
+test "a handover on air goes by the presses, and leaves them alone" {
+  play(() => {
+    show = three_hander()
+    show.press_at(["07:00", "07:05", "07:12"])
+    set_clock("07:13")
+    priya = show.open(signed_in("Priya"))
+    tab = open_dialog(show, "Sam", "Priya")
+    confirm(tab)
+    wait(3s)
+    expect rows(priya, ".mine") == "Mugs 06:00–06:04 Clear the hob 07:12–07:18 Big pans 07:18–07:21"
+    expect priya.texts(css(".cue"))
+      == ["On camera: keep out", "Clear for 9 more min", "Clear for 9 more min"]
+    expect sign(tab) == "On air | Sofa · Chat, until 07:22 | 2 min over"
+    expect show.presses() == ["07:00", "07:05", "07:12"]
+  })
+}
+
+test "the warning follows the clock while a segment overruns" {
+  play(() => {
+    show = three_hander()
+    show.press_at(["07:00", "07:05"])
+    set_clock("07:12")
+    tab = open_dialog(show, "Sam", "Jo")
+    expect warnings(tab) == ["“Weather map” would clash."]
+
+    // Jo now has the eight minutes from 07:05 before the kitchen is free.
+    wait_until("07:13")
+    expect warnings(tab).is_empty()
+  })
+}
+
+test "the dialog says that finished jobs stay, and has nothing to confirm if they all are" {
+  play(() => {
+    show = three_hander()
+    show.sam.send(show.ticking("Clear the hob", true))
+    tab = open_dialog(show, "Sam", "Priya")
+    expect figures(tab) == "2 jobs and 7 min will move. 1 finished job stays with Sam."
+    expect tab.texts(css(".moving .number")) == ["3 min", "4 min"]
+    confirm(tab)
+    expect rows(tab, "[aria-label=Sam]") == "Clear the hob Done"
+    tab.click("Hand over Sam's jobs")
+    expect figures(tab) == "0 jobs and 0 min will move. 1 finished job stays with Sam."
+    expect tab.is_disabled(css("dialog .primary"))
+  })
+}

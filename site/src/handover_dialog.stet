@@ -11,6 +11,7 @@ import ./morning { Morning }
 pub view HandoverDialog(morning: Morning, giver: Stagehand, available: [Stagehand], on.close) {
   var taker_id = ""
   live takers = available.filter(it => it.id != giver.id)
+  live can_take = @takers.any(it => it.id == @taker_id)
   live moving = handover.jobs_to_move(morning.board.jobs, giver.id)
   live decision = calls.deciding_on(@moving)
 
@@ -26,16 +27,22 @@ pub view HandoverDialog(morning: Morning, giver: Stagehand, available: [Stagehan
       <MovingJobs morning={morning} giver={giver} moving={@moving}/>
       <label>
         "Who takes them"
-        <select value={edit @taker_id} required autofocus>
+        <select name="stagehand_id" value={edit @taker_id} required autofocus>
           <option value="">"Choose…"</option>
+          if @taker_id != "" and not @can_take {
+            <option value={@taker_id}>"No longer a stagehand"</option>
+          }
           for stagehand in @takers { <option value={stagehand.id}>{stagehand.name}</option> }
         </select>
       </label>
       if @takers.is_empty() {
         <p>"There's no other stagehand. " <a href="/people">"Add one under People."</a></p>
       }
-      if @takers.any(it => it.id == @taker_id) {
+      if @can_take {
         <ClashWarning morning={morning} giver_id={giver.id} taker_id={@taker_id}/>
+      } else if @taker_id != "" {
+        // The server's refusal is cleared when the select's options change, so this says why.
+        <p class="danger" role="status">"They can't be given jobs any more. Choose someone else."</p>
       }
       <footer>
         <button type="button" on.click={on.close()}>"Cancel"</button>

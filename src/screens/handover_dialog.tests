@@ -158,3 +158,87 @@ test "the dialog says that finished jobs stay, and has nothing to confirm if the
     expect tab.is_disabled(css("dialog .primary"))
   })
 }
+
+test "a job that's added before a handover arrives stops it once, with the new figures" {
+  play(() => {
+    show = three_hander()
+    rival = Sample { ..copy show, manager: people.invited("Flo", :floor_manager).0 }
+    tab = open_dialog(show, "Sam", "Priya")
+    is_on_its_way = each(true, false)
+    if is_on_its_way {
+      tab.set_network(:late_request(each(1s, 5s)))
+      confirm(tab)
+    }
+
+    rival.add_job("Curry", "Oven gloves", 1, show.id_of("Sam"))
+    wait(10s)
+    if not is_on_its_way { confirm(tab) }
+    expect tab.has_text(css("dialog"), "changed") and show.jobs_of("Priya") == ["Mugs"]
+    expect figures(tab) == "4 jobs and 14 min will move."
+
+    confirm(tab)
+    expect not is_open(tab) and show.jobs_of("Sam").is_empty()
+    expect show.jobs_of("Priya") == ["Clear the hob", "Big pans", "Pen", "Mugs", "Oven gloves"]
+  })
+}
+
+test "a job that's added after a handover stays put when that's sent again" {
+  play(() => {
+    show = three_hander()
+    tab = open_dialog(show, "Sam", "Priya")
+    tab.set_network(each(:lost_reply(3), :repeat(5s)), only: "/_calls/jobs/hand_over")
+    confirm(tab)
+    expect show.jobs_of("Sam").is_empty()
+    show.add_job("Chat", "Flowers", 2, show.id_of("Sam"))
+    wait(30s)
+    expect show.jobs_of("Sam") == ["Flowers"] and show.jobs_of("Priya").size == 4
+    expect not is_open(tab) and rows(tab, "[aria-label=Sam]") == "Flowers 06:04–06:06"
+  })
+}
+
+test "it also stays put if the page gave up, and the floor manager confirms again" {
+  play(() => {
+    show = three_hander()
+    tab = open_dialog(show, "Sam", "Priya")
+    tab.set_network(:lost_reply(99))
+    confirm(tab)
+    show.add_job("Chat", "Flowers", 2, show.id_of("Sam"))
+    wait(1m)
+    tab.set_network(:ok)
+    wait(each(0s, 1m))
+    confirm(tab)
+    wait(5s)
+    expect tab.has_text(css("dialog"), "Your earlier try was saved")
+    expect show.jobs_of("Sam") == ["Flowers"] and show.jobs_of("Priya").size == 4
+  })
+}
+
+test "the dialog outlasts its card, if someone else hands the same jobs over first" {
+  play(() => {
+    show = three_hander()
+    tab = open_dialog(show, "Sam", "Priya")
+    tab.set_network(:late_request(2s))
+    confirm(tab)
+    show.manager.send(show.handing_over(show.id_of("Sam"), show.id_of("Jo")))
+    wait(5s)
+    expect tab.has_text(css("dialog"), "none was handed over") and cards(tab) == ["Jo", "Priya"]
+    expect figures(tab) == "0 jobs and 0 min will move." and show.jobs_of("Priya") == ["Mugs"]
+  })
+}
+
+test "a taker who has just been disabled is refused, and the dialog says why" {
+  play(() => {
+    show = three_hander()
+    tab = open_dialog(show, "Sam", "Priya")
+    tab.set_network(:late_request(2s))
+    confirm(tab)
+    show.producer.send(Server.people.set_disabled(show.id_of("Priya"), true))
+    wait(5s)
+    expect tab.has_text(css("dialog"), "They can't be given jobs any more. Choose someone else.")
+    expect tab.texts(css("dialog option")) == ["Choose…", "No longer a stagehand", "Jo"]
+    expect show.jobs_of("Sam").size == 3
+    choose(tab, "Jo")
+    confirm(tab)
+    expect show.jobs_of("Jo").size == 4
+  })
+}

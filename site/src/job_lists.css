@@ -8,5 +8,5 @@
 .purpose { grid-column: 1 / -1 }
 
 @media print {
-  .print, .hand-over { display: none }
+  .print, .hand-over, .crew .only-standby { display: none }
 }

@@ -2,6 +2,7 @@
 import avatar { Avatar }
 import icons { Icon }
 import ../../share/episode { Show }
+import ../../share/handover
 import ../../share/job_list { ListedJob }
 import ../../share/spans { clock }
 import ../../share/stage_jobs { Stagehand }
@@ -12,9 +13,14 @@ import ./setup_job { JobStatus }
 
 pub view CrewTab(morning: Morning, available: [Stagehand], may_plan: Bool) {
   var giver: Stagehand? = none
+
+  // A list leaves out standby, but the floor manager needs a card to hand those jobs over from.
   live lists = morning.board.stagehands
     .map(stagehand => (stagehand, job_list.for_stagehand(morning.setups, stagehand.id)))
-    .filter(((_, listed)) => not listed.is_empty())
+    .filter(((stagehand, listed)) => {
+      not listed.is_empty()
+        or (may_plan and not handover.jobs_to_move(morning.board.jobs, stagehand.id).is_empty())
+    })
 
   // The dialog stays open even if someone else's change takes its card away.
   if may_plan and @giver is some(giver) {
@@ -26,10 +32,19 @@ pub view CrewTab(morning: Morning, available: [Stagehand], may_plan: Bool) {
   }
   <div class="crew">
     for (stagehand, listed) in @lists key stagehand.id {
-      <section class="card" aria-label={stagehand.name}>
+      <section class="card" class.only-standby={listed.is_empty()} aria-label={stagehand.name}>
         <div class="row">
           <Avatar name={stagehand.name}/>
-          <hgroup><h3>{stagehand.name}</h3><p>{progress(listed, morning.board.show)}</p></hgroup>
+          <hgroup>
+            <h3>{stagehand.name}</h3>
+            <p>
+              if listed.is_empty() {
+                "All their jobs are on standby"
+              } else {
+                {progress(listed, morning.board.show)}
+              }
+            </p>
+          </hgroup>
         </div>
         <ol class="list">
           for item in listed key item.timed.job.id {

@@ -159,6 +159,27 @@ test "the dialog says that finished jobs stay, and has nothing to confirm if the
   })
 }
 
+test "someone whose jobs are all on standby has a card for floor managers alone, and not on paper" {
+  set_time_limit(2m)
+  play(() => {
+    show = three_hander()
+    show.producer.send(show.publishing("Curry", :drop))
+    show.sam.send(show.ticking("Big pans", true))
+    expect cards(show.open(show.producer, "?tab=crew")) == ["Jo", "Priya"]
+    tab = show.open(show.manager, "?tab=crew")
+    expect tab.texts(css("[aria-label=Sam] hgroup p")) == ["All their jobs are on standby"]
+    tab.set_printing(true)
+    expect tab.is_visible(css("[aria-label=Jo]")) and not tab.is_visible(css("[aria-label=Sam]"))
+    tab.set_printing(false)
+
+    tab.click("Hand over Sam's jobs")
+    choose(tab, "Jo")
+    expect figures(tab) == "2 jobs and 10 min will move. 1 finished job stays with Sam."
+    confirm(tab)
+    expect cards(tab) == ["Jo", "Priya"] and show.jobs_of("Sam") == ["Big pans"]
+  })
+}
+
 test "a job that's added before a handover arrives stops it once, with the new figures" {
   play(() => {
     show = three_hander()

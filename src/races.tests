@@ -6,6 +6,7 @@ import tasks
 import server/scenarios { TestClient }
 import ../share/calling { Prompt }
 import ../share/episode { Show }
+import ../share/handover
 import ../share/preview { Preview }
 import ../share/reshuffle { Change }
 import ../share/running_order { Segment }
@@ -20,7 +21,7 @@ import ./shows { Board }
 
 // An action is about the curry's segment, or about its first job.
 type HandAction = tick | untick
-type ManagerAction = lengthen | give_away | delete_job | add_job | put_ahead
+type ManagerAction = lengthen | give_away | delete_job | add_job | put_ahead | hand_over
 
 type ProducerAction =
   | drop
@@ -124,6 +125,16 @@ fn Target.changes(self, first: Board, action: ProducerAction) -> List<Change> {
   [Change { segment_id: @curry.id, step }]
 }
 
+// Whoever has the target's job hands over to the other stagehand.
+fn giver_and_taker(first: Board, seen: Board) -> (Text, Text) {
+  (sam_id, jo_id) = (first.jobs[1].details.stagehand_id, first.jobs[2].details.stagehand_id)
+  if Target(first, seen).job.details.stagehand_id == sam_id {
+    (sam_id, jo_id)
+  } else {
+    (jo_id, sam_id)
+  }
+}
+
 fn preview_of(board: Board, changes: [Change]) -> Preview {
   Preview(board.show, reshuffle.apply(board.show, changes), board.jobs, 0)
 }
@@ -150,6 +161,11 @@ fn answer(client: TestClient, first: Board, request: Request) -> Answer {
       return :saved(client.send(Server.jobs.add(id, curry.id, other_job.details)))
     :manager(:delete_job) => client.send(Server.jobs.delete(id, job.id, Seen.of(job.details)))
     :manager(:put_ahead) => client.send(Server.jobs.put_ahead(id, other_job.id, job.id))
+    :manager(:hand_over) => {
+      (giver_id, taker_id) = giver_and_taker(first, seen)
+      moving = handover.jobs_to_move(seen.jobs, giver_id)
+      client.send(Server.jobs.hand_over(id, giver_id, taker_id, Seen.of(moving)))
+    }
     :manager(it) =>
       _ = client.send(Server.jobs.update(id, job.id, Edit.of(job.details, target.edited(it))))
     :producer(:delete_segment) =>
@@ -184,6 +200,7 @@ fn fits(edit model: Board?, first: Board, call: Call<Request, Answer>) -> Bool {
   new_id = if call.result is some(:saved(id)) { id } else { "" }
   is_accepted = match action {
     :hand(it) => take_tick(edit board, first, seen, it)
+    :manager(:hand_over) => take_handover(edit board, first, seen)
     :manager(it) => take_plan(edit board, Target(first, seen), it, new_id)
     :producer(it) => take_order(edit board, first, seen, it)
   }
@@ -230,6 +247,20 @@ fn take_plan(edit board: Board, target: Target, action: ManagerAction, new_id: S
   }
 
   true
+}
+
+fn take_handover(edit board: Board, first: Board, seen: Board) -> Bool {
+  (giver_id, taker_id) = giver_and_taker(first, seen)
+  shown = seen.jobs.filter(it => it.details.stagehand_id == giver_id and it.tick is none)
+  var moved = 0
+  for edit job in board.jobs {
+    if job.details.stagehand_id != giver_id or job.tick is not none { continue }
+    if not shown.has(job) { return false }
+    job.details.stagehand_id = taker_id
+    moved += 1
+  }
+
+  moved == shown.size
 }
 
 fn take_order(edit board: Board, first: Board, seen: Board, action: ProducerAction) -> Bool {

@@ -1,5 +1,5 @@
 #!/usr/bin/env python3
-"""Fills shows to their limits on the built server, publishes a reshuffle of each, and calls one."""
+"""Fills shows to their limits on the built server, reshuffles each, and calls and hands over one."""
 
 import http.cookiejar
 import json
@@ -162,6 +162,21 @@ def call_whole_show(producer, manager, show_id):
     assert presses == list(range(420, 420 + MAX_SEGMENTS))
 
 
+def hand_over_all(manager, show_id, giver_id):
+    manager.call("people/invite", name="Cover", email="cover@example.com", role="stagehand")
+    taker_id = next(it["id"] for it in manager.call("people/stagehands") if it["id"] != giver_id)
+    before = manager.call("shows/board", id=show_id)["jobs"]
+    moving = sorted((job for job in before if not job.get("tick")), key=lambda job: job["id"])
+    assert len(moving) == MAX_JOBS - 1
+
+    handing = dict(show_id=show_id, giver_id=giver_id, taker_id=taker_id)
+    manager.expect_refusal("none was handed over", "jobs/hand_over", seen=moving[1:], **handing)
+    manager.call("jobs/hand_over", seen=moving, **handing)
+    for job in moving:
+        job["details"]["stagehand_id"] = taker_id
+    assert manager.call("shows/board", id=show_id)["jobs"] == before
+
+
 def check(log_path):
     wait_for(is_serving)
     producer = sign_in("producer")
@@ -180,6 +195,7 @@ def check(log_path):
     repeat_too_many(producer, manager, board)
     tick_last_setup(stagehand, board)
     call_whole_show(producer, manager, board["id"])
+    hand_over_all(manager, board["id"], stagehand_id)
 
 
 with tempfile.TemporaryDirectory() as folder, open(f"{folder}/log", "w") as server_log:

@@ -12,6 +12,11 @@ fn moves(job: Job, giver_id: Str) -> Bool {
 // The floor manager confirms this list. It's in the order of the ids, so that "Do it earlier"
 // doesn't put it out of date.
 pub fn jobs_to_move(jobs: [Job], giver_id: Str) -> List<Job> {
+  claim is_permutation(
+    result,
+    jobs.filter(job => job.details.stagehand_id == giver_id and job.tick is none),
+  )
+
   jobs.filter(job => moves(job, giver_id)).sorted_by(job => job.id[..])
 }
 
@@ -26,6 +31,15 @@ pub fn apply(jobs: [Job], giver_id: Str, taker_id: Str) -> List<Job> {
 
 // This goes by ids, since a job that clashes already isn't news for being someone else's.
 pub fn new_clashes(order: RunningOrder, before: [Job], after: [Job]) -> List<AffectedJob> {
+  spec old_plan = plan.setups(order, before)
+  spec new_plan = plan.setups(order, after)
+  claim every it: AffectedJob {
+    result.has(it)
+      == (preview.has_clash(new_plan, it)
+        and not any was: AffectedJob { was.id == it.id and preview.has_clash(old_plan, was) })
+  }
+
   known = preview.clashes(plan.setups(order, before))
+  prove every was in known { preview.has_clash(old_plan, was) }
   preview.clashes(plan.setups(order, after)).filter(job => not known.any(it => it.id == job.id))
 }

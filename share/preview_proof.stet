@@ -33,7 +33,7 @@ spec fn shortfall(setup: Setup) -> Int {
 spec fn AffectedJob.is_for(self, job: Job) -> Bool { @id == job.id and @details == job.details }
 
 // A job that's done needs no gap.
-spec fn has_clash(setups: [Setup], affected: AffectedJob) -> Bool {
+pub spec fn has_clash(setups: [Setup], affected: AffectedJob) -> Bool {
   any setup in setups {
     any it in setup.jobs {
       it.timing is :clash and it.job.tick is none and affected.is_for(it.job)

@@ -2,6 +2,7 @@
 import calls { Edit, Seen }
 import server/backend { Tx, User }
 import ../share/handover
+import ../share/roles
 import ../share/stage_jobs { Briefing, Job, JobDetails }
 import ./state { Crew, SavedJob, SavedTick, State }
 
@@ -109,6 +110,39 @@ export mutation hand_over(
   taker_id: Text,
   seen: Seen<List<Job>>,
 ) {
+  claim if succeeds {
+    roles.with_rank(tx.role) is :floor_manager and taker_id != giver_id
+  }
+
+  // The jobs that were shown become the taker's, and nothing else about them changes.
+  claim every it in seen.value {
+    if succeeds {
+      (old db).saved_job(show_id, it.id) is some(was)
+        and was.details == it.details
+        and db.saved_job(show_id, it.id)
+          == SavedJob { ..was, details: JobDetails { ..was.details, stagehand_id: taker_id } }
+    }
+  }
+
+  // No other job changes, comes or goes, in any show.
+  claim every other_show_id: Text {
+    every id: Text {
+      (other_show_id == show_id and seen.value.any(it => it.id == id))
+        or db.saved_job(other_show_id, id) == (old db).saved_job(other_show_id, id)
+    }
+  }
+
+  // No work is left waiting for someone who isn't coming, and nobody else loses theirs.
+  claim every id: Text {
+    if succeeds and db.saved_job(show_id, id) is some(job) {
+      job.details.stagehand_id != giver_id or job.tick is not none
+    }
+  }
+
+  claim every it in seen.value {
+    if succeeds { it.details.stagehand_id == giver_id }
+  }
+
   crew = state.permit(tx, :plan_jobs)
   _ = db.show(crew, show_id)
   if taker_id == giver_id { fail calls.invalid("Choose someone else to take the jobs.") }

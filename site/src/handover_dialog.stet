@@ -42,7 +42,9 @@ pub view HandoverDialog(morning: Morning, giver: Stagehand, available: [Stagehan
         <ClashWarning morning={morning} giver_id={giver.id} taker_id={@taker_id}/>
       } else if @taker_id != "" {
         // The server's refusal is cleared when the select's options change, so this says why.
-        <p class="danger" role="status">"They can't be given jobs any more. Choose someone else."</p>
+        <p class="danger" role="status">
+          "They can't be given jobs any more. Choose someone else."
+        </p>
       }
       <footer>
         <button type="button" on.click={on.close()}>"Cancel"</button>
@@ -69,7 +71,9 @@ view MovingJobs(morning: Morning, giver: Stagehand, moving: [Job]) {
         <li>
           <div>
             {job.details.title}
-            <small>{segment.title} if segment.is_standby { ", on standby" }</small>
+            <small>
+              {segment.title} if segment.is_standby { ", on standby" }
+            </small>
           </div>
           <span class="number">"{job.details.minutes} min"</span>
         </li>

@@ -3,7 +3,7 @@
 A morning show's stage job list. It works out from the running order when each area of the studio can be reset, and shows which jobs a reshuffle would make impossible before anyone commits to it.
 
 - **The producer** drags segments into order, changes their lengths and areas, or drops them to standby. Each change is previewed, and reaches the crew only when it's published. One that would put two shows in the studio at once is refused.
-- **The floor manager** adds each segment's setup jobs, with minutes and a stagehand, and sees whether they fit. A show can be copied to another day, and its jobs repeated.
+- **The floor manager** adds each segment's setup jobs, with minutes and a stagehand, and sees whether they fit. A show can be copied to another day, and its jobs repeated. If a stagehand is called away, "Hand over" on the Crew tab gives their unfinished jobs to another in one step.
 - **Either of them calls the show** with one large button, from "Go on air" to "End show". Every window, job time and cue then follows what really goes out. A show that nobody calls goes by the clock.
 - **Stagehands** get their own jobs in order, with times, and tick them off. During the show, their list says whether the area is on camera.
 
@@ -35,6 +35,7 @@ A proof says nothing of a call that panics, and takes the store's own code on tr
 **Proved of single calls** (src/):
 - Publishing changes no job. If it's accepted, the saved show is the result of the producer's changes, and the preview that they sent is the right one for it, with the jobs as they are then and at the minute that it was drawn for.
 - An accepted press adds its device's minute, or the previous press's if that's later. It's for the segment that its button named, and no other press or Back has come since. An accepted Back takes just the latest press away, on that last condition too. Neither changes a job.
+- A handover is only accepted from a floor manager. The jobs that its page says it showed are then just the giver's unfinished ones in that show, with the titles and minutes that are saved. Each becomes the taker's, and keeps everything else, including its place in its setup. No other job in any show changes, comes or goes. That a refused one saves nothing is left to the store, and who may take jobs is only tested.
 - A show's board has the saved show, its presses and each of its jobs, in the floor manager's order, with the day that each tick counts for. If another show is on air, it says that one is.
 - A tick is only accepted for the job as its stagehand read it. It records the day and the use of the area that their page says it showed, whatever has changed since.
 - The five queries that read the shows or the studio answer a newcomer in the same way, whatever is saved. src/privacy.stet lists them by hand, so a new one isn't covered until it's added there.
@@ -52,15 +53,17 @@ Those would all hold of a server that refused everything. That each person can d
 - A stagehand's list has each of their jobs once, apart from those on standby, and nobody else's. Those that have a time are in the order of their times. "Once" rests on no segment being in a show twice, which is checked and not proved.
 - A reshuffle never loses or repeats a segment, and doesn't alter one that the producer didn't touch. In one that they edited, the title, length or area that they left alone stays as it's saved.
 - A preview has every setup that wouldn't fit, and never calls one squeezed that would. Its minutes are right, and it names just the jobs that would be squeezed out, the unfinished jobs that would newly clash, and the finished ones that would newly need checking, leaving out those on standby. It names no clash, and no job to check, twice, given that no job or segment is in the show twice. If a job would newly be squeezed out, its setup is called squeezed.
+- Given the jobs before and after a handover, its warning names just the unfinished ones that would clash and didn't before, whoever had them. That the page works out the same "after" as the server saves is only tested.
 - A finished job is marked "check it" exactly when its show isn't on the day that it was ticked for, its segment has changed area since the tick, or another segment has got into that area ahead of it.
 
 **Checked on every change, but not proved:** no segment is in a show twice, and only those in charge set someone else's name.
 
 **Only tested:**
 - That a segment or a job lands where it's moved to, that a segment takes its new details, and that a new one goes at the end.
-- Where a job with no time comes in a list, which segment a window is said to follow, and that a preview is in the show's order with no setup twice. Plans and previews are also compared with a slow plan that goes minute by minute, on generated shows.
+- Where a job with no time comes in a list, which segment a window is said to follow, and that a preview is in the show's order with no setup twice. Plans, previews and a handover's warning are also compared with a slow plan that goes minute by minute, on generated shows.
 - That a change which shares no new minute is accepted, and which show a refusal names. Both are compared with a count of every minute, on generated shows. That a board names every show that overlaps it, and no other, is tested in the same way.
 - When "Go on air" is accepted, the minutes over or under, that a reshuffle which leaves the record alone isn't refused for it, where a segment is put back on air, and which show is named as on air. The other cues of a called show are compared with the slow plan.
+- Who can take a handover, and that a change to anything but its jobs doesn't stop it.
 - The list of shows, copying a show and repeating its jobs, the limits, and that no two areas have the same name.
 - Who may let people in, and invitations, including withdrawing one that has jobs.
 - That a visitor sees nothing, that a newcomer learns nothing of the crew or by trying to write, and that only those in charge see email addresses. The shows, jobs and areas belong to the whole crew, so instead of giving each row an owner, their tables are private to one module, and reading them takes a `Crew` that only src/access.stet can make.
@@ -69,7 +72,7 @@ Those would all hold of a server that refused everything. That each person can d
 - All that the page shows, including what it passes to the planning code, and lost replies and restarts.
 
 ## Finding your way
-- share/ has the planning code. Start at running_order.stet, and go on to plan.stet and preview.stet. calling.stet has the presses, and cues.stet what a stagehand is told. first_gap.stet and preview_proof.stet spell out what their claims mean.
+- share/ has the planning code. Start at running_order.stet, and go on to plan.stet and preview.stet. calling.stet has the presses, cues.stet what a stagehand is told, and handover.stet what a handover would do. first_gap.stet and preview_proof.stet spell out what their claims mean.
 - src/ is the server. state.stet has the data and its rules, and access.stet says who may do what. overlaps.stet keeps shows apart, and presses.stet calls them. src/screens/ has the tests of the page, and src/old_release/ two small stores that earlier releases saved, for them to start on.
 - site/ is the page, which starts in site/src/app.stet.
 

@@ -20,7 +20,7 @@ Open http://127.0.0.1:8081 and sign in with those, as the producer. Add the area
     stet prove --thorough
     stet test --thorough --scripts
 
-A proof says nothing of a call that panics, and takes the store's own code on trust. No route may skip one.
+A proof says nothing of a call that panics, and takes the store's own code on trust. No route may skip the proofs. None of them covers the page itself, so what it shows, what it sends to the server and what it passes to the planning code are only tested.
 
 **Proved of every change that the server can make** (src/state.stet):
 - Only a producer changes a show or its running order, and only a producer or a floor manager calls a show or changes the areas.
@@ -33,11 +33,11 @@ A proof says nothing of a call that panics, and takes the store's own code on tr
 - If every job's segment and every segment's area existed before, they still do. They do on a new server, and rows that another release saved are checked at the start.
 
 **Proved of single calls** (src/):
-- Publishing changes no job. If it's accepted, the saved show is the result of the producer's changes, and the preview that they sent is the right one for it, with the jobs as they are then and at the minute that it was drawn for.
-- An accepted press adds its device's minute, or the previous press's if that's later. It's for the segment that its button named, and no other press or Back has come since. An accepted Back takes just the latest press away, on that last condition too. Neither changes a job.
-- A handover is only accepted from a floor manager. The jobs that its page says it showed are then just the giver's unfinished ones in that show, with the titles and minutes that are saved. Each becomes the taker's, and keeps everything else, including its place in its setup. No other job in any show changes, comes or goes. That a refused one saves nothing is left to the store, and who may take jobs is only tested.
-- A show's board has the saved show, its presses and each of its jobs, in the floor manager's order, with the day that each tick counts for. If another show is on air, it says that one is.
-- A tick is only accepted for the job as its stagehand read it. It records the day and the use of the area that their page says it showed, whatever has changed since.
+- Publishing changes no job. It's only accepted if the producer's preview is right for the show that gets saved, with the jobs as they are then. The preview is judged at the minute that it was drawn for.
+- An accepted press adds its device's minute, or the previous press's if that's later. It's for the segment that its button named, and no other press or Back has come since. An accepted Back takes just the latest press away, and no other press or Back has come since its button was drawn. Neither changes a job.
+- A handover is only accepted from a floor manager. The list that they confirmed has to be just the giver's unfinished jobs in that show, with the titles and minutes that are saved. Each becomes the taker's, and keeps everything else, including its place in its setup. No other job in any show changes, comes or goes. That a refused one saves nothing is left to the store, and who may take jobs is only tested.
+- A show's board, which is what its page is sent, has the saved show, its presses and each of its jobs, in their saved order, with the day that each tick counts for. The board never fails to say that another show is on air.
+- A tick is only accepted if the job's title, minutes and stagehand are still as they were read. It records the day and the use of the area that their page says it showed, whatever has changed since.
 - The five queries that read the shows or the studio answer a newcomer in the same way, whatever is saved. src/privacy.stet lists them by hand, so a new one isn't covered until it's added there.
 
 Those would all hold of a server that refused everything. That each person can do their own part is tested.
@@ -45,31 +45,33 @@ Those would all hold of a server that refused everything. That each person can d
 **Proved of the planning code,** which the server and the page share (share/). It plans one show at a time, so none of this holds between shows that overrun into each other, or that an earlier release saved overlapping:
 - The running order has the show's times, and just the segments that aren't on standby, in order.
 - In a called show, each segment that has started has its press's minute. The one on air ends after its planned length, or at the present minute if that's later, and the rest follow by planned lengths. All that follows holds for those times too.
-- From a segment's press until the following one, the cue for every job in its area is to keep out, whatever the clock says. No cue is "Clear" if the page reports a lost connection or another show in the studio. Noticing those is only tested.
+- From a segment's press until the following one, every cue for its area is to keep out, whatever the clock says. That's once the page has heard of the press. Jobs that are finished or on standby show no cue, and in a show that nobody calls, keeping people out is only tested.
+- No cue is "Clear" if the page reports a lost connection or another show in the studio. Noticing those is only tested, and a line that dies silently can leave "Clear" showing for about 40 seconds.
 - A window runs from the end of the area's previous segment, or from the crew call, to the start of its own.
 - A setup has just its segment's jobs, in order. It fits exactly when their total minutes fit its window, and a job is squeezed out exactly when it and those before it don't.
-- Any other job gets its stagehand's first free gap, as NOTES.md defines that, and clashes only if there's none. So nobody is told of a clash unless an earlier setup has them during that window. Another arrangement of the earlier setups might still avoid it.
+- Any other job gets its stagehand's first free gap, as NOTES.md defines that, and clashes only if there's none. So nobody is told of a clash unless an earlier setup has them during that window. Another arrangement of the earlier setups might still avoid it. A gap counts even if its time has passed, so having no clash doesn't mean that there's still time for the work.
 - No job is planned for a time when its area is on camera, and nobody is planned to do two jobs at once.
 - A stagehand's list has each of their jobs once, apart from those on standby, and nobody else's. Those that have a time are in the order of their times. "Once" rests on no segment being in a show twice, which is checked and not proved.
-- A reshuffle never loses or repeats a segment, and doesn't alter one that the producer didn't touch. In one that they edited, the title, length or area that they left alone stays as it's saved.
-- A preview has every setup that wouldn't fit, and never calls one squeezed that would. Its minutes are right, and it names just the jobs that would be squeezed out, the unfinished jobs that would newly clash, and the finished ones that would newly need checking, leaving out those on standby. It names no clash, and no job to check, twice, given that no job or segment is in the show twice. If a job would newly be squeezed out, its setup is called squeezed.
+- A reshuffle never loses or repeats a segment, and keeps each title, length and area that the producer didn't alter. It doesn't drop or put back a segment that they didn't touch. The order that it leaves is only tested, even for the segments that they didn't move.
+- A preview has every setup that wouldn't fit, with the right minutes. A setup that would fit is never called squeezed, and one that would newly lose a job always is.
+- A preview names just the jobs that would be squeezed out, the unfinished ones that would newly clash, and the finished ones that would newly need checking, leaving out standby. Each clash and each job to check is named once, given that no job or segment is in the show twice.
 - Given the jobs before and after a handover, its warning names just the unfinished ones that would clash and didn't before, whoever had them. That the page works out the same "after" as the server saves is only tested.
-- A finished job is marked "check it" exactly when its show isn't on the day that it was ticked for, its segment has changed area since the tick, or another segment has got into that area ahead of it.
+- A finished job is marked "check it" exactly when its show isn't on the day that it was ticked for, its segment has changed area since the tick, or another segment has got into that area ahead of it. The page leaves the mark off while the job is on standby.
 
 **Checked on every change, but not proved:** no segment is in a show twice, and only those in charge set someone else's name.
 
 **Only tested:**
-- That a segment or a job lands where it's moved to, that a segment takes its new details, and that a new one goes at the end.
+- That a segment or a job lands where it's moved to, that a segment is dropped, put back or edited as asked, and that a new one goes at the end.
 - Where a job with no time comes in a list, which segment a window is said to follow, and that a preview is in the show's order with no setup twice. Plans, previews and a handover's warning are also compared with a slow plan that goes minute by minute, on generated shows.
 - That a change which shares no new minute is accepted, and which show a refusal names. Both are compared with a count of every minute, on generated shows. That a board names every show that overlaps it, and no other, is tested in the same way.
 - When "Go on air" is accepted, the minutes over or under, that a reshuffle which leaves the record alone isn't refused for it, where a segment is put back on air, and which show is named as on air. The other cues of a called show are compared with the slow plan.
-- Who can take a handover, and that a change to anything but its jobs doesn't stop it.
+- Who can take a handover, and that a change to anything but its jobs doesn't stop it. The same goes for the page stopping one confirmation after the jobs have changed on the screen.
 - The list of shows, copying a show and repeating its jobs, the limits, and that no two areas have the same name.
 - Who may let people in, and invitations, including withdrawing one that has jobs.
 - That a visitor sees nothing, that a newcomer learns nothing of the crew or by trying to write, and that only those in charge see email addresses. The shows, jobs and areas belong to the whole crew, so instead of giving each row an owner, their tables are private to one module, and reading them takes a `Crew` that only src/access.stet can make.
 - Races. Four people act on one show at once, and two of them call it, in generated ways, and some order of their calls has to explain every reply.
 - That data from the last two releases opens, with its overlaps and its ticks, as shows that nobody has called.
-- All that the page shows, including what it passes to the planning code, and lost replies and restarts.
+- The page, including its "is on air" and "may not be ready" notices, and lost replies and restarts. [REVIEWS.md](REVIEWS.md) has the bugs that are known in it.
 
 ## Finding your way
 - share/ has the planning code. Start at running_order.stet, and go on to plan.stet and preview.stet. calling.stet has the presses, cues.stet what a stagehand is told, and handover.stet what a handover would do. first_gap.stet and preview_proof.stet spell out what their claims mean.

@@ -39,3 +39,45 @@ Each of these follows NOTES.md or README.md, or isn't covered by them, and could
 - Inviting an address that has an account, disabling someone whose page is open, and adding a job after a restart with the clock set back.
 - 200 segments and 500 jobs: each tab opened, and a publish, a tick and a handover each finished, in under a second. The dialog fits a phone. Dates up to 9999, impossible dates, and markup in a title.
 - A journal cut short is refused after a clean stop. After a kill, the store opens without the lost writes and says nothing.
+
+## 2027-01-08, second review, at f03710f
+Four more bugs, all in the page, and each seen in Chromium against the built server. The code is the same as at the review above, so its findings stand. The cases use the same Daybreak.
+
+### Bugs, worst first
+**1. A changed job can be ticked without being stopped, and then reads "Done" for work that was never done.**
+- Input: Sam also has "Griddle" (5) for Pancakes, and his list is open. The floor manager changes "Big pans" to "Big wok". Eleven minutes later, Sam ticks "Griddle", and then the changed job.
+- Right: the second tick is stopped once. NOTES.md says that if a job, its day or its area changes on a stagehand's screen, "their next press on it is stopped once", with no time limit.
+- Seen: it was saved at once, and "Big wok" read "Done". In a scene, the same happened after Curry was moved from the kitchen to the stage: "Clear the hob" read plain "Done" for the stage, with no "check it". After nine minutes the tick is stopped, and so it is after eleven if he ticks nothing else first.
+
+**2. On a phone that's held sideways, a preview's warnings can't be read.**
+- Input: the window is 844 × 390. Jo has ticked "Griddle" (5) for Pancakes. The producer changes Pancakes to "Off set", and presses Preview.
+- Right: they can read "“Griddle” would need checking" before they publish. Showing what a reshuffle would do is the app's purpose.
+- Seen: a green "No setup gets squeezed out", "1 finished job stays ticked" and Publish. The warnings are in a strip 4 pixels high. At 844 × 340, with Pancakes moved to the sofa instead, the strip has no height: "1 setup gets squeezed out" shows, but not which. Held upright, a preview is readable.
+
+**3. If the page can't tell whether a Publish was saved, it makes the same moves again, and offers an order that nobody chose.**
+- Input: the producer drags Curry above Chat, and then Chat above Pancakes, which gives Headlines, Chat, Pancakes, Curry, Weather. Publish is saved, but the line drops before the reply. Their session ends meanwhile, by a new password on another device, and they sign in again on that page. Losing just the writes' replies for a minute does the same. Both are rare: an ordinary outage, a flaky line and a restart were all fine.
+- Right: told "This may or may not have been saved. Please check", they see the order that they published.
+- Seen: the screen had Headlines, Curry, Chat, Pancakes, Weather, as a preview that said "Curry fits again", while the crew had the published order. Publish then said "Your earlier try was saved", and left that preview up. One more Publish sent it to the crew.
+
+**4. A show's title with no spaces makes the page wider than a phone.**
+- Input: the title is "GoodMorning_Weekend_Special_2027_03_06", and the screen is 375 pixels wide.
+- Right: it wraps, as a segment's or a job's does.
+- Seen: the show's page is 597 pixels wide. With 80 characters it's 1,153, the bar with Shows, Studio and People is stretched to match, and the first screen is 792.
+
+### For the owner to decide
+1. **One click on "Back" reopens an old show, and its real end can't be restored.** Two days after a show had ended at 07:30, "Back" put it on air without asking. "End show" then left "2780 min over", and Weather "Ran 07:25–05:50". Likewise, taking back the only press after the planned end leaves no "Go on air".
+2. **A disabled producer's invitations still work.** Pat invited a second address as a producer, and was then disabled. Pat accepted that invitation afterwards, and disabled the first producer. People does list it as "Invited", but not by whom.
+3. **A "check it" mark can go while the work is still undone.** "Griddle" is ticked, and Curry is moved ahead of Pancakes, which marks it. Sam sets the kitchen up for Curry and ticks both jobs. Curry is then dropped, and "Griddle" reads plain "Done", with "Nothing needs attention".
+4. **The Crew tab, which is what gets printed, doesn't say who has left.** With Sam disabled, his card has its usual times and no flag. Nor does the preview that puts back a standby segment say that its job is a leaver's.
+5. **After a press that "may or may not have been saved", the next cut's press is refused once,** even 12 minutes later. It says "Your earlier try was saved, so this one wasn't sent", which can be read as success. Until "Next: Chat" was pressed again, Priya's sofa job said "Clear for 1 more min". This took a minute of losing just the writes' replies.
+6. **A show that's on air past midnight loses its card.** At 00:02 the first screen said "No shows are coming up", and the show was only in the table.
+
+### Also tried, and nothing found
+- Two producers, two floor managers and two stagehands at once in Chromium, for about 12,000 random steps. No page or server panicked.
+- Publishing or calling through cut, hung and flaky lines, and publishing through a 502, a killed server and a change of tab. Ticks and unticks that arrive late or overlap.
+- Double clicks on "Still good", "Let in", "Remove" and Publish. Dragging while a segment is added. The browser's Back with a dialog or a trial open, and after signing out.
+- Deleting a show or a segment as its jobs change, removing an area that a form or a trial uses, and going on air under an open "Edit show".
+- Odd names from strangers, inviting one address twice, a disabled invitee's link, and restarting with ADMIN_EMAIL set to a disabled producer, a stagehand or a new address.
+- Plain HTTP under a local name, eight hidden tabs, a second server on the same data, data behind a link, and DATA_THERE with none. Printing in dark mode, five languages and time zones, and 1,800 shows.
+
+Not tried: a release, its Dockerfile, and backups.

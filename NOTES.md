@@ -1,7 +1,7 @@
 # Notes
 
 ## Open questions
-1. **Should a handover take finished jobs too?** The ticket says "all" of a stagehand's jobs, but a ticked job can't be given to someone else, which is a rule that always holds. So finished jobs stay with whoever did them, even those marked "check it", and the dialog says how many. Their card stays too.
+None.
 
 ## Rules that always hold
 Who may see and do what:
@@ -73,6 +73,7 @@ Reshuffles:
 
 ## Other rules for handing jobs over
 - "Hand over", on each card of the Crew tab, gives one person's unfinished jobs in that show to another, including those on standby. They keep their titles, minutes and order. The button isn't printed.
+- Finished jobs stay with whoever did them, even those marked "check it", and the dialog says how many. Their card stays too.
 - The jobs can be anyone's, even if they've left or been promoted, or their invitation was withdrawn, and the show can be on air. The taker can be anyone else who could be given a new job.
 - If all of someone's jobs are on standby, floor managers get a card for them while any is unfinished, so that those can be handed over too. It isn't printed.
 - The dialog lists the jobs, and says how many jobs and minutes will move. It names each unfinished job that would clash and doesn't now, whoever's it is, by the show's present times. A clash refuses nothing.

@@ -189,6 +189,12 @@ pub fn Sample.retiming(self, title: Str, minutes: Minutes) -> ExportCall<JobDeta
   Server.jobs.update(@id, job.id, Edit.of(job.details, JobDetails { ..job.details, minutes }))
 }
 
+pub fn Sample.retitle(self, title: Str, to: Title) {
+  job = @job(title)
+  change = Edit.of(job.details, JobDetails { ..job.details, title: to })
+  _ = @manager.send(Server.jobs.update(@id, job.id, change))
+}
+
 // The call that the dialog makes, with the jobs as it would show them now.
 pub fn Sample.handing_over(self, giver_id: Str, taker_id: Str) -> ExportCall<()> {
   seen = handover.jobs_to_move(@board().jobs, giver_id)
@@ -211,6 +217,11 @@ pub fn Sample.publishing(self, title: Str, step: Step) -> ExportCall<()> {
 
 pub fn Sample.revising(self, title: Str, to: SegmentDetails) -> ExportCall<()> {
   @publishing(title, :revise(Revision { from: @segment(title).details(), to }))
+}
+
+pub fn Sample.move_to_area(self, title: Str, area: Str) {
+  details = SegmentDetails { ..@segment(title).details(), area_id: @area_id(area) }
+  @producer.send(@revising(title, details))
 }
 
 pub fn Sample.deleting(self, title: Str) -> ExportCall<()> {

@@ -2,7 +2,7 @@
 import test_tabs { BrowserTab, css }
 import server/scenarios { move_clock, wait }
 import ../main { play }
-import ../sample { Sample, three_hander }
+import ../sample { Sample, three_hander, timed }
 
 with scenarios, test_tabs
 
@@ -65,6 +65,156 @@ test "with no change, no tick is stopped" {
     for title in ["Griddle", "Clear the hob", "Big pans"] {
       let_pass(11m)
       expect is_saved(show, tab, title)
+    }
+  })
+}
+
+test "a change stops a tick wherever its stagehand has been since, and even if it was undone" {
+  play(() => {
+    show = with_griddle()
+    tab = show.open(show.sam)
+    show.retitle("Big pans", "Big wok")
+    wait(3s)
+    show.retitle("Big wok", "Big pans")
+    wait(3s)
+    match each("Crew", "Studio", "standby") {
+      "standby" => show.producer.send(show.publishing("Curry", :drop))
+      "Crew" => for it in ["Crew", "My jobs"] { tab.click(it) }
+      else => {
+        tab.click("Studio")
+        tab.back()
+      }
+    }
+
+    wait(3s)
+    expect is_stopped_once(show, tab, "Big pans")
+  })
+}
+
+test "a change that comes with the answer to another tick stops a tick too" {
+  play(() => {
+    show = with_griddle()
+    tab = show.open(show.sam)
+    tab.set_network(:late_reply(1500ms))
+    tab.click("Griddle")
+    show.move_to_area("Curry", "Stage")
+    wait(5s)
+    expect is_stopped_once(show, tab, "Big pans")
+  })
+}
+
+test "a tick that the server refuses for a change isn't stopped for it again" {
+  play(() => {
+    show = with_griddle()
+    tab = show.open(show.sam)
+    tab.set_network(:late_request(1500ms))
+    tab.click("Big pans")
+    show.retitle("Big pans", "Big wok")
+    wait(5s)
+    expect tab.has_text(css("[role=alert]"), "The floor manager has changed that job.")
+    expect not tab.is_checked("Big wok") and is_saved(show, tab, "Big wok")
+  })
+}
+
+test "a double press doesn't get past the stop" {
+  play(() => {
+    show = with_griddle()
+    tab = show.open(show.sam)
+    show.retitle("Big pans", "Big wok")
+    wait(3s)
+    if each(true, false) {
+      tab.double_click("Big wok")
+    } else {
+      for _ in 0..2 { tab.tap("Big wok") }
+    }
+
+    wait(3s)
+    expect not show.job("Big wok").is_done() and tab.has_text(css("[role=alert]"), "has changed")
+    expect is_saved(show, tab, "Big wok")
+  })
+}
+
+test "only the first Still good that a change brings takes a press at once" {
+  play(() => {
+    show = with_griddle()
+    tab = show.open(show.sam)
+    tab.click("Big pans")
+    show.move_to_area("Curry", "Stage")
+    has_changed_again = each(false, true)
+    wait(3s)
+    if not has_changed_again { expect is_saved(show, tab, "Big pans is still good") }
+    show.move_to_area("Curry", "Sofa")
+    let_pass(11m)
+    expect is_saved(show, tab, "Griddle") and is_stopped_once(show, tab, "Big pans is still good")
+  })
+}
+
+// ## Generated mornings
+
+type Row = griddle | hob | pans
+
+type Event =
+  | press(Row)
+  | retitle(Row)
+  | move_curry
+  | move_pancakes
+  | move_day
+  | drop_or_put_back_curry
+  | look_at_crew
+  | wait_long
+
+type Events = List<Event> where 4 <= it.size <= 10
+
+// All that a stagehand works from, worked out afresh from the order that these events keep.
+fn instructions(show: Sample, job_id: Str) -> Text {
+  board = show.board()
+  job = board.jobs.first_where(it => it.id == job_id) else never
+  (pancakes, own) = (
+    show.segment("Pancakes"),
+    board.show.segments.first_where(it => it.id == job.segment_id) else never,
+  )
+  follows_pancakes = own != pancakes and own.area_id == pancakes.area_id
+  "{job.details.title} {board.show.details.date} {own.area_id else ""} {follows_pancakes}"
+}
+
+fn swap_area(show: Sample, title: Str) {
+  is_in_kitchen = show.segment(title).area_id == show.area_id("Kitchen")
+  show.move_to_area(title, if is_in_kitchen { "Stage" } else { "Kitchen" })
+}
+
+test "a tick is stopped just if its job has changed since the last press on it" (events: Events) {
+  set_time_limit(3m)
+  play(() => {
+    show = with_griddle()
+    ids = ["Griddle", "Clear the hob", "Big pans"].map(title => show.job(title).id)
+    tab = show.open(show.sam)
+    var has_changed = List.filled(ids.size, false)
+    for n, event in events + Row.all.map(row => Event.press(row)) {
+      before = ids.map(id => instructions(show, id))
+      jobs = ids.map(id => copy (show.board().jobs.first_where(it => it.id == id) else never))
+      match event {
+        :press(row) => {
+          expect is_saved(show, tab, jobs[Int(row)].details.title) != has_changed[Int(row)]
+          has_changed[Int(row)] = false
+        }
+        :retitle(row) => if not jobs[Int(row)].is_done() {
+          show.retitle(jobs[Int(row)].details.title, "Job {n}")
+        }
+        :move_curry => swap_area(show, "Curry")
+        :move_pancakes => swap_area(show, "Pancakes")
+        :move_day => show.reschedule(timed("Daybreak", "2027-04-{10 + n}", "06:00", "07:00"))
+        :drop_or_put_back_curry => {
+          is_standby = show.segment("Curry").is_standby
+          show.producer.send(show.publishing("Curry", if is_standby { :put_back } else { :drop }))
+        }
+        :look_at_crew => for it in ["Crew", "My jobs"] { tab.click(it) }
+        :wait_long => move_clock(1h)
+      }
+
+      wait(3s)
+      for i, id in ids {
+        if instructions(show, id) != before[i] { has_changed[i] = true }
+      }
     }
   })
 }

@@ -1,10 +1,10 @@
 // A stagehand's own list, to tick off.
-import calls
 import locale
 import ../../share/job_list { ListedJob }
 import ../../share/stage_jobs { Job }
 import ../../src/jobs
 import ../../src/shows { Board }
+import ./changed_jobs { Control }
 import ./job_lists { JobText, progress }
 import ./morning { Morning }
 import ./on_air { AreaCue }
@@ -37,7 +37,6 @@ pub view MyJobsTab(morning: Morning, my_id: Str) {
 
 view MyJob(item: ListedJob, morning: Morning, is_next: Bool) {
   live job = item.timed.job
-  live decision = calls.deciding_on(morning.board.show.briefing_for(@job))
 
   <TickRow job={@job} board={morning.board} is_next={is_next}>
     <JobText item={item} morning={morning}>
@@ -55,7 +54,10 @@ view MyJob(item: ListedJob, morning: Morning, is_next: Bool) {
       <button
         class="small"
         aria-label="{@job.details.title} is still good"
-        on.click={await Server.jobs.set_done(@job.id, morning.board.id, @decision.seen, true)}
+        on.click={
+          changed_jobs.catch_double_press(@job.id, event)
+          await set_done(morning.board, @job, :still_good, true)
+        }
       >
         "Still good"
       </button>
@@ -95,18 +97,35 @@ view StandbyJobs(mine: [Job], morning: Morning) {
 }
 
 view TickRow(job: Job, board: Board, is_next: Bool = false, children: view()) {
-  live decision = calls.deciding_on(board.show.briefing_for(job))
-
   // The tick shows at once, and goes back if it can't be saved.
   live is_done = Server.jobs.set_done.pending_for(job.id)?.is_done else job.is_done()
+
+  action tick(is_ticked: Bool) {
+    restart if running
+
+    await set_done(board, job, :checkbox, is_ticked)
+  }
 
   <label class="my-job" class.is-next={is_next} class.is-done={@is_done}>
     <input
       type="checkbox"
       aria-label={job.details.title}
       checked={@is_done}
-      on.change={Server.jobs.set_done(job.id, board.id, @decision.seen, checked)}
+      on.click={changed_jobs.catch_double_press(job.id, event)}
+      on.change={tick(checked)}
     />
     children()
   </label>
+}
+
+fn set_done(board: Board, job: Job, control: Control, is_done: Bool) {
+  seen = changed_jobs.vouch(board.show, job, control)
+  await Server.jobs.set_done(job.id, board.id, seen, is_done) catch error {
+    if error.code == "changed_elsewhere" {
+      await next_draw()
+      changed_jobs.mark_read(job.id)
+    }
+
+    fail error
+  }
 }

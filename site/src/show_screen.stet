@@ -5,6 +5,7 @@ import ../../src/account
 import ../../src/people
 import ../../src/shows
 import ./call_buttons { CallButtons }
+import ./changed_jobs { WatchJobs }
 import ./connection { Reconnecting }
 import ./job_lists { CrewTab }
 import ./layout { Shell }
@@ -49,6 +50,7 @@ view ShowScreen(id: Text, edit tab: ShowTab? = none) at "/shows/{id}" in Shell {
 
   <title>{@board.show.details.title}</title>
   <Reconnecting board={@board}/>
+  <WatchJobs board={@board} my_id={@me.id}/>
   <ShowHeader board={@board} order={@order} may_edit={@may_reorder}/>
   <div class="stack">
     <OtherShowNotice morning={@morning}/>

@@ -18,13 +18,14 @@ fn let_pass(time: Duration) {
   wait(6s)
 }
 
-// Presses a control, and returns whether that was saved. If it wasn't, the page has to say why.
+// Presses a control, and returns whether that was saved. The page has to say so if it wasn't, and
+// only then.
 fn is_saved(show: Sample, tab: BrowserTab, control: Str) -> Bool {
   (before, sam_id) = (show.board().jobs, show.id_of("Sam"))
   tab.click(control)
   wait(1s)
   after = show.board().jobs
-  if after == before { expect tab.has_text(css("[role=alert]"), "has changed") }
+  expect tab.has_text(css("body"), "this has changed since") == (after == before)
   for job in after.filter(it => it.details.stagehand_id == sam_id) {
     expect tab.is_checked(job.details.title) == job.is_done()
   }
@@ -117,20 +118,28 @@ test "a tick that the server refuses for a change isn't stopped for it again" {
 }
 
 test "a double press doesn't get past the stop" {
+  set_time_limit(2m)
   play(() => {
     show = with_griddle()
     tab = show.open(show.sam)
-    show.retitle("Big pans", "Big wok")
-    wait(3s)
+    tab.click("Big pans")
+    for area in ["Stage", "Sofa"] {
+      show.move_to_area("Curry", area)
+      wait(3s)
+    }
+
+    before = show.board().jobs
+    control: Text =
+      each("Clear the hob", css("strong", text: "Clear the hob"), "Big pans is still good")
     if each(true, false) {
-      tab.double_click("Big wok")
+      tab.double_click(control)
     } else {
-      for _ in 0..2 { tab.tap("Big wok") }
+      for _ in 0..2 { tab.tap(control) }
     }
 
     wait(3s)
-    expect not show.job("Big wok").is_done() and tab.has_text(css("[role=alert]"), "has changed")
-    expect is_saved(show, tab, "Big wok")
+    expect show.board().jobs == before and tab.has_text(css("[role=alert]"), "has changed")
+    expect is_saved(show, tab, control)
   })
 }
 

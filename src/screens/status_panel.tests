@@ -1,9 +1,11 @@
 import test_tabs { css }
 import server/scenarios { wait }
 import ../../share/running_order { SegmentDetails }
+import ../../share/spans { Minutes }
 import ../main { play }
+import ../account { signed_in }
 import ../people
-import ../sample { sample_show }
+import ../sample { Sample, sample_show, set_clock, three_hander, wait_until }
 import ./order_tab { notices }
 
 with scenarios, test_tabs
@@ -71,5 +73,47 @@ test "so does finished work whose segment goes to another area, but not one that
     outside = SegmentDetails { title: "Band", minutes: 5, area_id: none }
     show.producer.send(show.revising("Band", outside))
     expect show.open(show.sam).is_visible("Done, check it")
+  })
+}
+
+// Chat is on air from 07:10, and Curry, which needs 9 minutes, follows it. Only Sam has jobs left.
+fn with_chat_on_air(minutes: Minutes) -> Sample {
+  show = three_hander()
+  chat = SegmentDetails { ..show.segment("Chat").details(), minutes }
+  show.producer.send(show.revising("Chat", chat))
+  show.jo.send(show.ticking("Weather map", true))
+  signed_in("Priya").send(show.ticking("Mugs", true))
+  show.press_at(["07:00", "07:05", "07:10"])
+  set_clock("07:10")
+  show
+}
+
+fn not_ready(when: Str, minutes: Int) -> List<Text> {
+  ["Curry may not be ready", "It's on {when}, and {minutes} min of its jobs aren't ticked."]
+}
+
+test "a setup that doesn't fit may not be ready either, and isn't called done until it is" {
+  play(() => {
+    show = with_chat_on_air(8)
+    (panel, setups) = (show.open(show.manager, "?tab=order"), show.open(show.manager))
+    expect notices(setups) == not_ready("in 8 min", 9)
+    expect notices(panel)
+      == ["Curry is 1 min short", "There's no time for “Big pans”."] + not_ready("in 8 min", 9)
+
+    show.sam.send(show.ticking("Big pans", true))
+    for (at, warning) in [
+      ("07:12", List<Text>()),
+      ("07:13", not_ready("in 5 min", 6)),
+      ("07:18", not_ready("any moment", 6)),
+    ] {
+      wait_until(at)
+      expect notices(setups) == warning
+      expect notices(panel) == ["Curry is 1 min short", "“Clear the hob” isn't ticked."] + warning
+    }
+
+    show.sam.send(show.ticking("Clear the hob", true))
+    wait(3s)
+    expect notices(setups).is_empty()
+    expect notices(panel) == ["Curry is 1 min short", "The jobs that run over are already done."]
   })
 }

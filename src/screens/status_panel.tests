@@ -117,3 +117,30 @@ test "a setup that doesn't fit may not be ready either, and isn't called done un
     expect notices(panel) == ["Curry is 1 min short", "The jobs that run over are already done."]
   })
 }
+
+test "whatever its window and its ticks, a setup is warned of just if its work outlasts the wait" {
+  set_time_limit(3m)
+  play(() => {
+    chat = each(10, 9, 8, 5, 2)
+    show = with_chat_on_air(chat)
+    (panel, setups) = (show.open(show.manager, "?tab=order"), show.open(show.manager))
+    for minute in [10, 12, 13, 15, 18, 21] {
+      set_clock("07:{minute}")
+      for (has_hob, has_pans) in [(false, false), (false, true), (true, true), (true, false)] {
+        show.sam.send(show.ticking("Clear the hob", has_hob))
+        show.sam.send(show.ticking("Big pans", has_pans))
+        wait(6s)
+        work = (if has_hob { 0 } else { 6 }) + (if has_pans { 0 } else { 3 })
+        left = max(0, 10 + chat - minute)
+        when: Text = if left == 0 { "any moment" } else { "in {left} min" }
+        warning = if work > left { not_ready(when, work) } else { [] }
+        expect notices(setups) == warning
+
+        said = notices(panel)
+        is_short = max(chat, minute - 10) < 9
+        expect said[if is_short { 2 } else { 0 }..] == warning
+        expect said.join(" ").contains("already done") == (is_short and work == 0)
+      }
+    }
+  })
+}

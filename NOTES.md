@@ -92,6 +92,8 @@ Reshuffles:
 - In a show that nobody has called, the lit sign adds "by the clock". Such a show doesn't count as on air for other shows, so it never stops their presses, and a called show that overruns into its time isn't warned of it.
 - A called show is under way from "Go on air" until "End show", however long that takes. Once it has ended it gives no cues, and its jobs can still be ticked.
 - An area is "On camera: keep out" from its segment's press until the following one. Once the segment on air is due to end, jobs for the next say "On next, any moment", unless their area is on camera, and the panel goes on warning if they aren't ticked.
+- In any show, a setup that's still to come "may not be ready" if its unticked minutes are more than those left before its segment, whether or not it fits. The panel and a preview both say so.
+- A setup's "min short" notice names its unticked jobs that are squeezed out, or else its other unticked ones. It only says "already done" if all of its jobs are ticked.
 - In any show, the panel names the unticked jobs of the segment on air. That notice and "may not be ready" are also at the top of Setups, where they aren't printed.
 - In any show, a page that knows that it has lost the server, or is waiting for it, says "No connection: ask before going in" in place of "Clear". That comes before "Shows overlap", and lasts until the page is up to date again, even if the outage's notice is dismissed.
 - A segment that has started can't be moved, dropped or given another area, and nothing can go ahead of it. Its title and planned length can change. A trial that breaks this stays on the screen, and says why it can't be published.

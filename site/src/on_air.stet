@@ -3,7 +3,7 @@
 import locale
 import ../../share/cues { Doubt }
 import ../../share/job_list { ListedJob }
-import ../../share/plan { Setup }
+import ../../share/plan { Setup, TimedJob }
 import ../../share/spans { ClockMinute, clock }
 import ../../src/shows { Board }
 import ../../src/state { OnAir }
@@ -101,14 +101,14 @@ pub view AreaCue(item: ListedJob, morning: Morning) {
   }
 }
 
-// A setup can fit its window and still be out of reach, if too much of the window has gone by.
+// Those with more unticked work than time left, whether or not they fit their windows.
 pub fn late_setups(morning: Morning) -> List<Setup> {
   now = minute_now(morning)
   morning.setups.filter(setup => {
     time_left = setup.window.until - now
     is_to_come = time_left > 0
       or cues.is_on_any_moment(morning.order, setup.segment.id, device_minute(morning))
-    setup.fits() and is_to_come and time_left < work_left(setup)
+    is_to_come and time_left < work_left(setup)
   })
 }
 
@@ -127,9 +127,9 @@ pub view LateNotices(morning: Morning) {
   }
 }
 
-pub fn unticked_on_air(morning: Morning) -> List<Text> {
+pub fn unticked_on_air(morning: Morning) -> List<TimedJob> {
   setup = on_camera(morning) else return []
-  setup.jobs.filter(it => not it.job.is_done()).map(it => "“{it.job.details.title}”")
+  setup.jobs.filter(it => not it.job.is_done())
 }
 
 pub view UntickedNotice(morning: Morning) {
@@ -138,11 +138,17 @@ pub view UntickedNotice(morning: Morning) {
   if not @unticked.is_empty() and on_camera(morning) is some(setup) {
     <li class="notice" data-tone="danger">
       <strong>"{setup.segment.title} is on air"</strong>
-      <p>
-        "{locale.list(@unticked)} {if @unticked.size == 1 { "isn't" } else { "aren't" }} ticked."
-      </p>
+      <p>{not_ticked(@unticked)}</p>
     </li>
   }
+}
+
+pub fn not_ticked(jobs: [TimedJob]) -> Text {
+  "{quoted_titles(jobs)} {if jobs.size == 1 { "isn't" } else { "aren't" }} ticked."
+}
+
+pub fn quoted_titles(jobs: [TimedJob]) -> Text {
+  locale.list(jobs.map(it => "“{it.job.details.title}”"))
 }
 
 // In a called show the presses say what has gone out, and a trial that changes it is refused.

@@ -5,7 +5,10 @@ import ../../share/episode { Show }
 import ../../share/plan { Setup, TimedJob }
 import ../../share/stage_jobs { Job, Stagehand }
 import ./morning { Morning }
-import ./on_air { LateNotices, UntickedNotice, late_setups, other_on_air, unticked_on_air }
+import ./on_air {
+  LateNotices, UntickedNotice, late_setups, not_ticked, other_on_air, quoted_titles,
+  unticked_on_air,
+}
 
 pub view StatusPanel(morning: Morning, available: [Stagehand], may_reorder: Bool) {
   live setups = morning.setups.filter(setup => not setup.jobs.is_empty())
@@ -51,17 +54,18 @@ pub view StatusPanel(morning: Morning, available: [Stagehand], may_reorder: Bool
 }
 
 view Misfit(setup: Setup) {
-  live lost = setup.jobs
-    .filter(it => it.timing is :squeezed_out and not it.job.is_done())
-    .map(it => "“{it.job.details.title}”")
+  live unticked = setup.jobs.filter(it => not it.job.is_done())
+  live lost = @unticked.filter(it => it.timing is :squeezed_out)
 
   <li class="notice" data-tone="danger">
     <strong>"{setup.segment.title} is {setup.minutes_short()} min short"</strong>
     <p>
-      if @lost.is_empty() {
+      if @unticked.is_empty() {
         "The jobs that run over are already done."
+      } else if @lost.is_empty() {
+        {not_ticked(@unticked)}
       } else {
-        "There's no time for {locale.list(@lost)}."
+        "There's no time for {quoted_titles(@lost)}."
       }
     </p>
   </li>

@@ -75,6 +75,8 @@ test "the clock moving on doesn't put a preview out of date, though its figures 
       "Needs 9 min, and would have 0 instead of 10.",
       "Clear the hob · Sam, 6 min",
       "Big pans · Sam, 3 min",
+      "Curry may not be ready",
+      "It's on any moment, and 9 min of its jobs aren't ticked.",
     ]
 
     wait_until("07:13")

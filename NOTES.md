@@ -12,6 +12,7 @@ Who may see and do what:
 - Only a floor manager adds a job, or changes what it is, how long it takes or whose it is.
 - Only a job's own stagehand ticks it off, or takes the tick back.
 - Only producers and floor managers change the studio's areas, let people in, or see email addresses.
+- Nobody joins by an invitation whose sender has since been disabled or demoted.
 
 The studio:
 - No change makes two shows share a minute of the studio that they didn't share before.
@@ -65,6 +66,8 @@ Reshuffles:
 - A job can only be given to a current stagehand. If they leave, or have left when a show's jobs are repeated, their unfinished jobs are flagged for someone else. A stagehand who is promoted can still tick theirs.
 - If a job is marked "check it" and its stagehand is no longer one, the show's panel says so, and that someone else needs to look at it. The tick and the mark stay, and nobody else can alter them. A job that's added to redo it counts against the window as well.
 - A stagehand who has been invited can be given jobs before they accept. If the invitation is withdrawn, those jobs stay, as "A former invitee", and are flagged for someone else. Inviting that address afresh doesn't give them back.
+- When someone is disabled or given a lower role, everyone whom they invited and who hasn't accepted is disabled in the same step, whatever their own role. Their jobs stay theirs, and are flagged. An invitation that was sent again belongs to its latest sender.
+- Enabling or promoting the sender revives nothing, and nor does enabling the invitee. They have to be invited again as well.
 - No two areas have the same name, whatever their case, extra spaces or unseen characters, and none is called "Off set". One can't be removed while any show uses it.
 - The first screen has cards for the next seven shows, from today's on, in the order that they go on air.
 - Making or copying a show, changing its day or times, adding a segment and publishing a reshuffle are each refused if they'd share a new minute. The refusal names the show in the way whose crew call is earliest, with its day and the times that it holds. What was typed or tried out stays on the screen.

@@ -16,6 +16,8 @@ It's written in Stet, and needs Node 22.15 or later for its tests and for `--wat
 
 Open http://127.0.0.1:8081 and sign in with those, as the producer. Add the areas under Studio, and invite a floor manager and stagehands under People. `stet run` prints the mail that it would send. People can also sign up, and wait to be let in. Producers can demote or disable each other. The server starts without those two settings too, but then has no producer.
 
+Disabling or demoting someone also disables everyone whom they invited and who hasn't accepted. That has two limits, so look through People when someone leaves. People who have already accepted are left alone, and so are invitations that an earlier release saved with no sender.
+
 ## What's proved and what's tested
     stet prove --thorough
     stet test --thorough --scripts

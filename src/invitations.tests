@@ -3,6 +3,7 @@ import test_tabs { css }
 import server/scenarios { TestClient, anonymous, checkpoint, kill, set_peer, start, wait }
 import ./account { mailed_code, signed_in }
 import ./main { play }
+import ./old_release
 import ./people { id_of, invited }
 import ./reset
 import ./sample { race, three_hander }
@@ -95,6 +96,20 @@ test "enabling an invitee revives nothing, even if their mail hadn't gone out ye
   })
 }
 
+test "a floor manager can disable a former producer, whomever they once invited" {
+  play(() => {
+    ((fran, _), (pat, pat_id)) = (invited("Fran", :floor_manager), invited("Pat", :producer))
+    (producer, _) = (signed_in("producer"), invite(pat, "Lee", :producer))
+    producer.send(Server.people.set_role(pat_id, :stagehand))
+    if each(false, true) {
+      producer.send(Server.people.set_disabled(id_of(producer, "Lee"), false))
+    }
+
+    fran.send(Server.people.set_disabled(pat_id, true))
+    expect disabled_names(fran) == ["Lee", "Pat"]
+  })
+}
+
 test "an invitation that's sent or accepted as its sender is removed isn't left open" {
   play(() => {
     (producer, (pat, pat_id)) = (signed_in("producer"), invited("Pat", :producer))
@@ -112,6 +127,16 @@ test "an invitation that's sent or accepted as its sender is removed isn't left 
       has_joined = it.name == "Lee" and won[1]
       expect it.is_invited != has_joined and it.is_disabled != has_joined
     }
+  })
+}
+
+test "an invitation that an earlier release saved is nobody's, until it's sent again" {
+  old_release.play_invited(() => {
+    wait(24h)  // The key of Pat's first invitation, which would be drawn again, lasts that long.
+    (producer, is_sent_again) = (signed_in("producer"), each(false, true))
+    code: Text = if is_sent_again { invite(signed_in("Pat"), "Lee") } else { old_release.lees_code }
+    producer.send(Server.people.set_disabled(id_of(producer, "Pat"), true))
+    expect can_join(code) != is_sent_again
   })
 }
 

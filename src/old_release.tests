@@ -29,6 +29,21 @@ pub fn play_uncalled(scene: fn()) {
   play_later([("data/state.0", uncalled_0), ("data/state.1", uncalled_1)], scene)
 }
 
+const invited_0: [u8] = embed "old_release/invited/state.0"
+const invited_1: [u8] = embed "old_release/invited/state.1"
+const invited_end: [u8] = embed "old_release/invited/state.end"
+
+// The release at 2c8e3b5, which kept no invitation's sender, saved this one. Pat, a second
+// producer, has invited Lee, whose link has this code.
+pub const lees_code = "1d14f298811f907c5f6dcef0fd164d9n"
+
+pub fn play_invited(scene: fn()) {
+  play_later(
+    [("data/state.0", invited_0), ("data/state.1", invited_1), ("data/state.end", invited_end)],
+    scene,
+  )
+}
+
 // Every scene draws the same idempotency keys, so those in the store have to expire first.
 fn play_later(files: [(Str, [u8])], scene: fn()) {
   play_on(files, () => {

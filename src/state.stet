@@ -1,12 +1,14 @@
 // What the server saves, and the rules that every change has to follow.
 part access
 part edits
+part invitations
 part job_rules
 part overlaps
 part references
 part show_rules
 
 import calls
+import error
 import time
 import zone
 import server/backend { User }
@@ -50,6 +52,9 @@ pub data SavedTick { at: Moment, day: time.Date? = none, placing: Placing = Plac
 // A job has no time of its own, so a reshuffle has no reason to touch it. A setup's jobs are done
 // in the order of their `sort_key`s.
 pub data SavedJob { segment_id: Text, details: JobDetails, sort_key: Text, tick: SavedTick? = none }
+
+// `sender_id` is whoever sent it last. It has ended if they've been disabled or demoted since.
+pub data SavedInvitation { sender_id: Text, has_ended: Bool = false }
 
 // `start` is a show's day, and the minute at which it goes on air. `day` has the number of
 // each day on which it holds the studio. `on_air` has just the show that's being called, if any.
@@ -99,6 +104,9 @@ pub type State {
   areas: store.Table<Text, SavedArea> = store.Table(),
   shows: store.Table<Text, SavedShow, store.InMemory, ShowIndexes> = store.Table(),
   jobs: store.Table<(Text, Text), SavedJob> = store.Table(),  // by show id and job id
+
+  // By the invitee's user id, until they accept. Earlier releases saved none.
+  invitations: store.Table<Text, SavedInvitation> = store.Table(),
 }
 
 pub State is store.Tables
@@ -121,12 +129,21 @@ pub State is saved_state.Stored {
 
   // This runs after every change. If a rule is broken, nothing is saved.
   fn rules(before: State, after: State, edit tx: Tx) {
-    State { names, areas, shows, jobs } = after
+    State { names, areas, shows, jobs, invitations } = after
     role = roles.with_rank(tx.role)
     is_in_charge = role is :producer | :floor_manager
 
     only_own_name = names.all_changes(before.names, (member_id, _, _) => member_id == tx.user_id)
     tx.guard_rule("only those in charge set someone else's name", only_own_name or is_in_charge)
+
+    kept_senders = tx.keeps_rule(
+      "only those in charge open an invitation, and in their own name",
+      invitations.all_changes(before.invitations, (_, _, now) => {
+        invitation = now else return true
+        invitation.has_ended or (is_in_charge and invitation.sender_id == tx.user_id)
+      }),
+    )
+    proved require kept_senders
 
     kept_areas = tx.keeps_rule(
       "only those in charge change the studio's areas",

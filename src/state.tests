@@ -68,6 +68,12 @@ test "only those in charge set someone else's name" {
   expect roles_allowed(db => db.names.put("sam", "Sam")) == [:floor_manager, :producer]
 }
 
+test "only those in charge open an invitation, and in their own name" {
+  (own, others) = (SavedInvitation { sender_id: "someone" }, SavedInvitation { sender_id: "pat" })
+  expect roles_allowed(db => db.invitations.put("lee", own)) == [:floor_manager, :producer]
+  expect roles_allowed(db => db.invitations.put("lee", others)).is_empty()
+}
+
 test "only those in charge change the studio's areas" {
   roof = SavedArea { name: "Roof", hue: 2 }
   expect roles_allowed(db => db.areas.put("roof", roof)) == [:floor_manager, :producer]

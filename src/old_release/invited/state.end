@@ -1,0 +1,2 @@
+
+2262830709 9606 15 2 4725

@@ -1,6 +1,6 @@
 import test_tabs { BrowserTab, becomes_true, css, open_blank_tab }
 import server/scenarios { kill, start, wait }
-import ../account { sign_in_by_form }
+import ../account { sign_in_by_form, signed_in }
 import ../main { play }
 import ../old_release
 import ../sample { daybreak, late_show, sample_show, set_clock, three_hander, wait_until }
@@ -226,5 +226,41 @@ test "while a show overruns, the next one names it and gives no Clear" {
     expect gallery.count(css(".other-on-air")) == 0
     gallery.click("Back")
     expect gallery.has_text(css("body"), "“Late” is on air.")
+  })
+}
+
+test "work to check says to keep out, on a phone too, and can still be called good" {
+  set_time_limit(2m)
+  play(() => {
+    show = three_hander()
+    tab = show.open(signed_in("Priya"))
+    tab.resize(390, 800)
+    tab.click("Mugs")
+    show.move_to_area("Pancakes", "Sofa")
+    show.press_at(["07:00", "07:05"])
+    wait_until("07:06")
+    expect tab.is_visible("Done, check it") and cues(tab) == ["On camera: keep out"]
+    cue = tab.bounding_box(css(".cue"))
+    expect cue.x + cue.width <= 390.0 and cue.y + cue.height <= tab.bounding_box(css("nav")).y
+
+    tab.click("Mugs is still good")
+    expect tab.texts(css(".job-status")) == ["Done"] and cues(tab).is_empty()
+  })
+}
+
+test "work to check is clear, or in doubt, like the job beside it, but not on standby" {
+  play(() => {
+    show = three_hander()
+    show.sam.send(show.ticking("Clear the hob", true))
+    show.move_to_area("Curry", "Stage")
+    show.press_at(["07:00"])
+    set_clock("07:02")
+    tab = show.open(show.sam)
+    expect cues(tab) == both("Clear for 18 more min")
+    tab.set_network(:offline)
+    expect becomes_true(10s, () => cues(tab) == both("No connection: ask before going in"))
+    show.producer.send(show.publishing("Curry", :drop))
+    tab.set_network(:ok)
+    expect becomes_true(30s, () => tab.count(css(".on-standby li")) == 3) and cues(tab).is_empty()
   })
 }

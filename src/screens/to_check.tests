@@ -1,13 +1,13 @@
 // Finished work that has to be checked, and what each screen says of it.
 import calls { Seen }
 import test_tabs { BrowserTab, css }
-import server/scenarios { kill, start, wait }
+import server/scenarios { kill, move_clock, start, wait }
 import ../../share/running_order { SegmentDetails }
 import ../jobs
 import ../main { play }
 import ../old_release
 import ../people
-import ../sample { Sample, early_show, empty_show, timed }
+import ../sample { Sample, early_show, empty_show, timed, wait_until }
 import ./order_tab { notices }
 import ./studio_time { open_settings }
 
@@ -225,6 +225,40 @@ test "whatever state each job is in, the heading agrees with the rows under it" 
       if to_check > 0 { parts.push("{to_check} to check") }
       expect jos_heading(show)
         == if rows.all(it => it == "Done") { "All done" } else { parts.join(" · ") }
+    }
+  })
+}
+
+test "all through a show, work to check has an unticked job's cue, and finished work has none" {
+  set_time_limit(3m)
+  play(() => {
+    move_clock(-24h)
+    show = empty_show(timed("Brunch", "2027-03-01", "06:00", "07:00"))
+    for (title, area) in [
+      ("Chat", "Sofa"), ("Curry", "Kitchen"), ("Papers", "Sofa"), ("Waffles", "Kitchen"),
+    ] {
+      show.add_segment(title, 10, area)
+    }
+
+    for progress in Progress.all {
+      show.add_job("Waffles", "Job {progress.name}", 1, show.id_of("Jo"))
+      bring_to(show, "Job {progress.name}", progress)
+    }
+
+    (tab, is_called) = (show.open(show.jo), each(false, true))
+    for (at, has_press) in [
+      ("06:30", false),
+      ("07:00", true),
+      ("07:10", true),
+      ("07:20", true),
+      ("07:31", false),
+      ("07:32", true),
+    ] {
+      if is_called and has_press { show.press_at([at]) }
+      wait_until(at)
+      given = [1, 2, 3].map(row => tab.texts(css(".mine li:nth-child({row}) .cue")))
+      expect statuses(tab)[1..] == ["Done", "Done, check it"]
+      expect given[0].size == 1 and given[1].is_empty() and given[2] == given[0]
     }
   })
 }

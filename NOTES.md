@@ -59,6 +59,7 @@ Reshuffles:
 - A finished job is marked "check it", with the reasons, if its segment has changed area, if another segment has been put into the area before it, or while its show's day isn't the one that it was ticked for. It stays ticked, and its stagehand clears the mark with "Still good". A new title or new times mark nothing.
 - A stagehand's list, and their card on the Crew tab, is only headed "All done" if nothing is left to do or to check. Otherwise the heading counts each, leaving out standby.
 - A tick that an earlier release saved counts for the day that its show was on at the upgrade.
+- A job that its stagehand is asked to check gets the cue that an unticked job would. Plain "Done" and standby get none, and no cue refuses "Still good".
 - Nobody is asked to check a job that's on standby, though its stagehand's list says if it was done for another day. The preview that puts it back names it.
 - A tick goes by the day and the running order that its stagehand was shown, so one that a change overtakes is kept and marked.
 - A job has changed on its stagehand's screen if its title, its minutes, its day, its area or the segments that use that first have changed since the page last had it, even if they've changed back. The stop lasts through other tabs, other screens and standby, but not a reload, and a double press counts as one. A job's first "Still good" isn't stopped by the change that brought it.

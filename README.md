@@ -47,7 +47,7 @@ Those would all hold of a server that refused everything. That each person can d
 **Proved of the planning code,** which the server and the page share (share/). It plans one show at a time, so none of this holds between shows that overrun into each other, or that an earlier release saved overlapping:
 - The running order has the show's times, and just the segments that aren't on standby, in order.
 - In a called show, each segment that has started has its press's minute. The one on air ends after its planned length, or at the present minute if that's later, and the rest follow by planned lengths. All that follows holds for those times too.
-- From a segment's press until the following one, every cue for its area is to keep out, whatever the clock says. That's once the page has heard of the press. Jobs that are finished or on standby show no cue, and in a show that nobody calls, keeping people out is only tested.
+- From a segment's press until the following one, every cue for its area is to keep out, whatever the clock says. That's once the page has heard of the press. Which jobs show their cue is only tested: those that are unticked or marked "check it" do, unless they're on standby. So is keeping people out in a show that nobody calls.
 - No cue is "Clear" if the page reports a lost connection or another show in the studio. Noticing those is only tested, and a line that dies silently can leave "Clear" showing for about 40 seconds.
 - A window runs from the end of the area's previous segment, or from the crew call, to the start of its own.
 - A setup has just its segment's jobs, in order. It fits exactly when their total minutes fit its window, and a job is squeezed out exactly when it and those before it don't.

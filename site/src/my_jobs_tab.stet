@@ -37,13 +37,14 @@ pub view MyJobsTab(morning: Morning, my_id: Str) {
 
 view MyJob(item: ListedJob, morning: Morning, is_next: Bool) {
   live job = item.timed.job
+  live needs_check = morning.board.show.may_have_undone(@job)
 
   <TickRow job={@job} board={morning.board} is_next={is_next}>
     <JobText item={item} morning={morning}>
-      if not @job.is_done() { <AreaCue item={item} morning={morning}/> }
+      if @needs_check or not @job.is_done() { <AreaCue item={item} morning={morning}/> }
     </JobText>
   </TickRow>
-  if morning.board.show.may_have_undone(@job) {
+  if @needs_check {
     <div class="notice recheck" data-tone="warning">
       <div>
         if other_day_note(@job, morning.board) is some(note) { <p>{note}</p> }

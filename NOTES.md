@@ -37,6 +37,7 @@ Windows, within one show:
 Reshuffles:
 - A reshuffle never loses or repeats a segment, and changes no job.
 - A reshuffle is only published if it does what its preview showed.
+- However often Publish is pressed, a reshuffle is made once at most.
 - Editing a segment changes only the details that the producer altered.
 - Finished work is never erased. A ticked job can't be edited, given to someone else or deleted, and nor can its segment or its show be deleted.
 - A finished job never reads as plain "Done" for a day that its stagehand didn't vouch for.
@@ -51,6 +52,7 @@ Reshuffles:
 - A tick isn't refused while the area is on camera. It reports work that's already done, and a live show drifts from its timings.
 - A segment that's off set, such as a break, takes time but blocks no area. Its own jobs can be done from the crew call on.
 - A new segment goes at the end, and is saved at once. An unpublished reshuffle lasts only while its show is open, and the page asks before leaving.
+- If the page can't tell whether a Publish was saved, its trial closes as soon as the server shows that it was, whatever others have changed since. Otherwise the trial stays, and can be published.
 - The producer may publish a reshuffle that squeezes setups out, and the floor manager may add a job that doesn't fit. Both are flagged, not refused.
 - A show's day and times are saved at once. The dialog warns of the setups that they'd squeeze, the jobs that would clash and the finished ones that would newly need checking, but unlike a reshuffle, they aren't refused if the jobs have changed since.
 - When a setup doesn't fit, the jobs that are squeezed out are its last ones. The floor manager chooses their order. Those that do fit may wait for their stagehands, for whatever minutes they leave spare.

@@ -8,7 +8,11 @@ pub data Revision { from: SegmentDetails, to: SegmentDetails }
 
 pub type Step = move_before(Text) | move_after(Text) | revise(Revision) | drop | put_back
 
-pub data Change { segment_id: Text, step: Step }
+// The page makes this up and the server saves it, so it can't be much longer than a UUID.
+pub type ChangeId = Text where it.size <= 64
+
+// Making a change twice can give another order, so one that has an `id` is published once at most.
+pub data Change { segment_id: Text, step: Step, id: ChangeId? = none }
 
 pub fn apply(show: Show, changes: [Change]) -> Show {
   // No segment is lost or repeated, so no job is left without one.

@@ -208,8 +208,11 @@ pub fn Sample.jobs_of(self, name: Str) -> List<Text> {
 
 // The call that publishes one change, with its preview as the producer would see that now.
 pub fn Sample.publishing(self, title: Str, step: Step) -> ExportCall<()> {
+  @publishing_all([Change { segment_id: @segment(title).id, step }])
+}
+
+pub fn Sample.publishing_all(self, changes: List<Change>) -> ExportCall<()> {
   board = @board()
-  changes: List<Change> = [Change { segment_id: @segment(title).id, step }]
   minute = (Clock.now() - board.show.details.date.start_of_day()).ms().floor_div(60_000)
   seen = Preview(board.show, reshuffle.apply(board.show, changes), board.jobs, minute)
   Server.segments.publish(@id, changes, minute, Seen.of(seen))

@@ -43,10 +43,25 @@ export mutation publish(
       and seen.value == Preview(was.shown(), now.shown(), (old db).saved_jobs(show_id), minute)
   }
 
+  // No change is made twice, since it's only accepted if it's new, and is then on record.
+  claim every change in changes {
+    if succeeds and change.id is some(id) {
+      (old db).saved_show(show_id) is some(was)
+        and not was.published_changes.has(id)
+        and db.saved_show(show_id) is some(now)
+        and now.published_changes.has(id)
+    }
+  }
+
   claim db.has_same_jobs(old db)
 
   crew = state.permit(tx, :order_show)
   saved = db.show(crew, show_id)
+  (ids, published) = (changes.filter_map(it => it.id), Set.of(saved.published_changes))
+  if ids.any(id => published.has(id)) {
+    fail calls.invalid("Your earlier Publish was saved, so this one did nothing.")
+  }
+
   after = reshuffle.apply(saved.shown(), changes)
   for segment in after.segments { check_area(db, crew, segment.area_id) }
   if calling.objection(saved.shown(), after) is some(why) { fail calls.invalid(why) }
@@ -54,7 +69,11 @@ export mutation publish(
     Preview(saved.shown(), after, db.jobs_of(crew, show_id), minute),
     message: "The show or its jobs have changed since that preview. Check it again, then publish.",
   )
-  db.put_show(show_id, SavedShow { ..saved, segments: after.segments })
+  db.put_show(show_id, SavedShow {
+    ..saved,
+    segments: after.segments,
+    published_changes: saved.published_changes + ids,
+  })
 }
 
 pub data Deletion { segment: Segment, job_count: Int }

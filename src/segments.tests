@@ -1,4 +1,5 @@
-import server/scenarios
+import server/scenarios { kill, start }
+import ./account { signed_in }
 import ./main { play }
 import ./people { invited }
 import ./sample { deleting_show, race, sample_show }
@@ -60,6 +61,26 @@ test "of two producers who publish at once, one is refused, and a tick among the
     expect won[0] != won[1] and show.job("Lay out spices").is_done()
     expect show.titles().join(" ")
       == if won[0] { "Yoga Papers Curry Band Pancakes" } else { "Pancakes Yoga Curry Band Papers" }
+  })
+}
+
+test "a change is published once, even if its preview is right for making it again" {
+  play(() => {
+    show = sample_show()
+    dropping = Change { segment_id: show.segment("Yoga").id, step: :drop, id: "first" }
+    call = show.publishing_all([dropping])
+    expect race([(copy show.producer, call), (signed_in("producer"), call)]).count(it => it) == 1
+    show.producer.send(show.publishing("Yoga", :put_back))
+    kill()
+    start([])
+
+    later = Change { segment_id: show.segment("Band").id, step: :drop, id: "second" }
+    for again in [call, show.publishing_all([dropping, later])] {
+      expect show.producer.send(again) fails e and e.message.contains("earlier Publish was saved")
+    }
+
+    show.producer.send(show.publishing_all([later]))
+    expect not show.segment("Yoga").is_standby and show.segment("Band").is_standby
   })
 }
 

@@ -8,6 +8,12 @@ fn differs_only_in_calling(was: SavedShow?, now: SavedShow?) -> Bool {
     and after == SavedShow { ..before, calling: after.calling }
 }
 
+fn keeps_published_changes(was: SavedShow?, now: SavedShow?) -> Bool {
+  earlier = was?.published_changes else return true
+  later = now?.published_changes else return true
+  earlier.size <= later.size and later[..earlier.size] == earlier
+}
+
 // This doesn't ask `calling.objection`, which it's checking.
 fn keeps_the_record(was: SavedShow?, now: SavedShow?) -> Bool {
   before = was else return now?.calling.presses.is_empty() != false

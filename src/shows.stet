@@ -4,6 +4,7 @@ import fields
 import time
 import server/backend { Now, Tx, User }
 import ../share/episode { Calling, Show, ShowDetails, upcoming_count }
+import ../share/reshuffle { ChangeId }
 import ../share/stage_jobs { Job, Stagehand }
 import ../share/studio { Area }
 import ./account
@@ -11,6 +12,7 @@ import ./state { Crew, OnAir, Overlap, SavedShow, State }
 
 // All that the page needs to work out a show's windows and job lists. `stagehands` has those who
 // have jobs in it, and `overlaps` the shows that an earlier release let share its minutes.
+// `published_changes` tells a producer's page whether a Publish that got no reply was saved.
 pub data Board {
   id: Text,
   show: Show,
@@ -19,6 +21,7 @@ pub data Board {
   stagehands: List<Stagehand>,
   overlaps: List<Overlap>,
   other_on_air: OnAir?,
+  published_changes: List<ChangeId>,
 }
 
 export query board(user: User, db: State, id: Text) -> Board {
@@ -27,6 +30,7 @@ export query board(user: User, db: State, id: Text) -> Board {
       and result.show.details == saved.details
       and result.show.segments == saved.segments
       and result.show.calling == saved.calling
+      and result.published_changes == saved.published_changes
       and result.jobs == db.saved_jobs(id)
   }
 
@@ -46,14 +50,16 @@ fn board_of(db: State, crew: Crew, id: Str) -> Board {
   }
 
   stagehands.sort_by(it => it.name[..])
+  saved = db.show(crew, id)
   Board {
     id,
-    show: db.show(crew, id).shown(),
+    show: saved.shown(),
     jobs,
     areas: db.all_areas(crew),
     stagehands,
     overlaps: db.overlaps_of(crew, id),
     other_on_air: db.other_on_air(crew, id),
+    published_changes: saved.published_changes,
   }
 }
 
@@ -110,6 +116,7 @@ export mutation copy_to(
     segments: original.segments,
     copy_of: original_id,
     calling: Calling {},
+    published_changes: [],
   })
 
   id

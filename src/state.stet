@@ -17,6 +17,7 @@ import server/saved_state { Tx }
 import server/store
 import ../share/calling
 import ../share/episode { Calling, Show, ShowDetails }
+import ../share/reshuffle { ChangeId }
 import ../share/roles { Role }
 import ../share/running_order { Segment }
 import ../share/spans { Span, minute_of, minutes_per_day }
@@ -35,6 +36,7 @@ pub data SavedShow {
   copy_of: Text? = none,
   first_day: time.Date? = none,
   calling: Calling = Calling {},
+  published_changes: List<ChangeId> = [],
 }
 
 // Earlier releases saved ticks with no day. Only its stagehand may change a tick, so the show keeps
@@ -164,6 +166,12 @@ pub State is saved_state.Stored {
       shows.all_changes(before.shows, (_, was, now) => keeps_the_record(was, now)),
     )
     proved require kept_record
+
+    kept_changes = tx.keeps_rule(
+      "a show never forgets a change that was published",
+      shows.all_changes(before.shows, (_, was, now) => keeps_published_changes(was, now)),
+    )
+    proved require kept_changes
 
     kept_plans = tx.keeps_rule(
       "only a floor manager plans jobs",

@@ -125,6 +125,15 @@ test "what has gone out keeps its order, its areas and its day" {
   expect not may_become(called([420, 427], [curry()]), called([420, 427]))
 }
 
+test "a show never forgets a change that was published" {
+  once = SavedShow { ..show_of([curry()]), published_changes: ["a"] }
+  expect may_become(once, SavedShow { ..once, published_changes: ["a", "b"] })
+  expect not may_become(once, SavedShow {
+    ..once,
+    published_changes: each(List<ChangeId>(), ["b"]),
+  })
+}
+
 test "a segment's area exists" {
   from_roof = show_of([segment("weather", 2, "roof")])
   expect roles_allowed(db => db.shows.put("friday", from_roof)).is_empty()

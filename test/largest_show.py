@@ -132,9 +132,13 @@ def drop_first_segment(producer, board, effects):
     first, *rest = before["segments"]
     after = {**before, "segments": [{**first, "is_standby": True}, *rest]}
     seen = dict(before=before, after=after, effects=effects, new_clashes=[], to_check_again=[])
-    changes = [{"segment_id": first["id"], "step": "drop"}]
-    producer.call("segments/publish", show_id=board["id"], changes=changes, minute=0, seen=seen)
-    assert producer.call("shows/board", id=board["id"]) == {**board, "show": after}
+    ids = [f"{number:064}" for number in range(MAX_SEGMENTS)]
+    changes = [{"segment_id": first["id"], "step": "drop", "id": it} for it in ids]
+    publishing = dict(show_id=board["id"], changes=changes, minute=0, seen=seen)
+    producer.call("segments/publish", **publishing)
+    producer.expect_refusal("earlier Publish was saved", "segments/publish", **publishing)
+    expected = {**board, "show": after, "published_changes": ids}
+    assert producer.call("shows/board", id=board["id"]) == expected
 
 
 def call_whole_show(producer, manager, show_id):

@@ -1,5 +1,6 @@
 // A reshuffle that the producer is trying out. Nobody else sees it until it's published.
 import calls { Seen }
+import page
 import router
 import widgets/toasts
 import ../../share/calling
@@ -14,7 +15,10 @@ import ./wall_clock
 pub helper trial_of(morning: Morning) {
   live board = morning.board
   live minute = wall_clock.minute_on(@board.show.details.date)
-  pub var changes: List<Change> = []
+  var made: List<Change> = []
+
+  // A Publish whose replies were lost may have been saved, and the board then has its changes.
+  pub live changes = @made.filter(it => not @board.published_changes.any(id => it.id == id))
   var previewed_turn = 0
   live tried = reshuffle.apply(@board.show, @changes)
   live show = with_presses_that_fit(@board.show, @tried)
@@ -28,7 +32,7 @@ pub helper trial_of(morning: Morning) {
   pub live is_publishing = publish.running
 
   pub fn change(segment_id: Str, step: Step) {
-    @changes.push(Change { segment_id, step })
+    @made.push(Change { segment_id, step, id: page.uuid() })
     @previewed_turn = @board.show.calling.turn
   }
 
@@ -38,8 +42,8 @@ pub helper trial_of(morning: Morning) {
     change(segment_id, if next_id is some(id) { :move_before(id) } else { :move_after(last.id) })
   }
 
-  pub fn undo() { _ = @changes.pop() }
-  pub fn discard() { @changes.clear() }
+  pub fn undo() { _ = @made.pop() }
+  pub fn discard() { @made.clear() }
 
   pub action publish(seen: Seen<Preview>) {
     skip if running
@@ -53,7 +57,7 @@ pub helper trial_of(morning: Morning) {
     }
 
     await Server.segments.publish(@board.id, @changes, @minute, seen)
-    @changes.clear()
+    @made.clear()
     toasts.show("The new running order is with the crew.", kind: :success)
   }
 

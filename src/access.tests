@@ -122,18 +122,22 @@ fn set_up_crew(name: Str) -> Customer {
 
 // The test copies these requests, which it can't make up by itself.
 fn use_each_route(show: Sample, name: Str, month: Str, stagehand_id: Str) {
-  postponed = Edit.of(morning_of("{month}-02"), morning_of("{month}-03"))
-  _ = show.producer.send(Server.shows.update(show.id, postponed))
   _ = show.producer.send(Server.areas.add(name))
   for title in ["Pancakes", "Curry"] { show.add_segment(title, 5, name) }
+
+  // A press names its show's day, so the search only gets one saved, and then a Back, if replaying
+  // it doesn't depend on the show having been postponed.
+  show.press_at(["07:00"])
+  show.manager.send(show.taking_back())
+  postponed = Edit.of(morning_of("{month}-02"), morning_of("{month}-03"))
+  _ = show.producer.send(Server.shows.update(show.id, postponed))
+
   for title in ["Mop", "Wipe", "Dust"] { show.add_job("Curry", title, 2, stagehand_id) }
   _ = show.manager.send(show.retiming("Wipe", 3))
   show.sam.send(show.ticking("Mop", true))
   spare = show.job("Dust")
   show.manager.send(Server.jobs.put_ahead(show.id, spare.id, show.job("Wipe").id))
   show.manager.send(Server.jobs.delete(show.id, spare.id, Seen.of(spare.details)))
-  show.press_at(["07:00"])
-  show.manager.send(show.taking_back())
   show.producer.send(show.publishing("Pancakes", :drop))
   show.producer.send(show.deleting("Pancakes"))
   copy_id = show.producer.send(Server.shows.copy_to(show.id, morning_of("{month}-04")))

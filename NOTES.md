@@ -1,7 +1,7 @@
 # Notes
 
 ## Open questions
-None.
+1. **Should a job's first "Still good" be stopped by the change that brought it?** The rule is that the next press on a changed job is stopped once, but that button only appears to say that the job has changed, and the ticket's case 6 has it accepted. So it's accepted at once. Any later change stops it, and the job's checkbox is always stopped.
 
 ## Rules that always hold
 Who may see and do what:
@@ -41,7 +41,7 @@ Reshuffles:
 - Editing a segment changes only the details that the producer altered.
 - Finished work is never erased. A ticked job can't be edited, given to someone else or deleted, and nor can its segment or its show be deleted.
 - A finished job never reads as plain "Done" for a day that its stagehand didn't vouch for.
-- If a job changes on its stagehand's screen, their next press on it is stopped once, however long they wait and whatever else they save.
+- If a job changes on its stagehand's screen, their next press on it is stopped once, however long they wait and whatever else they save. The one exception is in the open question above.
 - Every job belongs to a segment that exists, no segment is in a show twice, and every segment's area exists.
 
 ## Other rules that a user would notice
@@ -64,7 +64,7 @@ Reshuffles:
 - A job that its stagehand is asked to check gets the cue that an unticked job would. Plain "Done" and standby get none, and no cue refuses "Still good".
 - Nobody is asked to check a job that's on standby, though its stagehand's list says if it was done for another day. The preview that puts it back names it.
 - A tick goes by the day and the running order that its stagehand was shown, so one that a change overtakes is kept and marked.
-- A job has changed on its stagehand's screen if its title, its minutes, its day, its area or the segments that use that first have changed since the page last had it, even if they've changed back. The stop lasts through other tabs, other screens and standby, but not a reload, and a double press counts as one. A job's first "Still good" isn't stopped by the change that brought it.
+- A job has changed on its stagehand's screen if its title, its minutes, its day, its area or the segments that use that first have changed since the page last had it, even if they've changed back. The stop lasts through other tabs, other screens and standby, but not a reload, and a double press counts as one.
 - A segment can only be deleted from standby. Its unfinished jobs go with it, as a deleted show's do.
 - A job can only be given to a current stagehand. If they leave, or have left when a show's jobs are repeated, their unfinished jobs are flagged for someone else. A stagehand who is promoted can still tick theirs.
 - If a job is marked "check it" and its stagehand is no longer one, the show's panel says so, and that someone else needs to look at it. The tick and the mark stay, and nobody else can alter them. A job that's added to redo it counts against the window as well.

@@ -29,6 +29,8 @@ A proof says nothing of a call that panics, and takes the store's own code on tr
 - No two shows come to share a minute of the studio that they didn't share before, by their planned times.
 - No change puts a second called show on air.
 - A show's record only gains one press or loses its latest, and nothing else in the show changes with it. Any other change keeps the order, areas and real times of what has gone out, and a called show's day and times. A called show isn't deleted, one that has ended gains no segment to air, and a new one has no presses.
+- A show never forgets the id of a change that was published.
+- An invitation is only recorded as open by a producer or a floor manager, in their own name.
 - Only a floor manager adds, edits or deletes a job, except that an unfinished job goes if its segment is deleted.
 - Only the person whose job it is ticks it or takes the tick back. A ticked job is never deleted, and keeps its title, minutes, stagehand and segment. So no reshuffle erases finished work.
 - A tick that an earlier release saved, with no day, counts for the same day wherever its show is moved.
@@ -36,9 +38,10 @@ A proof says nothing of a call that panics, and takes the store's own code on tr
 
 **Proved of single calls** (src/):
 - Publishing changes no job. It's only accepted if the producer's preview is right for the show that gets saved, with the jobs as they are then. The preview is judged at the minute that it was drawn for.
+- A Publish is refused if one of its changes has an id that the show has already published, and an accepted one records each id. So pressing it again never makes a reshuffle twice. That the page gives each change an id, and keeps it, is only tested.
 - An accepted press adds its device's minute, or the previous press's if that's later. It's for the segment that its button named, and no other press or Back has come since. An accepted Back takes just the latest press away, and no other press or Back has come since its button was drawn. Neither changes a job.
 - A handover is only accepted from a floor manager. The list that they confirmed has to be just the giver's unfinished jobs in that show, with the titles and minutes that are saved. Each becomes the taker's, and keeps everything else, including its place in its setup. No other job in any show changes, comes or goes. That a refused one saves nothing is left to the store, and who may take jobs is only tested.
-- A show's board, which is what its page is sent, has the saved show, its presses and each of its jobs, in their saved order, with the day that each tick counts for. The board never fails to say that another show is on air.
+- A show's board, which is what its page is sent, has the saved show, its presses, its published ids and each of its jobs, in their saved order, with the day that each tick counts for. The board never fails to say that another show is on air.
 - A tick is only accepted if the job's title, minutes and stagehand are still as they were read. It records the day and the use of the area that their page says it showed, whatever has changed since.
 - The five queries that read the shows or the studio answer a newcomer in the same way, whatever is saved. src/privacy.stet lists them by hand, so a new one isn't covered until it's added there.
 
@@ -69,16 +72,17 @@ Those would all hold of a server that refused everything. That each person can d
 - When "Go on air" is accepted, the minutes over or under, that a reshuffle which leaves the record alone isn't refused for it, where a segment is put back on air, and which show is named as on air. The other cues of a called show are compared with the slow plan.
 - Who can take a handover, and that a change to anything but its jobs doesn't stop it. The same goes for the page stopping one confirmation after the jobs have changed on the screen.
 - The list of shows, copying a show and repeating its jobs, the limits, and that no two areas have the same name.
-- Who may let people in, and invitations, including withdrawing one that has jobs.
+- Who may let people in, and invitations, including withdrawing one that has jobs. That a link stops working, and its invitee is disabled, just when its latest sender is disabled or demoted is tested on generated histories and in races.
+- That a press on a job which has changed on the screen is stopped once, on generated mornings, and that a trial closes if its doubtful Publish was saved, on generated trials.
 - That a visitor sees nothing, that a newcomer learns nothing of the crew or by trying to write, and that only those in charge see email addresses. The shows, jobs and areas belong to the whole crew, so instead of giving each row an owner, their tables are private to one module, and reading them takes a `Crew` that only src/access.stet can make.
 - Races. Four people act on one show at once, and two of them call it, in generated ways, and some order of their calls has to explain every reply.
-- That data from the last two releases opens, with its overlaps and its ticks, as shows that nobody has called.
+- That data from three earlier releases opens, with its overlaps, its ticks and its invitations, and that shows from before calling was added count as uncalled.
 - The page, including its "is on air" and "may not be ready" notices, and lost replies and restarts. [REVIEWS.md](REVIEWS.md) has the bugs that are known in it.
 
 ## Finding your way
 - share/ has the planning code. Start at running_order.stet, and go on to plan.stet and preview.stet. calling.stet has the presses, cues.stet what a stagehand is told, and handover.stet what a handover would do. first_gap.stet and preview_proof.stet spell out what their claims mean.
-- src/ is the server. state.stet has the data and its rules, and access.stet says who may do what. overlaps.stet keeps shows apart, and presses.stet calls them. src/screens/ has the tests of the page, and src/old_release/ two small stores that earlier releases saved, for them to start on.
-- site/ is the page, which starts in site/src/app.stet.
+- src/ is the server. state.stet has the data and its rules, and access.stet says who may do what. overlaps.stet keeps shows apart, presses.stet calls them, and invitations.stet knows who invited whom. src/screens/ has the tests of the page, and src/old_release/ three small stores that earlier releases saved, for them to start on.
+- site/ is the page, which starts in site/src/app.stet. trial.stet has an unpublished reshuffle, and changed_jobs.stet stops a press on a job that has changed.
 
 To look at a realistic show without typing one in, this saves a picture in tmp/screenshots:
 

@@ -1,5 +1,7 @@
 # Reviews
 
+Five of these findings have since been fixed: the first review's bug 1 and decision 4, and the second's bugs 1 and 3 and decision 2. The owner has settled that finished jobs aren't handed over, which is half of the first review's decision 5. The rest stand.
+
 ## 2027-01-08, at 46143be
 Three bugs, all in the page. None loses data or lets anyone do what they shouldn't.
 

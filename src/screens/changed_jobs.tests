@@ -117,6 +117,19 @@ test "a tick that the server refuses for a change isn't stopped for it again" {
   })
 }
 
+test "a stop's notice stays through another job's tick, until the stopped one is saved" {
+  play(() => {
+    show = with_griddle()
+    tab = show.open(show.sam)
+    show.retitle("Big pans", "Big wok")
+    wait(3s)
+    expect not is_saved(show, tab, "Big wok")
+    tab.click("Griddle")
+    expect show.job("Griddle").is_done() and tab.has_text(css("body"), "this has changed since")
+    expect is_saved(show, tab, "Big wok")
+  })
+}
+
 test "a double press doesn't get past the stop" {
   set_time_limit(2m)
   play(() => {
@@ -204,6 +217,9 @@ test "a tick is stopped just if its job has changed since the last press on it" 
       match event {
         :press(row) => {
           expect is_saved(show, tab, jobs[Int(row)].details.title) != has_changed[Int(row)]
+
+          // A stop's notice would stay until that same job is pressed again.
+          if has_changed[Int(row)] { tab.click("Dismiss") }
           has_changed[Int(row)] = false
         }
         :retitle(row) => if not jobs[Int(row)].is_done() {

@@ -99,7 +99,7 @@ pub fn daybreak() -> Sample {
 
 // Another Daybreak, from 07:00 to 07:30, with a third stagehand and a job on standby. The kitchen
 // is free from 07:10 to 07:20, and the desk from 07:05 to 07:25.
-pub fn three_hander() -> Sample {
+pub fn three_hander(has_standby: Bool = true) -> Sample {
   set_clock("05:50")
   sample = empty_show(timed("Daybreak", "2027-03-01", "06:00", "07:00"))
   (sam_id, (_, priya_id)) = (sample.id_of("Sam"), invited("Priya"))
@@ -109,11 +109,14 @@ pub fn three_hander() -> Sample {
   sample.add_segment("Chat", 10, "Sofa")
   sample.add_segment("Curry", 5, "Kitchen")
   sample.add_segment("Weather", 5, "Desk")
-  sample.add_segment("Puppies", 5, "Sofa")
-  sample.producer.send(sample.publishing("Puppies", :drop))
   sample.add_job("Curry", "Clear the hob", 6, sam_id)
   sample.add_job("Curry", "Big pans", 3, sam_id)
-  sample.add_job("Puppies", "Pen", 4, sam_id)
+  if has_standby {
+    sample.add_segment("Puppies", 5, "Sofa")
+    sample.producer.send(sample.publishing("Puppies", :drop))
+    sample.add_job("Puppies", "Pen", 4, sam_id)
+  }
+
   sample.add_job("Weather", "Weather map", 8, sample.id_of("Jo"))
   sample.add_job("Chat", "Mugs", 4, priya_id)
   sample

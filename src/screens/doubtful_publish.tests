@@ -81,6 +81,20 @@ test "one that never arrived leaves its trial, which can still be published" {
   })
 }
 
+test "after one that was saved, Undo takes back just the next change, and closes the preview" {
+  set_time_limit(2m)
+  play(() => {
+    show = three_hander(has_standby: false)
+    tab = open_and_drag(show)
+    publish_in_outage(tab, true)
+    end_outage(show, tab)
+    drop(tab, "Weather")
+    expect titles(tab) == "Headlines Chat Pancakes Curry" and tab.is_visible("Publish")
+    tab.click("Undo")
+    expect titles(tab) == chosen and crews_order(show) == chosen and not tab.is_visible("Publish")
+  })
+}
+
 // ## Generated trials
 
 // A position in the running order, after the first.

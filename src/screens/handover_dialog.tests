@@ -263,3 +263,21 @@ test "a taker who has just been disabled is refused, and the dialog says why" {
     expect show.jobs_of("Jo").size == 4
   })
 }
+
+test "the only stagehand who is left has nobody to hand over to, but can take a leaver's jobs" {
+  play(() => {
+    show = three_hander(has_standby: false)
+    for name in ["Jo", "Priya"] {
+      show.producer.send(Server.people.set_disabled(show.id_of(name), true))
+    }
+
+    nobody: Text = "There's no other stagehand. Add one under People."
+    tab = show.open(show.manager, "?tab=crew")
+    tab.click("Hand over Sam's jobs")
+    expect figures(tab) == "2 jobs and 9 min will move." and tab.is_visible(nobody)
+    expect tab.texts(css("dialog option")) == ["Choose…"]
+    tab.click("Cancel")
+    tab.click("Hand over Jo's jobs")
+    expect tab.texts(css("dialog option")) == ["Choose…", "Sam"] and not tab.is_visible(nobody)
+  })
+}

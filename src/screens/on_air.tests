@@ -3,7 +3,7 @@ import server/scenarios { kill, start, wait }
 import ../account { sign_in_by_form, signed_in }
 import ../main { play }
 import ../old_release
-import ../sample { daybreak, late_show, sample_show, set_clock, three_hander, wait_until }
+import ../sample { daybreak, late_show, sample_show, set_clock, three_hander, timed, wait_until }
 import ./call_buttons { buttons, sign }
 import ./order_tab { drop, notices }
 
@@ -134,6 +134,25 @@ test "jobs for the next segment are told to keep out if it's in the area that's 
   })
 }
 
+test "jobs that have no window say so from the crew call on, unless their area is on camera" {
+  play(() => {
+    show = three_hander(has_standby: false)
+    show.producer.send(show.publishing("Chat", :drop))
+    expect notices(show.open(show.producer))
+      == ["Curry is 9 min short", "There's no time for “Clear the hob” and “Big pans”."]
+    sam = show.open(show.sam)
+    for (at, given) in [
+      ("05:59", List<Text>()),
+      ("06:00", both("It has no window")),
+      ("07:05", both("On camera: keep out")),
+      ("07:15", both("It has no window")),
+    ] {
+      wait_until(at)
+      expect sam.texts(css(".job-status")) == both("Squeezed out") and cues(sam) == given
+    }
+  })
+}
+
 test "a page that has lost the server doesn't say Clear until it's back" {
   set_time_limit(2m)
   play(() => {
@@ -226,6 +245,23 @@ test "while a show overruns, the next one names it and gives no Clear" {
     expect gallery.count(css(".other-on-air")) == 0
     gallery.click("Back")
     expect gallery.has_text(css("body"), "“Late” is on air.")
+  })
+}
+
+test "No connection comes before Shows overlap, which returns with the server" {
+  play(() => {
+    show = three_hander(has_standby: false)
+    late = show.another(timed("Late", "2027-03-01", "07:30", "08:00"))
+    late.add_segment("Waffles", 10, "Kitchen")
+    late.add_job("Waffles", "Irons", 5, late.id_of("Sam"))
+    show.press_at(["07:00"])
+    set_clock("07:35")
+    sam = late.open(late.sam)
+    expect cues(sam) == ["Shows overlap: ask before going in"]
+    kill()
+    expect becomes_true(10s, () => cues(sam) == ["No connection: ask before going in"])
+    start([])
+    expect becomes_true(30s, () => cues(sam) == ["Shows overlap: ask before going in"])
   })
 }
 

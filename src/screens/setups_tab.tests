@@ -82,6 +82,24 @@ test "the floor manager reassigns a leaver's job, and deletes another" {
   })
 }
 
+test "a promoted stagehand can tick their jobs, and only the unfinished ones need someone else" {
+  play(() => {
+    show = three_hander(has_standby: false)
+    show.producer.send(Server.people.set_role(show.id_of("Sam"), :floor_manager))
+    (sam, tab) = (show.open(show.sam), show.open(show.manager))
+    expect sam.is_visible("My jobs") and not tab.is_visible("My jobs")
+    sam.click("My jobs")
+    sam.click("Clear the hob")
+    wait(3s)
+    expect tab.texts(css("[aria-label=Curry] .setup-job small"))
+      == ["Sam · 6 min", "Sam is no longer a stagehand · 3 min"]
+    expect notices(show.open(show.manager, "?tab=order"))
+      == ["Big pans", "Sam is no longer a stagehand, so it needs someone else."]
+    choose(tab, "Big pans", "Edit or reassign")
+    expect tab.texts(css("dialog option")) == ["Choose…", "No longer a stagehand", "Jo", "Priya"]
+  })
+}
+
 test "a job that's ticked while it's being edited stays as it was done" {
   play(() => {
     show = sample_show()

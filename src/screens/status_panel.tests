@@ -7,6 +7,7 @@ import ../account { signed_in }
 import ../people
 import ../sample { Sample, sample_show, set_clock, three_hander, wait_until }
 import ./order_tab { notices }
+import ./studio_time { open_settings }
 
 with scenarios, test_tabs
 
@@ -73,6 +74,26 @@ test "so does finished work whose segment goes to another area, but not one that
     outside = SegmentDetails { title: "Band", minutes: 5, area_id: none }
     show.producer.send(show.revising("Band", outside))
     expect show.open(show.sam).is_visible("Done, check it")
+  })
+}
+
+test "a short setup names the job with no time, then those unticked, and a new day names all three" {
+  play(() => {
+    show = three_hander(has_standby: false)
+    show.add_job("Curry", "Spices", 2, show.id_of("Priya"))
+    tab = show.open(show.producer)
+    expect notices(tab) == ["Curry is 1 min short", "There's no time for “Spices”."]
+    signed_in("Priya").send(show.ticking("Spices", true))
+    wait(3s)
+    expect notices(tab) == ["Curry is 1 min short", "“Clear the hob” and “Big pans” aren't ticked."]
+
+    for title in ["Clear the hob", "Big pans"] { show.sam.send(show.ticking(title, true)) }
+    wait(3s)
+    open_settings(tab)
+    tab.type("Day", "2027-03-02")
+    expect tab.texts(css("dialog .alert")) == [
+      "“Clear the hob”, “Big pans”, and “Spices” would need checking, having been done for another day.",
+    ]
   })
 }
 

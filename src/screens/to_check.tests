@@ -3,11 +3,12 @@ import calls { Seen }
 import test_tabs { BrowserTab, css }
 import server/scenarios { kill, move_clock, start, wait }
 import ../../share/running_order { SegmentDetails }
+import ../account { signed_in }
 import ../jobs
 import ../main { play }
 import ../old_release
 import ../people
-import ../sample { Sample, early_show, empty_show, timed, wait_until }
+import ../sample { Sample, early_show, empty_show, three_hander, timed, wait_until }
 import ./order_tab { notices }
 import ./studio_time { open_settings }
 
@@ -139,6 +140,26 @@ test "a job that has a new day and a new area is given both reasons" {
     move_to(show, "2027-03-01")
     expect tab.texts(css(".recheck p"))
       == ["A reshuffle has changed how the area is used since you did this."]
+  })
+}
+
+test "the preview that puts it back gives both too, though the job is also squeezed out" {
+  play(() => {
+    show = three_hander(has_standby: false)
+    signed_in("Priya").send(show.ticking("Mugs", true))
+    show.producer.send(show.publishing("Chat", :drop))
+    move_to(show, "2027-03-02")
+    show.move_to_area("Pancakes", "Sofa")
+    tab = show.open(show.producer)
+    tab.click("Put back Chat")
+    expect tab.is_visible("1 setup gets squeezed out")
+    expect notices(tab) == [
+      "Chat",
+      "Needs 4 min, and would have 0.",
+      "Mugs · Priya, 4 min (already done)",
+      "“Mugs” would need checking",
+      "It's already done, but for another day, and this changes how its area is used.",
+    ]
   })
 }
 

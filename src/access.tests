@@ -7,9 +7,10 @@ import ../share/calling { Prompt }
 import ../share/preview { Preview }
 import ../share/studio { AreaName }
 import ./account { joined, signed_in }
+import ./helpers/sample { Sample, deleting_show }
+import ./helpers/sample_shows { morning_of, sample_show }
 import ./main { play }
 import ./people { id_of, invited }
-import ./sample { Sample, deleting_show, morning_of, sample_show }
 import ./shows
 import ./areas
 import ./jobs

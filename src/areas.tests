@@ -1,9 +1,9 @@
 import test_tabs { css }
 import server/scenarios
 import ./account { joined, signed_in }
+import ./helpers/sample_shows { sample_show }
 import ./main { play }
 import ./people { invited }
-import ./sample { sample_show }
 
 test "the producer adds areas, but not the same one twice" with scenarios, test_tabs {
   play(() => {

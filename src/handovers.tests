@@ -3,10 +3,12 @@ import calls { Edit, Seen }
 import server/scenarios { kill, start }
 import ../share/handover
 import ../share/stage_jobs { Job, JobDetails }
+import ./helpers/race { race }
+import ./helpers/sample { Sample, deleting_show }
+import ./helpers/sample_shows { three_hander, timed }
 import ./jobs
 import ./main { play }
 import ./people
-import ./sample { Sample, deleting_show, race, three_hander, timed }
 import ./shows
 
 with scenarios

@@ -2,11 +2,12 @@
 import test_tabs { css }
 import server/scenarios { TestClient, anonymous, checkpoint, kill, set_peer, start, wait }
 import ./account { mailed_code, signed_in }
+import ./helpers/race { race }
+import ./helpers/sample_shows { three_hander }
 import ./main { play }
 import ./old_release
 import ./people { id_of, invited }
 import ./reset
-import ./sample { race, three_hander }
 import ./screens/order_tab { notices }
 import ../share/roles { Role }
 

@@ -1,7 +1,9 @@
 import server/scenarios { kill, start }
+import ./helpers/race { race }
+import ./helpers/sample { Sample }
+import ./helpers/sample_shows { morning_of, sample_show }
 import ./main { play }
 import ./people
-import ./sample { Sample, morning_of, race, sample_show }
 import ./shows
 
 with scenarios

@@ -6,8 +6,8 @@
 //     Midweek  3 March, crew call 06:00, on air 07:00   Waffles, 10 min    Sam's "Irons", ticked
 import server/scenarios { wait }
 import ./account { signed_in }
+import ./helpers/sample { Sample }
 import ./main { play_on }
-import ./sample { Sample }
 import ./shows
 
 const state_0: [u8] = embed "old_release/state.0"

@@ -1,11 +1,13 @@
 import test_tabs { css, open_tab }
 import server/scenarios { TestClient, anonymous, checkpoint, wait }
 import ./account { join_by_form, mailed_code, signed_in }
+import ./helpers/race { race }
+import ./helpers/sample { Sample }
+import ./helpers/sample_shows { sample_show }
 import ./jobs
 import ./main { play }
 import ./people
 import ./reset
-import ./sample { Sample, race, sample_show }
 
 // Returns someone whom the producer has invited, and their account's id.
 pub fn invited(name: Str, role: Role = :stagehand) -> (TestClient, Text) {

@@ -1,8 +1,10 @@
 import server/scenarios { kill, start }
 import ../share/episode { Calling }
 import ../share/running_order { SegmentDetails }
+import ./helpers/race { race }
+import ./helpers/sample { Sample, deleting_show }
+import ./helpers/sample_shows { daybreak, late_show, timed }
 import ./main { play }
-import ./sample { Sample, daybreak, deleting_show, late_show, race, timed }
 import ./shows
 
 with scenarios

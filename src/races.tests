@@ -11,11 +11,12 @@ import ../share/preview { Preview }
 import ../share/reshuffle { Change }
 import ../share/running_order { Segment }
 import ../share/stage_jobs { Briefing, Job, JobDetails, Tick }
+import ./helpers/sample { deleting_show }
+import ./helpers/sample_shows { sample_show }
 import ./jobs
 import ./main { play }
 import ./people { invited }
 import ./presses
-import ./sample { deleting_show, sample_show }
 import ./segments
 import ./shows { Board }
 

@@ -1,8 +1,10 @@
 import server/scenarios { kill, start }
 import ./account { signed_in }
+import ./helpers/race { race }
+import ./helpers/sample { deleting_show }
+import ./helpers/sample_shows { sample_show }
 import ./main { play }
 import ./people { invited }
-import ./sample { deleting_show, race, sample_show }
 
 with scenarios
 

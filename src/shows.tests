@@ -2,8 +2,8 @@ import time
 import server/scenarios { anonymous, kill, start, wait }
 import ../share/running_order { SegmentDetails }
 import ./account { joined, signed_in }
+import ./helpers/sample_shows { morning_of, sample_show }
 import ./main { play }
-import ./sample { morning_of, sample_show }
 import ./segments
 
 with scenarios

@@ -1,7 +1,7 @@
 // These tests break each rule on purpose. The mutations never do, so nothing else would notice if a
 // rule were weakened or removed.
 import ../share/running_order { Presses, segment }
-import ./sample { morning_of, timed }
+import ./helpers/sample_shows { morning_of, timed }
 
 fn show_of(segments: List<Segment>) -> SavedShow {
   SavedShow { details: morning_of("2027-03-02"), segments }

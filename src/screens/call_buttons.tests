@@ -1,8 +1,9 @@
 // Calling a show from its page, and the times that follow.
 import test_tabs { BrowserTab, becomes_true, css }
 import server/scenarios { kill, start, wait }
+import ../helpers/clock { set_clock, wait_until }
+import ../helpers/sample_shows { daybreak }
 import ../main { play }
-import ../sample { daybreak, set_clock, wait_until }
 import ./studio_time { open_settings }
 
 with scenarios, test_tabs

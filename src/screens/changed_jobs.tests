@@ -1,8 +1,9 @@
 // A press on a job that has changed on its stagehand's screen is stopped once.
 import test_tabs { BrowserTab, css }
 import server/scenarios { move_clock, wait }
+import ../helpers/sample { Sample }
+import ../helpers/sample_shows { three_hander, timed }
 import ../main { play }
-import ../sample { Sample, three_hander, timed }
 
 with scenarios, test_tabs
 

@@ -3,9 +3,10 @@ import test_tabs { BrowserTab, becomes_true, css }
 import server/scenarios { wait }
 import ../../share/running_order { Segment, SegmentDetails }
 import ../account { sign_in_by_form }
+import ../helpers/sample { Sample }
+import ../helpers/sample_shows { three_hander }
 import ../main { play }
 import ../people { invited }
-import ../sample { Sample, three_hander }
 import ./order_tab { drop, move_up, set_length, titles }
 
 with scenarios, test_tabs

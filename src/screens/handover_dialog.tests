@@ -2,9 +2,11 @@
 import test_tabs { BrowserTab, css }
 import server/scenarios { kill, start, wait }
 import ../account { signed_in }
+import ../helpers/clock { set_clock, wait_until }
+import ../helpers/sample { Sample }
+import ../helpers/sample_shows { three_hander }
 import ../main { play }
 import ../people
-import ../sample { Sample, set_clock, three_hander, wait_until }
 import ./call_buttons { sign }
 import ./order_tab { notices }
 

@@ -1,9 +1,10 @@
 import test_tabs { css }
 import server/scenarios { wait }
 import ../../share/running_order { SegmentDetails }
+import ../helpers/sample { Sample }
+import ../helpers/sample_shows { sample_show }
 import ../main { play }
 import ../people { invited }
-import ../sample { Sample, sample_show }
 
 with scenarios, test_tabs
 

@@ -1,9 +1,10 @@
 import test_tabs { BrowserTab, becomes_true, css, open_blank_tab }
 import server/scenarios { kill, start, wait }
 import ../account { sign_in_by_form, signed_in }
+import ../helpers/clock { set_clock, wait_until }
+import ../helpers/sample_shows { daybreak, late_show, sample_show, three_hander, timed }
 import ../main { play }
 import ../old_release
-import ../sample { daybreak, late_show, sample_show, set_clock, three_hander, timed, wait_until }
 import ./call_buttons { buttons, sign }
 import ./order_tab { drop, notices }
 

@@ -1,9 +1,9 @@
 import test_tabs { BrowserTab, css }
 import server/scenarios { wait }
 import ../../share/running_order { SegmentDetails }
+import ../helpers/sample_shows { sample_show }
 import ../main { play }
 import ../people { invited }
-import ../sample { sample_show }
 
 with scenarios, test_tabs
 

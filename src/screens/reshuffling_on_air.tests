@@ -1,7 +1,8 @@
 import test_tabs { BrowserTab, css }
 import server/scenarios { wait }
+import ../helpers/clock { set_clock, wait_until }
+import ../helpers/sample_shows { daybreak }
 import ../main { play }
-import ../sample { daybreak, set_clock, wait_until }
 import ./call_buttons { buttons, sign, starts }
 import ./order_tab { drop, move_up, notices, set_length, titles }
 import ./studio_time { open_settings }

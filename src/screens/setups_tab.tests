@@ -1,9 +1,11 @@
 import test_tabs { BrowserTab, css }
 import server/scenarios { wait }
+import ../helpers/clock { set_clock }
+import ../helpers/sample { Sample }
+import ../helpers/sample_shows { sample_show, three_hander }
 import ../jobs
 import ../main { play }
 import ../people
-import ../sample { Sample, sample_show, set_clock, three_hander }
 import ./order_tab { notices }
 
 with scenarios, test_tabs

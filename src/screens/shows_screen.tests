@@ -4,8 +4,9 @@ import server/scenarios { wait }
 import ../../share/episode { ShowDetails }
 import ../../share/plain_plan { plain_plan }
 import ../account { signed_in }
+import ../helpers/sample { Sample }
+import ../helpers/sample_shows { morning_of, sample_show, timed }
 import ../main { play }
-import ../sample { Sample, morning_of, sample_show, timed }
 import ../shows
 
 with scenarios, test_tabs

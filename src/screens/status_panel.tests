@@ -2,10 +2,12 @@ import test_tabs { css }
 import server/scenarios { wait }
 import ../../share/running_order { SegmentDetails }
 import ../../share/spans { Minutes }
+import ../helpers/clock { set_clock, wait_until }
+import ../helpers/sample { Sample }
+import ../helpers/sample_shows { sample_show, three_hander }
 import ../main { play }
 import ../account { signed_in }
 import ../people
-import ../sample { Sample, sample_show, set_clock, three_hander, wait_until }
 import ./order_tab { notices }
 import ./studio_time { open_settings }
 

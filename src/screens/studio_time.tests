@@ -4,10 +4,10 @@ import tasks
 import test_tabs { BrowserTab, css }
 import server/scenarios { move_clock, wait }
 import ../../share/running_order { SegmentDetails }
+import ../helpers/sample_shows { early_show, empty_show, timed }
 import ../main { play }
 import ../old_release
 import ../people { invited }
-import ../sample { Sample, early_show, empty_show, timed }
 import ../shows
 import ./order_tab { drop, set_length }
 

@@ -1,7 +1,9 @@
 import test_tabs { BrowserTab, css }
 import server/scenarios { wait }
+import ../helpers/clock { set_clock }
+import ../helpers/sample { Sample }
+import ../helpers/sample_shows { empty_show, sample_show, timed }
 import ../main { play }
-import ../sample { Sample, empty_show, sample_show, set_clock, timed }
 
 with scenarios, test_tabs
 

@@ -4,11 +4,13 @@ import test_tabs { BrowserTab, css }
 import server/scenarios { kill, move_clock, start, wait }
 import ../../share/running_order { SegmentDetails }
 import ../account { signed_in }
+import ../helpers/clock { wait_until }
+import ../helpers/sample { Sample }
+import ../helpers/sample_shows { early_show, empty_show, three_hander, timed }
 import ../jobs
 import ../main { play }
 import ../old_release
 import ../people
-import ../sample { Sample, early_show, empty_show, three_hander, timed, wait_until }
 import ./order_tab { notices }
 import ./studio_time { open_settings }
 

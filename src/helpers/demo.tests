@@ -1,9 +1,10 @@
 // A realistic morning, for looking at the screens with `stet eval` (see README.md).
-import ./account { signed_in }
-import ./areas
-import ./people { invited }
-import ./sample { Sample, morning_of }
-import ./shows
+import ../account { signed_in }
+import ../areas
+import ../people { invited }
+import ../shows
+import ./sample { Sample }
+import ./sample_shows { morning_of }
 
 pub fn demo_show() -> Sample {
   producer = signed_in("producer")

@@ -8,7 +8,7 @@ import ../share/preview { Preview }
 import ../share/studio { AreaName }
 import ./account { joined, signed_in }
 import ./helpers/sample { Sample, deleting_show }
-import ./helpers/sample_shows { morning_of, sample_show }
+import ./helpers/sample_shows { morning_of, tuesday_show }
 import ./main { play }
 import ./people { id_of, invited }
 import ./shows
@@ -34,7 +34,7 @@ test "no generated request breaks a rule or gets a 500" (seed: request_search.Se
 test "only those in charge can tell what someone's email address is" with scenarios {
   set_time_limit(5m)
   two_worlds.run(play, worlds => {
-    (show, newcomer) = (sample_show(), joined("new"))
+    (show, newcomer) = (tuesday_show(), joined("new"))
     producer = copy show.producer
     _ = worlds.secretly_either(
       owner: producer,
@@ -49,7 +49,7 @@ test "only those in charge can tell what someone's email address is" with scenar
 test "a newcomer can't tell anything about the shows, the studio or the crew" with scenarios {
   set_time_limit(5m)
   two_worlds.run(play, worlds => {
-    (show, newcomer) = (sample_show(), joined("new"))
+    (show, newcomer) = (tuesday_show(), joined("new"))
     known = show.board()
     _ = worlds.secretly(owner: show.producer, outsiders: [newcomer, anonymous()], () => {
       _ = show.producer.send(Server.areas.add("Garden"))

@@ -1,7 +1,7 @@
 import test_tabs { css }
 import server/scenarios
 import ./account { joined, signed_in }
-import ./helpers/sample_shows { sample_show }
+import ./helpers/sample_shows { tuesday_show }
 import ./main { play }
 import ./people { invited }
 
@@ -31,7 +31,7 @@ test "a stagehand only sees the areas, and a newcomer doesn't" with scenarios, t
 
 test "an area can be renamed, and removed only if no show uses it" with scenarios, test_tabs {
   play(() => {
-    show = sample_show()
+    show = tuesday_show()
     _ = show.manager.send(Server.areas.add("Roof"))
     tab = show.manager.open_tab("/studio")
     tab.click("Rename Sofa")

@@ -5,7 +5,7 @@ import ../share/handover
 import ../share/stage_jobs { Job, JobDetails }
 import ./helpers/race { race }
 import ./helpers/sample { Sample, deleting_show }
-import ./helpers/sample_shows { three_hander, timed }
+import ./helpers/sample_shows { full_crew_show, timed }
 import ./jobs
 import ./main { play }
 import ./people
@@ -26,7 +26,7 @@ fn given(take jobs: List<Job>, titles: [Text], taker_id: Str) -> List<Job> {
 
 test "a handover changes only whose the jobs are, in that show alone, and outlasts a restart" {
   play(() => {
-    show = three_hander()
+    show = full_crew_show()
     (sam_id, priya_id) = (show.id_of("Sam"), show.id_of("Priya"))
     show.manager.send(
       Server.jobs.put_ahead(show.id, show.job("Big pans").id, show.job("Clear the hob").id)
@@ -47,7 +47,7 @@ test "a handover changes only whose the jobs are, in that show alone, and outlas
 
 test "finished jobs stay with whoever did them, even if they're marked to be checked" {
   play(() => {
-    show = three_hander()
+    show = full_crew_show()
     for title in ["Clear the hob", "Pen"] { show.sam.send(show.ticking(title, true)) }
     if each(true, false) {
       show.reschedule(timed("Daybreak", "2027-03-02", "06:00", "07:00"))
@@ -65,7 +65,7 @@ test "finished jobs stay with whoever did them, even if they're marked to be che
 
 test "the jobs of someone who has left or been promoted can be handed over" {
   play(() => {
-    show = three_hander()
+    show = full_crew_show()
     sam_id = show.id_of("Sam")
     show.producer.send(
       each(
@@ -80,7 +80,7 @@ test "the jobs of someone who has left or been promoted can be handed over" {
 
 test "only a floor manager hands jobs over, and only to another who could be given one" {
   play(() => {
-    show = three_hander()
+    show = full_crew_show()
     (before, sam_id, priya_id) = (show.board(), show.id_of("Sam"), show.id_of("Priya"))
     to_priya = show.handing_over(sam_id, priya_id)
     for other in [show.producer, show.sam] {
@@ -129,7 +129,7 @@ fn edit_job(show: Sample, job: Job, details: JobDetails) {
 test "nothing moves if the jobs have changed since they were shown, even with the same totals" {
   set_time_limit(2m)
   play(() => {
-    show = three_hander()
+    show = full_crew_show()
     show.sam.send(show.ticking("Big pans", true))
     stale = show.handing_over(show.id_of("Sam"), show.id_of("Priya"))
     meddle(show, Meddling.all[each(0..Meddling.all.size)])
@@ -141,7 +141,7 @@ test "nothing moves if the jobs have changed since they were shown, even with th
 
 test "a reshuffle, a press, a new order or a change to someone else's jobs stops no handover" {
   play(() => {
-    show = three_hander()
+    show = full_crew_show()
     earlier = show.handing_over(show.id_of("Sam"), show.id_of("Priya"))
     show.producer.send(show.publishing("Puppies", :put_back))
     show.press_at(["07:00"])
@@ -158,7 +158,7 @@ test "a reshuffle, a press, a new order or a change to someone else's jobs stops
 test "of a handover and a tick or another handover that race, exactly one happens" {
   set_time_limit(2m)
   play(() => {
-    show = three_hander()
+    show = full_crew_show()
     (sam_id, (rival, _)) = (show.id_of("Sam"), people.invited("Flo", :floor_manager))
     other = each(
       (copy show.sam, show.ticking("Big pans", true)),
@@ -173,7 +173,7 @@ test "of a handover and a tick or another handover that race, exactly one happen
 test "a crash or a failing disk moves all of the jobs or none, and a repeat moves no later one" {
   set_time_limit(2m)
   play(() => {
-    show = three_hander()
+    show = full_crew_show()
     (before, sam_id, priya_id) = (show.board().jobs, show.id_of("Sam"), show.id_of("Priya"))
     handing = show.handing_over(sam_id, priya_id)
     same_call = show.manager.with_header("idempotency-key", "sick")

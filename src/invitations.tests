@@ -3,7 +3,7 @@ import test_tabs { css }
 import server/scenarios { TestClient, anonymous, checkpoint, kill, set_peer, start, wait }
 import ./account { mailed_code, signed_in }
 import ./helpers/race { race }
-import ./helpers/sample_shows { three_hander }
+import ./helpers/sample_shows { full_crew_show }
 import ./main { play }
 import ./old_release
 import ./people { id_of, invited }
@@ -35,7 +35,7 @@ fn disabled_names(staff: TestClient) -> List<Text> {
 
 test "disabling someone disables those whom they invited and who haven't accepted" {
   play(() => {
-    (show, (pat, pat_id)) = (three_hander(), invited("Pat", :producer))
+    (show, (pat, pat_id)) = (full_crew_show(), invited("Pat", :producer))
     (lee, ash, kim) = (invite(pat, "Lee", :producer), invite(pat, "Ash"), invite(pat, "Kim"))
     expect can_join(kim)
     show.add_job("Headlines", "Lamp", 2, show.id_of("Ash"))

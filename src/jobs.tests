@@ -1,7 +1,7 @@
 import server/scenarios { kill, start }
 import ./helpers/race { race }
 import ./helpers/sample { Sample }
-import ./helpers/sample_shows { morning_of, sample_show }
+import ./helpers/sample_shows { morning_of, tuesday_show }
 import ./main { play }
 import ./people
 import ./shows
@@ -10,7 +10,7 @@ with scenarios
 
 test "only the floor manager plans jobs" {
   play(() => {
-    show = sample_show()
+    show = tuesday_show()
     (other, job) = (each(copy show.producer, copy show.sam), show.job("Clear the hob"))
     longer = Edit.of(job.details, JobDetails { ..job.details, minutes: 9 })
     expect other.send(Server.jobs.add(show.id, job.segment_id, job.details)) fails e
@@ -25,7 +25,7 @@ test "only the floor manager plans jobs" {
 
 test "only its own stagehand ticks a job, or takes the tick back" {
   play(() => {
-    show = sample_show()
+    show = tuesday_show()
     other = each(copy show.producer, copy show.manager, copy show.jo)
     for is_done in [true, false] {
       expect other.send(show.ticking("Clear the hob", is_done)) fails e
@@ -38,7 +38,7 @@ test "only its own stagehand ticks a job, or takes the tick back" {
 
 test "a finished job can't be edited or deleted, and outlasts a restart" {
   play(() => {
-    show = sample_show()
+    show = tuesday_show()
     show.sam.send(show.ticking("Clear the hob", true))
     job = show.job("Clear the hob")
     expect show.manager.send(show.retiming("Clear the hob", 1)) fails e
@@ -53,7 +53,7 @@ test "a finished job can't be edited or deleted, and outlasts a restart" {
 
 test "a job that has changed since it was read isn't ticked" {
   play(() => {
-    show = sample_show()
+    show = tuesday_show()
     stale = show.ticking("Clear the hob", true)
     _ = show.manager.send(show.retiming("Clear the hob", 2))
     expect show.sam.send(stale) fails e and e.message.contains("has changed that job")
@@ -62,7 +62,7 @@ test "a job that has changed since it was read isn't ticked" {
 
 test "a job needs a segment, and a stagehand who is still in the crew" {
   play(() => {
-    show = sample_show()
+    show = tuesday_show()
     job = show.job("Clear the hob")
     expect show.manager.send(Server.jobs.add(show.id, "gone", job.details)) fails e
       and e.message == "The producer has deleted that segment."
@@ -79,7 +79,7 @@ test "a job needs a segment, and a stagehand who is still in the crew" {
 
 test "of a tick and a delete that race, exactly one happens" {
   play(() => {
-    show = sample_show()
+    show = tuesday_show()
     job = show.job("Clear the hob")
     racing = [
       (copy show.sam, show.ticking("Clear the hob", true)),
@@ -95,7 +95,7 @@ test "of a tick and a delete that race, exactly one happens" {
 test "a job is added once, even if the server crashes or its disk fails" {
   set_time_limit(2m)
   play(() => {
-    show = sample_show()
+    show = tuesday_show()
     job = show.job("Clear the hob")
     adding = Server.jobs.add(show.id, job.segment_id, JobDetails { ..job.details, title: "Mop" })
     same_call = show.manager.with_header("idempotency-key", "mop")
@@ -107,7 +107,7 @@ test "a job is added once, even if the server crashes or its disk fails" {
 
 test "a job that has changed since it was read isn't edited or deleted" {
   play(() => {
-    show = sample_show()
+    show = tuesday_show()
     (job, stale) = (show.job("Clear the hob"), show.retiming("Clear the hob", 9))
     _ = show.manager.send(show.retiming("Clear the hob", 2))
     expect show.manager.send(stale) fails e and e.code == "changed_elsewhere"
@@ -119,7 +119,7 @@ test "a job that has changed since it was read isn't edited or deleted" {
 
 test "a stagehand who is promoted can tick their own job, but can't be handed another" {
   play(() => {
-    show = sample_show()
+    show = tuesday_show()
     (sam_id, jos) = (show.job("Clear the hob").details.stagehand_id, show.job("Lay out spices"))
     show.producer.send(Server.people.set_role(sam_id, each(:floor_manager, :producer)))
     show.sam.send(show.ticking("Clear the hob", true))
@@ -131,7 +131,7 @@ test "a stagehand who is promoted can tick their own job, but can't be handed an
 
 test "a job only changes places within its own setup" {
   play(() => {
-    show = sample_show()
+    show = tuesday_show()
     (spices, drums) = (show.job("Lay out spices"), show.job("Tune the drums"))
     expect show.manager.send(Server.jobs.put_ahead(show.id, spices.id, drums.id)) fails e
       and e.message == "Those jobs are for different segments."
@@ -140,7 +140,7 @@ test "a job only changes places within its own setup" {
 
 test "a job goes just ahead of any other in its setup, and the rest keep their order" {
   play(() => {
-    show = sample_show()
+    show = tuesday_show()
     drums = show.job("Tune the drums")
     for title in ["Mop", "Dust"] { show.add_job("Curry", title, 1, drums.details.stagehand_id) }
     show.sam.send(show.ticking("Clear the hob", true))
@@ -157,7 +157,7 @@ test "a job goes just ahead of any other in its setup, and the rest keep their o
 
 test "repeated jobs keep their order and a leaver's name, but not a tick or a deleted segment" {
   play(() => {
-    show = sample_show()
+    show = tuesday_show()
     (hob, spices) = (show.job("Clear the hob"), show.job("Lay out spices"))
     show.manager.send(Server.jobs.put_ahead(show.id, spices.id, hob.id))
     show.sam.send(show.ticking("Clear the hob", true))

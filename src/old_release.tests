@@ -24,7 +24,8 @@ pub fn play(scene: fn()) {
 const uncalled_0: [u8] = embed "old_release/uncalled/state.0"
 const uncalled_1: [u8] = embed "old_release/uncalled/state.1"
 
-// The release at 8eee3cc, which couldn't call a show, saved this one. It has `sample.daybreak`.
+// The release at 8eee3cc, which couldn't call a show, saved this one. It has `show_to_call`, under
+// the title Daybreak.
 pub fn play_uncalled(scene: fn()) {
   play_later([("data/state.0", uncalled_0), ("data/state.1", uncalled_1)], scene)
 }

@@ -3,7 +3,7 @@ import server/scenarios { TestClient, anonymous, checkpoint, wait }
 import ./account { join_by_form, mailed_code, signed_in }
 import ./helpers/race { race }
 import ./helpers/sample { Sample }
-import ./helpers/sample_shows { sample_show }
+import ./helpers/sample_shows { tuesday_show }
 import ./jobs
 import ./main { play }
 import ./people
@@ -101,7 +101,7 @@ fn give_invitee_a_job(show: Sample) -> (Text, Text) {
 test "withdrawing an invitation ends its link, and its jobs wait for someone else"
     with scenarios, test_tabs {
   play(() => {
-    show = sample_show()
+    show = tuesday_show()
     (ann_id, code) = give_invitee_a_job(show)
     (jobs, tab) = (show.board().jobs, show.manager.open_tab("/people"))
     tab.click("Change ann@example.com")
@@ -131,7 +131,7 @@ test "withdrawing an invitation ends its link, and its jobs wait for someone els
 
 test "whoever gets a withdrawn address next doesn't get its jobs" with scenarios {
   play(() => {
-    show = sample_show()
+    show = tuesday_show()
     show.manager.send(Server.people.withdraw(give_invitee_a_job(show).0))
     (ann, _) = invited("Ann")
     expect ann.send(show.ticking("Fold them", true)) fails e and e.kind is :forbidden
@@ -141,7 +141,7 @@ test "whoever gets a withdrawn address next doesn't get its jobs" with scenarios
 test "an invitee who accepts, even after a second invitation, has their jobs and can't be withdrawn"
     with scenarios {
   play(() => {
-    show = sample_show()
+    show = tuesday_show()
     (first_id, _) = give_invitee_a_job(show)
     (ann, ann_id) = invited("Ann")
     ann.send(show.ticking("Fold them", true))
@@ -171,7 +171,7 @@ test "a floor manager can't withdraw or take over the invitation of an equal or 
 
 test "of a withdrawal and an acceptance that race, exactly one happens" with scenarios {
   play(() => {
-    show = sample_show()
+    show = tuesday_show()
     (ann_id, code) = give_invitee_a_job(show)
     racing = [
       (copy show.manager, Server.people.withdraw(ann_id)),

@@ -3,7 +3,7 @@ import ../share/episode { Calling }
 import ../share/running_order { SegmentDetails }
 import ./helpers/race { race }
 import ./helpers/sample { Sample, deleting_show }
-import ./helpers/sample_shows { daybreak, late_show, timed }
+import ./helpers/sample_shows { late_show, show_to_call, timed }
 import ./main { play }
 import ./shows
 
@@ -11,7 +11,7 @@ with scenarios
 
 test "a stagehand is refused each press, and Back" {
   play(() => {
-    show = daybreak()
+    show = show_to_call()
     for at in ["07:00", "07:10", "07:20", "07:30", "07:35"] {
       expect show.sam.send(show.pressing(at)) fails e and e.kind is :forbidden
       show.producer.send(show.pressing(at))
@@ -24,7 +24,7 @@ test "a stagehand is refused each press, and Back" {
 
 test "a show goes on air from its crew call until its planned end, if it has a segment to air" {
   play(() => {
-    show = daybreak()
+    show = show_to_call()
     bare = show.another(timed("Bare", "2027-03-02", "06:00", "07:00"))
     bare.add_segment("Spare", 5, "Sofa")
     bare.producer.send(bare.publishing("Spare", :drop))
@@ -40,7 +40,7 @@ test "a show goes on air from its crew call until its planned end, if it has a s
 
 test "two presses for the same segment count once, and a slow clock gets the last press's minute" {
   play(() => {
-    show = daybreak()
+    show = show_to_call()
     show.press_at(["07:02"])
     next = show.pressing("07:01")
     won = race([(copy show.producer, copy next), (copy show.manager, next)])
@@ -53,7 +53,7 @@ test "two presses for the same segment count once, and a slow clock gets the las
 
 test "of a press and a Back at once, just one counts" {
   play(() => {
-    show = daybreak()
+    show = show_to_call()
     show.press_at(["07:00", "07:10"])
     won = race([
       (copy show.producer, show.pressing("07:20")),
@@ -65,7 +65,7 @@ test "of a press and a Back at once, just one counts" {
 
 test "a late press or Back is refused, even if the one that overtook it has been undone" {
   play(() => {
-    show = daybreak()
+    show = show_to_call()
     show.press_at(["07:00"])
     late = each(show.pressing("07:10"), show.taking_back())
     show.press_at(["07:10"])
@@ -77,7 +77,7 @@ test "a late press or Back is refused, even if the one that overtook it has been
 
 test "a press is refused if another segment is next, but not if its own has only been edited" {
   play(() => {
-    show = daybreak()
+    show = show_to_call()
     first = show.pressing("07:00")
     show.producer.send(show.publishing("Puppies", :put_back))
     expect show.manager.send(first) fails e and e.message == overtaken
@@ -97,16 +97,16 @@ test "a press is refused if another segment is next, but not if its own has only
 
 test "Go on air is refused if the show has just gone to another day" {
   play(() => {
-    show = daybreak()
+    show = show_to_call()
     first = show.pressing("07:00")
-    show.reschedule(timed("Daybreak", "2027-03-02", "06:00", "07:00"))
+    show.reschedule(timed("Showtime", "2027-03-02", "06:00", "07:00"))
     expect show.manager.send(first) fails e and e.message == overtaken
   })
 }
 
 test "Back takes back every press in turn, and the next Go on air takes the planned end afresh" {
   play(() => {
-    show = daybreak()
+    show = show_to_call()
     show.sam.send(show.ticking("Big pans", true))
     jobs = show.board().jobs
     times: List<Text> = ["07:00", "07:12", "07:22", "07:31", "07:36"]
@@ -118,7 +118,7 @@ test "Back takes back every press in turn, and the next Go on air takes the plan
     }
 
     expect show.manager.send(show.taking_back()) fails e and e.kind is :invalid
-    show.reschedule(timed("Daybreak", "2027-03-01", "06:00", "08:00"))
+    show.reschedule(timed("Showtime", "2027-03-01", "06:00", "08:00"))
     show.press_at(["08:00"])
     expect show.board().show.calling.planned_end == 8 * 60 + 35
   })
@@ -126,9 +126,9 @@ test "Back takes back every press in turn, and the next Go on air takes the plan
 
 test "a copy takes no presses" {
   play(() => {
-    show = daybreak()
+    show = show_to_call()
     show.press_at(["07:00", "07:12"])
-    copying = Server.shows.copy_to(show.id, timed("Daybreak", "2027-03-02", "06:00", "07:00"))
+    copying = Server.shows.copy_to(show.id, timed("Showtime", "2027-03-02", "06:00", "07:00"))
     id = show.producer.send(copying)
     expect Sample { ..show, id }.board().show.calling == Calling {}
   })
@@ -136,7 +136,7 @@ test "a copy takes no presses" {
 
 test "what has started stays as it went out, and each refusal says why" {
   play(() => {
-    show = daybreak()
+    show = show_to_call()
     show.press_at(["07:00", "07:10"])
     before = show.board()
     (chat, weather) = (show.segment("Chat"), show.segment("Weather"))
@@ -154,10 +154,10 @@ test "what has started stays as it went out, and each refusal says why" {
     }
 
     for details in [
-      timed("Daybreak", "2027-03-02", "06:00", "07:00"),
-      timed("Daybreak", "2027-03-01", "06:01", "07:00"),
-      timed("Daybreak", "2027-03-01", "06:00", "07:01"),
-      timed("Daybreak", "2027-03-01", "08:00", "08:00"),
+      timed("Showtime", "2027-03-02", "06:00", "07:00"),
+      timed("Showtime", "2027-03-01", "06:01", "07:00"),
+      timed("Showtime", "2027-03-01", "06:00", "07:01"),
+      timed("Showtime", "2027-03-01", "08:00", "08:00"),
     ] {
       expect show.reschedule(details) fails e and e.message.contains("its day and times can't")
     }
@@ -171,7 +171,7 @@ test "what has started stays as it went out, and each refusal says why" {
 
 test "after End show nothing is added or put back, but jobs are still ticked" {
   play(() => {
-    show = daybreak()
+    show = show_to_call()
     show.press_at(["07:00", "07:12", "07:22", "07:31", "07:36"])
     expect show.add_segment("Goodbye", 1, "Sofa") fails e
       and e.message == calling.nothing_after_the_end
@@ -183,7 +183,7 @@ test "after End show nothing is added or put back, but jobs are still ticked" {
 
 test "of a press and a reshuffle that drops its segment, just one counts" {
   play(() => {
-    show = daybreak()
+    show = show_to_call()
     show.press_at(["07:00"])
     won = race([
       (copy show.manager, show.pressing("07:13")),
@@ -196,7 +196,7 @@ test "of a press and a reshuffle that drops its segment, just one counts" {
 
 test "a press puts even a harmless preview out of date" {
   play(() => {
-    show = daybreak()
+    show = show_to_call()
     show.press_at(["07:00"])
     dropping = show.publishing("Weather", :drop)
     show.press_at(["07:10"])
@@ -206,12 +206,12 @@ test "a press puts even a harmless preview out of date" {
 
 test "overrunning refuses nothing, but a press or a Back that would put two shows on air is refused" {
   play(() => {
-    show = daybreak()
+    show = show_to_call()
     late = late_show(show)
     show.press_at(["07:10", "07:20", "07:30", "07:40"])
     expect show.board().overlaps.is_empty() and show.board().other_on_air is none
-    expect late.board().overlaps.is_empty() and late.board().other_on_air?.title == "Daybreak"
-    expect late.press_at(["07:41"]) fails e and e.message.contains("“Daybreak” is on air.")
+    expect late.board().overlaps.is_empty() and late.board().other_on_air?.title == "Showtime"
+    expect late.press_at(["07:41"]) fails e and e.message.contains("“Showtime” is on air.")
     expect show.add_segment("Goodbye", 1, "Sofa") fails e
       and e.message.contains("“Late” has the studio")
 
@@ -226,16 +226,16 @@ test "overrunning refuses nothing, but a press or a Back that would put two show
 
 test "a show that runs under still holds its planned time" {
   play(() => {
-    show = daybreak()
+    show = show_to_call()
     show.press_at(["06:00", "06:01", "06:02", "06:03", "06:04"])
     expect show.another(timed("Late", "2027-03-01", "07:34", "08:00")) fails e
-      and e.message.contains("“Daybreak” has the studio on 1 March 2027, 06:00–07:35.")
+      and e.message.contains("“Showtime” has the studio on 1 March 2027, 06:00–07:35.")
   })
 }
 
 test "of two shows that go on air at once, just one does" {
   play(() => {
-    show = daybreak()
+    show = show_to_call()
     late = late_show(show)
     show.press_at(["07:00", "07:10", "07:20", "07:30", "07:35"])
     won = race([

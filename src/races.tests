@@ -12,7 +12,7 @@ import ../share/reshuffle { Change }
 import ../share/running_order { Segment }
 import ../share/stage_jobs { Briefing, Job, JobDetails, Tick }
 import ./helpers/sample { deleting_show }
-import ./helpers/sample_shows { sample_show }
+import ./helpers/sample_shows { tuesday_show }
 import ./jobs
 import ./main { play }
 import ./people { invited }
@@ -50,7 +50,7 @@ test "whatever four people do at once, it's as if they'd taken turns" (
 ) with scenarios {
   set_time_limit(5m)
   play(() => {
-    (show, (rival, _)) = (sample_show(), invited("Pat", :producer))
+    (show, (rival, _)) = (tuesday_show(), invited("Pat", :producer))
     if is_on_air { show.press_at(["07:00"]) }
     first = show.board()
     callers: List<(TestClient, List<Action>)> = [

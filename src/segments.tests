@@ -2,7 +2,7 @@ import server/scenarios { kill, start }
 import ./account { signed_in }
 import ./helpers/race { race }
 import ./helpers/sample { deleting_show }
-import ./helpers/sample_shows { sample_show }
+import ./helpers/sample_shows { tuesday_show }
 import ./main { play }
 import ./people { invited }
 
@@ -10,7 +10,7 @@ with scenarios
 
 test "only the producer reshuffles or deletes" {
   play(() => {
-    show = sample_show()
+    show = tuesday_show()
     other = each(copy show.manager, copy show.sam)
     show.producer.send(show.publishing("Band", :drop))
     for call in [
@@ -25,7 +25,7 @@ test "only the producer reshuffles or deletes" {
 
 test "no reshuffle changes a job, even one that it makes impossible" {
   play(() => {
-    show = sample_show()
+    show = tuesday_show()
     show.sam.send(show.ticking("Clear the hob", true))
     before = show.board()
     on_sofa = SegmentDetails { title: "Curry", minutes: 2, area_id: show.area_id("Sofa") }
@@ -42,7 +42,7 @@ test "no reshuffle changes a job, even one that it makes impossible" {
 
 test "a preview is out of date once it would squeeze something that it didn't show" {
   play(() => {
-    show = sample_show()
+    show = tuesday_show()
     shorter = SegmentDetails { title: "Papers", minutes: 5, area_id: show.area_id("Sofa") }
     looked_harmless = show.revising("Papers", shorter)
     _ = show.manager.send(show.retiming("Clear the hob", 5))
@@ -53,7 +53,7 @@ test "a preview is out of date once it would squeeze something that it didn't sh
 
 test "of two producers who publish at once, one is refused, and a tick among them is kept" {
   play(() => {
-    (show, (second, _)) = (sample_show(), invited("Pat", :producer))
+    (show, (second, _)) = (tuesday_show(), invited("Pat", :producer))
     racing = [
       (copy show.producer, show.publishing("Pancakes", :move_after(show.segment("Band").id))),
       (second, show.publishing("Papers", :move_after(show.segment("Band").id))),
@@ -68,7 +68,7 @@ test "of two producers who publish at once, one is refused, and a tick among the
 
 test "a change is published once, even if its preview is right for making it again" {
   play(() => {
-    show = sample_show()
+    show = tuesday_show()
     dropping = Change { segment_id: show.segment("Yoga").id, step: :drop, id: "first" }
     call = show.publishing_all([dropping])
     expect race([(copy show.producer, call), (signed_in("producer"), call)]).count(it => it) == 1
@@ -88,7 +88,7 @@ test "a change is published once, even if its preview is right for making it aga
 
 test "a reshuffle can't put a segment in an area that isn't in the studio" {
   play(() => {
-    show = sample_show()
+    show = tuesday_show()
     on_roof = SegmentDetails { title: "Yoga", minutes: 4, area_id: "roof" }
     expect show.producer.send(show.revising("Yoga", on_roof)) fails e and e.kind is :invalid
   })
@@ -96,7 +96,7 @@ test "a reshuffle can't put a segment in an area that isn't in the studio" {
 
 test "a segment is only deleted from standby, and takes just its own jobs with it" {
   play(() => {
-    show = sample_show()
+    show = tuesday_show()
     expect show.producer.send(show.deleting("Curry")) fails e and e.message.contains("standby")
     show.producer.send(show.publishing("Curry", :drop))
     show.producer.send(show.deleting("Curry"))
@@ -107,7 +107,7 @@ test "a segment is only deleted from standby, and takes just its own jobs with i
 
 test "a segment or a show that has finished work isn't deleted" {
   play(() => {
-    show = sample_show()
+    show = tuesday_show()
     show.jo.send(show.ticking("Lay out spices", true))
     show.producer.send(show.publishing("Curry", :drop))
     for call in [show.deleting("Curry"), deleting_show(show.board())] {
@@ -123,7 +123,7 @@ test "a segment or a show that has finished work isn't deleted" {
 
 test "nothing is deleted if it has gained a job since the producer was asked" {
   play(() => {
-    show = sample_show()
+    show = tuesday_show()
     show.producer.send(show.publishing("Yoga", :drop))
     stale = [show.deleting("Yoga"), deleting_show(show.board())]
     show.add_job("Yoga", "Lay mats", 2, show.job("Clear the hob").details.stagehand_id)

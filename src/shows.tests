@@ -2,7 +2,7 @@ import time
 import server/scenarios { anonymous, kill, start, wait }
 import ../share/running_order { SegmentDetails }
 import ./account { joined, signed_in }
-import ./helpers/sample_shows { morning_of, sample_show }
+import ./helpers/sample_shows { morning_of, tuesday_show }
 import ./main { play }
 import ./segments
 
@@ -10,7 +10,7 @@ with scenarios
 
 test "a show keeps its segments in order, through a restart" {
   play(() => {
-    show = sample_show()
+    show = tuesday_show()
     kill()
     start([])
     expect show.titles() == ["Pancakes", "Yoga", "Papers", "Curry", "Band"]
@@ -19,7 +19,7 @@ test "a show keeps its segments in order, through a restart" {
 
 test "only the producer makes or changes a show" {
   play(() => {
-    show = sample_show()
+    show = tuesday_show()
     other = each(copy show.manager, copy show.sam)
     (tuesday, friday) = (morning_of("2027-03-02"), morning_of("2027-03-05"))
     quiz = SegmentDetails { title: "Quiz", minutes: 3, area_id: none }
@@ -33,7 +33,7 @@ test "only the producer makes or changes a show" {
 
 test "a visitor or a newcomer can't read a show" {
   play(() => {
-    reading = Server.shows.board(sample_show().id)
+    reading = Server.shows.board(tuesday_show().id)
     expect anonymous().send(reading) fails e and e.kind is :signed_out
     expect joined("new").send(reading) fails e and e.kind is :forbidden
   })
@@ -41,7 +41,7 @@ test "a visitor or a newcomer can't read a show" {
 
 test "a show can't be put on a day that has passed, but an old one can be corrected" {
   play(() => {
-    show = sample_show()
+    show = tuesday_show()
     (tuesday, past) = (morning_of("2027-03-02"), morning_of("2027-02-27"))
     expect show.producer.send(Server.shows.create(past)) fails e
       and e.message == "That day has already passed."
@@ -56,7 +56,7 @@ test "a show can't be put on a day that has passed, but an old one can be correc
 
 test "a segment can't come from an area that isn't in the studio" {
   play(() => {
-    show = sample_show()
+    show = tuesday_show()
     quiz = SegmentDetails { title: "Quiz", minutes: 3, area_id: "roof" }
     expect show.producer.send(Server.segments.add(show.id, quiz)) fails e
       and e.message == "That area has been removed from the studio."
@@ -65,7 +65,7 @@ test "a segment can't come from an area that isn't in the studio" {
 
 test "a show can be made for a day, or copied to it, until it has ended everywhere" {
   play(() => {
-    (show, sunday) = (sample_show(), morning_of("2027-02-28"))
+    (show, sunday) = (tuesday_show(), morning_of("2027-02-28"))
     making = each(Server.shows.create(sunday), Server.shows.copy_to(show.id, sunday))
 
     // The last Sunday on earth ends at noon on Monday, UTC.

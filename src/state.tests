@@ -118,8 +118,8 @@ test "what has gone out keeps its order, its areas and its day" {
     called([420], [Segment { ..curry(), is_standby: true }, tape()]),
     called([420], [Segment { ..curry(), area_id: "sofa" }, tape()]),
     SavedShow { ..on_curry, details: morning_of("2027-03-05"), first_day: on_curry.details.date },
-    SavedShow { ..on_curry, details: timed("Daybreak", "2027-03-02", "06:31", "07:00") },
-    SavedShow { ..on_curry, details: timed("Daybreak", "2027-03-02", "06:30", "07:01") },
+    SavedShow { ..on_curry, details: timed("Morning", "2027-03-02", "06:31", "07:00") },
+    SavedShow { ..on_curry, details: timed("Morning", "2027-03-02", "06:30", "07:01") },
   )
   expect not may_become(on_curry, rewritten)
   expect not may_become(called([420, 427], [curry()]), called([420, 427]))

@@ -12,7 +12,7 @@ import ./sample { Sample }
 
 pub fn morning_of(date: Str) -> ShowDetails {
   ShowDetails {
-    title: "Daybreak",
+    title: "Morning",
     date: time.Date.parse(date) else never,
     crew_call: time.TimeOfDay.of(6, 30, 0) else never,
     on_air: time.TimeOfDay.of(7, 0, 0) else never,
@@ -46,8 +46,9 @@ pub fn early_show() -> Sample {
   sample
 }
 
-// Tuesday's show. The kitchen is free from 07:08 to 07:18, and the stage from 07:12 to 07:25.
-pub fn sample_show() -> Sample {
+// "Morning" is tomorrow, so the clock plays no part in it. The kitchen is free from 07:08 to 07:18,
+// and the stage from 07:12 to 07:25.
+pub fn tuesday_show() -> Sample {
   sample = empty_show(morning_of("2027-03-02"))
   (sam_id, jo_id) = (sample.id_of("Sam"), sample.id_of("Jo"))
   sample.add_segment("Pancakes", 8, "Kitchen")
@@ -61,10 +62,11 @@ pub fn sample_show() -> Sample {
   sample
 }
 
-// It's on 1 March, from 07:00 to 07:35, and the clock is put back to just before its crew call.
-pub fn daybreak() -> Sample {
+// "Showtime" is today, with cuts planned for 07:00, 07:10, 07:20, 07:30 and 07:35. The clock is put
+// back to just before its crew call.
+pub fn show_to_call() -> Sample {
   set_clock("05:50")
-  sample = empty_show(timed("Daybreak", "2027-03-01", "06:00", "07:00"))
+  sample = empty_show(timed("Showtime", "2027-03-01", "06:00", "07:00"))
   _ = sample.producer.send(Server.areas.add("Desk"))
   sample.add_segment("Puppies", 5, "Sofa")
   sample.add_segment("Pancakes", 10, "Kitchen")
@@ -78,9 +80,9 @@ pub fn daybreak() -> Sample {
   sample
 }
 
-// Another Daybreak, from 07:00 to 07:30, with a third stagehand and a job on standby. The kitchen
-// is free from 07:10 to 07:20, and the desk from 07:05 to 07:25.
-pub fn three_hander(has_standby: Bool = true) -> Sample {
+// "Daybreak" is today too, from 07:00 to 07:30, and has Priya as a third stagehand. The kitchen is
+// free from 07:10 to 07:20, and the desk from 07:05 to 07:25.
+pub fn full_crew_show(has_standby: Bool = true) -> Sample {
   set_clock("05:50")
   sample = empty_show(timed("Daybreak", "2027-03-01", "06:00", "07:00"))
   (sam_id, (_, priya_id)) = (sample.id_of("Sam"), invited("Priya"))
@@ -103,7 +105,7 @@ pub fn three_hander(has_standby: Bool = true) -> Sample {
   sample
 }
 
-// Its crew are called for the minute at which Daybreak is planned to end.
+// Its crew are called for the minute at which `show_to_call` is planned to end.
 pub fn late_show(after: Sample) -> Sample {
   late = after.another(timed("Late", "2027-03-01", "07:35", "08:00"))
   late.add_segment("Waffles", 10, "Kitchen")

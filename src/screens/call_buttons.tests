@@ -2,7 +2,7 @@
 import test_tabs { BrowserTab, becomes_true, css }
 import server/scenarios { kill, start, wait }
 import ../helpers/clock { set_clock, wait_until }
-import ../helpers/sample_shows { daybreak }
+import ../helpers/sample_shows { show_to_call }
 import ../main { play }
 import ./studio_time { open_settings }
 
@@ -14,7 +14,7 @@ pub fn starts(tab: BrowserTab) -> Text { tab.texts(css(".segment time")).join(" 
 
 test "Go on air is offered from the crew call until the planned end, and never to a stagehand" {
   play(() => {
-    show = daybreak()
+    show = show_to_call()
     (at, is_offered) = each(("05:59", false), ("06:00", true), ("07:34", true), ("07:35", false))
     set_clock(at)
     for caller in [show.producer, show.manager] {
@@ -31,7 +31,7 @@ test "Go on air is offered from the crew call until the planned end, and never t
 
 test "the segment on air runs on with the clock, and pushes the rest back" {
   play(() => {
-    show = daybreak()
+    show = show_to_call()
     set_clock("07:02")
     (tab, first_screen) = (show.open(show.producer), show.jo.open_tab("/"))
     tab.click("Go on air")
@@ -49,7 +49,7 @@ test "the segment on air runs on with the clock, and pushes the rest back" {
 
 test "a press records the minute that has only just begun" {
   play(() => {
-    show = daybreak()
+    show = show_to_call()
     set_clock("06:59")
     wait(57s)
     tab = show.open(show.manager)
@@ -61,7 +61,7 @@ test "a press records the minute that has only just begun" {
 
 test "an early press squeezes a setup, and Back undoes that without touching a tick" {
   play(() => {
-    show = daybreak()
+    show = show_to_call()
     show.press_at(["07:00", "07:10"])
     set_clock("07:16")
     (tab, sam) = (show.open(show.producer), show.open(show.sam))
@@ -97,7 +97,7 @@ test "an early press squeezes a setup, and Back undoes that without touching a t
 
 test "two people press for one segment on slow clocks, and then take turns" {
   play(() => {
-    show = daybreak()
+    show = show_to_call()
     show.press_at(["07:02"])
     set_clock("07:01")
     (gallery, floor) = (show.open(show.producer), show.open(show.manager))
@@ -123,7 +123,7 @@ test "two people press for one segment on slow clocks, and then take turns" {
 
 test "a press or a Back counts once, if its reply is lost or it's sent or clicked twice" {
   play(() => {
-    show = daybreak()
+    show = show_to_call()
     show.press_at(["07:00", "07:10"])
     set_clock("07:20")
     tab = show.open(show.manager)
@@ -147,7 +147,7 @@ test "a press or a Back counts once, if its reply is lost or it's sent or clicke
 
 test "a show that has ended has its real and planned lengths, and its copy has neither" {
   play(() => {
-    show = daybreak()
+    show = show_to_call()
     show.press_at(["07:00", "07:12", "07:22", "07:31"])
     set_clock("07:36")
     tab = show.open(show.producer)
@@ -175,7 +175,7 @@ test "a show that has ended has its real and planned lengths, and its copy has n
 
 test "a click that was on its way as someone else's press changed the button does nothing" {
   play(() => {
-    show = daybreak()
+    show = show_to_call()
     show.press_at(["07:00"])
     set_clock("07:10")
     tab = show.open(show.manager)

@@ -2,13 +2,13 @@
 import test_tabs { BrowserTab, css }
 import server/scenarios { move_clock, wait }
 import ../helpers/sample { Sample }
-import ../helpers/sample_shows { three_hander, timed }
+import ../helpers/sample_shows { full_crew_show, timed }
 import ../main { play }
 
 with scenarios, test_tabs
 
 fn with_griddle() -> Sample {
-  show = three_hander()
+  show = full_crew_show()
   show.add_job("Pancakes", "Griddle", 5, show.id_of("Sam"))
   show
 }

@@ -4,7 +4,7 @@ import server/scenarios { wait }
 import ../../share/running_order { Segment, SegmentDetails }
 import ../account { sign_in_by_form }
 import ../helpers/sample { Sample }
-import ../helpers/sample_shows { three_hander }
+import ../helpers/sample_shows { full_crew_show }
 import ../main { play }
 import ../people { invited }
 import ./order_tab { drop, move_up, set_length, titles }
@@ -58,7 +58,7 @@ fn publish_if_offered(tab: BrowserTab) {
 test "a Publish that was saved leaves the order that was chosen, however often it's pressed" {
   set_time_limit(2m)
   play(() => {
-    show = three_hander()
+    show = full_crew_show()
     tab = open_and_drag(show)
     publish_in_outage(tab, true)
     end_outage(show, tab, ends_session: each(false, true))
@@ -72,7 +72,7 @@ test "a Publish that was saved leaves the order that was chosen, however often i
 test "one that never arrived leaves its trial, which can still be published" {
   set_time_limit(2m)
   play(() => {
-    show = three_hander()
+    show = full_crew_show()
     tab = open_and_drag(show)
     publish_in_outage(tab, false)
     end_outage(show, tab, ends_session: each(false, true))
@@ -85,7 +85,7 @@ test "one that never arrived leaves its trial, which can still be published" {
 test "after one that was saved, Undo takes back just the next change, and closes the preview" {
   set_time_limit(2m)
   play(() => {
-    show = three_hander(has_standby: false)
+    show = full_crew_show(has_standby: false)
     tab = open_and_drag(show)
     publish_in_outage(tab, true)
     end_outage(show, tab)
@@ -131,7 +131,7 @@ test "whatever the trial, and whatever others do meanwhile, a saved Publish isn'
 ) {
   set_time_limit(2m)
   play(() => {
-    show = three_hander()
+    show = full_crew_show()
     tab = show.open(invited("Pat", :producer).0)
     for move in moves {
       listed = tab.texts(css(".segment strong"))

@@ -4,7 +4,7 @@ import server/scenarios { kill, start, wait }
 import ../account { signed_in }
 import ../helpers/clock { set_clock, wait_until }
 import ../helpers/sample { Sample }
-import ../helpers/sample_shows { three_hander }
+import ../helpers/sample_shows { full_crew_show }
 import ../main { play }
 import ../people
 import ./call_buttons { sign }
@@ -33,7 +33,7 @@ fn rows(tab: BrowserTab, inside: Str) -> Text {
 
 test "Sam's jobs go to Priya, and every open page follows" {
   play(() => {
-    show = three_hander()
+    show = full_crew_show()
     (sam, priya) = (show.open(show.sam), show.open(signed_in("Priya")))
     tab = open_dialog(show, "Sam", "Priya")
     expect figures(tab) == "3 jobs and 13 min will move." and warnings(tab).is_empty()
@@ -60,7 +60,7 @@ test "Sam's jobs go to Priya, and every open page follows" {
 
 test "a new clash is named for the taker who is chosen, and refuses nothing" {
   play(() => {
-    show = three_hander()
+    show = full_crew_show()
     before = show.board()
     tab = open_dialog(show, "Sam", "Jo")
     expect warnings(tab) == ["“Weather map” would clash."]
@@ -83,7 +83,7 @@ test "a new clash is named for the taker who is chosen, and refuses nothing" {
 
 test "a leaver's jobs go to an invitee, and on from there when the invitation is withdrawn" {
   play(() => {
-    show = three_hander()
+    show = full_crew_show()
     show.producer.send(Server.people.set_disabled(show.id_of("Sam"), true))
     show.manager.send(Server.people.invite("Lee", "lee@example.com", :stagehand))
     panel = show.open(show.producer)
@@ -102,7 +102,7 @@ test "a leaver's jobs go to an invitee, and on from there when the invitation is
 test "only a floor manager is offered Hand over, and it isn't printed" {
   set_time_limit(2m)
   play(() => {
-    show = three_hander()
+    show = full_crew_show()
     for other in [show.producer, show.sam] {
       theirs = show.open(other, "?tab=crew")
       expect cards(theirs).size == 3 and not theirs.screen().contains("Hand over")
@@ -117,7 +117,7 @@ test "only a floor manager is offered Hand over, and it isn't printed" {
 
 test "a handover on air goes by the presses, and leaves them alone" {
   play(() => {
-    show = three_hander()
+    show = full_crew_show()
     show.press_at(["07:00", "07:05", "07:12"])
     set_clock("07:13")
     priya = show.open(signed_in("Priya"))
@@ -134,7 +134,7 @@ test "a handover on air goes by the presses, and leaves them alone" {
 
 test "the warning follows the clock while a segment overruns" {
   play(() => {
-    show = three_hander()
+    show = full_crew_show()
     show.press_at(["07:00", "07:05"])
     set_clock("07:12")
     tab = open_dialog(show, "Sam", "Jo")
@@ -148,7 +148,7 @@ test "the warning follows the clock while a segment overruns" {
 
 test "the dialog says that finished jobs stay, and has nothing to confirm if they all are" {
   play(() => {
-    show = three_hander()
+    show = full_crew_show()
     show.sam.send(show.ticking("Clear the hob", true))
     tab = open_dialog(show, "Sam", "Priya")
     expect figures(tab) == "2 jobs and 7 min will move. 1 finished job stays with Sam."
@@ -164,7 +164,7 @@ test "the dialog says that finished jobs stay, and has nothing to confirm if the
 test "someone whose jobs are all on standby has a card for floor managers alone, and not on paper" {
   set_time_limit(2m)
   play(() => {
-    show = three_hander()
+    show = full_crew_show()
     show.producer.send(show.publishing("Curry", :drop))
     show.sam.send(show.ticking("Big pans", true))
     expect cards(show.open(show.producer, "?tab=crew")) == ["Jo", "Priya"]
@@ -184,7 +184,7 @@ test "someone whose jobs are all on standby has a card for floor managers alone,
 
 test "a job that's added before a handover arrives stops it once, with the new figures" {
   play(() => {
-    show = three_hander()
+    show = full_crew_show()
     rival = Sample { ..copy show, manager: people.invited("Flo", :floor_manager).0 }
     tab = open_dialog(show, "Sam", "Priya")
     is_on_its_way = each(true, false)
@@ -207,7 +207,7 @@ test "a job that's added before a handover arrives stops it once, with the new f
 
 test "a job that's added after a handover stays put when that's sent again" {
   play(() => {
-    show = three_hander()
+    show = full_crew_show()
     tab = open_dialog(show, "Sam", "Priya")
     tab.set_network(each(:lost_reply(3), :repeat(5s)), only: "/_calls/jobs/hand_over")
     confirm(tab)
@@ -221,7 +221,7 @@ test "a job that's added after a handover stays put when that's sent again" {
 
 test "it also stays put if the page gave up, and the floor manager confirms again" {
   play(() => {
-    show = three_hander()
+    show = full_crew_show()
     tab = open_dialog(show, "Sam", "Priya")
     tab.set_network(:lost_reply(99))
     confirm(tab)
@@ -238,7 +238,7 @@ test "it also stays put if the page gave up, and the floor manager confirms agai
 
 test "the dialog outlasts its card, if someone else hands the same jobs over first" {
   play(() => {
-    show = three_hander()
+    show = full_crew_show()
     tab = open_dialog(show, "Sam", "Priya")
     tab.set_network(:late_request(2s))
     confirm(tab)
@@ -251,7 +251,7 @@ test "the dialog outlasts its card, if someone else hands the same jobs over fir
 
 test "a taker who has just been disabled is refused, and the dialog says why" {
   play(() => {
-    show = three_hander()
+    show = full_crew_show()
     tab = open_dialog(show, "Sam", "Priya")
     tab.set_network(:late_request(2s))
     confirm(tab)
@@ -268,7 +268,7 @@ test "a taker who has just been disabled is refused, and the dialog says why" {
 
 test "the only stagehand who is left has nobody to hand over to, but can take a leaver's jobs" {
   play(() => {
-    show = three_hander(has_standby: false)
+    show = full_crew_show(has_standby: false)
     for name in ["Jo", "Priya"] {
       show.producer.send(Server.people.set_disabled(show.id_of(name), true))
     }

@@ -2,7 +2,7 @@ import test_tabs { css }
 import server/scenarios { wait }
 import ../../share/running_order { SegmentDetails }
 import ../helpers/sample { Sample }
-import ../helpers/sample_shows { sample_show }
+import ../helpers/sample_shows { tuesday_show }
 import ../main { play }
 import ../people { invited }
 
@@ -10,7 +10,7 @@ with scenarios, test_tabs
 
 test "a stagehand opens on their own jobs, in order, and the floor sees each tick" {
   play(() => {
-    show = sample_show()
+    show = tuesday_show()
     (tab, floor) = (show.open(show.sam), show.open(show.manager, "?tab=crew"))
     expect tab.texts(css(".my-job strong")) == ["Clear the hob", "Tune the drums"]
     expect tab.texts(css(".job-status")) == ["07:08–07:12", "07:12–07:17"]
@@ -30,7 +30,7 @@ test "a stagehand opens on their own jobs, in order, and the floor sees each tic
 
 test "a reshuffle reorders a stagehand's list, and their tick moves with its job" {
   play(() => {
-    show = sample_show()
+    show = tuesday_show()
     (sam, jo) = (show.open(show.sam), show.open(show.jo))
     sam.click("Clear the hob")
     show.producer.send(show.publishing("Yoga", :move_after(show.segment("Band").id)))
@@ -44,7 +44,7 @@ test "a reshuffle reorders a stagehand's list, and their tick moves with its job
 
 test "a dropped segment's jobs leave the list, but their ticks stay in sight" {
   play(() => {
-    show = sample_show()
+    show = tuesday_show()
     show.sam.send(show.ticking("Tune the drums", true))
     show.producer.send(show.publishing("Band", :drop))
     tab = show.open(show.sam)
@@ -56,7 +56,7 @@ test "a dropped segment's jobs leave the list, but their ticks stay in sight" {
 
 test "a tick is stopped once if the job has just changed on the screen" {
   play(() => {
-    show = sample_show()
+    show = tuesday_show()
     tab = show.open(show.sam)
     _ = show.manager.send(show.retiming("Clear the hob", 2))
     wait(3s)
@@ -74,7 +74,7 @@ fn send_band_to(show: Sample, area: Str) {
 
 test "a tick or a Still good that a reshuffle overtakes is kept, and the job has to be checked" {
   play(() => {
-    show = sample_show()
+    show = tuesday_show()
     tab = show.open(show.sam)
     for (press, area) in [("Tune the drums", "Sofa"), ("Tune the drums is still good", "Kitchen")] {
       tab.set_network(:offline)
@@ -89,7 +89,7 @@ test "a tick or a Still good that a reshuffle overtakes is kept, and the job has
 
 test "a tick is stopped once if its segment has changed area while the work was being done" {
   play(() => {
-    show = sample_show()
+    show = tuesday_show()
     tab = show.open(show.sam)
     send_band_to(show, "Sofa")
     wait(3s)
@@ -102,7 +102,7 @@ test "a tick is stopped once if its segment has changed area while the work was 
 
 test "a tick shows at once, and goes back if it can't be saved" {
   play(() => {
-    show = sample_show()
+    show = tuesday_show()
     tab = show.open(show.sam)
     tab.set_network(:offline)
     tab.click("Clear the hob")
@@ -114,7 +114,7 @@ test "a tick shows at once, and goes back if it can't be saved" {
 
 test "a stagehand with no jobs is told so" {
   play(() => {
-    tab = sample_show().open(invited("Lee").0)
+    tab = tuesday_show().open(invited("Lee").0)
     expect tab.has_text(css(".empty"), "You have no jobs in this show.")
   })
 }

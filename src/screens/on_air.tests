@@ -2,7 +2,7 @@ import test_tabs { BrowserTab, becomes_true, css, open_blank_tab }
 import server/scenarios { kill, start, wait }
 import ../account { sign_in_by_form, signed_in }
 import ../helpers/clock { set_clock, wait_until }
-import ../helpers/sample_shows { daybreak, late_show, sample_show, three_hander, timed }
+import ../helpers/sample_shows { full_crew_show, late_show, show_to_call, timed, tuesday_show }
 import ../main { play }
 import ../old_release
 import ./call_buttons { buttons, sign }
@@ -15,7 +15,7 @@ const until_on_air = 22h + 10s
 
 test "a stagehand's cues follow the cameras" {
   play(() => {
-    show = sample_show()
+    show = tuesday_show()
     early = show.open(show.sam)
     expect early.count(css(".cue, .on-air")) == 0
     early.close()
@@ -32,7 +32,7 @@ test "a stagehand's cues follow the cameras" {
 
 test "the show goes by the device's time zone" {
   play(() => {
-    show = sample_show()
+    show = tuesday_show()
     wait(until_on_air + 5h + 26m)
     expect show.open(show.sam).count(css(".on-air")) == 0
     tab = open_blank_tab()
@@ -45,7 +45,7 @@ test "the show goes by the device's time zone" {
 
 test "a reshuffle during the show is checked against the clock" {
   play(() => {
-    show = sample_show()
+    show = tuesday_show()
     wait(until_on_air + 14m)
     show.sam.send(show.ticking("Clear the hob", true))
     tab = show.open(show.producer)
@@ -80,7 +80,7 @@ test "a show that the last release saved goes by the clock" {
 
 test "the sign says that it goes by the clock until someone calls the show" {
   play(() => {
-    show = three_hander()
+    show = full_crew_show()
     set_clock("07:12")
     tab = show.open(each(copy show.manager, copy show.sam))
     expect sign(tab) == "On air | Sofa · Chat, until 07:20 | by the clock"
@@ -95,7 +95,7 @@ fn both(cue: Text) -> List<Text> { [cue, cue] }
 
 test "an area is on camera until the next press, however long its segment overruns" {
   play(() => {
-    show = daybreak()
+    show = show_to_call()
     show.press_at(["07:02"])
     set_clock("07:11")
     (sam, jo, floor) =
@@ -118,7 +118,7 @@ test "an area is on camera until the next press, however long its segment overru
 
 test "a device's clock doesn't clear the area that's on camera, or hide its cue" {
   play(() => {
-    show = daybreak()
+    show = show_to_call()
     show.press_at(["07:02"])
     set_clock(each("07:45", "05:55", "23:59"))
     expect cues(show.open(show.sam)) == both("On camera: keep out")
@@ -127,7 +127,7 @@ test "a device's clock doesn't clear the area that's on camera, or hide its cue"
 
 test "jobs for the next segment are told to keep out if it's in the area that's on camera" {
   play(() => {
-    show = daybreak()
+    show = show_to_call()
     show.producer.send(show.publishing("Chat", :drop))
     show.press_at(["07:00"])
     set_clock("07:12")
@@ -137,7 +137,7 @@ test "jobs for the next segment are told to keep out if it's in the area that's 
 
 test "jobs that have no window say so from the crew call on, unless their area is on camera" {
   play(() => {
-    show = three_hander(has_standby: false)
+    show = full_crew_show(has_standby: false)
     show.producer.send(show.publishing("Chat", :drop))
     expect notices(show.open(show.producer))
       == ["Curry is 9 min short", "There's no time for “Clear the hob” and “Big pans”."]
@@ -157,7 +157,7 @@ test "jobs that have no window say so from the crew call on, unless their area i
 test "a page that has lost the server doesn't say Clear until it's back" {
   set_time_limit(2m)
   play(() => {
-    show = daybreak()
+    show = show_to_call()
     if each(true, false) { show.press_at(["07:00", "07:10"]) }
     set_clock("07:15")
     (sam, jo) = (show.open(show.sam), show.open(show.jo))
@@ -179,7 +179,7 @@ test "a page that has lost the server doesn't say Clear until it's back" {
 test "dismissing the notice of an outage doesn't bring Clear back" {
   set_time_limit(2m)
   play(() => {
-    show = daybreak()
+    show = show_to_call()
     show.press_at(["07:00", "07:10"])
     set_clock("07:15")
     sam = show.open(show.sam)
@@ -206,7 +206,7 @@ test "dismissing the notice of an outage doesn't bring Clear back" {
 
 test "a page whose tick is getting no answer doesn't say Clear" {
   play(() => {
-    show = daybreak()
+    show = show_to_call()
     show.press_at(["07:00", "07:10"])
     set_clock("07:15")
     sam = show.open(show.sam)
@@ -219,7 +219,7 @@ test "a page whose tick is getting no answer doesn't say Clear" {
 test "while a show overruns, the next one names it and gives no Clear" {
   set_time_limit(2m)
   play(() => {
-    show = daybreak()
+    show = show_to_call()
     late = late_show(show)
     show.press_at(["07:10", "07:20"])
     set_clock("07:25")
@@ -229,11 +229,11 @@ test "while a show overruns, the next one names it and gives no Clear" {
 
     show.press_at(["07:30"])
     wait_until("07:36")
-    expect sam.texts(css(".other-on-air")) == ["Daybreak is on air in the studio."]
+    expect sam.texts(css(".other-on-air")) == ["Showtime is on air in the studio."]
     expect cues(sam) == ["Shows overlap: ask before going in"]
     expect not floor.is_visible("Nothing needs attention")
     floor.click("Go on air")
-    expect floor.has_text(css("body"), "“Daybreak” is on air.") and sign(floor) == ""
+    expect floor.has_text(css("body"), "“Showtime” is on air.") and sign(floor) == ""
 
     show.press_at(["07:40"])
     wait_until("07:45")
@@ -251,7 +251,7 @@ test "while a show overruns, the next one names it and gives no Clear" {
 
 test "No connection comes before Shows overlap, which returns with the server" {
   play(() => {
-    show = three_hander(has_standby: false)
+    show = full_crew_show(has_standby: false)
     late = show.another(timed("Late", "2027-03-01", "07:30", "08:00"))
     late.add_segment("Waffles", 10, "Kitchen")
     late.add_job("Waffles", "Irons", 5, late.id_of("Sam"))
@@ -269,7 +269,7 @@ test "No connection comes before Shows overlap, which returns with the server" {
 test "work to check says to keep out, on a phone too, and can still be called good" {
   set_time_limit(2m)
   play(() => {
-    show = three_hander()
+    show = full_crew_show()
     tab = show.open(signed_in("Priya"))
     tab.resize(390, 800)
     tab.click("Mugs")
@@ -287,7 +287,7 @@ test "work to check says to keep out, on a phone too, and can still be called go
 
 test "work to check is clear, or in doubt, like the job beside it, but not on standby" {
   play(() => {
-    show = three_hander()
+    show = full_crew_show()
     show.sam.send(show.ticking("Clear the hob", true))
     show.move_to_area("Curry", "Stage")
     show.press_at(["07:00"])

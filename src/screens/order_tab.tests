@@ -1,7 +1,7 @@
 import test_tabs { BrowserTab, css }
 import server/scenarios { wait }
 import ../../share/running_order { SegmentDetails }
-import ../helpers/sample_shows { sample_show }
+import ../helpers/sample_shows { tuesday_show }
 import ../main { play }
 import ../people { invited }
 
@@ -9,7 +9,7 @@ with scenarios, test_tabs
 
 test "each segment has its start, its area and how its setup fits" {
   play(() => {
-    show = sample_show()
+    show = tuesday_show()
     tab = show.open(show.producer)
     expect tab.texts(css(".segment time")) == ["07:00", "07:08", "07:12", "07:18", "07:25"]
     expect tab.texts(css(".segment .area-tag")) == ["Kitchen", "Stage", "Sofa", "Kitchen", "Stage"]
@@ -20,7 +20,7 @@ test "each segment has its start, its area and how its setup fits" {
 
 test "the producer adds a segment once, even if the reply is lost" {
   play(() => {
-    show = sample_show()
+    show = tuesday_show()
     tab = show.open(show.producer)
     tab.type("New segment", "Quiz")
     tab.type("Minutes", "0")
@@ -63,7 +63,7 @@ pub fn titles(tab: BrowserTab) -> Text { tab.texts(css(".segment strong")).join(
 
 test "a move is previewed for the producer alone, and reaches the crew when it's published" {
   play(() => {
-    show = sample_show()
+    show = tuesday_show()
     show.sam.send(show.ticking("Clear the hob", true))
     (tab, floor) = (show.open(show.producer), show.open(show.manager, "?tab=order"))
     move_up(tab, "Curry")
@@ -90,7 +90,7 @@ fn add_segment(tab: BrowserTab, title: Str) {
 
 test "a new segment goes at the end, even if another has been moved there and not yet published" {
   play(() => {
-    show = sample_show()
+    show = tuesday_show()
     tab = show.open(show.producer)
     for key in ["space", "down", "space"] { tab.press_in("Move Curry", key) }
     add_segment(tab, "Goodbye")
@@ -102,7 +102,7 @@ test "a new segment goes at the end, even if another has been moved there and no
 
 test "a new length is previewed too, and can be undone or discarded" {
   play(() => {
-    show = sample_show()
+    show = tuesday_show()
     tab = show.open(show.producer)
     set_length(tab, "Papers", "5")
     expect tab.is_visible("No setup gets squeezed out") and tab.is_visible("Just fits")
@@ -117,7 +117,7 @@ test "a new length is previewed too, and can be undone or discarded" {
 
 test "Publish stops once if a job has changed the preview under the producer's eyes" {
   play(() => {
-    show = sample_show()
+    show = tuesday_show()
     tab = show.open(show.producer)
     set_length(tab, "Papers", "5")
     _ = show.manager.send(show.retiming("Clear the hob", 5))
@@ -132,7 +132,7 @@ test "Publish stops once if a job has changed the preview under the producer's e
 
 test "a new length doesn't undo the title and the area that another producer has just published" {
   play(() => {
-    (show, (pat, _)) = (sample_show(), invited("Pat", :producer))
+    (show, (pat, _)) = (tuesday_show(), invited("Pat", :producer))
     tab = show.open(show.producer)
     set_length(tab, "Papers", "7")
     on_tape = SegmentDetails { title: "Reviews", minutes: 6, area_id: none }
@@ -146,7 +146,7 @@ test "a new length doesn't undo the title and the area that another producer has
 
 test "a reshuffle whose reply is lost is published once" {
   play(() => {
-    show = sample_show()
+    show = tuesday_show()
     tab = show.open(show.producer)
     move_up(tab, "Band")
     tab.set_network(:lost_reply(1), only: "/_calls/segments/publish")
@@ -159,7 +159,7 @@ test "a reshuffle whose reply is lost is published once" {
 
 test "a dropped segment waits on standby, to be put back or deleted" {
   play(() => {
-    show = sample_show()
+    show = tuesday_show()
     show.sam.send(show.ticking("Tune the drums", true))
     tab = show.open(show.producer)
     for title in ["Yoga", "Papers", "Band"] { drop(tab, title) }
@@ -182,7 +182,7 @@ test "a dropped segment waits on standby, to be put back or deleted" {
 
 test "a preview marks a squeezed job that's already done, and where its window ends" {
   play(() => {
-    show = sample_show()
+    show = tuesday_show()
     _ = show.manager.send(show.retiming("Clear the hob", 5))
     show.sam.send(show.ticking("Clear the hob", true))
     tab = show.open(show.producer)
@@ -196,7 +196,7 @@ test "a preview marks a squeezed job that's already done, and where its window e
 
 test "a preview names a new clash, while the crew's lists stay as they're published" {
   play(() => {
-    show = sample_show()
+    show = tuesday_show()
     _ = show.manager.send(show.retiming("Tune the drums", 4))
     show.add_job("Band", "Run cables", 3, show.job("Lay out spices").details.stagehand_id)
     tab = show.open(show.producer)
@@ -212,7 +212,7 @@ test "a preview names a new clash, while the crew's lists stay as they're publis
 
 test "a preview doesn't say that there'd be no gap for a job that's already done" {
   play(() => {
-    show = sample_show()
+    show = tuesday_show()
     _ = show.manager.send(show.retiming("Tune the drums", 4))
     show.add_job("Band", "Run cables", 3, show.job("Lay out spices").details.stagehand_id)
     show.jo.send(show.ticking("Run cables", true))
@@ -226,7 +226,7 @@ test "a preview doesn't say that there'd be no gap for a job that's already done
 
 test "putting a segment back warns of finished work whose area was used while it was away" {
   play(() => {
-    show = sample_show()
+    show = tuesday_show()
     show.sam.send(show.ticking("Tune the drums", true))
     show.producer.send(show.publishing("Band", :drop))
     on_stage = SegmentDetails { title: "Papers", minutes: 6, area_id: show.area_id("Stage") }
@@ -240,7 +240,7 @@ test "putting a segment back warns of finished work whose area was used while it
 
 test "the producer is asked before leaving a reshuffle unpublished" {
   play(() => {
-    show = sample_show()
+    show = tuesday_show()
     tab = show.open(show.producer)
     drop(tab, "Papers")
     tab.click("Studio")

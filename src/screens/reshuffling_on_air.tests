@@ -1,7 +1,7 @@
 import test_tabs { BrowserTab, css }
 import server/scenarios { wait }
 import ../helpers/clock { set_clock, wait_until }
-import ../helpers/sample_shows { daybreak }
+import ../helpers/sample_shows { show_to_call }
 import ../main { play }
 import ./call_buttons { buttons, sign, starts }
 import ./order_tab { drop, move_up, notices, set_length, titles }
@@ -18,7 +18,7 @@ fn publish(tab: BrowserTab) {
 
 test "what's to come can be reshuffled on air, and what has started can be renamed or retimed" {
   play(() => {
-    show = daybreak()
+    show = show_to_call()
     show.press_at(["07:00", "07:10"])
     set_clock("07:12")
     tab = show.open(show.producer)
@@ -49,7 +49,7 @@ test "what's to come can be reshuffled on air, and what has started can be renam
 
 test "a trial that goes ahead of the segment on air says why it can't be published" {
   play(() => {
-    show = daybreak()
+    show = show_to_call()
     show.press_at(["07:00", "07:10"])
     set_clock("07:12")
     tab = show.open(show.producer)
@@ -66,7 +66,7 @@ test "a trial that goes ahead of the segment on air says why it can't be publish
 
 test "the clock moving on doesn't put a preview out of date, though its figures follow" {
   play(() => {
-    show = daybreak()
+    show = show_to_call()
     show.press_at(["07:00"])
     set_clock("07:12")
     (tab, floor) = (show.open(show.producer), show.open(show.manager))
@@ -92,7 +92,7 @@ test "the clock moving on doesn't put a preview out of date, though its figures 
 
 test "nor does it when an overrun changes what the preview says" {
   play(() => {
-    show = daybreak()
+    show = show_to_call()
     show.press_at(["07:00", "07:10"])
     set_clock("07:16")
     tab = show.open(show.producer)
@@ -107,7 +107,7 @@ test "nor does it when an overrun changes what the preview says" {
 
 test "a press that gets in first is kept, and the trial stays on the screen" {
   play(() => {
-    show = daybreak()
+    show = show_to_call()
     show.press_at(["07:00"])
     set_clock("07:12")
     tab = show.open(show.producer)
@@ -130,7 +130,7 @@ test "a press that gets in first is kept, and the trial stays on the screen" {
 
 test "a press stops the next Publish once, even the producer's own, and even after a minute" {
   play(() => {
-    show = daybreak()
+    show = show_to_call()
     show.press_at(["07:00"])
     set_clock("07:10")
     tab = show.open(show.producer)
@@ -146,7 +146,7 @@ test "a press stops the next Publish once, even the producer's own, and even aft
 
 test "a called show keeps its times, and one that has ended offers nothing to add or put back" {
   play(() => {
-    show = daybreak()
+    show = show_to_call()
     show.press_at(["07:00", "07:12", "07:22", "07:31"])
     set_clock("07:36")
     tab = show.open(show.producer)

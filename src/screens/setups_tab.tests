@@ -2,7 +2,7 @@ import test_tabs { BrowserTab, css }
 import server/scenarios { wait }
 import ../helpers/clock { set_clock }
 import ../helpers/sample { Sample }
-import ../helpers/sample_shows { sample_show, three_hander }
+import ../helpers/sample_shows { full_crew_show, tuesday_show }
 import ../jobs
 import ../main { play }
 import ../people
@@ -19,7 +19,7 @@ fn choose(tab: BrowserTab, job: Str, item: Str) {
 
 test "each setup has its window and its jobs' times, and only the floor manager gets the buttons" {
   play(() => {
-    show = sample_show()
+    show = tuesday_show()
     tab = show.open(each(copy show.producer, copy show.sam), "?tab=setups")
     expect tab.texts(css(".window"))
       == ["Free 07:08–07:18, after Pancakes", "Free 07:12–07:25, after Yoga"]
@@ -32,7 +32,7 @@ test "each setup has its window and its jobs' times, and only the floor manager 
 
 test "the floor manager is warned of a job that won't fit, and can put it ahead of another" {
   play(() => {
-    show = sample_show()
+    show = tuesday_show()
     tab = show.open(show.manager)
     tab.click("Add a job for Curry")
     tab.type("Job", "Warm the plates")
@@ -52,7 +52,7 @@ test "the floor manager is warned of a job that won't fit, and can put it ahead 
 
 test "two presses of Do it earlier both count, though the first hadn't been saved yet" {
   play(() => {
-    show = sample_show()
+    show = tuesday_show()
     show.add_job("Curry", "Warm the plates", 1, show.job("Clear the hob").details.stagehand_id)
     tab = show.open(show.manager)
     tab.set_network(:offline)
@@ -66,7 +66,7 @@ test "two presses of Do it earlier both count, though the first hadn't been save
 
 test "the floor manager reassigns a leaver's job, and deletes another" {
   play(() => {
-    show = sample_show()
+    show = tuesday_show()
     show.producer.send(
       Server.people.set_disabled(show.job("Lay out spices").details.stagehand_id, true)
     )
@@ -86,7 +86,7 @@ test "the floor manager reassigns a leaver's job, and deletes another" {
 
 test "a promoted stagehand can tick their jobs, and only the unfinished ones need someone else" {
   play(() => {
-    show = three_hander(has_standby: false)
+    show = full_crew_show(has_standby: false)
     show.producer.send(Server.people.set_role(show.id_of("Sam"), :floor_manager))
     (sam, tab) = (show.open(show.sam), show.open(show.manager))
     expect sam.is_visible("My jobs") and not tab.is_visible("My jobs")
@@ -104,7 +104,7 @@ test "a promoted stagehand can tick their jobs, and only the unfinished ones nee
 
 test "a job that's ticked while it's being edited stays as it was done" {
   play(() => {
-    show = sample_show()
+    show = tuesday_show()
     tab = show.open(show.manager)
     choose(tab, "Clear the hob", "Edit or reassign")
     tab.type("Minutes", "2")
@@ -119,7 +119,7 @@ test "a job that's ticked while it's being edited stays as it was done" {
 
 test "a copied show's jobs are repeated once, unticked, for the segments that have none" {
   play(() => {
-    tuesday = sample_show()
+    tuesday = tuesday_show()
     tuesday.sam.send(tuesday.ticking("Clear the hob", true))
     gallery = tuesday.open(tuesday.producer)
     gallery.click("Show settings")
@@ -140,7 +140,7 @@ test "a copied show's jobs are repeated once, unticked, for the segments that ha
 
 test "what's on air unticked, or may not be ready, is at the top until it's ticked" {
   play(() => {
-    show = three_hander()
+    show = full_crew_show()
     expect notices(show.open(show.manager)).is_empty()
     show.press_at(["07:00", "07:05", "07:12"])
     set_clock("07:16")
@@ -158,7 +158,7 @@ test "what's on air unticked, or may not be ready, is at the top until it's tick
 test "those notices are on a phone's first screen too, but aren't printed" {
   set_time_limit(2m)
   play(() => {
-    show = three_hander()
+    show = full_crew_show()
     show.press_at(["07:00", "07:05", "07:12"])
     set_clock("07:16")
     tab = show.open(show.manager)

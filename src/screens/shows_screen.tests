@@ -5,7 +5,7 @@ import ../../share/episode { ShowDetails }
 import ../../share/plain_plan { plain_plan }
 import ../account { signed_in }
 import ../helpers/sample { Sample }
-import ../helpers/sample_shows { morning_of, sample_show, timed }
+import ../helpers/sample_shows { morning_of, timed, tuesday_show }
 import ../main { play }
 import ../shows
 
@@ -42,7 +42,7 @@ test "the producer makes a show, is told of mistakes, edits it and deletes it" {
 
 test "the cards go by date, and say whether the setups fit" {
   play(() => {
-    show = sample_show()
+    show = tuesday_show()
     _ = show.producer.send(Server.shows.create(morning_of("2027-03-01")))
     tab = show.sam.open_tab("/")
     expect tab.texts(css(".show-card .badge")) == ["today", "tomorrow"]
@@ -58,33 +58,33 @@ test "the cards go by date, and say whether the setups fit" {
 
 test "a day's cards go by when they're on air, and yesterday's shows don't crowd them out" {
   play(() => {
-    show = sample_show()
+    show = tuesday_show()
     dawn = time.TimeOfDay.of(5, 30, 0) else never
     early = ShowDetails { ..morning_of("2027-03-02"), title: "Dawn", crew_call: dawn, on_air: dawn }
     _ = show.producer.send(Server.shows.create(early))
     for n in 0..each(0, 7) {
-      _ = show.another(timed("Daybreak", "2027-03-01", "0{n}:30", "0{n + 1}:00"))
+      _ = show.another(timed("Morning", "2027-03-01", "0{n}:30", "0{n + 1}:00"))
     }
 
     wait(20h)
-    expect show.sam.open_tab("/").texts(css(".show-card h2")) == ["Dawn", "Daybreak"]
+    expect show.sam.open_tab("/").texts(css(".show-card h2")) == ["Dawn", "Morning"]
   })
 }
 
 test "a show that has gone out is only in the table" {
   play(() => {
-    show = sample_show()
+    show = tuesday_show()
     show.producer.send(show.publishing("Papers", :drop))
     wait(40h)
     tab = show.sam.open_tab("/")
     expect tab.count(css(".show-card")) == 0
-    expect tab.texts(css("tbody td")) == ["Daybreak", "Mar 2, 2027", "4", "24"]
+    expect tab.texts(css("tbody td")) == ["Morning", "Mar 2, 2027", "4", "24"]
   })
 }
 
 test "the producer is warned of a crew call that would squeeze a first setup" {
   play(() => {
-    show = sample_show()
+    show = tuesday_show()
     show.add_job("Yoga", "Lay mats", 20, show.job("Clear the hob").details.stagehand_id)
     tab = show.open(show.producer)
     tab.click("Show settings")
@@ -109,7 +109,7 @@ fn edit_busy_show(show: Sample) -> BrowserTab {
 
 test "and of one that would need a stagehand in two places, though every setup fits" {
   play(() => {
-    tab = edit_busy_show(sample_show())
+    tab = edit_busy_show(tuesday_show())
     tab.type("Crew call", "06:45")
     expect tab.texts(css("dialog .alert")) == ["These times leave no free gap for “Lay mats”."]
   })
@@ -117,7 +117,7 @@ test "and of one that would need a stagehand in two places, though every setup f
 
 test "whatever the crew call, the dialog names each job that would lose its time, or its setup" {
   play(() => {
-    show = sample_show()
+    show = tuesday_show()
     tab = edit_busy_show(show)
     var board = show.board()
     for minute in 30..60 {

@@ -4,7 +4,7 @@ import ../../share/running_order { SegmentDetails }
 import ../../share/spans { Minutes }
 import ../helpers/clock { set_clock, wait_until }
 import ../helpers/sample { Sample }
-import ../helpers/sample_shows { sample_show, three_hander }
+import ../helpers/sample_shows { full_crew_show, tuesday_show }
 import ../main { play }
 import ../account { signed_in }
 import ../people
@@ -15,7 +15,7 @@ with scenarios, test_tabs
 
 test "the totals leave out segments that have no jobs, or are on standby" {
   play(() => {
-    show = sample_show()
+    show = tuesday_show()
     show.sam.send(show.ticking("Clear the hob", true))
     tab = show.open(show.manager, "?tab=order")
     expect tab.texts(css(".stats dd")) == ["2 of 2", "1 of 3"]
@@ -31,7 +31,7 @@ test "the totals leave out segments that have no jobs, or are on standby" {
 
 test "a clash and a leaver's job both need attention" {
   play(() => {
-    show = sample_show()
+    show = tuesday_show()
     _ = show.manager.send(show.retiming("Clear the hob", 5))
     _ = show.manager.send(show.retiming("Tune the drums", 13))
     show.producer.send(
@@ -49,7 +49,7 @@ test "a clash and a leaver's job both need attention" {
 
 test "finished work stays ticked if another segment gets its area first, but has to be checked" {
   play(() => {
-    show = sample_show()
+    show = tuesday_show()
     show.sam.send(show.ticking("Tune the drums", true))
     tab = show.open(show.producer)
     tab.click("Change Papers")
@@ -69,7 +69,7 @@ test "finished work stays ticked if another segment gets its area first, but has
 
 test "so does finished work whose segment goes to another area, but not one that has only moved" {
   play(() => {
-    show = sample_show()
+    show = tuesday_show()
     show.sam.send(show.ticking("Tune the drums", true))
     show.producer.send(show.publishing("Yoga", :drop))
     expect show.open(show.sam).is_visible("Done")
@@ -81,7 +81,7 @@ test "so does finished work whose segment goes to another area, but not one that
 
 test "a short setup names the job with no time, then those unticked, and a new day names all three" {
   play(() => {
-    show = three_hander(has_standby: false)
+    show = full_crew_show(has_standby: false)
     show.add_job("Curry", "Spices", 2, show.id_of("Priya"))
     tab = show.open(show.producer)
     expect notices(tab) == ["Curry is 1 min short", "There's no time for “Spices”."]
@@ -101,7 +101,7 @@ test "a short setup names the job with no time, then those unticked, and a new d
 
 // Chat is on air from 07:10, and Curry, which needs 9 minutes, follows it. Only Sam has jobs left.
 fn with_chat_on_air(minutes: Minutes) -> Sample {
-  show = three_hander()
+  show = full_crew_show()
   chat = SegmentDetails { ..show.segment("Chat").details(), minutes }
   show.producer.send(show.revising("Chat", chat))
   show.jo.send(show.ticking("Weather map", true))

@@ -2,7 +2,7 @@ import test_tabs { BrowserTab, css }
 import server/scenarios { wait }
 import ../helpers/clock { set_clock }
 import ../helpers/sample { Sample }
-import ../helpers/sample_shows { empty_show, sample_show, timed }
+import ../helpers/sample_shows { empty_show, timed, tuesday_show }
 import ../main { play }
 
 with scenarios, test_tabs
@@ -14,7 +14,7 @@ fn place_of(tab: BrowserTab, tip: Str) -> Text? {
 // The show's 30 minutes take 3% each, after 10% for the time before it.
 test "each bar is in its area's lane at its time, and follows a preview" {
   play(() => {
-    show = sample_show()
+    show = tuesday_show()
     tab = show.open(show.producer)
     expect tab.texts(css(".marks span"))
       == ["06:30", "07:00", "07:05", "07:10", "07:15", "07:20", "07:25"]
@@ -33,9 +33,9 @@ test "each bar is in its area's lane at its time, and follows a preview" {
 }
 
 // It's on 1 March, from 07:00 to 09:00.
-pub fn two_hour_show() -> Sample {
+fn two_hour_show() -> Sample {
   set_clock("05:50")
-  show = empty_show(timed("Daybreak", "2027-03-01", "06:00", "07:00"))
+  show = empty_show(timed("Marathon", "2027-03-01", "06:00", "07:00"))
   show.add_segment("Good morning", 3, "Sofa")
   show.add_segment("Weather", 2, "Stage")
   show.add_segment("What's WOW in Wolverhampton: women who mow", 1, "Sofa")

@@ -6,7 +6,7 @@ import ../../share/running_order { SegmentDetails }
 import ../account { signed_in }
 import ../helpers/clock { wait_until }
 import ../helpers/sample { Sample }
-import ../helpers/sample_shows { early_show, empty_show, three_hander, timed }
+import ../helpers/sample_shows { early_show, empty_show, full_crew_show, timed }
 import ../jobs
 import ../main { play }
 import ../old_release
@@ -147,7 +147,7 @@ test "a job that has a new day and a new area is given both reasons" {
 
 test "the preview that puts it back gives both too, though the job is also squeezed out" {
   play(() => {
-    show = three_hander(has_standby: false)
+    show = full_crew_show(has_standby: false)
     signed_in("Priya").send(show.ticking("Mugs", true))
     show.producer.send(show.publishing("Chat", :drop))
     move_to(show, "2027-03-02")

@@ -2,13 +2,13 @@
 import test_tabs { css }
 import server/scenarios { TestClient, anonymous, checkpoint, kill, set_peer, start, wait }
 import ./account { mailed_code, signed_in }
+import ./helpers/page { notices }
 import ./helpers/race { race }
 import ./helpers/sample_shows { full_crew_show }
 import ./main { play }
 import ./old_release
 import ./people { id_of, invited }
 import ./reset
-import ./screens/order_tab { notices }
 import ../share/roles { Role }
 
 with scenarios, test_tabs

@@ -1,6 +1,7 @@
 import test_tabs { css, open_tab }
 import server/scenarios { TestClient, anonymous, checkpoint, wait }
 import ./account { join_by_form, mailed_code, signed_in }
+import ./helpers/page { notices }
 import ./helpers/race { race }
 import ./helpers/sample { Sample }
 import ./helpers/sample_shows { tuesday_show }
@@ -116,7 +117,7 @@ test "withdrawing an invitation ends its link, and its jobs wait for someone els
     expect show.manager.send(Server.jobs.add(show.id, job.segment_id, job.details)) fails e
       and e.message == "Choose one of the crew's stagehands."
     tab.visit("/shows/{show.id}?tab=order")
-    expect tab.texts(css(".notice > *"))
+    expect notices(tab)
       == ["Fold them", "A former invitee is no longer a stagehand, so it needs someone else."]
 
     tab.visit("/shows/{show.id}?tab=setups")

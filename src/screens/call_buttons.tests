@@ -2,15 +2,11 @@
 import test_tabs { BrowserTab, becomes_true, css }
 import server/scenarios { kill, start, wait }
 import ../helpers/clock { set_clock, wait_until }
+import ../helpers/page { buttons, open_settings, says, sign, starts, statuses }
 import ../helpers/sample_shows { show_to_call }
 import ../main { play }
-import ./studio_time { open_settings }
 
 with scenarios, test_tabs
-
-pub fn buttons(tab: BrowserTab) -> List<Text> { tab.texts(css(".call-buttons button")) }
-pub fn sign(tab: BrowserTab) -> Text { tab.texts(css(".on-air > *")).join(" | ") }
-pub fn starts(tab: BrowserTab) -> Text { tab.texts(css(".segment time")).join(" ") }
 
 test "Go on air is offered from the crew call until the planned end, and never to a stagehand" {
   play(() => {
@@ -71,14 +67,14 @@ test "an early press squeezes a setup, and Back undoes that without touching a t
     wait(3s)
     expect sign(tab) == "On air | Kitchen · Curry, until 07:27 | 3 min under"
     expect tab.is_visible("Needs 9 min, has 7")
-    expect sam.texts(css(".job-status")) == ["Done", "Squeezed out"]
+    expect statuses(sam) == ["Done", "Squeezed out"]
 
     wait_until("07:18")
     tab.click("Back")
     wait(3s)
     expect sign(tab) == "On air | Sofa · Chat, until 07:20 | On time"
     expect starts(tab) == "07:00 07:10 07:20 07:30" and tab.is_visible("Needs 9 min, has 10")
-    expect sam.texts(css(".job-status")) == ["Done", "07:16–07:19"]
+    expect statuses(sam) == ["Done", "07:16–07:19"]
 
     for _ in 0..2 {
       tab.click("Back")
@@ -87,7 +83,7 @@ test "an early press squeezes a setup, and Back undoes that without touching a t
 
     expect buttons(tab) == ["Go on air"]
     expect sign(tab) == "On air | Sofa · Chat, until 07:20 | by the clock"
-    expect sam.texts(css(".job-status")) == ["Done", "07:16–07:19"]
+    expect statuses(sam) == ["Done", "07:16–07:19"]
     open_settings(tab)
     tab.type("On air", "07:05")
     tab.click("Save")
@@ -105,7 +101,7 @@ test "two people press for one segment on slow clocks, and then take turns" {
     floor.click("Next: Chat")
     gallery.click("Next: Chat")
     wait(3s)
-    expect floor.has_text(css("body"), "Another press or a reshuffle got in first")
+    expect says(floor, "Another press or a reshuffle got in first")
     kill()
     start([])
     gallery.reload()
@@ -141,7 +137,7 @@ test "a press or a Back counts once, if its reply is lost or it's sent or clicke
     }
 
     wait(45s)
-    expect show.presses().size == presses and not tab.has_text(css("body"), "got in first")
+    expect show.presses().size == presses and not says(tab, "got in first")
   })
 }
 

@@ -1,6 +1,7 @@
 // A press on a job that has changed on its stagehand's screen is stopped once.
 import test_tabs { BrowserTab, css }
 import server/scenarios { move_clock, wait }
+import ../helpers/page { says }
 import ../helpers/sample { Sample }
 import ../helpers/sample_shows { full_crew_show, timed }
 import ../main { play }
@@ -26,7 +27,7 @@ fn is_saved(show: Sample, tab: BrowserTab, control: Str) -> Bool {
   tab.click(control)
   wait(1s)
   after = show.board().jobs
-  expect tab.has_text(css("body"), "this has changed since") == (after == before)
+  expect says(tab, "this has changed since") == (after == before)
   for job in after.filter(it => it.details.stagehand_id == sam_id) {
     expect tab.is_checked(job.details.title) == job.is_done()
   }
@@ -126,7 +127,7 @@ test "a stop's notice stays through another job's tick, until the stopped one is
     wait(3s)
     expect not is_saved(show, tab, "Big wok")
     tab.click("Griddle")
-    expect show.job("Griddle").is_done() and tab.has_text(css("body"), "this has changed since")
+    expect show.job("Griddle").is_done() and says(tab, "this has changed since")
     expect is_saved(show, tab, "Big wok")
   })
 }

@@ -3,11 +3,11 @@ import test_tabs { BrowserTab, becomes_true, css }
 import server/scenarios { wait }
 import ../../share/running_order { Segment, SegmentDetails }
 import ../account { sign_in_by_form }
+import ../helpers/page { drop, move_up, set_length, titles }
 import ../helpers/sample { Sample }
 import ../helpers/sample_shows { full_crew_show }
 import ../main { play }
 import ../people { invited }
-import ./order_tab { drop, move_up, set_length, titles }
 
 with scenarios, test_tabs
 

@@ -3,12 +3,11 @@ import test_tabs { BrowserTab, css }
 import server/scenarios { kill, start, wait }
 import ../account { signed_in }
 import ../helpers/clock { set_clock, wait_until }
+import ../helpers/page { cues, notices, sign }
 import ../helpers/sample { Sample }
 import ../helpers/sample_shows { full_crew_show }
 import ../main { play }
 import ../people
-import ./call_buttons { sign }
-import ./order_tab { notices }
 
 with scenarios, test_tabs
 
@@ -125,8 +124,7 @@ test "a handover on air goes by the presses, and leaves them alone" {
     confirm(tab)
     wait(3s)
     expect rows(priya, ".mine") == "Mugs 06:00–06:04 Clear the hob 07:12–07:18 Big pans 07:18–07:21"
-    expect priya.texts(css(".cue"))
-      == ["On camera: keep out", "Clear for 9 more min", "Clear for 9 more min"]
+    expect cues(priya) == ["On camera: keep out", "Clear for 9 more min", "Clear for 9 more min"]
     expect sign(tab) == "On air | Sofa · Chat, until 07:22 | 2 min over"
     expect show.presses() == ["07:00", "07:05", "07:12"]
   })

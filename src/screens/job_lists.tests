@@ -1,6 +1,7 @@
 import test_tabs { css }
 import server/scenarios { wait }
 import ../../share/running_order { SegmentDetails }
+import ../helpers/page { says, statuses }
 import ../helpers/sample { Sample }
 import ../helpers/sample_shows { tuesday_show }
 import ../main { play }
@@ -13,7 +14,7 @@ test "a stagehand opens on their own jobs, in order, and the floor sees each tic
     show = tuesday_show()
     (tab, floor) = (show.open(show.sam), show.open(show.manager, "?tab=crew"))
     expect tab.texts(css(".my-job strong")) == ["Clear the hob", "Tune the drums"]
-    expect tab.texts(css(".job-status")) == ["07:08–07:12", "07:12–07:17"]
+    expect statuses(tab) == ["07:08–07:12", "07:12–07:17"]
     expect tab.texts(css(".purpose")) == ["Kitchen Curry, by 07:18", "Stage Band, by 07:25"]
 
     tab.click("Clear the hob")
@@ -21,7 +22,7 @@ test "a stagehand opens on their own jobs, in order, and the floor sees each tic
     expect tab.texts(css(".is-next strong")) == ["Tune the drums"]
     expect floor.texts(css(".crew hgroup > *"))
       == ["Jo", "0 of 1 done · 5 min of work left", "Sam", "1 of 2 done · 5 min of work left"]
-    expect floor.texts(css(".job-status")) == ["07:12–07:17", "Done", "07:12–07:17"]
+    expect statuses(floor) == ["07:12–07:17", "Done", "07:12–07:17"]
 
     tab.click("Clear the hob")
     expect tab.is_visible("0 of 2 done · 9 min of work left")
@@ -36,9 +37,8 @@ test "a reshuffle reorders a stagehand's list, and their tick moves with its job
     show.producer.send(show.publishing("Yoga", :move_after(show.segment("Band").id)))
     wait(3s)
     expect sam.texts(css(".my-job strong")) == ["Tune the drums", "Clear the hob"]
-    expect sam.texts(css(".job-status")) == ["06:30–06:35", "Done"]
-      and sam.is_checked("Clear the hob")
-    expect jo.texts(css(".job-status")) == ["Squeezed out"]
+    expect statuses(sam) == ["06:30–06:35", "Done"] and sam.is_checked("Clear the hob")
+    expect statuses(jo) == ["Squeezed out"]
   })
 }
 
@@ -61,7 +61,7 @@ test "a tick is stopped once if the job has just changed on the screen" {
     _ = show.manager.send(show.retiming("Clear the hob", 2))
     wait(3s)
     tab.click("Clear the hob")
-    expect tab.has_text(css("body"), "has changed since") and not tab.is_checked("Clear the hob")
+    expect says(tab, "has changed since") and not tab.is_checked("Clear the hob")
     tab.click("Clear the hob")
     expect show.job("Clear the hob").is_done()
   })
@@ -94,7 +94,7 @@ test "a tick is stopped once if its segment has changed area while the work was 
     send_band_to(show, "Sofa")
     wait(3s)
     tab.click("Tune the drums")
-    expect tab.has_text(css("body"), "has changed since") and not tab.is_checked("Tune the drums")
+    expect says(tab, "has changed since") and not tab.is_checked("Tune the drums")
     tab.click("Tune the drums")
     expect tab.is_visible("Done")
   })
@@ -108,7 +108,7 @@ test "a tick shows at once, and goes back if it can't be saved" {
     tab.click("Clear the hob")
     expect tab.is_checked("Clear the hob")
     wait(1m)
-    expect not tab.is_checked("Clear the hob") and tab.has_text(css("body"), "can't be reached")
+    expect not tab.is_checked("Clear the hob") and says(tab, "can't be reached")
   })
 }
 

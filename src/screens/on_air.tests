@@ -2,11 +2,10 @@ import test_tabs { BrowserTab, becomes_true, css, open_blank_tab }
 import server/scenarios { kill, start, wait }
 import ../account { sign_in_by_form, signed_in }
 import ../helpers/clock { set_clock, wait_until }
+import ../helpers/page { buttons, cues, drop, notices, says, sign, statuses }
 import ../helpers/sample_shows { full_crew_show, late_show, show_to_call, timed, tuesday_show }
 import ../main { play }
 import ../old_release
-import ./call_buttons { buttons, sign }
-import ./order_tab { drop, notices }
 
 with scenarios, test_tabs
 
@@ -23,10 +22,10 @@ test "a stagehand's cues follow the cameras" {
     wait(until_on_air + 7m)
     tab = show.open(show.sam)
     expect tab.texts(css(".on-air span")) == ["Kitchen · Pancakes, until 07:08"]
-    expect tab.texts(css(".cue")) == ["On camera: keep out", "Window opens in 5 min"]
+    expect cues(tab) == ["On camera: keep out", "Window opens in 5 min"]
     wait(1m)
     expect tab.texts(css(".on-air span")) == ["Stage · Yoga, until 07:12"]
-    expect tab.texts(css(".cue")) == ["Clear for 10 more min", "On camera: keep out"]
+    expect cues(tab) == ["Clear for 10 more min", "On camera: keep out"]
   })
 }
 
@@ -39,7 +38,7 @@ test "the show goes by the device's time zone" {
     tab.set_time_zone("America/New_York")
     tab.visit("/shows/{show.id}")
     sign_in_by_form(tab, "sam", "a-password")
-    expect tab.texts(css(".cue")) == ["Its window has closed", "On camera: keep out"]
+    expect cues(tab) == ["Its window has closed", "On camera: keep out"]
   })
 }
 
@@ -66,7 +65,7 @@ test "a show that the last release saved goes by the clock" {
     set_clock("07:12")
     tab = show.open(show.sam)
     expect tab.texts(css(".on-air span")) == ["Sofa · Chat, until 07:20"]
-    expect tab.texts(css(".cue")) == ["Clear for 8 more min", "Clear for 8 more min"]
+    expect cues(tab) == ["Clear for 8 more min", "Clear for 8 more min"]
 
     wait_until("07:21")
     floor = show.open(show.manager, "?tab=order")
@@ -90,7 +89,6 @@ test "the sign says that it goes by the clock until someone calls the show" {
   })
 }
 
-fn cues(tab: BrowserTab) -> List<Text> { tab.texts(css(".cue")) }
 fn both(cue: Text) -> List<Text> { [cue, cue] }
 
 test "an area is on camera until the next press, however long its segment overruns" {
@@ -110,7 +108,7 @@ test "an area is on camera until the next press, however long its segment overru
 
     floor.click("Next: Chat")
     wait(3s)
-    expect sam.texts(css(".job-status")) == ["07:15–07:21", "07:21–07:24"]
+    expect statuses(sam) == ["07:15–07:21", "07:21–07:24"]
     expect cues(sam) == both("Clear for 10 more min") and cues(jo) == ["On camera: keep out"]
     expect notices(floor) == ["Chat is on air", "“Mugs” isn't ticked."]
   })
@@ -149,7 +147,7 @@ test "jobs that have no window say so from the crew call on, unless their area i
       ("07:15", both("It has no window")),
     ] {
       wait_until(at)
-      expect sam.texts(css(".job-status")) == both("Squeezed out") and cues(sam) == given
+      expect statuses(sam) == both("Squeezed out") and cues(sam) == given
     }
   })
 }
@@ -233,7 +231,7 @@ test "while a show overruns, the next one names it and gives no Clear" {
     expect cues(sam) == ["Shows overlap: ask before going in"]
     expect not floor.is_visible("Nothing needs attention")
     floor.click("Go on air")
-    expect floor.has_text(css("body"), "“Showtime” is on air.") and sign(floor) == ""
+    expect says(floor, "“Showtime” is on air.") and sign(floor) == ""
 
     show.press_at(["07:40"])
     wait_until("07:45")
@@ -245,7 +243,7 @@ test "while a show overruns, the next one names it and gives no Clear" {
     wait(3s)
     expect gallery.count(css(".other-on-air")) == 0
     gallery.click("Back")
-    expect gallery.has_text(css("body"), "“Late” is on air.")
+    expect says(gallery, "“Late” is on air.")
   })
 }
 
@@ -281,7 +279,7 @@ test "work to check says to keep out, on a phone too, and can still be called go
     expect cue.x + cue.width <= 390.0 and cue.y + cue.height <= tab.bounding_box(css("nav")).y
 
     tab.click("Mugs is still good")
-    expect tab.texts(css(".job-status")) == ["Done"] and cues(tab).is_empty()
+    expect statuses(tab) == ["Done"] and cues(tab).is_empty()
   })
 }
 

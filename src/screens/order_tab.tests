@@ -1,6 +1,7 @@
 import test_tabs { BrowserTab, css }
 import server/scenarios { wait }
 import ../../share/running_order { SegmentDetails }
+import ../helpers/page { drop, move_up, notices, says, set_length, statuses, titles }
 import ../helpers/sample_shows { tuesday_show }
 import ../main { play }
 import ../people { invited }
@@ -38,28 +39,6 @@ test "the producer adds a segment once, even if the reply is lost" {
     expect tab.has_text(css("hgroup"), "On air 07:00–07:33")
   })
 }
-
-pub fn drop(tab: BrowserTab, title: Str) {
-  tab.click("Change {title}")
-  tab.click("Drop to standby")
-}
-
-pub fn notices(tab: BrowserTab) -> List<Text> { tab.texts(css(".notice > *")) }
-
-pub fn move_up(tab: BrowserTab, title: Str) {
-  tab.press_in("Move {title}", "space")
-  tab.press("up")
-  tab.press("space")
-}
-
-pub fn set_length(tab: BrowserTab, title: Str, minutes: Str) {
-  tab.click("Change {title}")
-  tab.click("Edit segment")
-  tab.type(css("dialog [inputmode]"), minutes)
-  tab.click("Preview")
-}
-
-pub fn titles(tab: BrowserTab) -> Text { tab.texts(css(".segment strong")).join(" ") }
 
 test "a move is previewed for the producer alone, and reaches the crew when it's published" {
   play(() => {
@@ -124,7 +103,7 @@ test "Publish stops once if a job has changed the preview under the producer's e
     wait(3s)
     tab.click("Publish")
     expect tab.is_visible("1 setup gets squeezed out") and show.segment("Papers").minutes == 6
-    expect tab.has_text(css("body"), "has changed since")
+    expect says(tab, "has changed since")
     tab.click("Publish")
     expect show.segment("Papers").minutes == 5
   })
@@ -204,7 +183,7 @@ test "a preview names a new clash, while the crew's lists stay as they're publis
     expect notices(tab)
       == ["Jo would be needed elsewhere", "There'd be no free gap for “Run cables”."]
     tab.click("Crew")
-    expect tab.texts(css(".job-status"))[..2] == ["07:12–07:17", "07:17–07:20"]
+    expect statuses(tab)[..2] == ["07:12–07:17", "07:17–07:20"]
     tab.click("Running order")
     expect tab.is_visible("Publish")
   })

@@ -1,11 +1,11 @@
 import test_tabs { BrowserTab, css }
 import server/scenarios { wait }
 import ../helpers/clock { set_clock, wait_until }
+import ../helpers/page {
+  buttons, drop, move_up, notices, open_settings, says, set_length, sign, starts, titles,
+}
 import ../helpers/sample_shows { show_to_call }
 import ../main { play }
-import ./call_buttons { buttons, sign, starts }
-import ./order_tab { drop, move_up, notices, set_length, titles }
-import ./studio_time { open_settings }
 
 with scenarios, test_tabs
 
@@ -86,7 +86,7 @@ test "the clock moving on doesn't put a preview out of date, though its figures 
     tab.click("Publish")
     wait(3s)
     expect show.segment("Chat").is_standby and show.presses() == ["07:00"]
-    expect floor.has_text(css("body"), "got in first") and buttons(floor) == ["Next: Curry", "Back"]
+    expect says(floor, "got in first") and buttons(floor) == ["Next: Curry", "Back"]
   })
 }
 
@@ -138,7 +138,7 @@ test "a press stops the next Publish once, even the producer's own, and even aft
     if each(true, false) { tab.click("Next: Chat") } else { show.press_at(["07:10"]) }
     wait_until("07:11")
     tab.click("Publish")
-    expect not show.segment("Weather").is_standby and tab.has_text(css("body"), "changed since")
+    expect not show.segment("Weather").is_standby and says(tab, "changed since")
     publish(tab)
     expect show.segment("Weather").is_standby
   })

@@ -1,21 +1,14 @@
 import test_tabs { BrowserTab, css }
 import server/scenarios { wait }
 import ../helpers/clock { set_clock }
+import ../helpers/page { notices, open_settings, pick, statuses }
 import ../helpers/sample { Sample }
 import ../helpers/sample_shows { full_crew_show, tuesday_show }
 import ../jobs
 import ../main { play }
 import ../people
-import ./order_tab { notices }
 
 with scenarios, test_tabs
-
-fn statuses(tab: BrowserTab) -> List<Text> { tab.texts(css(".job-status")) }
-
-fn choose(tab: BrowserTab, job: Str, item: Str) {
-  tab.click("Change {job}")
-  tab.click(item)
-}
 
 test "each setup has its window and its jobs' times, and only the floor manager gets the buttons" {
   play(() => {
@@ -43,7 +36,7 @@ test "the floor manager is warned of a job that won't fit, and can put it ahead 
     expect tab.texts(css(".fit")) == ["2 min short", "8 min spare"]
     expect statuses(tab)[..3] == ["07:08–07:12", "07:12–07:17", "Squeezed out"]
 
-    choose(tab, "Warm the plates", "Do it earlier")
+    pick(tab, "Warm the plates", "Do it earlier")
     expect tab.texts(css(".setup-job .what span"))[..3]
       == ["Clear the hob", "Warm the plates", "Lay out spices"]
     expect statuses(tab)[..3] == ["07:08–07:12", "07:12–07:15", "Squeezed out"]
@@ -56,7 +49,7 @@ test "two presses of Do it earlier both count, though the first hadn't been save
     show.add_job("Curry", "Warm the plates", 1, show.job("Clear the hob").details.stagehand_id)
     tab = show.open(show.manager)
     tab.set_network(:offline)
-    for job in ["Lay out spices", "Warm the plates"] { choose(tab, job, "Do it earlier") }
+    for job in ["Lay out spices", "Warm the plates"] { pick(tab, job, "Do it earlier") }
     tab.set_network(:ok)
     wait(20s)
     expect tab.texts(css(".setup-job .what span"))[..3]
@@ -72,13 +65,13 @@ test "the floor manager reassigns a leaver's job, and deletes another" {
     )
     tab = show.open(show.manager)
     expect tab.is_visible("Jo is no longer a stagehand · 5 min")
-    choose(tab, "Lay out spices", "Edit or reassign")
+    pick(tab, "Lay out spices", "Edit or reassign")
     expect tab.is_visible("That leaves 1 min of the window.")
     tab.type("Stagehand", "Sam")
     tab.click("Save")
     expect statuses(tab) == ["07:08–07:12", "07:12–07:17", "07:17–07:22"]
 
-    choose(tab, "Clear the hob", "Delete job")
+    pick(tab, "Clear the hob", "Delete job")
     tab.click("Delete")
     expect statuses(tab) == ["07:08–07:13", "07:13–07:18"]
   })
@@ -97,7 +90,7 @@ test "a promoted stagehand can tick their jobs, and only the unfinished ones nee
       == ["Sam · 6 min", "Sam is no longer a stagehand · 3 min"]
     expect notices(show.open(show.manager, "?tab=order"))
       == ["Big pans", "Sam is no longer a stagehand, so it needs someone else."]
-    choose(tab, "Big pans", "Edit or reassign")
+    pick(tab, "Big pans", "Edit or reassign")
     expect tab.texts(css("dialog option")) == ["Choose…", "No longer a stagehand", "Jo", "Priya"]
   })
 }
@@ -106,7 +99,7 @@ test "a job that's ticked while it's being edited stays as it was done" {
   play(() => {
     show = tuesday_show()
     tab = show.open(show.manager)
-    choose(tab, "Clear the hob", "Edit or reassign")
+    pick(tab, "Clear the hob", "Edit or reassign")
     tab.type("Minutes", "2")
     show.sam.send(show.ticking("Clear the hob", true))
     wait(3s)
@@ -122,8 +115,7 @@ test "a copied show's jobs are repeated once, unticked, for the segments that ha
     tuesday = tuesday_show()
     tuesday.sam.send(tuesday.ticking("Clear the hob", true))
     gallery = tuesday.open(tuesday.producer)
-    gallery.click("Show settings")
-    gallery.click("Copy to another day")
+    open_settings(gallery, "Copy to another day")
     gallery.click("Make the copy")
     expect gallery.is_visible("Wednesday, March 3, 2027 · Crew call 06:30 · On air 07:00–07:30")
 

@@ -4,6 +4,7 @@ import server/scenarios { wait }
 import ../../share/episode { ShowDetails }
 import ../../share/plain_plan { plain_plan }
 import ../account { signed_in }
+import ../helpers/page { open_settings }
 import ../helpers/sample { Sample }
 import ../helpers/sample_shows { morning_of, timed, tuesday_show }
 import ../main { play }
@@ -27,14 +28,12 @@ test "the producer makes a show, is told of mistakes, edits it and deletes it" {
     tab.click("Create show")
     expect tab.is_visible("Wednesday, March 3, 2027 · Crew call 05:45 · On air 07:00–07:00")
 
-    tab.click("Show settings")
-    tab.click("Edit title and times")
+    open_settings(tab)
     tab.type("Title", "Sunrise")
     tab.click("Save")
     expect tab.texts(css("h1")) == ["Sunrise"]
 
-    tab.click("Show settings")
-    tab.click("Delete show")
+    open_settings(tab, "Delete show")
     tab.click("Delete")
     expect tab.has_text(css(".empty"), "No shows are coming up.")
   })
@@ -87,8 +86,7 @@ test "the producer is warned of a crew call that would squeeze a first setup" {
     show = tuesday_show()
     show.add_job("Yoga", "Lay mats", 20, show.job("Clear the hob").details.stagehand_id)
     tab = show.open(show.producer)
-    tab.click("Show settings")
-    tab.click("Edit title and times")
+    open_settings(tab)
     tab.type("Crew call", "06:48")
     expect tab.count(css("dialog .alert")) == 0
     tab.type("Crew call", "06:49")
@@ -102,8 +100,7 @@ fn edit_busy_show(show: Sample) -> BrowserTab {
   show.add_job("Pancakes", "Heat the griddle", 15, sam_id)
   show.add_job("Yoga", "Lay mats", 15, sam_id)
   tab = show.open(show.producer)
-  tab.click("Show settings")
-  tab.click("Edit title and times")
+  open_settings(tab)
   tab
 }
 

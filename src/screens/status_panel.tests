@@ -3,13 +3,12 @@ import server/scenarios { wait }
 import ../../share/running_order { SegmentDetails }
 import ../../share/spans { Minutes }
 import ../helpers/clock { set_clock, wait_until }
+import ../helpers/page { notices, open_settings, pick, statuses }
 import ../helpers/sample { Sample }
 import ../helpers/sample_shows { full_crew_show, tuesday_show }
 import ../main { play }
 import ../account { signed_in }
 import ../people
-import ./order_tab { notices }
-import ./studio_time { open_settings }
 
 with scenarios, test_tabs
 
@@ -43,7 +42,7 @@ test "a clash and a leaver's job both need attention" {
       "Tune the drums",
       "Sam is needed for another setup then.",
     ]
-    expect show.open(show.sam).texts(css(".job-status")) == ["07:08–07:13", "Clashes"]
+    expect statuses(show.open(show.sam)) == ["07:08–07:13", "Clashes"]
   })
 }
 
@@ -52,8 +51,7 @@ test "finished work stays ticked if another segment gets its area first, but has
     show = tuesday_show()
     show.sam.send(show.ticking("Tune the drums", true))
     tab = show.open(show.producer)
-    tab.click("Change Papers")
-    tab.click("Edit segment")
+    pick(tab, "Papers", "Edit segment")
     tab.type(css("dialog select"), "Stage")
     tab.click("Preview")
     expect tab.texts(css(".notice strong")) == ["“Tune the drums” would need checking"]
@@ -63,7 +61,7 @@ test "finished work stays ticked if another segment gets its area first, but has
     sam = show.open(show.sam)
     expect sam.is_checked("Tune the drums") and sam.is_visible("Done, check it")
     sam.click("Tune the drums is still good")
-    expect sam.texts(css(".job-status")) == ["07:08–07:12", "Done"]
+    expect statuses(sam) == ["07:08–07:12", "Done"]
   })
 }
 

@@ -4,24 +4,17 @@ import tasks
 import test_tabs { BrowserTab, css }
 import server/scenarios { move_clock, wait }
 import ../../share/running_order { SegmentDetails }
+import ../helpers/page { cues, drop, open_settings, says, set_length }
 import ../helpers/sample_shows { early_show, empty_show, timed }
 import ../main { play }
 import ../old_release
 import ../people { invited }
 import ../shows
-import ./order_tab { drop, set_length }
 
 with scenarios, test_tabs
 
 const early_is_in_the_way = "“Early” has the studio on 1 March 2027, 06:00–08:00."
 const late_is_in_the_way = "“Late” has the studio on 1 March 2027, 08:10–08:30."
-
-fn says(tab: BrowserTab, text: Str) -> Bool { tab.has_text(css("body"), text) }
-
-pub fn open_settings(tab: BrowserTab, item: Str = "Edit title and times") {
-  tab.click("Show settings")
-  tab.click(item)
-}
 
 test "a show is only made once the one before it has ended, and the form keeps what was typed" {
   play(() => {
@@ -124,12 +117,12 @@ test "shows that were saved overlapping say so, give no Clear, and can be moved 
     (early, late) = (old_release.show("Early"), old_release.show("Late"))
     move_clock(-210m)  // to 06:30
     jo = early.open(early.jo)
-    expect jo.texts(css(".cue")) == ["Shows overlap: ask before going in"]
+    expect cues(jo) == ["Shows overlap: ask before going in"]
     jo.close()
     early.jo.send(early.ticking("Batter", true))  // or the panel would name it once Pancakes is on
     wait(70m)
     (sam, gallery) = (late.open(late.sam), early.open(early.producer))
-    expect sam.texts(css(".cue")) == ["Shows overlap: ask before going in"]
+    expect cues(sam) == ["Shows overlap: ask before going in"]
     expect sam.texts(css(".overlap"))
       == ["This show overlaps Early, which has the studio on 1 March 2027, 06:00–08:00."]
     expect gallery.texts(css(".overlap"))

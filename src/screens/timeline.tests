@@ -1,6 +1,7 @@
 import test_tabs { BrowserTab, css }
 import server/scenarios { wait }
 import ../helpers/clock { set_clock }
+import ../helpers/page { drop }
 import ../helpers/sample { Sample }
 import ../helpers/sample_shows { empty_show, timed, tuesday_show }
 import ../main { play }
@@ -25,8 +26,7 @@ test "each bar is in its area's lane at its time, and follows a preview" {
     expect tab.count(css(".shortfall")) == 0
 
     // Without the papers there are 24 minutes, at 3.75% each.
-    tab.click("Change Papers")
-    tab.click("Drop to standby")
+    drop(tab, "Papers")
     expect place_of(tab, "Curry: 9 min of jobs in 4") == "left: 40%; width: 15%;"
     expect tab.texts(css(".lane.area-2 .is-short")) == ["−5 min"]
   })

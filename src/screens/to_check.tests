@@ -5,14 +5,13 @@ import server/scenarios { kill, move_clock, start, wait }
 import ../../share/running_order { SegmentDetails }
 import ../account { signed_in }
 import ../helpers/clock { wait_until }
+import ../helpers/page { notices, open_settings, says, statuses }
 import ../helpers/sample { Sample }
 import ../helpers/sample_shows { early_show, empty_show, full_crew_show, timed }
 import ../jobs
 import ../main { play }
 import ../old_release
 import ../people
-import ./order_tab { notices }
-import ./studio_time { open_settings }
 
 with scenarios, test_tabs
 
@@ -26,8 +25,6 @@ fn move_to(show: Sample, date: Str) {
   show.reschedule(timed(show.board().show.details.title, date, "06:00", "07:00"))
   wait(3s)
 }
-
-fn statuses(tab: BrowserTab) -> List<Text> { tab.texts(css(".job-status")) }
 
 test "a tick is only good for the day that it was made for, whatever the title and the times" {
   play(() => {
@@ -86,7 +83,7 @@ test "a tick is stopped once if the show has changed day while the work was bein
     tab = show.open(show.sam)
     move_to(show, "2027-03-08")
     tab.click("Big pans")
-    expect tab.has_text(css("body"), "has changed since") and not tab.is_checked("Big pans")
+    expect says(tab, "has changed since") and not tab.is_checked("Big pans")
     tab.click("Big pans")
     expect statuses(tab) == ["Done"]
   })

@@ -134,7 +134,7 @@ fn use_each_route(show: Sample, name: Str, month: Str, stagehand_id: Str) {
   _ = show.producer.send(Server.shows.update(show.id, postponed))
 
   for title in ["Mop", "Wipe", "Dust"] { show.add_job("Curry", title, 2, stagehand_id) }
-  _ = show.manager.send(show.retiming("Wipe", 3))
+  show.edit_job("Wipe", it => { it.minutes = 3 })
   show.sam.send(show.ticking("Mop", true))
   spare = show.job("Dust")
   show.manager.send(Server.jobs.put_ahead(show.id, spare.id, show.job("Wipe").id))

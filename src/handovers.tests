@@ -108,22 +108,18 @@ fn meddle(show: Sample, meddling: Meddling) {
   (sam_id, jo_id) = (pen.details.stagehand_id, map.details.stagehand_id)
   match meddling {
     :add => show.add_job("Curry", "Oven gloves", 1, sam_id)
-    :retitle => edit_job(show, pen, JobDetails { ..pen.details, title: "Basket" })
-    :retime => edit_job(show, pen, JobDetails { ..pen.details, minutes: 5 })
+    :retitle => show.edit_job("Pen", it => { it.title = "Basket" })
+    :retime => show.edit_job("Pen", it => { it.minutes = 5 })
     :delete => show.manager.send(Server.jobs.delete(show.id, pen.id, Seen.of(pen.details)))
     :replace => {
       meddle(show, :delete)
       show.add_job("Puppies", "Pen", 4, sam_id)
     }
-    :give_away => edit_job(show, pen, JobDetails { ..pen.details, stagehand_id: jo_id })
-    :give_another => edit_job(show, map, JobDetails { ..map.details, stagehand_id: sam_id })
+    :give_away => show.edit_job("Pen", it => { it.stagehand_id = jo_id })
+    :give_another => show.edit_job("Weather map", it => { it.stagehand_id = sam_id })
     :tick => show.sam.send(show.ticking("Pen", true))
     :untick => show.sam.send(show.ticking("Big pans", false))
   }
-}
-
-fn edit_job(show: Sample, job: Job, details: JobDetails) {
-  _ = show.manager.send(Server.jobs.update(show.id, job.id, Edit.of(job.details, details)))
 }
 
 test "nothing moves if the jobs have changed since they were shown, even with the same totals" {
@@ -148,7 +144,7 @@ test "a reshuffle, a press, a new order or a change to someone else's jobs stops
     show.manager.send(
       Server.jobs.put_ahead(show.id, show.job("Big pans").id, show.job("Clear the hob").id)
     )
-    _ = show.manager.send(show.retiming("Mugs", 9))
+    show.edit_job("Mugs", it => { it.minutes = 9 })
     show.jo.send(show.ticking("Weather map", true))
     show.manager.send(earlier)
     expect show.jobs_of("Priya") == ["Big pans", "Clear the hob", "Pen", "Mugs"]

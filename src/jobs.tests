@@ -41,7 +41,7 @@ test "a finished job can't be edited or deleted, and outlasts a restart" {
     show = tuesday_show()
     show.sam.send(show.ticking("Clear the hob", true))
     job = show.job("Clear the hob")
-    expect show.manager.send(show.retiming("Clear the hob", 1)) fails e
+    expect show.manager.send(show.editing_job("Clear the hob", it => { it.minutes = 1 })) fails e
       and e.message.contains("has been ticked off")
     expect show.manager.send(Server.jobs.delete(show.id, job.id, Seen.of(job.details))) fails e
       and e.message.contains("has been ticked off")
@@ -55,7 +55,7 @@ test "a job that has changed since it was read isn't ticked" {
   play(() => {
     show = tuesday_show()
     stale = show.ticking("Clear the hob", true)
-    _ = show.manager.send(show.retiming("Clear the hob", 2))
+    show.edit_job("Clear the hob", it => { it.minutes = 2 })
     expect show.sam.send(stale) fails e and e.message.contains("has changed that job")
   })
 }
@@ -108,8 +108,9 @@ test "a job is added once, even if the server crashes or its disk fails" {
 test "a job that has changed since it was read isn't edited or deleted" {
   play(() => {
     show = tuesday_show()
-    (job, stale) = (show.job("Clear the hob"), show.retiming("Clear the hob", 9))
-    _ = show.manager.send(show.retiming("Clear the hob", 2))
+    (job, stale) =
+      (show.job("Clear the hob"), show.editing_job("Clear the hob", it => { it.minutes = 9 }))
+    show.edit_job("Clear the hob", it => { it.minutes = 2 })
     expect show.manager.send(stale) fails e and e.code == "changed_elsewhere"
     expect show.manager.send(Server.jobs.delete(show.id, job.id, Seen.of(job.details))) fails e
       and e.code == "changed_elsewhere"

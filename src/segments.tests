@@ -45,7 +45,7 @@ test "a preview is out of date once it would squeeze something that it didn't sh
     show = tuesday_show()
     shorter = SegmentDetails { title: "Papers", minutes: 5, area_id: show.area_id("Sofa") }
     looked_harmless = show.revising("Papers", shorter)
-    _ = show.manager.send(show.retiming("Clear the hob", 5))
+    show.edit_job("Clear the hob", it => { it.minutes = 5 })
     expect show.producer.send(looked_harmless) fails e and e.message.contains("since that preview")
     expect show.segment("Papers").minutes == 6
   })

@@ -35,6 +35,7 @@ pub fn Sample.board(self) -> Board { @producer.send(Server.shows.board(@id)) }
 
 pub fn Sample.id_of(self, name: Str) -> Text { people.id_of(@producer, name) }
 
+// This is none for a name that no area has, such as "Off set".
 pub fn Sample.area_id(self, name: Str) -> Text? {
   @board().areas.first_where(area => area.name == name)?.id
 }
@@ -92,9 +93,11 @@ pub fn Sample.ticking(self, title: Str, is_done: Bool) -> ExportCall<()> {
   Server.jobs.set_done(job.id, @id, Seen.of(@board().show.briefing_for(job)), is_done)
 }
 
-pub fn Sample.retiming(self, title: Str, minutes: Minutes) -> ExportCall<JobDetails> {
+pub fn Sample.editing_job(self, title: Str, change: fn(edit JobDetails)) -> ExportCall<JobDetails> {
   job = @job(title)
-  Server.jobs.update(@id, job.id, Edit.of(job.details, JobDetails { ..job.details, minutes }))
+  var details = copy job.details
+  change(edit details)
+  Server.jobs.update(@id, job.id, Edit.of(job.details, details))
 }
 
 // The call that the dialog makes, with the jobs as it would show them now.
@@ -139,10 +142,8 @@ pub fn Sample.add_job(self, segment: Str, title: Title, minutes: Minutes, stageh
   _ = @manager.send(Server.jobs.add(@id, @segment(segment).id, details))
 }
 
-pub fn Sample.retitle(self, title: Str, to: Title) {
-  job = @job(title)
-  change = Edit.of(job.details, JobDetails { ..job.details, title: to })
-  _ = @manager.send(Server.jobs.update(@id, job.id, change))
+pub fn Sample.edit_job(self, title: Str, change: fn(edit JobDetails)) {
+  _ = @manager.send(@editing_job(title, change))
 }
 
 pub fn Sample.press_at(self, times: [Str]) {

@@ -1,9 +1,9 @@
 // A press on a job that has changed on its stagehand's screen is stopped once.
 import test_tabs { BrowserTab, css }
 import server/scenarios { move_clock, wait }
-import ../helpers/page { says }
+import ../helpers/page { says, statuses }
 import ../helpers/sample { Sample }
-import ../helpers/sample_shows { full_crew_show, timed }
+import ../helpers/sample_shows { early_show, full_crew_show, timed, tuesday_show }
 import ../main { play }
 
 with scenarios, test_tabs
@@ -39,11 +39,51 @@ fn is_stopped_once(show: Sample, tab: BrowserTab, control: Str) -> Bool {
   not is_saved(show, tab, control) and is_saved(show, tab, control)
 }
 
+test "a tick is stopped once if the job has just changed on the screen" {
+  play(() => {
+    show = tuesday_show()
+    tab = show.open(show.sam)
+    show.edit_job("Clear the hob", it => { it.minutes = 2 })
+    wait(3s)
+    tab.click("Clear the hob")
+    expect says(tab, "has changed since") and not tab.is_checked("Clear the hob")
+    tab.click("Clear the hob")
+    expect show.job("Clear the hob").is_done()
+  })
+}
+
+test "a tick is stopped once if its segment has changed area while the work was being done" {
+  play(() => {
+    show = tuesday_show()
+    tab = show.open(show.sam)
+    show.move_to_area("Band", "Sofa")
+    wait(3s)
+    tab.click("Tune the drums")
+    expect says(tab, "has changed since") and not tab.is_checked("Tune the drums")
+    tab.click("Tune the drums")
+    expect tab.is_visible("Done")
+  })
+}
+
+test "a tick is stopped once if the show has changed day while the work was being done" {
+  play(() => {
+    show = early_show()
+    show.add_job("Pancakes", "Big pans", 10, show.id_of("Sam"))
+    tab = show.open(show.sam)
+    show.reschedule(timed("Early", "2027-03-08", "06:00", "07:00"))
+    wait(3s)
+    tab.click("Big pans")
+    expect says(tab, "has changed since") and not tab.is_checked("Big pans")
+    tab.click("Big pans")
+    expect statuses(tab) == ["Done"]
+  })
+}
+
 test "a new title stops a tick long afterwards, though other jobs have been ticked since" {
   play(() => {
     show = with_griddle()
     tab = show.open(show.sam)
-    show.retitle("Big pans", "Big wok")
+    show.edit_job("Big pans", it => { it.title = "Big wok" })
     let_pass(each(11m, 3h))
     expect is_saved(show, tab, "Griddle") and is_saved(show, tab, "Clear the hob")
     expect is_stopped_once(show, tab, "Big wok")
@@ -76,9 +116,9 @@ test "a change stops a tick wherever its stagehand has been since, and even if i
   play(() => {
     show = with_griddle()
     tab = show.open(show.sam)
-    show.retitle("Big pans", "Big wok")
+    show.edit_job("Big pans", it => { it.title = "Big wok" })
     wait(3s)
-    show.retitle("Big wok", "Big pans")
+    show.edit_job("Big wok", it => { it.title = "Big pans" })
     wait(3s)
     match each("Crew", "Studio", "standby") {
       "standby" => show.producer.send(show.publishing("Curry", :drop))
@@ -112,7 +152,7 @@ test "a tick that the server refuses for a change isn't stopped for it again" {
     tab = show.open(show.sam)
     tab.set_network(:late_request(1500ms))
     tab.click("Big pans")
-    show.retitle("Big pans", "Big wok")
+    show.edit_job("Big pans", it => { it.title = "Big wok" })
     wait(5s)
     expect tab.has_text(css("[role=alert]"), "The floor manager has changed that job.")
     expect not tab.is_checked("Big wok") and is_saved(show, tab, "Big wok")
@@ -123,7 +163,7 @@ test "a stop's notice stays through another job's tick, until the stopped one is
   play(() => {
     show = with_griddle()
     tab = show.open(show.sam)
-    show.retitle("Big pans", "Big wok")
+    show.edit_job("Big pans", it => { it.title = "Big wok" })
     wait(3s)
     expect not is_saved(show, tab, "Big wok")
     tab.click("Griddle")
@@ -225,7 +265,7 @@ test "a tick is stopped just if its job has changed since the last press on it" 
           has_changed[Int(row)] = false
         }
         :retitle(row) => if not jobs[Int(row)].is_done() {
-          show.retitle(jobs[Int(row)].details.title, "Job {n}")
+          show.edit_job(jobs[Int(row)].details.title, it => { it.title = "Job {n}" })
         }
         :move_curry => swap_area(show, "Curry")
         :move_pancakes => swap_area(show, "Pancakes")

@@ -1,8 +1,6 @@
 import test_tabs { css }
 import server/scenarios { wait }
-import ../../share/running_order { SegmentDetails }
 import ../helpers/page { says, statuses }
-import ../helpers/sample { Sample }
 import ../helpers/sample_shows { tuesday_show }
 import ../main { play }
 import ../people { invited }
@@ -51,52 +49,6 @@ test "a dropped segment's jobs leave the list, but their ticks stay in sight" {
     expect tab.is_visible("0 of 1 done · 4 min of work left")
     expect tab.texts(css(".on-standby small")) == ["Band has been dropped for now."]
     expect tab.is_checked("Tune the drums")
-  })
-}
-
-test "a tick is stopped once if the job has just changed on the screen" {
-  play(() => {
-    show = tuesday_show()
-    tab = show.open(show.sam)
-    _ = show.manager.send(show.retiming("Clear the hob", 2))
-    wait(3s)
-    tab.click("Clear the hob")
-    expect says(tab, "has changed since") and not tab.is_checked("Clear the hob")
-    tab.click("Clear the hob")
-    expect show.job("Clear the hob").is_done()
-  })
-}
-
-fn send_band_to(show: Sample, area: Str) {
-  elsewhere = SegmentDetails { title: "Band", minutes: 5, area_id: show.area_id(area) }
-  show.producer.send(show.revising("Band", elsewhere))
-}
-
-test "a tick or a Still good that a reshuffle overtakes is kept, and the job has to be checked" {
-  play(() => {
-    show = tuesday_show()
-    tab = show.open(show.sam)
-    for (press, area) in [("Tune the drums", "Sofa"), ("Tune the drums is still good", "Kitchen")] {
-      tab.set_network(:offline)
-      tab.click(press)
-      send_band_to(show, area)
-      tab.set_network(:ok)
-      wait(20s)
-      expect tab.is_checked("Tune the drums") and tab.is_visible("Done, check it")
-    }
-  })
-}
-
-test "a tick is stopped once if its segment has changed area while the work was being done" {
-  play(() => {
-    show = tuesday_show()
-    tab = show.open(show.sam)
-    send_band_to(show, "Sofa")
-    wait(3s)
-    tab.click("Tune the drums")
-    expect says(tab, "has changed since") and not tab.is_checked("Tune the drums")
-    tab.click("Tune the drums")
-    expect tab.is_visible("Done")
   })
 }
 

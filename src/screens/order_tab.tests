@@ -99,7 +99,7 @@ test "Publish stops once if a job has changed the preview under the producer's e
     show = tuesday_show()
     tab = show.open(show.producer)
     set_length(tab, "Papers", "5")
-    _ = show.manager.send(show.retiming("Clear the hob", 5))
+    show.edit_job("Clear the hob", it => { it.minutes = 5 })
     wait(3s)
     tab.click("Publish")
     expect tab.is_visible("1 setup gets squeezed out") and show.segment("Papers").minutes == 6
@@ -162,7 +162,7 @@ test "a dropped segment waits on standby, to be put back or deleted" {
 test "a preview marks a squeezed job that's already done, and where its window ends" {
   play(() => {
     show = tuesday_show()
-    _ = show.manager.send(show.retiming("Clear the hob", 5))
+    show.edit_job("Clear the hob", it => { it.minutes = 5 })
     show.sam.send(show.ticking("Clear the hob", true))
     tab = show.open(show.producer)
     drop(tab, "Papers")
@@ -176,7 +176,7 @@ test "a preview marks a squeezed job that's already done, and where its window e
 test "a preview names a new clash, while the crew's lists stay as they're published" {
   play(() => {
     show = tuesday_show()
-    _ = show.manager.send(show.retiming("Tune the drums", 4))
+    show.edit_job("Tune the drums", it => { it.minutes = 4 })
     show.add_job("Band", "Run cables", 3, show.job("Lay out spices").details.stagehand_id)
     tab = show.open(show.producer)
     set_length(tab, "Curry", "1")
@@ -192,7 +192,7 @@ test "a preview names a new clash, while the crew's lists stay as they're publis
 test "a preview doesn't say that there'd be no gap for a job that's already done" {
   play(() => {
     show = tuesday_show()
-    _ = show.manager.send(show.retiming("Tune the drums", 4))
+    show.edit_job("Tune the drums", it => { it.minutes = 4 })
     show.add_job("Band", "Run cables", 3, show.job("Lay out spices").details.stagehand_id)
     show.jo.send(show.ticking("Run cables", true))
     tab = show.open(show.producer)
@@ -208,8 +208,7 @@ test "putting a segment back warns of finished work whose area was used while it
     show = tuesday_show()
     show.sam.send(show.ticking("Tune the drums", true))
     show.producer.send(show.publishing("Band", :drop))
-    on_stage = SegmentDetails { title: "Papers", minutes: 6, area_id: show.area_id("Stage") }
-    show.producer.send(show.revising("Papers", on_stage))
+    show.move_to_area("Papers", "Stage")
     tab = show.open(show.producer)
     expect tab.is_visible("Nothing needs attention")
     tab.click("Put back Band")

@@ -31,8 +31,8 @@ test "the totals leave out segments that have no jobs, or are on standby" {
 test "a clash and a leaver's job both need attention" {
   play(() => {
     show = tuesday_show()
-    _ = show.manager.send(show.retiming("Clear the hob", 5))
-    _ = show.manager.send(show.retiming("Tune the drums", 13))
+    show.edit_job("Clear the hob", it => { it.minutes = 5 })
+    show.edit_job("Tune the drums", it => { it.minutes = 13 })
     show.producer.send(
       Server.people.set_disabled(show.job("Lay out spices").details.stagehand_id, true)
     )
@@ -71,8 +71,7 @@ test "so does finished work whose segment goes to another area, but not one that
     show.sam.send(show.ticking("Tune the drums", true))
     show.producer.send(show.publishing("Yoga", :drop))
     expect show.open(show.sam).is_visible("Done")
-    outside = SegmentDetails { title: "Band", minutes: 5, area_id: none }
-    show.producer.send(show.revising("Band", outside))
+    show.move_to_area("Band", "Off set")
     expect show.open(show.sam).is_visible("Done, check it")
   })
 }

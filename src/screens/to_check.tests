@@ -2,12 +2,11 @@
 import calls { Seen }
 import test_tabs { BrowserTab, css }
 import server/scenarios { kill, move_clock, start, wait }
-import ../../share/running_order { SegmentDetails }
 import ../account { signed_in }
 import ../helpers/clock { wait_until }
-import ../helpers/page { notices, open_settings, says, statuses }
+import ../helpers/page { notices, open_settings, statuses }
 import ../helpers/sample { Sample }
-import ../helpers/sample_shows { early_show, empty_show, full_crew_show, timed }
+import ../helpers/sample_shows { early_show, empty_show, full_crew_show, timed, tuesday_show }
 import ../jobs
 import ../main { play }
 import ../old_release
@@ -77,15 +76,18 @@ test "a tick that a new day overtakes is kept, and the job has to be checked" {
   })
 }
 
-test "a tick is stopped once if the show has changed day while the work was being done" {
+test "a tick or a Still good that a reshuffle overtakes is kept, and the job has to be checked" {
   play(() => {
-    show = early_with_pans()
+    show = tuesday_show()
     tab = show.open(show.sam)
-    move_to(show, "2027-03-08")
-    tab.click("Big pans")
-    expect says(tab, "has changed since") and not tab.is_checked("Big pans")
-    tab.click("Big pans")
-    expect statuses(tab) == ["Done"]
+    for (press, area) in [("Tune the drums", "Sofa"), ("Tune the drums is still good", "Kitchen")] {
+      tab.set_network(:offline)
+      tab.click(press)
+      show.move_to_area("Band", area)
+      tab.set_network(:ok)
+      wait(20s)
+      expect tab.is_checked("Tune the drums") and tab.is_visible("Done, check it")
+    }
   })
 }
 
@@ -126,8 +128,7 @@ test "a job that has a new day and a new area is given both reasons" {
   play(() => {
     show = early_with_pans()
     show.sam.send(show.ticking("Big pans", true))
-    outside = SegmentDetails { title: "Pancakes", minutes: 60, area_id: none }
-    show.producer.send(show.revising("Pancakes", outside))
+    show.move_to_area("Pancakes", "Off set")
     move_to(show, "2027-03-08")
     tab = show.open(show.sam)
     expect tab.texts(css(".recheck p")) == [
@@ -297,7 +298,7 @@ test "work that a leaver would have checked is put to someone else, and stays as
 
     tab.click("Setups")
     expect statuses(tab) == ["Done, check it"] and not tab.is_visible("Change Big pans")
-    expect show.manager.send(show.retiming("Big pans", 5)) fails e
+    expect show.manager.send(show.editing_job("Big pans", it => { it.minutes = 5 })) fails e
       and e.message.contains("has been ticked off")
     expect show.manager.send(Server.jobs.delete(show.id, job.id, Seen.of(job.details))) fails e
       and e.message.contains("has been ticked off")

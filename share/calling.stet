@@ -1,7 +1,7 @@
 // The button that calls a show, and what pressing it or Back does to the record.
 import time
-import ./episode { Calling, Show, ShowDetails }
 import ./running_order { Segment }
+import ./show { Calling, Show, ShowDetails }
 import ./spans { ClockMinute }
 
 // What a press was meant for. `next_id` is none if it was to end the show.

@@ -1,6 +1,6 @@
 import ./drawn_shows { DrawnCalling, DrawnShow, DrawnStep, Place }
 import ./plain_plan { plain_plan }
-import ./reshuffle { apply, change_to, sample_episode }
+import ./reshuffle { apply, change_to, sample_show }
 
 // Each segment that has started, with its area and its start, and then whether any is left to end.
 fn gone_out(show: Show) -> (List<(Text, Text?, Int)>, Bool) {
@@ -25,7 +25,7 @@ test "a reshuffle is objected to just if it changes what has gone out" (
 }
 
 test "on air, a segment goes back to its own place, or else straight after the one on air" {
-  away = apply(sample_episode(), ["Pancakes", "Curry"].map(it => change_to(it, :drop)))
+  away = apply(sample_show(), ["Pancakes", "Curry"].map(it => change_to(it, :drop)))
   (presses, title, wanted) = each(
     (1, "Pancakes", "Yoga Pancakes Papers Band"),
     (2, "Pancakes", "Yoga Papers Pancakes Band"),

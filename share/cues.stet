@@ -1,9 +1,9 @@
 // Where a show has got to, and what that means for a stagehand. `clock` is the minute on a device,
 // which may be wrong.
-import ./episode { Show }
 import ./job_list { ListedJob }
 import ./plan { Setup }
 import ./running_order { RunningOrder }
+import ./show { Show }
 import ./spans { ClockMinute }
 
 // A press that has been made isn't in the future, however slow this clock is.

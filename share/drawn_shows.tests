@@ -1,9 +1,9 @@
 // Generated shows. They have few areas and stagehands, and short times, so that jobs often compete.
 import time
-import ./episode { Calling, Show, ShowDetails }
 import ./plan { job }
-import ./reshuffle { Change, Revision, sample_episode }
+import ./reshuffle { Change, Revision, sample_show }
 import ./running_order { Segment, SegmentDetails, Title }
+import ./show { Calling, Show, ShowDetails }
 import ./spans { ClockMinute }
 import ./stage_jobs { Job }
 
@@ -30,7 +30,7 @@ pub fn DrawnShow.show(self) -> Show {
     })
   }
 
-  Show { details: ShowDetails { ..sample_episode().details, crew_call }, segments }
+  Show { details: ShowDetails { ..sample_show().details, crew_call }, segments }
 }
 
 // The first press comes that long after the crew call, and each of the others after the one before.

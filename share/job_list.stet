@@ -1,7 +1,7 @@
 // One stagehand's jobs, in the order to do them.
-import ./episode { Show }
 import ./plan { Setup, TimedJob }
 import ./running_order { RunningOrder, Segment }
+import ./show { Show }
 import ./spans { Span }
 import ./stage_jobs { Job }
 

@@ -1,8 +1,8 @@
 // A slow plan that goes minute by minute. It's written from SPEC.md and NOTES.md, and calls none of
 // the planning code, so that one slip can't change both.
-import ./episode { Show }
 import ./plan { Setup, TimedJob, Timing }
 import ./running_order { Segment }
+import ./show { Show }
 import ./spans { Span }
 import ./stage_jobs { Job }
 

@@ -2,9 +2,9 @@
 // again, and publishes nothing if it gets a different answer.
 part preview_proof
 
-import ./episode { Show }
 import ./plan { Setup, TimedJob }
 import ./running_order { RunningOrder, Segment }
+import ./show { Show }
 import ./spans { ClockMinute }
 import ./stage_jobs { Job, JobDetails }
 

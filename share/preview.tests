@@ -1,7 +1,7 @@
 import ./drawn_shows { DrawnCalling, DrawnShow, DrawnStep, Place }
 import ./plain_plan { plain_plan }
 import ./plan { job }
-import ./reshuffle { Change, apply, change_to, revising, sample_episode }
+import ./reshuffle { Change, apply, change_to, revising, sample_show }
 import ./running_order { SegmentDetails }
 
 // The curry's setup takes 9 of its 10 minutes, and the band's takes 5 of its 13.
@@ -9,7 +9,7 @@ fn preview_of(earlier: [Change], changes: [Change]) -> Preview {
   jobs = [
     job("Clear", "Curry", 4, "sam"), job("Lay", "Curry", 5, "jo"), job("Drums", "Band", 5, "jo"),
   ]
-  before = apply(sample_episode(), earlier)
+  before = apply(sample_show(), earlier)
   Preview(before, apply(before, changes), jobs, 0)
 }
 

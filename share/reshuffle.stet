@@ -1,7 +1,7 @@
 // The changes that a producer tries out on a running order before publishing them. They name
 // segments by id, so they still make sense if the order has changed or grown meanwhile.
-import ./episode { Show }
 import ./running_order { Segment, SegmentDetails }
+import ./show { Show }
 
 // A segment's details as the producer found them, and as they left them.
 pub data Revision { from: SegmentDetails, to: SegmentDetails }

@@ -1,9 +1,9 @@
 import time
 import ./drawn_shows { DrawnShow, DrawnStep, Place }
-import ./episode { ShowDetails }
 import ./plan { sample_order }
+import ./show { ShowDetails }
 
-pub fn sample_episode() -> Show {
+pub fn sample_show() -> Show {
   details = ShowDetails {
     title: "Daybreak",
     date: time.Date.of(2027, 3, 2) else never,
@@ -23,7 +23,7 @@ pub fn revising(segment_id: Text, to: SegmentDetails) -> Change {
 }
 
 fn order_after(changes: [Change]) -> Text {
-  apply(sample_episode(), changes).running_order().segments.map(it => it.title).join(" ")
+  apply(sample_show(), changes).running_order().segments.map(it => it.title).join(" ")
 }
 
 test "a segment moves up, down or to the end" {

@@ -3,11 +3,11 @@
 import calls { Edit, Seen }
 import time
 import server/saved_state
-import ../share/episode { Show, ShowDetails }
 import ../share/preview { Preview }
 import ../share/reshuffle { Change }
 import ../share/roles { Role }
 import ../share/running_order { Segment, SegmentDetails, Title }
+import ../share/show { Show, ShowDetails }
 import ./segments
 import ./shows
 

@@ -1,6 +1,6 @@
 import server/scenarios { kill, start }
-import ../share/episode { Calling }
 import ../share/running_order { SegmentDetails }
+import ../share/show { Calling }
 import ./helpers/race { race }
 import ./helpers/sample { Sample, deleting_show }
 import ./helpers/sample_shows { late_show, show_to_call, timed }

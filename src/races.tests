@@ -5,11 +5,11 @@ import concurrency_check { Call, Timing }
 import tasks
 import server/scenarios { TestClient }
 import ../share/calling { Prompt }
-import ../share/episode { Show }
 import ../share/handover
 import ../share/preview { Preview }
 import ../share/reshuffle { Change }
 import ../share/running_order { Segment }
+import ../share/show { Show }
 import ../share/stage_jobs { Briefing, Job, JobDetails, Tick }
 import ./helpers/sample { deleting_show }
 import ./helpers/sample_shows { tuesday_show }

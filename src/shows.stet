@@ -3,8 +3,8 @@ import calls { Edit, Seen }
 import fields
 import time
 import server/backend { Now, Tx, User }
-import ../share/episode { Calling, Show, ShowDetails, upcoming_count }
 import ../share/reshuffle { ChangeId }
+import ../share/show { Calling, Show, ShowDetails, upcoming_count }
 import ../share/stage_jobs { Job, Stagehand }
 import ../share/studio { Area }
 import ./account

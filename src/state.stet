@@ -16,10 +16,10 @@ import server/members
 import server/saved_state { Tx }
 import server/store
 import ../share/calling
-import ../share/episode { Calling, Show, ShowDetails }
 import ../share/reshuffle { ChangeId }
 import ../share/roles { Role }
 import ../share/running_order { Segment }
+import ../share/show { Calling, Show, ShowDetails }
 import ../share/spans { Span, minute_of, minutes_per_day }
 import ../share/stage_jobs { Job, JobDetails, Placing, Tick }
 import ../share/studio { AreaName }

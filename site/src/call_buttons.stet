@@ -2,7 +2,7 @@
 import calls { Seen }
 import icons { Icon }
 import ../../share/calling { Prompt }
-import ../../share/episode { Show }
+import ../../share/show { Show }
 import ../../src/presses
 import ./wall_clock
 

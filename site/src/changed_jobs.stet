@@ -1,7 +1,7 @@
 // Stops a stagehand's next press on a job that has changed on their screen. `calls.deciding_on`
 // won't do here, since it forgets a change that's old, or whose row has been drawn afresh.
 import calls { Seen }
-import ../../share/episode { Show }
+import ../../share/show { Show }
 import ../../share/stage_jobs { Briefing, Job }
 import ../../src/shows { Board }
 

@@ -1,9 +1,9 @@
 // Each stagehand's jobs in order.
 import avatar { Avatar }
 import icons { Icon }
-import ../../share/episode { Show }
 import ../../share/handover
 import ../../share/job_list { ListedJob }
+import ../../share/show { Show }
 import ../../share/spans { clock }
 import ../../share/stage_jobs { Stagehand }
 import ./area_tag { AreaTag }

@@ -1,7 +1,7 @@
 // A show with its plan worked out, which is what each of its tabs draws.
-import ../../share/episode { Show }
 import ../../share/plan { Setup }
 import ../../share/running_order { RunningOrder, Segment }
+import ../../share/show { Show }
 import ../../share/spans { Span }
 import ../../share/studio { Area, off_set }
 import ../../src/shows { Board }

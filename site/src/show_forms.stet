@@ -4,8 +4,8 @@ import locale
 import router
 import time
 import widgets/dialog { Dialog }
-import ../../share/episode { Show, ShowDetails }
 import ../../share/preview { Preview }
+import ../../share/show { Show, ShowDetails }
 import ../../src/shows { Board }
 import ./layout { Field, FormButtons }
 import ./wall_clock

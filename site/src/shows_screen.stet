@@ -3,8 +3,8 @@ import icons { Icon }
 import locale
 import router
 import extra/data_table { DataTable }
-import ../../share/episode { upcoming_count }
 import ../../share/plan { Setup }
+import ../../share/show { upcoming_count }
 import ../../src/account
 import ../../src/shows { Board, ListedShow }
 import ./layout { Shell }

@@ -1,8 +1,8 @@
 // How the published show stands, and what needs someone's attention.
 import icons { Icon }
 import locale
-import ../../share/episode { Show }
 import ../../share/plan { Setup, TimedJob }
+import ../../share/show { Show }
 import ../../share/stage_jobs { Job, Stagehand }
 import ./morning { Morning }
 import ./on_air {

@@ -4,9 +4,9 @@ import page
 import router
 import widgets/toasts
 import ../../share/calling
-import ../../share/episode { Show }
 import ../../share/preview { Preview }
 import ../../share/reshuffle { Change, Step }
+import ../../share/show { Show }
 import ../../src/segments
 import ../../src/shows { Board }
 import ./morning { Morning }

@@ -4,11 +4,11 @@ import test_tabs { BrowserTab }
 import time
 import server/scenarios { TestClient }
 import ../../share/calling { Prompt }
-import ../../share/episode { ShowDetails }
 import ../../share/handover
 import ../../share/preview { Preview }
 import ../../share/reshuffle { Change, Revision, Step }
 import ../../share/running_order { Segment, SegmentDetails, Title }
+import ../../share/show { ShowDetails }
 import ../../share/spans { Minutes, minute_of }
 import ../../share/stage_jobs { Job, JobDetails }
 import ../jobs

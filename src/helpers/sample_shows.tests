@@ -1,8 +1,8 @@
 // The shows that scenes start from.
 import time
 import server/scenarios { move_clock }
-import ../../share/episode { ShowDetails }
 import ../../share/running_order { Title }
+import ../../share/show { ShowDetails }
 import ../account { signed_in }
 import ../areas
 import ../people { invited }

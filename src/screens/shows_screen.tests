@@ -1,8 +1,8 @@
 import test_tabs { BrowserTab, css }
 import time
 import server/scenarios { wait }
-import ../../share/episode { ShowDetails }
 import ../../share/plain_plan { plain_plan }
+import ../../share/show { ShowDetails }
 import ../account { signed_in }
 import ../helpers/page { open_settings }
 import ../helpers/sample { Sample }

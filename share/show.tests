@@ -1,11 +1,11 @@
 import ./plan { job }
-import ./reshuffle { Change, apply, change_to, revising, sample_episode }
+import ./reshuffle { Change, apply, change_to, revising, sample_show }
 import ./running_order { SegmentDetails }
 import ./stage_jobs { Tick }
 
 // Whether a job for the curry, ticked after the `earlier` changes, is flagged after the `later`.
 fn is_flagged(earlier: [Change], later: [Change]) -> Bool {
-  then = apply(sample_episode(), earlier)
+  then = apply(sample_show(), earlier)
   tick = Tick { at: Moment.epoch(), day: then.details.date, placing: then.placing_of("Curry") }
   apply(then, later).may_have_undone(Job { ..job("Lay", "Curry", 5, "jo"), tick })
 }
@@ -32,7 +32,7 @@ test "a later segment, one on standby or another break doesn't undo anything" {
 
 // The sample's segments are planned to last 8, 4, 6, 7 and 5 minutes.
 fn airtimes(presses: Presses, minute: ClockMinute) -> Text {
-  order = Show { ..sample_episode(), calling: Calling { presses } }.order_at(minute)
+  order = Show { ..sample_show(), calling: Calling { presses } }.order_at(minute)
   List.filled_by(order.segments.size, i => order.airtime(i).label()).join(" ")
 }
 

@@ -2,8 +2,8 @@
 // test the caller themselves.
 part of state
 
-// A caller who has been given a role. Only this module can make one, and reading any private table
-// takes one, so a query can't skip the test.
+// A caller who has been given a role. Only this module can make one, and a query needs one to get
+// any row of a private table, so it can't skip the test.
 pub check Crew {}
 
 const not_let_in = "You're signed in. Ask the producer or the floor manager to add you to the crew."

@@ -17,6 +17,7 @@ pub fn State.put_show(edit self, id: Str, take show: SavedShow) {
   @shows.put(id, show)
 }
 
+// Every edit of a show comes through here, so the proof that it keeps the record rests on this.
 fn State.check_record_stays(self, id: Str, show: SavedShow) {
   claim if succeeds and @shows.row(id) is some(was) and was.calling == show.calling {
     keeps_the_record(was, show) and was.shown().is_on_air() == show.shown().is_on_air()

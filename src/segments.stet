@@ -64,6 +64,9 @@ export mutation publish(
 
   after = reshuffle.apply(saved.shown(), changes)
   for segment in after.segments { check_area(db, crew, segment.area_id) }
+
+  // `put_show` refuses this too, but only after `seen` is checked. The page previews such a trial
+  // with fewer presses, so the producer would be told that the show had changed, and not why.
   if calling.objection(saved.shown(), after) is some(why) { fail calls.invalid(why) }
   seen.check_unchanged(
     Preview(saved.shown(), after, db.jobs_of(crew, show_id), minute),

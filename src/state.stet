@@ -3,8 +3,10 @@ part access
 part edits
 part invitations
 part job_rules
+part overlap_specs
 part overlaps
 part references
+part saved_rows
 part show_rules
 
 import calls
@@ -39,8 +41,9 @@ pub data SavedShow {
   published_changes: List<ChangeId> = [],
 }
 
-// Earlier releases saved ticks with no day. Only its stagehand may change a tick, so the show keeps
-// the day that they count for, which is the one that it was on before this release first edited it.
+// A tick that was saved before ticks had days counts for the day that its show was on at that
+// upgrade. Only its stagehand may change a tick, so the show keeps the day instead: `shows.update`
+// saves it as `first_day` before it can move the show.
 pub fn SavedShow.day_of_undated_ticks(self) -> time.Date { @first_day else @details.date }
 
 pub fn SavedShow.shown(self) -> Show {
@@ -99,7 +102,8 @@ pub ShowIndexes is store.Indexes<Text, SavedShow> {
   }
 }
 
-// The private tables can only be read through access.stet, which asks who is looking.
+// Only this file and its parts can reach the private tables. access.stet and overlaps.stet show
+// their rows to whoever has a `Crew`. edits.stet and invitations.stet read them to make a change.
 pub type State {
   // By user id. Show these to others, and not email addresses.
   pub names: store.Table<Text, UserName> = store.Table(),
@@ -206,19 +210,17 @@ pub State is saved_state.Stored {
     )
     proved require kept_work
 
-    // `invariants` guards these too. Here it's proved that no route needs that guard.
+    // These are proved of every route, and don't run. The `if` lets state.tests break them on
+    // purpose. No route can get past it, since package.stet forbids `skip_proof`.
     if not tx.skips_proof {
+      // `invariants` guards these two as well, for rows that another release saved.
       proved require if before.has_every_jobs_segment() { after.has_every_jobs_segment() }
       proved require if before.has_every_segments_area() { after.has_every_segments_area() }
-    }
 
-    // No change makes two shows share a minute of the studio that they didn't share before.
-    if not tx.skips_proof {
+      // No change makes two shows share a minute of the studio that they didn't share before.
       proved require after.shares_no_more_than(before)
-    }
 
-    // The index guards this too. Here it's proved that no route needs that guard.
-    if not tx.skips_proof {
+      // The unique index `on_air` guards this as well.
       proved require if before.has_one_on_air_at_most() { after.has_one_on_air_at_most() }
     }
   }
@@ -264,4 +266,10 @@ pub State is saved_state.Stored {
 
     checks.guard_rule("a segment that has jobs isn't removed", no_orphans)
   }
+}
+
+// `State.rules` proves that each change keeps these, and this that a new server starts with them.
+pub proof fn new_state_is_whole() {
+  claim State {}.has_every_jobs_segment() and State {}.has_every_segments_area()
+  claim State {}.has_one_on_air_at_most()
 }

@@ -59,7 +59,7 @@ test "a reshuffle during the show is checked against the clock" {
   })
 }
 
-test "a show that the last release saved goes by the clock" {
+test "a show that was saved before calling was added goes by the clock" {
   old_release.play_uncalled(() => {
     show = old_release.show("Daybreak")
     set_clock("07:12")

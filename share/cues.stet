@@ -32,16 +32,23 @@ pub fn is_on_any_moment(order: RunningOrder, segment_id: Str, clock: ClockMinute
 }
 
 // Why a page can't vouch for an area that its own show leaves free.
-pub type Doubt = no_connection | shows_overlap
+pub type ReasonToAsk = no_connection | shows_overlap
 
-pub type Cue = keep_out | on_next | no_window | opens_in(Int) | ask(Doubt) | clear_for(Int) | closed
+pub type Cue =
+  | keep_out
+  | on_next
+  | no_window
+  | opens_in(Int)
+  | ask(ReasonToAsk)
+  | clear_for(Int)
+  | closed
 
 pub fn cue(
   order: RunningOrder,
   setups: [Setup],
   item: ListedJob,
   clock: ClockMinute,
-  doubt: Doubt?,
+  reason_to_ask: ReasonToAsk?,
 ) -> Cue? {
   // From a segment's press until the following one, its area is on camera, whatever the clock says.
   claim if 1 <= order.presses.size <= order.segments.size {
@@ -49,9 +56,9 @@ pub fn cue(
       == order.segments[order.presses.size - 1].shares_area_with(item.segment)
   }
 
-  // Nobody is sent in by a page that's in doubt, or for longer than their window lasts.
+  // Nobody is sent in by a page that has a reason to ask, or for longer than their window lasts.
   claim if result is some(:clear_for(minutes)) {
-    doubt is none and 0 < minutes <= item.window.until - max(clock, item.window.from)
+    reason_to_ask is none and 0 < minutes <= item.window.until - max(clock, item.window.from)
   }
 
   if not is_under_way(order, clock) { return none }
@@ -62,7 +69,7 @@ pub fn cue(
   if item.window.minutes() == 0 { return :no_window }
   if now < item.window.from { return :opens_in(item.window.from - now) }
   if now >= item.window.until { return :closed }
-  if doubt is some(why) { :ask(why) } else { :clear_for(item.window.until - now) }
+  if reason_to_ask is some(why) { :ask(why) } else { :clear_for(item.window.until - now) }
 }
 
 // From a saved show to a cue, nobody is sent into the area of the segment that was last called. The
@@ -73,7 +80,7 @@ pub proof fn keeps_everyone_out_of_shot(
   setups: [Setup],
   item: ListedJob,
   clock: ClockMinute,
-  doubt: Doubt?,
+  reason_to_ask: ReasonToAsk?,
 ) {
   spec aired = show.segments.filter(it => not it.is_standby)
   spec pressed = show.calling.presses.size
@@ -81,7 +88,7 @@ pub proof fn keeps_everyone_out_of_shot(
   require 1 <= pressed <= aired.size
   require item.segment.area_id is not none and item.segment.area_id == aired[pressed - 1].area_id
 
-  claim if cue(show.order_at(minute), setups, item, clock, doubt) returns given {
+  claim if cue(show.order_at(minute), setups, item, clock, reason_to_ask) returns given {
     given == some(:keep_out)
   }
 }

@@ -59,14 +59,14 @@ pub fn Preview.new(before: Show, after: Show, jobs: [Job], minute: ClockMinute) 
       or any it in result.effects { it.is_true_of(earlier(old_plan, setup), setup) }
   }
 
-  // It warns of just the clashes, and the doubts about finished work, that are new to the crew.
+  // It warns of just the clashes, and the jobs to check, that are new to the crew.
   claim every it: AffectedJob {
     result.new_clashes.has(it) == (has_clash(new_plan, it) and not has_clash(old_plan, it))
   }
 
   claim every it: AffectedJob {
     result.to_check_again.has(it)
-      == (has_doubt(after, new_plan, it) and not has_doubt(before, old_plan, it))
+      == (is_to_check(after, new_plan, it) and not is_to_check(before, old_plan, it))
   }
 
   // It names no job more often than the plan has it, which `names_no_job_twice` shows is once.
@@ -87,7 +87,7 @@ pub fn Preview.new(before: Show, after: Show, jobs: [Job], minute: ClockMinute) 
       setup => effect(was.first_where(it => it.segment.id == setup.segment.id), setup)
     ),
     new_clashes: without(clashes(now), clashes(was)),
-    to_check_again: without(doubts(after, now), doubts(before, was)),
+    to_check_again: without(jobs_to_check(after, now), jobs_to_check(before, was)),
   }
 }
 
@@ -135,11 +135,11 @@ pub fn clashes(setups: [Setup]) -> List<AffectedJob> {
   setups.flat_map(setup => jobs_where(setup, it => it.timing is :clash and not it.job.is_done()))
 }
 
-fn doubts(show: Show, setups: [Setup]) -> List<AffectedJob> {
-  claim every it: AffectedJob { result.has(it) == has_doubt(show, setups, it) }
+fn jobs_to_check(show: Show, setups: [Setup]) -> List<AffectedJob> {
+  claim every it: AffectedJob { result.has(it) == is_to_check(show, setups, it) }
   claim every id: Text { result.count(it => it.id == id) <= times_in(setups, id) }
 
-  setups.flat_map(setup => jobs_where(setup, it => show.may_have_undone(it.job)))
+  setups.flat_map(setup => jobs_where(setup, it => show.needs_check(it.job)))
 }
 
 fn without(jobs: [AffectedJob], known: [AffectedJob]) -> List<AffectedJob> {

@@ -42,9 +42,9 @@ pub spec fn has_clash(setups: [Setup], affected: AffectedJob) -> Bool {
 }
 
 // Nobody is asked to check work for a segment that's on standby, since it has no setup.
-spec fn has_doubt(show: Show, setups: [Setup], affected: AffectedJob) -> Bool {
+spec fn is_to_check(show: Show, setups: [Setup], affected: AffectedJob) -> Bool {
   any setup in setups {
-    any it in setup.jobs { show.may_have_undone(it.job) and affected.is_for(it.job) }
+    any it in setup.jobs { show.needs_check(it.job) and affected.is_for(it.job) }
   }
 }
 

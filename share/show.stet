@@ -120,12 +120,25 @@ pub fn Show.briefing_for(self, job: Job) -> Briefing {
   Briefing { details: job.details, day: @details.date, placing: @placing_of(job.segment_id) }
 }
 
-// A new day or a reshuffle never removes a tick, but what was set up may no longer be there.
-pub fn Show.may_have_undone(self, job: Job) -> Bool {
+// Whether a finished job is marked "check it". A new day or a reshuffle never removes a tick, but
+// what was set up may no longer be there.
+pub fn Show.needs_check(self, job: Job) -> Bool {
   claim if job.tick is none { not result }
   claim if job.tick is some(tick) and tick.day != @details.date { result }
 
   @day_moved_from(job) is not none or @has_reshuffled(job)
+}
+
+pub type ReasonToCheck = other_day(time.Date) | reshuffled
+
+// Why a job needs a check. If it has both reasons, the day comes first.
+pub fn Show.reasons_to_check(self, job: Job) -> List<ReasonToCheck> {
+  claim result.is_empty() == not @needs_check(job)
+
+  var reasons = List<ReasonToCheck>()
+  if @day_moved_from(job) is some(day) { reasons.push(:other_day(day)) }
+  if @has_reshuffled(job) { reasons.push(:reshuffled) }
+  reasons
 }
 
 // The day that a job was done for, if the show isn't on that day now.
@@ -135,10 +148,10 @@ pub fn Show.day_moved_from(self, job: Job) -> time.Date? {
 }
 
 // Whether the job's segment has changed area since its tick, or another has got in ahead of it.
-pub fn Show.has_reshuffled(self, job: Job) -> Bool {
+fn Show.has_reshuffled(self, job: Job) -> Bool {
   claim if job.tick is none { not result }
 
-  // It's flagged for those two reasons, and no other.
+  // That's true in those two cases, and no other.
   claim every at in 0..@segments.size {
     if @is_at(at, job.segment_id) and job.tick is some(tick) {
       result
@@ -153,16 +166,16 @@ pub fn Show.has_reshuffled(self, job: Job) -> Bool {
   now.area_id != then.area_id or now.earlier_uses.any(id => not then.earlier_uses.has(id))
 }
 
-// The claims above, without the tick's record in between. A job that was ticked in `then` is
-// flagged in `now` just if that's on another day, its segment has changed area, or another has got
+// The claims above, without the tick's record in between. A job that was ticked in `then` needs a
+// check in `now` just if that's on another day, its segment has changed area, or another has got
 // into the area first.
-pub proof fn flags_what_has_changed(then: Show, now: Show, job: Job, was_at: Size, at: Size) {
+pub proof fn needs_check_just_if_changed(then: Show, now: Show, job: Job, was_at: Size, at: Size) {
   require then.is_at(was_at, job.segment_id) and now.is_at(at, job.segment_id)
   require job.tick?.placing == then.briefing_for(job).placing
   require job.tick?.day == then.briefing_for(job).day
 
-  claim if now.may_have_undone(job) returns is_flagged {
-    is_flagged
+  claim if now.needs_check(job) returns needs_check {
+    needs_check
       == (now.details.date != then.details.date
         or now.segments[at].area_id != then.segments[was_at].area_id
         or any id: Text {
@@ -171,7 +184,7 @@ pub proof fn flags_what_has_changed(then: Show, now: Show, job: Job, was_at: Siz
   }
 
   // A stagehand who has checked their work isn't asked again until something changes.
-  claim if then.may_have_undone(job) returns is_flagged { not is_flagged }
+  claim if then.needs_check(job) returns needs_check { not needs_check }
 }
 
 spec fn Show.is_at(self, at: Int, segment_id: Str) -> Bool {

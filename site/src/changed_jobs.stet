@@ -38,7 +38,7 @@ fn note(show: Show, job: Job) {
   }
 
   // A job's first "Still good" can only be an answer to the change that brought it.
-  if show.may_have_undone(job) and not last.has_needed_check {
+  if show.needs_check(job) and not last.has_needed_check {
     last.has_needed_check = true
     last.stopped.retain(control => control is not :still_good)
   }

@@ -84,7 +84,7 @@ pub view JobText(item: ListedJob, morning: Morning, children: view()) {
 
 pub fn progress(listed: [ListedJob], show: Show) -> Text {
   to_do = listed.map(it => it.timed.job).filter(job => not job.is_done())
-  to_check = listed.count(it => show.may_have_undone(it.timed.job))
+  to_check = listed.count(it => show.needs_check(it.timed.job))
   var parts = List<Text>()
   if not to_do.is_empty() {
     parts.push("{listed.size - to_do.size} of {listed.size} done")

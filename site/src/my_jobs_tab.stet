@@ -1,10 +1,10 @@
 // A stagehand's own list, to tick off.
-import locale
 import ../../share/job_list { ListedJob }
 import ../../share/stage_jobs { Job }
 import ../../src/jobs
 import ../../src/shows { Board }
 import ./changed_jobs { Control }
+import ./check_wording
 import ./job_lists { JobText, progress }
 import ./morning { Morning }
 import ./on_air { AreaCue }
@@ -37,7 +37,8 @@ pub view MyJobsTab(morning: Morning, my_id: Str) {
 
 view MyJob(item: ListedJob, morning: Morning, is_next: Bool) {
   live job = item.timed.job
-  live needs_check = morning.board.show.may_have_undone(@job)
+  live reasons = morning.board.show.reasons_to_check(@job)
+  live needs_check = not @reasons.is_empty()
 
   <TickRow job={@job} board={morning.board} is_next={is_next}>
     <JobText item={item} morning={morning}>
@@ -47,10 +48,7 @@ view MyJob(item: ListedJob, morning: Morning, is_next: Bool) {
   if @needs_check {
     <div class="notice recheck" data-tone="warning">
       <div>
-        if other_day_note(@job, morning.board) is some(note) { <p>{note}</p> }
-        if morning.board.show.has_reshuffled(@job) {
-          <p>"A reshuffle has changed how the area is used since you did this."</p>
-        }
+        for i, reason in @reasons key i { <p>{check_wording.to_stagehand(reason)}</p> }
       </div>
       <button
         class="small"
@@ -64,11 +62,6 @@ view MyJob(item: ListedJob, morning: Morning, is_next: Bool) {
       </button>
     </div>
   }
-}
-
-fn other_day_note(job: Job, board: Board) -> Text? {
-  day = try board.show.day_moved_from(job)
-  "You did this for another day ({locale.date(day, :long)})."
 }
 
 view StandbyJobs(mine: [Job], morning: Morning) {
@@ -86,8 +79,8 @@ view StandbyJobs(mine: [Job], morning: Morning) {
             <span class="stack" style.gap="0">
               <strong>{job.details.title}</strong>
               <small class="muted">"{segment.title} has been dropped for now."</small>
-              if other_day_note(job, morning.board) is some(note) {
-                <small class="warning">{note}</small>
+              if morning.board.show.day_moved_from(job) is some(day) {
+                <small class="warning">{check_wording.to_stagehand(:other_day(day))}</small>
               }
             </span>
           </TickRow>

@@ -1,7 +1,7 @@
 // What the presses and the clock add while a show is going out. These only advise, and the server
 // refuses nothing by them.
 import locale
-import ../../share/cues { Doubt }
+import ../../share/cues { ReasonToAsk }
 import ../../share/job_list { ListedJob }
 import ../../share/plan { Setup, TimedJob }
 import ../../share/spans { ClockMinute, clock }
@@ -73,15 +73,20 @@ pub view OtherShowNotice(morning: Morning) {
   </p>
 }
 
-fn doubt(board: Board) -> Doubt? {
+fn reason_to_ask(board: Board) -> ReasonToAsk? {
   if connection.is_lost { return :no_connection }
   if board.overlaps.is_empty() and board.other_on_air is none { none } else { :shows_overlap }
 }
 
 // Tells a stagehand whether they can get on with a job.
 pub view AreaCue(item: ListedJob, morning: Morning) {
-  live cue =
-    cues.cue(morning.order, morning.setups, item, device_minute(morning), doubt(morning.board))
+  live cue = cues.cue(
+    morning.order,
+    morning.setups,
+    item,
+    device_minute(morning),
+    reason_to_ask(morning.board),
+  )
 
   given = @cue else return
 

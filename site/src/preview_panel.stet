@@ -3,6 +3,7 @@ import calls
 import icons { Icon }
 import ../../share/preview { AffectedJob, Effect }
 import ../../src/shows { Board }
+import ./check_wording
 import ./morning { Morning }
 import ./on_air { LateNotices, RewriteNotice }
 import ./trial { trial_of }
@@ -64,7 +65,7 @@ view Consequences(trial: trial_of) {
     </li>
   }
   for job in trial.preview.to_check_again {
-    <DoubtNotice affected={job} board={trial.outcome.board}/>
+    <CheckNotice affected={job} board={trial.outcome.board}/>
   }
   <RewriteNotice published={trial.published} trial={trial.outcome}/>
   <LateNotices morning={trial.outcome}/>
@@ -96,21 +97,12 @@ view EffectNotice(effect: Effect, morning: Morning) {
   </li>
 }
 
-// A job that comes back from standby may have been done for another day.
-view DoubtNotice(affected: AffectedJob, board: Board) {
+view CheckNotice(affected: AffectedJob, board: Board) {
   job = board.jobs.first_where(it => it.id == affected.id) else return
 
   <li class="notice" data-tone="warning">
     <strong>"“{job.details.title}” would need checking"</strong>
-    <p>
-      if board.show.day_moved_from(job) is none {
-        "It's already done, but this changes how its area is used."
-      } else if board.show.has_reshuffled(job) {
-        "It's already done, but for another day, and this changes how its area is used."
-      } else {
-        "It's already done, but for another day."
-      }
-    </p>
+    <p>{check_wording.to_producer(board.show.reasons_to_check(job))}</p>
   </li>
 }
 

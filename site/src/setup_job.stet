@@ -31,7 +31,7 @@ pub view SetupJob(timed: TimedJob, morning: Morning, available: [Stagehand], chi
 
 // When a job is to be done, or else why it has no time.
 pub view JobStatus(timed: TimedJob, morning: Morning) {
-  if morning.board.show.may_have_undone(timed.job) {
+  if morning.board.show.needs_check(timed.job) {
     <span class="job-status badge warning"><Icon name={icons.check}/>"Done, check it"</span>
     return
   }

@@ -92,13 +92,13 @@ pub view EditShowDialog(board: Board, on.close) {
   </Dialog>
 }
 
-// A later crew call shortens each area's first window, and a new day casts doubt on finished work.
+// A later crew call shortens each area's first window, and a new day leaves work to check.
 view EditWarnings(board: Board, details: ShowDetails) {
   live minute = wall_clock.minute_on(board.show.details.date)
   live preview = Preview(board.show, Show { ..board.show, details }, board.jobs, @minute)
   live squeezed = @preview.with_outcome(:squeezed)
   live clashing = @preview.new_clashes.map(it => "“{it.details.title}”")
-  live in_doubt = @preview.to_check_again.map(it => "“{it.details.title}”")
+  live to_check = @preview.to_check_again.map(it => "“{it.details.title}”")
 
   if not @squeezed.is_empty() {
     <p class="alert danger" role="status">
@@ -110,9 +110,9 @@ view EditWarnings(board: Board, details: ShowDetails) {
       "These times leave no free gap for {locale.list(@clashing)}."
     </p>
   }
-  if not @in_doubt.is_empty() {
+  if not @to_check.is_empty() {
     <p class="alert warning" role="status">
-      "{locale.list(@in_doubt)} would need checking, having been done for another day."
+      "{locale.list(@to_check)} would need checking, having been done for another day."
     </p>
   }
 }

@@ -1,9 +1,8 @@
 // How the published show stands, and what needs someone's attention.
 import icons { Icon }
-import locale
 import ../../share/plan { Setup, TimedJob }
-import ../../share/show { Show }
-import ../../share/stage_jobs { Job, Stagehand }
+import ../../share/stage_jobs { Stagehand }
+import ./check_wording
 import ./morning { Morning }
 import ./on_air {
   LateNotices, UntickedNotice, late_setups, not_ticked, other_on_air, quoted_titles,
@@ -75,10 +74,11 @@ fn trouble_with(timed: TimedJob, morning: Morning, available: [Stagehand]) -> Te
   stagehand_id = timed.job.details.stagehand_id
   name = morning.name_of(stagehand_id)
   has_left = not available.any(it => it.id == stagehand_id)
-  if morning.board.show.may_have_undone(timed.job) {
-    doubt = "{name} did this {why_in_doubt(morning.board.show, timed.job)}"
-    if not has_left { return "{doubt}, and should check it." }
-    return "{doubt}. {name} is no longer a stagehand, so someone else needs to look at it."
+  reasons = morning.board.show.reasons_to_check(timed.job)
+  if not reasons.is_empty() {
+    did_this = check_wording.to_crew(name, reasons)
+    if not has_left { return "{did_this}, and should check it." }
+    return "{did_this}. {name} is no longer a stagehand, so someone else needs to look at it."
   }
 
   if timed.job.is_done() { return none }
@@ -87,17 +87,4 @@ fn trouble_with(timed: TimedJob, morning: Morning, available: [Stagehand]) -> Te
   }
 
   if timed.timing is :clash { "{name} is needed for another setup then." } else { none }
-}
-
-fn why_in_doubt(show: Show, job: Job) -> Text {
-  var reasons = List<Text>()
-  if show.day_moved_from(job) is some(day) {
-    reasons.push("for another day ({locale.date(day, :long)})")
-  }
-
-  if show.has_reshuffled(job) {
-    reasons.push("before a reshuffle changed how its area is used")
-  }
-
-  reasons.join(" and ")
 }

@@ -283,7 +283,7 @@ test "work to check says to keep out, on a phone too, and can still be called go
   })
 }
 
-test "work to check is clear, or in doubt, like the job beside it, but not on standby" {
+test "work to check is clear, or told to ask, like the job beside it, but not on standby" {
   play(() => {
     show = full_crew_show()
     show.sam.send(show.ticking("Clear the hob", true))

@@ -7,11 +7,12 @@ import ../../share/handover
 import ../../share/stage_jobs { Job, Stagehand }
 import ../../src/jobs
 import ./morning { Morning }
+import ./roster { StagehandSelect }
 
-pub view HandoverDialog(morning: Morning, giver: Stagehand, available: [Stagehand], on.close) {
+pub view HandoverDialog(morning: Morning, giver: Stagehand, on.close) {
   var taker_id = ""
-  live takers = available.filter(it => it.id != giver.id)
-  live can_take = @takers.any(it => it.id == @taker_id)
+  live others = morning.roster().without(giver.id)
+  live can_take = @others.has(@taker_id)
   live moving = handover.jobs_to_move(morning.board.jobs, giver.id)
   live decision = calls.deciding_on(@moving)
 
@@ -25,17 +26,15 @@ pub view HandoverDialog(morning: Morning, giver: Stagehand, available: [Stagehan
       }
     >
       <MovingJobs morning={morning} giver={giver} moving={@moving}/>
-      <label>
-        "Who takes them"
-        <select name="stagehand_id" value={edit @taker_id} required autofocus>
-          <option value="">"Choose…"</option>
-          if @taker_id != "" and not @can_take {
-            <option value={@taker_id}>"No longer a stagehand"</option>
-          }
-          for stagehand in @takers { <option value={stagehand.id}>{stagehand.name}</option> }
-        </select>
-      </label>
-      if @takers.is_empty() {
+      <StagehandSelect
+        label="Who takes them"
+        roster={@others}
+        chosen_id={@taker_id}
+        name="stagehand_id"
+        value={edit @taker_id}
+        autofocus
+      />
+      if @others.takers.is_empty() {
         <p>"There's no other stagehand. " <a href="/people">"Add one under People."</a></p>
       }
       if @can_take {

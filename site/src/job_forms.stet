@@ -2,11 +2,13 @@
 import editing { Draft }
 import widgets/dialog { Dialog }
 import ../../share/plan { Setup }
-import ../../share/stage_jobs { Job, JobDetails, Stagehand }
+import ../../share/stage_jobs { Job, JobDetails }
 import ../../src/jobs
 import ./layout { Field, FormButtons }
+import ./morning { Morning }
+import ./roster { Roster, StagehandSelect }
 
-pub view NewJobDialog(show_id: Str, setup: Setup, available: [Stagehand], on.close) {
+pub view NewJobDialog(morning: Morning, setup: Setup, on.close) {
   var draft = Draft<JobDetails>.blank()
 
   <Dialog aria-label="New job" on.close={on.close()}>
@@ -15,17 +17,17 @@ pub view NewJobDialog(show_id: Str, setup: Setup, available: [Stagehand], on.clo
       edits={edit @draft}
       key={setup.segment.id}
       on.submit={
-        _ = await Server.jobs.add(show_id, setup.segment.id, form)
+        _ = await Server.jobs.add(morning.board.id, setup.segment.id, form)
         on.close()
       }
     >
-      <JobFields details={edit @draft} available={available} room={setup.minutes_spare()}/>
+      <JobFields details={edit @draft} roster={morning.roster()} room={setup.minutes_spare()}/>
       <FormButtons accept="Add job" on.cancel={on.close()}/>
     </form>
   </Dialog>
 }
 
-pub view EditJobDialog(show_id: Str, setup: Setup, job: Job, available: [Stagehand], on.close) {
+pub view EditJobDialog(morning: Morning, setup: Setup, job: Job, on.close) {
   var draft = Draft.of(job.details)
 
   <Dialog aria-label="Edit job" on.close={on.close()}>
@@ -34,13 +36,13 @@ pub view EditJobDialog(show_id: Str, setup: Setup, job: Job, available: [Stageha
       edits={edit @draft}
       key={job.id}
       on.submit={
-        await Server.jobs.update(show_id, job.id, form)
+        await Server.jobs.update(morning.board.id, job.id, form)
         on.close()
       }
     >
       <JobFields
         details={edit @draft}
-        available={available}
+        roster={morning.roster()}
         room={setup.minutes_spare() + job.details.minutes}
       />
       <FormButtons accept="Save" on.cancel={on.close()}/>
@@ -49,28 +51,22 @@ pub view EditJobDialog(show_id: Str, setup: Setup, job: Job, available: [Stageha
 }
 
 // `room` is what the setup's other jobs leave of its window.
-view JobFields(edit details: Draft<JobDetails>, available: [Stagehand], room: Int) {
+view JobFields(edit details: Draft<JobDetails>, roster: Roster, room: Int) {
   live spare = room - (@details.minutes.value() else 0)
 
   <Field label="Job" value={edit @details.title} required autocomplete="off"/>
   <div class="field-pair">
     <Field label="Minutes" inputmode="numeric" value={edit @details.minutes} required/>
     <div>
-      <label>
-        "Stagehand"
-        <select value={edit @details.stagehand_id} required>
-          <option value="">"Choose…"</option>
-          if @details.stagehand_id.value() is some(id)
-              and id != ""
-              and not available.any(it => it.id == id) {
-            <option value={id}>"No longer a stagehand"</option>
-          }
-          for stagehand in available { <option value={stagehand.id}>{stagehand.name}</option> }
-        </select>
-      </label>
+      <StagehandSelect
+        label="Stagehand"
+        roster={roster}
+        chosen_id={@details.stagehand_id.value() else ""}
+        value={edit @details.stagehand_id}
+      />
     </div>
   </div>
-  if available.is_empty() {
+  if roster.takers.is_empty() {
     <p>"There are no stagehands yet. " <a href="/people">"Add them under People."</a></p>
   }
   <p role="status" class={if @spare < 0 { "danger" } else { "muted" }}>

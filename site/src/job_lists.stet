@@ -11,7 +11,7 @@ import ./handover_dialog { HandoverDialog }
 import ./morning { Morning }
 import ./setup_job { JobStatus }
 
-pub view CrewTab(morning: Morning, available: [Stagehand], may_plan: Bool) {
+pub view CrewTab(morning: Morning, may_plan: Bool) {
   var giver: Stagehand? = none
 
   // A list leaves out standby, but the floor manager needs a card to hand those jobs over from.
@@ -24,7 +24,7 @@ pub view CrewTab(morning: Morning, available: [Stagehand], may_plan: Bool) {
 
   // The dialog stays open even if someone else's change takes its card away.
   if may_plan and @giver is some(giver) {
-    <HandoverDialog morning={morning} giver={giver} available={available} on.close={@giver = none}/>
+    <HandoverDialog morning={morning} giver={giver} on.close={@giver = none}/>
   }
   if @lists.is_empty() {
     <p class="empty">"Nobody has any jobs in this show yet."</p>

@@ -3,14 +3,17 @@ import ../../share/plan { Setup }
 import ../../share/running_order { RunningOrder, Segment }
 import ../../share/show { Show }
 import ../../share/spans { Span }
+import ../../share/stage_jobs { Job }
 import ../../share/studio { Area, off_set }
 import ../../src/shows { Board }
+import ./roster { Roster }
 import ./wall_clock
 
-pub data Morning { board: Board, order: RunningOrder, setups: List<Setup> }
+// `known_roster` is none for the first screen's cards, which don't ask who can take a job.
+pub data Morning { board: Board, order: RunningOrder, setups: List<Setup>, known_roster: Roster? }
 
-pub fn Morning.new(board: Board, order: RunningOrder) -> Morning {
-  Morning { board, order, setups: plan.setups(order, board.jobs) }
+pub fn Morning.new(board: Board, order: RunningOrder, known_roster: Roster?) -> Morning {
+  Morning { board, order, setups: plan.setups(order, board.jobs), known_roster }
 }
 
 // Keep this in a live value of its own, so that the clock only replans a show that's overrunning.
@@ -35,4 +38,13 @@ pub fn Morning.real_airtime(self, segment: Segment) -> Span? {
 pub fn Morning.name_of(self, stagehand_id: Str) -> Text {
   @board.stagehands.first_where(it => it.id == stagehand_id)?.name
     else panic("a board names everyone who has a job")
+}
+
+pub fn Morning.roster(self) -> read Roster {
+  @known_roster else panic("a show's own screen has the roster")
+}
+
+// Whether the person who has this job is no longer a stagehand.
+pub fn Morning.has_lost_stagehand(self, job: Job) -> Bool {
+  not @roster().has(job.details.stagehand_id)
 }

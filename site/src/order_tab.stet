@@ -4,7 +4,6 @@ import extra/sortable { Sortable }
 import widgets/menus { Menu, MenuItem }
 import ../../share/calling { nothing_after_the_end }
 import ../../share/running_order { Segment }
-import ../../share/stage_jobs { Stagehand }
 import ./preview_panel { PreviewPanel }
 import ./segment_forms { EditSegmentDialog, NewSegmentForm }
 import ./segment_row { SegmentRow }
@@ -13,7 +12,7 @@ import ./status_panel { StatusPanel }
 import ./timeline { Timeline }
 import ./trial { trial_of }
 
-pub view OrderTab(trial: trial_of, available: [Stagehand], may_reorder: Bool) {
+pub view OrderTab(trial: trial_of, may_reorder: Bool) {
   live morning = trial.outcome
 
   // The timeline says which area is on camera, so it doesn't follow a trial that can't be true.
@@ -50,7 +49,7 @@ pub view OrderTab(trial: trial_of, available: [Stagehand], may_reorder: Bool) {
       if trial.is_open {
         <PreviewPanel trial={trial}/>
       } else {
-        <StatusPanel morning={@morning} available={available} may_reorder={may_reorder}/>
+        <StatusPanel morning={@morning} may_reorder={may_reorder}/>
       }
     </aside>
   </div>

@@ -5,16 +5,15 @@ import icons { Icon }
 import widgets/dialog
 import widgets/menus { Menu, MenuItem }
 import ../../share/plan { Setup, TimedJob }
-import ../../share/stage_jobs { Job, Stagehand }
+import ../../share/stage_jobs { Job }
 import ../../src/jobs
 import ./job_forms { EditJobDialog }
 import ./morning { Morning }
 
-pub view SetupJob(timed: TimedJob, morning: Morning, available: [Stagehand], children: view()) {
+pub view SetupJob(timed: TimedJob, morning: Morning, children: view()) {
   live details = timed.job.details
   live name = morning.name_of(@details.stagehand_id)
-  live is_unstaffed =
-    not timed.job.is_done() and not available.any(it => it.id == @details.stagehand_id)
+  live is_unstaffed = not timed.job.is_done() and morning.has_lost_stagehand(timed.job)
 
   <div class="setup-job">
     <Avatar name={@name}/>
@@ -47,7 +46,7 @@ pub view JobStatus(timed: TimedJob, morning: Morning) {
 }
 
 // `above` is the id of the job before this one in its setup.
-pub view JobMenu(show_id: Str, setup: Setup, job: Job, above: Text?, available: [Stagehand]) {
+pub view JobMenu(morning: Morning, setup: Setup, job: Job, above: Text?) {
   live decision = calls.deciding_on(job.details)
   var is_editing = false
 
@@ -59,7 +58,7 @@ pub view JobMenu(show_id: Str, setup: Setup, job: Job, above: Text?, available: 
       accept: "Delete",
       is_destructive: true,
     ) {
-      await Server.jobs.delete(show_id, job.id, @decision.seen)
+      await Server.jobs.delete(morning.board.id, job.id, @decision.seen)
     }
   }
 
@@ -68,7 +67,7 @@ pub view JobMenu(show_id: Str, setup: Setup, job: Job, above: Text?, available: 
       view label() { <Icon name={icons.ellipsis}/> }
       <MenuItem on.click={@is_editing = true}>"Edit or reassign"</MenuItem>
       if above is some(other_id) {
-        <MenuItem on.click={Server.jobs.put_ahead(show_id, job.id, other_id)}>
+        <MenuItem on.click={Server.jobs.put_ahead(morning.board.id, job.id, other_id)}>
           "Do it earlier"
         </MenuItem>
       }
@@ -76,12 +75,6 @@ pub view JobMenu(show_id: Str, setup: Setup, job: Job, above: Text?, available: 
     </Menu>
   }
   if @is_editing {
-    <EditJobDialog
-      show_id={show_id}
-      setup={setup}
-      job={job}
-      available={available}
-      on.close={@is_editing = false}
-    />
+    <EditJobDialog morning={morning} setup={setup} job={job} on.close={@is_editing = false}/>
   }
 }

@@ -2,7 +2,6 @@
 import icons { Icon }
 import ../../share/plan { Setup }
 import ../../share/spans { clock }
-import ../../share/stage_jobs { Stagehand }
 import ../../src/jobs
 import ./area_tag { AreaTag }
 import ./fit { Fit }
@@ -11,7 +10,7 @@ import ./morning { Morning }
 import ./on_air { LateNotices, UntickedNotice }
 import ./setup_job { JobMenu, SetupJob }
 
-pub view SetupsTab(morning: Morning, available: [Stagehand], may_plan: Bool) {
+pub view SetupsTab(morning: Morning, may_plan: Bool) {
   live shown = morning.setups.filter(setup => may_plan or not setup.jobs.is_empty())
 
   <ul class="notices setup-notices">
@@ -26,7 +25,7 @@ pub view SetupsTab(morning: Morning, available: [Stagehand], may_plan: Bool) {
   if may_plan { <RepeatOffer show_id={morning.board.id}/> }
   <div class="setups">
     for setup in @shown key setup.segment.id {
-      <SetupCard setup={setup} morning={morning} available={available} may_plan={may_plan}/>
+      <SetupCard setup={setup} morning={morning} may_plan={may_plan}/>
     }
   </div>
 }
@@ -44,7 +43,7 @@ view RepeatOffer(show_id: Str) {
   }
 }
 
-view SetupCard(setup: Setup, morning: Morning, available: [Stagehand], may_plan: Bool) {
+view SetupCard(setup: Setup, morning: Morning, may_plan: Bool) {
   live title = setup.segment.title
   var is_adding = false
 
@@ -66,14 +65,13 @@ view SetupCard(setup: Setup, morning: Morning, available: [Stagehand], may_plan:
         <small class="muted">"No jobs · {setup.window.minutes()} min free"</small>
       }
       for i, timed in setup.jobs key timed.job.id {
-        <SetupJob timed={timed} morning={morning} available={available}>
+        <SetupJob timed={timed} morning={morning}>
           if may_plan {
             <JobMenu
-              show_id={morning.board.id}
+              morning={morning}
               setup={setup}
               job={timed.job}
               above={setup.jobs[..i].last()?.job.id}
-              available={available}
             />
           }
         </SetupJob>
@@ -90,12 +88,7 @@ view SetupCard(setup: Setup, morning: Morning, available: [Stagehand], may_plan:
     </div>
   </section>
   if @is_adding {
-    <NewJobDialog
-      show_id={morning.board.id}
-      setup={setup}
-      available={available}
-      on.close={@is_adding = false}
-    />
+    <NewJobDialog morning={morning} setup={setup} on.close={@is_adding = false}/>
   }
 }
 

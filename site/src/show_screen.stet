@@ -13,6 +13,7 @@ import ./morning { Morning, order_now }
 import ./my_jobs_tab { MyJobsTab }
 import ./on_air { OnAirSign, OtherShowNotice }
 import ./order_tab { OrderTab }
+import ./roster { Roster }
 import ./setups_tab { SetupsTab }
 import ./show_header { ShowHeader }
 import ./trial { trial_of }
@@ -33,9 +34,9 @@ table first_tab(role: Role) -> ShowTab {
 view ShowScreen(id: Text, edit tab: ShowTab? = none) at "/shows/{id}" in Shell {
   live board = await Server.shows.board(id)
   live me = await Server.account.me()
-  live available = await Server.people.stagehands()
+  live takers = await Server.people.stagehands()
   live order = order_now(@board.show)
-  live morning = Morning(@board, @order)
+  live morning = Morning(@board, @order, Roster { takers: @takers })
   live trial = trial_of(@morning)
   live has_own_list = @me.role is :stagehand or @board.stagehands.any(it => it.id == @me.id)
   live offered = ShowTab.all.filter(it => it is not :mine or @has_own_list)
@@ -68,9 +69,9 @@ view ShowScreen(id: Text, edit tab: ShowTab? = none) at "/shows/{id}" in Shell {
     <tabs.Panel id="show" class="stack">
       match @selected {
         :mine => <MyJobsTab morning={@morning} my_id={@me.id}/>
-        :crew => <CrewTab morning={@morning} available={@available} may_plan={@may_plan}/>
-        :order => <OrderTab trial={@trial} available={@available} may_reorder={@may_reorder}/>
-        :setups => <SetupsTab morning={@morning} available={@available} may_plan={@may_plan}/>
+        :crew => <CrewTab morning={@morning} may_plan={@may_plan}/>
+        :order => <OrderTab trial={@trial} may_reorder={@may_reorder}/>
+        :setups => <SetupsTab morning={@morning} may_plan={@may_plan}/>
       }
     </tabs.Panel>
   </div>

@@ -46,7 +46,7 @@ view ShowsScreen() at "/" in Shell {
 view ShowCard(board: Board, is_next: Bool) {
   live details = board.show.details
   live order = order_now(board.show)
-  live morning = Morning(board, @order)
+  live morning = Morning(board, @order, none)
 
   <section class="card stack show-card" class.is-next={is_next}>
     <hgroup>

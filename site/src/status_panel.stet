@@ -1,7 +1,6 @@
 // How the published show stands, and what needs someone's attention.
 import icons { Icon }
 import ../../share/plan { Setup, TimedJob }
-import ../../share/stage_jobs { Stagehand }
 import ./check_wording
 import ./morning { Morning }
 import ./on_air {
@@ -9,13 +8,12 @@ import ./on_air {
   unticked_on_air,
 }
 
-pub view StatusPanel(morning: Morning, available: [Stagehand], may_reorder: Bool) {
+pub view StatusPanel(morning: Morning, may_reorder: Bool) {
   live setups = morning.setups.filter(setup => not setup.jobs.is_empty())
   live jobs = @setups.flat_map(setup => setup.jobs)
   live misfits = @setups.filter(setup => not setup.fits())
-  live troubles = @jobs.filter_map(
-    timed => trouble_with(timed, morning, available).map(text => (timed.job, text))
-  )
+  live troubles =
+    @jobs.filter_map(timed => trouble_with(timed, morning).map(text => (timed.job, text)))
 
   <section class="card stack panel" aria-label="How the show stands">
     <dl class="stats">
@@ -70,10 +68,9 @@ view Misfit(setup: Setup) {
   </li>
 }
 
-fn trouble_with(timed: TimedJob, morning: Morning, available: [Stagehand]) -> Text? {
-  stagehand_id = timed.job.details.stagehand_id
-  name = morning.name_of(stagehand_id)
-  has_left = not available.any(it => it.id == stagehand_id)
+fn trouble_with(timed: TimedJob, morning: Morning) -> Text? {
+  name = morning.name_of(timed.job.details.stagehand_id)
+  has_left = morning.has_lost_stagehand(timed.job)
   reasons = morning.board.show.reasons_to_check(timed.job)
   if not reasons.is_empty() {
     did_this = check_wording.to_crew(name, reasons)

@@ -27,7 +27,7 @@ pub helper trial_of(morning: Morning) {
   pub live is_open = not @changes.is_empty()
   pub live objection = calling.objection(@board.show, @tried)
   pub live published = morning
-  pub live outcome = Morning(Board { ..@board, show: @show }, @order)
+  pub live outcome = Morning(Board { ..@board, show: @show }, @order, morning.known_roster)
   pub live preview = Preview(@board.show, @show, @board.jobs, @minute)
   pub live is_publishing = publish.running
 

@@ -1,6 +1,5 @@
 // The floor manager's dialog for giving one person's jobs to another.
 import calls
-import locale
 import widgets/dialog { Dialog }
 import widgets/toasts
 import ../../share/handover
@@ -8,6 +7,7 @@ import ../../share/stage_jobs { Job, Stagehand }
 import ../../src/jobs
 import ./morning { Morning }
 import ./roster { StagehandSelect }
+import ./wording { quoted_titles }
 
 pub view HandoverDialog(morning: Morning, giver: Stagehand, on.close) {
   var taker_id = ""
@@ -84,9 +84,10 @@ view MovingJobs(morning: Morning, giver: Stagehand, moving: [Job]) {
 view ClashWarning(morning: Morning, giver_id: Str, taker_id: Str) {
   live after = handover.apply(morning.board.jobs, giver_id, taker_id)
   live clashing = handover.new_clashes(morning.order, morning.board.jobs, @after)
-    .map(it => "“{it.details.title}”")
 
   if not @clashing.is_empty() {
-    <p class="alert warning clashes" role="status">"{locale.list(@clashing)} would clash."</p>
+    <p class="alert warning clashes" role="status">
+      "{quoted_titles(@clashing.map(it => it.details.title))} would clash."
+    </p>
   }
 }

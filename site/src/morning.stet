@@ -1,8 +1,9 @@
 // A show with its plan worked out, which is what each of its tabs draws.
+import ../../share/cues
 import ../../share/plan { Setup }
 import ../../share/running_order { RunningOrder, Segment }
 import ../../share/show { Show }
-import ../../share/spans { Span }
+import ../../share/spans { ClockMinute, Span }
 import ../../share/stage_jobs { Job }
 import ../../share/studio { Area, off_set }
 import ../../src/shows { Board }
@@ -48,3 +49,14 @@ pub fn Morning.roster(self) -> read Roster {
 pub fn Morning.has_lost_stagehand(self, job: Job) -> Bool {
   not @roster().has(job.details.stagehand_id)
 }
+
+// ## The present
+// These read the clock, so whatever uses them is worked out again every few seconds.
+
+pub fn Morning.device_minute(self) -> ClockMinute { wall_clock.minute_on(@board.show.details.date) }
+
+pub fn Morning.minute_now(self) -> Int { cues.present(@order, @device_minute()) }
+
+pub fn Morning.is_under_way(self) -> Bool { cues.is_under_way(@order, @device_minute()) }
+
+pub fn Morning.on_camera(self) -> Setup? { cues.on_camera(@order, @setups, @device_minute()) }

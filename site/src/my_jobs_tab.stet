@@ -3,11 +3,11 @@ import ../../share/job_list { ListedJob }
 import ../../share/stage_jobs { Job }
 import ../../src/jobs
 import ../../src/shows { Board }
+import ./area_cue { AreaCue }
 import ./changed_jobs { Control }
 import ./check_wording
 import ./job_lists { JobText, progress }
 import ./morning { Morning }
-import ./on_air { AreaCue }
 
 pub view MyJobsTab(morning: Morning, my_id: Str) {
   live mine = morning.board.jobs.filter(job => job.details.stagehand_id == my_id)

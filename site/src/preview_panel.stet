@@ -4,8 +4,8 @@ import icons { Icon }
 import ../../share/preview { AffectedJob, Effect }
 import ../../src/shows { Board }
 import ./check_wording
+import ./late_work { LateNotices }
 import ./morning { Morning }
-import ./on_air { LateNotices, RewriteNotice }
 import ./trial { trial_of }
 
 pub view PreviewPanel(trial: trial_of) {
@@ -116,4 +116,18 @@ view LostJob(job: AffectedJob, morning: Morning) {
       if @is_done { " (already done)" }
     </span>
   </p>
+}
+
+// In a called show the presses say what has gone out, and a trial that changes it is refused.
+view RewriteNotice(published: Morning, trial: Morning) {
+  if not published.board.show.is_called() and gone_out(published) != gone_out(trial) {
+    <li class="notice" data-tone="warning">
+      <strong>"This changes what has gone out"</strong>
+      <p>"By the clock, that part of the show has already started."</p>
+    </li>
+  }
+}
+
+fn gone_out(morning: Morning) -> List<Text> {
+  morning.setups.filter(it => it.airtime.from <= morning.minute_now()).map(it => it.segment.id)
 }

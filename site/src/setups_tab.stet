@@ -6,8 +6,8 @@ import ../../src/jobs
 import ./area_tag { AreaTag }
 import ./fit { Fit }
 import ./job_forms { NewJobDialog }
+import ./late_work { LateNotices, UntickedNotice }
 import ./morning { Morning }
-import ./on_air { LateNotices, UntickedNotice }
 import ./setup_job { JobMenu, SetupJob }
 
 pub view SetupsTab(morning: Morning, may_plan: Bool) {

@@ -9,6 +9,7 @@ import ../../share/show { Show, ShowDetails }
 import ../../src/shows { Board }
 import ./layout { Field, FormButtons }
 import ./wall_clock
+import ./wording { quoted_titles }
 
 pub view NewShowDialog(on.close) {
   var draft =
@@ -97,8 +98,8 @@ view EditWarnings(board: Board, details: ShowDetails) {
   live minute = wall_clock.minute_on(board.show.details.date)
   live preview = Preview(board.show, Show { ..board.show, details }, board.jobs, @minute)
   live squeezed = @preview.with_outcome(:squeezed)
-  live clashing = @preview.new_clashes.map(it => "“{it.details.title}”")
-  live to_check = @preview.to_check_again.map(it => "“{it.details.title}”")
+  live clashing = @preview.new_clashes.map(it => it.details.title)
+  live to_check = @preview.to_check_again.map(it => it.details.title)
 
   if not @squeezed.is_empty() {
     <p class="alert danger" role="status">
@@ -107,12 +108,12 @@ view EditWarnings(board: Board, details: ShowDetails) {
   }
   if not @clashing.is_empty() {
     <p class="alert warning" role="status">
-      "These times leave no free gap for {locale.list(@clashing)}."
+      "These times leave no free gap for {quoted_titles(@clashing)}."
     </p>
   }
   if not @to_check.is_empty() {
     <p class="alert warning" role="status">
-      "{locale.list(@to_check)} would need checking, having been done for another day."
+      "{quoted_titles(@to_check)} would need checking, having been done for another day."
     </p>
   }
 }

@@ -28,15 +28,6 @@ pub view ShowHeader(board: Board, order: RunningOrder, may_edit: Bool) {
     </hgroup>
     if may_edit { <ShowMenu board={board}/> }
   </header>
-  for other in board.overlaps {
-    <p class="alert danger overlap" role="status">
-      <span>
-        "This show overlaps "
-        <a href="/shows/{other.id}">{other.title}</a>
-        ", which has the studio on {other.held}."
-      </span>
-    </p>
-  }
 }
 
 view ShowMenu(board: Board) {

@@ -11,8 +11,9 @@ import ./job_lists { CrewTab }
 import ./layout { Shell }
 import ./morning { Morning, order_now }
 import ./my_jobs_tab { MyJobsTab }
-import ./on_air { OnAirSign, OtherShowNotice }
+import ./on_air_sign { OnAirSign }
 import ./order_tab { OrderTab }
+import ./other_shows { OtherOnAirBanner, OverlapBanners }
 import ./roster { Roster }
 import ./setups_tab { SetupsTab }
 import ./show_header { ShowHeader }
@@ -53,8 +54,9 @@ view ShowScreen(id: Text, edit tab: ShowTab? = none) at "/shows/{id}" in Shell {
   <Reconnecting board={@board}/>
   <WatchJobs board={@board} my_id={@me.id}/>
   <ShowHeader board={@board} order={@order} may_edit={@may_reorder}/>
+  <OverlapBanners board={@board}/>
   <div class="stack">
-    <OtherShowNotice morning={@morning}/>
+    <OtherOnAirBanner morning={@morning}/>
     <OnAirSign morning={@morning}/>
     if @me.duties.has(:call_show) { <CallButtons show_id={id} show={@board.show}/> }
     <tabs.Tabs

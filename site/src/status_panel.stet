@@ -2,11 +2,10 @@
 import icons { Icon }
 import ../../share/plan { Setup, TimedJob }
 import ./check_wording
+import ./late_work { LateNotices, UntickedNotice, late_setups, not_ticked, unticked_on_air }
 import ./morning { Morning }
-import ./on_air {
-  LateNotices, UntickedNotice, late_setups, not_ticked, other_on_air, quoted_titles,
-  unticked_on_air,
-}
+import ./other_shows
+import ./wording { quoted_titles }
 
 pub view StatusPanel(morning: Morning, may_reorder: Bool) {
   live setups = morning.setups.filter(setup => not setup.jobs.is_empty())
@@ -38,8 +37,7 @@ pub view StatusPanel(morning: Morning, may_reorder: Bool) {
         and @troubles.is_empty()
         and late_setups(morning).is_empty()
         and unticked_on_air(morning).is_empty()
-        and other_on_air(morning) is none
-        and morning.board.overlaps.is_empty() {
+        and not other_shows.has_banner(morning) {
       <p class="row success"><Icon name={icons.circle_check}/>"Nothing needs attention"</p>
     }
     if may_reorder {
@@ -62,7 +60,7 @@ view Misfit(setup: Setup) {
       } else if @lost.is_empty() {
         {not_ticked(@unticked)}
       } else {
-        "There's no time for {quoted_titles(@lost)}."
+        "There's no time for {quoted_titles(@lost.map(it => it.job.details.title))}."
       }
     </p>
   </li>

@@ -5,7 +5,6 @@ import ../../share/plan { Setup }
 import ../../share/spans { clock }
 import ../../share/studio { off_set }
 import ./morning { Morning }
-import ./on_air { is_under_way, minute_now }
 import ./time_scale { Place, TimeScale }
 
 // A screen has just one of these.
@@ -16,7 +15,7 @@ pub view Timeline(morning: Morning) {
     .filter(((_, setups)) => not setups.is_empty())
 
   task open_at_present_minute {
-    run while is_under_way(morning)
+    run while morning.is_under_way()
 
     await next_draw()
     frame = page.rect("#timeline") else return
@@ -39,8 +38,8 @@ pub view Timeline(morning: Morning) {
         for (area, setups) in @lanes key area.id {
           <span class="lane-name area-{area.hue}">{area.name}</span>
           <div class="lane area-{area.hue}">
-            if is_under_way(morning) {
-              <div class="now" style.left="{@scale.left(minute_now(morning)).round_to(4)}%"></div>
+            if morning.is_under_way() {
+              <div class="now" style.left="{@scale.left(morning.minute_now()).round_to(4)}%"></div>
             }
             for setup in setups key setup.segment.id {
               <SetupBars setup={setup} scale={@scale} morning={morning}/>

@@ -3,4 +3,3 @@
 .has-ended b { background: #667085; box-shadow: none }
 .on-air span { min-width: 0; overflow-wrap: anywhere }
 .drift { flex: none; font-size: 1rem }
-.cue { grid-column: 1 / -1; font-size: .9em }

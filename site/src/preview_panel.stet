@@ -4,8 +4,9 @@ import icons { Icon }
 import ../../share/preview { AffectedJob, Effect }
 import ../../src/shows { Board }
 import ./check_wording
-import ./late_work { LateNotices }
+import ./late_work
 import ./morning { Morning }
+import ./notice { NoticeItems }
 import ./trial { trial_of }
 
 pub view PreviewPanel(trial: trial_of) {
@@ -68,7 +69,7 @@ view Consequences(trial: trial_of) {
     <CheckNotice affected={job} board={trial.outcome.board}/>
   }
   <RewriteNotice published={trial.published} trial={trial.outcome}/>
-  <LateNotices morning={trial.outcome}/>
+  <NoticeItems notices={late_work.may_not_be_ready(trial.outcome)}/>
 }
 
 view PublishButton(trial: trial_of) {

@@ -6,17 +6,16 @@ import ../../src/jobs
 import ./area_tag { AreaTag }
 import ./fit { Fit }
 import ./job_forms { NewJobDialog }
-import ./late_work { LateNotices, UntickedNotice }
+import ./late_work
 import ./morning { Morning }
+import ./notice { NoticeItems }
 import ./setup_job { JobMenu, SetupJob }
 
 pub view SetupsTab(morning: Morning, may_plan: Bool) {
   live shown = morning.setups.filter(setup => may_plan or not setup.jobs.is_empty())
+  live notices = late_work.unticked_on_air(morning) + late_work.may_not_be_ready(morning)
 
-  <ul class="notices setup-notices">
-    <UntickedNotice morning={morning}/>
-    <LateNotices morning={morning}/>
-  </ul>
+  <ul class="notices setup-notices"><NoticeItems notices={@notices}/></ul>
   if morning.setups.is_empty() {
     <p class="empty">"Jobs can be added once the producer has put in some segments."</p>
   } else if @shown.is_empty() {

@@ -2,17 +2,21 @@
 import icons { Icon }
 import ../../share/plan { Setup, TimedJob }
 import ./check_wording
-import ./late_work { LateNotices, UntickedNotice, late_setups, not_ticked, unticked_on_air }
+import ./late_work
 import ./morning { Morning }
+import ./notice { Notice, NoticeItems }
 import ./other_shows
-import ./wording { quoted_titles }
+import ./wording { not_ticked, quoted_titles }
 
 pub view StatusPanel(morning: Morning, may_reorder: Bool) {
   live setups = morning.setups.filter(setup => not setup.jobs.is_empty())
   live jobs = @setups.flat_map(setup => setup.jobs)
   live misfits = @setups.filter(setup => not setup.fits())
-  live troubles =
-    @jobs.filter_map(timed => trouble_with(timed, morning).map(text => (timed.job, text)))
+
+  // These don't follow the clock, so they're kept apart from those that do.
+  live standing = @misfits.map(shortfall) + @jobs.filter_map(timed => job_notice(timed, morning))
+  live notices =
+    late_work.unticked_on_air(morning) + @standing + late_work.may_not_be_ready(morning)
 
   <section class="card stack panel" aria-label="How the show stands">
     <dl class="stats">
@@ -23,21 +27,8 @@ pub view StatusPanel(morning: Morning, may_reorder: Bool) {
         <dt>"Jobs done"</dt><dd>"{@jobs.count(it => it.job.is_done())} of {@jobs.size}"</dd>
       </div>
     </dl>
-    <ul class="notices">
-      <UntickedNotice morning={morning}/>
-      for setup in @misfits key setup.segment.id { <Misfit setup={setup}/> }
-      for (job, text) in @troubles key job.id {
-        <li class="notice" data-tone="warning">
-          <strong>{job.details.title}</strong><p>{text}</p>
-        </li>
-      }
-      <LateNotices morning={morning}/>
-    </ul>
-    if @misfits.is_empty()
-        and @troubles.is_empty()
-        and late_setups(morning).is_empty()
-        and unticked_on_air(morning).is_empty()
-        and not other_shows.has_banner(morning) {
+    <ul class="notices"><NoticeItems notices={@notices}/></ul>
+    if @notices.is_empty() and not other_shows.has_banner(morning) {
       <p class="row success"><Icon name={icons.circle_check}/>"Nothing needs attention"</p>
     }
     if may_reorder {
@@ -48,22 +39,26 @@ pub view StatusPanel(morning: Morning, may_reorder: Bool) {
   </section>
 }
 
-view Misfit(setup: Setup) {
-  live unticked = setup.jobs.filter(it => not it.job.is_done())
-  live lost = @unticked.filter(it => it.timing is :squeezed_out)
+fn shortfall(setup: Setup) -> Notice {
+  unticked = setup.jobs.filter(it => not it.job.is_done())
+  lost = unticked.filter(it => it.timing is :squeezed_out)
+  Notice {
+    id: "short {setup.segment.id}",
+    tone: :danger,
+    heading: "{setup.segment.title} is {setup.minutes_short()} min short",
+    text: if unticked.is_empty() {
+      "The jobs that run over are already done."
+    } else if lost.is_empty() {
+      not_ticked(unticked.map(it => it.job))
+    } else {
+      "There's no time for {quoted_titles(lost.map(it => it.job.details.title))}."
+    },
+  }
+}
 
-  <li class="notice" data-tone="danger">
-    <strong>"{setup.segment.title} is {setup.minutes_short()} min short"</strong>
-    <p>
-      if @unticked.is_empty() {
-        "The jobs that run over are already done."
-      } else if @lost.is_empty() {
-        {not_ticked(@unticked)}
-      } else {
-        "There's no time for {quoted_titles(@lost.map(it => it.job.details.title))}."
-      }
-    </p>
-  </li>
+fn job_notice(timed: TimedJob, morning: Morning) -> Notice? {
+  text = try trouble_with(timed, morning)
+  Notice { id: "job {timed.job.id}", tone: :warning, heading: timed.job.details.title, text }
 }
 
 fn trouble_with(timed: TimedJob, morning: Morning) -> Text? {

@@ -4,7 +4,7 @@ import ../../share/stage_jobs { Job }
 import ../../src/jobs
 import ../../src/shows { Board }
 import ./area_cue { AreaCue }
-import ./changed_jobs { Control }
+import ./changed_jobs { StillGoodButton, TickBox }
 import ./check_wording
 import ./job_lists { JobText, progress }
 import ./morning { Morning }
@@ -50,16 +50,7 @@ view MyJob(item: ListedJob, morning: Morning, is_next: Bool) {
       <div>
         for i, reason in @reasons key i { <p>{check_wording.to_stagehand(reason)}</p> }
       </div>
-      <button
-        class="small"
-        aria-label="{@job.details.title} is still good"
-        on.click={
-          changed_jobs.catch_double_press(@job.id, event)
-          await set_done(morning.board, @job, :still_good, true)
-        }
-      >
-        "Still good"
-      </button>
+      <StillGoodButton job={@job} board={morning.board}/>
     </div>
   }
 }
@@ -94,32 +85,8 @@ view TickRow(job: Job, board: Board, is_next: Bool = false, children: view()) {
   // The tick shows at once, and goes back if it can't be saved.
   live is_done = Server.jobs.set_done.pending_for(job.id)?.is_done else job.is_done()
 
-  action tick(is_ticked: Bool) {
-    restart if running
-
-    await set_done(board, job, :checkbox, is_ticked)
-  }
-
   <label class="my-job" class.is-next={is_next} class.is-done={@is_done}>
-    <input
-      type="checkbox"
-      aria-label={job.details.title}
-      checked={@is_done}
-      on.click={changed_jobs.catch_double_press(job.id, event)}
-      on.change={tick(checked)}
-    />
+    <TickBox job={job} board={board} is_done={@is_done}/>
     children()
   </label>
-}
-
-fn set_done(board: Board, job: Job, control: Control, is_done: Bool) {
-  seen = changed_jobs.vouch(board.show, job, control)
-  await Server.jobs.set_done(job.id, board.id, seen, is_done) catch error {
-    if error.code == "changed_elsewhere" {
-      await next_draw()
-      changed_jobs.mark_read(job.id)
-    }
-
-    fail error
-  }
 }

@@ -69,7 +69,7 @@ view MovableSegments(trial: trial_of) {
         setup={setup}
         area={trial.outcome.area(setup.segment)}
         published={trial.published}
-        is_changed={trial.changes.any(it => it.segment_id == setup.segment.id)}
+        is_changed={trial.unpublished.any(it => it.segment_id == setup.segment.id)}
       >
         <SegmentMenu segment={setup.segment} trial={trial}/>
       </SegmentRow>

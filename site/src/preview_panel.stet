@@ -1,5 +1,4 @@
 // What a reshuffle would do, and the button that publishes it.
-import calls
 import icons { Icon }
 import ../../share/preview { AffectedJob, Effect }
 import ../../src/shows { Board }
@@ -7,7 +6,7 @@ import ./check_wording
 import ./late_work
 import ./morning { Morning }
 import ./notice { NoticeItems }
-import ./trial { trial_of }
+import ./trial { PublishButton, trial_of }
 
 pub view PreviewPanel(trial: trial_of) {
   live squeezed = trial.preview.with_outcome(:squeezed)
@@ -40,12 +39,7 @@ pub view PreviewPanel(trial: trial_of) {
       </small>
     }
     <div class="row">
-      // The key keeps the producer's own changes from being taken for someone else's, and a press
-      // from stopping Publish twice.
-      <PublishButton
-        trial={trial}
-        key="{trial.changes.size} {trial.published.board.show.calling.turn}"
-      />
+      <PublishButton trial={trial}/>
       <button class="ghost end" on.click={trial.undo()}><Icon name={icons.undo_2}/>"Undo"</button>
       <button class="ghost" on.click={trial.discard()}>"Discard"</button>
     </div>
@@ -70,12 +64,6 @@ view Consequences(trial: trial_of) {
   }
   <RewriteNotice published={trial.published} trial={trial.outcome}/>
   <NoticeItems notices={late_work.may_not_be_ready(trial.outcome)}/>
-}
-
-view PublishButton(trial: trial_of) {
-  live decision = calls.deciding_on(trial.preview)
-
-  <button class="primary" on.click={trial.publish(@decision.seen)}>"Publish"</button>
 }
 
 view EffectNotice(effect: Effect, morning: Morning) {

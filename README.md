@@ -10,11 +10,11 @@ This is a web app for the crew of a live morning show. An area of the studio, su
 [NOTES.md](NOTES.md) has the rules in full.
 
 ## A first show
-The app is written in Stet, and needs Node 22.15 or later for its tests and for `--watch`. This starts an empty server, with you as its producer:
+The app is written in Stet, and needs Node 22.15 or later for its tests and for `stet run --watch`. This starts an empty server, with you as its producer:
 
-    ADMIN_EMAIL=you@example.com ADMIN_PASSWORD='choose-a-long-one' stet run --watch
+    ADMIN_EMAIL=you@example.com ADMIN_PASSWORD='choose-a-long-one' stet run
 
-1. Open http://127.0.0.1:8081, and sign in with that address and password.
+1. Open http://127.0.0.1:8080, and sign in with that address and password.
 2. Under **Studio**, add the areas Kitchen and Sofa.
 3. Under **People**, invite Fran (fran@example.com) as a floor manager, and Sam (sam@example.com) as a stagehand. The terminal prints each mail instead of sending it.
 4. Under **Shows**, press "New show" and then "Create show". That makes "Morning show", which is on air at 07:00 tomorrow.
@@ -112,6 +112,8 @@ Screens:
 - src/ is the server. state.stet has the data and its rules, and access.stet says who may do what. overlaps.stet keeps shows apart, presses.stet calls them, and invitations.stet knows who invited whom.
 - site/ is the page, which starts in site/src/app.stet. Each tab draws a `Morning`, from morning.stet. trial.stet has an unpublished reshuffle, and changed_jobs.stet stops a press on a job that has changed.
 - src/screens/ has the tests of the page, and src/helpers/ the sample shows and helpers that tests share. src/old_release/ has three small stores that earlier releases saved, for tests to start on.
+
+`stet run --watch` serves the page at http://127.0.0.1:8081, and follows your edits. The links in printed mail still say 8080, so change that to 8081.
 
 To look at a realistic show without typing one in, this saves a picture in tmp/screenshots:
 
